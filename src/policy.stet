@@ -1,0 +1,44 @@
+// The administrator's file: how many members each service needs, and how long to wait for things.
+import json { Json }
+
+type Seconds = Int where it >= 1
+
+pub data Policy {
+  minimums: Map<Text, Size>,
+  // The management server acts on a request within this time, or never.
+  request_seconds: Seconds = 30,
+  // How long a machine has to hand over its leadership, and then to drain.
+  drain_seconds: Seconds = 300,
+  // How long a machine has to boot, and then to become healthy.
+  boot_seconds: Seconds = 600,
+  // How long to wait for a blocked machine, once there's nothing else to do.
+  blocked_seconds: Seconds = 60,
+}
+
+pub Policy is Json
+
+// This is strict, so that a misspelled setting or a repeated service can't go unnoticed.
+pub fn parse(source: [u8]) -> Policy { json.decode_strict<Policy>(source) }
+
+pub fn Policy.request_time(self) -> Duration { Duration.from_seconds(@request_seconds) }
+pub fn Policy.drain_time(self) -> Duration { Duration.from_seconds(@drain_seconds) }
+pub fn Policy.boot_time(self) -> Duration { Duration.from_seconds(@boot_seconds) }
+pub fn Policy.blocked_time(self) -> Duration { Duration.from_seconds(@blocked_seconds) }
+
+test "only the minimums are required" {
+  policy = parse(`{"minimums": {"db": 2, "batch": 0}}`)
+  expect policy.minimums == Map.of_pairs([("db", 2), ("batch", 0)])
+  expect policy.request_time() == 30s and policy.boot_time() == 10m
+}
+
+test "a doubtful file is refused" {
+  source = each(
+    `{}`,
+    `{"minimums": {"db": -1}}`,
+    `{"minimums": {"db": 1.5}}`,
+    `{"minimums": {"db": 3, "db": 1}}`,
+    `{"minimums": {}, "boot_second": 5}`,
+    `{"minimums": {}, "boot_seconds": 0}`,
+  )
+  expect parse(source) fails json.Error { .. }
+}
