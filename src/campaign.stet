@@ -1,0 +1,149 @@
+// How far each machine has come. This is all that is saved, and all that a later run needs.
+import json { Json }
+import ./fleet { Machine, Report }
+
+// A stage that stands for a request is saved before the request is sent. So after a crash it means
+// that the request may have been carried out.
+pub type Stage =
+  | waiting     // untouched so far
+  | chosen      // in the current wave, and handing over its leadership
+  | draining    // asked to drain
+  | releasing   // left its wave without a reboot, and has to be undrained
+  | asked       // asked to reboot, with no answer
+  | accepted    // the server has accepted the reboot
+  | booted      // its boot counter has gone up, and it has to be undrained
+  | recovering  // its boot counter has gone up, and its services have to become healthy
+  | back
+
+pub fn Stage.has_rebooted(self) -> Bool { self is :booted | :recovering | :back }
+
+// Whether the campaign has started on the machine and not finished with it.
+pub fn Stage.is_under_way(self) -> Bool { self is not :waiting | :back }
+
+// What the program does or is told. What it sees in a report goes through `observe`.
+pub type Event =
+  | join_wave
+  | leave_wave
+  | ask_drain
+  | drain_denied  // the request certainly had no effect
+  | ask_reboot
+  | reboot_denied  // the only request so far certainly had no effect
+  | reboot_accepted
+  | undrained
+
+table stage_after(stage: Stage, event: Event) -> Stage? {
+  :waiting             | :join_wave       => :chosen
+  :chosen              | :leave_wave      => :waiting
+  :chosen or :draining | :ask_drain       => :draining
+  :draining            | :drain_denied    => :chosen
+  :draining            | :leave_wave      => :releasing
+  :draining or :asked  | :ask_reboot      => :asked
+  :asked               | :reboot_denied   => :draining
+  :asked               | :reboot_accepted => :accepted
+  :releasing           | :undrained       => :waiting
+  :booted              | :undrained       => :recovering
+  _                    | _                => none
+}
+
+pub data Progress {
+  boot: Int,  // the boot counter when the campaign began
+  // What it hosted before it was drained. A member that fails to start may be missing from a
+  // report.
+  services: List<Text>,
+  stage: Stage = :waiting,
+}
+
+// Whether the machine has rebooted, is in service, and has every one of its services healthy.
+fn Progress.is_back(self, seen: Machine) -> Bool {
+  seen.boot > @boot
+    and seen.is_up
+    and seen.drain == :in_service
+    and seen.services.all((_, health) => health == :healthy)
+    and @services.all(service => seen.services.has(service))
+}
+
+fn Progress.observe(edit self, seen: Machine) {
+  claim never_goes_back(old self, self)
+  claim if old @stage != :back and @stage == :back { has_recovered(old self, seen) }
+
+  if seen.boot > @boot {
+    // A reboot counts whoever caused it, but a drain is only ours to undo if we asked for it.
+    @stage = match @stage {
+      :waiting | :chosen | :recovering => if @is_back(seen) { :back } else { :recovering }
+      :draining | :releasing | :asked | :accepted | :booted => :booted
+      :back => :back
+    }
+  } else if @stage is :waiting | :chosen and seen.is_up and seen.drain == :in_service {
+    @services = seen.services.keys()
+  }
+}
+
+pub type Campaign { pub readonly machines: Map<Text, Progress> }
+  claim every method {
+    every name, was in old @machines {
+      @machines.get(name) is some(now) and never_goes_back(was, now)
+    }
+  }
+
+pub Campaign is Json { is_saved = true }
+
+// No machine is dropped or given a new starting counter, and no reboot is forgotten.
+spec fn never_goes_back(was: Progress, now: Progress) -> Bool {
+  now.boot == was.boot and match was.stage {
+    :accepted => now.stage is :accepted | :booted
+    :booted | :recovering => now.stage is :booted | :recovering | :back
+    :back => now.stage == :back
+    else => true
+  }
+}
+
+// Begins a campaign for every machine in the report.
+pub fn Campaign.new(report: Report) -> Campaign {
+  var machines = Map<Text, Progress>()
+  for name in report.machines.keys().sorted() {
+    seen = report.machines.get(name) else panic("the name is one of the report's keys")
+    machines[name] = Progress { boot: seen.boot, services: seen.services.keys() }
+  }
+
+  Campaign { machines }
+}
+
+// Returns none for a machine that joined the fleet after the campaign began.
+pub fn Campaign.stage(self, name: Str) -> Stage? { @machines.get(name)?.stage }
+
+pub fn Campaign.is_complete(self) -> Bool {
+  claim result == every _, progress in @machines { progress.stage == :back }
+
+  @machines.all((_, progress) => progress.stage == :back)
+}
+
+pub fn Campaign.record(edit self, name: Str, event: Event) {
+  // Only a report can show that a machine is back.
+  claim every other, now in @machines {
+    if now.stage == :back { (old self).stage(other) == :back }
+  }
+
+  edit progress = @machines.get(name) else panic("events are about the campaign's machines")
+  progress.stage = stage_after(progress.stage, event) else panic("the event suits the stage")
+}
+
+pub fn Campaign.observe(edit self, report: Report) {
+  // A machine is back only when it has rebooted and all of its services are healthy.
+  claim every name, was in old @machines {
+    if was.stage != :back and @stage(name) == :back {
+      report.machines.get(name) is some(seen) and has_recovered(was, seen)
+    }
+  }
+
+  for name, edit progress in @machines {
+    if report.machines.get(name) is some(seen) { progress.observe(seen) }
+  }
+}
+
+spec fn has_recovered(was: Progress, seen: Machine) -> Bool {
+  seen.boot > was.boot
+    and seen.is_up
+    and seen.drain == :in_service
+    and (every _, health in seen.services { health == :healthy })
+    and (every service in was.services { seen.services.get(service) == :healthy })
+}

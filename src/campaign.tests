@@ -1,0 +1,66 @@
+import ./samples { change_machine, fleet_of }
+
+const layout = "a:db,web b:db"
+
+// A campaign in which a has been asked to reboot, and no answer has come.
+fn with_a_asked() -> Campaign {
+  var campaign = Campaign.new(fleet_of(layout))
+  for event in [Event.join_wave, :ask_drain, :ask_reboot] { campaign.record("a", event) }
+  campaign
+}
+
+fn after_a_rebooted() -> Report {
+  var report = fleet_of(layout)
+  change_machine(edit report, "a", a => a.boot = 8)
+  report
+}
+
+test "only a higher boot counter settles an unanswered request" {
+  var campaign = with_a_asked(), report = fleet_of(layout)
+  change_machine(edit report, "a", a => a.boot = each(6, 7))
+  campaign.observe(report)
+  expect campaign.stage("a") == :asked
+
+  campaign.observe(after_a_rebooted())
+  expect campaign.stage("a") == :booted
+}
+
+test "a machine is back once it's in service, with every service that it had healthy" {
+  var campaign = with_a_asked(), ailing = after_a_rebooted()
+  campaign.observe(after_a_rebooted())
+  campaign.record("a", :undrained)
+
+  change_machine(edit ailing, "a", a => match each(0..7) {
+    0 => a.is_up = false
+    1 => a.drain = :drained
+    2 => a.boot = 7
+    3 => a.services["web"] = :unhealthy
+    4 => a.services["web"] = :unknown
+    5 => a.services["new"] = :unhealthy
+    else => a.services = Map()
+  })
+
+  campaign.observe(ailing)
+  expect campaign.stage("a") == :recovering
+
+  campaign.observe(after_a_rebooted())
+  expect campaign.stage("a") == :back and not campaign.is_complete()
+}
+
+test "a machine that rebooted by itself needs no second reboot" {
+  var campaign = Campaign.new(fleet_of(layout))
+  campaign.observe(after_a_rebooted())
+  expect campaign.stage("a") == :back and campaign.stage("b") == :waiting
+}
+
+test "a service that moved away before the machine's turn isn't waited for" {
+  var campaign = Campaign.new(fleet_of(layout)), moved = fleet_of("a:db b:db,web c:web")
+  campaign.observe(moved)
+  change_machine(edit moved, "a", a => a.boot = 8)
+  campaign.observe(moved)
+  expect campaign.stage("a") == :back and campaign.stage("c") is none
+}
+
+test "a campaign reads back as it was saved" (campaign: Campaign) {
+  expect json.decode_saved<Campaign>(json.encode(campaign)) == campaign
+}
