@@ -1,5 +1,8 @@
 // Short ways for tests to write a fleet.
+import ./campaign { Campaign }
 import ./fleet { Health, Machine, Report }
+import ./policy { Policy }
+import ./safety { Situation }
 
 // Returns a healthy fleet from a layout such as "a:db*,web b:db", where a star marks a leader.
 // Every boot counter is 7.
@@ -25,4 +28,14 @@ pub fn fleet_of(layout: Str) -> Report {
 pub fn change_machine(edit report: Report, name: Str, change: fn(edit Machine)) {
   edit found = report.machines.get(name) else panic("the test's fleet has no {name}")
   change(edit found)
+}
+
+// Returns the start of a campaign for a healthy fleet.
+pub fn situation_of(layout: Str, minimums: [(Text, Size)]) -> Situation {
+  report = fleet_of(layout)
+  Situation {
+    policy: Policy { minimums: Map.of_pairs(minimums) },
+    campaign: Campaign.new(report),
+    report,
+  }
 }

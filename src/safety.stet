@@ -1,0 +1,157 @@
+// Which members can be counted on, and so which machines may go down.
+import ./campaign { Campaign }
+import ./fleet { Machine, Report }
+import ./policy { Policy }
+
+// All that a decision is based on.
+pub data Situation { policy: Policy, campaign: Campaign, report: Report }
+
+// ## The rules, for claims
+
+// A member counts only if nothing casts doubt on it, in the report or in what we've asked for.
+pub spec fn is_certain(situation: Situation, name: Str, seen: Machine, service: Str) -> Bool {
+  seen.is_up
+    and seen.drain == :in_service
+    and seen.services.get(service) == :healthy
+    and if situation.campaign.machines.get(name) is some(progress) {
+      (progress.stage == :waiting and seen.boot == progress.boot)
+        or (progress.stage == :back and seen.boot > progress.boot)
+    }
+}
+
+// The service has its minimum even if all of `going` and every uncertain machine are down.
+pub spec fn survives(situation: Situation, service: Str, going: [Text]) -> Bool {
+  situation.policy.minimums.get(service) is some(minimum)
+    and minimum <= situation.report.machines.count(
+      (name, seen) => not going.has(name) and is_certain(situation, name, seen, service)
+    )
+}
+
+// Every service that the report or the campaign places on this machine survives.
+pub spec fn can_lose(situation: Situation, name: Str, going: [Text]) -> Bool {
+  situation.report.machines.get(name) is some(seen)
+    and situation.campaign.machines.get(name) is some(progress)
+    and (every service, _ in seen.services { survives(situation, service, going) })
+    and (every service in progress.services { survives(situation, service, going) })
+}
+
+// ## Counting members
+
+pub fn Situation.is_serving(self, name: Str, seen: Machine, service: Str) -> Bool {
+  claim result == is_certain(self, name, seen, service)
+
+  if not seen.is_up or seen.drain != :in_service { return false }
+  if seen.services.get(service) != :healthy { return false }
+  progress = @campaign.machines.get(name) else return true
+  match progress.stage {
+    :waiting => seen.boot == progress.boot
+    :back => seen.boot > progress.boot
+    :chosen | :draining | :releasing | :asked | :accepted | :booted | :recovering => false
+  }
+}
+
+// How many members the service would have left without the machines in `going`.
+pub fn Situation.members_left(self, service: Str, going: [Text]) -> Int {
+  @report.machines.count((name, seen) => not going.has(name) and @is_serving(name, seen, service))
+}
+
+// A service that the file doesn't list might need every member, so it can spare none.
+fn Situation.can_spare(self, service: Str, going: [Text]) -> Bool {
+  claim result == survives(self, service, going)
+
+  minimum = @policy.minimums.get(service) else return false
+  @members_left(service, going) >= minimum
+}
+
+// A drained machine may list no members, so this adds those that it had before.
+pub fn Situation.services_on(self, name: Str) -> List<Text> {
+  var services = List<Text>()
+  if @report.machines.get(name) is some(seen) { services = seen.services.keys() }
+  if @campaign.machines.get(name) is some(progress) {
+    services.append(progress.services.filter(service => not services.has(service)))
+  }
+
+  services
+}
+
+// ## What may go down
+
+// Why a machine can't be rebooted now.
+pub type Obstacle =
+  | not_reported
+  | down
+  | counter_moved
+  | drained_by_others
+  | needed_by(List<Text>)  // these services can't spare it
+
+// Returns what keeps a machine from going down along with the others in `going`, which includes it.
+pub fn Situation.obstacle(self, name: Str, going: [Text]) -> Obstacle? {
+  claim (result is none) == (is_available(self, name) and can_lose(self, name, going))
+
+  progress = @campaign.machines.get(name) else return :not_reported
+  seen = @report.machines.get(name) else return :not_reported
+  if not seen.is_up { return :down }
+  if seen.boot != progress.boot { return :counter_moved }
+  if progress.stage is :waiting | :chosen and seen.drain != :in_service {
+    return :drained_by_others
+  }
+
+  short = @services_on(name).filter(service => not @can_spare(service, going))
+  if short.is_empty() { none } else { :needed_by(short) }
+}
+
+// The machine is up, hasn't rebooted during the campaign, and isn't drained by someone else.
+pub spec fn is_available(situation: Situation, name: Str) -> Bool {
+  situation.report.machines.get(name) is some(seen)
+    and situation.campaign.machines.get(name) is some(progress)
+    and seen.is_up
+    and seen.boot == progress.boot
+    and if progress.stage is :waiting | :chosen { seen.drain == :in_service }
+}
+
+// Returns the other machines that could lead the service.
+pub fn Situation.successors(self, service: Str, leader: Str) -> List<Text> {
+  @report.machines.filter_map((name, seen) => {
+    if name != leader and @is_serving(name, seen, service) { Text(name) } else { none }
+  })
+}
+
+// Returns a service that the machine leads and another could. Only a service whose minimum is 0 can
+// be left with nobody to take over.
+pub fn Situation.leadership_to_move(self, name: Str) -> Text? {
+  claim if result is none { has_stepped_down(self, name) }
+
+  for service, leader in @report.leaders {
+    if leader == name and @members_left(service, [Text(name)]) > 0 { return service }
+  }
+
+  none
+}
+
+pub spec fn has_stepped_down(situation: Situation, name: Str) -> Bool {
+  every service, leader in situation.report.leaders {
+    if leader == name {
+      every other, seen in situation.report.machines {
+        other == name or not is_certain(situation, other, seen, service)
+      }
+    }
+  }
+}
+
+// The last check before a reboot request.
+pub fn Situation.may_reboot(self, name: Text) -> Bool {
+  claim if result { is_safe_to_reboot(self, name) }
+
+  @campaign.stage(name) is some(:draining | :asked)
+    and @report.machines.get(name)?.drain == :drained
+    and @leadership_to_move(name) is none
+    and @obstacle(name, [name]) is none
+}
+
+pub spec fn is_safe_to_reboot(situation: Situation, name: Text) -> Bool {
+  is_available(situation, name)
+    and can_lose(situation, name, [name])
+    and has_stepped_down(situation, name)
+    and situation.report.machines.get(name)?.drain == :drained
+    and situation.campaign.machines.get(name)?.stage is some(:draining | :asked)
+}
