@@ -111,6 +111,10 @@ pub fn Campaign.new(report: Report) -> Campaign {
 // Returns none for a machine that joined the fleet after the campaign began.
 pub fn Campaign.stage(self, name: Str) -> Stage? { @machines.get(name)?.stage }
 
+pub fn Campaign.waiting(self) -> List<Text> {
+  @machines.keys().filter(name => @stage(name) == :waiting)
+}
+
 pub fn Campaign.is_complete(self) -> Bool {
   claim result == every _, progress in @machines { progress.stage == :back }
 

@@ -1,0 +1,67 @@
+// Groups the waiting machines into waves. A wave is formed only when its turn comes, from the
+// latest report, so a failure reshapes every later one.
+import ./safety { Situation, can_lose, is_available }
+
+// Returns machines that can all be down at once, trying the candidates in order.
+pub fn pack(situation: Situation, candidates: [Text]) -> List<Text> {
+  // With the whole wave down, every service on it still has its minimum.
+  claim every name in result {
+    candidates.has(name) and is_available(situation, name) and can_lose(situation, name, result)
+  }
+
+  // The wave is empty only if no candidate could go even by itself.
+  claim if result.is_empty() {
+    every name in candidates {
+      not (is_available(situation, name) and can_lose(situation, name, [name]))
+    }
+  }
+
+  var wave = List<Text>()
+  for name in candidates {
+    larger = wave + [name]
+    if situation.obstacle(name, larger) is none { wave = larger }
+  }
+
+  wave
+}
+
+// Puts first the machines of the services that need the most waves, since those decide how long the
+// campaign takes, and then those that are hardest to fit in. Among equals, leaders come last, so
+// that they can hand over to a machine that's already done.
+fn by_urgency(situation: Situation, candidates: [Text]) -> List<Text> {
+  var members = Map<Text, Int>()
+  for name in candidates {
+    for service in situation.services_on(name) { members.increment(service) }
+  }
+
+  var waves_needed = Map<Text, Int>()
+  for service, count in members {
+    minimum = situation.policy.minimums.get(service) else continue
+    spare = situation.members_left(service, []) - minimum
+    if spare > 0 { waves_needed[service] = count.ceil_div(spare) }
+  }
+
+  leaders = Set.of(situation.report.leaders.values())
+  ranked = candidates.map(name => {
+    needs = situation.services_on(name).filter_map(service => waves_needed.get(service))
+    (-(needs.max() else 0), -needs.sum(), leaders.has(name), name)
+  })
+
+  ranked.sorted().map(((_, _, _, name)) => name)
+}
+
+pub fn next_wave(situation: Situation, candidates: [Text]) -> List<Text> {
+  pack(situation, by_urgency(situation, candidates))
+}
+
+// Returns the waves to come, supposing that each machine returns to the health that it has now. A
+// waiting machine that's in none of them has an obstacle.
+pub fn forecast(situation: Situation) -> List<List<Text>> {
+  var waves = List<List<Text>>(), left = situation.campaign.waiting()
+  loop {
+    wave = next_wave(situation, left)
+    if wave.is_empty() { return waves }
+    left.retain(name => not wave.has(name))
+    waves.push(wave)
+  }
+}
