@@ -3,9 +3,13 @@
 // MANAGER_URL is the management server's address, and MANAGER_TOKEN is its token, if it needs one.
 import cli
 import io
+import printf
 import system
+import ./campaign { Campaign }
+import ./explain
 import ./manager { Manager }
 import ./policy { Policy }
+import ./safety { Situation }
 
 // Reboots a fleet in waves, while every service keeps enough members running.
 type Command =
@@ -31,8 +35,9 @@ fn plan(services: cli.File) -> u8 {
     fail Failure.stopped("no report from the management server: {e.reason}")
   }
 
-  Console.print("{report.machines.size} machines, {rules.minimums.size} services")
-  0
+  situation = Situation { policy: rules, campaign: Campaign.new(report), report }
+  for line in explain.outlook(situation) { Console.print(printf.replace_control_chars(line)) }
+  if report.machines.any((name, _) => situation.obstacle(name, [name]) is not none) { 1 } else { 0 }
 }
 
 fn perform(command: Command) -> u8 {

@@ -1,0 +1,86 @@
+// Puts a situation into words for the administrator.
+import ./fleet { Machine }
+import ./safety { Obstacle, Situation }
+import ./waves
+
+// Says why a member doesn't count.
+fn doubt(situation: Situation, name: Str, seen: Machine, service: Str) -> Text {
+  if not seen.is_up { return "{name} is down" }
+  if situation.campaign.stage(name) is some(stage) and stage.is_under_way() {
+    return "{name} isn't back"
+  }
+
+  if seen.drain != :in_service { return "{name} is {seen.drain.name}" }
+  match seen.services.get(service) {
+    some(:unhealthy) => "{name} is unhealthy"
+    some(:unknown) | none => "{name}'s health is unknown"
+    some(:healthy) => "{name}'s boot counter went back"
+  }
+}
+
+fn shortage(situation: Situation, service: Str, name: Text) -> Text {
+  minimum = situation.policy.minimums.get(service)
+    else return "{service} has no minimum in the services file"
+  doubts = situation.report.machines.filter_map((other, seen) => {
+    is_other_member = other != name and seen.services.has(service)
+    if not is_other_member or situation.is_serving(other, seen, service) { return none }
+    doubt(situation, other, seen, service)
+  })
+
+  left = situation.members_left(service, [name])
+  count = "{service} needs {minimum.with_noun("member", "members")} and would have {left}"
+  if doubts.is_empty() { count } else { "{count} ({doubts.join(", ")})" }
+}
+
+pub fn obstacle(situation: Situation, name: Text, found: Obstacle) -> Text {
+  match found {
+    :not_reported => "the management server no longer lists it"
+    :down => "it's down"
+    :counter_moved => "its boot counter went back"
+    :drained_by_others => "someone else has drained it"
+    :needed_by(services) => services.map(service => shortage(situation, service, name)).join("; ")
+  }
+}
+
+// Says what a machine that has rebooted still lacks.
+fn recovery(situation: Situation, name: Str) -> Text {
+  seen = situation.report.machines.get(name) else return "the management server no longer lists it"
+  if not seen.is_up { return "it's down" }
+  if seen.drain != :in_service { return "it's still drained" }
+
+  ailing = situation.services_on(name).filter(service => seen.services.get(service) != :healthy)
+  if ailing.is_empty() { return "it hasn't been confirmed as back" }
+  "{ailing.join(", ")} {if ailing.size == 1 { "isn't" } else { "aren't" }} healthy"
+}
+
+// Says what a machine is waiting for. Returns none if it's back, or only needs its turn.
+pub fn holdup(situation: Situation, name: Text) -> Text? {
+  is_up = situation.report.machines.get(name)?.is_up == true
+  sign = if is_up { "its boot counter hasn't gone up" } else { "it's down" }
+  match try situation.campaign.stage(name) {
+    :waiting => "blocked: {obstacle(situation, name, try situation.obstacle(name, [name]))}"
+    :chosen | :draining => match situation.leadership_to_move(name) {
+      some(service) => "it hasn't handed over {service}"
+      none => "it's being drained"
+    }
+    :releasing => "it wasn't rebooted, and has yet to be undrained"
+    :asked => "its reboot request went unanswered, and {sign}"
+    :accepted => "its reboot was accepted, and {sign}"
+    :booted | :recovering => "it has rebooted, but {recovery(situation, name)}"
+    :back => none
+  }
+}
+
+// The waves to come, and then the machines that are in none of them.
+pub fn outlook(situation: Situation) -> List<Text> {
+  var lines = List<Text>()
+  for index, wave in waves.forecast(situation) {
+    lines.push("wave {index + 1}: {wave.sorted().join(" ")}")
+  }
+
+  for name, _ in situation.campaign.machines {
+    if holdup(situation, name) is some(reason) { lines.push("{name}: {reason}") }
+  }
+
+  lines
+}
