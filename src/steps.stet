@@ -1,0 +1,102 @@
+// Chooses the one thing to do next. Each request is chosen from a report of its own, so the same
+// rules serve a first run, a resumed one, and a fleet that changes in the middle of a wave.
+import ./explain
+import ./pacing { Pacing, Request, Watch, max_tries }
+import ./safety { Situation, is_safe_to_reboot }
+import ./waves
+
+pub type Step =
+  | start_wave(List<Text>)
+  | send(machine: Text, Request)
+  | leave_wave(machine: Text, reason: Text)
+  | wait  // a machine is under way, and still has time
+  | idle  // every machine is back, blocked, overdue or set aside
+
+pub fn next_step(situation: Situation, pacing: Pacing, now: Duration) -> Step {
+  claim if result is :send(name, :reboot) { is_safe_to_reboot(situation, name) }
+
+  var is_wave_over = true
+  for name, _ in situation.campaign.machines {
+    step = step_for(situation, name, pacing.watch(name), now)
+    if step is :wait { is_wave_over = false } else if step is not :idle { return step }
+  }
+
+  if not is_wave_over { return :wait }
+  candidates = situation.campaign.waiting().filter(name => not pacing.watch(name).is_set_aside())
+  wave = waves.next_wave(situation, candidates)
+  if wave.is_empty() { :idle } else { :start_wave(wave) }
+}
+
+fn step_for(situation: Situation, name: Text, watch: Watch, now: Duration) -> Step {
+  claim if result is :send(machine, :reboot) { is_safe_to_reboot(situation, machine) }
+
+  if watch.stage.is_under_way() and now < watch.quiet_until { return :wait }
+  is_late = watch.is_late(situation.policy, now)
+  is_up = situation.report.machines.get(name)?.is_up == true
+  match watch.stage {
+    :waiting | :back => :idle
+    :chosen | :draining => prepare(situation, name, watch, now)
+    // If it's still up on its old boot counter after all this time, the request was lost.
+    :asked if is_late and watch.attempts.size < max_tries - 1 and situation.may_reboot(name) =>
+      :send(name, :reboot)
+    :releasing => undrain(situation, name, watch, now)
+    :booted if is_up => undrain(situation, name, watch, now)
+    :asked | :accepted | :booted | :recovering => if is_late { :idle } else { :wait }
+  }
+}
+
+fn undrain(situation: Situation, name: Text, watch: Watch, now: Duration) -> Step {
+  if watch.is_spent(situation.policy, now) { :idle } else { :send(name, :undrain) }
+}
+
+// Takes a machine of the current wave through its handovers and its drain, to its reboot.
+fn prepare(situation: Situation, name: Text, watch: Watch, now: Duration) -> Step {
+  claim if result is :send(machine, :reboot) { is_safe_to_reboot(situation, machine) }
+
+  // The rest of the wave already counts as down.
+  if situation.obstacle(name, [name]) is some(found) {
+    return :leave_wave(name, explain.obstacle(situation, name, found))
+  }
+
+  if watch.is_spent(situation.policy, now) { return :leave_wave(name, overdue(situation, name)) }
+  if situation.may_reboot(name) { return :send(name, :reboot) }
+
+  request: Request = if situation.leadership_to_move(name) is some(service) {
+    :hand_over(service, successor(situation, service, name, watch))
+  } else if situation.report.machines.get(name)?.drain == :in_service {
+    :drain
+  } else if watch.is_late(situation.policy, now) {
+    return :leave_wave(name, overdue(situation, name))
+  } else {
+    return :wait
+  }
+
+  // Give the last request time to show in the report before repeating it.
+  is_too_soon = watch.attempts.last() is some(last)
+    and has_same_aim(last.request, request)
+    and now < last.at + situation.policy.request_time()
+  if is_too_soon { :wait } else { :send(name, request) }
+}
+
+fn overdue(situation: Situation, name: Text) -> Text {
+  if situation.leadership_to_move(name) is some(service) {
+    "it didn't hand over {service} in time"
+  } else if situation.report.machines.get(name)?.drain == :drained {
+    "the management server didn't take its reboot request in time"
+  } else {
+    "it didn't drain in time"
+  }
+}
+
+fn has_same_aim(a: Request, b: Request) -> Bool {
+  if a is :hand_over(first, _) and b is :hand_over(second, _) { first == second } else { a == b }
+}
+
+// Prefers a machine that's back, which won't have to hand over again. If a handover doesn't work,
+// the next one goes to another machine.
+fn successor(situation: Situation, service: Str, leader: Str, watch: Watch) -> Text {
+  others = situation.successors(service, leader)
+    .sorted_by(name => (situation.campaign.stage(name) != :back, name[..]))
+  tried = watch.attempts.count(attempt => attempt.request is :hand_over(s, _) and s == service)
+  others[tried % others.size]
+}

@@ -1,0 +1,87 @@
+import ./campaign { Event }
+import ./samples { change_machine, situation_of }
+
+// A run that begins at 0s, with the default time limits.
+data Trial { situation: Situation, pacing: Pacing }
+
+fn trial_of(layout: Str, events: [Event]) -> Trial {
+  var situation = situation_of(layout, [("db", 2)])
+  pacing = Pacing.new(situation.policy, situation.campaign)
+  for event in events { situation.campaign.record("a", event) }
+  if events.has(:ask_drain) {
+    change_machine(edit situation.report, "a", a => a.drain = :drained)
+  }
+
+  var trial = Trial { situation, pacing }
+  trial.pacing.follow(trial.situation.campaign, 0s)
+  trial
+}
+
+fn Trial.at(self, now: Duration) -> Step { next_step(@situation, @pacing, now) }
+
+fn Trial.sent(edit self, request: Request, is_accepted: Bool, now: Duration) {
+  @pacing.watch("a").note_request(request, is_accepted, @situation.policy, now)
+}
+
+const three = "a:db b:db c:db"
+
+test "a machine is chosen, drained and then rebooted" {
+  expect trial_of(three, []).at(0s) == :start_wave(["a"])
+  expect trial_of(three, [:join_wave]).at(0s) == :send("a", :drain)
+  expect trial_of(three, [:join_wave, :ask_drain]).at(0s) == :send("a", :reboot)
+}
+
+test "a handover that doesn't work is tried with each successor, and then given up" {
+  var trial = trial_of("a:db* b:db c:db", [:join_wave])
+  for i, to in ["b", "c", "b"] {
+    expect trial.at(30s * i) == :send("a", :hand_over("db", to))
+    trial.sent(:hand_over("db", to), true, 30s * i)
+    expect trial.at(30s * i + 29s) == :wait
+  }
+
+  expect trial.at(5m) == :leave_wave("a", "it didn't hand over db in time")
+}
+
+test "a drained machine leaves its wave if another member fails first" {
+  var trial = trial_of(three, [:join_wave, :ask_drain])
+  change_machine(edit trial.situation.report, "c", c => c.is_up = false)
+  expect trial.at(0s) == :leave_wave("a", "db needs 2 members and would have 1 (c is down)")
+}
+
+test "nothing overtakes a request that went unanswered, in this run or the last" {
+  var trial = trial_of(three, [:join_wave, :ask_drain, :leave_wave])
+  if each(true, false) {
+    trial.sent(:undrain, false, 0s)
+  } else {
+    trial.pacing = Pacing.new(trial.situation.policy, trial.situation.campaign)
+  }
+
+  expect trial.at(29s) == :wait and trial.at(30s) == :send("a", :undrain)
+}
+
+test "an unanswered reboot is asked for again only once the boot counter has settled it" {
+  var trial = trial_of(three, [:join_wave, :ask_drain, :ask_reboot])
+  for due in [630s, 1260s] {
+    expect trial.at(due - 1s) == :wait and trial.at(due) == :send("a", :reboot)
+    trial.sent(:reboot, false, due)
+  }
+
+  expect trial.at(1h) == :idle
+}
+
+test "a reboot isn't asked for again if it was accepted, may be going on, or is no longer safe" {
+  var trial = trial_of(three, [:join_wave, :ask_drain, :ask_reboot])
+  match each(0..3) {
+    0 => trial.situation.campaign.record("a", :reboot_accepted)
+    1 => change_machine(edit trial.situation.report, "a", a => a.is_up = false)
+    else => change_machine(edit trial.situation.report, "b", b => b.is_up = false)
+  }
+
+  trial.pacing.follow(trial.situation.campaign, 0s)
+  expect trial.at(1h) == :idle
+}
+
+test "the next wave goes ahead without a machine that is overdue" {
+  trial = trial_of("a:db b:db c:db d:db", [:join_wave, :ask_drain, :ask_reboot, :reboot_accepted])
+  expect trial.at(599s) == :wait and trial.at(600s) == :start_wave(["b"])
+}
