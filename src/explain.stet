@@ -1,4 +1,5 @@
 // Puts a situation into words for the administrator.
+import ./campaign { Campaign }
 import ./fleet { Machine }
 import ./safety { Obstacle, Situation }
 import ./waves
@@ -83,4 +84,9 @@ pub fn outlook(situation: Situation) -> List<Text> {
   }
 
   lines
+}
+
+pub fn tally(campaign: Campaign) -> Text {
+  back = campaign.machines.count((_, progress) => progress.stage == :back)
+  "rebooted and back: {back} of {campaign.machines.size}"
 }

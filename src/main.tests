@@ -1,27 +1,29 @@
 // These tests run the real main against a fake management server, on a simulated machine.
 import json
-import server/scenarios {
-  CommandResult, FakeResponse, PeerRequest, Peers, peer_address, run_command, set_peer, write_file,
-}
-import ./samples { fleet_of }
+import server/scenarios { CommandResult, Peers, peer_address, run_command, set_peer, write_file }
+import ./fake_manager { FakeManager }
 
 with scenarios
+with Peers = FakeManager.new()
 
-shared type FixedFleet {}
-
-FixedFleet is Peers {
-  fn respond(edit self, _request: PeerRequest) -> FakeResponse {
-    FakeResponse { body: json.encode(fleet_of("a:db* b:db c:db d:web e:web")) }
-  }
+fn with_these(layout: Str, minimums: [(Text, Int)], story: fn()) {
+  Peers.set_up(layout, minimums)
+  services = "\{\"minimums\": {json.encode(Map.of_pairs(minimums))}\}"
+  settings: [Str] = ["MANAGER_URL={peer_address("manager")}"]
+  scenarios.run(
+    main,
+    autostart: false,
+    settings: settings,
+    files: [("services.json", services)],
+    story,
+  )
 }
-
-with Peers = FixedFleet {}
 
 fn with_fleet(story: fn()) {
-  settings: [Str] = ["MANAGER_URL={peer_address("manager")}"]
-  files: [(Str, [u8])] = [("services.json", `{"minimums": {"db": 2, "web": 1}}`)]
-  scenarios.run(main, autostart: false, settings: settings, files: files, story)
+  with_these("a:db* b:db c:db d:web e:web", [("db", 2), ("web", 1)], story)
 }
+
+fn start_campaign() -> CommandResult { run_command("start services.json campaign") }
 
 test "plan shows the waves" {
   with_fleet(() => {
@@ -64,5 +66,43 @@ test "plan fails if the server gives no report" {
       exit_code: 3,
       stderr: "rollboot: no report from the management server: the peer refused it: 401\n",
     }
+  })
+}
+
+test "a campaign reboots every machine, in the waves that were planned" {
+  with_fleet(() => {
+    expect start_campaign().exit_code == 0
+    expect Peers.rebooted == ["b", "d", "c", "e", "a"] and Peers.out_of_service().is_empty()
+  })
+}
+
+test "a campaign tells each step, and a leader hands over first" {
+  with_these("a:db* b:db", [("db", 1)], () => {
+    expected = """
+      wave 1: b
+      b: drain accepted
+      b: reboot accepted
+      b: has rebooted
+      b: undrain accepted
+      b: is back
+      wave 2: a
+      a: handover of db to b accepted
+      a: drain accepted
+      a: reboot accepted
+      a: has rebooted
+      a: undrain accepted
+      a: is back
+      rebooted and back: 2 of 2
+
+      """
+    expect start_campaign() == CommandResult { stdout: expected }
+  })
+}
+
+test "a campaign can't be started twice" {
+  with_fleet(() => {
+    expect start_campaign().exit_code == 0
+    expect start_campaign()
+      == CommandResult { exit_code: 2, stderr: "rollboot: that folder already has a campaign\n" }
   })
 }

@@ -1,0 +1,128 @@
+// A management server and its fleet. It does whatever it's asked, even to a machine that's on its
+// way down, and fails the test if that breaks a rule.
+import json
+import server/scenarios { FakeResponse, PeerRequest, Peers }
+import ./fleet { Health, Machine, Report }
+import ./samples { fleet_of }
+
+// After a reboot request, a machine looks untouched for a while, then is down, and then is up with
+// services that are still starting.
+const looks_up_for = 3s
+const boots_after = 8s
+const healthy_after = 12s
+const drains_after = 2s
+
+data Host { services: List<Text>, drained_at: Moment? = none, rebooted_at: Moment? = none }
+
+fn Host.seen(self, now: Moment) -> Machine {
+  var seen = Machine { boot: 7, is_up: true, drain: :in_service, services: Map() }
+  var health = Health.healthy
+  if @drained_at is some(at) {
+    seen.drain = if now >= at + drains_after { :drained } else { :draining }
+  }
+
+  if @rebooted_at is some(at) and now >= at + looks_up_for {
+    seen.is_up = now >= at + boots_after
+    if seen.is_up { seen.boot = 8 }
+    if now < at + healthy_after { health = :unknown }
+  }
+
+  for service in @services { seen.services[service] = health }
+  seen
+}
+
+// The truth, which the report lags behind.
+fn Host.is_working(self, now: Moment) -> Bool {
+  @drained_at is none and not (@rebooted_at is some(at) and now < at + healthy_after)
+}
+
+pub shared type FakeManager {
+  hosts: Map<Text, Host> = Map(),
+  minimums: Map<Text, Int> = Map(),
+  leaders: Map<Text, Text> = Map(),
+  pub rebooted: List<Text> = [],
+}
+
+pub fn FakeManager.new() -> FakeManager { FakeManager {} }
+
+pub fn FakeManager.set_up(edit self, layout: Str, minimums: [(Text, Int)]) {
+  report = fleet_of(layout)
+  for name, machine in report.machines { @hosts[name] = Host { services: machine.services.keys() } }
+  @leaders = report.leaders
+  @minimums = Map.of_pairs(minimums)
+}
+
+pub fn FakeManager.out_of_service(self) -> List<Text> {
+  @hosts.filter_map((name, host) => if host.drained_at is none { none } else { Text(name) })
+}
+
+fn find(hosts: Map<Text, Host>, name: Str) -> edit Host {
+  hosts.get(name) else panic("no host {name}")
+}
+
+fn FakeManager.others_working(self, service: Text, name: Str, now: Moment) -> Int {
+  @hosts.count(
+    (other, host) => other != name and host.services.has(service) and host.is_working(now)
+  )
+}
+
+fn FakeManager.expect_to_spare(self, name: Str, now: Moment) {
+  for service in find(@hosts, name).services {
+    others = @others_working(service, name, now)
+    expect @minimums.get(service) is some(minimum) and others >= minimum
+  }
+}
+
+fn FakeManager.report(self, now: Moment) -> Report {
+  var machines = Map<Text, Machine>()
+  for name, host in @hosts { machines[name] = host.seen(now) }
+  Report { machines, leaders: @leaders }
+}
+
+fn FakeManager.hand_over(edit self, request: PeerRequest) -> Int {
+  (service, to) = (request.text_at("service"), request.text_at("to"))
+  if @leaders.get(service) != request.text_at("from") { return 409 }
+  expect find(@hosts, to).services.has(service) and find(@hosts, to).is_working(request.at)
+  @leaders[service] = to
+  200
+}
+
+fn FakeManager.drain(edit self, name: Str, now: Moment) -> Int {
+  @expect_to_spare(name, now)
+  expect not @rebooted.has(Text(name))
+  if find(@hosts, name).drained_at is none { find(edit @hosts, name).drained_at = now }
+  202
+}
+
+fn FakeManager.undrain(edit self, name: Str) -> Int {
+  find(edit @hosts, name).drained_at = none
+  200
+}
+
+fn FakeManager.reboot(edit self, name: Text, boot: Int, now: Moment) -> Int {
+  expect boot == 7 and not @rebooted.has(name)
+  expect find(@hosts, name).seen(now).drain == :drained
+  @expect_to_spare(name, now)
+  for service, leader in @leaders {
+    expect leader != name or @others_working(service, name, now) == 0
+  }
+
+  find(edit @hosts, name).rebooted_at = now
+  @rebooted.push(name)
+  202
+}
+
+pub FakeManager is Peers {
+  fn respond(edit self, request: PeerRequest) -> FakeResponse {
+    status = match request.route {
+      ["GET", "fleet"] => return FakeResponse { body: json.encode(@report(request.at)) }
+      ["POST", "handover"] => @hand_over(request)
+      ["POST", "drain"] => @drain(request.text_at("machine"), request.at)
+      ["POST", "undrain"] => @undrain(request.text_at("machine"))
+      ["POST", "reboot"] => @reboot(request.text_at("machine"), request.int_at("boot"), request.at)
+      else => 404
+    }
+
+    FakeResponse { status }
+  }
+}

@@ -1,0 +1,199 @@
+// Runs a campaign: gets a report, takes one step, and repeats.
+import printf
+import tasks
+import ./campaign { Event }
+import ./explain
+import ./fleet { Report }
+import ./manager { Answer, Manager, NoReport }
+import ./pacing { Pacing, Request }
+import ./safety { Situation, is_safe_to_reboot }
+import ./steps { Step }
+import ./store
+
+const poll_interval = 1s
+
+// A slow disk or a stalled terminal can come between a report and the reboot that it allowed.
+const max_report_age = 15s
+
+type Runner {
+  manager: Manager,
+  folder: Path,
+  situation: Situation,
+  pacing: Pacing,
+  began: MonotonicTime,
+  wave_count: Int = 0,
+}
+
+// Runs until every machine is back, or nothing more can be done. Returns whether they all are.
+pub fn run(take manager: Manager, folder: Path, take situation: Situation) -> Bool {
+  pacing = Pacing.new(situation.policy, situation.campaign)
+  var runner = Runner { manager, folder, situation, pacing, began: Clock.monotonic() }
+  var last_busy = 0s
+  loop {
+    step = runner.take_turn()
+    if runner.situation.campaign.is_complete() { break }
+    if step is not :idle {
+      last_busy = runner.now()
+    } else if runner.now() >= last_busy + runner.situation.policy.blocked_time() {
+      break
+    }
+
+    if step is :wait | :idle { _ = tasks.sleep(poll_interval) }
+  }
+
+  runner.sum_up()
+  runner.situation.campaign.is_complete()
+}
+
+fn Runner.sum_up(self) {
+  @say(explain.tally(@situation.campaign))
+  for name, progress in @situation.campaign.machines {
+    if progress.stage == :back { continue }
+    reason = explain.holdup(@situation, name) else {
+      setback = @pacing.watch(name).setbacks.last() else panic("it would be in a wave otherwise")
+      "set aside: {setback}"
+    }
+
+    @say("{name}: {reason}")
+  }
+}
+
+fn Runner.now(self) -> Duration { Clock.monotonic() - @began }
+
+fn Runner.say(self, line: Str) { Console.print(printf.replace_control_chars(line)) }
+
+// Returns the step that it took.
+fn Runner.take_turn(edit self) -> Step {
+  (report, asked_at) = @wait_for_report()
+  @observe(report)
+
+  @pacing.follow(@situation.campaign, @now())
+  step = steps.next_step(@situation, @pacing, @now())
+  match step {
+    :start_wave(wave) => @start_wave(wave)
+    :send(name, :hand_over(service, to)) => @hand_over(name, service, to)
+    :send(name, :drain) => @drain(name)
+    :send(name, :reboot) => @reboot(name, asked_at)
+    :send(name, :undrain) => @undrain(name)
+    :leave_wave(name, reason) => @leave_wave(name, reason)
+    :wait | :idle => {}
+  }
+
+  step
+}
+
+// Returns a report and when it was asked for. The server may be on a machine that's rebooting, so
+// it gets as long as a machine does.
+fn Runner.wait_for_report(self) -> (Report, Duration) {
+  deadline = @now() + @situation.policy.boot_time()
+  var has_warned = false
+  loop {
+    asked_at = @now()
+    report = @manager.report() catch NoReport(e) {
+      if @now() >= deadline { fail e }
+      if not has_warned { @say("waiting for the management server: {e.reason}") }
+      has_warned = true
+      _ = tasks.sleep(poll_interval)
+      continue
+    }
+
+    return (report, asked_at)
+  }
+}
+
+fn Runner.observe(edit self, take report: Report) {
+  earlier = copy @situation.campaign
+  @situation.campaign.observe(report)
+  @situation.report = report
+  if @situation.campaign == earlier { return }
+
+  store.save(@folder, @situation.campaign)
+  for name, was in earlier.machines {
+    stage = @situation.campaign.stage(name) else panic("a campaign keeps its machines")
+    if stage.has_rebooted() and not was.stage.has_rebooted() { @say("{name}: has rebooted") }
+    if stage == :back and was.stage != :back { @say("{name}: is back") }
+  }
+}
+
+fn Runner.record(edit self, name: Str, event: Event) {
+  @situation.campaign.record(name, event)
+  store.save(@folder, @situation.campaign)
+}
+
+fn Runner.start_wave(edit self, wave: [Text]) {
+  for name in wave { @situation.campaign.record(name, :join_wave) }
+  store.save(@folder, @situation.campaign)
+  @wave_count += 1
+  @say("wave {@wave_count}: {wave.sorted().join(" ")}")
+}
+
+fn Runner.leave_wave(edit self, name: Str, reason: Str) {
+  @record(name, :leave_wave)
+  @pacing.watch(name).setbacks.push(reason)
+  @say("{name}: left the wave: {reason}")
+}
+
+fn Runner.note(edit self, name: Str, take request: Request, answer: Answer) {
+  action: Text = match request {
+    :hand_over(service, to) => "handover of {service} to {to}"
+    :drain => "drain"
+    :reboot => "reboot"
+    :undrain => "undrain"
+  }
+
+  now = @now()
+  @pacing.watch(name).note_request(request, answer == :accepted, @situation.policy, now)
+  @say(match answer {
+    :accepted => "{name}: {action} accepted"
+    :refused(reason) => "{name}: {action} refused: {reason}"
+    :not_taken(reason) => "{name}: {action} not taken: {reason}"
+    :unanswered(reason) => "{name}: {action} unanswered: {reason}"
+  })
+}
+
+fn Runner.hand_over(edit self, name: Str, service: Str, to: Str) {
+  @note(name, :hand_over(service, to), @manager.hand_over(service, name, to))
+}
+
+fn Runner.drain(edit self, name: Str) {
+  is_first = @situation.campaign.stage(name) == :chosen
+  @record(name, :ask_drain)
+  answer = @manager.drain(name)
+  if is_first and answer is :refused(_) | :not_taken(_) { @record(name, :drain_denied) }
+  @note(name, :drain, answer)
+  if answer is :refused(_) {
+    @leave_wave(name, "the management server refused to drain it")
+  }
+}
+
+fn Runner.undrain(edit self, name: Str) {
+  answer = @manager.undrain(name)
+  if answer == :accepted { @record(name, :undrained) }
+  @note(name, :undrain, answer)
+}
+
+fn Runner.reboot(edit self, name: Text, report_asked_at: Duration) {
+  proved require is_safe_to_reboot(@situation, name)
+
+  progress = @situation.campaign.machines.get(name) else panic("it's in the campaign")
+  is_first = progress.stage == :draining
+  boot = progress.boot
+  @record(name, :ask_reboot)
+  answer: Answer = if @now() - report_asked_at > max_report_age {
+    :not_taken("the report that allowed it is too old")
+  } else {
+    @manager.reboot(name, boot)
+  }
+
+  // Turning down a second request says nothing about the first, so that one stays in doubt.
+  match answer {
+    :accepted => @record(name, :reboot_accepted)
+    :refused(_) | :not_taken(_) => if is_first { @record(name, :reboot_denied) }
+    :unanswered(_) => {}
+  }
+
+  @note(name, :reboot, answer)
+  if is_first and answer is :refused(_) {
+    @leave_wave(name, "the management server refused to reboot it")
+  }
+}
