@@ -4,6 +4,7 @@
 import cli
 import io
 import printf
+import sockets
 import system
 import ./campaign { Campaign }
 import ./explain
@@ -16,8 +17,11 @@ import ./store
 
 // Reboots a fleet in waves, while every service keeps enough members running.
 type Command =
-  | plan(services: cli.File)                       // show the waves, and change nothing
-  | start(services: cli.File, campaign: cli.File)  // begin a campaign, and keep it in this folder
+  | plan(services: cli.File)                        // show the waves, and change nothing
+  | start(services: cli.File, campaign: cli.File)   // begin a campaign, and keep it in this folder
+  | resume(services: cli.File, campaign: cli.File)  // carry on with a campaign that stopped
+  // show a campaign's progress, and change nothing
+  | status(services: cli.File, campaign: cli.File)
 
 Command is cli.Cli
 
@@ -48,14 +52,35 @@ fn lock(folder: Path) -> io.Lock {
   }
 }
 
+fn load_campaign(folder: Path) -> Campaign {
+  saved = store.load(folder) catch e { fail Failure.cannot_start("can't read the campaign: {e}") }
+  saved else fail Failure.cannot_start("that folder has no campaign: use `rollboot start`")
+}
+
+fn print_lines(lines: [Text]) {
+  for line in lines { Console.print(printf.replace_control_chars(line)) }
+}
+
 fn plan(services: cli.File) -> u8 {
   rules = read_policy(services)
   report = first_report(connect())
   situation = Situation { policy: rules, campaign: Campaign.new(report), report }
-  for line in explain.outlook(situation) { Console.print(printf.replace_control_chars(line)) }
+  print_lines(explain.outlook(situation))
   if report.machines.any((name, _) => situation.obstacle(name, [name]) is not none) { 1 } else { 0 }
 }
 
+// This takes no lock and saves nothing, so it works beside a running campaign.
+fn status(services: cli.File, folder: Path) -> u8 {
+  rules = read_policy(services)
+  var campaign = load_campaign(folder)
+  report = first_report(connect())
+  campaign.observe(report)
+  print_lines([explain.tally(campaign)])
+  print_lines(explain.outlook(Situation { policy: rules, campaign, report }))
+  if campaign.is_complete() { 0 } else { 1 }
+}
+
+// Starting and resuming are separate, so that a mistyped folder can't reboot the fleet again.
 fn start(services: cli.File, folder: Path) -> u8 {
   rules = read_policy(services)
   server = connect()
@@ -63,7 +88,7 @@ fn start(services: cli.File, folder: Path) -> u8 {
   _lock = lock(folder)
   is_taken = store.exists(folder) catch e { fail Failure.cannot_start("{e}") }
   if is_taken {
-    fail Failure.cannot_start("that folder already has a campaign")
+    fail Failure.cannot_start("that folder already has a campaign: use `rollboot resume`")
   }
 
   report = first_report(server)
@@ -72,8 +97,20 @@ fn start(services: cli.File, folder: Path) -> u8 {
   carry_out(server, folder, Situation { policy: rules, campaign, report })
 }
 
-fn carry_out(take server: Manager, folder: Path, take situation: Situation) -> u8 {
-  is_complete = runner.run(server, folder, situation) catch e {
+fn resume(services: cli.File, folder: Path) -> u8 {
+  rules = read_policy(services)
+  server = connect()
+  _lock = lock(folder)
+  campaign = load_campaign(folder)
+  carry_out(server, folder, Situation { policy: rules, campaign, report: first_report(server) })
+}
+
+fn carry_out(server: Manager, folder: Path, situation: Situation) -> u8 {
+  // A dropped terminal sends SIGHUP. Any other signal ends the run, which is safe at any moment.
+  is_complete = sockets.ignore_signals(
+    [:hup],
+    () => runner.run(server, folder, situation),
+  ) catch e {
     fail Failure.stopped(match e {
       NoReport(outage) => "no report from the management server: {outage.reason}"
       io.Error(reason) => "can't save the campaign: {reason}"
@@ -87,6 +124,8 @@ fn perform(command: Command) -> u8 {
   match command {
     :plan(services) => plan(services)
     :start(services, folder) => start(services, folder.path())
+    :resume(services, folder) => resume(services, folder.path())
+    :status(services, folder) => status(services, folder.path())
   }
 }
 

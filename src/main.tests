@@ -1,6 +1,10 @@
 // These tests run the real main against a fake management server, on a simulated machine.
 import json
-import server/scenarios { CommandResult, Peers, peer_address, run_command, set_peer, write_file }
+import tasks
+import server/scenarios {
+  CommandResult, Peers, peer_address, read_file, run_command, set_peer, start_command, wait,
+  write_file,
+}
 import ./fake_manager { FakeManager }
 
 with scenarios
@@ -24,6 +28,11 @@ fn with_fleet(story: fn()) {
 }
 
 fn start_campaign() -> CommandResult { run_command("start services.json campaign") }
+fn resume_campaign() -> CommandResult { run_command("resume services.json campaign") }
+
+fn expect_all_done(count: Int) {
+  expect Peers.rebooted.size == count and Peers.out_of_service().is_empty()
+}
 
 test "plan shows the waves" {
   with_fleet(() => {
@@ -102,7 +111,80 @@ test "a campaign tells each step, and a leader hands over first" {
 test "a campaign can't be started twice" {
   with_fleet(() => {
     expect start_campaign().exit_code == 0
-    expect start_campaign()
-      == CommandResult { exit_code: 2, stderr: "rollboot: that folder already has a campaign\n" }
+    expect start_campaign() == CommandResult {
+      exit_code: 2,
+      stderr: "rollboot: that folder already has a campaign: use `rollboot resume`\n",
+    }
+  })
+}
+
+test "a campaign goes on when its terminal drops, and its log has the rest" {
+  with_fleet(() => {
+    process = start_command("start services.json campaign")
+    wait(5s)
+    process.close_output()
+    process.signal(:hup)
+    expect process.wait_for_exit(10m) == 0
+    expect_all_done(5)
+    expect read_file("campaign/log") is some(log) and log.ends_with(" rebooted and back: 5 of 5\n")
+  })
+}
+
+test "a campaign that's stopped at any stage can be resumed" {
+  with_fleet(() => {
+    process = start_command("start services.json campaign")
+    wait(each(1s, 3s, 6s, 11s, 15s, 29s, 40s))
+    process.signal(each(:kill, :int))
+    expect process.wait_for_exit(1s) is some(code) and code != 0
+
+    expect resume_campaign().exit_code == 0
+    expect_all_done(5)
+    expect resume_campaign() == CommandResult { stdout: "rebooted and back: 5 of 5\n" }
+  })
+}
+
+test "status works beside a running campaign, and a second run is kept out" {
+  with_fleet(() => {
+    process = start_command("start services.json campaign")
+    wait(7s)
+    expected = """
+      rebooted and back: 0 of 5
+      a: blocked: db needs 2 members and would have 1 (b is down)
+      b: its reboot was accepted, and it's down
+      c: blocked: db needs 2 members and would have 1 (b is down)
+      d: its reboot was accepted, and it's down
+      e: blocked: web needs 1 member and would have 0 (d is down)
+
+      """
+    expect run_command("status services.json campaign")
+      == CommandResult { exit_code: 1, stdout: expected }
+
+    busy = CommandResult { exit_code: 2, stderr: "rollboot: the campaign is already running\n" }
+    expect resume_campaign() == busy and start_campaign() == busy
+    expect process.wait_for_exit(10m) == 0
+    expect run_command("status services.json campaign")
+      == CommandResult { stdout: "rebooted and back: 5 of 5\n" }
+  })
+}
+
+test "of two people who start at once, one runs the campaign" {
+  with_fleet(() => {
+    codes = simulate(only: [], () => tasks.map_index(2, _ => start_campaign().exit_code))
+    expect codes.sorted() == [0, 2]
+    expect_all_done(5)
+  })
+}
+
+test "a missing or damaged campaign is never started over" {
+  with_fleet(() => {
+    expect resume_campaign().exit_code == 2
+
+    write_file("campaign/other", "")
+    expect resume_campaign().stderr
+      == "rollboot: that folder has no campaign: use `rollboot start`\n"
+
+    write_file("campaign/campaign.json", `{"machines": {"a": {"boot"`)
+    expect resume_campaign().stderr.starts_with("rollboot: can't read the campaign: ")
+    expect start_campaign().exit_code == 2 and Peers.rebooted.is_empty()
   })
 }

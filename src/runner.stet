@@ -1,4 +1,5 @@
 // Runs a campaign: gets a report, takes one step, and repeats.
+import io
 import printf
 import tasks
 import ./campaign { Event }
@@ -60,7 +61,12 @@ fn Runner.sum_up(self) {
 
 fn Runner.now(self) -> Duration { Clock.monotonic() - @began }
 
-fn Runner.say(self, line: Str) { Console.print(printf.replace_control_chars(line)) }
+// The terminal may be gone, and that mustn't strand a wave halfway. The log has the same lines.
+fn Runner.say(self, message: Str) {
+  line = printf.replace_control_chars(message)
+  store.add_to_log(@folder, line) catch e { io.print_error("rollboot: can't write the log: {e}") }
+  io.write_stdout("{line}\n") catch _ {}
+}
 
 // Returns the step that it took.
 fn Runner.take_turn(edit self) -> Step {
