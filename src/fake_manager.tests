@@ -12,19 +12,42 @@ const boots_after = 8s
 const healthy_after = 12s
 const drains_after = 2s
 
-data Host { services: List<Text>, drained_at: Moment? = none, rebooted_at: Moment? = none }
+const no_response = 0  // as a status
+
+pub type Fault =
+  | dead
+  | never_boots
+  | never_recovers
+  | never_drains
+  | refuses_to_lead
+  | refuses_drain
+  | refuses_reboot
+  | loses_reboot_request  // once
+  | loses_reboot_reply
+
+data Host {
+  services: List<Text>,
+  fault: Fault? = none,
+  drained_at: Moment? = none,
+  rebooted_at: Moment? = none,
+}
 
 fn Host.seen(self, now: Moment) -> Machine {
-  var seen = Machine { boot: 7, is_up: true, drain: :in_service, services: Map() }
+  var seen = Machine { boot: 7, is_up: @fault != :dead, drain: :in_service, services: Map() }
   var health = Health.healthy
   if @drained_at is some(at) {
-    seen.drain = if now >= at + drains_after { :drained } else { :draining }
+    seen.drain = if now >= at + drains_after and @fault != :never_drains {
+      :drained
+    } else {
+      :draining
+    }
   }
 
   if @rebooted_at is some(at) and now >= at + looks_up_for {
-    seen.is_up = now >= at + boots_after
+    seen.is_up = now >= at + boots_after and @fault != :never_boots
     if seen.is_up { seen.boot = 8 }
     if now < at + healthy_after { health = :unknown }
+    if @fault == :never_recovers { health = :unhealthy }
   }
 
   for service in @services { seen.services[service] = health }
@@ -33,23 +56,34 @@ fn Host.seen(self, now: Moment) -> Machine {
 
 // The truth, which the report lags behind.
 fn Host.is_working(self, now: Moment) -> Bool {
-  @drained_at is none and not (@rebooted_at is some(at) and now < at + healthy_after)
+  if @fault == :dead or @drained_at is not none { return false }
+  at = @rebooted_at else return true
+  now >= at + healthy_after and @fault is not some(:never_boots | :never_recovers)
 }
 
 pub shared type FakeManager {
   hosts: Map<Text, Host> = Map(),
-  minimums: Map<Text, Int> = Map(),
+  minimums: Map<Text, Size> = Map(),
   leaders: Map<Text, Text> = Map(),
   pub rebooted: List<Text> = [],
 }
 
 pub fn FakeManager.new() -> FakeManager { FakeManager {} }
 
-pub fn FakeManager.set_up(edit self, layout: Str, minimums: [(Text, Int)]) {
+pub fn FakeManager.set_up(edit self, layout: Str, minimums: [(Text, Size)]) {
   report = fleet_of(layout)
   for name, machine in report.machines { @hosts[name] = Host { services: machine.services.keys() } }
   @leaders = report.leaders
   @minimums = Map.of_pairs(minimums)
+}
+
+pub fn FakeManager.set_fault(edit self, name: Str, fault: Fault?) {
+  find(edit @hosts, name).fault = fault
+}
+
+// Another administrator's doing.
+pub fn FakeManager.drain_by_hand(edit self, name: Str) {
+  find(edit @hosts, name).drained_at = Moment.epoch()
 }
 
 pub fn FakeManager.out_of_service(self) -> List<Text> {
@@ -83,6 +117,7 @@ fn FakeManager.hand_over(edit self, request: PeerRequest) -> Int {
   (service, to) = (request.text_at("service"), request.text_at("to"))
   if @leaders.get(service) != request.text_at("from") { return 409 }
   expect find(@hosts, to).services.has(service) and find(@hosts, to).is_working(request.at)
+  if find(@hosts, to).fault == :refuses_to_lead { return 409 }
   @leaders[service] = to
   200
 }
@@ -90,6 +125,7 @@ fn FakeManager.hand_over(edit self, request: PeerRequest) -> Int {
 fn FakeManager.drain(edit self, name: Str, now: Moment) -> Int {
   @expect_to_spare(name, now)
   expect not @rebooted.has(Text(name))
+  if find(@hosts, name).fault == :refuses_drain { return 409 }
   if find(@hosts, name).drained_at is none { find(edit @hosts, name).drained_at = now }
   202
 }
@@ -107,9 +143,16 @@ fn FakeManager.reboot(edit self, name: Text, boot: Int, now: Moment) -> Int {
     expect leader != name or @others_working(service, name, now) == 0
   }
 
-  find(edit @hosts, name).rebooted_at = now
+  edit host = find(edit @hosts, name)
+  if host.fault == :refuses_reboot { return 403 }
+  if host.fault == :loses_reboot_request {
+    host.fault = none
+    return no_response
+  }
+
+  host.rebooted_at = now
   @rebooted.push(name)
-  202
+  if host.fault == :loses_reboot_reply { no_response } else { 202 }
 }
 
 pub FakeManager is Peers {

@@ -2,18 +2,29 @@
 import json
 import tasks
 import server/scenarios {
-  CommandResult, Peers, peer_address, read_file, run_command, set_peer, start_command, wait,
-  write_file,
+  CommandResult, Peers, peer_address, read_file, run_command, set_peer, set_peer_deadline,
+  set_peer_behavior, Behavior, checkpoint, start_command, wait, write_file,
 }
-import ./fake_manager { FakeManager }
+import ./fake_manager { FakeManager, Fault }
 
 with scenarios
 with Peers = FakeManager.new()
 
-fn with_these(layout: Str, minimums: [(Text, Int)], story: fn()) {
+fn with_these(layout: Str, minimums: [(Text, Size)], story: fn()) {
   Peers.set_up(layout, minimums)
-  services = "\{\"minimums\": {json.encode(Map.of_pairs(minimums))}\}"
+
+  // Short time limits, since each simulated second costs a report.
+  rules = Policy {
+    minimums: Map.of_pairs(minimums),
+    request_seconds: 5,
+    drain_seconds: 20,
+    boot_seconds: 30,
+    blocked_seconds: 5,
+  }
+
+  services = json.encode(rules)
   settings: [Str] = ["MANAGER_URL={peer_address("manager")}"]
+  set_peer_deadline("manager", 5s)
   scenarios.run(
     main,
     autostart: false,
@@ -33,6 +44,8 @@ fn resume_campaign() -> CommandResult { run_command("resume services.json campai
 fn expect_all_done(count: Int) {
   expect Peers.rebooted.size == count and Peers.out_of_service().is_empty()
 }
+
+// ## Planning
 
 test "plan shows the waves" {
   with_fleet(() => {
@@ -77,6 +90,8 @@ test "plan fails if the server gives no report" {
     }
   })
 }
+
+// ## Running and resuming
 
 test "a campaign reboots every machine, in the waves that were planned" {
   with_fleet(() => {
@@ -186,5 +201,139 @@ test "a missing or damaged campaign is never started over" {
     write_file("campaign/campaign.json", `{"machines": {"a": {"boot"`)
     expect resume_campaign().stderr.starts_with("rollboot: can't read the campaign: ")
     expect start_campaign().exit_code == 2 and Peers.rebooted.is_empty()
+  })
+}
+
+// ## Machines that fail
+
+fn wave_lines(run: CommandResult) -> List<Text> {
+  run.stdout.lines().filter(line => line.starts_with("wave ")).map(line => Text(line))
+}
+
+// The lines from the tally on.
+fn summary(run: CommandResult) -> List<Text> {
+  lines = run.stdout.lines().map(line => Text(line))
+  copy lines[
+    lines.find_where(line => line.starts_with("rebooted and back")) else panic("no tally")..
+  ]
+}
+
+test "later waves shrink when a machine doesn't come back" {
+  with_these("a:web b:web c:web d:web", [("web", 2)], () => {
+    Peers.set_fault("a", :never_boots)
+    run = start_campaign()
+    expect run.exit_code == 1 and wave_lines(run) == ["wave 1: a b", "wave 2: c", "wave 3: d"]
+    expect summary(run)
+      == ["rebooted and back: 3 of 4", "a: its reboot was accepted, and it's down"]
+  })
+}
+
+test "an unhealthy machine isn't back, and blocks its service until it's mended" {
+  with_fleet(() => {
+    Peers.set_fault("b", :never_recovers)
+    run = start_campaign()
+    expect run.exit_code == 1
+    expect summary(run) == [
+      "rebooted and back: 2 of 5",
+      "a: blocked: db needs 2 members and would have 1 (b isn't back)",
+      "b: it has rebooted, but db isn't healthy",
+      "c: blocked: db needs 2 members and would have 1 (b isn't back)",
+    ]
+
+    Peers.set_fault("b", none)
+    expect resume_campaign().exit_code == 0
+    expect_all_done(5)
+  })
+}
+
+test "a machine is put back unrebooted if another member dies during its drain" {
+  with_these("a:db b:db c:db", [("db", 2)], () => {
+    process = start_command("start services.json campaign")
+    wait(1s)
+    Peers.set_fault("c", :dead)
+    expect process.wait_for_exit(10m) == 1
+    expect process.stdout()
+      .contains("a: left the wave: db needs 2 members and would have 1 (c is down)\n")
+    expect_all_done(0)
+  })
+}
+
+test "a machine that won't cooperate is set aside, and the others go on" {
+  (fault, reason) = each(
+    (Fault.never_drains, "it didn't drain in time"),
+    (Fault.refuses_drain, "the management server refused to drain it"),
+    (Fault.refuses_reboot, "the management server refused to reboot it"),
+  )
+  with_fleet(() => {
+    Peers.set_fault("b", fault)
+    run = start_campaign()
+    expect run.exit_code == 1
+      and summary(run) == ["rebooted and back: 4 of 5", "b: set aside: {reason}"]
+    expect_all_done(4)
+  })
+}
+
+test "a leader tries another successor, and isn't rebooted if none will take over" {
+  with_these("a:db* b:db c:db", [("db", 2)], () => {
+    for name in ["b", "c"] { Peers.set_fault(name, :refuses_to_lead) }
+    expect summary(start_campaign())
+      == ["rebooted and back: 2 of 3", "a: set aside: it didn't hand over db in time"]
+
+    Peers.set_fault("c", none)
+    expect resume_campaign().exit_code == 0
+    expect_all_done(3)
+  })
+}
+
+test "someone else's drain counts as down, and is left in place" {
+  with_these("a:web b:web c:web", [("web", 1)], () => {
+    Peers.drain_by_hand("a")
+    run = start_campaign()
+    expect wave_lines(run) == ["wave 1: b", "wave 2: c"]
+    expect summary(run) == ["rebooted and back: 2 of 3", "a: blocked: someone else has drained it"]
+    expect Peers.out_of_service() == ["a"]
+  })
+}
+
+test "the boot counter settles an unanswered request, either way" {
+  (fault, requests) = each((Fault.loses_reboot_reply, 5), (Fault.loses_reboot_request, 6))
+  with_fleet(() => {
+    Peers.set_fault("b", fault)
+    since = checkpoint()
+    expect start_campaign().exit_code == 0
+    expect since.outgoing_calls("POST /reboot").size == requests
+    expect_all_done(5)
+  })
+}
+
+data DrawnHost { hosts_db: Bool, hosts_web: Bool, fault: Fault? }
+type Few = Size where it <= 3
+
+// The fake checks the rules at each request, so this only has to look at the ending.
+test "any small fleet is rebooted safely, and every machine that's left is explained" (
+  hosts: [DrawnHost; 5],
+  db: Few,
+  web: Few,
+) {
+  var entries = List<Text>()
+  for i, host in hosts {
+    var services = List<Text>()
+    if host.hosts_db { services.push("db*") }
+    if host.hosts_web { services.push("web*") }
+    entries.push(if services.is_empty() { "m{i}" } else { "m{i}:{services.join(",")}" })
+  }
+
+  with_these(entries.join(" "), [("db", db), ("web", web)], () => {
+    for i, host in hosts { Peers.set_fault("m{i}", host.fault) }
+    run = start_campaign()
+    var left = List<Text>()
+    for i, host in hosts {
+      is_back =
+        Peers.rebooted.has("m{i}") and host.fault is not some(:never_boots | :never_recovers)
+      if not is_back { left.push("m{i}") }
+    }
+
+    expect run.exit_code == if left.is_empty() { 0 } else { 1 }
+    expect summary(run)[1..].map(line => Text(line.cut(':').0)) == left
   })
 }
