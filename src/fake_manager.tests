@@ -28,11 +28,11 @@ pub type Fault =
 data Host {
   services: List<Text>,
   fault: Fault? = none,
-  drained_at: Moment? = none,
-  rebooted_at: Moment? = none,
+  drained_at: MonotonicTime? = none,
+  rebooted_at: MonotonicTime? = none,
 }
 
-fn Host.seen(self, now: Moment) -> Machine {
+fn Host.seen(self, now: MonotonicTime) -> Machine {
   var seen = Machine { boot: 7, is_up: @fault != :dead, drain: :in_service, services: Map() }
   var health = Health.healthy
   if @drained_at is some(at) {
@@ -55,7 +55,7 @@ fn Host.seen(self, now: Moment) -> Machine {
 }
 
 // The truth, which the report lags behind.
-fn Host.is_working(self, now: Moment) -> Bool {
+fn Host.is_working(self, now: MonotonicTime) -> Bool {
   if @fault == :dead or @drained_at is not none { return false }
   at = @rebooted_at else return true
   now >= at + healthy_after and @fault is not some(:never_boots | :never_recovers)
@@ -83,7 +83,7 @@ pub fn FakeManager.set_fault(edit self, name: Str, fault: Fault?) {
 
 // Another administrator's doing.
 pub fn FakeManager.drain_by_hand(edit self, name: Str) {
-  find(edit @hosts, name).drained_at = Moment.epoch()
+  find(edit @hosts, name).drained_at = Clock.monotonic()
 }
 
 pub fn FakeManager.out_of_service(self) -> List<Text> {
@@ -94,35 +94,35 @@ fn find(hosts: Map<Text, Host>, name: Str) -> edit Host {
   hosts.get(name) else panic("no host {name}")
 }
 
-fn FakeManager.others_working(self, service: Text, name: Str, now: Moment) -> Int {
+fn FakeManager.others_working(self, service: Text, name: Str, now: MonotonicTime) -> Int {
   @hosts.count(
     (other, host) => other != name and host.services.has(service) and host.is_working(now)
   )
 }
 
-fn FakeManager.expect_to_spare(self, name: Str, now: Moment) {
+fn FakeManager.expect_to_spare(self, name: Str, now: MonotonicTime) {
   for service in find(@hosts, name).services {
     others = @others_working(service, name, now)
     expect @minimums.get(service) is some(minimum) and others >= minimum
   }
 }
 
-fn FakeManager.report(self, now: Moment) -> Report {
+fn FakeManager.report(self, now: MonotonicTime) -> Report {
   var machines = Map<Text, Machine>()
   for name, host in @hosts { machines[name] = host.seen(now) }
   Report { machines, leaders: @leaders }
 }
 
-fn FakeManager.hand_over(edit self, request: PeerRequest) -> Int {
+fn FakeManager.hand_over(edit self, request: PeerRequest, now: MonotonicTime) -> Int {
   (service, to) = (request.text_at("service"), request.text_at("to"))
   if @leaders.get(service) != request.text_at("from") { return 409 }
-  expect find(@hosts, to).services.has(service) and find(@hosts, to).is_working(request.at)
+  expect find(@hosts, to).services.has(service) and find(@hosts, to).is_working(now)
   if find(@hosts, to).fault == :refuses_to_lead { return 409 }
   @leaders[service] = to
   200
 }
 
-fn FakeManager.drain(edit self, name: Str, now: Moment) -> Int {
+fn FakeManager.drain(edit self, name: Str, now: MonotonicTime) -> Int {
   @expect_to_spare(name, now)
   expect not @rebooted.has(Text(name))
   if find(@hosts, name).fault == :refuses_drain { return 409 }
@@ -135,7 +135,7 @@ fn FakeManager.undrain(edit self, name: Str) -> Int {
   200
 }
 
-fn FakeManager.reboot(edit self, name: Text, boot: Int, now: Moment) -> Int {
+fn FakeManager.reboot(edit self, name: Text, boot: Int, now: MonotonicTime) -> Int {
   expect boot == 7 and not @rebooted.has(name)
   expect find(@hosts, name).seen(now).drain == :drained
   @expect_to_spare(name, now)
@@ -157,12 +157,13 @@ fn FakeManager.reboot(edit self, name: Text, boot: Int, now: Moment) -> Int {
 
 pub FakeManager is Peers {
   fn respond(edit self, request: PeerRequest) -> FakeResponse {
+    now = Clock.monotonic()  // `request.at` would follow jumps in the administrator's date.
     status = match request.route {
-      ["GET", "fleet"] => return FakeResponse { body: json.encode(@report(request.at)) }
-      ["POST", "handover"] => @hand_over(request)
-      ["POST", "drain"] => @drain(request.text_at("machine"), request.at)
+      ["GET", "fleet"] => return FakeResponse { body: json.encode(@report(now)) }
+      ["POST", "handover"] => @hand_over(request, now)
+      ["POST", "drain"] => @drain(request.text_at("machine"), now)
       ["POST", "undrain"] => @undrain(request.text_at("machine"))
-      ["POST", "reboot"] => @reboot(request.text_at("machine"), request.int_at("boot"), request.at)
+      ["POST", "reboot"] => @reboot(request.text_at("machine"), request.int_at("boot"), now)
       else => 404
     }
 

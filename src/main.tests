@@ -2,8 +2,8 @@
 import json
 import tasks
 import server/scenarios {
-  CommandResult, Peers, peer_address, read_file, run_command, set_peer, set_peer_deadline,
-  set_peer_behavior, Behavior, checkpoint, start_command, wait, write_file,
+  CommandResult, Peers, peer_address, read_file, run_command, set_disk_fault, set_peer,
+  set_peer_deadline, set_peer_behavior, Behavior, checkpoint, start_command, wait, write_file,
 }
 import ./fake_manager { FakeManager, Fault }
 
@@ -328,12 +328,128 @@ test "any small fleet is rebooted safely, and every machine that's left is expla
     run = start_campaign()
     var left = List<Text>()
     for i, host in hosts {
-      is_back =
-        Peers.rebooted.has("m{i}") and host.fault is not some(:never_boots | :never_recovers)
+      stays_ill = host.fault == :never_recovers and (host.hosts_db or host.hosts_web)
+      is_back = Peers.rebooted.has("m{i}") and host.fault != :never_boots and not stays_ill
       if not is_back { left.push("m{i}") }
     }
 
     expect run.exit_code == if left.is_empty() { 0 } else { 1 }
     expect summary(run)[1..].map(line => Text(line.cut(':').0)) == left
+  })
+}
+
+// ## A server, a network and a disk that fail
+
+// Does what the administrator would, once the trouble is over.
+fn finish_campaign() -> CommandResult {
+  if read_file("campaign/campaign.json") is none { start_campaign() } else { resume_campaign() }
+}
+
+test "whatever fails, each machine is rebooted once and no minimum is broken" {
+  set_time_limit(120s)
+  with_these("a:db* b:db", [("db", 1)], () => {
+    _ = simulate(() => start_campaign())
+    expect finish_campaign().exit_code == 0
+    expect_all_done(2)
+  })
+}
+
+test "a campaign gets through a flaky server and repeated kills" (kills: [Lifetime; 3]) {
+  set_time_limit(120s)
+  with_these("a:db*,web b:db c:db,web*", [("db", 2), ("web", 1)], () => {
+    set_peer("manager", :flaky(30))
+    for seconds in kills {
+      command = if read_file("campaign/campaign.json") is none { "start" } else { "resume" }
+      process = start_command("{command} services.json campaign")
+      wait(1s * seconds)
+      process.signal(:kill)
+      _ = process.wait_for_exit(1s)
+    }
+
+    set_peer("manager", :ok)
+    expect finish_campaign().exit_code == 0
+    expect_all_done(3)
+  })
+}
+
+type Lifetime = Int where 1 <= it <= 90
+
+test "a reboot that happens after an error reply is waited for, and not asked for again" {
+  with_fleet(() => {
+    set_peer_behavior("manager", Behavior { path: "/reboot", response: :late(4s) })
+    since = checkpoint()
+    expect start_campaign().exit_code == 0 and since.outgoing_calls("POST /reboot").size == 5
+    expect_all_done(5)
+  })
+}
+
+test "a reboot that's never answered keeps its machine counted as down" {
+  with_these("a:db b:db", [("db", 1)], () => {
+    set_peer_behavior("manager", Behavior { path: "/reboot", response: :stall })
+    since = checkpoint()
+    expect summary(start_campaign()) == [
+      "rebooted and back: 0 of 2",
+      "a: its reboot request went unanswered, and its boot counter hasn't gone up",
+      "b: blocked: db needs 1 member and would have 0 (a isn't back)",
+    ]
+    expect since.outgoing_calls("POST /reboot").size == 3
+
+    // A refusal now doesn't show that the earlier requests had no effect.
+    set_peer_behavior("manager", Behavior { path: "/reboot", response: :status(409) })
+    expect resume_campaign().exit_code == 1 and Peers.out_of_service() == ["a"]
+  })
+}
+
+test "a server that's always too busy for a request doesn't keep the command for ever" {
+  with_these("a:db* b:db", [("db", 1)], () => {
+    path = each("/drain", "/reboot")
+    set_peer_behavior("manager", Behavior { path, response: :status(429) })
+    expect start_campaign().exit_code == 1
+    expect_all_done(0)
+  })
+}
+
+test "a machine that can't be undrained isn't back" {
+  with_these("a:db b:db", [("db", 1)], () => {
+    set_peer_behavior("manager", Behavior { path: "/undrain", response: :status(403) })
+    expect summary(start_campaign())[1] == "a: it has rebooted, but it's still drained"
+    expect Peers.rebooted == ["a"]
+  })
+}
+
+test "a short outage is waited out, and a long one stops the run" {
+  (outage, exit_code) = each((20s, 0), (1m, 3))
+  with_fleet(() => {
+    process = start_command("start services.json campaign")
+    wait(5s)
+    set_peer("manager", :down)
+    wait(outage)
+    set_peer("manager", :ok)
+    expect process.wait_for_exit(10m) == exit_code and resume_campaign().exit_code == 0
+    expect_all_done(5)
+  })
+}
+
+test "a report that has gone stale during a slow save allows no reboot" {
+  with_these("a:db b:db", [("db", 1)], () => {
+    process = start_command("start services.json campaign")
+    wait(1s)
+    set_disk_fault(:slow(20s))
+    wait(2m)
+    expect Peers.rebooted.is_empty()
+
+    set_disk_fault(:ok)
+    expect process.wait_for_exit(10m) == 0
+    expect process.stdout().contains("a: reboot not taken: the report that allowed it is too old\n")
+  })
+}
+
+test "the token goes to the server, and isn't printed" {
+  with_fleet(() => {
+    since = checkpoint()
+    run = run_command("MANAGER_TOKEN=placeholder start services.json campaign")
+    expect run.exit_code == 0 and not run.stdout.contains("placeholder")
+    expect since.outgoing_calls("POST")
+      .all(call => call.header("authorization") == "Bearer placeholder")
   })
 }
