@@ -65,6 +65,7 @@ pub shared type FakeManager {
   hosts: Map<Text, Host> = Map(),
   minimums: Map<Text, Size> = Map(),
   leaders: Map<Text, Text> = Map(),
+  report_delay: Duration = 0s,
   pub rebooted: List<Text> = [],
 }
 
@@ -80,6 +81,8 @@ pub fn FakeManager.set_up(edit self, layout: Str, minimums: [(Text, Size)]) {
 pub fn FakeManager.set_fault(edit self, name: Str, fault: Fault?) {
   find(edit @hosts, name).fault = fault
 }
+
+pub fn FakeManager.delay_reports(edit self, delay: Duration) { @report_delay = delay }
 
 // Another administrator's doing.
 pub fn FakeManager.drain_by_hand(edit self, name: Str) {
@@ -159,7 +162,10 @@ pub FakeManager is Peers {
   fn respond(edit self, request: PeerRequest) -> FakeResponse {
     now = Clock.monotonic()  // `request.at` would follow jumps in the administrator's date.
     status = match request.route {
-      ["GET", "fleet"] => return FakeResponse { body: json.encode(@report(now)) }
+      ["GET", "fleet"] => return FakeResponse {
+        body: json.encode(@report(now)),
+        delay_ms: @report_delay.ms(),
+      }
       ["POST", "handover"] => @hand_over(request, now)
       ["POST", "drain"] => @drain(request.text_at("machine"), now)
       ["POST", "undrain"] => @undrain(request.text_at("machine"))

@@ -3,7 +3,8 @@ import json
 import tasks
 import server/scenarios {
   CommandResult, Peers, peer_address, read_file, run_command, set_disk_fault, set_peer,
-  set_peer_deadline, set_peer_behavior, Behavior, checkpoint, start_command, wait, write_file,
+  set_peer_deadline, set_peer_behavior, Behavior, becomes_true, checkpoint, start_command, wait,
+  write_file,
 }
 import ./fake_manager { FakeManager, Fault }
 
@@ -380,6 +381,18 @@ test "a reboot that happens after an error reply is waited for, and not asked fo
     since = checkpoint()
     expect start_campaign().exit_code == 0 and since.outgoing_calls("POST /reboot").size == 5
     expect_all_done(5)
+  })
+}
+
+test "a slow report doesn't settle a request that was still on its way when it was made" {
+  with_these("a:db b:db", [("db", 1)], () => {
+    process = start_command("start services.json campaign")
+    set_peer_behavior("manager", Behavior { path: "/drain", response: :late(4s) })
+    since = checkpoint()
+    expect becomes_true(1s, () => process.stdout().contains("a: drain unanswered"))
+    Peers.delay_reports(6s)
+    expect becomes_true(1m, () => not Peers.rebooted.is_empty())
+    expect since.outgoing_calls("POST /drain").size == 1
   })
 }
 

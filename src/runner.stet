@@ -73,8 +73,9 @@ fn Runner.take_turn(edit self) -> Step {
   (report, asked_at) = @wait_for_report()
   @observe(report)
 
+  // A wait is over only if it was over before the report was made, or that could miss its outcome.
   @pacing.follow(@situation.campaign, @now())
-  step = steps.next_step(@situation, @pacing, @now())
+  step = steps.next_step(@situation, @pacing, asked_at)
   match step {
     :start_wave(wave) => @start_wave(wave)
     :send(name, :hand_over(service, to)) => @hand_over(name, service, to)
