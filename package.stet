@@ -5,3 +5,4 @@ limits src/main.stet
   may connect to $MANAGER_URL with MANAGER_TOKEN
   may read args
   may edit $2
+  only src/manager may use network

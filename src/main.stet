@@ -15,6 +15,9 @@ import ./runner
 import ./safety { Situation }
 import ./store
 
+// The claims on `Runner.reboot` cover every reboot that the program asks for.
+claim never uses Manager.reboot except [runner.Runner.reboot]
+
 // Reboots a fleet in waves, while every service keeps enough members running.
 type Command =
   | plan(services: cli.File)                        // show the waves, and change nothing

@@ -70,6 +70,13 @@ fn Runner.say(self, message: Str) {
 
 // Returns the step that it took.
 fn Runner.take_turn(edit self) -> Step {
+  // A reboot is judged by the report that this turn got, and by the administrator's minimums.
+  claim before Runner.reboot(runner, _, _) {
+    last Manager.report returned report
+      and identical(runner.situation.report, report)
+      and identical(runner.situation.policy, old @situation.policy)
+  }
+
   (report, asked_at) = @wait_for_report()
   @observe(report)
 
@@ -181,6 +188,22 @@ fn Runner.undrain(edit self, name: Str) {
 
 fn Runner.reboot(edit self, name: Text, report_asked_at: Duration) {
   proved require is_safe_to_reboot(@situation, name)
+
+  // There's one request, for the machine and the boot that were checked, and it's saved first.
+  claim Manager.reboot.calls.size <= 1
+  claim before Manager.reboot(_, machine, boot) {
+    machine == name
+      and (old @situation.report).machines.get(name)?.boot == boot
+      and last store.save(_, saved) returned _
+      and saved.stage(name) == :asked
+  }
+
+  // A request that may have worked is never forgotten.
+  claim if Manager.reboot returned :accepted { @situation.campaign.stage(name) == :accepted }
+  claim if Manager.reboot returned :unanswered(_) { @situation.campaign.stage(name) == :asked }
+  claim if (old @situation.campaign).stage(name) == :asked {
+    @situation.campaign.stage(name) is some(:asked | :accepted)
+  }
 
   progress = @situation.campaign.machines.get(name) else panic("it's in the campaign")
   is_first = progress.stage == :draining
