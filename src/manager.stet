@@ -1,8 +1,9 @@
 // The management server's API. Nothing else in the program uses the network.
+import client
 import error
 import json
 import settings
-import web
+import web { Http }
 import ./fleet { Report }
 
 pub type Manager { api: web.Client }
@@ -19,11 +20,20 @@ pub fn from_env() -> Manager {
   Manager { api: web.Client { site: web.site(url), auth, timeout: 10s } }
 }
 
+// Each call has a connection of its own, so a write is never put in doubt by one that went stale.
+// The pool is quiet because the callers report failures themselves.
+fn Manager.send(self, path: Url, call: web.Request) -> web.SendResult {
+  with Http = client.new_pool(quiet: true) { @api.send(path, call) }
+}
+
 pub data NoReport { reason: Text }
 
 pub fn Manager.report(self) -> Report {
   call = web.Request { headers: [("cache-control", "no-cache")] }
-  response = @api.request("/fleet", call) catch e { fail NoReport { reason: e.operator_message() } }
+  response = @send("/fleet", call).require_success(call) catch e {
+    fail NoReport { reason: e.operator_message() }
+  }
+
   fleet.parse(response.body) catch e { fail NoReport { reason: "it can't be read: {e}" } }
 }
 
@@ -53,7 +63,7 @@ pub fn Manager.reboot(self, machine: Str, boot: Int) -> Answer {
 }
 
 fn Manager.post(self, path: Url, body: Str) -> Answer {
-  outcome = @api.send(path, web.Request { method: "POST", body: :json(body) })
+  outcome = @send(path, web.Request { method: "POST", body: :json(body) })
   if outcome is :response(response) and response.ok() { return :accepted }
 
   reason = outcome.describe()
