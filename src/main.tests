@@ -466,3 +466,12 @@ test "the token goes to the server, and isn't printed" {
       .all(call => call.header("authorization") == "Bearer placeholder")
   })
 }
+
+test "the token isn't sent unencrypted to another machine" {
+  with_fleet(() => {
+    run = run_command("MANAGER_URL=http://manager.example MANAGER_TOKEN=x plan services.json")
+    message =
+      "rollboot: MANAGER_TOKEN must be a bare token, and needs an https or local MANAGER_URL\n"
+    expect run == CommandResult { exit_code: 2, stderr: message }
+  })
+}

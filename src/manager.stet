@@ -12,7 +12,12 @@ pub type Manager { api: web.Client }
 pub fn from_env() -> Manager {
   url = settings.url("MANAGER_URL") else fail error.other("MANAGER_URL isn't set")
   auth = if settings.has("MANAGER_TOKEN") {
-    web.bearer_from_env("MANAGER_TOKEN", url)
+    // The library's own message is written for a programmer.
+    web.bearer_from_env("MANAGER_TOKEN", url) catch _ {
+      fail error.other(
+        "MANAGER_TOKEN must be a bare token, and needs an https or local MANAGER_URL"
+      )
+    }
   } else {
     none
   }
