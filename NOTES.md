@@ -1,7 +1,7 @@
 # Notes
 
 ## Open questions about the spec
-- **What is the management server's API?** The spec gives none, so this program defines a small one.
+- **What is the management server's API?** The spec gives none, so README.md defines a small one.
   A real server will need an adapter, or changes to the one module that calls it.
 - **Should a campaign stop after several machines fail to come back?** The spec says to reshape the
   later waves, so it goes on for as long as the minimums allow. A bad kernel could therefore bring
@@ -9,6 +9,8 @@
 - **Does "carries on" mean that it keeps running, or that it can be resumed?** It does both.
 - **May an unanswered reboot request be sent again?** Only when the boot counter has settled it: the
   machine is still up, on the same counter, after the whole time that a reboot is allowed.
+- **Are "its services healthy" when the machine's own members are?** Yes. A sick member on another
+  machine can block later reboots, but doesn't keep this one from being back.
 
 ## Rules that must always hold
 1. No reboot is started that would take a service below its minimum. A machine that we aren't sure
@@ -18,5 +20,32 @@
 3. A machine counts as back only when it has rebooted and all of its services are healthy.
 4. A machine is rebooted only after it's drained, and after it has handed over any leadership that
    another member could take.
-5. A machine that someone else has drained is never rebooted or put back in service.
+5. A machine that we find drained by someone else is never rebooted or put back in service.
 6. The command never reports success while a machine is left, and says why each one is left.
+
+## Other rules
+- A campaign covers the machines that the server listed at `start`. One that joins later counts
+  toward the minimums, but isn't rebooted.
+- A machine whose counter goes up for any reason has had its reboot. One whose counter goes back is
+  blocked, and counts as down.
+- A machine is blocked while any of its services is short of members, even if its own member is
+  already unhealthy.
+- A service that the file doesn't list blocks all of its machines. A listed one with no members is
+  ignored.
+- A leader is rebooted without a handover only if its service's minimum is 0 and no other member is
+  serving. A handover prefers a machine that's already back.
+- A machine leaves its wave, and is undrained, if it's no longer safe to reboot, if its drain or
+  reboot is refused, or if it runs out of time. After three such waves it's set aside until `resume`.
+- The next wave starts when every machine of the last is back or overdue. An overdue one goes on
+  counting as down, and is picked up if it returns.
+- A reboot that was accepted and never happened isn't requested again. Reboot that machine by hand,
+  and `resume`. An unanswered one is repeated at most twice in a run.
+- After a request that wasn't accepted, and after `resume`, a machine that's under way is left alone
+  for `request_seconds`. `resume` starts every time limit afresh, and reads the services file again.
+- A running campaign waits `boot_seconds` for a server that gives no report. A command that's just
+  beginning fails at once.
+- The server doesn't say who drained a machine. If someone drains one that the campaign has also
+  asked to drain, the campaign will undrain it.
+- Only one run can use a campaign's folder. Two campaigns see each other only through their drains,
+  so finish one before starting another.
+- Waves are packed greedily, tightest services first, so there may be more than the fewest possible.

@@ -1,3 +1,92 @@
 # rollboot
 
-Reboots a fleet in waves, while every service keeps enough members running.
+Reboots a fleet in waves, while every service keeps enough members running. For each machine it
+hands leadership elsewhere, drains it, reboots it, undrains it and waits for its services to be
+healthy. Each wave is formed from the fleet's health at that moment, so a failure reshapes the rest.
+
+## Try it
+
+Build it with `stet build -o tmp/rollboot`. The second line starts a pretend fleet of five machines.
+
+    echo '{"minimums": {"db": 2, "web": 1}}' > tmp/services.json
+    python3 test/fleet_server.py 8099 &
+    export MANAGER_URL=http://127.0.0.1:8099
+    tmp/rollboot plan tmp/services.json                # show the waves, and change nothing
+    tmp/rollboot start tmp/services.json tmp/january   # begin a campaign, kept in this folder
+    tmp/rollboot status tmp/services.json tmp/january  # look at it, even while it runs
+    tmp/rollboot resume tmp/services.json tmp/january  # carry on after it stopped
+
+If the terminal drops, the campaign keeps running, and what it prints is also in `log` in its folder.
+You can stop it at any moment, by Ctrl-C or `kill`, but machines stay drained until you `resume`.
+A machine that can't be rebooted is explained:
+
+    a: blocked: db needs 2 members and would have 1 (b is down)
+
+| Exit code | Meaning |
+|-|-|
+| 0 | Every machine is back. For `plan`, none is blocked. |
+| 1 | Some machines are left, or for `plan`, blocked. |
+| 2 | It couldn't begin: a bad file, setting or folder, or the campaign is already running. |
+| 3 | The server gave no report, or the campaign couldn't be saved. |
+
+## The services file
+
+| Field | Default | Meaning |
+|-|-|-|
+| `minimums` | required | How many members each service needs. List every service, even with 0. |
+| `request_seconds` | 30 | The server acts on a request within this time, or never. |
+| `drain_seconds` | 300 | How long a machine has to hand over, and then to drain. |
+| `boot_seconds` | 600 | How long it has to boot, and then to become healthy. |
+| `blocked_seconds` | 60 | How long to wait for blocked machines when there's nothing else to do. |
+
+## The management server
+
+`MANAGER_URL` is its address. If `MANAGER_TOKEN` is set, it's sent as a bearer token, which needs
+https or a local address. `GET /fleet` returns the current state, with no caching:
+
+    {"machines": {"a": {"boot": 7, "is_up": true, "drain": "in_service",
+                        "services": {"db": "healthy"}}},
+     "leaders": {"db": "a"}}
+
+`boot` goes up each time that the machine starts. `drain` is `in_service`, `draining` or `drained`,
+and a member is `healthy`, `unhealthy` or `unknown`.
+
+| Request | Body |
+|-|-|
+| `POST /handover` | `{"service": "db", "from": "a", "to": "b"}` |
+| `POST /drain`, `POST /undrain` | `{"machine": "a"}`. Repeating either is harmless. |
+| `POST /reboot` | `{"machine": "a", "boot": 7}`. The server should refuse it if the counter isn't 7. |
+
+A 2xx means accepted, and a 4xx means that nothing was done. After no response or most 5xx, the
+request may have been carried out.
+
+An unanswered reboot is settled by the boot counter, and the machine counts as down until that goes
+up. The request is repeated only if the machine is still up on its old counter after
+`request_seconds` plus `boot_seconds`. So "at most once" relies on the server either keeping to those
+times or checking `boot`.
+
+## What's proved
+
+These take the server's reports as true.
+
+- A reboot is requested only if, by the latest report, every service on the machine keeps its minimum
+  without it. A member doesn't count if it's down, drained or not known to be healthy, or if the
+  campaign has started on its machine and that isn't back.
+- With a whole wave down, every service on it keeps its minimum.
+- A reboot is requested only for a machine that's up, drained, and leads no service that another
+  healthy member could lead.
+- A reboot is requested only on the boot counter that the campaign began with, and is saved before
+  it's sent. Once it's recorded as accepted, or as having happened, it's never requested again.
+- A machine becomes back only on a report that shows a higher counter, no drain, and every service
+  healthy, including those that it hosted before its drain.
+
+## What's only tested
+
+- When an unanswered reboot is repeated, and so that no machine reboots twice when requests are lost.
+- Resuming after a kill or a power cut, outliving the terminal, and keeping out a second run.
+- That a campaign finishes, that other people's drains are left alone, and the explanations and exit
+  codes.
+
+The tests run the real command against a fake fleet that checks the rules at every request, with
+simulated network and disk faults. A script reboots a hundred pretend machines over a real socket.
+That a report is at most 15 seconds old is checked at run time, just before each reboot.
