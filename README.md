@@ -72,18 +72,21 @@ These take the server's reports as true.
 - A reboot is requested only if, by the latest report, every service on the machine keeps its minimum
   without it. A member doesn't count if it's down, drained or not known to be healthy, or if the
   campaign has started on its machine and that isn't back.
-- With a whole wave down, every service on it keeps its minimum.
+- A wave is started only if every service on it would keep its minimum with the whole wave down.
 - A reboot is requested only for a machine that's up, drained, and leads no service that another
   healthy member could lead.
 - A reboot is requested only on the boot counter that the campaign began with, and is saved before
-  it's sent. Once it's recorded as accepted, or as having happened, it's never requested again.
+  it's sent. None is requested for a machine whose reboot is recorded as accepted or as having
+  happened, and no update of the campaign undoes such a record.
 - A machine becomes back only on a report that shows a higher counter, no drain, and every service
-  healthy, including those that it hosted before its drain.
+  healthy, including those that the campaign noted for it earlier.
 
 ## What's only tested
 
 - When an unanswered reboot is repeated, and so that no machine reboots twice when requests are lost.
-- Resuming after a kill or a power cut, outliving the terminal, and keeping out a second run.
+- Reading a saved campaign back after a kill or a power cut, outliving the terminal, and keeping out
+  a second run.
+- Reading the services file and the reports, and noting each machine's services before its drain.
 - That a campaign finishes, that other people's drains are left alone, and the explanations and exit
   codes.
 

@@ -2,7 +2,7 @@
 // rules serve a first run, a resumed one, and a fleet that changes in the middle of a wave.
 import ./explain
 import ./pacing { Pacing, Request, Watch, max_tries }
-import ./safety { Situation, is_safe_to_reboot }
+import ./safety { Situation, can_lose, is_safe_to_reboot }
 import ./waves
 
 pub type Step =
@@ -14,6 +14,9 @@ pub type Step =
 
 pub fn next_step(situation: Situation, pacing: Pacing, now: Duration) -> Step {
   claim if result is :send(name, :reboot) { is_safe_to_reboot(situation, name) }
+  claim if result is :start_wave(wave) {
+    every name in wave { can_lose(situation, name, wave) }
+  }
 
   var is_wave_over = true
   for name, _ in situation.campaign.machines {
@@ -29,6 +32,7 @@ pub fn next_step(situation: Situation, pacing: Pacing, now: Duration) -> Step {
 
 fn step_for(situation: Situation, name: Text, watch: Watch, now: Duration) -> Step {
   claim if result is :send(machine, :reboot) { is_safe_to_reboot(situation, machine) }
+  claim result is not :start_wave(_)
 
   if watch.stage.is_under_way() and now < watch.quiet_until { return :wait }
   is_late = watch.is_late(situation.policy, now)
@@ -52,6 +56,7 @@ fn undrain(situation: Situation, name: Text, watch: Watch, now: Duration) -> Ste
 // Takes a machine of the current wave through its handovers and its drain, to its reboot.
 fn prepare(situation: Situation, name: Text, watch: Watch, now: Duration) -> Step {
   claim if result is :send(machine, :reboot) { is_safe_to_reboot(situation, machine) }
+  claim result is not :start_wave(_)
 
   // The rest of the wave already counts as down.
   if situation.obstacle(name, [name]) is some(found) {

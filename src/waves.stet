@@ -51,6 +51,8 @@ fn by_urgency(situation: Situation, candidates: [Text]) -> List<Text> {
 }
 
 pub fn next_wave(situation: Situation, candidates: [Text]) -> List<Text> {
+  claim every name in result { can_lose(situation, name, result) }
+
   pack(situation, by_urgency(situation, candidates))
 }
 
