@@ -57,8 +57,12 @@ and a member is `healthy`, `unhealthy` or `unknown`.
 | `POST /drain`, `POST /undrain` | `{"machine": "a"}`. Repeating either is harmless. |
 | `POST /reboot` | `{"machine": "a", "boot": 7}`. The server should refuse it if the counter isn't 7. |
 
-A 2xx means accepted, and a 4xx means that nothing was done. After no response or most 5xx, the
-request may have been carried out.
+| What comes of a request | What it's taken to mean |
+|-|-|
+| A 2xx | Accepted. |
+| 400 to 428, except 408 | Refused, and nothing was done. |
+| 429 to 498, or it couldn't be sent | Not taken: nothing was done, and it may work later. |
+| Any 5xx, even with `Retry-After`; 408, 499 or a redirect; no response, or part of one | Unanswered: it may have been carried out. |
 
 An unanswered reboot is settled by the boot counter, and the machine counts as down until that goes
 up. The request is repeated only if the machine is still up on its old counter after

@@ -11,11 +11,13 @@ const looks_up_for = 3s
 const boots_after = 8s
 const healthy_after = 12s
 const drains_after = 2s
+const lingers_for = 12s  // longer than a request takes, and well within the time for a boot
 
 const no_response = 0  // as a status
 
 pub type Fault =
   | dead
+  | lingers  // looks untouched for a long time after its reboot has begun
   | never_boots
   | never_recovers
   | never_drains
@@ -66,6 +68,7 @@ pub shared type FakeManager {
   minimums: Map<Text, Size> = Map(),
   leaders: Map<Text, Text> = Map(),
   report_delay: Duration = 0s,
+  reboot_reply: FakeResponse = FakeResponse { status: 202 },
   pub rebooted: List<Text> = [],
 }
 
@@ -83,6 +86,9 @@ pub fn FakeManager.set_fault(edit self, name: Str, fault: Fault?) {
 }
 
 pub fn FakeManager.delay_reports(edit self, delay: Duration) { @report_delay = delay }
+
+// Sets the reply to a reboot that's carried out, which a proxy may turn into anything.
+pub fn FakeManager.reply_to_reboots(edit self, take reply: FakeResponse) { @reboot_reply = reply }
 
 // Another administrator's doing.
 pub fn FakeManager.drain_by_hand(edit self, name: Str) {
@@ -138,7 +144,7 @@ fn FakeManager.undrain(edit self, name: Str) -> Int {
   200
 }
 
-fn FakeManager.reboot(edit self, name: Text, boot: Int, now: MonotonicTime) -> Int {
+fn FakeManager.reboot(edit self, name: Text, boot: Int, now: MonotonicTime) -> FakeResponse {
   expect boot == 7 and not @rebooted.has(name)
   expect find(@hosts, name).seen(now).drain == :drained
   @expect_to_spare(name, now)
@@ -147,15 +153,19 @@ fn FakeManager.reboot(edit self, name: Text, boot: Int, now: MonotonicTime) -> I
   }
 
   edit host = find(edit @hosts, name)
-  if host.fault == :refuses_reboot { return 403 }
+  if host.fault == :refuses_reboot { return FakeResponse { status: 403 } }
   if host.fault == :loses_reboot_request {
     host.fault = none
-    return no_response
+    return FakeResponse { status: no_response }
   }
 
-  host.rebooted_at = now
+  host.rebooted_at = if host.fault == :lingers { now + lingers_for } else { now }
   @rebooted.push(name)
-  if host.fault == :loses_reboot_reply { no_response } else { 202 }
+  if host.fault == :loses_reboot_reply {
+    FakeResponse { status: no_response }
+  } else {
+    @reboot_reply
+  }
 }
 
 pub FakeManager is Peers {
@@ -169,7 +179,7 @@ pub FakeManager is Peers {
       ["POST", "handover"] => @hand_over(request, now)
       ["POST", "drain"] => @drain(request.text_at("machine"), now)
       ["POST", "undrain"] => @undrain(request.text_at("machine"))
-      ["POST", "reboot"] => @reboot(request.text_at("machine"), request.int_at("boot"), now)
+      ["POST", "reboot"] => return @reboot(request.text_at("machine"), request.int_at("boot"), now)
       else => 404
     }
 

@@ -2,9 +2,9 @@
 import json
 import tasks
 import server/scenarios {
-  CommandResult, Peers, peer_address, read_file, run_command, set_disk_fault, set_peer,
-  set_peer_deadline, set_peer_behavior, Behavior, becomes_true, checkpoint, start_command, wait,
-  write_file,
+  CommandResult, FakeResponse, Peers, peer_address, read_file, run_command, set_disk_fault,
+  set_peer, set_peer_deadline, set_peer_behavior, Behavior, becomes_true, checkpoint, start_command,
+  wait, write_file,
 }
 import ./fake_manager { FakeManager, Fault }
 
@@ -381,6 +381,20 @@ test "a reboot that happens after an error reply is waited for, and not asked fo
     since = checkpoint()
     expect start_campaign().exit_code == 0 and since.outgoing_calls("POST /reboot").size == 5
     expect_all_done(5)
+  })
+}
+
+test "a reboot that has begun isn't asked for again, whatever doubtful reply it got" {
+  status = each(302, 408, 499, 500, 502, 503, 504, 507)
+  headers: List<(Text, Text)> = if each(false, true) { [("retry-after", "1")] } else { [] }
+  with_these("a:db b:db", [("db", 1)], () => {
+    Peers.set_fault("a", :lingers)
+    Peers.reply_to_reboots(FakeResponse { status, headers })
+    since = checkpoint()
+    run = start_campaign()
+    expect run.exit_code == 0 and run.stdout.contains("a: reboot unanswered: ")
+    expect since.outgoing_calls("POST /reboot").size == 2
+    expect_all_done(2)
   })
 }
 

@@ -7,8 +7,9 @@ import web { Http }
 import ./fleet { Report }
 
 pub type Manager { api: web.Client }
+  // The client makes one attempt at each call. Whether another is safe is for the caller to decide.
+  claim @api.retry is none
 
-// The client makes one attempt at each call. Whether another is safe is for the caller to decide.
 pub fn from_env() -> Manager {
   url = settings.url("MANAGER_URL") else fail error.other("MANAGER_URL isn't set")
   auth = if settings.has("MANAGER_TOKEN") {
@@ -68,14 +69,41 @@ pub fn Manager.reboot(self, machine: Str, boot: Int) -> Answer {
 }
 
 fn Manager.post(self, path: Url, body: Str) -> Answer {
-  outcome = @send(path, web.Request { method: "POST", body: :json(body) })
-  if outcome is :response(response) and response.ok() { return :accepted }
+  // There's one call, and the answer says no more than its outcome shows.
+  claim web.Client.send.calls.size == 1
+  claim last web.Client.send returned outcome and is_borne_out(result, outcome)
+
+  answer_for(@send(path, web.Request { method: "POST", body: :json(body) }))
+}
+
+// The library alone would take a 503 or 507 with Retry-After to mean that nothing was done, but a
+// proxy can send one after it has passed the request on.
+fn answer_for(outcome: web.SendResult) -> Answer {
+  claim is_borne_out(result, outcome)
 
   reason = outcome.describe()
-  if not outcome.shows_not_done() { return :unanswered(reason) }
-  if outcome.status() is some(400..=407 | 409..=428) {
-    :refused(reason)
-  } else {
-    :not_taken(reason)
+  match outcome {
+    :not_sent(_) | :invalid(_) => :not_taken(reason)
+    :response(response) => match response.status {
+      200..=299 => :accepted
+      _ if not response.shows_not_done() => :unanswered(reason)
+      400..=407 | 409..=428 => :refused(reason)
+      429..=498 => :not_taken(reason)
+      else => :unanswered(reason)
+    }
+    :too_large(_, _) | :truncated(_, _) | :lost(_) | :timed_out | :canceled(_) =>
+      :unanswered(reason)
   }
+}
+
+spec fn is_borne_out(answer: Answer, outcome: web.SendResult) -> Bool {
+  (answer == :accepted) == (outcome is :response(response) and 200 <= response.status <= 299)
+    and if answer is :refused(_) | :not_taken(_) { had_no_effect(outcome) }
+}
+
+// The request never left, or the server turned it down. A 408 or 499 only says that someone gave up
+// waiting.
+spec fn had_no_effect(outcome: web.SendResult) -> Bool {
+  outcome is :not_sent(_) | :invalid(_)
+    or (outcome is :response(response) and 400 <= response.status < 499 and response.status != 408)
 }
