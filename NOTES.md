@@ -11,6 +11,8 @@
   machine is still up, on the same counter, after the whole time that a reboot is allowed.
 - **Are "its services healthy" when the machine's own members are?** Yes. A sick member on another
   machine can block later reboots, but doesn't keep this one from being back.
+- **Has a member that drops out of the report moved, or failed?** A report can't say. Before its
+  machine's turn it's taken to have moved, so a server should list a failed member as unhealthy.
 
 ## Rules that must always hold
 1. No reboot is started that would take a service below its minimum. A machine that we aren't sure
@@ -26,6 +28,11 @@
 ## Other rules
 - A campaign covers the machines that the server listed at `start`. One that joins later counts
   toward the minimums, but isn't rebooted.
+- A machine's services are those in the last report that showed it up and in service before its
+  drain or its reboot. A member that had dropped out by then is forgotten: its service doesn't block
+  the machine, which counts as back without it. One that goes missing later is waited for.
+- A machine that drops out of the report counts as down, and stays in the campaign.
+- A machine that's back stays back. If it falls ill later, it counts as down for the minimums only.
 - A machine whose counter goes up for any reason has had its reboot. One whose counter goes back is
   blocked, and counts as down.
 - A machine is blocked while any of its services is short of members, even if its own member is

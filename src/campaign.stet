@@ -65,6 +65,7 @@ fn Progress.is_back(self, seen: Machine) -> Bool {
 fn Progress.observe(edit self, seen: Machine) {
   claim never_goes_back(old self, self)
   claim if old @stage != :back and @stage == :back { has_recovered(old self, seen) }
+  claim has_noted(old self, self, seen)
 
   if seen.boot > @boot {
     // A reboot counts whoever caused it, but a drain is only ours to undo if we asked for it.
@@ -87,25 +88,44 @@ pub type Campaign { pub readonly machines: Map<Text, Progress> }
 
 pub Campaign is Json { is_saved = true }
 
-// No machine is dropped or given a new starting counter, and no reboot is forgotten.
+// No machine is dropped or given a new starting counter, and no reboot is forgotten. Nor are the
+// services that a machine had when it was drained.
 spec fn never_goes_back(was: Progress, now: Progress) -> Bool {
-  now.boot == was.boot and match was.stage {
-    :accepted => now.stage is :accepted | :booted
-    :booted | :recovering => now.stage is :booted | :recovering | :back
-    :back => now.stage == :back
-    else => true
-  }
+  now.boot == was.boot
+    and (was.stage is :waiting | :chosen or now.services == was.services)
+    and match was.stage {
+      :accepted => now.stage is :accepted | :booted
+      :booted | :recovering => now.stage is :booted | :recovering | :back
+      :back => now.stage == :back
+      else => true
+    }
 }
 
 // Begins a campaign for every machine in the report.
 pub fn Campaign.new(report: Report) -> Campaign {
+  claim every name, seen in report.machines {
+    result.machines.get(name) is some(progress) and is_fresh(progress, seen)
+  }
+
   var machines = Map<Text, Progress>()
-  for name in report.machines.keys().sorted() {
+  names = report.machines.keys().sorted()
+  for at, name in names {
+    invariant every done in names[..at] { machines.has(done) }
+    invariant every done, progress in machines {
+      report.machines.get(done) is some(first) and is_fresh(progress, first)
+    }
+
     seen = report.machines.get(name) else panic("the name is one of the report's keys")
     machines[name] = Progress { boot: seen.boot, services: seen.services.keys() }
   }
 
   Campaign { machines }
+}
+
+spec fn is_fresh(progress: Progress, seen: Machine) -> Bool {
+  progress.stage == :waiting
+    and progress.boot == seen.boot
+    and progress.services == seen.services.keys()
 }
 
 // Returns none for a machine that joined the fleet after the campaign began.
@@ -127,6 +147,9 @@ pub fn Campaign.record(edit self, name: Str, event: Event) {
     if now.stage == :back { (old self).stage(other) == :back }
   }
 
+  // Or what it hosts.
+  claim every other, now in @machines { (old @machines).get(other)?.services == now.services }
+
   edit progress = @machines.get(name) else panic("events are about the campaign's machines")
   progress.stage = stage_after(progress.stage, event) else panic("the event suits the stage")
 }
@@ -136,6 +159,13 @@ pub fn Campaign.observe(edit self, report: Report) {
   claim every name, was in old @machines {
     if was.stage != :back and @stage(name) == :back {
       report.machines.get(name) is some(seen) and has_recovered(was, seen)
+    }
+  }
+
+  claim every name, was in old @machines {
+    @machines.get(name) is some(now) and match report.machines.get(name) {
+      some(seen) => has_noted(was, now, seen)
+      none => now == was
     }
   }
 
@@ -150,4 +180,15 @@ spec fn has_recovered(was: Progress, seen: Machine) -> Bool {
     and seen.drain == :in_service
     and (every _, health in seen.services { health == :healthy })
     and (every service in was.services { seen.services.get(service) == :healthy })
+}
+
+// What a machine hosts is taken from each report that shows it at work before its drain and its
+// reboot, and from no other, since those may leave members out.
+spec fn has_noted(was: Progress, now: Progress, seen: Machine) -> Bool {
+  is_at_work = seen.is_up and seen.drain == :in_service
+  if is_at_work and was.stage is :waiting | :chosen and seen.boot <= was.boot {
+    now.services == seen.services.keys()
+  } else {
+    now.services == was.services
+  }
 }

@@ -61,6 +61,38 @@ test "a service that moved away before the machine's turn isn't waited for" {
   expect campaign.stage("a") == :back and campaign.stage("c") is none
 }
 
+test "a member that's missing while its machine is down or drained is still waited for" {
+  var campaign = Campaign.new(fleet_of(layout)), away = fleet_of("a b:db")
+  if each(false, true) { campaign.record("a", :join_wave) }
+  match each(0..4) {
+    0 => change_machine(edit away, "a", a => a.is_up = false)
+    1 => change_machine(edit away, "a", a => a.drain = :draining)
+    2 => change_machine(edit away, "a", a => a.drain = :drained)
+    else => away = fleet_of("b:db")
+  }
+
+  campaign.observe(away)
+  expect_to_wait_for_web(campaign)
+}
+
+test "a member that arrives before the machine's drain is waited for" {
+  var campaign = Campaign.new(fleet_of("a:db b:db"))
+  if each(false, true) { campaign.record("a", :join_wave) }
+  campaign.observe(fleet_of(layout))
+  expect_to_wait_for_web(campaign)
+}
+
+// Reboots a, which returns without its member of web at first.
+fn expect_to_wait_for_web(take campaign: Campaign) {
+  var without_web = fleet_of("a:db b:db")
+  change_machine(edit without_web, "a", a => a.boot = 8)
+  campaign.observe(without_web)
+  expect campaign.stage("a") == :recovering
+
+  campaign.observe(after_a_rebooted())
+  expect campaign.stage("a") == :back
+}
+
 test "a campaign reads back as it was saved" (campaign: Campaign) {
   expect json.decode_saved<Campaign>(json.encode(campaign)) == campaign
 }

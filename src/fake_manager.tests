@@ -56,6 +56,14 @@ fn Host.seen(self, now: MonotonicTime) -> Machine {
   seen
 }
 
+// What a server says of a machine if it lists only what's running.
+fn running_part(take seen: Machine) -> Machine? {
+  if not seen.is_up { return none }
+  is_drained = seen.drain != :in_service
+  seen.services.retain((_, health) => health == :healthy and not is_drained)
+  seen
+}
+
 // The truth, which the report lags behind.
 fn Host.is_working(self, now: MonotonicTime) -> Bool {
   if @fault == :dead or @drained_at is not none { return false }
@@ -68,6 +76,7 @@ pub shared type FakeManager {
   minimums: Map<Text, Size> = Map(),
   leaders: Map<Text, Text> = Map(),
   report_delay: Duration = 0s,
+  is_terse: Bool = false,
   reboot_reply: FakeResponse = FakeResponse { status: 202 },
   pub rebooted: List<Text> = [],
 }
@@ -87,12 +96,26 @@ pub fn FakeManager.set_fault(edit self, name: Str, fault: Fault?) {
 
 pub fn FakeManager.delay_reports(edit self, delay: Duration) { @report_delay = delay }
 
+// From now on, reports leave out the machines and the members that aren't running.
+pub fn FakeManager.be_terse(edit self) { @is_terse = true }
+
 // Sets the reply to a reboot that's carried out, which a proxy may turn into anything.
 pub fn FakeManager.reply_to_reboots(edit self, take reply: FakeResponse) { @reboot_reply = reply }
 
-// Another administrator's doing.
+// These are another administrator's doing.
 pub fn FakeManager.drain_by_hand(edit self, name: Str) {
   find(edit @hosts, name).drained_at = Clock.monotonic()
+}
+
+pub fn FakeManager.undrain_by_hand(edit self, name: Str) { _ = @undrain(name) }
+
+pub fn FakeManager.reboot_by_hand(edit self, name: Str) {
+  find(edit @hosts, name).rebooted_at = Clock.monotonic()
+  @rebooted.push(name)
+}
+
+pub fn FakeManager.remove_member(edit self, name: Str, service: Str) {
+  find(edit @hosts, name).services.retain(hosted => hosted != service)
 }
 
 pub fn FakeManager.out_of_service(self) -> List<Text> {
@@ -118,7 +141,11 @@ fn FakeManager.expect_to_spare(self, name: Str, now: MonotonicTime) {
 
 fn FakeManager.report(self, now: MonotonicTime) -> Report {
   var machines = Map<Text, Machine>()
-  for name, host in @hosts { machines[name] = host.seen(now) }
+  for name, host in @hosts {
+    listed: Machine? = if @is_terse { running_part(host.seen(now)) } else { host.seen(now) }
+    if listed is some(seen) { machines[name] = seen }
+  }
+
   Report { machines, leaders: @leaders }
 }
 

@@ -307,6 +307,68 @@ test "the boot counter settles an unanswered request, either way" {
   })
 }
 
+// ## Reports that leave things out
+
+test "a machine that the server stops listing counts as down, and isn't back" {
+  with_these("a:db b:db c:db", [("db", 2)], () => {
+    Peers.be_terse()
+    Peers.set_fault("a", :never_boots)
+    run = start_campaign()
+    expect run.exit_code == 1
+      and summary(run) == [
+        "rebooted and back: 0 of 3",
+        "a: its reboot was accepted, and it's down",
+        "b: blocked: db needs 2 members and would have 1",
+        "c: blocked: db needs 2 members and would have 1",
+      ]
+  })
+}
+
+test "a machine that vanishes before its turn is left, and isn't forgotten" {
+  with_these("a:db b:db c:db", [("db", 1)], () => {
+    Peers.be_terse()
+    process = start_command("start services.json campaign")
+    wait(5s)
+    Peers.set_fault("c", :dead)
+    expect process.wait_for_exit(10m) == 1
+    expect process.stdout()
+      .ends_with("back: 2 of 3\nc: blocked: the management server no longer lists it\n")
+  })
+}
+
+test "a machine isn't back while a member is missing, whoever drained and rebooted it" {
+  with_these("a:db b:db", [("db", 1)], () => {
+    Peers.be_terse()
+    Peers.set_fault("b", :never_recovers)
+    process = start_command("start services.json campaign")
+    if each(false, true) {
+      wait(5s)  // The campaign is busy with a.
+      Peers.drain_by_hand("b")
+      wait(2s)
+      Peers.reboot_by_hand("b")
+      wait(4s)
+      Peers.undrain_by_hand("b")
+    }
+
+    expect process.wait_for_exit(10m) == 1
+    expect process.stdout().ends_with("back: 1 of 2\nb: it has rebooted, but db isn't healthy\n")
+  })
+}
+
+test "a member that drops out before its machine's turn isn't waited for" {
+  with_these("a:db b:db,log", [("db", 1), ("log", 0)], () => {
+    Peers.drain_by_hand("a")
+    expect start_campaign().exit_code == 1
+
+    Peers.remove_member("b", "log")
+    Peers.undrain_by_hand("a")
+    expect resume_campaign().exit_code == 0
+    expect_all_done(2)
+  })
+}
+
+// ## Any small fleet
+
 data DrawnHost { hosts_db: Bool, hosts_web: Bool, fault: Fault? }
 type Few = Size where it <= 3
 
@@ -315,6 +377,7 @@ test "any small fleet is rebooted safely, and every machine that's left is expla
   hosts: [DrawnHost; 5],
   db: Few,
   web: Few,
+  is_terse: Bool,
 ) {
   var entries = List<Text>()
   for i, host in hosts {
@@ -325,13 +388,15 @@ test "any small fleet is rebooted safely, and every machine that's left is expla
   }
 
   with_these(entries.join(" "), [("db", db), ("web", web)], () => {
+    if is_terse { Peers.be_terse() }
     for i, host in hosts { Peers.set_fault("m{i}", host.fault) }
     run = start_campaign()
     var left = List<Text>()
     for i, host in hosts {
       stays_ill = host.fault == :never_recovers and (host.hosts_db or host.hosts_web)
       is_back = Peers.rebooted.has("m{i}") and host.fault != :never_boots and not stays_ill
-      if not is_back { left.push("m{i}") }
+      is_in_campaign = not (is_terse and host.fault == :dead)
+      if is_in_campaign and not is_back { left.push("m{i}") }
     }
 
     expect run.exit_code == if left.is_empty() { 0 } else { 1 }
