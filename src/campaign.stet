@@ -51,6 +51,8 @@ pub data Progress {
   // report.
   services: List<Text>,
   stage: Stage = :waiting,
+  // The campaign has drained it and put it back, so a missing member may only be slow to start.
+  was_undrained: Bool = false,
 }
 
 // Whether the machine has rebooted, is in service, and has every one of its services healthy.
@@ -75,7 +77,11 @@ fn Progress.observe(edit self, seen: Machine) {
       :back => :back
     }
   } else if @stage is :waiting | :chosen and seen.is_up and seen.drain == :in_service {
-    @services = seen.services.keys()
+    if @was_undrained {
+      @services.append(seen.services.keys().filter(service => not @services.has(service)))
+    } else {
+      @services = seen.services.keys()
+    }
   }
 }
 
@@ -89,10 +95,13 @@ pub type Campaign { pub readonly machines: Map<Text, Progress> }
 pub Campaign is Json { is_saved = true }
 
 // No machine is dropped or given a new starting counter, and no reboot is forgotten. Nor are the
-// services that a machine had when it was drained.
+// services that a machine had when it was drained, even if it goes back to waiting.
 spec fn never_goes_back(was: Progress, now: Progress) -> Bool {
   now.boot == was.boot
     and (was.stage is :waiting | :chosen or now.services == was.services)
+    and (if was.was_undrained or (was.stage == :releasing and now.stage == :waiting) {
+      now.was_undrained and every service in was.services { now.services.has(service) }
+    })
     and match was.stage {
       :accepted => now.stage is :accepted | :booted
       :booted | :recovering => now.stage is :booted | :recovering | :back
@@ -124,6 +133,7 @@ pub fn Campaign.new(report: Report) -> Campaign {
 
 spec fn is_fresh(progress: Progress, seen: Machine) -> Bool {
   progress.stage == :waiting
+    and not progress.was_undrained
     and progress.boot == seen.boot
     and progress.services == seen.services.keys()
 }
@@ -152,6 +162,7 @@ pub fn Campaign.record(edit self, name: Str, event: Event) {
 
   edit progress = @machines.get(name) else panic("events are about the campaign's machines")
   progress.stage = stage_after(progress.stage, event) else panic("the event suits the stage")
+  if event == :undrained { progress.was_undrained = true }
 }
 
 pub fn Campaign.observe(edit self, report: Report) {
@@ -186,9 +197,11 @@ spec fn has_recovered(was: Progress, seen: Machine) -> Bool {
 // reboot, and from no other, since those may leave members out.
 spec fn has_noted(was: Progress, now: Progress, seen: Machine) -> Bool {
   is_at_work = seen.is_up and seen.drain == :in_service
-  if is_at_work and was.stage is :waiting | :chosen and seen.boot <= was.boot {
-    now.services == seen.services.keys()
-  } else {
+  if not is_at_work or was.stage is not :waiting | :chosen or seen.boot > was.boot {
     now.services == was.services
+  } else if was.was_undrained {
+    every service, _ in seen.services { now.services.has(service) }
+  } else {
+    now.services == seen.services.keys()
   }
 }

@@ -82,6 +82,18 @@ test "a member that arrives before the machine's drain is waited for" {
   expect_to_wait_for_web(campaign)
 }
 
+test "after a drain that was called off, members are noted and none is forgotten" {
+  (before, after) = each((layout, "a b:db"), ("a:db b:db", "a:web b:db"))
+  var campaign = Campaign.new(fleet_of(before))
+  for event in [Event.join_wave, :ask_drain, :leave_wave, :undrained] {
+    campaign.record("a", event)
+  }
+
+  for _ in 0..2 { campaign.observe(fleet_of(after)) }
+  expect campaign.machines.get("a")?.services == ["db", "web"]
+  expect_to_wait_for_web(campaign)
+}
+
 // Reboots a, which returns without its member of web at first.
 fn expect_to_wait_for_web(take campaign: Campaign) {
   var without_web = fleet_of("a:db b:db")
@@ -95,4 +107,10 @@ fn expect_to_wait_for_web(take campaign: Campaign) {
 
 test "a campaign reads back as it was saved" (campaign: Campaign) {
   expect json.decode_saved<Campaign>(json.encode(campaign)) == campaign
+}
+
+test "a campaign that the first version saved can still be read" {
+  saved = `{"machines": {"a": {"boot": 7, "services": ["db"], "stage": "asked"}}}`
+  expect json.decode_saved<Campaign>(saved).machines.get("a")
+    == Progress { boot: 7, services: ["db"], stage: :asked }
 }

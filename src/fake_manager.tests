@@ -11,7 +11,8 @@ const looks_up_for = 3s
 const boots_after = 8s
 const healthy_after = 12s
 const drains_after = 2s
-const lingers_for = 12s  // longer than a request takes, and well within the time for a boot
+const relisted_after = 3s  // how long a terse server takes to list members after an undrain
+const lingers_for = 12s    // longer than a request takes, and well within the time for a boot
 
 const no_response = 0  // as a status
 
@@ -31,6 +32,7 @@ data Host {
   services: List<Text>,
   fault: Fault? = none,
   drained_at: MonotonicTime? = none,
+  undrained_at: MonotonicTime? = none,
   rebooted_at: MonotonicTime? = none,
 }
 
@@ -57,10 +59,11 @@ fn Host.seen(self, now: MonotonicTime) -> Machine {
 }
 
 // What a server says of a machine if it lists only what's running.
-fn running_part(take seen: Machine) -> Machine? {
+fn Host.seen_tersely(self, now: MonotonicTime) -> Machine? {
+  var seen = @seen(now)
   if not seen.is_up { return none }
-  is_drained = seen.drain != :in_service
-  seen.services.retain((_, health) => health == :healthy and not is_drained)
+  is_idle = seen.drain != :in_service or (@undrained_at is some(at) and now < at + relisted_after)
+  seen.services.retain((_, health) => health == :healthy and not is_idle)
   seen
 }
 
@@ -142,7 +145,7 @@ fn FakeManager.expect_to_spare(self, name: Str, now: MonotonicTime) {
 fn FakeManager.report(self, now: MonotonicTime) -> Report {
   var machines = Map<Text, Machine>()
   for name, host in @hosts {
-    listed: Machine? = if @is_terse { running_part(host.seen(now)) } else { host.seen(now) }
+    listed: Machine? = if @is_terse { host.seen_tersely(now) } else { host.seen(now) }
     if listed is some(seen) { machines[name] = seen }
   }
 
@@ -167,7 +170,9 @@ fn FakeManager.drain(edit self, name: Str, now: MonotonicTime) -> Int {
 }
 
 fn FakeManager.undrain(edit self, name: Str) -> Int {
-  find(edit @hosts, name).drained_at = none
+  edit host = find(edit @hosts, name)
+  if host.drained_at is not none { host.undrained_at = Clock.monotonic() }
+  host.drained_at = none
   200
 }
 

@@ -355,6 +355,18 @@ test "a machine isn't back while a member is missing, whoever drained and reboot
   })
 }
 
+test "a member that's slow to return after a drain that was called off is still waited for" {
+  with_these("a:db", [("db", 0)], () => {
+    Peers.be_terse()
+    Peers.set_fault("a", :refuses_reboot)
+    process = start_command("start services.json campaign")
+    expect becomes_true(1m, () => process.stdout().contains("a: left the wave"))
+    Peers.set_fault("a", :never_recovers)
+    expect process.wait_for_exit(10m) == 1
+    expect process.stdout().ends_with("back: 0 of 1\na: it has rebooted, but db isn't healthy\n")
+  })
+}
+
 test "a member that drops out before its machine's turn isn't waited for" {
   with_these("a:db b:db,log", [("db", 1), ("log", 0)], () => {
     Peers.drain_by_hand("a")
