@@ -15,8 +15,11 @@ import ./runner
 import ./safety { Situation }
 import ./store
 
-// The claims on `Runner.reboot` cover every reboot that the program asks for.
+// The runner's claims cover every drain and reboot that the program asks for.
+claim never uses Manager.drain except [runner.Runner.drain]
 claim never uses Manager.reboot except [runner.Runner.reboot]
+claim never uses runner.Runner.drain except [runner.Runner.take_turn]
+claim never uses runner.Runner.reboot except [runner.Runner.take_turn]
 
 // Reboots a fleet in waves, while every service keeps enough members running.
 type Command =

@@ -7,7 +7,8 @@ import ./explain
 import ./fleet { Report }
 import ./manager { Answer, Manager, NoReport }
 import ./pacing { Pacing, Request }
-import ./safety { Situation, is_safe_to_reboot }
+import ./policy { Policy }
+import ./safety { Situation, is_safe_to_drain, is_safe_to_reboot }
 import ./steps { Step }
 import ./store
 
@@ -70,12 +71,10 @@ fn Runner.say(self, message: Str) {
 
 // Returns the step that it took.
 fn Runner.take_turn(edit self) -> Step {
-  // A reboot is judged by the report that this turn got, and by the administrator's minimums.
-  claim before Runner.reboot(runner, _, _) {
-    last Manager.report returned report
-      and identical(runner.situation.report, report)
-      and identical(runner.situation.policy, old @situation.policy)
-  }
+  // A request is judged by the report that this turn got, and by the administrator's minimums.
+  claim before Runner.drain(runner, _) { is_current(runner.situation, old @situation.policy) }
+  claim before Runner.reboot(runner, _, _) { is_current(runner.situation, old @situation.policy) }
+  claim identical(@situation.policy, old @situation.policy)
 
   (report, asked_at) = @wait_for_report()
   @observe(report)
@@ -94,6 +93,12 @@ fn Runner.take_turn(edit self) -> Step {
   }
 
   step
+}
+
+spec fn is_current(situation: Situation, policy: Policy) -> Bool {
+  last Manager.report returned report
+    and identical(situation.report, report)
+    and identical(situation.policy, policy)
 }
 
 // Returns a report and when it was asked for. The server may be on a machine that's rebooting, so
@@ -169,7 +174,15 @@ fn Runner.hand_over(edit self, name: Str, service: Str, to: Str) {
   @note(name, :hand_over(service, to), @manager.hand_over(service, name, to))
 }
 
-fn Runner.drain(edit self, name: Str) {
+fn Runner.drain(edit self, name: Text) {
+  proved require is_safe_to_drain(@situation, name)
+
+  // There's one request, for the machine that was checked, and it's saved first.
+  claim Manager.drain.calls.size <= 1
+  claim before Manager.drain(_, machine) {
+    machine == name and last store.save(_, saved) returned _ and saved.stage(name) == :draining
+  }
+
   is_first = @situation.campaign.stage(name) == :chosen
   @record(name, :ask_drain)
   answer = @manager.drain(name)

@@ -155,3 +155,13 @@ pub spec fn is_safe_to_reboot(situation: Situation, name: Text) -> Bool {
     and situation.report.machines.get(name)?.drain == :drained
     and situation.campaign.machines.get(name)?.stage is some(:draining | :asked)
 }
+
+// A drain takes members out of service as a reboot does. It's also never asked of a machine that
+// the report shows as drained, which may be someone else's doing.
+pub spec fn is_safe_to_drain(situation: Situation, name: Text) -> Bool {
+  is_available(situation, name)
+    and can_lose(situation, name, [name])
+    and has_stepped_down(situation, name)
+    and situation.report.machines.get(name)?.drain == :in_service
+    and situation.campaign.machines.get(name)?.stage is some(:chosen | :draining)
+}

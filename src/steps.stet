@@ -2,7 +2,7 @@
 // rules serve a first run, a resumed one, and a fleet that changes in the middle of a wave.
 import ./explain
 import ./pacing { Pacing, Request, Watch, max_tries }
-import ./safety { Situation, can_lose, is_safe_to_reboot }
+import ./safety { Situation, can_lose, is_safe_to_drain, is_safe_to_reboot }
 import ./waves
 
 pub type Step =
@@ -12,11 +12,18 @@ pub type Step =
   | wait  // a machine is under way, and still has time
   | idle  // every machine is back, blocked, overdue or set aside
 
-pub fn next_step(situation: Situation, pacing: Pacing, now: Duration) -> Step {
-  claim if result is :send(name, :reboot) { is_safe_to_reboot(situation, name) }
-  claim if result is :start_wave(wave) {
-    every name in wave { can_lose(situation, name, wave) }
+// What has to be true for a step to be taken.
+spec fn is_allowed(situation: Situation, step: Step) -> Bool {
+  match step {
+    :start_wave(wave) => every name in wave { can_lose(situation, name, wave) }
+    :send(name, :drain) => is_safe_to_drain(situation, name)
+    :send(name, :reboot) => is_safe_to_reboot(situation, name)
+    :send(_, :hand_over(_, _) | :undrain) | :leave_wave(_, _) | :wait | :idle => true
   }
+}
+
+pub fn next_step(situation: Situation, pacing: Pacing, now: Duration) -> Step {
+  claim is_allowed(situation, result)
 
   var is_wave_over = true
   for name, _ in situation.campaign.machines {
@@ -31,13 +38,13 @@ pub fn next_step(situation: Situation, pacing: Pacing, now: Duration) -> Step {
 }
 
 fn step_for(situation: Situation, name: Text, watch: Watch, now: Duration) -> Step {
-  claim if result is :send(machine, :reboot) { is_safe_to_reboot(situation, machine) }
-  claim result is not :start_wave(_)
+  claim is_allowed(situation, result)
 
-  if watch.stage.is_under_way() and now < watch.quiet_until { return :wait }
+  stage = situation.campaign.stage(name) else panic("it's in the campaign")
+  if stage.is_under_way() and now < watch.quiet_until { return :wait }
   is_late = watch.is_late(situation.policy, now)
   is_up = situation.report.machines.get(name)?.is_up == true
-  match watch.stage {
+  match stage {
     :waiting | :back => :idle
     :chosen | :draining => prepare(situation, name, watch, now)
     // If it's still up on its old boot counter after all this time, the request was lost.
@@ -55,8 +62,8 @@ fn undrain(situation: Situation, name: Text, watch: Watch, now: Duration) -> Ste
 
 // Takes a machine of the current wave through its handovers and its drain, to its reboot.
 fn prepare(situation: Situation, name: Text, watch: Watch, now: Duration) -> Step {
-  claim if result is :send(machine, :reboot) { is_safe_to_reboot(situation, machine) }
-  claim result is not :start_wave(_)
+  proved require situation.campaign.stage(name) is some(:chosen | :draining)
+  claim is_allowed(situation, result)
 
   // The rest of the wave already counts as down.
   if situation.obstacle(name, [name]) is some(found) {

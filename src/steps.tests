@@ -42,6 +42,12 @@ test "a handover that doesn't work is tried with each successor, and then given 
   expect trial.at(5m) == :leave_wave("a", "it didn't hand over db in time")
 }
 
+test "a machine isn't drained if another member fails after the wave was formed" {
+  var trial = trial_of(three, [:join_wave])
+  change_machine(edit trial.situation.report, "c", c => c.is_up = false)
+  expect trial.at(0s) == :leave_wave("a", "db needs 2 members and would have 1 (c is down)")
+}
+
 test "a drained machine leaves its wave if another member fails first" {
   var trial = trial_of(three, [:join_wave, :ask_drain])
   change_machine(edit trial.situation.report, "c", c => c.is_up = false)
