@@ -96,4 +96,5 @@ These take the server's reports as true.
 
 The tests run the real command against a fake fleet that checks the rules at every request, with
 simulated network and disk faults. A script reboots a hundred pretend machines over a real socket.
-That a report is at most 15 seconds old is checked at run time, just before each reboot.
+That a report is at most 15 seconds old is checked at run time, just before each drain and
+reboot.

@@ -548,6 +548,20 @@ test "a report that has gone stale during a slow save allows no reboot" {
   })
 }
 
+test "a report that has gone stale during a slow save allows no drain" {
+  with_these("a:db b:db", [("db", 1)], () => {
+    set_disk_fault(:slow(20s))
+    process = start_command("start services.json campaign")
+    expect becomes_true(1h, () => process.stdout().contains("wave 1: a"))
+    wait(5s)  // It has its report, and is saving the drain.
+    Peers.set_fault("b", :dead)
+    set_disk_fault(:ok)
+    expect process.wait_for_exit(10m) == 1
+    expect process.stdout().contains("a: drain not taken: the report that allowed it is too old\n")
+    expect_all_done(0)
+  })
+}
+
 test "the token goes to the server, and isn't printed" {
   with_fleet(() => {
     since = checkpoint()

@@ -14,8 +14,9 @@ import ./store
 
 const poll_interval = 1s
 
-// A slow disk or a stalled terminal can come between a report and the reboot that it allowed.
+// A slow disk or a stalled terminal can come between a report and the request that it allowed.
 const max_report_age = 15s
+const too_old: Answer = :not_taken("the report that allowed it is too old")
 
 type Runner {
   manager: Manager,
@@ -62,6 +63,10 @@ fn Runner.sum_up(self) {
 
 fn Runner.now(self) -> Duration { Clock.monotonic() - @began }
 
+fn Runner.is_stale(self, report_asked_at: Duration) -> Bool {
+  @now() - report_asked_at > max_report_age
+}
+
 // The terminal may be gone, and that mustn't strand a wave halfway. The log has the same lines.
 fn Runner.say(self, message: Str) {
   line = printf.replace_control_chars(message)
@@ -72,7 +77,7 @@ fn Runner.say(self, message: Str) {
 // Returns the step that it took.
 fn Runner.take_turn(edit self) -> Step {
   // A request is judged by the report that this turn got, and by the administrator's minimums.
-  claim before Runner.drain(runner, _) { is_current(runner.situation, old @situation.policy) }
+  claim before Runner.drain(runner, _, _) { is_current(runner.situation, old @situation.policy) }
   claim before Runner.reboot(runner, _, _) { is_current(runner.situation, old @situation.policy) }
   claim identical(@situation.policy, old @situation.policy)
 
@@ -85,7 +90,7 @@ fn Runner.take_turn(edit self) -> Step {
   match step {
     :start_wave(wave) => @start_wave(wave)
     :send(name, :hand_over(service, to)) => @hand_over(name, service, to)
-    :send(name, :drain) => @drain(name)
+    :send(name, :drain) => @drain(name, asked_at)
     :send(name, :reboot) => @reboot(name, asked_at)
     :send(name, :undrain) => @undrain(name)
     :leave_wave(name, reason) => @leave_wave(name, reason)
@@ -174,7 +179,7 @@ fn Runner.hand_over(edit self, name: Str, service: Str, to: Str) {
   @note(name, :hand_over(service, to), @manager.hand_over(service, name, to))
 }
 
-fn Runner.drain(edit self, name: Text) {
+fn Runner.drain(edit self, name: Text, report_asked_at: Duration) {
   proved require is_safe_to_drain(@situation, name)
 
   // There's one request, for the machine that was checked, and it's saved first.
@@ -185,7 +190,7 @@ fn Runner.drain(edit self, name: Text) {
 
   is_first = @situation.campaign.stage(name) == :chosen
   @record(name, :ask_drain)
-  answer = @manager.drain(name)
+  answer = if @is_stale(report_asked_at) { too_old } else { @manager.drain(name) }
   if is_first and answer is :refused(_) | :not_taken(_) { @record(name, :drain_denied) }
   @note(name, :drain, answer)
   if answer is :refused(_) {
@@ -222,11 +227,7 @@ fn Runner.reboot(edit self, name: Text, report_asked_at: Duration) {
   is_first = progress.stage == :draining
   boot = progress.boot
   @record(name, :ask_reboot)
-  answer: Answer = if @now() - report_asked_at > max_report_age {
-    :not_taken("the report that allowed it is too old")
-  } else {
-    @manager.reboot(name, boot)
-  }
+  answer = if @is_stale(report_asked_at) { too_old } else { @manager.reboot(name, boot) }
 
   // Turning down a second request says nothing about the first, so that one stays in doubt.
   match answer {
