@@ -53,7 +53,7 @@
 - A running campaign waits `boot_seconds` for a server that gives no report. A command that's just
   beginning fails at once.
 - The server doesn't say who drained a machine. If someone drains one that the campaign has also
-  asked to drain, the campaign will undrain it.
+  asked to drain, the campaign takes the drain for its own, and may reboot and undrain it.
 - Only one run can use a campaign's folder. Two campaigns see each other only through their drains,
   so finish one before starting another.
 - Waves are packed greedily, tightest services first, so there may be more than the fewest possible.

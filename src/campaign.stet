@@ -141,6 +141,12 @@ spec fn is_fresh(progress: Progress, seen: Machine) -> Bool {
 // Returns none for a machine that joined the fleet after the campaign began.
 pub fn Campaign.stage(self, name: Str) -> Stage? { @machines.get(name)?.stage }
 
+// The campaign has asked to drain the machine, and that may still be in effect. Any other machine's
+// drain is someone else's.
+pub spec fn holds_drain(campaign: Campaign, name: Str) -> Bool {
+  campaign.stage(name) is some(:draining | :releasing | :asked | :accepted | :booted)
+}
+
 pub fn Campaign.waiting(self) -> List<Text> {
   @machines.keys().filter(name => @stage(name) == :waiting)
 }
@@ -159,6 +165,13 @@ pub fn Campaign.record(edit self, name: Str, event: Event) {
 
   // Or what it hosts.
   claim every other, now in @machines { (old @machines).get(other)?.services == now.services }
+
+  // Only asking for a drain makes it ours.
+  claim every other: Text {
+    if holds_drain(self, other) and not holds_drain(old self, other) {
+      other == name and event == :ask_drain
+    }
+  }
 
   edit progress = @machines.get(name) else panic("events are about the campaign's machines")
   progress.stage = stage_after(progress.stage, event) else panic("the event suits the stage")
@@ -179,6 +192,9 @@ pub fn Campaign.observe(edit self, report: Report) {
       none => now == was
     }
   }
+
+  // Nothing in a report makes a drain ours.
+  claim every name: Text { holds_drain(self, name) == holds_drain(old self, name) }
 
   for name, edit progress in @machines {
     if report.machines.get(name) is some(seen) { progress.observe(seen) }

@@ -32,6 +32,7 @@ data Host {
   services: List<Text>,
   fault: Fault? = none,
   drained_at: MonotonicTime? = none,
+  is_drained_by_hand: Bool = false,
   undrained_at: MonotonicTime? = none,
   rebooted_at: MonotonicTime? = none,
 }
@@ -107,10 +108,15 @@ pub fn FakeManager.reply_to_reboots(edit self, take reply: FakeResponse) { @rebo
 
 // These are another administrator's doing.
 pub fn FakeManager.drain_by_hand(edit self, name: Str) {
-  find(edit @hosts, name).drained_at = Clock.monotonic()
+  edit host = find(edit @hosts, name)
+  host.drained_at = Clock.monotonic()
+  host.is_drained_by_hand = true
 }
 
-pub fn FakeManager.undrain_by_hand(edit self, name: Str) { _ = @undrain(name) }
+pub fn FakeManager.undrain_by_hand(edit self, name: Str) {
+  find(edit @hosts, name).is_drained_by_hand = false
+  _ = @undrain(name)
+}
 
 pub fn FakeManager.reboot_by_hand(edit self, name: Str) {
   find(edit @hosts, name).rebooted_at = Clock.monotonic()
@@ -163,7 +169,7 @@ fn FakeManager.hand_over(edit self, request: PeerRequest, now: MonotonicTime) ->
 
 fn FakeManager.drain(edit self, name: Str, now: MonotonicTime) -> Int {
   @expect_to_spare(name, now)
-  expect not @rebooted.has(Text(name))
+  expect not @rebooted.has(Text(name)) and not find(@hosts, name).is_drained_by_hand
   if find(@hosts, name).fault == :refuses_drain { return 409 }
   if find(@hosts, name).drained_at is none { find(edit @hosts, name).drained_at = now }
   202
@@ -171,6 +177,7 @@ fn FakeManager.drain(edit self, name: Str, now: MonotonicTime) -> Int {
 
 fn FakeManager.undrain(edit self, name: Str) -> Int {
   edit host = find(edit @hosts, name)
+  expect not host.is_drained_by_hand
   if host.drained_at is not none { host.undrained_at = Clock.monotonic() }
   host.drained_at = none
   200
@@ -179,6 +186,7 @@ fn FakeManager.undrain(edit self, name: Str) -> Int {
 fn FakeManager.reboot(edit self, name: Text, boot: Int, now: MonotonicTime) -> FakeResponse {
   expect boot == 7 and not @rebooted.has(name)
   expect find(@hosts, name).seen(now).drain == :drained
+    and not find(@hosts, name).is_drained_by_hand
   @expect_to_spare(name, now)
   for service, leader in @leaders {
     expect leader != name or @others_working(service, name, now) == 0

@@ -15,9 +15,10 @@ import ./runner
 import ./safety { Situation }
 import ./store
 
-// The runner's claims cover every drain and reboot that the program asks for.
+// The runner's claims cover every drain, reboot and undrain that the program asks for.
 claim never uses Manager.drain except [runner.Runner.drain]
 claim never uses Manager.reboot except [runner.Runner.reboot]
+claim never uses Manager.undrain except [runner.Runner.undrain]
 claim never uses runner.Runner.drain except [runner.Runner.take_turn]
 claim never uses runner.Runner.reboot except [runner.Runner.take_turn]
 

@@ -296,6 +296,42 @@ test "someone else's drain counts as down, and is left in place" {
   })
 }
 
+test "someone else's drain is left in place if it comes during a handover" {
+  with_these("a:db* b:db", [("db", 1)], () => {
+    Peers.set_fault("b", :refuses_to_lead)
+    process = start_command("start services.json campaign")
+    expect becomes_true(1m, () => process.stdout().contains("a: handover of db to b refused"))
+    Peers.drain_by_hand("a")
+    expect process.wait_for_exit(10m) == 1
+    expect process.stdout().contains("a: left the wave: someone else has drained it\n")
+    expect Peers.rebooted == ["b"] and Peers.out_of_service() == ["a"]
+  })
+}
+
+test "someone else's drain is left in place if ours wasn't taken" {
+  with_these("a:db b:db", [("db", 1)], () => {
+    set_peer_behavior("manager", Behavior { path: "/drain", response: :status(each(409, 429)) })
+    process = start_command("start services.json campaign")
+    wait(1s)
+    Peers.drain_by_hand("a")
+    set_peer("manager", :ok)
+    expect process.wait_for_exit(10m) == 1
+    expect Peers.rebooted.is_empty() and Peers.out_of_service() == ["a"]
+  })
+}
+
+test "someone else's drain is left in place after a reboot, whether it was theirs or ours" {
+  with_these("a:db", [("db", 0)], () => {
+    is_theirs = each(false, true)
+    if is_theirs { Peers.drain_by_hand("a") } else { Peers.set_fault("a", :never_recovers) }
+    expect start_campaign().exit_code == 1
+    if is_theirs { Peers.reboot_by_hand("a") } else { Peers.drain_by_hand("a") }
+    wait(1m)
+    expect summary(resume_campaign())[1] == "a: it has rebooted, but it's still drained"
+    expect Peers.out_of_service() == ["a"]
+  })
+}
+
 test "the boot counter settles an unanswered request, either way" {
   (fault, requests) = each((Fault.loses_reboot_reply, 5), (Fault.loses_reboot_request, 6))
   with_fleet(() => {

@@ -2,13 +2,13 @@
 import io
 import printf
 import tasks
-import ./campaign { Event }
+import ./campaign { Campaign, Event, holds_drain }
 import ./explain
 import ./fleet { Report }
 import ./manager { Answer, Manager, NoReport }
 import ./pacing { Pacing, Request }
 import ./policy { Policy }
-import ./safety { Situation, is_safe_to_drain, is_safe_to_reboot }
+import ./safety { Situation, is_safe_to_drain, is_safe_to_reboot, is_safe_to_undrain }
 import ./steps { Step }
 import ./store
 
@@ -81,6 +81,13 @@ fn Runner.take_turn(edit self) -> Step {
   claim before Runner.reboot(runner, _, _) { is_current(runner.situation, old @situation.policy) }
   claim identical(@situation.policy, old @situation.policy)
 
+  // A drain becomes ours only when we ask for it, which takes a report of the machine in service.
+  claim every name: Text {
+    if holds_drain(@situation.campaign, name) and not holds_drain(old @situation.campaign, name) {
+      Runner.drain(_, name, _) called
+    }
+  }
+
   (report, asked_at) = @wait_for_report()
   @observe(report)
 
@@ -106,6 +113,14 @@ spec fn is_current(situation: Situation, policy: Policy) -> Bool {
     and identical(situation.policy, policy)
 }
 
+spec fn takes_no_drain(was: Campaign, now: Campaign) -> Bool {
+  every name: Text { holds_drain(was, name) or not holds_drain(now, name) }
+}
+
+spec fn changes_only(name: Text, was: Campaign, now: Campaign) -> Bool {
+  every other: Text { other == name or now.stage(other) == was.stage(other) }
+}
+
 // Returns a report and when it was asked for. The server may be on a machine that's rebooting, so
 // it gets as long as a machine does.
 fn Runner.wait_for_report(self) -> (Report, Duration) {
@@ -126,6 +141,8 @@ fn Runner.wait_for_report(self) -> (Report, Duration) {
 }
 
 fn Runner.observe(edit self, take report: Report) {
+  claim takes_no_drain(old @situation.campaign, @situation.campaign)
+
   earlier = copy @situation.campaign
   @situation.campaign.observe(report)
   @situation.report = report
@@ -145,6 +162,8 @@ fn Runner.record(edit self, name: Str, event: Event) {
 }
 
 fn Runner.start_wave(edit self, wave: [Text]) {
+  claim takes_no_drain(old @situation.campaign, @situation.campaign)
+
   for name in wave { @situation.campaign.record(name, :join_wave) }
   store.save(@folder, @situation.campaign)
   @wave_count += 1
@@ -152,6 +171,8 @@ fn Runner.start_wave(edit self, wave: [Text]) {
 }
 
 fn Runner.leave_wave(edit self, name: Str, reason: Str) {
+  claim takes_no_drain(old @situation.campaign, @situation.campaign)
+
   @record(name, :leave_wave)
   @pacing.watch(name).setbacks.push(reason)
   @say("{name}: left the wave: {reason}")
@@ -188,6 +209,16 @@ fn Runner.drain(edit self, name: Text, report_asked_at: Duration) {
     machine == name and last store.save(_, saved) returned _ and saved.stage(name) == :draining
   }
 
+  // A drain that may have worked stays ours to undo, and one that can't have doesn't become ours.
+  claim if succeeds {
+    holds_drain(@situation.campaign, name)
+      == (holds_drain(old @situation.campaign, name)
+        or Manager.drain returned :accepted
+        or Manager.drain returned :unanswered(_))
+  }
+
+  claim changes_only(name, old @situation.campaign, @situation.campaign)
+
   is_first = @situation.campaign.stage(name) == :chosen
   @record(name, :ask_drain)
   answer = if @is_stale(report_asked_at) { too_old } else { @manager.drain(name) }
@@ -198,7 +229,15 @@ fn Runner.drain(edit self, name: Text, report_asked_at: Duration) {
   }
 }
 
-fn Runner.undrain(edit self, name: Str) {
+fn Runner.undrain(edit self, name: Text) {
+  proved require is_safe_to_undrain(@situation, name)
+  claim before Manager.undrain(_, machine) { machine == name }
+
+  // Once it's undrained, a later drain is someone else's.
+  claim holds_drain(@situation.campaign, name) == not Manager.undrain returned :accepted
+
+  claim changes_only(name, old @situation.campaign, @situation.campaign)
+
   answer = @manager.undrain(name)
   if answer == :accepted { @record(name, :undrained) }
   @note(name, :undrain, answer)
@@ -222,6 +261,8 @@ fn Runner.reboot(edit self, name: Text, report_asked_at: Duration) {
   claim if (old @situation.campaign).stage(name) == :asked {
     @situation.campaign.stage(name) is some(:asked | :accepted)
   }
+
+  claim changes_only(name, old @situation.campaign, @situation.campaign)
 
   progress = @situation.campaign.machines.get(name) else panic("it's in the campaign")
   is_first = progress.stage == :draining

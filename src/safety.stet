@@ -1,5 +1,5 @@
 // Which members can be counted on, and so which machines may go down.
-import ./campaign { Campaign }
+import ./campaign { Campaign, holds_drain }
 import ./fleet { Machine, Report }
 import ./policy { Policy }
 
@@ -164,4 +164,15 @@ pub spec fn is_safe_to_drain(situation: Situation, name: Text) -> Bool {
     and has_stepped_down(situation, name)
     and situation.report.machines.get(name)?.drain == :in_service
     and situation.campaign.machines.get(name)?.stage is some(:chosen | :draining)
+}
+
+// The drain is ours, and no reboot is still to come.
+pub spec fn is_safe_to_undrain(situation: Situation, name: Text) -> Bool {
+  situation.campaign.stage(name) is some(:releasing | :booted)
+}
+
+pub spec fn is_drained_by_others(situation: Situation, name: Text) -> Bool {
+  situation.report.machines.get(name) is some(seen)
+    and seen.drain != :in_service
+    and not holds_drain(situation.campaign, name)
 }

@@ -2,7 +2,10 @@
 // rules serve a first run, a resumed one, and a fleet that changes in the middle of a wave.
 import ./explain
 import ./pacing { Pacing, Request, Watch, max_tries }
-import ./safety { Situation, can_lose, is_safe_to_drain, is_safe_to_reboot }
+import ./safety {
+  Situation, can_lose, is_available, is_drained_by_others, is_safe_to_drain, is_safe_to_reboot,
+  is_safe_to_undrain,
+}
 import ./waves
 
 pub type Step =
@@ -18,12 +21,17 @@ spec fn is_allowed(situation: Situation, step: Step) -> Bool {
     :start_wave(wave) => every name in wave { can_lose(situation, name, wave) }
     :send(name, :drain) => is_safe_to_drain(situation, name)
     :send(name, :reboot) => is_safe_to_reboot(situation, name)
-    :send(_, :hand_over(_, _) | :undrain) | :leave_wave(_, _) | :wait | :idle => true
+    :send(name, :undrain) => is_safe_to_undrain(situation, name)
+    :send(name, :hand_over(_, _)) => is_available(situation, name)
+    :leave_wave(_, _) | :wait | :idle => true
   }
 }
 
 pub fn next_step(situation: Situation, pacing: Pacing, now: Duration) -> Step {
   claim is_allowed(situation, result)
+
+  // No request at all is made for a machine that someone else has drained.
+  claim if result is :send(name, _) { not is_drained_by_others(situation, name) }
 
   var is_wave_over = true
   for name, _ in situation.campaign.machines {
