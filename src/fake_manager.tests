@@ -83,6 +83,7 @@ pub shared type FakeManager {
   is_terse: Bool = false,
   reboot_reply: FakeResponse = FakeResponse { status: 202 },
   pub rebooted: List<Text> = [],
+  pub reboots_asked_at: List<MonotonicTime> = [],
 }
 
 pub fn FakeManager.new() -> FakeManager { FakeManager {} }
@@ -192,6 +193,7 @@ fn FakeManager.reboot(edit self, name: Text, boot: Int, now: MonotonicTime) -> F
     expect leader != name or @others_working(service, name, now) == 0
   }
 
+  @reboots_asked_at.push(now)
   edit host = find(edit @hosts, name)
   if host.fault == :refuses_reboot { return FakeResponse { status: 403 } }
   if host.fault == :loses_reboot_request {

@@ -540,6 +540,41 @@ test "a reboot that's never answered keeps its machine counted as down" {
   })
 }
 
+test "each repeat of a reboot waits out the time for a request and a boot, even after a kill" {
+  with_these("a:db", [("db", 0)], () => {
+    Peers.set_fault("a", :loses_reboot_request)
+    var process = start_command("start services.json campaign")
+    expect becomes_true(1m, () => Peers.reboots_asked_at.size == 1)
+    Peers.set_fault("a", :loses_reboot_request)
+    if each(false, true) {
+      process.signal(:kill)
+      _ = process.wait_for_exit(1s)
+      process = start_command("resume services.json campaign")
+    }
+
+    expect process.wait_for_exit(10m) == 0
+    times = Peers.reboots_asked_at
+    expect times.size == 3
+    for i in 1..3 { expect 35s <= times[i] - times[i - 1] <= 38s }
+  })
+}
+
+test "a reboot that was accepted and never happens isn't asked for again" {
+  with_these("a:db", [("db", 0)], () => {
+    set_peer_behavior("manager", Behavior { path: "/reboot", response: :status(202) })
+    since = checkpoint()
+    for run in [start_campaign(), resume_campaign()] {
+      expect run.exit_code == 1
+      expect summary(run)[1] == "a: its reboot was accepted, and its boot counter hasn't gone up"
+    }
+
+    expect since.outgoing_calls("POST /reboot").size == 1
+    Peers.reboot_by_hand("a")
+    expect resume_campaign().exit_code == 0
+    expect_all_done(1)
+  })
+}
+
 test "a server that's always too busy for a request doesn't keep the command for ever" {
   with_these("a:db* b:db", [("db", 1)], () => {
     path = each("/drain", "/reboot")

@@ -65,9 +65,14 @@ pub fn Watch.is_late(self, policy: Policy, now: Duration) -> Bool {
     :waiting | :back => false
     :chosen | :draining | :releasing => now >= @since + policy.drain_time()
     :accepted | :booted | :recovering => now >= @since + policy.boot_time()
-    // The latest request may have been acted on at the last moment, and then needs time to show.
-    :asked => now >= (@attempts.last()?.at else @since) + policy.request_time() + policy.boot_time()
+    :asked => now >= @settled_at(policy)
   }
+}
+
+// When the boot counter settles an unanswered reboot. The latest request may have been acted on at
+// the last moment, and then needs time to show.
+pub fn Watch.settled_at(self, policy: Policy) -> Duration {
+  (@attempts.last()?.at else @since) + policy.request_time() + policy.boot_time()
 }
 
 // A stage's time can pass while the server is away, so its request gets a few tries in any case.

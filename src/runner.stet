@@ -88,6 +88,8 @@ fn Runner.take_turn(edit self) -> Step {
     }
   }
 
+  claim forgets_no_request(old @situation.campaign, @situation.campaign)
+
   (report, asked_at) = @wait_for_report()
   @observe(report)
 
@@ -117,6 +119,17 @@ spec fn takes_no_drain(was: Campaign, now: Campaign) -> Bool {
   every name: Text { holds_drain(was, name) or not holds_drain(now, name) }
 }
 
+// A machine that may have been rebooted never goes back to a stage that's before its reboot.
+spec fn forgets_no_request(was: Campaign, now: Campaign) -> Bool {
+  every name: Text {
+    may_have_rebooted(now, name) or not may_have_rebooted(was, name)
+  }
+}
+
+spec fn may_have_rebooted(campaign: Campaign, name: Text) -> Bool {
+  campaign.stage(name) is some(:asked | :accepted | :booted | :recovering | :back)
+}
+
 spec fn changes_only(name: Text, was: Campaign, now: Campaign) -> Bool {
   every other: Text { other == name or now.stage(other) == was.stage(other) }
 }
@@ -142,6 +155,7 @@ fn Runner.wait_for_report(self) -> (Report, Duration) {
 
 fn Runner.observe(edit self, take report: Report) {
   claim takes_no_drain(old @situation.campaign, @situation.campaign)
+  claim forgets_no_request(old @situation.campaign, @situation.campaign)
 
   earlier = copy @situation.campaign
   @situation.campaign.observe(report)
@@ -163,6 +177,7 @@ fn Runner.record(edit self, name: Str, event: Event) {
 
 fn Runner.start_wave(edit self, wave: [Text]) {
   claim takes_no_drain(old @situation.campaign, @situation.campaign)
+  claim forgets_no_request(old @situation.campaign, @situation.campaign)
 
   for name in wave { @situation.campaign.record(name, :join_wave) }
   store.save(@folder, @situation.campaign)
@@ -172,6 +187,7 @@ fn Runner.start_wave(edit self, wave: [Text]) {
 
 fn Runner.leave_wave(edit self, name: Str, reason: Str) {
   claim takes_no_drain(old @situation.campaign, @situation.campaign)
+  claim forgets_no_request(old @situation.campaign, @situation.campaign)
 
   @record(name, :leave_wave)
   @pacing.watch(name).setbacks.push(reason)

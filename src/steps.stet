@@ -27,8 +27,18 @@ spec fn is_allowed(situation: Situation, step: Step) -> Bool {
   }
 }
 
+// A reboot is asked for again only when the last request has had all its time to be carried out and
+// to show. If it isn't among the attempts, it was made before the stage's clock started.
+spec fn is_patient(situation: Situation, name: Text, watch: Watch, now: Duration) -> Bool {
+  asked_at = watch.attempts.last()?.at else watch.since
+  request_time = Duration.from_seconds(situation.policy.request_seconds)
+  boot_time = Duration.from_seconds(situation.policy.boot_seconds)
+  if situation.campaign.stage(name) == :asked { now >= asked_at + request_time + boot_time }
+}
+
 pub fn next_step(situation: Situation, pacing: Pacing, now: Duration) -> Step {
   claim is_allowed(situation, result)
+  claim if result is :send(name, :reboot) { is_patient(situation, name, pacing.watch(name), now) }
 
   // No request at all is made for a machine that someone else has drained.
   claim if result is :send(name, _) { not is_drained_by_others(situation, name) }
@@ -47,17 +57,20 @@ pub fn next_step(situation: Situation, pacing: Pacing, now: Duration) -> Step {
 
 fn step_for(situation: Situation, name: Text, watch: Watch, now: Duration) -> Step {
   claim is_allowed(situation, result)
+  claim if result is :send(machine, :reboot) {
+    machine == name and is_patient(situation, name, watch, now)
+  }
 
   stage = situation.campaign.stage(name) else panic("it's in the campaign")
   if stage.is_under_way() and now < watch.quiet_until { return :wait }
   is_late = watch.is_late(situation.policy, now)
+  may_repeat = now >= watch.settled_at(situation.policy) and watch.attempts.size < max_tries - 1
   is_up = situation.report.machines.get(name)?.is_up == true
   match stage {
     :waiting | :back => :idle
     :chosen | :draining => prepare(situation, name, watch, now)
     // If it's still up on its old boot counter after all this time, the request was lost.
-    :asked if is_late and watch.attempts.size < max_tries - 1 and situation.may_reboot(name) =>
-      :send(name, :reboot)
+    :asked if may_repeat and situation.may_reboot(name) => :send(name, :reboot)
     :releasing => undrain(situation, name, watch, now)
     :booted if is_up => undrain(situation, name, watch, now)
     :asked | :accepted | :booted | :recovering => if is_late { :idle } else { :wait }

@@ -14,6 +14,12 @@ pub fn load(folder: Path) -> Campaign? {
 
 // When this returns, the campaign survives a kill or a power cut.
 pub fn save(folder: Path, campaign: Campaign) {
+  claim if succeeds {
+    last io.save(_, contents, durable) returned _
+      and contents == json.encode(campaign).bytes
+      and durable
+  }
+
   io.save("{folder}/campaign.json", json.encode(campaign))
 }
 
