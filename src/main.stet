@@ -68,6 +68,28 @@ fn print_lines(lines: [Text]) {
   for line in lines { Console.print(printf.replace_control_chars(line)) }
 }
 
+fn exit_code_for(campaign: Campaign) -> u8 {
+  claim result
+    == if every _, progress in campaign.machines { progress.stage == :back } { 0 } else { 1 }
+
+  if campaign.is_complete() { 0 } else { 1 }
+}
+
+// The exit code was worked out from a campaign in which each of these machines is back.
+spec fn are_back(names: [Text]) -> Bool {
+  last exit_code_for(ended) returned _ and every name in names { ended.stage(name) == :back }
+}
+
+// Every machine that the server listed at the start is back.
+spec fn is_fleet_back() -> Bool {
+  last first_report returned report and are_back(report.machines.keys())
+}
+
+// Every machine of the campaign that was in the folder is back.
+spec fn is_saved_campaign_back() -> Bool {
+  last store.load returned some(saved) and are_back(saved.machines.keys())
+}
+
 fn plan(services: cli.File) -> u8 {
   rules = read_policy(services)
   report = first_report(connect())
@@ -78,17 +100,21 @@ fn plan(services: cli.File) -> u8 {
 
 // This takes no lock and saves nothing, so it works beside a running campaign.
 fn status(services: cli.File, folder: Path) -> u8 {
+  claim if succeeds and result == 0 { is_saved_campaign_back() }
+
   rules = read_policy(services)
   var campaign = load_campaign(folder)
   report = first_report(connect())
   campaign.observe(report)
   print_lines([explain.tally(campaign)])
   print_lines(explain.outlook(Situation { policy: rules, campaign, report }))
-  if campaign.is_complete() { 0 } else { 1 }
+  exit_code_for(campaign)
 }
 
 // Starting and resuming are separate, so that a mistyped folder can't reboot the fleet again.
 fn start(services: cli.File, folder: Path) -> u8 {
+  claim if succeeds and result == 0 { is_fleet_back() }
+
   rules = read_policy(services)
   server = connect()
   io.make_folders(folder) catch e { fail Failure.cannot_start("{e}") }
@@ -105,6 +131,8 @@ fn start(services: cli.File, folder: Path) -> u8 {
 }
 
 fn resume(services: cli.File, folder: Path) -> u8 {
+  claim if succeeds and result == 0 { is_saved_campaign_back() }
+
   rules = read_policy(services)
   server = connect()
   _lock = lock(folder)
@@ -114,20 +142,26 @@ fn resume(services: cli.File, folder: Path) -> u8 {
 
 fn carry_out(server: Manager, folder: Path, situation: Situation) -> u8 {
   // A dropped terminal sends SIGHUP. Any other signal ends the run, which is safe at any moment.
-  is_complete = sockets.ignore_signals(
-    [:hup],
-    () => runner.run(server, folder, situation),
-  ) catch e {
+  ended = sockets.ignore_signals([:hup], () => runner.run(server, folder, situation)) catch e {
     fail Failure.stopped(match e {
       NoReport(outage) => "no report from the management server: {outage.reason}"
       io.Error(reason) => "can't save the campaign: {reason}"
     })
   }
 
-  if is_complete { 0 } else { 1 }
+  exit_code_for(ended)
 }
 
 fn perform(command: Command) -> u8 {
+  // Success is never reported while a machine is left.
+  claim if succeeds and result == 0 {
+    match command {
+      :start(_, _) => is_fleet_back()
+      :resume(_, _) | :status(_, _) => is_saved_campaign_back()
+      :plan(_) => true
+    }
+  }
+
   match command {
     :plan(services) => plan(services)
     :start(services, folder) => start(services, folder.path())
@@ -141,6 +175,9 @@ fn report_error(exit_code: u8, message: Str) -> u8 {
 }
 
 fn main() -> u8 {
+  // Apart from a request for help, only a command that returned 0 exits with it.
+  claim result != 0 or perform returned 0 or perform never called
+
   command = cli.read<Command>("rollboot") catch e { return cli.report(e) }
   perform(command) catch failure {
     match failure {

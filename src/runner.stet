@@ -27,12 +27,20 @@ type Runner {
   wave_count: Int = 0,
 }
 
-// Runs until every machine is back, or nothing more can be done. Returns whether they all are.
-pub fn run(take manager: Manager, folder: Path, take situation: Situation) -> Bool {
+// Runs until every machine is back, or nothing more can be done. Returns the campaign as it ends.
+pub fn run(take manager: Manager, folder: Path, take situation: Situation) -> Campaign {
+  claim if succeeds { keeps_machines(old situation.campaign, result) }
+  claim if succeeds {
+    last Runner.sum_up(ended) returned _ and ended.situation.campaign == result
+  }
+
+  spec first = situation.campaign
   pacing = Pacing.new(situation.policy, situation.campaign)
   var runner = Runner { manager, folder, situation, pacing, began: Clock.monotonic() }
   var last_busy = 0s
   loop {
+    invariant keeps_machines(first, runner.situation.campaign)
+
     step = runner.take_turn()
     if runner.situation.campaign.is_complete() { break }
     if step is not :idle {
@@ -45,20 +53,34 @@ pub fn run(take manager: Manager, folder: Path, take situation: Situation) -> Bo
   }
 
   runner.sum_up()
-  runner.situation.campaign.is_complete()
+  runner.situation.campaign
+}
+
+spec fn keeps_machines(was: Campaign, now: Campaign) -> Bool {
+  every name, _ in was.machines { now.machines.has(name) }
 }
 
 fn Runner.sum_up(self) {
+  // Each machine that's left gets a line.
+  claim every name, progress in @situation.campaign.machines {
+    progress.stage == :back or Runner.say_why_left(_, name) called
+  }
+
   @say(explain.tally(@situation.campaign))
   for name, progress in @situation.campaign.machines {
-    if progress.stage == :back { continue }
-    reason = explain.holdup(@situation, name) else {
-      setback = @pacing.watch(name).setbacks.last() else panic("it would be in a wave otherwise")
-      "set aside: {setback}"
-    }
-
-    @say("{name}: {reason}")
+    if progress.stage != :back { @say_why_left(name) }
   }
+}
+
+fn Runner.say_why_left(self, name: Text) {
+  claim Runner.say called
+
+  reason = explain.holdup(@situation, name) else {
+    setback = @pacing.watch(name).setbacks.last() else panic("it would be in a wave otherwise")
+    "set aside: {setback}"
+  }
+
+  @say("{name}: {reason}")
 }
 
 fn Runner.now(self) -> Duration { Clock.monotonic() - @began }
@@ -89,6 +111,7 @@ fn Runner.take_turn(edit self) -> Step {
   }
 
   claim forgets_no_request(old @situation.campaign, @situation.campaign)
+  claim keeps_machines(old @situation.campaign, @situation.campaign)
 
   (report, asked_at) = @wait_for_report()
   @observe(report)
