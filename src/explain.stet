@@ -1,7 +1,7 @@
 // Puts a situation into words for the administrator.
 import ./campaign { Campaign }
 import ./fleet { Machine }
-import ./safety { Obstacle, Situation }
+import ./safety { Obstacle, Situation, can_lose, is_available }
 import ./waves
 
 // Says why a member doesn't count.
@@ -56,6 +56,12 @@ fn recovery(situation: Situation, name: Str) -> Text {
 
 // Says what a machine is waiting for. Returns none if it's back, or only needs its turn.
 pub fn holdup(situation: Situation, name: Text) -> Text? {
+  claim (result is none) == match situation.campaign.stage(name) {
+    some(:waiting) => is_available(situation, name) and can_lose(situation, name, [name])
+    some(:back) | none => true
+    else => false
+  }
+
   is_up = situation.report.machines.get(name)?.is_up == true
   sign = if is_up { "its boot counter hasn't gone up" } else { "it's down" }
   match try situation.campaign.stage(name) {

@@ -1,5 +1,5 @@
 import ./campaign { Event }
-import ./samples { change_machine, situation_of }
+import ./samples { change_machine, fleet_of, situation_of }
 
 test "a blocked machine names each service that needs it, and the members that don't count" {
   var situation =
@@ -33,4 +33,44 @@ test "a machine that is under way says what it's waiting for" {
 
   situation.campaign.observe(situation.report)
   expect holdup(situation, "a") == "it has rebooted, but db isn't healthy"
+}
+
+test "a machine that's unhealthy, unlisted or on an earlier boot counter is explained" {
+  var situation = situation_of("a:db b:db c:db d:db e:typo", [("db", 1)])
+  situation.report = fleet_of("a:db b:db c:db e:typo")
+  change_machine(edit situation.report, "b", b => b.services["db"] = :unhealthy)
+  change_machine(edit situation.report, "c", c => c.boot = 6)
+  expect outlook(situation) == [
+    "wave 1: b",
+    "a: blocked: db needs 1 member and would have 0 (b is unhealthy, c's boot counter went back)",
+    "c: blocked: its boot counter went back",
+    "d: blocked: the management server no longer lists it",
+    "e: blocked: typo has no minimum in the services file",
+  ]
+}
+
+test "a machine that has rebooted says what it still lacks" {
+  var situation = situation_of("a:db,web", [])
+  change_machine(edit situation.report, "a", a => {
+    a.boot = 8
+    a.services = Map()
+  })
+
+  situation.campaign.observe(situation.report)
+  expect holdup(situation, "a") == "it has rebooted, but db, web aren't healthy"
+
+  change_machine(edit situation.report, "a", a => a.is_up = false)
+  expect holdup(situation, "a") == "it has rebooted, but it's down"
+
+  situation.report = fleet_of("")
+  expect holdup(situation, "a") == "it has rebooted, but the management server no longer lists it"
+}
+
+test "a machine that's drained and wasn't rebooted says so" {
+  var situation = situation_of("a:db", [("db", 0)])
+  for event in [Event.join_wave, :ask_drain] { situation.campaign.record("a", event) }
+  expect holdup(situation, "a") == "it's being drained"
+
+  situation.campaign.record("a", :leave_wave)
+  expect holdup(situation, "a") == "it wasn't rebooted, and has yet to be undrained"
 }

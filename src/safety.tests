@@ -1,5 +1,5 @@
 import ./campaign { Event }
-import ./samples { change_machine, situation_of }
+import ./samples { change_machine, fleet_of, situation_of }
 
 fn three_of_two() -> Situation { situation_of("a:db b:db c:db", [("db", 2)]) }
 
@@ -31,6 +31,13 @@ test "a machine with an unanswered request counts as down, however healthy it lo
   var situation = three_of_two()
   for event in [Event.join_wave, :ask_drain, :ask_reboot] { situation.campaign.record("b", event) }
   expect situation.obstacle("a", ["a"]) == :needed_by(["db"])
+}
+
+test "a machine that joins later counts toward the minimums, and isn't rebooted" {
+  var situation = situation_of("a:db", [("db", 1)])
+  situation.report = fleet_of("a:db late:db")
+  expect situation.obstacle("a", ["a"]) is none
+  expect situation.obstacle("late", ["late"]) is not none
 }
 
 test "a service with no minimum holds its machines, and one with 0 doesn't" {
