@@ -103,6 +103,11 @@ fn Runner.take_turn(edit self) -> Step {
   claim before Runner.reboot(runner, _, _) { is_current(runner.situation, old @situation.policy) }
   claim identical(@situation.policy, old @situation.policy)
 
+  // Only the server's own report can show that a machine is back.
+  claim before Campaign.observe(_, observed) {
+    last Manager.report returned report and identical(observed, report)
+  }
+
   // A drain becomes ours only when we ask for it, which takes a report of the machine in service.
   claim every name: Text {
     if holds_drain(@situation.campaign, name) and not holds_drain(old @situation.campaign, name) {
