@@ -40,8 +40,9 @@
   already unhealthy.
 - A service that the file doesn't list blocks all of its machines. A listed one with no members is
   ignored.
-- A leader is rebooted without a handover only if its service's minimum is 0 and no other member is
-  serving. A handover prefers a machine that's already back.
+- A leader is rebooted without a handover only if no other member counts, which takes a minimum of 0
+  unless its own member was forgotten. It first waits for the members in its wave to be drained, and
+  hands over to one that leaves the wave instead. A handover prefers a machine that's already back.
 - A machine leaves its wave, and is undrained, if it's no longer safe to reboot, if its drain or
   reboot is refused, or if it runs out of time. After three such waves it's set aside until `resume`.
 - The next wave starts when every machine of the last is back or overdue. An overdue one goes on

@@ -286,6 +286,16 @@ test "a leader tries another successor, and isn't rebooted if none will take ove
   })
 }
 
+test "a leader isn't rebooted while a machine that's stuck in its wave could take over" {
+  with_these("m0:db m1 m2:web m3:db m4:db*,web*", [("db", 0), ("web", 0)], () => {
+    Peers.set_fault("m0", :never_recovers)
+    Peers.set_fault("m2", :refuses_to_lead)
+    for name in ["m3", "m4"] { Peers.set_fault(name, :refuses_reboot) }
+    expect start_campaign().exit_code == 1
+    expect_all_done(3)
+  })
+}
+
 test "someone else's drain counts as down, and is left in place" {
   with_these("a:web b:web c:web", [("web", 1)], () => {
     Peers.drain_by_hand("a")

@@ -138,6 +138,36 @@ pub spec fn has_stepped_down(situation: Situation, name: Str) -> Bool {
   }
 }
 
+// Returns a service that the machine leads, and that another machine of its wave is still serving.
+// That one is about to be drained, so it's no successor yet, but it will be if it leaves the wave.
+pub fn Situation.leadership_to_hold(self, name: Str) -> Text? {
+  claim if result is none { leads_none_in_wave(self, name) }
+
+  for service, leader in @report.leaders {
+    if leader != name { continue }
+    is_served = @report.machines.any((other, seen) => {
+      @campaign.stage(other) == :chosen
+        and seen.is_up
+        and seen.drain == :in_service
+        and seen.services.get(service) == :healthy
+    })
+
+    if is_served { return service }
+  }
+
+  none
+}
+
+spec fn leads_none_in_wave(situation: Situation, name: Str) -> Bool {
+  every service, leader in situation.report.leaders {
+    every other, seen in situation.report.machines {
+      if leader == name and situation.campaign.machines.get(other)?.stage == :chosen {
+        not seen.is_up or seen.drain != :in_service or seen.services.get(service) != :healthy
+      }
+    }
+  }
+}
+
 // The last check before a reboot request.
 pub fn Situation.may_reboot(self, name: Text) -> Bool {
   claim if result { is_safe_to_reboot(self, name) }
@@ -145,6 +175,7 @@ pub fn Situation.may_reboot(self, name: Text) -> Bool {
   @campaign.stage(name) is some(:draining | :asked)
     and @report.machines.get(name)?.drain == :drained
     and @leadership_to_move(name) is none
+    and @leadership_to_hold(name) is none
     and @obstacle(name, [name]) is none
 }
 
@@ -152,6 +183,7 @@ pub spec fn is_safe_to_reboot(situation: Situation, name: Text) -> Bool {
   is_available(situation, name)
     and can_lose(situation, name, [name])
     and has_stepped_down(situation, name)
+    and leads_none_in_wave(situation, name)
     and situation.report.machines.get(name)?.drain == :drained
     and situation.campaign.machines.get(name)?.stage is some(:draining | :asked)
 }

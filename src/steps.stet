@@ -114,10 +114,12 @@ fn prepare(situation: Situation, name: Text, watch: Watch, now: Duration) -> Ste
 fn overdue(situation: Situation, name: Text) -> Text {
   if situation.leadership_to_move(name) is some(service) {
     "it didn't hand over {service} in time"
-  } else if situation.report.machines.get(name)?.drain == :drained {
-    "the management server didn't take its reboot request in time"
-  } else {
+  } else if situation.report.machines.get(name)?.drain != :drained {
     "it didn't drain in time"
+  } else if situation.leadership_to_hold(name) is some(service) {
+    "it didn't hand over {service} in time"
+  } else {
+    "the management server didn't take its reboot request in time"
   }
 }
 

@@ -54,6 +54,18 @@ test "a drained machine leaves its wave if another member fails first" {
   expect trial.at(0s) == :leave_wave("a", "db needs 2 members and would have 1 (c is down)")
 }
 
+test "a leader with no successor waits for the rest of its wave to drain or to leave" {
+  var trial = trial_of("a:db* b:db", [:join_wave, :ask_drain])
+  trial.situation.policy.minimums["db"] = 0
+  trial.situation.campaign.record("b", :join_wave)
+  expect trial.at(0s) == :send("b", :drain)
+  expect trial.at(5m) == :leave_wave("a", "it didn't hand over db in time")
+
+  (event, request) = each((Event.ask_drain, Request.reboot), (:leave_wave, :hand_over("db", "b")))
+  trial.situation.campaign.record("b", event)
+  expect trial.at(0s) == :send("a", request)
+}
+
 test "nothing overtakes a request that went unanswered, in this run or the last" {
   var trial = trial_of(three, [:join_wave, :ask_drain, :leave_wave])
   if each(true, false) {
