@@ -24,6 +24,7 @@ class Fleet:
         self.drained = set()
         self.rebooted_at = {}
         self.loses_reply = set()  # machines whose reboot gets no response
+        self.terse = set()  # machines that are unlisted while down, and list only healthy members
         self.broken_rules = []
 
     def has_had(self, name, seconds):
@@ -35,19 +36,24 @@ class Fleet:
     def machine(self, name):
         is_up = self.has_had(name, BOOTS_AFTER)
         health = "healthy" if self.has_had(name, HEALTHY_AFTER) else "unknown"
+        is_idle = name in self.terse and not self.is_working(name)
         return {
             "boot": 8 if is_up and name in self.rebooted_at else 7,
             "is_up": is_up,
             "drain": "drained" if name in self.drained else "in_service",
-            "services": {service: health for service in self.hosts[name]},
+            "services": {} if is_idle else {service: health for service in self.hosts[name]},
         }
 
     def report(self):
-        return {"machines": {name: self.machine(name) for name in self.hosts}, "leaders": self.leaders}
+        listed = [name for name in self.hosts if name not in self.terse or self.has_had(name, BOOTS_AFTER)]
+        return {"machines": {name: self.machine(name) for name in listed}, "leaders": self.leaders}
 
     def check_reboot(self, name):
         if name in self.rebooted_at or name not in self.drained or name in self.leaders.values():
             self.broken_rules.append(f"{name} was rebooted twice, undrained or as a leader")
+        self.check_minimums(name)
+
+    def check_minimums(self, name):
         for service in self.hosts[name]:
             working = sum(service in self.hosts[other] and self.is_working(other) for other in self.hosts)
             if working < self.minimums[service]:
@@ -61,6 +67,7 @@ class Fleet:
             self.leaders[body["service"]] = body["to"]
         elif path == "/drain":
             self.drained.add(body["machine"])
+            self.check_minimums(body["machine"])
         elif path == "/undrain":
             self.drained.discard(body["machine"])
         elif path == "/reboot":

@@ -1,6 +1,7 @@
 #!/usr/bin/env python3
 # Reboots a hundred machines with the built program, over a real socket. On the way its terminal is
-# closed, it's killed and resumed, and some of its reboot requests get no response.
+# closed, it's killed and resumed, and some of its reboot requests get no response. Some
+# machines and their members drop out of the reports while they're away.
 import json
 import os
 import pty
@@ -16,6 +17,7 @@ hosts = {f"m{i:02}": [f"db{i // 5}", f"cache{i % 10}", "web"] for i in range(100
 minimums = {"web": 70, **{f"db{i}": 3 for i in range(20)}, **{f"cache{i}": 7 for i in range(10)}}
 fleet = Fleet(hosts, minimums)
 fleet.loses_reply = {name for name in hosts if name.endswith("7")}
+fleet.terse = {name for name in hosts if name.endswith(("3", "7"))}
 serve(fleet, int(os.environ["PORT"]))
 
 # If the kill comes between saving a reboot and sending it, the next run waits both of these out.
