@@ -213,6 +213,10 @@ fn FakeManager.reboot(edit self, name: Text, boot: Int, now: MonotonicTime) -> F
 pub FakeManager is Peers {
   fn respond(edit self, request: PeerRequest) -> FakeResponse {
     now = Clock.monotonic()  // `request.at` would follow jumps in the administrator's date.
+
+    // A cached report could allow a reboot that's no longer safe.
+    if request.route == ["GET", "fleet"] { expect request.header("cache-control") == "no-cache" }
+
     status = match request.route {
       ["GET", "fleet"] => return FakeResponse {
         body: json.encode(@report(now)),

@@ -183,6 +183,18 @@ test "status works beside a running campaign, and a second run is kept out" {
   })
 }
 
+test "status goes by the latest report, and saves nothing" {
+  with_these("a:db", [("db", 1)], () => {
+    expect start_campaign().exit_code == 1
+    saved = read_file("campaign/campaign.json")
+    Peers.reboot_by_hand("a")
+    wait(1m)
+    expect run_command("status services.json campaign")
+      == CommandResult { stdout: "rebooted and back: 1 of 1\n" }
+    expect read_file("campaign/campaign.json") == saved
+  })
+}
+
 test "of two people who start at once, one runs the campaign" {
   with_fleet(() => {
     codes = simulate(only: [], () => tasks.map_index(2, _ => start_campaign().exit_code))
