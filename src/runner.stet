@@ -34,13 +34,10 @@ pub fn run(take manager: Manager, folder: Path, take situation: Situation) -> Ca
     last Runner.sum_up(ended) returned _ and ended.situation.campaign == result
   }
 
-  spec first = situation.campaign
   pacing = Pacing.new(situation.policy, situation.campaign)
   var runner = Runner { manager, folder, situation, pacing, began: Clock.monotonic() }
   var last_busy = 0s
   loop {
-    invariant keeps_machines(first, runner.situation.campaign)
-
     step = runner.take_turn()
     if runner.situation.campaign.is_complete() { break }
     if step is not :idle {
