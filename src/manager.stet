@@ -56,22 +56,26 @@ pub fn Manager.hand_over(self, service: Str, from: Str, to: Str) -> Answer {
 }
 
 pub fn Manager.drain(self, machine: Str) -> Answer {
+  claim is_from_one_call(result)
+
   @post("/drain", json.object().put("machine", machine).finish())
 }
 
 pub fn Manager.undrain(self, machine: Str) -> Answer {
+  claim is_from_one_call(result)
+
   @post("/undrain", json.object().put("machine", machine).finish())
 }
 
 // `boot` names the boot to end, so that the server can refuse a request that comes too late.
 pub fn Manager.reboot(self, machine: Str, boot: Int) -> Answer {
+  claim is_from_one_call(result)
+
   @post("/reboot", json.object().put("machine", machine).put("boot", boot).finish())
 }
 
 fn Manager.post(self, path: Url, body: Str) -> Answer {
-  // There's one call, and the answer says no more than its outcome shows.
-  claim web.Client.send.calls.size == 1
-  claim last web.Client.send returned outcome and is_borne_out(result, outcome)
+  claim is_from_one_call(result)
 
   answer_for(@send(path, web.Request { method: "POST", body: :json(body) }))
 }
@@ -94,6 +98,13 @@ fn answer_for(outcome: web.SendResult) -> Answer {
     :too_large(_, _) | :truncated(_, _) | :lost(_) | :timed_out | :canceled(_) =>
       :unanswered(reason)
   }
+}
+
+// There's one call, and the answer says no more than its outcome shows.
+spec fn is_from_one_call(answer: Answer) -> Bool {
+  web.Client.send.calls.size == 1
+    and last web.Client.send returned outcome
+    and is_borne_out(answer, outcome)
 }
 
 spec fn is_borne_out(answer: Answer, outcome: web.SendResult) -> Bool {
