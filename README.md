@@ -49,7 +49,8 @@ https or a local address. `GET /fleet` returns the current state, with no cachin
      "leaders": {"db": "a"}}
 
 `boot` goes up each time that the machine starts. `drain` is `in_service`, `draining` or `drained`,
-and a member is `healthy`, `unhealthy` or `unknown`.
+and a member is `healthy`, `unhealthy` or `unknown`. A member that has failed should stay listed,
+since one that drops out before its machine's turn is taken to have moved.
 
 | Request | Body |
 |-|-|
@@ -71,30 +72,61 @@ times or checking `boot`.
 
 ## What's proved
 
-These take the server's reports as true.
+These take the server's reports as true. A member *counts* unless its machine is down, drained,
+unlisted or on an unexpected boot counter, it isn't known to be healthy, or the campaign has started
+on its machine and that isn't back.
 
-- A reboot is requested only if, by the latest report, every service on the machine keeps its minimum
-  without it. A member doesn't count if it's down, drained or not known to be healthy, or if the
-  campaign has started on its machine and that isn't back.
-- A wave is started only if every service on it would keep its minimum with the whole wave down.
-- A reboot is requested only for a machine that's up, drained, and leads no service that another
-  healthy member could lead.
-- A reboot is requested only on the boot counter that the campaign began with, and is saved before
-  it's sent. None is requested for a machine whose reboot is recorded as accepted or as having
+**Minimums**
+- A drain or a reboot is requested only if, by the latest report, every service on the machine keeps
+  its minimum of members that count without it.
+- A wave is chosen only if every service on it would keep its minimum with the whole wave down.
+
+**At most one reboot**
+- A reboot is requested only on the boot counter that the campaign began with, and is saved to disk
+  before it's sent. None is requested for a machine whose reboot is recorded as accepted or as having
   happened, and no update of the campaign undoes such a record.
+- A drain, an undrain or a reboot is taken to have done nothing only if it was never sent, or got a
+  4xx other than 408 and 499. Only a 2xx counts as accepted. The HTTP client is called once for each,
+  with its retries off.
+- An unanswered reboot stays in doubt, whatever a repeat of it is told. A repeat is chosen only once
+  `request_seconds` plus `boot_seconds` have passed since the time that the run has noted for the
+  last request. Noting that time is only tested.
+
+**Being back**
 - A machine becomes back only on a report that shows a higher counter, no drain, and every service
   healthy, including those that the campaign noted for it earlier.
+- Its services are noted at the start, and then from each report that shows it up and in service
+  before its drain and its reboot, and from no other. Once the campaign has drained it, none is
+  dropped. One that dropped out of the report before that isn't waited for.
+
+**Drains and leaders**
+- A reboot is requested only for a machine that's up and drained. It leads no service that has
+  another member that counts, or a healthy one in its wave that has yet to be asked to drain.
+- No request is made for a machine that the latest report shows as drained, unless the campaign
+  holds that drain. An undrain is requested only for a drain that it holds.
+- The campaign comes to hold a drain only by setting out to drain a machine that the latest report
+  shows in service, and saves that first. It lets go if that first request did nothing, or when an
+  undrain is accepted. Someone else's drain in between can't be told from its own.
+
+**The exit code**
+- `start` exits with 0 only if every machine in its first report is back, and `resume` and `status`
+  only if every machine in the saved campaign is.
+- A run that ends without an error gives a line to each machine that's left. What the line says is
+  only tested.
+
+## What's checked at run time
+
+That a report is at most 15 seconds old, just before each drain and reboot.
 
 ## What's only tested
 
-- When an unanswered reboot is repeated, and so that no machine reboots twice when requests are lost.
+- That no machine reboots twice when requests are lost, which also rests on the server's times.
 - Reading a saved campaign back after a kill or a power cut, outliving the terminal, and keeping out
   a second run.
-- Reading the services file and the reports, and noting each machine's services before its drain.
-- That a campaign finishes, that other people's drains are left alone, and the explanations and exit
-  codes.
+- Reading the services file and the reports, and each request's path and body.
+- That a campaign finishes, whom a leader hands over to, the explanations, `plan`'s exit code, and
+  exit codes 2 and 3.
 
 The tests run the real command against a fake fleet that checks the rules at every request, with
-simulated network and disk faults. A script reboots a hundred pretend machines over a real socket.
-That a report is at most 15 seconds old is checked at run time, just before each drain and
-reboot.
+simulated network and disk faults, and with reports that leave out machines and members. A script
+reboots a hundred pretend machines over a real socket.
