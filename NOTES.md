@@ -15,8 +15,8 @@
   machine's turn it's taken to have moved, so a server should list a failed member as unhealthy.
 
 ## Rules that must always hold
-1. No reboot is started that would take a service below its minimum. A machine that we aren't sure
-   of counts as down.
+1. No drain or reboot is started that would take a service below its minimum. A machine that we
+   aren't sure of counts as down.
 2. No machine is rebooted twice in one campaign, whatever requests are lost and however often the
    command is killed.
 3. A machine counts as back only when it has rebooted and all of its services are healthy.
