@@ -425,6 +425,20 @@ test "a member that's slow to return after a drain that was called off is still 
   })
 }
 
+test "a member that's slow to return after someone else's drain is still waited for" {
+  with_these("a:db b:db", [("db", 1)], () => {
+    Peers.be_terse()
+    Peers.set_fault("b", :never_recovers)
+    process = start_command("start services.json campaign")
+    wait(5s)  // The campaign is busy with a.
+    Peers.drain_by_hand("b")
+    expect becomes_true(1m, () => process.stdout().contains("a: is back"))
+    Peers.undrain_by_hand("b")
+    expect process.wait_for_exit(10m) == 1
+    expect process.stdout().ends_with("back: 1 of 2\nb: it has rebooted, but db isn't healthy\n")
+  })
+}
+
 test "a member that drops out before its machine's turn isn't waited for" {
   with_these("a:db b:db,log", [("db", 1), ("log", 0)], () => {
     Peers.drain_by_hand("a")
