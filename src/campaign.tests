@@ -94,6 +94,36 @@ test "after a drain that was called off, members are noted and none is forgotten
   expect_to_wait_for_web(campaign)
 }
 
+type Absence = unlisted | down | draining | drained
+data Sighting { absence: Absence?, lists_web: Bool }
+
+fn Sighting.report(self) -> Report {
+  var report = fleet_of(if @lists_web { layout } else { "a:db b:db" })
+  match @absence {
+    some(:unlisted) => report = fleet_of("b:db")
+    some(:down) => change_machine(edit report, "a", a => a.is_up = false)
+    some(:draining) => change_machine(edit report, "a", a => a.drain = :draining)
+    some(:drained) => change_machine(edit report, "a", a => a.drain = :drained)
+    none => {}
+  }
+
+  report
+}
+
+test "no report makes a machine's member forgotten once the machine has been away" (
+  absence: Absence,
+  is_at_start: Bool,
+  later: List<Sighting>,
+) {
+  away = Sighting { absence, lists_web: true }.report()
+  var campaign = Campaign.new(fleet_of(layout))
+  campaign.observe(away)
+  if is_at_start and absence != :unlisted { campaign = Campaign.new(away) }
+
+  for sighting in later { campaign.observe(sighting.report()) }
+  expect_to_wait_for_web(campaign)
+}
+
 // Reboots a, which returns without its member of web at first.
 fn expect_to_wait_for_web(take campaign: Campaign) {
   var without_web = fleet_of("a:db b:db")
