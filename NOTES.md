@@ -30,8 +30,8 @@
   toward the minimums, but isn't rebooted.
 - A machine's services are those in the last report that showed it up and in service before its
   drain or its reboot. A member that had dropped out by then is forgotten: its service doesn't block
-  the machine, which counts as back without it. One that goes missing later is waited for, even
-  if the campaign calls the drain off and tries that machine again.
+  the machine, which counts as back without it. But once the machine has been drained by anyone,
+  down or unlisted, a member that goes missing is waited for, even if it has really moved.
 - A machine that drops out of the report counts as down, and stays in the campaign.
 - A machine that's back stays back. If it falls ill later, it counts as down for the minimums only.
 - A machine whose counter goes up for any reason has had its reboot. One whose counter goes back is

@@ -96,8 +96,8 @@ on its machine and that isn't back.
 - A machine becomes back only on a report that shows a higher counter, no drain, and every service
   healthy, including those that the campaign noted for it earlier.
 - Its services are noted at the start, and then from each report that shows it up and in service
-  before its drain and its reboot, and from no other. Once the campaign has drained it, none is
-  dropped. One that dropped out of the report before that isn't waited for.
+  before its drain and its reboot, and from no other. Once the campaign has drained it, or has seen
+  it drained, down or unlisted, none is dropped. One that dropped out before that isn't waited for.
 
 **Drains and leaders**
 - A reboot is requested only for a machine that's up and drained. It leads no service that has

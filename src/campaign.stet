@@ -51,9 +51,11 @@ pub data Progress {
   // report.
   services: List<Text>,
   stage: Stage = :waiting,
-  // The campaign has drained it and put it back, so a missing member may only be slow to start.
-  was_undrained: Bool = false,
+  // It has been drained, down or unlisted, so a missing member may only be slow to start.
+  was_away: Bool = false,
 }
+
+pub Progress is Json { was_away as "was_undrained" }  // the name that saved campaigns have
 
 // Whether the machine has rebooted, is in service, and has every one of its services healthy.
 fn Progress.is_back(self, seen: Machine) -> Bool {
@@ -69,6 +71,7 @@ fn Progress.observe(edit self, seen: Machine) {
   claim if old @stage != :back and @stage == :back { has_recovered(old self, seen) }
   claim has_noted(old self, self, seen)
 
+  if not seen.is_at_work() { @was_away = true }
   if seen.boot > @boot {
     // A reboot counts whoever caused it, but a drain is only ours to undo if we asked for it.
     @stage = match @stage {
@@ -76,8 +79,8 @@ fn Progress.observe(edit self, seen: Machine) {
       :draining | :releasing | :asked | :accepted | :booted => :booted
       :back => :back
     }
-  } else if @stage is :waiting | :chosen and seen.is_up and seen.drain == :in_service {
-    if @was_undrained {
+  } else if @stage is :waiting | :chosen and seen.is_at_work() {
+    if @was_away {
       @services.append(seen.services.keys().filter(service => not @services.has(service)))
     } else {
       @services = seen.services.keys()
@@ -95,12 +98,12 @@ pub type Campaign { pub readonly machines: Map<Text, Progress> }
 pub Campaign is Json { is_saved = true }
 
 // No machine is dropped or given a new starting counter, and no reboot is forgotten. Nor are the
-// services that a machine had when it was drained, even if it goes back to waiting.
+// services that a machine had when it went away, even if it goes back to waiting.
 spec fn never_goes_back(was: Progress, now: Progress) -> Bool {
   now.boot == was.boot
     and (was.stage is :waiting | :chosen or now.services == was.services)
-    and (if was.was_undrained or (was.stage == :releasing and now.stage == :waiting) {
-      now.was_undrained and every service in was.services { now.services.has(service) }
+    and (if was.was_away or (was.stage == :releasing and now.stage == :waiting) {
+      now.was_away and every service in was.services { now.services.has(service) }
     })
     and match was.stage {
       :accepted => now.stage is :accepted | :booted
@@ -125,7 +128,8 @@ pub fn Campaign.new(report: Report) -> Campaign {
     }
 
     seen = report.machines.get(name) else panic("the name is one of the report's keys")
-    machines[name] = Progress { boot: seen.boot, services: seen.services.keys() }
+    was_away = not seen.is_at_work()
+    machines[name] = Progress { boot: seen.boot, services: seen.services.keys(), was_away }
   }
 
   Campaign { machines }
@@ -133,7 +137,7 @@ pub fn Campaign.new(report: Report) -> Campaign {
 
 spec fn is_fresh(progress: Progress, seen: Machine) -> Bool {
   progress.stage == :waiting
-    and not progress.was_undrained
+    and progress.was_away == (not seen.is_up or seen.drain != :in_service)
     and progress.boot == seen.boot
     and progress.services == seen.services.keys()
 }
@@ -175,7 +179,7 @@ pub fn Campaign.record(edit self, name: Str, event: Event) {
 
   edit progress = @machines.get(name) else panic("events are about the campaign's machines")
   progress.stage = stage_after(progress.stage, event) else panic("the event suits the stage")
-  if event == :undrained { progress.was_undrained = true }
+  if event == :undrained { progress.was_away = true }
 }
 
 pub fn Campaign.observe(edit self, report: Report) {
@@ -189,7 +193,7 @@ pub fn Campaign.observe(edit self, report: Report) {
   claim every name, was in old @machines {
     @machines.get(name) is some(now) and match report.machines.get(name) {
       some(seen) => has_noted(was, now, seen)
-      none => now == was
+      none => now == Progress { ..was, was_away: true }
     }
   }
 
@@ -197,7 +201,10 @@ pub fn Campaign.observe(edit self, report: Report) {
   claim every name: Text { holds_drain(self, name) == holds_drain(old self, name) }
 
   for name, edit progress in @machines {
-    if report.machines.get(name) is some(seen) { progress.observe(seen) }
+    match report.machines.get(name) {
+      some(seen) => progress.observe(seen)
+      none => progress.was_away = true
+    }
   }
 }
 
@@ -213,9 +220,11 @@ spec fn has_recovered(was: Progress, seen: Machine) -> Bool {
 // reboot, and from no other, since those may leave members out.
 spec fn has_noted(was: Progress, now: Progress, seen: Machine) -> Bool {
   is_at_work = seen.is_up and seen.drain == :in_service
+  if now.was_away != (was.was_away or not is_at_work) { return false }
+
   if not is_at_work or was.stage is not :waiting | :chosen or seen.boot > was.boot {
     now.services == was.services
-  } else if was.was_undrained {
+  } else if was.was_away {
     every service, _ in seen.services { now.services.has(service) }
   } else {
     now.services == seen.services.keys()

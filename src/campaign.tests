@@ -144,3 +144,9 @@ test "a campaign that the first version saved can still be read" {
   expect json.decode_saved<Campaign>(saved).machines.get("a")
     == Progress { boot: 7, services: ["db"], stage: :asked }
 }
+
+test "a campaign that the second version saved still knows which machines have been away" {
+  saved =
+    `{"machines": {"a": {"boot": 7, "services": [], "stage": "waiting", "was_undrained": true}}}`
+  expect json.decode_saved<Campaign>(saved).machines.get("a")?.was_away == true
+}

@@ -11,6 +11,8 @@ pub data Machine {
   services: Map<Text, Health>,  // the health of this machine's member of each service
 }
 
+pub fn Machine.is_at_work(self) -> Bool { @is_up and @drain == :in_service }
+
 // No field has a default, so a report that leaves something out is refused and not guessed at.
 pub data Report {
   machines: Map<Text, Machine>,
