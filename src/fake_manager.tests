@@ -40,7 +40,7 @@ data Host {
 fn Host.seen(self, now: MonotonicTime) -> Machine {
   var seen = Machine { boot: 7, is_up: @fault != :dead, drain: :in_service, services: Map() }
   var health = Health.healthy
-  if @drained_at is some(at) {
+  if @drained_at is some(at) and now >= at {
     seen.drain = if now >= at + drains_after and @fault != :never_drains {
       :drained
     } else {
@@ -80,6 +80,7 @@ pub shared type FakeManager {
   minimums: Map<Text, Size> = Map(),
   leaders: Map<Text, Text> = Map(),
   report_delay: Duration = 0s,
+  drain_delay: Duration = 0s,
   is_terse: Bool = false,
   reboot_reply: FakeResponse = FakeResponse { status: 202 },
   pub rebooted: List<Text> = [],
@@ -100,6 +101,9 @@ pub fn FakeManager.set_fault(edit self, name: Str, fault: Fault?) {
 }
 
 pub fn FakeManager.delay_reports(edit self, delay: Duration) { @report_delay = delay }
+
+// A drain is accepted at once, and begins this much later. An undrain before then does nothing.
+pub fn FakeManager.delay_drains(edit self, delay: Duration) { @drain_delay = delay }
 
 // From now on, reports leave out the machines and the members that aren't running.
 pub fn FakeManager.be_terse(edit self) { @is_terse = true }
@@ -172,13 +176,15 @@ fn FakeManager.drain(edit self, name: Str, now: MonotonicTime) -> Int {
   @expect_to_spare(name, now)
   expect not @rebooted.has(Text(name)) and not find(@hosts, name).is_drained_by_hand
   if find(@hosts, name).fault == :refuses_drain { return 409 }
-  if find(@hosts, name).drained_at is none { find(edit @hosts, name).drained_at = now }
+  begins_at = now + @drain_delay
+  if find(@hosts, name).drained_at is none { find(edit @hosts, name).drained_at = begins_at }
   202
 }
 
 fn FakeManager.undrain(edit self, name: Str) -> Int {
   edit host = find(edit @hosts, name)
   expect not host.is_drained_by_hand
+  if host.drained_at is some(at) and at > Clock.monotonic() { return 200 }
   if host.drained_at is not none { host.undrained_at = Clock.monotonic() }
   host.drained_at = none
   200
