@@ -77,6 +77,36 @@ test "nothing overtakes a request that went unanswered, in this run or the last"
   expect trial.at(29s) == :wait and trial.at(30s) == :send("a", :undrain)
 }
 
+type WithinRequestTime = Int where 0 <= it < 30
+
+test "nothing overtakes a request that may still take effect, whatever happens to the fleet" (
+  seconds: WithinRequestTime,
+  is_accepted: Bool,
+  are_up: [Bool; 3],
+) {
+  var trial = trial_of("a:db* b:db c:db", [:join_wave])
+  request = each(Request.hand_over("db", "b"), :drain, :undrain)
+  if request is not :hand_over(_, _) {
+    trial.situation.report.leaders["db"] = "b"
+    trial.situation.campaign.record("a", :ask_drain)
+  }
+
+  if request == :undrain {
+    change_machine(edit trial.situation.report, "a", a => a.drain = :drained)
+    trial.situation.campaign.record("a", :leave_wave)
+    if is_accepted { trial.situation.campaign.record("a", :undrained) }
+  }
+
+  trial.sent(request, is_accepted, 0s)
+  trial.pacing.follow(trial.situation.campaign, 0s)
+  for i, name in ["a", "b", "c"] {
+    change_machine(edit trial.situation.report, name, seen => seen.is_up = are_up[i])
+  }
+
+  expect trial.at(1s * seconds) == :wait
+  expect trial.at(30s) != :wait
+}
+
 test "an unanswered reboot is asked for again only once the boot counter has settled it" {
   var trial = trial_of(three, [:join_wave, :ask_drain, :ask_reboot])
   for due in [630s, 1260s] {
