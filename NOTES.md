@@ -49,8 +49,9 @@
   counting as down, and is picked up if it returns.
 - A reboot that was accepted and never happened isn't requested again. Reboot that machine by hand,
   and `resume`. An unanswered one is repeated at most twice in a run.
-- After a request that wasn't accepted, and after `resume`, a machine that's under way is left alone
-  for `request_seconds`. `resume` starts every time limit afresh, and reads the services file again.
+- After a request, a machine is left alone for `request_seconds`, unless the request was accepted
+  and a report shows its effect. After `resume`, so is each machine that's under way. `resume` starts
+  every time limit afresh, and reads the services file again.
 - A running campaign waits `boot_seconds` for a server that gives no report. A command that's just
   beginning fails at once.
 - The server doesn't say who drained a machine. If someone drains one that the campaign has also

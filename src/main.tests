@@ -274,10 +274,11 @@ test "a machine is put back unrebooted if another member dies during its drain" 
 test "a drain that's called off before it has begun is still undone" {
   with_these("a:db b:db c:db", [("db", 2)], () => {
     Peers.delay_drains(4s)
+    since = checkpoint()
     process = start_command("start services.json campaign")
     wait(1s)
     Peers.set_fault("c", :dead)
-    expect process.wait_for_exit(10m) == 1
+    expect process.wait_for_exit(10m) == 1 and since.outgoing_calls("POST /drain").size == 1
     expect_all_done(0)
   })
 }

@@ -1,6 +1,7 @@
 // What one run remembers about time and about its own requests. None of it is saved: a later run
 // starts every wait afresh, so nothing depends on the date. Times are since the run began.
 import ./campaign { Campaign, Stage }
+import ./fleet { Report }
 import ./policy { Policy }
 
 // How often a run tries something before it gives up on it.
@@ -8,15 +9,24 @@ pub const max_tries = 3
 
 pub type Request = hand_over(service: Text, to: Text) | drain | reboot | undrain
 
+fn Request.shows_in(self, report: Report, name: Str) -> Bool {
+  match self {
+    :hand_over(service, _) => report.leaders.get(service) != name
+    :drain => report.machines.get(name)?.drain is some(:draining | :drained)
+    :undrain => report.machines.get(name)?.drain == :in_service
+    :reboot => true  // The machine's stage waits for the boot counter.
+  }
+}
+
 pub data Attempt { request: Request, at: Duration }
 
 pub data Watch {
   stage: Stage,
   since: Duration,
   attempts: List<Attempt> = [],  // during this stage
-  // A request that wasn't accepted may still take effect until then, so no other may overtake it.
-  quiet_until: Duration = 0s,
-  setbacks: List<Text> = [],  // why it left each wave that didn't reboot it
+  quiet_until: Duration = 0s,    // the latest request may take effect until then
+  accepted: Request? = none,     // the latest request, if the server accepted it
+  setbacks: List<Text> = [],     // why it left each wave that didn't reboot it
 }
 
 pub type Pacing { watches: Map<Text, Watch> }
@@ -55,8 +65,14 @@ pub fn Watch.note_request(
   policy: Policy,
   now: Duration,
 ) {
+  @quiet_until = now + policy.request_time()
+  @accepted = if is_accepted { request } else { none }
   @attempts.push(Attempt { request, at: now })
-  if not is_accepted { @quiet_until = now + policy.request_time() }
+}
+
+// Whether the machine's latest request may still take effect, so that another could overtake it.
+pub fn Watch.is_pending(self, report: Report, name: Str, now: Duration) -> Bool {
+  now < @quiet_until and not (@accepted is some(request) and request.shows_in(report, name))
 }
 
 // Whether the machine has had all the time that its stage allows.

@@ -62,7 +62,7 @@ fn step_for(situation: Situation, name: Text, watch: Watch, now: Duration) -> St
   }
 
   stage = situation.campaign.stage(name) else panic("it's in the campaign")
-  if stage.is_under_way() and now < watch.quiet_until { return :wait }
+  if watch.is_pending(situation.report, name, now) { return :wait }
   is_late = watch.is_late(situation.policy, now)
   may_repeat = now >= watch.settled_at(situation.policy) and watch.attempts.size < max_tries - 1
   is_up = situation.report.machines.get(name)?.is_up == true
@@ -94,21 +94,15 @@ fn prepare(situation: Situation, name: Text, watch: Watch, now: Duration) -> Ste
   if watch.is_spent(situation.policy, now) { return :leave_wave(name, overdue(situation, name)) }
   if situation.may_reboot(name) { return :send(name, :reboot) }
 
-  request: Request = if situation.leadership_to_move(name) is some(service) {
-    :hand_over(service, successor(situation, service, name, watch))
+  if situation.leadership_to_move(name) is some(service) {
+    :send(name, :hand_over(service, successor(situation, service, name, watch)))
   } else if situation.report.machines.get(name)?.drain == :in_service {
-    :drain
+    :send(name, :drain)
   } else if watch.is_late(situation.policy, now) {
-    return :leave_wave(name, overdue(situation, name))
+    :leave_wave(name, overdue(situation, name))
   } else {
-    return :wait
+    :wait
   }
-
-  // Give the last request time to show in the report before repeating it.
-  is_too_soon = watch.attempts.last() is some(last)
-    and has_same_aim(last.request, request)
-    and now < last.at + situation.policy.request_time()
-  if is_too_soon { :wait } else { :send(name, request) }
 }
 
 fn overdue(situation: Situation, name: Text) -> Text {
@@ -121,10 +115,6 @@ fn overdue(situation: Situation, name: Text) -> Text {
   } else {
     "the management server didn't take its reboot request in time"
   }
-}
-
-fn has_same_aim(a: Request, b: Request) -> Bool {
-  if a is :hand_over(first, _) and b is :hand_over(second, _) { first == second } else { a == b }
 }
 
 // Prefers a machine that's back, which won't have to hand over again. If a handover doesn't work,
