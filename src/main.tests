@@ -640,6 +640,15 @@ test "a machine that can't be undrained isn't back" {
   })
 }
 
+test "a machine is back if its undrain worked, though no reply said so" {
+  with_these("a:db b:db", [("db", 1)], () => {
+    set_peer_behavior("manager", Behavior { path: "/undrain", response: :late(4s) })
+    run = start_campaign()
+    expect summary(run) == ["rebooted and back: 2 of 2"] and run.exit_code == 0
+    expect_all_done(2)
+  })
+}
+
 test "a short outage is waited out, and a long one stops the run" {
   (outage, exit_code) = each((20s, 0), (1m, 3))
   with_fleet(() => {
