@@ -82,7 +82,7 @@ pub shared type FakeManager {
   report_delay: Duration = 0s,
   drain_delay: Duration = 0s,
   is_terse: Bool = false,
-  reboot_reply: FakeResponse = FakeResponse { status: 202 },
+  replies: Map<Text, FakeResponse> = Map(),
   pub rebooted: List<Text> = [],
   pub reboots_asked_at: List<MonotonicTime> = [],
 }
@@ -108,8 +108,10 @@ pub fn FakeManager.delay_drains(edit self, delay: Duration) { @drain_delay = del
 // From now on, reports leave out the machines and the members that aren't running.
 pub fn FakeManager.be_terse(edit self) { @is_terse = true }
 
-// Sets the reply to a reboot that's carried out, which a proxy may turn into anything.
-pub fn FakeManager.reply_to_reboots(edit self, take reply: FakeResponse) { @reboot_reply = reply }
+// Sets the reply to each such request that's carried out, which a proxy may turn into anything.
+pub fn FakeManager.reply_to(edit self, action: Str, take reply: FakeResponse) {
+  @replies[action] = reply
+}
 
 // These are another administrator's doing.
 pub fn FakeManager.drain_by_hand(edit self, name: Str) {
@@ -190,7 +192,7 @@ fn FakeManager.undrain(edit self, name: Str) -> Int {
   200
 }
 
-fn FakeManager.reboot(edit self, name: Text, boot: Int, now: MonotonicTime) -> FakeResponse {
+fn FakeManager.reboot(edit self, name: Text, boot: Int, now: MonotonicTime) -> Int {
   expect boot == 7 and not @rebooted.has(name)
   expect find(@hosts, name).seen(now).drain == :drained
     and not find(@hosts, name).is_drained_by_hand
@@ -201,19 +203,15 @@ fn FakeManager.reboot(edit self, name: Text, boot: Int, now: MonotonicTime) -> F
 
   @reboots_asked_at.push(now)
   edit host = find(edit @hosts, name)
-  if host.fault == :refuses_reboot { return FakeResponse { status: 403 } }
+  if host.fault == :refuses_reboot { return 403 }
   if host.fault == :loses_reboot_request {
     host.fault = none
-    return FakeResponse { status: no_response }
+    return no_response
   }
 
   host.rebooted_at = if host.fault == :lingers { now + lingers_for } else { now }
   @rebooted.push(name)
-  if host.fault == :loses_reboot_reply {
-    FakeResponse { status: no_response }
-  } else {
-    @reboot_reply
-  }
+  if host.fault == :loses_reboot_reply { no_response } else { 202 }
 }
 
 pub FakeManager is Peers {
@@ -231,10 +229,11 @@ pub FakeManager is Peers {
       ["POST", "handover"] => @hand_over(request, now)
       ["POST", "drain"] => @drain(request.text_at("machine"), now)
       ["POST", "undrain"] => @undrain(request.text_at("machine"))
-      ["POST", "reboot"] => return @reboot(request.text_at("machine"), request.int_at("boot"), now)
+      ["POST", "reboot"] => @reboot(request.text_at("machine"), request.int_at("boot"), now)
       else => 404
     }
 
+    if status is 200..=299 and @replies.get(request.route[1]) is some(reply) { return reply }
     FakeResponse { status }
   }
 }

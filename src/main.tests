@@ -550,7 +550,7 @@ test "a reboot that has begun isn't asked for again, whatever doubtful reply it 
   headers: List<(Text, Text)> = if each(false, true) { [("retry-after", "1")] } else { [] }
   with_these("a:db b:db", [("db", 1)], () => {
     Peers.set_fault("a", :lingers)
-    Peers.reply_to_reboots(FakeResponse { status, headers })
+    Peers.reply_to("reboot", FakeResponse { status, headers })
     since = checkpoint()
     run = start_campaign()
     expect run.exit_code == 0 and run.stdout.contains("a: reboot unanswered: ")
@@ -646,6 +646,34 @@ test "a machine is back if its undrain worked, though no reply said so" {
     run = start_campaign()
     expect summary(run) == ["rebooted and back: 2 of 2"] and run.exit_code == 0
     expect_all_done(2)
+  })
+}
+
+table Garbled | status: Int {
+  dropped     | 0
+  timed_out   | 408
+  bad_gateway | 502
+}
+
+test "the replies that are lost make no difference to how a campaign ends" (
+  replies: [Garbled?; 4],
+  is_refused: Bool,
+) {
+  with_these("a:db* b:db", [("db", 1)], () => {
+    for i, action in ["handover", "drain", "reboot", "undrain"] {
+      if replies[i] is some(reply) {
+        Peers.reply_to(action, FakeResponse { status: reply.status })
+      }
+    }
+
+    if is_refused { Peers.set_fault("b", :refuses_reboot) }
+    expected: List<Text> = if is_refused {
+      ["rebooted and back: 1 of 2", "b: set aside: the management server refused to reboot it"]
+    } else {
+      ["rebooted and back: 2 of 2"]
+    }
+
+    expect summary(start_campaign()) == expected and Peers.out_of_service().is_empty()
   })
 }
 
