@@ -49,6 +49,8 @@
   counting as down, and is picked up if it returns.
 - A reboot that was accepted and never happened isn't requested again. Reboot that machine by hand,
   and `resume`. An unanswered one is repeated at most twice in a run.
+- An undrain that wasn't accepted is repeated until a report shows the machine in service, or its
+  time runs out. One that was accepted isn't repeated, since a later drain may be someone else's.
 - After a request, a machine is left alone for `request_seconds`, unless the request was accepted
   and a report shows its effect. After `resume`, so is each machine that's under way. `resume` starts
   every time limit afresh, and reads the services file again.

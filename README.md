@@ -105,8 +105,9 @@ on its machine and that isn't back.
 - No request is made for a machine that the latest report shows as drained, unless the campaign
   holds that drain. An undrain is requested only for a drain that it holds.
 - The campaign comes to hold a drain only by setting out to drain a machine that the latest report
-  shows in service, and saves that first. It lets go if that first request did nothing, or when an
-  undrain is accepted. Someone else's drain in between can't be told from its own.
+  shows in service, and saves that first. It lets go if that first request did nothing, when an
+  undrain is accepted, or on a report that shows in service a machine that it was to undrain. Someone
+  else's drain in between can't be told from its own.
 
 **The exit code**
 - `start` exits with 0 only if every machine in its first report is back, and `resume` and `status`

@@ -632,11 +632,14 @@ test "a server that's always too busy for a request doesn't keep the command for
   })
 }
 
-test "a machine that can't be undrained isn't back" {
+test "a machine that can't be undrained isn't back, until someone does it by hand" {
   with_these("a:db b:db", [("db", 1)], () => {
     set_peer_behavior("manager", Behavior { path: "/undrain", response: :status(403) })
     expect summary(start_campaign())[1] == "a: it has rebooted, but it's still drained"
     expect Peers.rebooted == ["a"]
+
+    Peers.undrain_by_hand("a")
+    expect resume_campaign().stdout.contains("a: is in service again\na: is back\n")
   })
 }
 

@@ -128,6 +128,7 @@ fn Runner.take_turn(edit self) -> Step {
     :send(name, :reboot) => @reboot(name, asked_at)
     :send(name, :undrain) => @undrain(name)
     :leave_wave(name, reason) => @leave_wave(name, reason)
+    :let_go(name) => @let_go(name)
     :wait | :idle => {}
   }
 
@@ -282,6 +283,17 @@ fn Runner.undrain(edit self, name: Text) {
   answer = @manager.undrain(name)
   if answer == :accepted { @record(name, :undrained) }
   @note(name, :undrain, answer)
+}
+
+fn Runner.let_go(edit self, name: Text) {
+  proved require is_safe_to_undrain(@situation, name)
+  proved require @situation.report.machines.get(name)?.drain == :in_service
+  claim not holds_drain(@situation.campaign, name)
+  claim takes_no_drain(old @situation.campaign, @situation.campaign)
+  claim forgets_no_request(old @situation.campaign, @situation.campaign)
+
+  @record(name, :undrained)
+  @say("{name}: is in service again")
 }
 
 fn Runner.reboot(edit self, name: Text, report_asked_at: Duration) {

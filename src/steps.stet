@@ -12,8 +12,9 @@ pub type Step =
   | start_wave(List<Text>)
   | send(machine: Text, Request)
   | leave_wave(machine: Text, reason: Text)
-  | wait  // a machine is under way, and still has time
-  | idle  // every machine is back, blocked, overdue or set aside
+  | let_go(machine: Text)  // its drain is over, though no undrain was accepted
+  | wait                   // a machine is under way, and still has time
+  | idle                   // every machine is back, blocked, overdue or set aside
 
 // What has to be true for a step to be taken.
 spec fn is_allowed(situation: Situation, step: Step) -> Bool {
@@ -23,6 +24,8 @@ spec fn is_allowed(situation: Situation, step: Step) -> Bool {
     :send(name, :reboot) => is_safe_to_reboot(situation, name)
     :send(name, :undrain) => is_safe_to_undrain(situation, name)
     :send(name, :hand_over(_, _)) => is_available(situation, name)
+    :let_go(name) => is_safe_to_undrain(situation, name)
+      and situation.report.machines.get(name)?.drain == :in_service
     :leave_wave(_, _) | :wait | :idle => true
   }
 }
@@ -78,6 +81,10 @@ fn step_for(situation: Situation, name: Text, watch: Watch, now: Duration) -> St
 }
 
 fn undrain(situation: Situation, name: Text, watch: Watch, now: Duration) -> Step {
+  // The report settles an undrain that wasn't accepted, as the boot counter does a reboot.
+  is_in_service = situation.report.machines.get(name)?.drain == :in_service
+  if is_in_service and not watch.attempts.is_empty() { return :let_go(name) }
+
   if watch.is_spent(situation.policy, now) { :idle } else { :send(name, :undrain) }
 }
 
