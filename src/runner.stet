@@ -1,6 +1,7 @@
 // Runs a campaign: gets a report, takes one step, and repeats.
 import io
 import printf
+import system { Stdout }
 import tasks
 import ./campaign { Campaign, Event, holds_drain }
 import ./explain
@@ -9,6 +10,7 @@ import ./manager { Answer, Manager, NoReport }
 import ./pacing { Pacing, Request }
 import ./policy { Policy }
 import ./safety { Situation, is_safe_to_drain, is_safe_to_reboot, is_safe_to_undrain }
+import ./screen { Screen }
 import ./steps { Step }
 import ./store
 
@@ -33,6 +35,11 @@ pub fn run(take manager: Manager, folder: Path, take situation: Situation) -> Ca
   claim if succeeds {
     last Runner.sum_up(ended) returned _ and ended.situation.campaign == result
   }
+
+  // Every other way to print can wait for the terminal for ever.
+  claim never uses Stdout except [Screen.print]
+  claim never uses Console except [Screen.print]
+  claim never uses Stderr
 
   pacing = Pacing.new(situation.policy, situation.campaign)
   var runner = Runner { manager, folder, situation, pacing, began: Clock.monotonic() }
