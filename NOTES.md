@@ -58,6 +58,8 @@
   beginning fails at once.
 - The server doesn't say who drained a machine. If someone drains one that the campaign has also
   asked to drain, the campaign takes the drain for its own, and may reboot and undrain it.
+- A run doesn't wait for a terminal or a pipe that has taken no output for 2 seconds. It gets what it
+  missed with a later line, and whatever it still hasn't taken at the end is only in the log.
 - Only one run can use a campaign's folder. Two campaigns see each other only through their drains,
   so finish one before starting another.
 - Waves are packed greedily, tightest services first, so there may be more than the fewest possible.

@@ -16,7 +16,8 @@ Build it with `stet build -o tmp/rollboot`. The second line starts a pretend fle
     tmp/rollboot status tmp/services.json tmp/january  # look at it, even while it runs
     tmp/rollboot resume tmp/services.json tmp/january  # carry on after it stopped
 
-If the terminal drops, the campaign keeps running, and what it prints is also in `log` in its folder.
+If the terminal drops or stops taking output, the campaign keeps running, and what it prints is also
+in `log` in its folder.
 You can stop it at any moment, by Ctrl-C or `kill`, but machines stay drained until you `resume`.
 A machine that can't be rebooted is explained:
 

@@ -1,5 +1,4 @@
 // Runs a campaign: gets a report, takes one step, and repeats.
-import io
 import printf
 import system { Stdout }
 import tasks
@@ -25,6 +24,7 @@ type Runner {
   folder: Path,
   situation: Situation,
   pacing: Pacing,
+  screen: Screen,
   began: MonotonicTime,
   wave_count: Int = 0,
 }
@@ -42,7 +42,15 @@ pub fn run(take manager: Manager, folder: Path, take situation: Situation) -> Ca
   claim never uses Stderr
 
   pacing = Pacing.new(situation.policy, situation.campaign)
-  var runner = Runner { manager, folder, situation, pacing, began: Clock.monotonic() }
+  var runner = Runner {
+    manager,
+    folder,
+    situation,
+    pacing,
+    screen: Screen.new(),
+    began: Clock.monotonic(),
+  }
+
   var last_busy = 0s
   loop {
     step = runner.take_turn()
@@ -64,19 +72,19 @@ spec fn keeps_machines(was: Campaign, now: Campaign) -> Bool {
   every name, _ in was.machines { now.machines.has(name) }
 }
 
-fn Runner.sum_up(self) {
+fn Runner.sum_up(edit self) {
   // Each machine that's left gets a line.
   claim every name, progress in @situation.campaign.machines {
     progress.stage == :back or Runner.say_why_left(_, name) called
   }
 
   @say(explain.tally(@situation.campaign))
-  for name, progress in @situation.campaign.machines {
+  for name, progress in copy @situation.campaign.machines {
     if progress.stage != :back { @say_why_left(name) }
   }
 }
 
-fn Runner.say_why_left(self, name: Text) {
+fn Runner.say_why_left(edit self, name: Text) {
   claim Runner.say called
 
   reason = explain.holdup(@situation, name) else {
@@ -94,10 +102,10 @@ fn Runner.is_stale(self, report_asked_at: Duration) -> Bool {
 }
 
 // The terminal may be gone, and that mustn't strand a wave halfway. The log has the same lines.
-fn Runner.say(self, message: Str) {
+fn Runner.say(edit self, message: Str) {
   line = printf.replace_control_chars(message)
-  store.add_to_log(@folder, line) catch e { io.print_error("rollboot: can't write the log: {e}") }
-  io.write_stdout("{line}\n") catch _ {}
+  store.add_to_log(@folder, line) catch e { @screen.print("can't write the log: {e}") }
+  @screen.print(line)
 }
 
 // Returns the step that it took.
@@ -169,7 +177,7 @@ spec fn changes_only(name: Text, was: Campaign, now: Campaign) -> Bool {
 
 // Returns a report and when it was asked for. The server may be on a machine that's rebooting, so
 // it gets as long as a machine does.
-fn Runner.wait_for_report(self) -> (Report, Duration) {
+fn Runner.wait_for_report(edit self) -> (Report, Duration) {
   deadline = @now() + @situation.policy.boot_time()
   var has_warned = false
   loop {
