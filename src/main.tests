@@ -146,6 +146,16 @@ test "a campaign goes on when its terminal drops, and its log has the rest" {
   })
 }
 
+test "a campaign goes on when its terminal drops before the first report has come" {
+  with_these("a:db b:db", [("db", 1)], () => {
+    Peers.delay_reports(2s)
+    process = start_command("start services.json campaign")
+    wait(1s)
+    process.signal(:hup)
+    expect process.wait_for_exit(10m) == 0
+  })
+}
+
 test "a campaign that's stopped at any stage can be resumed" {
   with_fleet(() => {
     process = start_command("start services.json campaign")
