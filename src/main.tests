@@ -156,6 +156,30 @@ test "a campaign goes on when its terminal drops before the first report has com
   })
 }
 
+type Tenths = Int where 1 <= it <= 60
+
+test "neither start nor resume is ended by a hangup, whenever it comes" (
+  tenths: Tenths,
+  is_resumed: Bool,
+) {
+  with_these("a:db", [("db", 0)], () => {
+    if is_resumed {
+      Peers.set_fault("a", :dead)
+      expect start_campaign().exit_code == 1
+      Peers.set_fault("a", none)
+    }
+
+    Peers.delay_reports(2s)
+    command = if is_resumed { "resume" } else { "start" }
+    process = start_command("{command} services.json campaign")
+    wait(100ms * tenths)
+    process.close_output()
+    process.signal(:hup)
+    expect process.wait_for_exit(10m) == 0
+    expect_all_done(1)
+  })
+}
+
 test "a campaign that's stopped at any stage can be resumed" {
   with_fleet(() => {
     process = start_command("start services.json campaign")
