@@ -141,8 +141,7 @@ fn resume(services: cli.File, folder: Path) -> u8 {
 }
 
 fn carry_out(server: Manager, folder: Path, situation: Situation) -> u8 {
-  // A dropped terminal sends SIGHUP. Any other signal ends the run, which is safe at any moment.
-  ended = sockets.ignore_signals([:hup], () => runner.run(server, folder, situation)) catch e {
+  ended = runner.run(server, folder, situation) catch e {
     fail Failure.stopped(match e {
       NoReport(outage) => "no report from the management server: {outage.reason}"
       io.Error(reason) => "can't save the campaign: {reason}"
@@ -164,8 +163,10 @@ fn perform(command: Command) -> u8 {
 
   match command {
     :plan(services) => plan(services)
-    :start(services, folder) => start(services, folder.path())
-    :resume(services, folder) => resume(services, folder.path())
+    // A dropped terminal sends SIGHUP. Any other signal ends the run, which is safe at any moment.
+    :start(services, folder) => sockets.ignore_signals([:hup], () => start(services, folder.path()))
+    :resume(services, folder) =>
+      sockets.ignore_signals([:hup], () => resume(services, folder.path()))
     :status(services, folder) => status(services, folder.path())
   }
 }
