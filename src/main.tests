@@ -727,6 +727,18 @@ test "a short outage is waited out, and a long one stops the run" {
   })
 }
 
+test "the log says that a run has given up on the server" {
+  with_fleet(() => {
+    process = start_command("start services.json campaign")
+    wait(5s)
+    process.close_output()
+    set_peer("manager", :status(401))
+    expect process.wait_for_exit(10m) == 3
+    ending = " stopped: no report from the management server: the peer refused it: 401\n"
+    expect read_file("campaign/log") is some(log) and log.ends_with(ending)
+  })
+}
+
 test "a report that has gone stale during a slow save allows no reboot" {
   with_these("a:db b:db", [("db", 1)], () => {
     process = start_command("start services.json campaign")
