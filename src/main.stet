@@ -141,6 +141,11 @@ fn resume(services: cli.File, folder: Path) -> u8 {
 }
 
 fn carry_out(server: Manager, folder: Path, situation: Situation) -> u8 {
+  // The terminal may be gone, so the log has to say why the run stopped.
+  claim if fails Failure(failure) {
+    failure is :stopped(reason) and store.log_stop(_, reason) called
+  }
+
   ended = runner.run(server, folder, situation) catch e {
     fail Failure.stopped(match e {
       NoReport(outage) => "no report from the management server: {outage.reason}"

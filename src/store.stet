@@ -26,3 +26,5 @@ pub fn save(folder: Path, campaign: Campaign) {
 pub fn add_to_log(folder: Path, line: Str) {
   io.append_lines("{folder}/log", "{Clock.now()} {line}\n")
 }
+
+pub fn log_stop(folder: Path, reason: Str) { add_to_log(folder, "stopped: {reason}") }
