@@ -17,7 +17,7 @@ Build it with `stet build -o tmp/rollboot`. The second line starts a pretend fle
     tmp/rollboot resume tmp/services.json tmp/january  # carry on after it stopped
 
 If the terminal drops or stops taking output, the campaign keeps running, and what it prints is also
-in `log` in its folder.
+in `log` in its folder, as is the reason if an error stops it.
 You can stop it at any moment, by Ctrl-C or `kill`, but machines stay drained until you `resume`.
 A machine that can't be rebooted is explained:
 

@@ -147,10 +147,13 @@ fn carry_out(server: Manager, folder: Path, situation: Situation) -> u8 {
   }
 
   ended = runner.run(server, folder, situation) catch e {
-    fail Failure.stopped(match e {
+    reason = match e {
       NoReport(outage) => "no report from the management server: {outage.reason}"
-      io.Error(reason) => "can't save the campaign: {reason}"
-    })
+      io.Error(cause) => "can't save the campaign: {cause}"
+    }
+
+    store.log_stop(folder, reason) catch _ {}  // The disk may be what failed.
+    fail Failure.stopped(reason)
   }
 
   exit_code_for(ended)
