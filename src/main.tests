@@ -622,6 +622,19 @@ test "a reboot that's never answered keeps its machine counted as down" {
   })
 }
 
+test "a lost reboot that can't be repeated says which service is in the way" {
+  with_these("a:db b:db c:db", [("db", 2)], () => {
+    Peers.set_fault("a", :loses_reboot_request)
+    process = start_command("start services.json campaign")
+    expect becomes_true(1m, () => Peers.reboots_asked_at.size == 1)
+    Peers.set_fault("c", :dead)
+    expect process.wait_for_exit(10m) == 1
+    line = "a: its reboot request went unanswered, and its boot counter hasn't gone up; "
+      + "blocked: db needs 2 members and would have 1 (c is down)\n"
+    expect process.stdout().contains(line)
+  })
+}
+
 test "each repeat of a reboot waits out the time for a request and a boot, even after a kill" {
   with_these("a:db", [("db", 0)], () => {
     Peers.set_fault("a", :loses_reboot_request)
