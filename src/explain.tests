@@ -74,3 +74,21 @@ test "a machine that's drained and wasn't rebooted says so" {
   situation.campaign.record("a", :leave_wave)
   expect holdup(situation, "a") == "it wasn't rebooted, and has yet to be undrained"
 }
+
+type EventCount = Int where 0 <= it <= 3
+
+test "until its reboot is accepted, a machine names just the services that can't spare it" (
+  count: EventCount,
+  has_left: Bool,
+  are_short: [Bool; 2],
+) {
+  var situation = situation_of("a:db,web db:db web:web", [("db", 1), ("web", 1)])
+  events = [Event.join_wave, :ask_drain, if has_left { :leave_wave } else { :ask_reboot }]
+  for event in events[..count] { situation.campaign.record("a", event) }
+  for i, service in ["db", "web"] {
+    change_machine(edit situation.report, service, other => other.is_up = not are_short[i])
+  }
+
+  line = holdup(situation, "a") else ""
+  for i, service in ["db", "web"] { expect line.contains("{service} needs 1") == are_short[i] }
+}
