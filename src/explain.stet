@@ -64,7 +64,8 @@ pub fn holdup(situation: Situation, name: Text) -> Text? {
 
   is_up = situation.report.machines.get(name)?.is_up == true
   sign = if is_up { "its boot counter hasn't gone up" } else { "it's down" }
-  match try situation.campaign.stage(name) {
+  stage = try situation.campaign.stage(name)
+  reason: Text = match stage {
     :waiting => "blocked: {obstacle(situation, name, try situation.obstacle(name, [name]))}"
     :chosen | :draining => match situation.leadership_to_move(name) {
       some(service) => "it hasn't handed over {service}"
@@ -74,8 +75,16 @@ pub fn holdup(situation: Situation, name: Text) -> Text? {
     :asked => "its reboot request went unanswered, and {sign}"
     :accepted => "its reboot was accepted, and {sign}"
     :booted | :recovering => "it has rebooted, but {recovery(situation, name)}"
-    :back => none
+    :back => return none
   }
+
+  if stage is :chosen | :draining | :releasing | :asked
+      and situation.obstacle(name, [name]) is some(found)
+      and found is :needed_by(_) {
+    return "{reason}; blocked: {obstacle(situation, name, found)}"
+  }
+
+  reason
 }
 
 // The waves to come, and then the machines that are in none of them.
