@@ -85,7 +85,8 @@ on its machine and that isn't back.
 **At most one reboot**
 - A reboot is requested only on the boot counter that the campaign began with, and is saved to disk
   before it's sent. None is requested for a machine whose reboot is recorded as accepted or as having
-  happened, and no update of the campaign undoes such a record.
+  happened, and no update of the campaign undoes such a record. `start` begins a campaign only in a
+  folder where it has found none.
 - A drain, an undrain or a reboot is taken to have done nothing only if it was never sent, or got a
   4xx other than 408 and 499. Only a 2xx counts as accepted. The HTTP client is called once for each,
   with its retries off.

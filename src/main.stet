@@ -115,6 +115,9 @@ fn status(services: cli.File, folder: Path) -> u8 {
 fn start(services: cli.File, folder: Path) -> u8 {
   claim if succeeds and result == 0 { is_fleet_back() }
 
+  // A saved campaign is never replaced by a fresh one, which would forget its reboots.
+  claim before Campaign.new(_) { last store.exists(folder) returned false }
+
   rules = read_policy(services)
   server = connect()
   io.make_folders(folder) catch e { fail Failure.cannot_start("{e}") }
