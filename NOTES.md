@@ -8,11 +8,20 @@
   every service down to its minimum, though no lower.
 - **Does "carries on" mean that it keeps running, or that it can be resumed?** It does both.
 - **May an unanswered reboot request be sent again?** Only when the boot counter has settled it: the
-  machine is still up, on the same counter, after the whole time that a reboot is allowed.
+  machine is still up, on the same counter, after the whole time that a reboot is allowed. A server
+  that acts later than that, and ignores `boot`, reboots it twice. Never repeating would be certain,
+  but would leave each lost request to the administrator.
 - **Are "its services healthy" when the machine's own members are?** Yes. A sick member on another
   machine can block later reboots, but doesn't keep this one from being back.
 - **Has a member that drops out of the report moved, or failed?** A report can't say. Before its
   machine's turn it's taken to have moved, so a server should list a failed member as unhealthy.
+  Once the machine has been away it's taken to have failed. So if a drain really moves a member, its
+  machine is never back until that service is taken off its list in campaign.json, between runs. A
+  `moved` state in the report would settle both.
+- **Should a machine whose reboot was lost be undrained if its service runs short?** It stays
+  drained and counts as down, since the reboot is uncertain, even though it could be serving.
+- **Is a report with no machines a mistake?** It's taken as true, so `start` ends with "0 of 0" and
+  exits with 0. It could refuse to begin instead.
 
 ## Rules that must always hold
 1. No drain or reboot is started that would take a service below its minimum. A machine that we

@@ -124,6 +124,7 @@ That a report is at most 15 seconds old, just before each drain and reboot.
 ## What's only tested
 
 - That no machine reboots twice when requests are lost, which also rests on the server's times.
+- That no request overtakes an earlier one for the same machine.
 - Reading a saved campaign back after a kill or a power cut, outliving the terminal, and keeping out
   a second run.
 - Reading the services file and the reports, and each request's path and body.
@@ -131,5 +132,5 @@ That a report is at most 15 seconds old, just before each drain and reboot.
   exit codes 2 and 3.
 
 The tests run the real command against a fake fleet that checks the rules at every request, with
-simulated network and disk faults, and with reports that leave out machines and members. A script
-reboots a hundred pretend machines over a real socket.
+simulated network and disk faults, and with reports that leave out machines and members. Scripts
+reboot a hundred pretend machines over a real socket, with a terminal that hangs up or goes silent.
