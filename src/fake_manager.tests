@@ -25,6 +25,7 @@ pub type Fault =
   | refuses_to_lead
   | refuses_drain
   | refuses_reboot
+  | holds_reboot_request  // once, and answers it with 504
   | loses_reboot_request  // once
   | loses_reboot_reply
 
@@ -204,9 +205,8 @@ fn FakeManager.reboot(edit self, name: Text, boot: Int, now: MonotonicTime) -> I
   @reboots_asked_at.push(now)
   edit host = find(edit @hosts, name)
   if host.fault == :refuses_reboot { return 403 }
-  if host.fault == :loses_reboot_request {
-    host.fault = none
-    return no_response
+  if host.fault is some(:holds_reboot_request | :loses_reboot_request) {
+    return if host.fault.take() == :holds_reboot_request { 504 } else { no_response }
   }
 
   host.rebooted_at = if host.fault == :lingers { now + lingers_for } else { now }

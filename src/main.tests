@@ -593,6 +593,28 @@ test "a reboot that has begun isn't asked for again, whatever doubtful reply it 
   })
 }
 
+test "a reboot that the server holds isn't asked for again, and is picked up when it happens" {
+  with_these("a:db b:db c:db", [("db", 2)], () => {
+    Peers.set_fault("a", :holds_reboot_request)
+    for run in [start_campaign(), resume_campaign()] {
+      expect run.exit_code == 1
+      expect summary(run) == [
+        "rebooted and back: 0 of 3",
+        "a: its reboot request went unanswered, and its boot counter hasn't gone up",
+        "b: blocked: db needs 2 members and would have 1 (a isn't back)",
+        "c: blocked: db needs 2 members and would have 1 (a isn't back)",
+      ]
+    }
+
+    expect Peers.reboots_asked_at.size == 1 and Peers.out_of_service() == ["a"]
+
+    Peers.reboot_by_hand("a")  // The server gets round to the request.
+    run = resume_campaign()
+    expect run.exit_code == 0 and summary(run) == ["rebooted and back: 3 of 3"]
+    expect_all_done(3)
+  })
+}
+
 test "a slow report doesn't settle a request that was still on its way when it was made" {
   with_these("a:db b:db", [("db", 1)], () => {
     process = start_command("start services.json campaign")
