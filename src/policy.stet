@@ -5,6 +5,8 @@ type Seconds = Int where it >= 1
 
 pub data Policy {
   minimums: Map<Text, Size>,
+  // When it comes to act, the server refuses a reboot whose `boot` isn't the machine's counter.
+  server_checks_boot: Bool = false,
   // The management server acts on a request within this time, or never.
   request_seconds: Seconds = 30,
   // How long a machine has to hand over its leadership, and then to drain.
@@ -29,6 +31,7 @@ test "only the minimums are required" {
   policy = parse(`{"minimums": {"db": 2, "batch": 0}}`)
   expect policy.minimums == Map.of_pairs([("db", 2), ("batch", 0)])
   expect policy.request_time() == 30s and policy.boot_time() == 10m
+  expect not policy.server_checks_boot
 }
 
 test "a doubtful file is refused" {

@@ -323,6 +323,11 @@ fn Runner.reboot(edit self, name: Text, report_asked_at: Duration) {
       and saved.stage(name) == :asked
   }
 
+  // None follows one that may have been carried out, unless the server would refuse a second.
+  claim if Manager.reboot called and may_have_rebooted(old @situation.campaign, name) {
+    (old @situation.policy).server_checks_boot
+  }
+
   // A request that may have worked is never forgotten.
   claim if Manager.reboot returned :accepted { @situation.campaign.stage(name) == :accepted }
   claim if Manager.reboot returned :unanswered(_) { @situation.campaign.stage(name) == :asked }
