@@ -7,10 +7,6 @@
   later waves, so it goes on for as long as the minimums allow. A bad kernel could therefore bring
   every service down to its minimum, though no lower.
 - **Does "carries on" mean that it keeps running, or that it can be resumed?** It does both.
-- **May an unanswered reboot request be sent again?** Only when the boot counter has settled it: the
-  machine is still up, on the same counter, after the whole time that a reboot is allowed. A server
-  that acts later than that, and ignores `boot`, reboots it twice. Never repeating would be certain,
-  but would leave each lost request to the administrator.
 - **Are "its services healthy" when the machine's own members are?** Yes. A sick member on another
   machine can block later reboots, but doesn't keep this one from being back.
 - **Has a member that drops out of the report moved, or failed?** A report can't say. Before its
@@ -27,7 +23,8 @@
 1. No drain or reboot is started that would take a service below its minimum. A machine that we
    aren't sure of counts as down.
 2. No machine is rebooted twice in one campaign, whatever requests are lost and however often the
-   command is killed.
+   command is killed. Unless the services file says that the server checks `boot`, no machine is
+   sent a reboot request after one that may have been carried out.
 3. A machine counts as back only when it has rebooted and all of its services are healthy.
 4. A machine is rebooted only after it's drained, and after it has handed over any leadership that
    another member could take.
@@ -57,7 +54,7 @@
 - The next wave starts when every machine of the last is back or overdue. An overdue one goes on
   counting as down, and is picked up if it returns.
 - A reboot that was accepted and never happened isn't requested again. Reboot that machine by hand,
-  and `resume`. An unanswered one is repeated at most twice in a run.
+  and `resume`. With `server_checks_boot`, an unanswered one is repeated at most twice in a run.
 - An undrain that wasn't accepted is repeated until a report shows the machine in service, or its
   time runs out. One that was accepted isn't repeated, since a later drain may be someone else's.
 - After a request, a machine is left alone for `request_seconds`, unless the request was accepted

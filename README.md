@@ -35,6 +35,7 @@ A machine that can't be rebooted is explained:
 | Field | Default | Meaning |
 |-|-|-|
 | `minimums` | required | How many members each service needs. List every service, even with 0. |
+| `server_checks_boot` | `false` | `true` says that the server, at the moment when it acts, refuses a reboot whose `boot` isn't the machine's counter. Only then is an unanswered reboot repeated. |
 | `request_seconds` | 30 | The server acts on a request within this time, or never. |
 | `drain_seconds` | 300 | How long a machine has to hand over, and then to drain. |
 | `boot_seconds` | 600 | How long it has to boot, and then to become healthy. |
@@ -57,7 +58,7 @@ since one that drops out before its machine's turn is taken to have moved.
 |-|-|
 | `POST /handover` | `{"service": "db", "from": "a", "to": "b"}` |
 | `POST /drain`, `POST /undrain` | `{"machine": "a"}`. Repeating either is harmless. |
-| `POST /reboot` | `{"machine": "a", "boot": 7}`. The server should refuse it if the counter isn't 7. |
+| `POST /reboot` | `{"machine": "a", "boot": 7}`. A server that checks `boot` refuses it if the counter isn't 7. |
 
 | What comes of a request | What it's taken to mean |
 |-|-|
@@ -66,10 +67,23 @@ since one that drops out before its machine's turn is taken to have moved.
 | 429 to 498, or it couldn't be sent | Not taken: nothing was done, and it may work later. |
 | Any 5xx, even with `Retry-After`; 408, 499 or a redirect; no response, or part of one | Unanswered: it may have been carried out. |
 
-An unanswered reboot is settled by the boot counter, and the machine counts as down until that goes
-up. The request is repeated only if the machine is still up on its old counter after
-`request_seconds` plus `boot_seconds`. So "at most once" relies on the server either keeping to those
-times or checking `boot`.
+### An unanswered reboot
+
+    a: its reboot request went unanswered, and its boot counter hasn't gone up
+
+The machine stays drained and counts as down until its boot counter goes up. After `request_seconds`
+plus `boot_seconds` it's overdue, and the others go on as far as the minimums allow. With
+`server_checks_boot`, the request is then repeated if the machine is still up on its old counter.
+Without it, the request is never sent again, even by `resume`. A run that's killed just as it's about
+to send a reboot leaves its machine in the same way. To finish such a machine:
+
+1. Find out from the management server whether it, or a proxy before it, still holds the request. If
+   so, let it go ahead or cancel it. Leave the machine drained meanwhile, since it may go down.
+2. Only when the request is gone for certain, and the counter hasn't gone up, reboot the machine by
+   hand. Look at `status` first: its line for the machine names any service that can't spare it.
+3. Run `resume`, which sees the higher counter, undrains the machine and carries on.
+
+If your server does check `boot`, set `server_checks_boot` and `resume` instead.
 
 ## What's proved
 
@@ -90,6 +104,8 @@ on its machine and that isn't back.
 - A drain, an undrain or a reboot is taken to have done nothing only if it was never sent, or got a
   4xx other than 408 and 499. Only a 2xx counts as accepted. The HTTP client is called once for each,
   with its retries off.
+- Unless `server_checks_boot` is true, none is requested for a machine that has a request on record
+  that may have been carried out, and a run never drops such a record.
 - An unanswered reboot stays in doubt, whatever a repeat of it is told. A repeat is chosen only once
   `request_seconds` plus `boot_seconds` have passed since the time that the run has noted for the
   last request. Noting that time is only tested.
@@ -123,7 +139,8 @@ That a report is at most 15 seconds old, just before each drain and reboot.
 
 ## What's only tested
 
-- That no machine reboots twice when requests are lost, which also rests on the server's times.
+- That no machine reboots twice when requests are lost, which with `server_checks_boot` also rests
+  on the server's check.
 - That no request overtakes an earlier one for the same machine.
 - Reading a saved campaign back after a kill or a power cut, outliving the terminal, and keeping out
   a second run.

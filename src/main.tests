@@ -39,6 +39,12 @@ fn with_fleet(story: fn()) {
   with_these("a:db* b:db c:db d:web e:web", [("db", 2), ("web", 1)], story)
 }
 
+fn change_policy(change: fn(edit Policy)) {
+  var rules = policy.parse(read_file("services.json") else panic("no services file"))
+  change(edit rules)
+  write_file("services.json", json.encode(rules))
+}
+
 fn start_campaign() -> CommandResult { run_command("start services.json campaign") }
 fn resume_campaign() -> CommandResult { run_command("resume services.json campaign") }
 
@@ -400,9 +406,15 @@ test "someone else's drain is left in place after a reboot, whether it was their
   })
 }
 
-test "the boot counter settles an unanswered request, either way" {
-  (fault, requests) = each((Fault.loses_reboot_reply, 5), (Fault.loses_reboot_request, 6))
+test "the boot counter settles a lost reply, and a lost request if the server checks `boot`" {
+  (fault, checks_boot, requests) = each(
+    (Fault.loses_reboot_reply, false, 5),
+    (Fault.loses_reboot_reply, true, 5),
+    (Fault.loses_reboot_request, true, 6),
+    (Fault.holds_reboot_request, true, 6),
+  )
   with_fleet(() => {
+    change_policy(rules => rules.server_checks_boot = checks_boot)
     Peers.set_fault("b", fault)
     since = checkpoint()
     expect start_campaign().exit_code == 0
@@ -508,6 +520,7 @@ test "any small fleet is rebooted safely, and every machine that's left is expla
   db: Few,
   web: Few,
   is_terse: Bool,
+  checks_boot: Bool,
 ) {
   var entries = List<Text>()
   for i, host in hosts {
@@ -518,6 +531,7 @@ test "any small fleet is rebooted safely, and every machine that's left is expla
   }
 
   with_these(entries.join(" "), [("db", db), ("web", web)], () => {
+    change_policy(rules => rules.server_checks_boot = checks_boot)
     if is_terse { Peers.be_terse() }
     for i, host in hosts { Peers.set_fault("m{i}", host.fault) }
     run = start_campaign()
@@ -544,15 +558,32 @@ fn finish_campaign() -> CommandResult {
 test "whatever fails, each machine is rebooted once and no minimum is broken" {
   set_time_limit(120s)
   with_these("a:db* b:db", [("db", 1)], () => {
+    change_policy(rules => rules.server_checks_boot = true)
     _ = simulate(() => start_campaign())
     expect finish_campaign().exit_code == 0
     expect_all_done(2)
   })
 }
 
+test "whatever fails, a server that ignores `boot` never gets a second request for a machine" {
+  set_time_limit(120s)
+  with_these("a:db", [("db", 0)], () => {
+    Peers.set_fault("a", :holds_reboot_request)
+    _ = simulate(() => start_campaign())
+    expect summary(finish_campaign())[1]
+      == "a: its reboot request went unanswered, and its boot counter hasn't gone up"
+    expect Peers.reboots_asked_at.size <= 1 and Peers.out_of_service() == ["a"]
+
+    Peers.reboot_by_hand("a")
+    expect resume_campaign().exit_code == 0
+    expect_all_done(1)
+  })
+}
+
 test "a campaign gets through a flaky server and repeated kills" (kills: [Lifetime; 3]) {
   set_time_limit(120s)
   with_these("a:db*,web b:db c:db,web*", [("db", 2), ("web", 1)], () => {
+    change_policy(rules => rules.server_checks_boot = true)
     set_peer("manager", :flaky(30))
     for seconds in kills {
       command = if read_file("campaign/campaign.json") is none { "start" } else { "resume" }
@@ -572,6 +603,7 @@ type Lifetime = Int where 1 <= it <= 90
 
 test "a reboot that happens after an error reply is waited for, and not asked for again" {
   with_fleet(() => {
+    change_policy(rules => rules.server_checks_boot = each(false, true))
     set_peer_behavior("manager", Behavior { path: "/reboot", response: :late(4s) })
     since = checkpoint()
     expect start_campaign().exit_code == 0 and since.outgoing_calls("POST /reboot").size == 5
@@ -583,6 +615,7 @@ test "a reboot that has begun isn't asked for again, whatever doubtful reply it 
   status = each(302, 408, 499, 500, 502, 503, 504, 507)
   headers: List<(Text, Text)> = if each(false, true) { [("retry-after", "1")] } else { [] }
   with_these("a:db b:db", [("db", 1)], () => {
+    change_policy(rules => rules.server_checks_boot = each(false, true))
     Peers.set_fault("a", :lingers)
     Peers.reply_to("reboot", FakeResponse { status, headers })
     since = checkpoint()
@@ -629,6 +662,7 @@ test "a slow report doesn't settle a request that was still on its way when it w
 
 test "a reboot that's never answered keeps its machine counted as down" {
   with_these("a:db b:db", [("db", 1)], () => {
+    change_policy(rules => rules.server_checks_boot = true)
     set_peer_behavior("manager", Behavior { path: "/reboot", response: :stall })
     since = checkpoint()
     expect summary(start_campaign()) == [
@@ -646,6 +680,7 @@ test "a reboot that's never answered keeps its machine counted as down" {
 
 test "a lost reboot that can't be repeated says which service is in the way" {
   with_these("a:db b:db c:db", [("db", 2)], () => {
+    change_policy(rules => rules.server_checks_boot = true)
     Peers.set_fault("a", :loses_reboot_request)
     process = start_command("start services.json campaign")
     expect becomes_true(1m, () => Peers.reboots_asked_at.size == 1)
@@ -659,6 +694,7 @@ test "a lost reboot that can't be repeated says which service is in the way" {
 
 test "each repeat of a reboot waits out the time for a request and a boot, even after a kill" {
   with_these("a:db", [("db", 0)], () => {
+    change_policy(rules => rules.server_checks_boot = true)
     Peers.set_fault("a", :loses_reboot_request)
     var process = start_command("start services.json campaign")
     expect becomes_true(1m, () => Peers.reboots_asked_at.size == 1)
@@ -673,6 +709,18 @@ test "each repeat of a reboot waits out the time for a request and a boot, even 
     times = Peers.reboots_asked_at
     expect times.size == 3
     for i in 1..3 { expect 35s <= times[i] - times[i - 1] <= 38s }
+  })
+}
+
+test "a reboot request that certainly did nothing is sent again" {
+  with_these("a:db", [("db", 0)], () => {
+    set_peer_behavior("manager", Behavior { path: "/reboot", response: :status(each(409, 429)) })
+    since = checkpoint()
+    process = start_command("start services.json campaign")
+    expect becomes_true(1m, () => process.stdout().contains("a: reboot "))
+    set_peer("manager", :ok)
+    expect process.wait_for_exit(10m) == 0 and since.outgoing_calls("POST /reboot").size == 2
+    expect_all_done(1)
   })
 }
 

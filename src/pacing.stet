@@ -81,13 +81,13 @@ pub fn Watch.is_late(self, policy: Policy, now: Duration) -> Bool {
     :waiting | :back => false
     :chosen | :draining | :releasing => now >= @since + policy.drain_time()
     :accepted | :booted | :recovering => now >= @since + policy.boot_time()
-    :asked => now >= @settled_at(policy)
+    :asked => now >= @overdue_at(policy)
   }
 }
 
-// When the boot counter settles an unanswered reboot. The latest request may have been acted on at
-// the last moment, and then needs time to show.
-pub fn Watch.settled_at(self, policy: Policy) -> Duration {
+// When an unanswered reboot becomes overdue. The latest request may have been acted on at the last
+// moment, and then needs time to show.
+fn Watch.overdue_at(self, policy: Policy) -> Duration {
   (@attempts.last()?.at else @since) + policy.request_time() + policy.boot_time()
 }
 

@@ -172,7 +172,8 @@ spec fn leads_none_in_wave(situation: Situation, name: Str) -> Bool {
 pub fn Situation.may_reboot(self, name: Text) -> Bool {
   claim if result { is_safe_to_reboot(self, name) }
 
-  @campaign.stage(name) is some(:draining | :asked)
+  stage = @campaign.stage(name)
+  (stage == :draining or (stage == :asked and @policy.server_checks_boot))
     and @report.machines.get(name)?.drain == :drained
     and @leadership_to_move(name) is none
     and @leadership_to_hold(name) is none
@@ -185,7 +186,12 @@ pub spec fn is_safe_to_reboot(situation: Situation, name: Text) -> Bool {
     and has_stepped_down(situation, name)
     and leads_none_in_wave(situation, name)
     and situation.report.machines.get(name)?.drain == :drained
-    and situation.campaign.machines.get(name)?.stage is some(:draining | :asked)
+    and match situation.campaign.machines.get(name)?.stage {
+      some(:draining) => true
+      // No wait shows that the earlier request is gone, so the server has to refuse one of the two.
+      some(:asked) => situation.policy.server_checks_boot
+      else => false
+    }
 }
 
 // A drain takes members out of service as a reboot does. It's also never asked of a machine that

@@ -67,12 +67,12 @@ fn step_for(situation: Situation, name: Text, watch: Watch, now: Duration) -> St
   stage = situation.campaign.stage(name) else panic("it's in the campaign")
   if watch.is_pending(situation.report, name, now) { return :wait }
   is_late = watch.is_late(situation.policy, now)
-  may_repeat = now >= watch.settled_at(situation.policy) and watch.attempts.size < max_tries - 1
+  may_repeat = is_late and watch.attempts.size < max_tries - 1
   is_up = situation.report.machines.get(name)?.is_up == true
   match stage {
     :waiting | :back => :idle
     :chosen | :draining => prepare(situation, name, watch, now)
-    // If it's still up on its old boot counter after all this time, the request was lost.
+    // If it's still up on its old boot counter after all this time, the request may be lost.
     :asked if may_repeat and situation.may_reboot(name) => :send(name, :reboot)
     :releasing => undrain(situation, name, watch, now)
     :booted if is_up => undrain(situation, name, watch, now)

@@ -107,8 +107,14 @@ test "nothing overtakes a request that may still take effect, whatever happens t
   expect trial.at(30s) != :wait
 }
 
-test "an unanswered reboot is asked for again only once the boot counter has settled it" {
+test "an unanswered reboot becomes overdue, and the next wave goes ahead without it" {
+  trial = trial_of("a:db b:db c:db d:db", [:join_wave, :ask_drain, :ask_reboot])
+  expect trial.at(629s) == :wait and trial.at(each(630s, 1000h)) == :start_wave(["b"])
+}
+
+test "if the server checks `boot`, an unanswered reboot is asked for again once it's overdue" {
   var trial = trial_of(three, [:join_wave, :ask_drain, :ask_reboot])
+  trial.situation.policy.server_checks_boot = true
   for due in [630s, 1260s] {
     expect trial.at(due - 1s) == :wait and trial.at(due) == :send("a", :reboot)
     trial.sent(:reboot, false, due)
@@ -119,6 +125,7 @@ test "an unanswered reboot is asked for again only once the boot counter has set
 
 test "a reboot isn't asked for again if it was accepted, may be going on, or is no longer safe" {
   var trial = trial_of(three, [:join_wave, :ask_drain, :ask_reboot])
+  trial.situation.policy.server_checks_boot = each(false, true)
   match each(0..3) {
     0 => trial.situation.campaign.record("a", :reboot_accepted)
     1 => change_machine(edit trial.situation.report, "a", a => a.is_up = false)

@@ -20,9 +20,11 @@ fleet.loses_reply = {name for name in hosts if name.endswith("7")}
 fleet.terse = {name for name in hosts if name.endswith(("3", "7"))}
 serve(fleet, int(os.environ["PORT"]))
 
-# If the kill comes between saving a reboot and sending it, the next run waits both of these out.
+# If the kill comes between saving a reboot and sending it, the next run waits out both of these
+# times, and then repeats it.
+repeats = {"server_checks_boot": True, "request_seconds": 1, "boot_seconds": 10}
 with open("services.json", "w") as file:
-    json.dump({"minimums": minimums, "request_seconds": 1, "boot_seconds": 10}, file)
+    json.dump({"minimums": minimums, **repeats}, file)
 
 program = os.environ["PROGRAM"]
 os.environ["MANAGER_URL"] = os.environ["URL"]
