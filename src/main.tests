@@ -509,6 +509,17 @@ test "a member that drops out before its machine's turn isn't waited for" {
   })
 }
 
+test "a member that drops out before its machine's turn keeps that machine from being back" {
+  with_these("a:db,web b:db,web c:db,web d:db,web", [("db", 2), ("web", 3)], () => {
+    process = start_command("start services.json campaign")
+    expect becomes_true(1m, () => Peers.rebooted == ["a"])
+    Peers.remove_member("d", "db")
+    expect process.wait_for_exit(10m) == 1
+    expect process.stdout().ends_with("back: 3 of 4\nd: it has rebooted, but db is missing\n")
+    expect_all_done(4)
+  })
+}
+
 // ## Any small fleet
 
 data DrawnHost { hosts_db: Bool, hosts_web: Bool, fault: Fault? }
