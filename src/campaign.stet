@@ -97,10 +97,10 @@ pub type Campaign { pub readonly machines: Map<Text, Progress> }
 
 pub Campaign is Json { is_saved = true }
 
-// No machine is dropped or given a new starting counter, and no reboot is forgotten. Nor are the
-// services that a machine had when it went away, even if it goes back to waiting.
+// No machine is dropped or given a new starting counter, and no reboot or member is forgotten.
 spec fn never_goes_back(was: Progress, now: Progress) -> Bool {
   now.boot == was.boot
+    and (every service in was.services { now.services.has(service) })
     and (was.stage is :waiting | :chosen or now.services == was.services)
     and (if was.was_away or (was.stage == :releasing and now.stage == :waiting) {
       now.was_away and every service in was.services { now.services.has(service) }
@@ -194,6 +194,13 @@ pub fn Campaign.observe(edit self, report: Report) {
     @machines.get(name) is some(now) and match report.machines.get(name) {
       some(seen) => has_noted(was, now, seen)
       none => now == Progress { ..was, was_away: true }
+    }
+  }
+
+  // Every member that's listed is remembered, at any stage, so it's missed if it drops out.
+  claim every name, now in @machines {
+    if report.machines.get(name) is some(seen) {
+      every service, _ in seen.services { now.services.has(service) }
     }
   }
 
