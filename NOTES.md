@@ -9,11 +9,6 @@
 - **Does "carries on" mean that it keeps running, or that it can be resumed?** It does both.
 - **Are "its services healthy" when the machine's own members are?** Yes. A sick member on another
   machine can block later reboots, but doesn't keep this one from being back.
-- **Has a member that drops out of the report moved, or failed?** A report can't say. Before its
-  machine's turn it's taken to have moved, so a server should list a failed member as unhealthy.
-  Once the machine has been away it's taken to have failed. So if a drain really moves a member, its
-  machine is never back until that service is taken off its list in campaign.json, between runs. A
-  `moved` state in the report would settle both.
 - **Should a machine whose reboot was lost be undrained if its service runs short?** It stays
   drained and counts as down, since the reboot is uncertain, even though it could be serving.
 - **Is a report with no machines a mistake?** It's taken as true, so `start` ends with "0 of 0" and
@@ -34,10 +29,8 @@
 ## Other rules
 - A campaign covers the machines that the server listed at `start`. One that joins later counts
   toward the minimums, but isn't rebooted.
-- A machine's services are those in the last report that showed it up and in service before its
-  drain or its reboot. A member that had dropped out by then is forgotten: its service doesn't block
-  the machine, which counts as back without it. But once the machine has been drained by anyone,
-  down or unlisted, a member that goes missing is waited for, even if it has really moved.
+- A machine's members are all those that the campaign has seen listed on it, at any stage. One that's
+  missing is called unhealthy in the lines of the machines that it blocks.
 - A machine that drops out of the report counts as down, and stays in the campaign.
 - A machine that's back stays back. If it falls ill later, it counts as down for the minimums only.
 - A machine whose counter goes up for any reason has had its reboot. One whose counter goes back is

@@ -51,8 +51,8 @@ https or a local address. `GET /fleet` returns the current state, with no cachin
      "leaders": {"db": "a"}}
 
 `boot` goes up each time that the machine starts. `drain` is `in_service`, `draining` or `drained`,
-and a member is `healthy`, `unhealthy` or `unknown`. A member that has failed should stay listed,
-since one that drops out before its machine's turn is taken to have moved.
+and a member is `healthy`, `unhealthy` or `unknown`. A member that drops out of the report has
+failed, and is treated as an unhealthy one is.
 
 | Request | Body |
 |-|-|
@@ -113,9 +113,7 @@ on its machine and that isn't back.
 **Being back**
 - A machine becomes back only on a report that shows a higher counter, no drain, and every service
   healthy, including those that the campaign noted for it earlier.
-- Its services are noted at the start, and then from each report that shows it up and in service
-  before its drain and its reboot, and from no other. Once the campaign has drained it, or has seen
-  it drained, down or unlisted, none is dropped. One that dropped out before that isn't waited for.
+- Every member that a report lists on it is noted, from the start, and none is ever forgotten.
 
 **Drains and leaders**
 - A reboot is requested only for a machine that's up and drained. It leads no service that has

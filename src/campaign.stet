@@ -46,16 +46,12 @@ table stage_after(stage: Stage, event: Event) -> Stage? {
 }
 
 pub data Progress {
-  boot: Int,  // the boot counter when the campaign began
-  // What it hosted before it was drained. A member that fails to start may be missing from a
-  // report.
-  services: List<Text>,
+  boot: Int,             // the boot counter when the campaign began
+  services: List<Text>,  // every one that a report has listed on it
   stage: Stage = :waiting,
-  // It has been drained, down or unlisted, so a missing member may only be slow to start.
-  was_away: Bool = false,
 }
 
-pub Progress is Json { was_away as "was_undrained" }  // the name that saved campaigns have
+pub Progress is Json { removed = ["was_undrained"] }
 
 // Whether the machine has rebooted, is in service, and has every one of its services healthy.
 fn Progress.is_back(self, seen: Machine) -> Bool {
@@ -71,19 +67,13 @@ fn Progress.observe(edit self, seen: Machine) {
   claim if old @stage != :back and @stage == :back { has_recovered(old self, seen) }
   claim has_noted(old self, self, seen)
 
-  if not seen.is_at_work() { @was_away = true }
+  @services.append(seen.services.keys().filter(service => not @services.has(service)))
   if seen.boot > @boot {
     // A reboot counts whoever caused it, but a drain is only ours to undo if we asked for it.
     @stage = match @stage {
       :waiting | :chosen | :recovering => if @is_back(seen) { :back } else { :recovering }
       :draining | :releasing | :asked | :accepted | :booted => :booted
       :back => :back
-    }
-  } else if @stage is :waiting | :chosen and seen.is_at_work() {
-    if @was_away {
-      @services.append(seen.services.keys().filter(service => not @services.has(service)))
-    } else {
-      @services = seen.services.keys()
     }
   }
 }
@@ -101,10 +91,6 @@ pub Campaign is Json { is_saved = true }
 spec fn never_goes_back(was: Progress, now: Progress) -> Bool {
   now.boot == was.boot
     and (every service in was.services { now.services.has(service) })
-    and (was.stage is :waiting | :chosen or now.services == was.services)
-    and (if was.was_away or (was.stage == :releasing and now.stage == :waiting) {
-      now.was_away and every service in was.services { now.services.has(service) }
-    })
     and match was.stage {
       :accepted => now.stage is :accepted | :booted
       :booted | :recovering => now.stage is :booted | :recovering | :back
@@ -128,8 +114,7 @@ pub fn Campaign.new(report: Report) -> Campaign {
     }
 
     seen = report.machines.get(name) else panic("the name is one of the report's keys")
-    was_away = not seen.is_at_work()
-    machines[name] = Progress { boot: seen.boot, services: seen.services.keys(), was_away }
+    machines[name] = Progress { boot: seen.boot, services: seen.services.keys() }
   }
 
   Campaign { machines }
@@ -137,7 +122,6 @@ pub fn Campaign.new(report: Report) -> Campaign {
 
 spec fn is_fresh(progress: Progress, seen: Machine) -> Bool {
   progress.stage == :waiting
-    and progress.was_away == (not seen.is_up or seen.drain != :in_service)
     and progress.boot == seen.boot
     and progress.services == seen.services.keys()
 }
@@ -179,7 +163,6 @@ pub fn Campaign.record(edit self, name: Str, event: Event) {
 
   edit progress = @machines.get(name) else panic("events are about the campaign's machines")
   progress.stage = stage_after(progress.stage, event) else panic("the event suits the stage")
-  if event == :undrained { progress.was_away = true }
 }
 
 pub fn Campaign.observe(edit self, report: Report) {
@@ -193,14 +176,7 @@ pub fn Campaign.observe(edit self, report: Report) {
   claim every name, was in old @machines {
     @machines.get(name) is some(now) and match report.machines.get(name) {
       some(seen) => has_noted(was, now, seen)
-      none => now == Progress { ..was, was_away: true }
-    }
-  }
-
-  // Every member that's listed is remembered, at any stage, so it's missed if it drops out.
-  claim every name, now in @machines {
-    if report.machines.get(name) is some(seen) {
-      every service, _ in seen.services { now.services.has(service) }
+      none => now == was
     }
   }
 
@@ -208,10 +184,7 @@ pub fn Campaign.observe(edit self, report: Report) {
   claim every name: Text { holds_drain(self, name) == holds_drain(old self, name) }
 
   for name, edit progress in @machines {
-    match report.machines.get(name) {
-      some(seen) => progress.observe(seen)
-      none => progress.was_away = true
-    }
+    if report.machines.get(name) is some(seen) { progress.observe(seen) }
   }
 }
 
@@ -223,17 +196,9 @@ spec fn has_recovered(was: Progress, seen: Machine) -> Bool {
     and (every service in was.services { seen.services.get(service) == :healthy })
 }
 
-// What a machine hosts is taken from each report that shows it at work before its drain and its
-// reboot, and from no other, since those may leave members out.
+// Every member that's listed is remembered, at any stage, so it's missed if it drops out.
 spec fn has_noted(was: Progress, now: Progress, seen: Machine) -> Bool {
-  is_at_work = seen.is_up and seen.drain == :in_service
-  if now.was_away != (was.was_away or not is_at_work) { return false }
-
-  if not is_at_work or was.stage is not :waiting | :chosen or seen.boot > was.boot {
-    now.services == was.services
-  } else if was.was_away {
-    every service, _ in seen.services { now.services.has(service) }
-  } else {
-    now.services == seen.services.keys()
+  every service: Text {
+    now.services.has(service) == (was.services.has(service) or seen.services.has(service))
   }
 }

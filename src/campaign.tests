@@ -43,7 +43,12 @@ test "a machine is back once it's in service, with every service that it had hea
   campaign.observe(ailing)
   expect campaign.stage("a") == :recovering
 
-  campaign.observe(after_a_rebooted())
+  var mended = after_a_rebooted()
+  if ailing.machines.get("a") is some(seen) and seen.services.has("new") {
+    change_machine(edit mended, "a", a => a.services["new"] = :healthy)
+  }
+
+  campaign.observe(mended)
   expect campaign.stage("a") == :back and not campaign.is_complete()
 }
 
@@ -53,12 +58,11 @@ test "a machine that rebooted by itself needs no second reboot" {
   expect campaign.stage("a") == :back and campaign.stage("b") == :waiting
 }
 
-test "a service that moved away before the machine's turn isn't waited for" {
-  var campaign = Campaign.new(fleet_of(layout)), moved = fleet_of("a:db b:db,web c:web")
-  campaign.observe(moved)
-  change_machine(edit moved, "a", a => a.boot = 8)
-  campaign.observe(moved)
-  expect campaign.stage("a") == :back and campaign.stage("c") is none
+test "a member that drops out before the machine's turn is waited for, even if another appears" {
+  var campaign = Campaign.new(fleet_of(layout))
+  campaign.observe(fleet_of("a:db b:db,web c:web"))
+  expect campaign.stage("c") is none
+  expect_to_wait_for_web(campaign)
 }
 
 test "a member that's missing while its machine is down or drained is still waited for" {
@@ -79,6 +83,13 @@ test "a member that arrives before the machine's drain is waited for" {
   var campaign = Campaign.new(fleet_of("a:db b:db"))
   if each(false, true) { campaign.record("a", :join_wave) }
   campaign.observe(fleet_of(layout))
+  expect_to_wait_for_web(campaign)
+}
+
+test "a member that's first listed after the reboot is waited for" {
+  var campaign = Campaign.new(fleet_of("a:db b:db")), ailing = after_a_rebooted()
+  change_machine(edit ailing, "a", a => a.services["web"] = :unhealthy)
+  campaign.observe(ailing)
   expect_to_wait_for_web(campaign)
 }
 
@@ -145,8 +156,8 @@ test "a campaign that the first version saved can still be read" {
     == Progress { boot: 7, services: ["db"], stage: :asked }
 }
 
-test "a campaign that the second version saved still knows which machines have been away" {
+test "a campaign that the second version saved can still be read" {
   saved =
     `{"machines": {"a": {"boot": 7, "services": [], "stage": "waiting", "was_undrained": true}}}`
-  expect json.decode_saved<Campaign>(saved).machines.get("a")?.was_away == true
+  expect json.decode_saved<Campaign>(saved).machines.get("a") == Progress { boot: 7, services: [] }
 }

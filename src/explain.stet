@@ -13,17 +13,17 @@ fn doubt(situation: Situation, name: Str, seen: Machine, service: Str) -> Text {
 
   if seen.drain != :in_service { return "{name} is {seen.drain.name}" }
   match seen.services.get(service) {
-    some(:unhealthy) => "{name} is unhealthy"
-    some(:unknown) | none => "{name}'s health is unknown"
+    some(:unhealthy) | none => "{name} is unhealthy"
+    some(:unknown) => "{name}'s health is unknown"
     some(:healthy) => "{name}'s boot counter went back"
   }
 }
 
-fn shortage(situation: Situation, service: Str, name: Text) -> Text {
+fn shortage(situation: Situation, service: Text, name: Text) -> Text {
   minimum = situation.policy.minimums.get(service)
     else return "{service} has no minimum in the services file"
   doubts = situation.report.machines.filter_map((other, seen) => {
-    is_other_member = other != name and seen.services.has(service)
+    is_other_member = other != name and situation.has_member(other, seen, service)
     if not is_other_member or situation.is_serving(other, seen, service) { return none }
     doubt(situation, other, seen, service)
   })
@@ -49,9 +49,18 @@ fn recovery(situation: Situation, name: Str) -> Text {
   if not seen.is_up { return "it's down" }
   if seen.drain != :in_service { return "it's still drained" }
 
-  ailing = situation.services_on(name).filter(service => seen.services.get(service) != :healthy)
-  if ailing.is_empty() { return "it hasn't been confirmed as back" }
-  "{ailing.join(", ")} {if ailing.size == 1 { "isn't" } else { "aren't" }} healthy"
+  missing = situation.services_on(name).filter(service => not seen.services.has(service))
+  ailing = seen.services.keys().filter(service => seen.services.get(service) != :healthy)
+  var lacks = List<Text>()
+  if not missing.is_empty() {
+    lacks.push("{missing.join(", ")} {if missing.size == 1 { "is" } else { "are" }} missing")
+  }
+
+  if not ailing.is_empty() {
+    lacks.push("{ailing.join(", ")} {if ailing.size == 1 { "isn't" } else { "aren't" }} healthy")
+  }
+
+  if lacks.is_empty() { "it hasn't been confirmed as back" } else { lacks.join(", and ") }
 }
 
 // Says what a machine is waiting for. Returns none if it's back, or only needs its turn.

@@ -57,6 +57,12 @@ test "a machine that has rebooted says what it still lacks" {
   })
 
   situation.campaign.observe(situation.report)
+  expect holdup(situation, "a") == "it has rebooted, but db, web are missing"
+
+  change_machine(edit situation.report, "a", a => a.services["db"] = :unhealthy)
+  expect holdup(situation, "a") == "it has rebooted, but web is missing, and db isn't healthy"
+
+  change_machine(edit situation.report, "a", a => a.services["web"] = :unknown)
   expect holdup(situation, "a") == "it has rebooted, but db, web aren't healthy"
 
   change_machine(edit situation.report, "a", a => a.is_up = false)
@@ -64,6 +70,20 @@ test "a machine that has rebooted says what it still lacks" {
 
   situation.report = fleet_of("")
   expect holdup(situation, "a") == "it has rebooted, but the management server no longer lists it"
+}
+
+test "a member that drops out blocks machines, and is explained, as an unhealthy one is" {
+  var situation = situation_of("a:db b:db c:db", [("db", 3)])
+  change_machine(edit situation.report, "c", c => {
+    if each(false, true) { c.services = Map() } else { c.services["db"] = :unhealthy }
+  })
+
+  situation.campaign.observe(situation.report)
+  expect outlook(situation) == [
+    "a: blocked: db needs 3 members and would have 1 (c is unhealthy)",
+    "b: blocked: db needs 3 members and would have 1 (c is unhealthy)",
+    "c: blocked: db needs 3 members and would have 2",
+  ]
 }
 
 test "a machine that's drained and wasn't rebooted says so" {

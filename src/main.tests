@@ -467,7 +467,7 @@ test "a machine isn't back while a member is missing, whoever drained and reboot
     }
 
     expect process.wait_for_exit(10m) == 1
-    expect process.stdout().ends_with("back: 1 of 2\nb: it has rebooted, but db isn't healthy\n")
+    expect process.stdout().ends_with("back: 1 of 2\nb: it has rebooted, but db is missing\n")
   })
 }
 
@@ -479,7 +479,7 @@ test "a member that's slow to return after a drain that was called off is still 
     expect becomes_true(1m, () => process.stdout().contains("a: left the wave"))
     Peers.set_fault("a", :never_recovers)
     expect process.wait_for_exit(10m) == 1
-    expect process.stdout().ends_with("back: 0 of 1\na: it has rebooted, but db isn't healthy\n")
+    expect process.stdout().ends_with("back: 0 of 1\na: it has rebooted, but db is missing\n")
   })
 }
 
@@ -493,18 +493,19 @@ test "a member that's slow to return after someone else's drain is still waited 
     expect becomes_true(1m, () => process.stdout().contains("a: is back"))
     Peers.undrain_by_hand("b")
     expect process.wait_for_exit(10m) == 1
-    expect process.stdout().ends_with("back: 1 of 2\nb: it has rebooted, but db isn't healthy\n")
+    expect process.stdout().ends_with("back: 1 of 2\nb: it has rebooted, but db is missing\n")
   })
 }
 
-test "a member that drops out before its machine's turn isn't waited for" {
+test "a member that drops out between runs is waited for" {
   with_these("a:db b:db,log", [("db", 1), ("log", 0)], () => {
     Peers.drain_by_hand("a")
     expect start_campaign().exit_code == 1
 
     Peers.remove_member("b", "log")
     Peers.undrain_by_hand("a")
-    expect resume_campaign().exit_code == 0
+    expect summary(resume_campaign())
+      == ["rebooted and back: 1 of 2", "b: it has rebooted, but log is missing"]
     expect_all_done(2)
   })
 }

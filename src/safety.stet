@@ -63,7 +63,13 @@ fn Situation.can_spare(self, service: Str, going: [Text]) -> Bool {
   @members_left(service, going) >= minimum
 }
 
-// A drained machine may list no members, so this adds those that it had before.
+// A member that has failed, or whose machine is drained, may be missing from the report.
+pub fn Situation.has_member(self, name: Str, seen: Machine, service: Text) -> Bool {
+  seen.services.has(service)
+    or (@campaign.machines.get(name) is some(progress) and progress.services.has(service))
+}
+
+// Returns the services that the machine has a member of, whether it's listed or missing.
 pub fn Situation.services_on(self, name: Str) -> List<Text> {
   var services = List<Text>()
   if @report.machines.get(name) is some(seen) { services = seen.services.keys() }
