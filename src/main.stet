@@ -3,6 +3,7 @@
 // MANAGER_URL is the management server's address, and MANAGER_TOKEN is its token, if it needs one.
 import cli
 import io
+import json
 import printf
 import sockets
 import system
@@ -10,7 +11,7 @@ import ./campaign { Campaign }
 import ./explain
 import ./fleet { Report }
 import ./manager { Manager, NoReport }
-import ./policy { Policy }
+import ./policy { Policy, UnknownMovable }
 import ./runner
 import ./safety { Situation }
 import ./store
@@ -37,7 +38,14 @@ type Failure = cannot_start(Text) | stopped(Text)
 
 fn read_policy(file: cli.File) -> Policy {
   source = io.read(file.path()) catch e { fail Failure.cannot_start("{e}") }
-  policy.parse(source) catch e { fail Failure.cannot_start("{file.text()}: {e}") }
+  policy.parse(source) catch e {
+    reason = match e {
+      json.Error(cause) => "{cause}"
+      UnknownMovable(unknown) => "\"movable\": {unknown.service} isn't in \"minimums\""
+    }
+
+    fail Failure.cannot_start("{file.text()}: {reason}")
+  }
 }
 
 fn connect() -> Manager {

@@ -88,6 +88,27 @@ test "a missing or mistaken file is refused" {
   })
 }
 
+test "movable and server_checks_boot are checked before the server's address is needed" {
+  (setting, message) = each(
+    (`"movable": ["web"], "server_checks_boot": true`, "MANAGER_URL isn't set"),
+    (`"movable": ["web", "batch"]`, `services.json: "movable": batch isn't in "minimums"`),
+    (`"movable": "web"`, `services.json: "movable": `),
+    (`"movable": [1]`, `services.json: "movable[0]": `),
+    (`"movable": null`, `services.json: "movable": `),
+    (`"server_checks_boot": "yes"`, `services.json: "server_checks_boot": `),
+    (`"server_checks_boot": 1`, `services.json: "server_checks_boot": `),
+    (`"server_checks_boot": null`, `services.json: "server_checks_boot": `),
+  )
+  services = `{"minimums": {"db": 2, "web": 1}, ` + setting + "}\n"
+  scenarios.run(main, autostart: false, files: [("services.json", services)], () => {
+    for command in ["plan services.json", "start services.json january"] {
+      run = run_command(command)
+      expect run.exit_code == 2 and run.stdout == ""
+      expect run.stderr.starts_with("rollboot: {message}")
+    }
+  })
+}
+
 test "plan fails if the server gives no report" {
   with_fleet(() => {
     set_peer("manager", :status(401))

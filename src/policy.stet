@@ -5,6 +5,8 @@ type Seconds = Int where it >= 1
 
 pub data Policy {
   minimums: Map<Text, Size>,
+  // The services whose members may move to other machines. Any other's missing member has failed.
+  movable: List<Text> = [],
   // When it comes to act, the server refuses a reboot whose `boot` isn't the machine's counter.
   server_checks_boot: Bool = false,
   // The management server acts on a request within this time, or never.
@@ -19,8 +21,17 @@ pub data Policy {
 
 pub Policy is Json
 
+pub data UnknownMovable { service: Text }
+
 // This is strict, so that a misspelled setting or a repeated service can't go unnoticed.
-pub fn parse(source: [u8]) -> Policy { json.decode_strict<Policy>(source) }
+pub fn parse(source: [u8]) -> Policy {
+  policy = json.decode_strict<Policy>(source)
+  for service in policy.movable {
+    if not policy.minimums.has(service) { fail UnknownMovable { service } }
+  }
+
+  policy
+}
 
 pub fn Policy.request_time(self) -> Duration { Duration.from_seconds(@request_seconds) }
 pub fn Policy.drain_time(self) -> Duration { Duration.from_seconds(@drain_seconds) }
@@ -31,7 +42,7 @@ test "only the minimums are required" {
   policy = parse(`{"minimums": {"db": 2, "batch": 0}}`)
   expect policy.minimums == Map.of_pairs([("db", 2), ("batch", 0)])
   expect policy.request_time() == 30s and policy.boot_time() == 10m
-  expect not policy.server_checks_boot
+  expect policy.movable.is_empty() and not policy.server_checks_boot
 }
 
 test "a doubtful file is refused" {
