@@ -29,8 +29,11 @@ pub type Fault =
   | loses_reboot_request  // once
   | loses_reboot_reply
 
+data Move { service: Text, to: Text }
+
 data Host {
   services: List<Text>,
+  move_on_drain: Move? = none,
   fault: Fault? = none,
   drained_at: MonotonicTime? = none,
   is_drained_by_hand: Bool = false,
@@ -135,6 +138,11 @@ pub fn FakeManager.remove_member(edit self, name: Str, service: Str) {
   find(edit @hosts, name).services.retain(hosted => hosted != service)
 }
 
+// A drain of the machine moves its member, if the other machine is working and has none.
+pub fn FakeManager.move_on_drain(edit self, name: Str, service: Str, to: Str) {
+  find(edit @hosts, name).move_on_drain = Move { service, to }
+}
+
 pub fn FakeManager.out_of_service(self) -> List<Text> {
   @hosts.filter_map((name, host) => if host.drained_at is none { none } else { Text(name) })
 }
@@ -181,7 +189,17 @@ fn FakeManager.drain(edit self, name: Str, now: MonotonicTime) -> Int {
   if find(@hosts, name).fault == :refuses_drain { return 409 }
   begins_at = now + @drain_delay
   if find(@hosts, name).drained_at is none { find(edit @hosts, name).drained_at = begins_at }
+  @move_member(name, now)
   202
+}
+
+fn FakeManager.move_member(edit self, name: Str, now: MonotonicTime) {
+  Move { service, to } = copy find(@hosts, name).move_on_drain else return
+  has_room = find(@hosts, to).is_working(now) and not find(@hosts, to).services.has(service)
+  if has_room and find(@hosts, name).services.has(service) {
+    @remove_member(name, service)
+    find(edit @hosts, to).services.push(service)
+  }
 }
 
 fn FakeManager.undrain(edit self, name: Str) -> Int {

@@ -533,12 +533,36 @@ test "a member that drops out between runs is waited for" {
 
 test "a member that drops out before its machine's turn keeps that machine from being back" {
   with_these("a:db,web b:db,web c:db,web d:db,web", [("db", 2), ("web", 3)], () => {
+    change_policy(rules => rules.movable = ["web"])
     process = start_command("start services.json campaign")
     expect becomes_true(1m, () => Peers.rebooted == ["a"])
     Peers.remove_member("d", "db")
     expect process.wait_for_exit(10m) == 1
     expect process.stdout().ends_with("back: 3 of 4\nd: it has rebooted, but db is missing\n")
     expect_all_done(4)
+  })
+}
+
+// ## Members that move
+
+test "a member that its drain moves is waited for only until its service is called movable" {
+  with_these("a:db,web b:db,web c:db", [("db", 2), ("web", 1)], () => {
+    Peers.move_on_drain("a", "web", "c")
+    stalled = start_campaign()
+    expect stalled.exit_code == 1
+    expect summary(stalled) == [
+      "rebooted and back: 0 of 3",
+      "a: it has rebooted, but web is missing",
+      "b: blocked: db needs 2 members and would have 1 (a isn't back)",
+      "c: blocked: db needs 2 members and would have 1 (a isn't back)",
+    ]
+
+    change_policy(rules => rules.movable = ["web"])
+    expect run_command("status services.json campaign").stdout
+      == "rebooted and back: 1 of 3\nwave 1: b\nwave 2: c\n"
+    run = resume_campaign()
+    expect run.exit_code == 0 and summary(run) == ["rebooted and back: 3 of 3"]
+    expect_all_done(3)
   })
 }
 
