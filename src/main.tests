@@ -566,6 +566,23 @@ test "a member that its drain moves is waited for only until its service is call
   })
 }
 
+type HostIndex = Int where 0 <= it < 4
+
+test "a healthy fleet is finished, wherever its drains move the movable members" (
+  targets: [HostIndex; 4],
+  db: Few,
+  is_terse: Bool,
+) {
+  with_these("m0:db,web m1:db m2:db*,web m3:db", [("db", db), ("web", 1)], () => {
+    change_policy(rules => rules.movable = ["web"])
+    if is_terse { Peers.be_terse() }
+    for i, target in targets { Peers.move_on_drain("m{i}", "web", "m{target}") }
+    run = start_campaign()
+    expect summary(run) == ["rebooted and back: 4 of 4"] and run.exit_code == 0
+    expect_all_done(4)
+  })
+}
+
 // ## Any small fleet
 
 data DrawnHost { hosts_db: Bool, hosts_web: Bool, fault: Fault? }
