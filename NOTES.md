@@ -20,7 +20,8 @@
 2. No machine is rebooted twice in one campaign, whatever requests are lost and however often the
    command is killed. Unless the services file says that the server checks `boot`, no machine is
    sent a reboot request after one that may have been carried out.
-3. A machine counts as back only when it has rebooted and all of its services are healthy.
+3. A machine counts as back only when it has rebooted and all of its services are healthy. It never
+   becomes back while a member that isn't movable is missing from it.
 4. A machine is rebooted only after it's drained, and after it has handed over any leadership that
    another member could take.
 5. A machine that we find drained by someone else is never rebooted or put back in service.
@@ -31,6 +32,8 @@
   toward the minimums, but isn't rebooted.
 - A machine's members are all those that the campaign has seen listed on it, at any stage. One that's
   missing is called unhealthy in the lines of the machines that it blocks.
+- If a service is taken out of `movable`, its members that had moved are missing again, from each
+  machine that isn't back yet.
 - A machine that drops out of the report counts as down, and stays in the campaign.
 - A machine that's back stays back. If it falls ill later, it counts as down for the minimums only.
 - A machine whose counter goes up for any reason has had its reboot. One whose counter goes back is
@@ -40,7 +43,7 @@
 - A service that the file doesn't list blocks all of its machines. A listed one with no members is
   ignored.
 - A leader is rebooted without a handover only if no other member counts, which takes a minimum of 0
-  unless its own member was forgotten. It first waits for the members in its wave to be drained, and
+  unless its own member has moved. It first waits for the members in its wave to be drained, and
   hands over to one that leaves the wave instead. A handover prefers a machine that's already back.
 - A machine leaves its wave, and is undrained, if it's no longer safe to reboot, if its drain or
   reboot is refused, or if it runs out of time. After three such waves it's set aside until `resume`.

@@ -35,11 +35,28 @@ A machine that can't be rebooted is explained:
 | Field | Default | Meaning |
 |-|-|-|
 | `minimums` | required | How many members each service needs. List every service, even with 0. |
+| `movable` | `[]` | The services whose members may move to other machines. Each has to be in `minimums`. |
 | `server_checks_boot` | `false` | `true` says that the server, at the moment when it acts, refuses a reboot whose `boot` isn't the machine's counter. Only then is an unanswered reboot repeated. |
 | `request_seconds` | 30 | The server acts on a request within this time, or never. |
 | `drain_seconds` | 300 | How long a machine has to hand over, and then to drain. |
 | `boot_seconds` | 600 | How long it has to boot, and then to become healthy. |
 | `blocked_seconds` | 60 | How long to wait for blocked machines when there's nothing else to do. |
+
+`resume` and `status` go by the file as it then is, so you can change it during a campaign.
+
+### A member that drops out of the report
+
+A movable service's member has moved once a report shows its machine up and in service without it.
+It then neither blocks that machine nor is waited for, unless it's listed there again. A report of a
+machine that's down, draining or drained shows no move. Any other member that drops out has failed,
+and is treated as an unhealthy one is:
+
+    a: it has rebooted, but web is missing
+
+If it has really moved, add its service to `movable`, and `resume`.
+
+**A movable member that dies and drops out is taken to have moved,** so a run can exit with 0 without
+it. So is one that's only slow to be listed after an undrain. Neither counts toward the minimum.
 
 ## The management server
 
@@ -51,8 +68,7 @@ https or a local address. `GET /fleet` returns the current state, with no cachin
      "leaders": {"db": "a"}}
 
 `boot` goes up each time that the machine starts. `drain` is `in_service`, `draining` or `drained`,
-and a member is `healthy`, `unhealthy` or `unknown`. A member that drops out of the report has
-failed, and is treated as an unhealthy one is.
+and a member is `healthy`, `unhealthy` or `unknown`.
 
 | Request | Body |
 |-|-|
@@ -111,9 +127,11 @@ on its machine and that isn't back.
   last request. Noting that time is only tested.
 
 **Being back**
-- A machine becomes back only on a report that shows a higher counter, no drain, and every service
-  healthy, including those that the campaign noted for it earlier.
-- Every member that a report lists on it is noted, from the start, and none is ever forgotten.
+- A machine becomes back only on a report that shows a higher counter, no drain, every listed member
+  healthy, and none missing that the campaign has noted for it, unless its service is movable.
+- Each report that the campaign takes in has all of its members noted, and none is ever forgotten.
+- A noted member stops blocking its machine only if it's movable, a report has shown the machine up
+  and in service without it, and none has listed it there since.
 
 **Drains and leaders**
 - A reboot is requested only for a machine that's up and drained. It leads no service that has

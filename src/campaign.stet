@@ -48,30 +48,41 @@ table stage_after(stage: Stage, event: Event) -> Stage? {
 pub data Progress {
   boot: Int,             // the boot counter when the campaign began
   services: List<Text>,  // every one that a report has listed on it
+  // Those that a report has shown it at work without, and that none has listed since. They're kept
+  // even if they've moved, since the next run's services file may say otherwise.
+  dropped: List<Text> = [],
   stage: Stage = :waiting,
 }
 
 pub Progress is Json { removed = ["was_undrained"] }
 
+// Whether the machine has had a member of the service, and that hasn't moved.
+pub fn Progress.hosts(self, service: Text, movable: [Text]) -> Bool {
+  @services.has(service) and not (@dropped.has(service) and movable.has(service))
+}
+
 // Whether the machine has rebooted, is in service, and has every one of its services healthy.
-fn Progress.is_back(self, seen: Machine) -> Bool {
+fn Progress.is_back(self, seen: Machine, movable: [Text]) -> Bool {
   seen.boot > @boot
     and seen.is_up
     and seen.drain == :in_service
     and seen.services.all((_, health) => health == :healthy)
-    and @services.all(service => seen.services.has(service))
+    and @services.all(service => seen.services.has(service) or movable.has(service))
 }
 
-fn Progress.observe(edit self, seen: Machine) {
+fn Progress.observe(edit self, seen: Machine, movable: [Text]) {
   claim never_goes_back(old self, self)
-  claim if old @stage != :back and @stage == :back { has_recovered(old self, seen) }
+  claim if old @stage != :back and @stage == :back { has_recovered(old self, seen, movable) }
+  claim if old @stage == :recovering and has_recovered(old self, seen, movable) { @stage == :back }
   claim has_noted(old self, self, seen)
 
   @services.append(seen.services.keys().filter(service => not @services.has(service)))
+  if seen.is_at_work() { @dropped = @services }
+  @dropped.retain(service => not seen.services.has(service))
   if seen.boot > @boot {
     // A reboot counts whoever caused it, but a drain is only ours to undo if we asked for it.
     @stage = match @stage {
-      :waiting | :chosen | :recovering => if @is_back(seen) { :back } else { :recovering }
+      :waiting | :chosen | :recovering => if @is_back(seen, movable) { :back } else { :recovering }
       :draining | :releasing | :asked | :accepted | :booted => :booted
       :back => :back
     }
@@ -124,6 +135,7 @@ spec fn is_fresh(progress: Progress, seen: Machine) -> Bool {
   progress.stage == :waiting
     and progress.boot == seen.boot
     and progress.services == seen.services.keys()
+    and progress.dropped.is_empty()
 }
 
 // Returns none for a machine that joined the fleet after the campaign began.
@@ -153,6 +165,7 @@ pub fn Campaign.record(edit self, name: Str, event: Event) {
 
   // Or what it hosts.
   claim every other, now in @machines { (old @machines).get(other)?.services == now.services }
+  claim every other, now in @machines { (old @machines).get(other)?.dropped == now.dropped }
 
   // Only asking for a drain makes it ours.
   claim every other: Text {
@@ -165,11 +178,11 @@ pub fn Campaign.record(edit self, name: Str, event: Event) {
   progress.stage = stage_after(progress.stage, event) else panic("the event suits the stage")
 }
 
-pub fn Campaign.observe(edit self, report: Report) {
+pub fn Campaign.observe(edit self, report: Report, movable: [Text]) {
   // A machine is back only when it has rebooted and all of its services are healthy.
   claim every name, was in old @machines {
     if was.stage != :back and @stage(name) == :back {
-      report.machines.get(name) is some(seen) and has_recovered(was, seen)
+      report.machines.get(name) is some(seen) and has_recovered(was, seen, movable)
     }
   }
 
@@ -184,21 +197,31 @@ pub fn Campaign.observe(edit self, report: Report) {
   claim every name: Text { holds_drain(self, name) == holds_drain(old self, name) }
 
   for name, edit progress in @machines {
-    if report.machines.get(name) is some(seen) { progress.observe(seen) }
+    if report.machines.get(name) is some(seen) { progress.observe(seen, movable) }
   }
 }
 
-spec fn has_recovered(was: Progress, seen: Machine) -> Bool {
+spec fn has_recovered(was: Progress, seen: Machine, movable: [Text]) -> Bool {
   seen.boot > was.boot
     and seen.is_up
     and seen.drain == :in_service
     and (every _, health in seen.services { health == :healthy })
-    and (every service in was.services { seen.services.get(service) == :healthy })
+    and (every service in was.services {
+      movable.has(service) or seen.services.get(service) == :healthy
+    })
 }
 
-// Every member that's listed is remembered, at any stage, so it's missed if it drops out.
+// Every member that's listed is remembered, at any stage, so it's missed if it drops out. A machine
+// that's down, draining or drained may leave members out, so its report shows no drop.
 spec fn has_noted(was: Progress, now: Progress, seen: Machine) -> Bool {
+  is_at_work = seen.is_up and seen.drain == :in_service
   every service: Text {
-    now.services.has(service) == (was.services.has(service) or seen.services.has(service))
+    if seen.services.has(service) {
+      now.services.has(service) and not now.dropped.has(service)
+    } else {
+      now.services.has(service) == was.services.has(service)
+        and now.dropped.has(service)
+          == if is_at_work { was.services.has(service) } else { was.dropped.has(service) }
+    }
   }
 }

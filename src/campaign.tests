@@ -18,16 +18,16 @@ fn after_a_rebooted() -> Report {
 test "only a higher boot counter settles an unanswered request" {
   var campaign = with_a_asked(), report = fleet_of(layout)
   change_machine(edit report, "a", a => a.boot = each(6, 7))
-  campaign.observe(report)
+  campaign.observe(report, [])
   expect campaign.stage("a") == :asked
 
-  campaign.observe(after_a_rebooted())
+  campaign.observe(after_a_rebooted(), [])
   expect campaign.stage("a") == :booted
 }
 
 test "a machine is back once it's in service, with every service that it had healthy" {
   var campaign = with_a_asked(), ailing = after_a_rebooted()
-  campaign.observe(after_a_rebooted())
+  campaign.observe(after_a_rebooted(), [])
   campaign.record("a", :undrained)
 
   change_machine(edit ailing, "a", a => match each(0..7) {
@@ -40,7 +40,7 @@ test "a machine is back once it's in service, with every service that it had hea
     else => a.services = Map()
   })
 
-  campaign.observe(ailing)
+  campaign.observe(ailing, [])
   expect campaign.stage("a") == :recovering
 
   var mended = after_a_rebooted()
@@ -48,19 +48,19 @@ test "a machine is back once it's in service, with every service that it had hea
     change_machine(edit mended, "a", a => a.services["new"] = :healthy)
   }
 
-  campaign.observe(mended)
+  campaign.observe(mended, [])
   expect campaign.stage("a") == :back and not campaign.is_complete()
 }
 
 test "a machine that rebooted by itself needs no second reboot" {
   var campaign = Campaign.new(fleet_of(layout))
-  campaign.observe(after_a_rebooted())
+  campaign.observe(after_a_rebooted(), [])
   expect campaign.stage("a") == :back and campaign.stage("b") == :waiting
 }
 
 test "a member that drops out before the machine's turn is waited for, even if another appears" {
   var campaign = Campaign.new(fleet_of(layout))
-  campaign.observe(fleet_of("a:db b:db,web c:web"))
+  campaign.observe(fleet_of("a:db b:db,web c:web"), [])
   expect campaign.stage("c") is none
   expect_to_wait_for_web(campaign)
 }
@@ -75,21 +75,21 @@ test "a member that's missing while its machine is down or drained is still wait
     else => away = fleet_of("b:db")
   }
 
-  campaign.observe(away)
+  campaign.observe(away, [])
   expect_to_wait_for_web(campaign)
 }
 
 test "a member that arrives before the machine's drain is waited for" {
   var campaign = Campaign.new(fleet_of("a:db b:db"))
   if each(false, true) { campaign.record("a", :join_wave) }
-  campaign.observe(fleet_of(layout))
+  campaign.observe(fleet_of(layout), [])
   expect_to_wait_for_web(campaign)
 }
 
 test "a member that's first listed after the reboot is waited for" {
   var campaign = Campaign.new(fleet_of("a:db b:db")), ailing = after_a_rebooted()
   change_machine(edit ailing, "a", a => a.services["web"] = :unhealthy)
-  campaign.observe(ailing)
+  campaign.observe(ailing, [])
   expect_to_wait_for_web(campaign)
 }
 
@@ -100,7 +100,7 @@ test "after a drain that was called off, members are noted and none is forgotten
     campaign.record("a", event)
   }
 
-  for _ in 0..2 { campaign.observe(fleet_of(after)) }
+  for _ in 0..2 { campaign.observe(fleet_of(after), []) }
   expect campaign.machines.get("a")?.services == ["db", "web"]
   expect_to_wait_for_web(campaign)
 }
@@ -128,21 +128,48 @@ test "no report makes a machine's member forgotten once the machine has been awa
 ) {
   away = Sighting { absence, lists_web: true }.report()
   var campaign = Campaign.new(fleet_of(layout))
-  campaign.observe(away)
+  campaign.observe(away, [])
   if is_at_start and absence != :unlisted { campaign = Campaign.new(away) }
 
-  for sighting in later { campaign.observe(sighting.report()) }
+  for sighting in later { campaign.observe(sighting.report(), []) }
   expect_to_wait_for_web(campaign)
+}
+
+test "a movable member has moved once its machine is at work without it, until it's listed again" (
+  sightings: List<Sighting>,
+) {
+  var campaign = Campaign.new(fleet_of(layout))
+  for sighting in sightings { campaign.observe(sighting.report(), ["web"]) }
+  latest = sightings.last_where(
+    sighting => sighting.absence is none or (sighting.lists_web and sighting.absence != :unlisted)
+  )
+  progress = campaign.machines.get("a") else panic("it's in the layout")
+  expect progress.hosts("web", ["web"]) == (latest?.lists_web else true)
+
+  // The next run's file doesn't call it movable.
+  expect_to_wait_for_web(campaign)
+}
+
+test "a movable member has to be healthy for as long as it's listed" {
+  var campaign = Campaign.new(fleet_of(layout)), report = after_a_rebooted()
+  if each(false, true) { campaign.observe(fleet_of("a:db b:db"), ["web"]) }
+  change_machine(edit report, "a", a => a.services["web"] = each(:unhealthy, :unknown))
+  campaign.observe(report, ["web"])
+  expect campaign.stage("a") == :recovering
+
+  change_machine(edit report, "a", a => a.services.retain((service, _) => service != "web"))
+  campaign.observe(report, ["web"])
+  expect campaign.stage("a") == :back
 }
 
 // Reboots a, which returns without its member of web at first.
 fn expect_to_wait_for_web(take campaign: Campaign) {
   var without_web = fleet_of("a:db b:db")
   change_machine(edit without_web, "a", a => a.boot = 8)
-  campaign.observe(without_web)
+  campaign.observe(without_web, [])
   expect campaign.stage("a") == :recovering
 
-  campaign.observe(after_a_rebooted())
+  campaign.observe(after_a_rebooted(), [])
   expect campaign.stage("a") == :back
 }
 

@@ -31,7 +31,7 @@ test "a machine that is under way says what it's waiting for" {
     a.services["db"] = :unhealthy
   })
 
-  situation.campaign.observe(situation.report)
+  situation.campaign.observe(situation.report, [])
   expect holdup(situation, "a") == "it has rebooted, but db isn't healthy"
 }
 
@@ -56,7 +56,7 @@ test "a machine that has rebooted says what it still lacks" {
     a.services = Map()
   })
 
-  situation.campaign.observe(situation.report)
+  situation.campaign.observe(situation.report, [])
   expect holdup(situation, "a") == "it has rebooted, but db, web are missing"
 
   change_machine(edit situation.report, "a", a => a.services["db"] = :unhealthy)
@@ -78,7 +78,7 @@ test "a member that drops out blocks machines, and is explained, as an unhealthy
     if each(false, true) { c.services = Map() } else { c.services["db"] = :unhealthy }
   })
 
-  situation.campaign.observe(situation.report)
+  situation.campaign.observe(situation.report, [])
   expect outlook(situation) == [
     "a: blocked: db needs 3 members and would have 1 (c is unhealthy)",
     "b: blocked: db needs 3 members and would have 1 (c is unhealthy)",
@@ -111,4 +111,16 @@ test "until its reboot is accepted, a machine names just the services that can't
 
   line = holdup(situation, "a") else ""
   for i, service in ["db", "web"] { expect line.contains("{service} needs 1") == are_short[i] }
+}
+
+test "a member that has moved blocks nothing and isn't blamed, until it's listed again" {
+  var situation = situation_of("a:web b:web", [("web", 2)])
+  situation.policy.movable = ["web"]
+  situation.report = fleet_of("a b:web")
+  situation.campaign.observe(situation.report, ["web"])
+  expect outlook(situation) == ["wave 1: a", "b: blocked: web needs 2 members and would have 0"]
+
+  situation.report = fleet_of("a:web b:web")
+  situation.campaign.observe(situation.report, ["web"])
+  expect holdup(situation, "a") == "blocked: web needs 2 members and would have 1"
 }

@@ -113,7 +113,7 @@ fn status(services: cli.File, folder: Path) -> u8 {
   rules = read_policy(services)
   var campaign = load_campaign(folder)
   report = first_report(connect())
-  campaign.observe(report)
+  campaign.observe(report, rules.movable)
   print_lines([explain.tally(campaign)])
   print_lines(explain.outlook(Situation { policy: rules, campaign, report }))
   exit_code_for(campaign)

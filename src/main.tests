@@ -518,15 +518,22 @@ test "a member that's slow to return after someone else's drain is still waited 
   })
 }
 
-test "a member that drops out between runs is waited for" {
+test "a member that drops out between runs is waited for, unless it's movable" {
+  is_movable = each(false, true)
   with_these("a:db b:db,log", [("db", 1), ("log", 0)], () => {
+    if is_movable { change_policy(rules => rules.movable = ["log"]) }
     Peers.drain_by_hand("a")
     expect start_campaign().exit_code == 1
 
     Peers.remove_member("b", "log")
     Peers.undrain_by_hand("a")
-    expect summary(resume_campaign())
-      == ["rebooted and back: 1 of 2", "b: it has rebooted, but log is missing"]
+    run = resume_campaign()
+    if is_movable {
+      expect run.exit_code == 0
+    } else {
+      expect summary(run) == ["rebooted and back: 1 of 2", "b: it has rebooted, but log is missing"]
+    }
+
     expect_all_done(2)
   })
 }
@@ -563,6 +570,26 @@ test "a member that its drain moves is waited for only until its service is call
     run = resume_campaign()
     expect run.exit_code == 0 and summary(run) == ["rebooted and back: 3 of 3"]
     expect_all_done(3)
+  })
+}
+
+test "a campaign that an earlier version left waiting for a member goes by today's file" {
+  with_these("a:db", [("db", 0), ("web", 0)], () => {
+    progress = `{"boot":7,"services":["db","web"],"stage":"recovering","was_undrained":true}`
+    saved = `{"machines":{"a":` + progress + "}}"
+    write_file("campaign/campaign.json", saved)
+    Peers.reboot_by_hand("a")
+    wait(1m)
+    stalled = "rebooted and back: 0 of 1\na: it has rebooted, but web is missing\n"
+    for run in [run_command("status services.json campaign"), resume_campaign()] {
+      expect run == CommandResult { exit_code: 1, stdout: stalled }
+    }
+
+    write_file("campaign/campaign.json", saved)
+    change_policy(rules => rules.movable = ["web"])
+    for run in [run_command("status services.json campaign"), resume_campaign()] {
+      expect run.exit_code == 0 and summary(run) == ["rebooted and back: 1 of 1"]
+    }
   })
 }
 

@@ -115,9 +115,12 @@ fn Runner.take_turn(edit self) -> Step {
   claim before Runner.reboot(runner, _, _) { is_current(runner.situation, old @situation.policy) }
   claim identical(@situation.policy, old @situation.policy)
 
-  // Only the server's own report can show that a machine is back.
-  claim before Campaign.observe(_, observed) {
-    last Manager.report returned report and identical(observed, report)
+  // Only the server's own report can show that a machine is back, and only the administrator says
+  // which members may move.
+  claim before Campaign.observe(_, observed, movable) {
+    last Manager.report returned report
+      and identical(observed, report)
+      and movable == (old @situation.policy).movable
   }
 
   // A drain becomes ours only when we ask for it, which takes a report of the machine in service.
@@ -199,7 +202,7 @@ fn Runner.observe(edit self, take report: Report) {
   claim forgets_no_request(old @situation.campaign, @situation.campaign)
 
   earlier = copy @situation.campaign
-  @situation.campaign.observe(report)
+  @situation.campaign.observe(report, @situation.policy.movable)
   @situation.report = report
   if @situation.campaign == earlier { return }
 

@@ -27,12 +27,16 @@ pub spec fn survives(situation: Situation, service: Str, going: [Text]) -> Bool 
     )
 }
 
-// Every service that the report or the campaign places on this machine survives.
+// Every service that the report or the campaign places on this machine survives. A movable one is
+// no longer there once it has dropped out.
 pub spec fn can_lose(situation: Situation, name: Str, going: [Text]) -> Bool {
   situation.report.machines.get(name) is some(seen)
     and situation.campaign.machines.get(name) is some(progress)
     and (every service, _ in seen.services { survives(situation, service, going) })
-    and (every service in progress.services { survives(situation, service, going) })
+    and (every service in progress.services {
+      (situation.policy.movable.has(service) and progress.dropped.has(service))
+        or survives(situation, service, going)
+    })
 }
 
 // ## Counting members
@@ -66,7 +70,7 @@ fn Situation.can_spare(self, service: Str, going: [Text]) -> Bool {
 // A member that has failed, or whose machine is drained, may be missing from the report.
 pub fn Situation.has_member(self, name: Str, seen: Machine, service: Text) -> Bool {
   seen.services.has(service)
-    or (@campaign.machines.get(name) is some(progress) and progress.services.has(service))
+    or (@campaign.machines.get(name) is some(progress) and progress.hosts(service, @policy.movable))
 }
 
 // Returns the services that the machine has a member of, whether it's listed or missing.
@@ -74,7 +78,10 @@ pub fn Situation.services_on(self, name: Str) -> List<Text> {
   var services = List<Text>()
   if @report.machines.get(name) is some(seen) { services = seen.services.keys() }
   if @campaign.machines.get(name) is some(progress) {
-    services.append(progress.services.filter(service => not services.has(service)))
+    missing = progress.services.filter(
+      service => not services.has(service) and progress.hosts(service, @policy.movable)
+    )
+    services.append(missing)
   }
 
   services

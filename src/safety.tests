@@ -69,5 +69,20 @@ test "a drained machine that lists no members is still needed by the services th
   drain(edit situation, "a")
   change_machine(edit situation.report, "a", a => a.services = Map())
   change_machine(edit situation.report, "b", b => b.is_up = false)
+  if each(false, true) { situation.policy.movable = ["db"] }
+  situation.campaign.observe(situation.report, situation.policy.movable)
+  expect not situation.may_reboot("a")
+}
+
+test "a member that moved before the drain doesn't block the reboot" {
+  var situation = three_of_two()
+  situation.policy.movable = ["db"]
+  situation.report = fleet_of("a b:db")
+  situation.campaign.observe(situation.report, ["db"])
+  drain(edit situation, "a")
+  situation.campaign.observe(situation.report, ["db"])
+  expect situation.may_reboot("a")
+
+  situation.policy.movable = []
   expect not situation.may_reboot("a")
 }
