@@ -87,7 +87,7 @@ pub fn Watch.is_late(self, policy: Policy, now: Duration) -> Bool {
 
 // When an unanswered reboot becomes overdue. The latest request may have been acted on at the last
 // moment, and then needs time to show.
-fn Watch.overdue_at(self, policy: Policy) -> Duration {
+pub fn Watch.overdue_at(self, policy: Policy) -> Duration {
   (@attempts.last()?.at else @since) + policy.request_time() + policy.boot_time()
 }
 

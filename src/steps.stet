@@ -67,7 +67,7 @@ fn step_for(situation: Situation, name: Text, watch: Watch, now: Duration) -> St
   stage = situation.campaign.stage(name) else panic("it's in the campaign")
   if watch.is_pending(situation.report, name, now) { return :wait }
   is_late = watch.is_late(situation.policy, now)
-  may_repeat = is_late and watch.attempts.size < max_tries - 1
+  may_repeat = now >= watch.overdue_at(situation.policy) and watch.attempts.size < max_tries - 1
   is_up = situation.report.machines.get(name)?.is_up == true
   match stage {
     :waiting | :back => :idle
