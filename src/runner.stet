@@ -130,6 +130,12 @@ fn Runner.take_turn(edit self) -> Step {
     }
   }
 
+  // No reboot request follows one that may have worked, unless the server would refuse a second.
+  claim before Runner.reboot(_, name, _) {
+    (old @situation.policy).server_checks_boot
+      or not may_have_rebooted(old @situation.campaign, name)
+  }
+
   claim forgets_no_request(old @situation.campaign, @situation.campaign)
   claim keeps_machines(old @situation.campaign, @situation.campaign)
 
@@ -324,11 +330,6 @@ fn Runner.reboot(edit self, name: Text, report_asked_at: Duration) {
       and (old @situation.report).machines.get(name)?.boot == boot
       and last store.save(_, saved) returned _
       and saved.stage(name) == :asked
-  }
-
-  // None follows one that may have been carried out, unless the server would refuse a second.
-  claim if Manager.reboot called and may_have_rebooted(old @situation.campaign, name) {
-    (old @situation.policy).server_checks_boot
   }
 
   // A request that may have worked is never forgotten.
