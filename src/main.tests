@@ -151,6 +151,33 @@ test "a campaign tells each step, and a leader hands over first" {
   })
 }
 
+test "an empty first report is refused, and doesn't use up the folder" {
+  with_these("", [("db", 2)], () => {
+    refusal = "rollboot: the management server lists no machines\n"
+    for run in [run_command("plan services.json"), start_campaign()] {
+      expect run == CommandResult { exit_code: 2, stderr: refusal }
+    }
+
+    expect read_file("campaign/campaign.json") is none
+
+    Peers.set_up("a:db b:db c:db", [("db", 2)])
+    run = start_campaign()
+    expect run.exit_code == 0 and summary(run) == ["rebooted and back: 3 of 3"]
+  })
+}
+
+test "an empty report during a campaign only blocks its machines" {
+  with_these("a:db", [("db", 1)], () => {
+    expect start_campaign().exit_code == 1
+    Peers.be_terse()
+    Peers.set_fault("a", :dead)
+    expected = "rebooted and back: 0 of 1\na: blocked: the management server no longer lists it\n"
+    for run in [run_command("status services.json campaign"), resume_campaign()] {
+      expect run == CommandResult { exit_code: 1, stdout: expected }
+    }
+  })
+}
+
 test "a campaign can't be started twice" {
   with_fleet(() => {
     expect start_campaign().exit_code == 0
