@@ -23,6 +23,9 @@ claim never uses Manager.undrain except [runner.Runner.undrain]
 claim never uses runner.Runner.drain except [runner.Runner.take_turn]
 claim never uses runner.Runner.reboot except [runner.Runner.take_turn]
 
+// A campaign with no machines would be a success with nothing done, so none is planned or begun.
+claim before Campaign.new(report) { not report.machines.is_empty() }
+
 // Reboots a fleet in waves, while every service keeps enough members running.
 type Command =
   | plan(services: cli.File)                        // show the waves, and change nothing
