@@ -11,8 +11,6 @@
   machine can block later reboots, but doesn't keep this one from being back.
 - **Should a machine whose reboot was lost be undrained if its service runs short?** It stays
   drained and counts as down, since the reboot is uncertain, even though it could be serving.
-- **Is a report with no machines a mistake?** It's taken as true, so `start` ends with "0 of 0" and
-  exits with 0. It could refuse to begin instead.
 
 ## Rules that must always hold
 1. No drain or reboot is started that would take a service below its minimum. A machine that we

@@ -27,7 +27,7 @@ A machine that can't be rebooted is explained:
 |-|-|
 | 0 | Every machine is back. For `plan`, none is blocked. |
 | 1 | Some machines are left, or for `plan`, blocked. |
-| 2 | It couldn't begin: a bad file, setting or folder, or the campaign is already running. |
+| 2 | It couldn't begin: a bad file, setting or folder, no machines for `plan` or `start`, or the campaign is already running. |
 | 3 | The server gave no report, or the campaign couldn't be saved. |
 
 ## The services file
@@ -146,6 +146,7 @@ on its machine and that isn't back.
 **The exit code**
 - `start` exits with 0 only if every machine in its first report is back, and `resume` and `status`
   only if every machine in the saved campaign is.
+- `plan` and `start` make no campaign from a report that has no machines.
 - A run that ends without an error gives a line to each machine that's left. What the line says is
   only tested.
 

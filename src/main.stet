@@ -61,6 +61,15 @@ fn first_report(server: Manager) -> Report {
   }
 }
 
+fn fleet_to_reboot(server: Manager) -> Report {
+  report = first_report(server)
+  if report.machines.is_empty() {
+    fail Failure.cannot_start("the management server lists no machines")
+  }
+
+  report
+}
+
 // Keeps a second run out of the campaign until the result is dropped, or the process ends.
 fn lock(folder: Path) -> io.Lock {
   io.lock("{folder}/", 0s) catch e {
@@ -103,7 +112,7 @@ spec fn is_saved_campaign_back() -> Bool {
 
 fn plan(services: cli.File) -> u8 {
   rules = read_policy(services)
-  report = first_report(connect())
+  report = fleet_to_reboot(connect())
   situation = Situation { policy: rules, campaign: Campaign.new(report), report }
   print_lines(explain.outlook(situation))
   if report.machines.any((name, _) => situation.obstacle(name, [name]) is not none) { 1 } else { 0 }
@@ -138,7 +147,7 @@ fn start(services: cli.File, folder: Path) -> u8 {
     fail Failure.cannot_start("that folder already has a campaign: use `rollboot resume`")
   }
 
-  report = first_report(server)
+  report = fleet_to_reboot(server)
   campaign = Campaign.new(report)
   store.save(folder, campaign) catch e { fail Failure.cannot_start("{e}") }
   carry_out(server, folder, Situation { policy: rules, campaign, report })
