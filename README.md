@@ -167,4 +167,5 @@ That a report is at most 15 seconds old, just before each drain and reboot.
 
 The tests run the real command against a fake fleet that checks the rules at every request, with
 simulated network and disk faults, and with reports that leave out machines and members. Scripts
-reboot a hundred pretend machines over a real socket, with a terminal that hangs up or goes silent.
+reboot a hundred pretend machines over a real socket, with a terminal that hangs up or goes silent,
+and with drains that move members.

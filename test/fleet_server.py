@@ -25,6 +25,8 @@ class Fleet:
         self.rebooted_at = {}
         self.loses_reply = set()  # machines whose reboot gets no response
         self.terse = set()  # machines that are unlisted while down, and list only healthy members
+        self.movable = []  # services whose members a drain moves to another machine
+        self.move_count = 0
         self.broken_rules = []
 
     def has_had(self, name, seconds):
@@ -59,6 +61,14 @@ class Fleet:
             if working < self.minimums[service]:
                 self.broken_rules.append(f"{name} left {service} with {working}")
 
+    def move_members(self, name):
+        for service in self.movable:
+            free = [other for other in self.hosts if self.is_working(other) and service not in self.hosts[other]]
+            if service in self.hosts[name] and free:
+                self.hosts[name].remove(service)
+                self.hosts[free[0]].append(service)
+                self.move_count += 1
+
     def post(self, path, body):
         """Returns a status, or None to hang up."""
         if path == "/handover":
@@ -68,6 +78,7 @@ class Fleet:
         elif path == "/drain":
             self.drained.add(body["machine"])
             self.check_minimums(body["machine"])
+            self.move_members(body["machine"])
         elif path == "/undrain":
             self.drained.discard(body["machine"])
         elif path == "/reboot":
