@@ -1,16 +1,7 @@
 # Notes
 
 ## Open questions about the spec
-- **What is the management server's API?** The spec gives none, so README.md defines a small one.
-  A real server will need an adapter, or changes to the one module that calls it.
-- **Should a campaign stop after several machines fail to come back?** The spec says to reshape the
-  later waves, so it goes on for as long as the minimums allow. A bad kernel could therefore bring
-  every service down to its minimum, though no lower.
-- **Does "carries on" mean that it keeps running, or that it can be resumed?** It does both.
-- **Are "its services healthy" when the machine's own members are?** Yes. A sick member on another
-  machine can block later reboots, but doesn't keep this one from being back.
-- **Should a machine whose reboot was lost be undrained if its service runs short?** It stays
-  drained and counts as down, since the reboot is uncertain, even though it could be serving.
+None. Halting after failures is to have a ticket of its own.
 
 ## Rules that must always hold
 1. No drain or reboot is started that would take a service below its minimum. A machine that we
@@ -29,10 +20,12 @@
 - A campaign covers the machines that the server listed at `start`. One that joins later counts
   toward the minimums, but isn't rebooted.
 - A machine's members are all those that the campaign has seen listed on it, at any stage. One that's
-  missing is called unhealthy in the lines of the machines that it blocks.
+  missing is called unhealthy in the lines of the machines that it blocks. One that comes and goes
+  while the campaign isn't running is never missed.
 - If a service is taken out of `movable`, its members that had moved are missing again, from each
   machine that isn't back yet.
 - A machine that drops out of the report counts as down, and stays in the campaign.
+- Only a machine's own members decide whether it's back. A sick one elsewhere can block later reboots.
 - A machine that's back stays back. If it falls ill later, it counts as down for the minimums only.
 - A machine whose counter goes up for any reason has had its reboot. One whose counter goes back is
   blocked, and counts as down.
@@ -47,6 +40,8 @@
   reboot is refused, or if it runs out of time. After three such waves it's set aside until `resume`.
 - The next wave starts when every machine of the last is back or overdue. An overdue one goes on
   counting as down, and is picked up if it returns.
+- However many machines fail to come back, a campaign goes on for as long as the minimums allow.
+- A machine whose reboot went unanswered stays drained, even if its service runs short.
 - A reboot that was accepted and never happened isn't requested again. Reboot that machine by hand,
   and `resume`. With `server_checks_boot`, an unanswered one is repeated at most twice in a run.
 - An undrain that wasn't accepted is repeated until a report shows the machine in service, or its

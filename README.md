@@ -162,6 +162,7 @@ That a report is at most 15 seconds old, just before each drain and reboot.
 - Reading a saved campaign back after a kill or a power cut, outliving the terminal, and keeping out
   a second run.
 - Reading the services file and the reports, and each request's path and body.
+- That `resume` and `status` go by the services file as it then is, also for an older campaign.
 - That a campaign finishes, whom a leader hands over to, the explanations, `plan`'s exit code, and
   exit codes 2 and 3.
 
