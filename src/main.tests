@@ -151,11 +151,12 @@ test "a campaign tells each step, and a leader hands over first" {
   })
 }
 
+const no_machines = "rollboot: the management server lists no machines\n"
+
 test "an empty first report is refused, and doesn't use up the folder" {
   with_these("", [("db", 2)], () => {
-    refusal = "rollboot: the management server lists no machines\n"
     for run in [run_command("plan services.json"), start_campaign()] {
-      expect run == CommandResult { exit_code: 2, stderr: refusal }
+      expect run == CommandResult { exit_code: 2, stderr: no_machines }
     }
 
     expect read_file("campaign/campaign.json") is none
@@ -663,6 +664,11 @@ test "any small fleet is rebooted safely, and every machine that's left is expla
     if is_terse { Peers.be_terse() }
     for i, host in hosts { Peers.set_fault("m{i}", host.fault) }
     run = start_campaign()
+    if is_terse and hosts.all(host => host.fault == :dead) {
+      expect run == CommandResult { exit_code: 2, stderr: no_machines }
+      return
+    }
+
     var left = List<Text>()
     for i, host in hosts {
       stays_ill = host.fault == :never_recovers and (host.hosts_db or host.hosts_web)
