@@ -702,6 +702,7 @@ test "whatever fails, each machine is rebooted once and no minimum is broken" {
 test "whatever fails, a server that ignores `boot` never gets a second request for a machine" {
   set_time_limit(120s)
   with_these("a:db", [("db", 0)], () => {
+    change_policy(rules => rules.boot_seconds = 10)  // Each second of waiting adds faults to try.
     Peers.set_fault("a", :holds_reboot_request)
     _ = simulate(() => start_campaign())
     expect summary(finish_campaign())[1]
