@@ -1,7 +1,13 @@
 # Notes
 
 ## Open questions about the spec
-None. Halting after failures is to have a ticket of its own.
+1. May a lost reboot request be repeated once its machine has failed? A failed machine is "never
+   rebooted again", but this one hasn't rebooted at all, and the server would refuse a second reboot.
+   So it's repeated as before, with `server_checks_boot`, unless the campaign is halted.
+2. Should a run give up on a halt that keeps lifting? A machine that stays well for longer than its
+   soak, but crashes again before the next wave can drain, passes and fails by turns. The run carries
+   on each time, as the ticket says, so it can drain and undrain that wave until someone stops it. A
+   `soak_seconds` that's well above `blocked_seconds` ends the run at that machine's second halt.
 
 ## Rules that must always hold
 1. No drain or reboot is started that would take a service below its minimum. A machine that we
@@ -14,7 +20,12 @@ None. Halting after failures is to have a ticket of its own.
 4. A machine is rebooted only after it's drained, and after it has handed over any leadership that
    another member could take.
 5. A machine that we find drained by someone else is never rebooted or put back in service.
-6. The command never reports success while a machine is left, and says why each one is left.
+6. The command never reports success while a machine is left, as one that's soaking or failed is,
+   and says why each one is left.
+7. No drain or reboot is requested while more machines are failed than allowed, however often the
+   command is killed and resumed.
+8. No wave exceeds `max_wave` or the canaries still needed, or starts before the last wave's rebooted
+   machines have passed or failed.
 
 ## Other rules
 - A campaign covers the machines that the server listed at `start`. One that joins later counts
@@ -23,10 +34,22 @@ None. Halting after failures is to have a ticket of its own.
   missing is called unhealthy in the lines of the machines that it blocks. One that comes and goes
   while the campaign isn't running is never missed.
 - If a service is taken out of `movable`, its members that had moved are missing again, from each
-  machine that isn't back yet.
+  machine that had one. A machine that has been back then fails.
 - A machine that drops out of the report counts as down, and stays in the campaign.
 - Only a machine's own members decide whether it's back. A sick one elsewhere can block later reboots.
-- A machine that's back stays back. If it falls ill later, it counts as down for the minimums only.
+- A machine that has been back fails if a report leaves it out, even if it was last seen drained.
+- A restart of a machine that has passed is excused if the first report of its new counter shows it
+  drained. It has to be well as soon as it's in service again. A drain excuses no earlier failure.
+- A machine that an older version saved as back has no saved counter. It's held to the first one that
+  a run sees.
+- With no soak, a machine that has restarted and is well fails and passes on the same report.
+- Time during which the server gives no report doesn't count toward a soak.
+- A failed machine counts toward the minimums whenever it's back and well.
+- If nothing is wrong with a failed machine now, its line gives the words for what made it fail, or
+  says that it restarted if it has since. One that was only overdue is said to be soaking.
+- A run doesn't wait for a machine's second fresh soak, even if the first one passed. The machine
+  can still pass while the run lasts.
+- `status` has no clock, so it finds no machine overdue, and passes one only if there's no soak.
 - A machine whose counter goes up for any reason has had its reboot. One whose counter goes back is
   blocked, and counts as down.
 - A machine is blocked while any of its services is short of members, even if its own member is
@@ -35,12 +58,15 @@ None. Halting after failures is to have a ticket of its own.
   ignored.
 - A leader is rebooted without a handover only if no other member counts, which takes a minimum of 0
   unless its own member has moved. It first waits for the members in its wave to be drained, and
-  hands over to one that leaves the wave instead. A handover prefers a machine that's already back.
+  hands over to one that leaves the wave instead. A handover prefers a machine that's already back,
+  and hasn't failed.
 - A machine leaves its wave, and is undrained, if it's no longer safe to reboot, if its drain or
   reboot is refused, or if it runs out of time. After three such waves it's set aside until `resume`.
-- The next wave starts when every machine of the last is back or overdue. An overdue one goes on
-  counting as down, and is picked up if it returns.
-- However many machines fail to come back, a campaign goes on for as long as the minimums allow.
+- A wave that's over its limit, as after `resume` with a lower one, sheds machines that haven't been
+  rebooted, which doesn't count toward setting them aside. A machine that reboots by itself takes up
+  a place in the wave until it passes or fails, and can be a canary.
+- An overdue machine goes on counting as down, and is picked up if it returns. One that can't be
+  undrained after its reboot becomes overdue too.
 - A machine whose reboot went unanswered stays drained, even if its service runs short.
 - A reboot that was accepted and never happened isn't requested again. Reboot that machine by hand,
   and `resume`. With `server_checks_boot`, an unanswered one is repeated at most twice in a run.
