@@ -41,6 +41,7 @@ A machine that can't be rebooted is explained:
 | `drain_seconds` | 300 | How long a machine has to hand over, and then to drain. |
 | `boot_seconds` | 600 | How long it has to boot, and then to become healthy. |
 | `blocked_seconds` | 60 | How long to wait for blocked machines when there's nothing else to do. |
+| `max_wave` | no limit | The most machines in a wave. At least 1. |
 
 `resume` and `status` go by the file as it then is, so you can change it during a campaign.
 

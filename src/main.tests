@@ -88,7 +88,7 @@ test "a missing or mistaken file is refused" {
   })
 }
 
-test "movable and server_checks_boot are checked before the server's address is needed" {
+test "the settings are checked before the server's address is needed" {
   (setting, message) = each(
     (`"movable": ["web"], "server_checks_boot": true`, "MANAGER_URL isn't set"),
     (`"movable": ["web", "batch"]`, `services.json: "movable": batch isn't in "minimums"`),
@@ -98,6 +98,10 @@ test "movable and server_checks_boot are checked before the server's address is 
     (`"server_checks_boot": "yes"`, `services.json: "server_checks_boot": `),
     (`"server_checks_boot": 1`, `services.json: "server_checks_boot": `),
     (`"server_checks_boot": null`, `services.json: "server_checks_boot": `),
+    (`"max_wave": 1`, "MANAGER_URL isn't set"),
+    (`"max_wave": 0`, `services.json: "max_wave": `),
+    (`"max_wave": 1.5`, `services.json: "max_wave": `),
+    (`"max_wave": null`, `services.json: "max_wave": `),
   )
   services = `{"minimums": {"db": 2, "web": 1}, ` + setting + "}\n"
   scenarios.run(main, autostart: false, files: [("services.json", services)], () => {
@@ -636,6 +640,27 @@ test "a healthy fleet is finished, wherever its drains move the movable members"
     expect summary(run) == ["rebooted and back: 4 of 4"] and run.exit_code == 0
     expect_all_done(4)
   })
+}
+
+// ## Stopping a bad update early
+
+fn with_six(change: fn(edit Policy), story: fn()) {
+  with_these("a:web b:web c:web d:web e:web f:web", [("web", 1)], () => {
+    change_policy(change)
+    story()
+  })
+}
+
+test "a run keeps to max_wave, as its plan does" {
+  with_six(
+    rules => rules.max_wave = 4,
+    () => {
+      expect run_command("plan services.json").stdout == "wave 1: a b c d\nwave 2: e f\n"
+      run = start_campaign()
+      expect run.exit_code == 0 and wave_lines(run) == ["wave 1: a b c d", "wave 2: e f"]
+      expect_all_done(6)
+    },
+  )
 }
 
 // ## Any small fleet

@@ -2,6 +2,7 @@
 import json { Json }
 
 type Seconds = Int where it >= 1
+pub type WaveSize = Int where it >= 1
 
 pub data Policy {
   minimums: Map<Text, Size>,
@@ -17,9 +18,11 @@ pub data Policy {
   boot_seconds: Seconds = 600,
   // How long to wait for a blocked machine, once there's nothing else to do.
   blocked_seconds: Seconds = 60,
+  // The most machines in a wave, if there's a limit.
+  max_wave: WaveSize? = none,
 }
 
-pub Policy is Json
+pub Policy is Json { null_is_none = false }
 
 pub data UnknownMovable { service: Text }
 
@@ -43,6 +46,7 @@ test "only the minimums are required" {
   expect policy.minimums == Map.of_pairs([("db", 2), ("batch", 0)])
   expect policy.request_time() == 30s and policy.boot_time() == 10m
   expect policy.movable.is_empty() and not policy.server_checks_boot
+  expect policy.max_wave is none
 }
 
 test "a doubtful file is refused" {

@@ -1,9 +1,12 @@
 // Groups the waiting machines into waves. A wave is formed only when its turn comes, from the
 // latest report, so a failure reshapes every later one.
+import ./policy { WaveSize }
 import ./safety { Situation, can_lose, is_available }
 
 // Returns machines that can all be down at once, trying the candidates in order.
-pub fn pack(situation: Situation, candidates: [Text]) -> List<Text> {
+pub fn pack(situation: Situation, candidates: [Text], limit: WaveSize?) -> List<Text> {
+  claim if limit is some(most) { result.size <= most }
+
   // With the whole wave down, every service on it still has its minimum.
   claim every name in result {
     candidates.has(name) and is_available(situation, name) and can_lose(situation, name, result)
@@ -18,6 +21,7 @@ pub fn pack(situation: Situation, candidates: [Text]) -> List<Text> {
 
   var wave = List<Text>()
   for name in candidates {
+    if wave.size == limit { break }
     larger = wave + [name]
     if situation.obstacle(name, larger) is none { wave = larger }
   }
@@ -53,7 +57,7 @@ fn by_urgency(situation: Situation, candidates: [Text]) -> List<Text> {
 pub fn next_wave(situation: Situation, candidates: [Text]) -> List<Text> {
   claim every name in result { can_lose(situation, name, result) }
 
-  pack(situation, by_urgency(situation, candidates))
+  pack(situation, by_urgency(situation, candidates), situation.policy.max_wave)
 }
 
 // Returns the waves to come, supposing that each machine returns to the health that it has now. A

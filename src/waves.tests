@@ -18,9 +18,16 @@ test "a failure makes the waves smaller" {
   expect forecast(situation) == [["b"], ["c"], ["d"]]
 }
 
+test "max_wave limits each wave, and a blocked machine doesn't use up a place" {
+  var situation = situation_of("a:db b:db c:db d:web e:web f:web", [("db", 2), ("web", 0)])
+  situation.policy.max_wave = 2
+  expect forecast(situation) == [["a", "d"], ["b", "e"], ["c", "f"]]
+}
+
 test "an empty fleet has no waves" { expect forecast(situation_of("", [])).is_empty() }
 
 type Small = Int where 0 <= it <= 3
+type Limit = Int where 1 <= it <= 4
 type Member = absent | healthy | ailing
 data Drawn { is_up: Bool, members: [Member; 3] }
 
@@ -28,6 +35,7 @@ data Drawn { is_up: Bool, members: [Member; 3] }
 test "every machine that can go gets one wave, and no wave breaks a minimum" (
   drawn: [Drawn; 7],
   minimums: [Small; 3],
+  max_wave: Limit?,
 ) {
   var situation = situation_of("0 1 2 3 4 5 6", [0, 1, 2].map(s => ("s{s}", Size(minimums[s]))))
   for i, machine in drawn {
@@ -41,7 +49,9 @@ test "every machine that can go gets one wave, and no wave breaks a minimum" (
     })
   }
 
+  situation.policy.max_wave = max_wave.map(most => most)
   waves = forecast(situation)
+  if max_wave is some(most) { expect waves.all(wave => wave.size <= most) }
   for i, machine in drawn {
     can_go = machine.is_up and is_spared(drawn, minimums, i, ["{i}"])
     expect waves.sum(wave => wave.count(name => name == "{i}")) == if can_go { 1 } else { 0 }
