@@ -61,19 +61,31 @@ pub fn Progress.hosts(self, service: Text, movable: [Text]) -> Bool {
   @services.has(service) and not (@dropped.has(service) and movable.has(service))
 }
 
-// Whether the machine has rebooted, is in service, and has every one of its services healthy.
-fn Progress.is_back(self, seen: Machine, movable: [Text]) -> Bool {
-  seen.boot > @boot
-    and seen.is_up
-    and seen.drain == :in_service
-    and seen.services.all((_, health) => health == :healthy)
-    and @services.all(service => seen.services.has(service) or movable.has(service))
+// Why a machine isn't well.
+pub type Ailment =
+  | unlisted
+  | down
+  | drained
+  | members(missing: List<Text>, unhealthy: List<Text>)
+  | old_counter  // its boot counter is no higher than when the campaign began
+
+// Returns none if the machine is well: it has rebooted, is in service, and has every one of its
+// services healthy.
+pub fn Progress.ailment(self, seen: Machine, movable: [Text]) -> Ailment? {
+  claim (result is none) == is_well(self, seen, movable)
+
+  if not seen.is_up { return :down }
+  if seen.drain != :in_service { return :drained }
+  missing = @services.filter(service => not seen.services.has(service) and not movable.has(service))
+  unhealthy = seen.services.keys().filter(service => seen.services.get(service) != :healthy)
+  if not missing.is_empty() or not unhealthy.is_empty() { return :members(missing, unhealthy) }
+  if seen.boot > @boot { none } else { :old_counter }
 }
 
 fn Progress.observe(edit self, seen: Machine, movable: [Text]) {
   claim never_goes_back(old self, self)
-  claim if old @stage != :back and @stage == :back { has_recovered(old self, seen, movable) }
-  claim if old @stage == :recovering and has_recovered(old self, seen, movable) { @stage == :back }
+  claim if old @stage != :back and @stage == :back { is_well(old self, seen, movable) }
+  claim if old @stage == :recovering and is_well(old self, seen, movable) { @stage == :back }
   claim has_noted(old self, self, seen)
 
   @services.append(seen.services.keys().filter(service => not @services.has(service)))
@@ -82,7 +94,11 @@ fn Progress.observe(edit self, seen: Machine, movable: [Text]) {
   if seen.boot > @boot {
     // A reboot counts whoever caused it, but a drain is only ours to undo if we asked for it.
     @stage = match @stage {
-      :waiting | :chosen | :recovering => if @is_back(seen, movable) { :back } else { :recovering }
+      :waiting | :chosen | :recovering => if @ailment(seen, movable) is none {
+        :back
+      } else {
+        :recovering
+      }
       :draining | :releasing | :asked | :accepted | :booted => :booted
       :back => :back
     }
@@ -182,7 +198,7 @@ pub fn Campaign.observe(edit self, report: Report, movable: [Text]) {
   // A machine is back only when it has rebooted and all of its services are healthy.
   claim every name, was in old @machines {
     if was.stage != :back and @stage(name) == :back {
-      report.machines.get(name) is some(seen) and has_recovered(was, seen, movable)
+      report.machines.get(name) is some(seen) and is_well(was, seen, movable)
     }
   }
 
@@ -201,7 +217,7 @@ pub fn Campaign.observe(edit self, report: Report, movable: [Text]) {
   }
 }
 
-spec fn has_recovered(was: Progress, seen: Machine, movable: [Text]) -> Bool {
+spec fn is_well(was: Progress, seen: Machine, movable: [Text]) -> Bool {
   seen.boot > was.boot
     and seen.is_up
     and seen.drain == :in_service

@@ -1,5 +1,5 @@
 // Puts a situation into words for the administrator.
-import ./campaign { Campaign }
+import ./campaign { Ailment, Campaign }
 import ./fleet { Machine }
 import ./safety { Obstacle, Situation, can_lose, is_available }
 import ./waves
@@ -43,24 +43,36 @@ pub fn obstacle(situation: Situation, name: Text, found: Obstacle) -> Text {
   }
 }
 
-// Says what a machine that has rebooted still lacks.
-fn recovery(situation: Situation, name: Str) -> Text {
-  seen = situation.report.machines.get(name) else return "the management server no longer lists it"
-  if not seen.is_up { return "it's down" }
-  if seen.drain != :in_service { return "it's still drained" }
+fn ailment(found: Ailment) -> Text {
+  match found {
+    :unlisted => "the management server no longer lists it"
+    :down => "it's down"
+    :drained => "it's still drained"
+    :members(missing, unhealthy) => ailing_members(missing, unhealthy)
+    :old_counter => "its boot counter went back"
+  }
+}
 
-  missing = situation.services_on(name).filter(service => not seen.services.has(service))
-  ailing = seen.services.keys().filter(service => seen.services.get(service) != :healthy)
+fn ailing_members(missing: [Text], unhealthy: [Text]) -> Text {
   var lacks = List<Text>()
   if not missing.is_empty() {
     lacks.push("{missing.join(", ")} {if missing.size == 1 { "is" } else { "are" }} missing")
   }
 
-  if not ailing.is_empty() {
-    lacks.push("{ailing.join(", ")} {if ailing.size == 1 { "isn't" } else { "aren't" }} healthy")
+  if not unhealthy.is_empty() {
+    verb = if unhealthy.size == 1 { "isn't" } else { "aren't" }
+    lacks.push("{unhealthy.join(", ")} {verb} healthy")
   }
 
-  if lacks.is_empty() { "it hasn't been confirmed as back" } else { lacks.join(", and ") }
+  lacks.join(", and ")
+}
+
+// Says what a machine that has rebooted still lacks.
+fn recovery(situation: Situation, name: Str) -> Text {
+  match situation.ailment(name) {
+    none | some(:old_counter) => "it hasn't been confirmed as back"
+    some(found) => ailment(found)
+  }
 }
 
 // Says what a machine is waiting for. Returns none if it's back, or only needs its turn.

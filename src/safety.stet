@@ -1,5 +1,5 @@
 // Which members can be counted on, and so which machines may go down.
-import ./campaign { Campaign, holds_drain }
+import ./campaign { Ailment, Campaign, holds_drain }
 import ./fleet { Machine, Report }
 import ./policy { Policy }
 
@@ -85,6 +85,13 @@ pub fn Situation.services_on(self, name: Str) -> List<Text> {
   }
 
   services
+}
+
+// Returns none if the report shows the machine well.
+pub fn Situation.ailment(self, name: Str) -> Ailment? {
+  progress = @campaign.machines.get(name) else panic("it's in the campaign")
+  seen = @report.machines.get(name) else return :unlisted
+  progress.ailment(seen, @policy.movable)
 }
 
 // ## What may go down
