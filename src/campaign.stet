@@ -13,12 +13,18 @@ pub type Stage =
   | accepted    // the server has accepted the reboot
   | booted      // its boot counter has gone up, and it has to be undrained
   | recovering  // its boot counter has gone up, and its services have to become healthy
-  | back
+  | soaking     // it has been back, and has never passed
+  | passed      // it has passed, though it may have failed since
 
-pub fn Stage.has_rebooted(self) -> Bool { self is :booted | :recovering | :back }
+// Machines that an older campaign saved as back have passed.
+pub Stage is Json { passed as "back" }
 
-// Whether the campaign has started on the machine and not finished with it.
-pub fn Stage.is_under_way(self) -> Bool { self is not :waiting | :back }
+pub fn Stage.has_been_back(self) -> Bool { self is :soaking | :passed }
+
+pub fn Stage.has_rebooted(self) -> Bool { self is :booted | :recovering | :soaking | :passed }
+
+// Whether the campaign has started on the machine, and it has yet to be back.
+pub fn Stage.is_under_way(self) -> Bool { self is not :waiting | :soaking | :passed }
 
 // What the program does or is told. What it sees in a report goes through `observe`.
 pub type Event =
@@ -52,7 +58,12 @@ pub data Progress {
   // even if they've moved, since the next run's services file may say otherwise.
   dropped: List<Text> = [],
   stage: Stage = :waiting,
+  latest_boot: Int? = none,  // the counter that it was last seen on since its reboot
+  failure: Failure? = none,  // it's failed until it passes afresh
 }
+
+// What made a machine fail.
+pub type Failure = restarted | unwell(Ailment)
 
 pub Progress is Json { removed = ["was_undrained"] }
 
@@ -60,6 +71,9 @@ pub Progress is Json { removed = ["was_undrained"] }
 pub fn Progress.hosts(self, service: Text, movable: [Text]) -> Bool {
   @services.has(service) and not (@dropped.has(service) and movable.has(service))
 }
+
+// Whether the machine has passed and isn't failed.
+pub fn Progress.is_done(self) -> Bool { @stage == :passed and @failure is none }
 
 // Why a machine isn't well.
 pub type Ailment =
@@ -84,25 +98,48 @@ pub fn Progress.ailment(self, seen: Machine, movable: [Text]) -> Ailment? {
 
 fn Progress.observe(edit self, seen: Machine, movable: [Text]) {
   claim never_goes_back(old self, self)
-  claim if old @stage != :back and @stage == :back { is_well(old self, seen, movable) }
-  claim if old @stage == :recovering and is_well(old self, seen, movable) { @stage == :back }
+  claim if not (old @stage).has_been_back() and @stage.has_been_back() {
+    is_well(old self, seen, movable)
+  }
+
+  claim if old @stage == :recovering and is_well(old self, seen, movable) { @stage == :soaking }
   claim has_noted(old self, self, seen)
+  claim keeps_verdict(old self, self)
+  claim (@failure is not none) == (old @failure is not none or relapses(old self, seen, movable))
+  claim @latest_boot == if seen.boot > @boot { seen.boot } else { old @latest_boot }
+
+  is_excused = @is_done() and seen.drain != :in_service
+  if @stage.has_been_back() and not is_excused {
+    if @latest_boot is some(latest) and seen.boot > latest {
+      @failure = :restarted
+    } else if @ailment(seen, movable) is some(found) {
+      @fall_ill(found)
+    }
+  }
 
   @services.append(seen.services.keys().filter(service => not @services.has(service)))
   if seen.is_at_work() { @dropped = @services }
   @dropped.retain(service => not seen.services.has(service))
   if seen.boot > @boot {
+    @latest_boot = seen.boot
+
     // A reboot counts whoever caused it, but a drain is only ours to undo if we asked for it.
     @stage = match @stage {
       :waiting | :chosen | :recovering => if @ailment(seen, movable) is none {
-        :back
+        :soaking
       } else {
         :recovering
       }
       :draining | :releasing | :asked | :accepted | :booted => :booted
-      :back => :back
+      :soaking | :passed => @stage
     }
   }
+}
+
+// A machine that has already failed keeps its reason, which says more than the stages of its
+// return.
+fn Progress.fall_ill(edit self, take ailment: Ailment) {
+  if @failure is none { @failure = :unwell(ailment) }
 }
 
 pub type Campaign { pub readonly machines: Map<Text, Progress> }
@@ -120,10 +157,26 @@ spec fn never_goes_back(was: Progress, now: Progress) -> Bool {
     and (every service in was.services { now.services.has(service) })
     and match was.stage {
       :accepted => now.stage is :accepted | :booted
-      :booted | :recovering => now.stage is :booted | :recovering | :back
-      :back => now.stage == :back
+      :booted | :recovering => now.stage is :booted | :recovering | :soaking | :passed
+      :soaking => now.stage is :soaking | :passed
+      :passed => now.stage == :passed
       else => true
     }
+}
+
+// The machine neither passes nor stops being failed.
+spec fn keeps_verdict(was: Progress, now: Progress) -> Bool {
+  (now.stage == :passed) == (was.stage == :passed)
+    and if was.failure is not none { now.failure is not none }
+}
+
+// The machine has been back, and this report of it makes it fail.
+spec fn relapses(was: Progress, seen: Machine, movable: [Text]) -> Bool {
+  has_restarted = was.latest_boot is some(latest) and seen.boot > latest
+  is_excused = was.stage == :passed and was.failure is none and seen.drain != :in_service
+  was.stage is :soaking | :passed
+    and not is_excused
+    and (has_restarted or not is_well(was, seen, movable))
 }
 
 // Begins a campaign for every machine in the report.
@@ -152,6 +205,7 @@ spec fn is_fresh(progress: Progress, seen: Machine) -> Bool {
     and progress.boot == seen.boot
     and progress.services == seen.services.keys()
     and progress.dropped.is_empty()
+    and progress.failure is none
 }
 
 // Returns none for a machine that joined the fleet after the campaign began.
@@ -168,20 +222,27 @@ pub fn Campaign.waiting(self) -> List<Text> {
 }
 
 pub fn Campaign.is_complete(self) -> Bool {
-  claim result == every _, progress in @machines { progress.stage == :back }
+  claim result == every _, progress in @machines { has_succeeded(progress) }
 
-  @machines.all((_, progress) => progress.stage == :back)
+  @machines.all((_, progress) => progress.is_done())
+}
+
+pub spec fn has_succeeded(progress: Progress) -> Bool {
+  progress.stage == :passed and progress.failure is none
 }
 
 pub fn Campaign.record(edit self, name: Str, event: Event) {
   // Only a report can show that a machine is back.
   claim every other, now in @machines {
-    if now.stage == :back { (old self).stage(other) == :back }
+    if now.stage.has_been_back() { (old self).stage(other) == now.stage }
   }
 
   // Or what it hosts.
   claim every other, now in @machines { (old @machines).get(other)?.services == now.services }
   claim every other, now in @machines { (old @machines).get(other)?.dropped == now.dropped }
+
+  // No event makes a machine fail, or ends its failure.
+  claim every other, now in @machines { (old @machines).get(other)?.failure == now.failure }
 
   // Only asking for a drain makes it ours.
   claim every other: Text {
@@ -194,10 +255,19 @@ pub fn Campaign.record(edit self, name: Str, event: Event) {
   progress.stage = stage_after(progress.stage, event) else panic("the event suits the stage")
 }
 
+// Only this makes a machine pass, or ends its failure.
+pub fn Campaign.pass(edit self, name: Str) {
+  require @stage(name) is some(:soaking | :passed)
+
+  edit progress = @machines.get(name) else panic("it has a stage")
+  progress.stage = :passed
+  progress.failure = none
+}
+
 pub fn Campaign.observe(edit self, report: Report, movable: [Text]) {
   // A machine is back only when it has rebooted and all of its services are healthy.
   claim every name, was in old @machines {
-    if was.stage != :back and @stage(name) == :back {
+    if not was.stage.has_been_back() and @stage(name) is some(:soaking | :passed) {
       report.machines.get(name) is some(seen) and is_well(was, seen, movable)
     }
   }
@@ -205,15 +275,30 @@ pub fn Campaign.observe(edit self, report: Report, movable: [Text]) {
   claim every name, was in old @machines {
     @machines.get(name) is some(now) and match report.machines.get(name) {
       some(seen) => has_noted(was, now, seen)
-      none => now == was
+      none => identical(now, Progress { ..was, failure: now.failure })
     }
+  }
+
+  // A machine that has been back fails if it relapses or is unlisted, and no other does.
+  claim every name, was in old @machines {
+    fails_now = match report.machines.get(name) {
+      some(seen) => relapses(was, seen, movable)
+      none => was.stage is :soaking | :passed
+    }
+
+    @machines.get(name) is some(now)
+      and keeps_verdict(was, now)
+      and (now.failure is not none) == (was.failure is not none or fails_now)
   }
 
   // Nothing in a report makes a drain ours.
   claim every name: Text { holds_drain(self, name) == holds_drain(old self, name) }
 
   for name, edit progress in @machines {
-    if report.machines.get(name) is some(seen) { progress.observe(seen, movable) }
+    match report.machines.get(name) {
+      some(seen) => progress.observe(seen, movable)
+      none => if progress.stage.has_been_back() { progress.fall_ill(:unlisted) }
+    }
   }
 }
 

@@ -49,13 +49,13 @@ test "a machine is back once it's in service, with every service that it had hea
   }
 
   campaign.observe(mended, [])
-  expect campaign.stage("a") == :back and not campaign.is_complete()
+  expect campaign.stage("a") == :soaking and not campaign.is_complete()
 }
 
 test "a machine that rebooted by itself needs no second reboot" {
   var campaign = Campaign.new(fleet_of(layout))
   campaign.observe(after_a_rebooted(), [])
-  expect campaign.stage("a") == :back and campaign.stage("b") == :waiting
+  expect campaign.stage("a") == :soaking and campaign.stage("b") == :waiting
 }
 
 test "a member that drops out before the machine's turn is waited for, even if another appears" {
@@ -159,7 +159,7 @@ test "a movable member has to be healthy for as long as it's listed" {
 
   change_machine(edit report, "a", a => a.services.retain((service, _) => service != "web"))
   campaign.observe(report, ["web"])
-  expect campaign.stage("a") == :back
+  expect campaign.stage("a") == :soaking
 }
 
 // Reboots a, which returns without its member of web at first.
@@ -170,8 +170,85 @@ fn expect_to_wait_for_web(take campaign: Campaign) {
   expect campaign.stage("a") == :recovering
 
   campaign.observe(after_a_rebooted(), [])
-  expect campaign.stage("a") == :back
+  expect campaign.stage("a") == :soaking
 }
+
+// ## After a machine is back
+
+fn with_a_back(has_passed: Bool) -> Campaign {
+  var campaign = Campaign.new(fleet_of(layout))
+  campaign.observe(after_a_rebooted(), [])
+  if has_passed { campaign.pass("a") }
+  campaign
+}
+
+fn Campaign.see_a(edit self, change: fn(edit Machine)) {
+  var report = after_a_rebooted()
+  change_machine(edit report, "a", change)
+  @observe(report, [])
+}
+
+fn Campaign.failure_of_a(self) -> Failure? { @machines.get("a")?.failure }
+
+test "a machine that has been back fails if it's unwell or restarts, until it passes afresh" {
+  var campaign = with_a_back(each(false, true))
+  cause = each(
+    Failure.restarted,
+    :unwell(:unlisted),
+    :unwell(:down),
+    :unwell(:members(["web"], ["db"])),
+    :unwell(:old_counter),
+  )
+  match cause {
+    :restarted => campaign.see_a(a => a.boot = 9)
+    :unwell(:unlisted) => campaign.observe(fleet_of("b:db"), [])
+    :unwell(:members(_, _)) => campaign.see_a(a => a.services = Map.of_pairs([("db", :unknown)]))
+    :unwell(:old_counter) => campaign.see_a(a => a.boot = 7)
+    else => campaign.see_a(a => a.is_up = false)
+  }
+
+  campaign.observe(after_a_rebooted(), [])
+  expect campaign.failure_of_a() == cause
+
+  campaign.pass("a")
+  expect campaign.failure_of_a() is none and campaign.stage("a") == :passed
+}
+
+test "someone else's drain excuses a machine that has passed, and its restart, but no other" {
+  has_passed = each(false, true)
+  var campaign = with_a_back(has_passed)
+  campaign.see_a(a => {
+    a.drain = each(:draining, :drained)
+    a.is_up = false
+  })
+
+  campaign.see_a(a => {
+    a.drain = :drained
+    a.boot = 9
+  })
+
+  campaign.see_a(a => a.boot = 9)
+  expect campaign.failure_of_a() == if has_passed { none } else { Failure.restarted }
+}
+
+test "a drain doesn't end a failure" {
+  var campaign = with_a_back(true)
+  campaign.see_a(a => a.is_up = false)
+  campaign.see_a(a => a.drain = :drained)
+  expect campaign.failure_of_a() == :unwell(:down)
+}
+
+test "a machine that an older campaign saved as back has passed, on the counter that it now has" {
+  saved = `{"machines": {"a": {"boot": 7, "services": ["db"], "stage": "back"}}}`
+  var campaign = json.decode_saved<Campaign>(saved)
+  campaign.see_a(a => a.boot = 12)
+  expect campaign.is_complete()
+
+  campaign.see_a(a => a.boot = 13)
+  expect campaign.failure_of_a() == :restarted and not campaign.is_complete()
+}
+
+// ## Saving
 
 test "a campaign reads back as it was saved" (campaign: Campaign) {
   expect json.decode_saved<Campaign>(json.encode(campaign)) == campaign

@@ -1,5 +1,5 @@
 // Puts a situation into words for the administrator.
-import ./campaign { Ailment, Campaign }
+import ./campaign { Ailment, Campaign, Failure, Progress, has_succeeded }
 import ./fleet { Machine }
 import ./safety { Obstacle, Situation, can_lose, is_available }
 import ./waves
@@ -75,17 +75,34 @@ fn recovery(situation: Situation, name: Str) -> Text {
   }
 }
 
-// Says what a machine is waiting for. Returns none if it's back, or only needs its turn.
+// Says what made a machine fail.
+fn failure(cause: Failure) -> Text {
+  match cause {
+    :restarted => "it was back, but it restarted"
+    :unwell(found) => "it was back, but {ailment(found)}"
+  }
+}
+
+// Says why a machine that has been back isn't done.
+fn probation(situation: Situation, name: Str, cause: Failure?) -> Text {
+  if situation.ailment(name) is some(found) { return failure(:unwell(found)) }
+  failure(cause else return "it's soaking")
+}
+
+// Says what a machine is waiting for. Returns none if it's done, or only needs its turn.
 pub fn holdup(situation: Situation, name: Text) -> Text? {
-  claim (result is none) == match situation.campaign.stage(name) {
-    some(:waiting) => is_available(situation, name) and can_lose(situation, name, [name])
-    some(:back) | none => true
-    else => false
+  claim (result is none) == match situation.campaign.machines.get(name) {
+    some(progress) if progress.stage == :waiting =>
+      is_available(situation, name) and can_lose(situation, name, [name])
+    some(progress) => has_succeeded(progress)
+    none => true
   }
 
   is_up = situation.report.machines.get(name)?.is_up == true
   sign = if is_up { "its boot counter hasn't gone up" } else { "it's down" }
-  stage = try situation.campaign.stage(name)
+  progress = try situation.campaign.machines.get(name)
+  if progress.is_done() { return none }
+  stage = progress.stage
   reason: Text = match stage {
     :waiting => "blocked: {obstacle(situation, name, try situation.obstacle(name, [name]))}"
     :chosen | :draining => match situation.leadership_to_move(name) {
@@ -96,7 +113,7 @@ pub fn holdup(situation: Situation, name: Text) -> Text? {
     :asked => "its reboot request went unanswered, and {sign}"
     :accepted => "its reboot was accepted, and {sign}"
     :booted | :recovering => "it has rebooted, but {recovery(situation, name)}"
-    :back => return none
+    :soaking | :passed => probation(situation, name, progress.failure)
   }
 
   if stage is :chosen | :draining | :releasing | :asked
@@ -106,6 +123,18 @@ pub fn holdup(situation: Situation, name: Text) -> Text? {
   }
 
   reason
+}
+
+// Says what a report has changed for a machine.
+pub fn news(was: Progress, now: Progress) -> List<Text> {
+  var events = List<Text>()
+  if now.stage.has_rebooted() and not was.stage.has_rebooted() { events.push("has rebooted") }
+  if now.stage.has_been_back() and not was.stage.has_been_back() { events.push("is back") }
+  if now.failure is some(cause) and was.failure is none {
+    events.push("has failed: {failure(cause)}")
+  }
+
+  events
 }
 
 // The waves to come, and then the machines that are in none of them.
@@ -123,6 +152,6 @@ pub fn outlook(situation: Situation) -> List<Text> {
 }
 
 pub fn tally(campaign: Campaign) -> Text {
-  back = campaign.machines.count((_, progress) => progress.stage == :back)
-  "rebooted and back: {back} of {campaign.machines.size}"
+  done = campaign.machines.count((_, progress) => progress.is_done())
+  "rebooted and back: {done} of {campaign.machines.size}"
 }

@@ -39,6 +39,7 @@ data Host {
   is_drained_by_hand: Bool = false,
   undrained_at: MonotonicTime? = none,
   rebooted_at: MonotonicTime? = none,
+  restarts: Int = 0,  // since its reboot
 }
 
 fn Host.seen(self, now: MonotonicTime) -> Machine {
@@ -54,7 +55,8 @@ fn Host.seen(self, now: MonotonicTime) -> Machine {
 
   if @rebooted_at is some(at) and now >= at + looks_up_for {
     seen.is_up = now >= at + boots_after and @fault != :never_boots
-    if seen.is_up { seen.boot = 8 }
+    if seen.is_up { seen.boot = 8 + @restarts }
+    if @fault == :dead { seen.is_up = false }
     if now < at + healthy_after { health = :unknown }
     if @fault == :never_recovers { health = :unhealthy }
   }
@@ -133,6 +135,9 @@ pub fn FakeManager.reboot_by_hand(edit self, name: Str) {
   find(edit @hosts, name).rebooted_at = Clock.monotonic()
   @rebooted.push(name)
 }
+
+// A machine that has rebooted starts again, so quickly that only its counter shows it.
+pub fn FakeManager.restart(edit self, name: Str) { find(edit @hosts, name).restarts += 1 }
 
 pub fn FakeManager.remove_member(edit self, name: Str, service: Str) {
   find(edit @hosts, name).services.retain(hosted => hosted != service)

@@ -7,7 +7,7 @@ import json
 import printf
 import sockets
 import system
-import ./campaign { Campaign }
+import ./campaign { Campaign, has_succeeded }
 import ./explain
 import ./fleet { Report }
 import ./manager { Manager, NoReport }
@@ -90,24 +90,27 @@ fn print_lines(lines: [Text]) {
 
 fn exit_code_for(campaign: Campaign) -> u8 {
   claim result
-    == if every _, progress in campaign.machines { progress.stage == :back } { 0 } else { 1 }
+    == if every _, progress in campaign.machines { has_succeeded(progress) } { 0 } else { 1 }
 
   if campaign.is_complete() { 0 } else { 1 }
 }
 
-// The exit code was worked out from a campaign in which each of these machines is back.
-spec fn are_back(names: [Text]) -> Bool {
-  last exit_code_for(ended) returned _ and every name in names { ended.stage(name) == :back }
+// The exit code was worked out from a campaign in which each of these machines has passed, and
+// isn't failed.
+spec fn have_passed(names: [Text]) -> Bool {
+  last exit_code_for(ended) returned _ and every name in names {
+    ended.machines.get(name) is some(progress) and has_succeeded(progress)
+  }
 }
 
-// Every machine that the server listed at the start is back.
-spec fn is_fleet_back() -> Bool {
-  last first_report returned report and are_back(report.machines.keys())
+// Every machine that the server listed at the start has passed.
+spec fn has_fleet_passed() -> Bool {
+  last first_report returned report and have_passed(report.machines.keys())
 }
 
-// Every machine of the campaign that was in the folder is back.
-spec fn is_saved_campaign_back() -> Bool {
-  last store.load returned some(saved) and are_back(saved.machines.keys())
+// Every machine of the campaign that was in the folder has passed.
+spec fn has_saved_campaign_passed() -> Bool {
+  last store.load returned some(saved) and have_passed(saved.machines.keys())
 }
 
 fn plan(services: cli.File) -> u8 {
@@ -120,20 +123,22 @@ fn plan(services: cli.File) -> u8 {
 
 // This takes no lock and saves nothing, so it works beside a running campaign.
 fn status(services: cli.File, folder: Path) -> u8 {
-  claim if succeeds and result == 0 { is_saved_campaign_back() }
+  claim if succeeds and result == 0 { has_saved_campaign_passed() }
 
   rules = read_policy(services)
   var campaign = load_campaign(folder)
   report = first_report(connect())
   campaign.observe(report, rules.movable)
-  print_lines([explain.tally(campaign)])
-  print_lines(explain.outlook(Situation { policy: rules, campaign, report }))
-  exit_code_for(campaign)
+  var situation = Situation { policy: rules, campaign, report }
+  for name in situation.soaking() { situation.campaign.pass(name) }
+  print_lines([explain.tally(situation.campaign)])
+  print_lines(explain.outlook(situation))
+  exit_code_for(situation.campaign)
 }
 
 // Starting and resuming are separate, so that a mistyped folder can't reboot the fleet again.
 fn start(services: cli.File, folder: Path) -> u8 {
-  claim if succeeds and result == 0 { is_fleet_back() }
+  claim if succeeds and result == 0 { has_fleet_passed() }
 
   // A saved campaign is never replaced by a fresh one, which would forget its reboots.
   claim before Campaign.new(_) { last store.exists(folder) returned false }
@@ -154,7 +159,7 @@ fn start(services: cli.File, folder: Path) -> u8 {
 }
 
 fn resume(services: cli.File, folder: Path) -> u8 {
-  claim if succeeds and result == 0 { is_saved_campaign_back() }
+  claim if succeeds and result == 0 { has_saved_campaign_passed() }
 
   rules = read_policy(services)
   server = connect()
@@ -186,8 +191,8 @@ fn perform(command: Command) -> u8 {
   // Success is never reported while a machine is left.
   claim if succeeds and result == 0 {
     match command {
-      :start(_, _) => is_fleet_back()
-      :resume(_, _) | :status(_, _) => is_saved_campaign_back()
+      :start(_, _) => has_fleet_passed()
+      :resume(_, _) | :status(_, _) => has_saved_campaign_passed()
       :plan(_) => true
     }
   }

@@ -663,6 +663,58 @@ test "a run keeps to max_wave, as its plan does" {
   )
 }
 
+fn status_of_campaign() -> CommandResult { run_command("status services.json campaign") }
+
+test "a machine that dies after it was back isn't counted, even without the new settings" {
+  with_six(
+    _ => {},
+    () => {
+      process = start_command("start services.json campaign")
+      expect becomes_true(1m, () => Peers.rebooted.has("f"))
+      Peers.set_fault("a", :dead)
+      expect process.wait_for_exit(10m) == 1
+      run = CommandResult { stdout: process.stdout() }
+      expect wave_lines(run) == ["wave 1: a b c d e", "wave 2: f"]
+      expect summary(run) == ["rebooted and back: 5 of 6", "a: it was back, but it's down"]
+
+      failure = "a: has failed: it was back, but it's down\n"
+      expect run.stdout.count(failure) == 1
+      expect read_file("campaign/log") is some(log) and log.contains(failure)
+
+      Peers.set_fault("a", none)
+      expect resume_campaign()
+        == CommandResult { stdout: "a: has passed\nrebooted and back: 6 of 6\n" }
+      expect_all_done(6)
+    },
+  )
+}
+
+test "status goes by how the machines are now, and excuses one that someone else has drained" {
+  with_these("a:db", [("db", 0)], () => {
+    expect start_campaign().exit_code == 0
+    Peers.set_fault("a", :never_recovers)
+    expect status_of_campaign() == CommandResult {
+      exit_code: 1,
+      stdout: "rebooted and back: 0 of 1\na: it was back, but db isn't healthy\n",
+    }
+
+    Peers.drain_by_hand("a")
+    for run in [status_of_campaign(), resume_campaign()] {
+      expect run == CommandResult { stdout: "rebooted and back: 1 of 1\n" }
+    }
+  })
+}
+
+test "with no soak, a machine that has restarted and is well passes again at once" {
+  with_these("a:db", [("db", 0)], () => {
+    expect start_campaign().exit_code == 0
+    Peers.restart("a")
+    expect status_of_campaign().exit_code == 0
+    expected = "a: has failed: it was back, but it restarted\na: has passed\n"
+    expect resume_campaign() == CommandResult { stdout: expected + "rebooted and back: 1 of 1\n" }
+  })
+}
+
 // ## Any small fleet
 
 data DrawnHost { hosts_db: Bool, hosts_web: Bool, fault: Fault? }

@@ -78,7 +78,7 @@ pub fn Watch.is_pending(self, report: Report, name: Str, now: Duration) -> Bool 
 // Whether the machine has had all the time that its stage allows.
 pub fn Watch.is_late(self, policy: Policy, now: Duration) -> Bool {
   match @stage {
-    :waiting | :back => false
+    :waiting | :soaking | :passed => false
     :chosen | :draining | :releasing => now >= @since + policy.drain_time()
     :accepted | :booted | :recovering => now >= @since + policy.boot_time()
     :asked => now >= @overdue_at(policy)

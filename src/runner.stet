@@ -2,7 +2,7 @@
 import printf
 import system { Stdout }
 import tasks
-import ./campaign { Campaign, Event, holds_drain }
+import ./campaign { Campaign, Event, has_succeeded, holds_drain }
 import ./explain
 import ./fleet { Report }
 import ./manager { Answer, Manager, NoReport }
@@ -29,7 +29,8 @@ type Runner {
   wave_count: Int = 0,
 }
 
-// Runs until every machine is back, or nothing more can be done. Returns the campaign as it ends.
+// Runs until every machine has passed, or nothing more can be done. Returns the campaign as it
+// ends.
 pub fn run(take manager: Manager, folder: Path, take situation: Situation) -> Campaign {
   claim if succeeds { keeps_machines(old situation.campaign, result) }
   claim if succeeds {
@@ -75,12 +76,12 @@ spec fn keeps_machines(was: Campaign, now: Campaign) -> Bool {
 fn Runner.sum_up(edit self) {
   // Each machine that's left gets a line.
   claim every name, progress in @situation.campaign.machines {
-    progress.stage == :back or Runner.say_why_left(_, name) called
+    has_succeeded(progress) or Runner.say_why_left(_, name) called
   }
 
   @say(explain.tally(@situation.campaign))
   for name, progress in copy @situation.campaign.machines {
-    if progress.stage != :back { @say_why_left(name) }
+    if not progress.is_done() { @say_why_left(name) }
   }
 }
 
@@ -141,6 +142,7 @@ fn Runner.take_turn(edit self) -> Step {
 
   (report, asked_at) = @wait_for_report()
   @observe(report)
+  @pass(@situation.soaking())
 
   // A wait is over only if it was over before the report was made, or that could miss its outcome.
   @pacing.follow(@situation.campaign, @now())
@@ -177,7 +179,7 @@ spec fn forgets_no_request(was: Campaign, now: Campaign) -> Bool {
 }
 
 spec fn may_have_rebooted(campaign: Campaign, name: Text) -> Bool {
-  campaign.stage(name) is some(:asked | :accepted | :booted | :recovering | :back)
+  campaign.stage(name) is some(:asked | :accepted | :booted | :recovering | :soaking | :passed)
 }
 
 spec fn changes_only(name: Text, was: Campaign, now: Campaign) -> Bool {
@@ -214,10 +216,20 @@ fn Runner.observe(edit self, take report: Report) {
 
   store.save(@folder, @situation.campaign)
   for name, was in earlier.machines {
-    stage = @situation.campaign.stage(name) else panic("a campaign keeps its machines")
-    if stage.has_rebooted() and not was.stage.has_rebooted() { @say("{name}: has rebooted") }
-    if stage == :back and was.stage != :back { @say("{name}: is back") }
+    now = @situation.campaign.machines.get(name) else panic("a campaign keeps its machines")
+    for event in explain.news(was, now) { @say("{name}: {event}") }
   }
+}
+
+fn Runner.pass(edit self, names: [Text]) {
+  claim takes_no_drain(old @situation.campaign, @situation.campaign)
+  claim forgets_no_request(old @situation.campaign, @situation.campaign)
+
+  if names.is_empty() { return }
+  noteworthy = names.filter(name => @situation.campaign.machines.get(name)?.failure is not none)
+  for name in names { @situation.campaign.pass(name) }
+  store.save(@folder, @situation.campaign)
+  for name in noteworthy { @say("{name}: has passed") }
 }
 
 fn Runner.record(edit self, name: Str, event: Event) {

@@ -15,7 +15,7 @@ pub spec fn is_certain(situation: Situation, name: Str, seen: Machine, service: 
     and seen.services.get(service) == :healthy
     and if situation.campaign.machines.get(name) is some(progress) {
       (progress.stage == :waiting and seen.boot == progress.boot)
-        or (progress.stage == :back and seen.boot > progress.boot)
+        or (progress.stage is :soaking | :passed and seen.boot > progress.boot)
     }
 }
 
@@ -49,7 +49,7 @@ pub fn Situation.is_serving(self, name: Str, seen: Machine, service: Str) -> Boo
   progress = @campaign.machines.get(name) else return true
   match progress.stage {
     :waiting => seen.boot == progress.boot
-    :back => seen.boot > progress.boot
+    :soaking | :passed => seen.boot > progress.boot
     :chosen | :draining | :releasing | :asked | :accepted | :booted | :recovering => false
   }
 }
@@ -92,6 +92,16 @@ pub fn Situation.ailment(self, name: Str) -> Ailment? {
   progress = @campaign.machines.get(name) else panic("it's in the campaign")
   seen = @report.machines.get(name) else return :unlisted
   progress.ailment(seen, @policy.movable)
+}
+
+// Whether the machine is back and well, and has yet to pass, or to pass afresh.
+pub fn Situation.is_soaking(self, name: Str) -> Bool {
+  progress = @campaign.machines.get(name) else return false
+  progress.stage.has_been_back() and not progress.is_done() and @ailment(name) is none
+}
+
+pub fn Situation.soaking(self) -> List<Text> {
+  @campaign.machines.keys().filter(name => @is_soaking(name))
 }
 
 // ## What may go down

@@ -14,7 +14,7 @@ pub type Step =
   | leave_wave(machine: Text, reason: Text)
   | let_go(machine: Text)  // its drain is over, though no undrain was accepted
   | wait                   // a machine is under way, and still has time
-  | idle                   // every machine is back, blocked, overdue or set aside
+  | idle                   // every machine has passed or failed, or is blocked or set aside
 
 // What has to be true for a step to be taken.
 spec fn is_allowed(situation: Situation, step: Step) -> Bool {
@@ -70,7 +70,7 @@ fn step_for(situation: Situation, name: Text, watch: Watch, now: Duration) -> St
   may_repeat = now >= watch.overdue_at(situation.policy) and watch.attempts.size < max_tries - 1
   is_up = situation.report.machines.get(name)?.is_up == true
   match stage {
-    :waiting | :back => :idle
+    :waiting | :soaking | :passed => :idle
     :chosen | :draining => prepare(situation, name, watch, now)
     // If it's still up on its old boot counter after all this time, the request may be lost.
     :asked if may_repeat and situation.may_reboot(name) => :send(name, :reboot)
@@ -124,11 +124,16 @@ fn overdue(situation: Situation, name: Text) -> Text {
   }
 }
 
-// Prefers a machine that's back, which won't have to hand over again. If a handover doesn't work,
-// the next one goes to another machine.
+// Prefers a machine that's back and hasn't failed, which won't have to hand over again. If a
+// handover doesn't work, the next one goes to another machine.
 fn successor(situation: Situation, service: Str, leader: Str, watch: Watch) -> Text {
-  others = situation.successors(service, leader)
-    .sorted_by(name => (situation.campaign.stage(name) != :back, name[..]))
+  others = situation.successors(service, leader).sorted_by(name => {
+    is_preferred = situation.campaign.machines.get(name) is some(progress)
+      and progress.stage.has_been_back()
+      and progress.failure is none
+    (not is_preferred, name[..])
+  })
+
   tried = watch.attempts.count(attempt => attempt.request is :hand_over(s, _) and s == service)
   others[tried % others.size]
 }

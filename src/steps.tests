@@ -42,6 +42,16 @@ test "a handover that doesn't work is tried with each successor, and then given 
   expect trial.at(5m) == :leave_wave("a", "it didn't hand over db in time")
 }
 
+test "a handover prefers a machine that's back, unless it has failed" {
+  var trial = trial_of("a:db* b:db c:db d:db", [:join_wave])
+  for boot in [8, 9] {
+    change_machine(edit trial.situation.report, "c", c => c.boot = boot)
+    change_machine(edit trial.situation.report, "d", d => d.boot = 8)
+    trial.situation.campaign.observe(trial.situation.report, [])
+    expect trial.at(0s) == :send("a", :hand_over("db", if boot == 8 { "c" } else { "d" }))
+  }
+}
+
 test "a machine isn't drained if another member fails after the wave was formed" {
   var trial = trial_of(three, [:join_wave])
   change_machine(edit trial.situation.report, "c", c => c.is_up = false)
