@@ -23,6 +23,9 @@ pub fn Stage.has_been_back(self) -> Bool { self is :soaking | :passed }
 
 pub fn Stage.has_rebooted(self) -> Bool { self is :booted | :recovering | :soaking | :passed }
 
+// Whether the machine may have been rebooted, and has yet to be back.
+pub fn Stage.is_due_back(self) -> Bool { self is :asked | :accepted | :booted | :recovering }
+
 // Whether the campaign has started on the machine, and it has yet to be back.
 pub fn Stage.is_under_way(self) -> Bool { self is not :waiting | :soaking | :passed }
 
@@ -63,7 +66,7 @@ pub data Progress {
 }
 
 // What made a machine fail.
-pub type Failure = restarted | unwell(Ailment)
+pub type Failure = overdue | restarted | unwell(Ailment)
 
 pub Progress is Json { removed = ["was_undrained"] }
 
@@ -136,10 +139,9 @@ fn Progress.observe(edit self, seen: Machine, movable: [Text]) {
   }
 }
 
-// A machine that has already failed keeps its reason, which says more than the stages of its
-// return.
+// An earlier relapse stays the reason, since it says more than the stages of the machine's return.
 fn Progress.fall_ill(edit self, take ailment: Ailment) {
-  if @failure is none { @failure = :unwell(ailment) }
+  if @failure is none | some(:overdue) { @failure = :unwell(ailment) }
 }
 
 pub type Campaign { pub readonly machines: Map<Text, Progress> }
@@ -253,6 +255,11 @@ pub fn Campaign.record(edit self, name: Str, event: Event) {
 
   edit progress = @machines.get(name) else panic("events are about the campaign's machines")
   progress.stage = stage_after(progress.stage, event) else panic("the event suits the stage")
+}
+
+pub fn Campaign.mark_overdue(edit self, name: Str) {
+  edit progress = @machines.get(name) else panic("it's in the campaign")
+  progress.failure = :overdue
 }
 
 // Only this makes a machine pass, or ends its failure.

@@ -76,8 +76,9 @@ fn recovery(situation: Situation, name: Str) -> Text {
 }
 
 // Says what made a machine fail.
-fn failure(cause: Failure) -> Text {
+pub fn failure(cause: Failure) -> Text {
   match cause {
+    :overdue => "it's overdue"
     :restarted => "it was back, but it restarted"
     :unwell(found) => "it was back, but {ailment(found)}"
   }
@@ -86,7 +87,10 @@ fn failure(cause: Failure) -> Text {
 // Says why a machine that has been back isn't done.
 fn probation(situation: Situation, name: Str, cause: Failure?) -> Text {
   if situation.ailment(name) is some(found) { return failure(:unwell(found)) }
-  failure(cause else return "it's soaking")
+  match cause {
+    none | some(:overdue) => "it's soaking"
+    some(relapse) => failure(relapse)
+  }
 }
 
 // Says what a machine is waiting for. Returns none if it's done, or only needs its turn.

@@ -47,6 +47,7 @@ fn change_policy(change: fn(edit Policy)) {
 
 fn start_campaign() -> CommandResult { run_command("start services.json campaign") }
 fn resume_campaign() -> CommandResult { run_command("resume services.json campaign") }
+fn status_of_campaign() -> CommandResult { run_command("status services.json campaign") }
 
 fn expect_all_done(count: Int) {
   expect Peers.rebooted.size == count and Peers.out_of_service().is_empty()
@@ -613,9 +614,9 @@ test "a campaign that an earlier version left waiting for a member goes by today
     Peers.reboot_by_hand("a")
     wait(1m)
     stalled = "rebooted and back: 0 of 1\na: it has rebooted, but web is missing\n"
-    for run in [run_command("status services.json campaign"), resume_campaign()] {
-      expect run == CommandResult { exit_code: 1, stdout: stalled }
-    }
+    expect status_of_campaign() == CommandResult { exit_code: 1, stdout: stalled }
+    expect resume_campaign()
+      == CommandResult { exit_code: 1, stdout: "a: has failed: it's overdue\n{stalled}" }
 
     write_file("campaign/campaign.json", saved)
     change_policy(rules => rules.movable = ["web"])
@@ -662,8 +663,6 @@ test "a run keeps to max_wave, as its plan does" {
     },
   )
 }
-
-fn status_of_campaign() -> CommandResult { run_command("status services.json campaign") }
 
 test "a machine that dies after it was back isn't counted, even without the new settings" {
   with_six(
@@ -712,6 +711,36 @@ test "with no soak, a machine that has restarted and is well passes again at onc
     expect status_of_campaign().exit_code == 0
     expected = "a: has failed: it was back, but it restarted\na: has passed\n"
     expect resume_campaign() == CommandResult { stdout: expected + "rebooted and back: 1 of 1\n" }
+  })
+}
+
+test "a machine that's overdue fails once, and passes when it returns in a later run" {
+  with_these("a:db", [("db", 0)], () => {
+    match each(0..4) {
+      0 => Peers.set_fault("a", :never_boots)
+      1 => Peers.set_fault("a", :never_recovers)
+      2 => Peers.set_fault("a", :holds_reboot_request)
+      else => set_peer_behavior("manager", Behavior { path: "/undrain", response: :status(403) })
+    }
+
+    expect start_campaign().stdout.count("a: has failed: it's overdue\n") == 1
+    again = resume_campaign()
+    expect again.exit_code == 1 and not again.stdout.contains("has failed")
+
+    set_peer("manager", :ok)
+    Peers.set_fault("a", none)
+    if Peers.rebooted.is_empty() { Peers.reboot_by_hand("a") }
+    expect resume_campaign().stdout.ends_with("a: has passed\nrebooted and back: 1 of 1\n")
+  })
+}
+
+test "a lost reboot is still repeated after its machine has failed, if the server checks `boot`" {
+  with_these("a:db", [("db", 0)], () => {
+    Peers.set_fault("a", :loses_reboot_request)
+    expect start_campaign().stdout.contains("a: has failed")
+    change_policy(rules => rules.server_checks_boot = true)
+    expect resume_campaign().exit_code == 0
+    expect_all_done(1)
   })
 }
 

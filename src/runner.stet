@@ -155,6 +155,7 @@ fn Runner.take_turn(edit self) -> Step {
     :send(name, :undrain) => @undrain(name)
     :leave_wave(name, reason) => @leave_wave(name, reason)
     :let_go(name) => @let_go(name)
+    :overdue(name) => @mark_overdue(name)
     :wait | :idle => {}
   }
 
@@ -254,6 +255,15 @@ fn Runner.leave_wave(edit self, name: Str, reason: Str) {
   @record(name, :leave_wave)
   @pacing.watch(name).setbacks.push(reason)
   @say("{name}: left the wave: {reason}")
+}
+
+fn Runner.mark_overdue(edit self, name: Text) {
+  claim takes_no_drain(old @situation.campaign, @situation.campaign)
+  claim forgets_no_request(old @situation.campaign, @situation.campaign)
+
+  @situation.campaign.mark_overdue(name)
+  store.save(@folder, @situation.campaign)
+  @say("{name}: has failed: {explain.failure(:overdue)}")
 }
 
 fn Runner.note(edit self, name: Str, take request: Request, answer: Answer) {

@@ -12,9 +12,10 @@ pub type Step =
   | start_wave(List<Text>)
   | send(machine: Text, Request)
   | leave_wave(machine: Text, reason: Text)
-  | let_go(machine: Text)  // its drain is over, though no undrain was accepted
-  | wait                   // a machine is under way, and still has time
-  | idle                   // every machine has passed or failed, or is blocked or set aside
+  | let_go(machine: Text)   // its drain is over, though no undrain was accepted
+  | overdue(machine: Text)  // it has failed, by not coming back in time
+  | wait                    // a machine is under way, and still has time
+  | idle                    // every machine has passed or failed, or is blocked or set aside
 
 // What has to be true for a step to be taken.
 spec fn is_allowed(situation: Situation, step: Step) -> Bool {
@@ -26,6 +27,8 @@ spec fn is_allowed(situation: Situation, step: Step) -> Bool {
     :send(name, :hand_over(_, _)) => is_available(situation, name)
     :let_go(name) => is_safe_to_undrain(situation, name)
       and situation.report.machines.get(name)?.drain == :in_service
+    :overdue(name) =>
+      situation.campaign.stage(name) is some(:asked | :accepted | :booted | :recovering)
     :leave_wave(_, _) | :wait | :idle => true
   }
 }
@@ -45,6 +48,14 @@ pub fn next_step(situation: Situation, pacing: Pacing, now: Duration) -> Step {
 
   // No request at all is made for a machine that someone else has drained.
   claim if result is :send(name, _) { not is_drained_by_others(situation, name) }
+
+  // This comes before any request, which a failure may rule out.
+  for name, progress in situation.campaign.machines {
+    is_expected = progress.stage.is_due_back() and progress.failure is none
+    if is_expected and step_for(situation, name, pacing.watch(name), now) is :idle {
+      return :overdue(name)
+    }
+  }
 
   var is_wave_over = true
   for name, _ in situation.campaign.machines {

@@ -19,6 +19,12 @@ fn trial_of(layout: Str, events: [Event]) -> Trial {
 
 fn Trial.at(self, now: Duration) -> Step { next_step(@situation, @pacing, now) }
 
+// Expects a to fail at this time, and records that.
+fn Trial.expect_overdue(edit self, now: Duration) {
+  expect @at(now) == :overdue("a")
+  @situation.campaign.mark_overdue("a")
+}
+
 fn Trial.sent(edit self, request: Request, is_accepted: Bool, now: Duration) {
   @pacing.watch("a").note_request(request, is_accepted, @situation.policy, now)
 }
@@ -118,8 +124,11 @@ test "nothing overtakes a request that may still take effect, whatever happens t
 }
 
 test "an unanswered reboot becomes overdue, and the next wave goes ahead without it" {
-  trial = trial_of("a:db b:db c:db d:db", [:join_wave, :ask_drain, :ask_reboot])
-  expect trial.at(629s) == :wait and trial.at(each(630s, 1000h)) == :start_wave(["b"])
+  var trial = trial_of("a:db b:db c:db d:db", [:join_wave, :ask_drain, :ask_reboot])
+  expect trial.at(629s) == :wait
+  now = each(630s, 1000h)
+  trial.expect_overdue(now)
+  expect trial.at(now) == :start_wave(["b"])
 }
 
 test "if the server checks `boot`, an unanswered reboot is asked for again once it's overdue" {
@@ -130,6 +139,7 @@ test "if the server checks `boot`, an unanswered reboot is asked for again once 
     trial.sent(:reboot, false, due)
   }
 
+  trial.expect_overdue(1h)
   expect trial.at(1h) == :idle
 }
 
@@ -143,10 +153,24 @@ test "a reboot isn't asked for again if it was accepted, may be going on, or is 
   }
 
   trial.pacing.follow(trial.situation.campaign, 0s)
+  trial.expect_overdue(1h)
   expect trial.at(1h) == :idle
 }
 
 test "the next wave goes ahead without a machine that is overdue" {
-  trial = trial_of("a:db b:db c:db d:db", [:join_wave, :ask_drain, :ask_reboot, :reboot_accepted])
-  expect trial.at(599s) == :wait and trial.at(600s) == :start_wave(["b"])
+  var trial =
+    trial_of("a:db b:db c:db d:db", [:join_wave, :ask_drain, :ask_reboot, :reboot_accepted])
+  expect trial.at(599s) == :wait
+  trial.expect_overdue(600s)
+  expect trial.at(600s) == :start_wave(["b"])
+}
+
+test "a machine is found overdue before a request is made for any other" {
+  var trial = trial_of("a:db b:db c:db d:db", [:join_wave, :ask_drain])
+  for event in [Event.join_wave, :ask_drain, :ask_reboot, :reboot_accepted] {
+    trial.situation.campaign.record("b", event)
+  }
+
+  trial.pacing.follow(trial.situation.campaign, 0s)
+  expect trial.at(599s) == :send("a", :reboot) and trial.at(600s) == :overdue("b")
 }
