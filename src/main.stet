@@ -130,7 +130,10 @@ fn status(services: cli.File, folder: Path) -> u8 {
   report = first_report(connect())
   campaign.observe(report, rules.movable)
   var situation = Situation { policy: rules, campaign, report }
-  for name in situation.soaking() { situation.campaign.pass(name) }
+  if rules.soak_seconds == 0 {  // Only a run can time a soak.
+    for name in situation.soaking() { situation.campaign.pass(name) }
+  }
+
   print_lines([explain.tally(situation.campaign)])
   print_lines(explain.outlook(situation))
   exit_code_for(situation.campaign)

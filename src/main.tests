@@ -2,9 +2,9 @@
 import json
 import tasks
 import server/scenarios {
-  CommandResult, FakeResponse, Peers, peer_address, read_file, run_command, set_disk_fault,
-  set_peer, set_peer_deadline, set_peer_behavior, Behavior, becomes_true, checkpoint, start_command,
-  wait, write_file,
+  CommandResult, FakeResponse, HostProcess, Peers, peer_address, read_file, run_command,
+  set_disk_fault, set_peer, set_peer_deadline, set_peer_behavior, Behavior, becomes_true,
+  checkpoint, start_command, wait, write_file,
 }
 import ./fake_manager { FakeManager, Fault }
 
@@ -103,6 +103,8 @@ test "the settings are checked before the server's address is needed" {
     (`"max_wave": 0`, `services.json: "max_wave": `),
     (`"max_wave": 1.5`, `services.json: "max_wave": `),
     (`"max_wave": null`, `services.json: "max_wave": `),
+    (`"soak_seconds": 0`, "MANAGER_URL isn't set"),
+    (`"soak_seconds": -1`, `services.json: "soak_seconds": `),
   )
   services = `{"minimums": {"db": 2, "web": 1}, ` + setting + "}\n"
   scenarios.run(main, autostart: false, files: [("services.json", services)], () => {
@@ -741,6 +743,78 @@ test "a lost reboot is still repeated after its machine has failed, if the serve
     change_policy(rules => rules.server_checks_boot = true)
     expect resume_campaign().exit_code == 0
     expect_all_done(1)
+  })
+}
+
+// Starts a campaign, and returns when a is back.
+fn start_until_a_is_back() -> HostProcess {
+  process = start_command("start services.json campaign")
+  expect becomes_true(5m, () => process.stdout().contains("a: is back"))
+  process
+}
+
+test "the next wave and the run's end wait for a soak, which an outage doesn't count toward" {
+  outage = each(0s, 15s)
+  with_these("a:db b:db", [("db", 1)], () => {
+    change_policy(rules => rules.soak_seconds = 10)
+    process = start_until_a_is_back()
+    if outage > 0s {
+      set_peer("manager", :down)
+      wait(outage)
+      set_peer("manager", :ok)
+    }
+
+    wait(8s)
+    expect process.stdout().count("wave") == 1
+    expect status_of_campaign() == CommandResult {
+      exit_code: 1,
+      stdout: "rebooted and back: 0 of 2\nwave 1: b\na: it's soaking\n",
+    }
+
+    expect becomes_true(4s, () => process.stdout().contains("a: has passed\nwave 2: b\n"))
+    expect becomes_true(1m, () => process.stdout().contains("b: is back"))
+    expect process.wait_for_exit(9s) is none and process.wait_for_exit(3s) == 0
+  })
+}
+
+test "resume starts an unfinished soak afresh, and a finished one is kept" {
+  with_these("a:db", [("db", 0)], () => {
+    change_policy(rules => rules.soak_seconds = 10)
+    process = start_until_a_is_back()
+    wait(8s)
+    process.signal(:kill)
+    wait(1m)
+    resumed = start_command("resume services.json campaign")
+    expect resumed.wait_for_exit(10s) is none and resumed.wait_for_exit(2s) == 0
+    expect status_of_campaign().exit_code == 0
+  })
+}
+
+test "a machine that ails during its soak has to soak again from the start" {
+  with_these("a:db", [("db", 0)], () => {
+    change_policy(rules => rules.soak_seconds = 10)
+    process = start_until_a_is_back()
+    wait(5s)
+    Peers.set_fault("a", :never_recovers)
+    wait(2s)
+    Peers.set_fault("a", none)
+    expect status_of_campaign().stdout
+      == "rebooted and back: 0 of 1\na: it was back, but db isn't healthy\n"
+    expect process.wait_for_exit(10s) is none and process.wait_for_exit(3s) == 0
+  })
+}
+
+test "a machine that keeps crashing holds neither the next wave nor the run" {
+  with_these("a:db b:db", [("db", 1)], () => {
+    change_policy(rules => rules.soak_seconds = 10)
+    process = start_until_a_is_back()
+    for _ in 0..10 {
+      if process.wait_for_exit(6s) is none { Peers.restart("a") }
+    }
+
+    expect process.wait_for_exit(0s) == 1
+    expect process.stdout().ends_with("back: 1 of 2\na: it was back, but it restarted\n")
+    expect_all_done(2)
   })
 }
 

@@ -3,6 +3,7 @@
 import ./campaign { Campaign, Stage }
 import ./fleet { Report }
 import ./policy { Policy }
+import ./safety { Situation }
 
 // How often a run tries something before it gives up on it.
 pub const max_tries = 3
@@ -20,6 +21,9 @@ fn Request.shows_in(self, report: Report, name: Str) -> Bool {
 
 pub data Attempt { request: Request, at: Duration }
 
+// Every report since this time has shown the machine well, on this boot counter.
+pub data Soak { boot: Int?, since: Duration }
+
 pub data Watch {
   stage: Stage,
   since: Duration,
@@ -27,6 +31,8 @@ pub data Watch {
   quiet_until: Duration = 0s,    // the latest request may take effect until then
   accepted: Request? = none,     // the latest request, if the server accepted it
   setbacks: List<Text> = [],     // why it left each wave that didn't reboot it
+  soak: Soak? = none,
+  fresh_soaks: Int = 0,  // how many soaks it has begun while it was failed
 }
 
 pub type Pacing { watches: Map<Text, Watch> }
@@ -57,6 +63,35 @@ pub fn Pacing.follow(edit self, campaign: Campaign, now: Duration) {
     }
   }
 }
+
+// Starts and breaks off soaks, by a report that has just come. Before it came, the server gave none
+// for the length of `outage`, which doesn't count toward a soak.
+pub fn Pacing.follow_soaks(edit self, situation: Situation, outage: Duration, now: Duration) {
+  for name, progress in situation.campaign.machines {
+    edit watch = @watch(name)
+    if not situation.is_soaking(name) {
+      watch.soak = none
+    } else if edit watch.soak is some(soak) and soak.boot == progress.latest_boot {
+      soak.since += outage
+    } else {
+      watch.soak = Soak { boot: progress.latest_boot, since: now }
+      if progress.failure is not none { watch.fresh_soaks += 1 }
+    }
+  }
+}
+
+// Returns the machines that pass, by a report that was asked for at `now`.
+pub fn Pacing.soaked(self, situation: Situation, now: Duration) -> List<Text> {
+  situation.soaking().filter(name => @watch(name).has_soaked(situation.policy, now))
+}
+
+// With no soak, one report is enough, though it was asked for before it came.
+fn Watch.has_soaked(self, policy: Policy, now: Duration) -> Bool {
+  policy.soak_seconds == 0 or (@soak is some(soak) and now >= soak.since + policy.soak_time())
+}
+
+// A run waits for one fresh soak of a failed machine, or one that kept crashing would hold it.
+pub fn Watch.is_in_first_fresh_soak(self) -> Bool { @soak is not none and @fresh_soaks == 1 }
 
 pub fn Watch.note_request(
   edit self,

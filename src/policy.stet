@@ -2,6 +2,7 @@
 import json { Json }
 
 type Seconds = Int where it >= 1
+type Count = Int where it >= 0
 pub type WaveSize = Int where it >= 1
 
 pub data Policy {
@@ -20,6 +21,8 @@ pub data Policy {
   blocked_seconds: Seconds = 60,
   // The most machines in a wave, if there's a limit.
   max_wave: WaveSize? = none,
+  // How long a machine that's back has to stay well, before it passes.
+  soak_seconds: Count = 0,
 }
 
 pub Policy is Json { null_is_none = false }
@@ -40,13 +43,14 @@ pub fn Policy.request_time(self) -> Duration { Duration.from_seconds(@request_se
 pub fn Policy.drain_time(self) -> Duration { Duration.from_seconds(@drain_seconds) }
 pub fn Policy.boot_time(self) -> Duration { Duration.from_seconds(@boot_seconds) }
 pub fn Policy.blocked_time(self) -> Duration { Duration.from_seconds(@blocked_seconds) }
+pub fn Policy.soak_time(self) -> Duration { Duration.from_seconds(@soak_seconds) }
 
 test "only the minimums are required" {
   policy = parse(`{"minimums": {"db": 2, "batch": 0}}`)
   expect policy.minimums == Map.of_pairs([("db", 2), ("batch", 0)])
   expect policy.request_time() == 30s and policy.boot_time() == 10m
   expect policy.movable.is_empty() and not policy.server_checks_boot
-  expect policy.max_wave is none
+  expect policy.max_wave is none and policy.soak_time() == 0s
 }
 
 test "a doubtful file is refused" {

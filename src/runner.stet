@@ -140,11 +140,13 @@ fn Runner.take_turn(edit self) -> Step {
   claim forgets_no_request(old @situation.campaign, @situation.campaign)
   claim keeps_machines(old @situation.campaign, @situation.campaign)
 
+  first_asked_at = @now()
   (report, asked_at) = @wait_for_report()
   @observe(report)
-  @pass(@situation.soaking())
+  @pacing.follow_soaks(@situation, asked_at - first_asked_at, @now())
 
   // A wait is over only if it was over before the report was made, or that could miss its outcome.
+  @pass(@pacing.soaked(@situation, asked_at))
   @pacing.follow(@situation.campaign, @now())
   step = steps.next_step(@situation, @pacing, asked_at)
   match step {
@@ -227,7 +229,11 @@ fn Runner.pass(edit self, names: [Text]) {
   claim forgets_no_request(old @situation.campaign, @situation.campaign)
 
   if names.is_empty() { return }
-  noteworthy = names.filter(name => @situation.campaign.machines.get(name)?.failure is not none)
+
+  // With no soak, saying that a machine is back has said it all.
+  has_soak = @situation.policy.soak_seconds > 0
+  noteworthy =
+    names.filter(name => has_soak or @situation.campaign.machines.get(name)?.failure is not none)
   for name in names { @situation.campaign.pass(name) }
   store.save(@folder, @situation.campaign)
   for name in noteworthy { @say("{name}: has passed") }

@@ -14,7 +14,7 @@ pub type Step =
   | leave_wave(machine: Text, reason: Text)
   | let_go(machine: Text)   // its drain is over, though no undrain was accepted
   | overdue(machine: Text)  // it has failed, by not coming back in time
-  | wait                    // a machine is under way, and still has time
+  | wait                    // a machine is soaking, or is under way and still has time
   | idle                    // every machine has passed or failed, or is blocked or set aside
 
 // What has to be true for a step to be taken.
@@ -75,13 +75,20 @@ fn step_for(situation: Situation, name: Text, watch: Watch, now: Duration) -> St
     machine == name and is_patient(situation, name, watch, now)
   }
 
-  stage = situation.campaign.stage(name) else panic("it's in the campaign")
+  progress = situation.campaign.machines.get(name) else panic("it's in the campaign")
   if watch.is_pending(situation.report, name, now) { return :wait }
   is_late = watch.is_late(situation.policy, now)
   may_repeat = now >= watch.overdue_at(situation.policy) and watch.attempts.size < max_tries - 1
   is_up = situation.report.machines.get(name)?.is_up == true
-  match stage {
-    :waiting | :soaking | :passed => :idle
+  match progress.stage {
+    :waiting => :idle
+    :soaking | :passed if progress.failure is not none => if watch.is_in_first_fresh_soak() {
+      :wait
+    } else {
+      :idle
+    }
+    :soaking => :wait
+    :passed => :idle
     :chosen | :draining => prepare(situation, name, watch, now)
     // If it's still up on its old boot counter after all this time, the request may be lost.
     :asked if may_repeat and situation.may_reboot(name) => :send(name, :reboot)

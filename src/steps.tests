@@ -165,6 +165,28 @@ test "the next wave goes ahead without a machine that is overdue" {
   expect trial.at(600s) == :start_wave(["b"])
 }
 
+// Takes in a report of a on this boot counter, as a run does, and returns the next step.
+fn Trial.with_a_on(edit self, boot: Int, now: Duration) -> Step {
+  change_machine(edit @situation.report, "a", a => a.boot = boot)
+  @situation.campaign.observe(@situation.report, [])
+  @pacing.follow_soaks(@situation, 0s, now)
+  for name in @pacing.soaked(@situation, now) { @situation.campaign.pass(name) }
+  @at(now)
+}
+
+test "a run waits for a machine's first soak and one fresh one, and a later one can still pass" {
+  var trial = trial_of(three, [])
+  trial.situation.policy.soak_seconds = 10
+  expect trial.with_a_on(8, 0s) == :wait and trial.with_a_on(8, 9s) == :wait
+  expect trial.with_a_on(9, 10s) == :wait and trial.with_a_on(9, 19s) == :wait
+  if each(false, true) { expect trial.with_a_on(9, 20s) == :start_wave(["b"]) }
+
+  for now in [21s, 30s, 31s] {
+    expect trial.with_a_on(10, now) == :start_wave(["b"])
+    expect trial.situation.is_soaking("a") == (now < 31s)
+  }
+}
+
 test "a machine is found overdue before a request is made for any other" {
   var trial = trial_of("a:db b:db c:db d:db", [:join_wave, :ask_drain])
   for event in [Event.join_wave, :ask_drain, :ask_reboot, :reboot_accepted] {
