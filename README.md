@@ -43,6 +43,7 @@ A machine that can't be rebooted is explained:
 | `blocked_seconds` | 60 | How long to wait for blocked machines when there's nothing else to do. |
 | `max_wave` | no limit | The most machines in a wave. At least 1. |
 | `soak_seconds` | 0 | How long a machine that's back must stay well. |
+| `max_failures` | no limit | How many machines may be failed at once. |
 
 `resume` and `status` go by the file as it then is, so you can change it during a campaign.
 

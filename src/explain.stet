@@ -1,6 +1,7 @@
 // Puts a situation into words for the administrator.
 import ./campaign { Ailment, Campaign, Failure, Progress, has_succeeded }
 import ./fleet { Machine }
+import ./rollout
 import ./safety { Obstacle, Situation, can_lose, is_available }
 import ./waves
 
@@ -129,6 +130,11 @@ pub fn holdup(situation: Situation, name: Text) -> Text? {
   reason
 }
 
+// Says why a machine that only needs its turn won't get one, if it won't.
+pub fn not_started(situation: Situation) -> Text? {
+  if situation.is_halted() { "not started: the campaign is halted" } else { none }
+}
+
 // Says what a report has changed for a machine.
 pub fn news(was: Progress, now: Progress) -> List<Text> {
   var events = List<Text>()
@@ -148,14 +154,34 @@ pub fn outlook(situation: Situation) -> List<Text> {
     lines.push("wave {index + 1}: {wave.sorted().join(" ")}")
   }
 
-  for name, _ in situation.campaign.machines {
-    if holdup(situation, name) is some(reason) { lines.push("{name}: {reason}") }
+  unstarted = not_started(situation)
+  for name, progress in situation.campaign.machines {
+    if progress.is_done() { continue }
+    if (holdup(situation, name) else unstarted) is some(reason) { lines.push("{name}: {reason}") }
   }
 
   lines
 }
 
-pub fn tally(campaign: Campaign) -> Text {
+fn tally(campaign: Campaign) -> Text {
   done = campaign.machines.count((_, progress) => progress.is_done())
   "rebooted and back: {done} of {campaign.machines.size}"
+}
+
+pub fn halt(situation: Situation) -> Text? {
+  found = try rollout.halt(situation.policy, situation.campaign)
+  names = situation.campaign.machines.filter_map((name, progress) => if progress.failure is none {
+    none
+  } else {
+    Text(name)
+  })
+
+  "halted: {found.failed} failed, {found.allowed} allowed ({names.sorted().join(" ")})"
+}
+
+// The tally, and then any halt.
+pub fn standing(situation: Situation) -> List<Text> {
+  var lines: List<Text> = [tally(situation.campaign)]
+  if halt(situation) is some(line) { lines.push(line) }
+  lines
 }

@@ -134,7 +134,7 @@ fn status(services: cli.File, folder: Path) -> u8 {
     for name in situation.soaking() { situation.campaign.pass(name) }
   }
 
-  print_lines([explain.tally(situation.campaign)])
+  print_lines(explain.standing(situation))
   print_lines(explain.outlook(situation))
   exit_code_for(situation.campaign)
 }

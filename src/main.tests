@@ -105,6 +105,8 @@ test "the settings are checked before the server's address is needed" {
     (`"max_wave": null`, `services.json: "max_wave": `),
     (`"soak_seconds": 0`, "MANAGER_URL isn't set"),
     (`"soak_seconds": -1`, `services.json: "soak_seconds": `),
+    (`"max_failures": 0`, "MANAGER_URL isn't set"),
+    (`"max_failures": null`, `services.json: "max_failures": `),
   )
   services = `{"minimums": {"db": 2, "web": 1}, ` + setting + "}\n"
   scenarios.run(main, autostart: false, files: [("services.json", services)], () => {
@@ -815,6 +817,119 @@ test "a machine that keeps crashing holds neither the next wave nor the run" {
     expect process.wait_for_exit(0s) == 1
     expect process.stdout().ends_with("back: 1 of 2\na: it was back, but it restarted\n")
     expect_all_done(2)
+  })
+}
+
+fn not_started(names: Str) -> List<Text> {
+  names.words().map(name => "{name}: not started: the campaign is halted")
+}
+
+test "too many failures halt a campaign, until more are allowed" {
+  with_six(
+    rules => rules = Policy { ..rules, max_wave: 2, max_failures: 1 },
+    () => {
+      for name in ["a", "c"] { Peers.set_fault(name, :never_boots) }
+      dead = ["a", "c"].map(name => "{name}: its reboot was accepted, and it's down")
+      standing: List<Text> = ["rebooted and back: 2 of 6", "halted: 2 failed, 1 allowed (a c)"]
+      run = start_campaign()
+      expect run.exit_code == 1 and wave_lines(run) == ["wave 1: a b", "wave 2: c d"]
+      expect summary(run) == standing + dead + not_started("e f")
+
+      news = "the campaign is halted: 2 failed, 1 allowed (a c)\n"
+      expect run.stdout.contains("c: has failed: it's overdue\n{news}")
+      expect read_file("campaign/log") is some(log) and log.contains(news)
+
+      change_policy(rules => rules.max_failures = 2)
+      resumed = resume_campaign()
+      expect resumed.exit_code == 1 and not resumed.stdout.contains("halted")
+      expect summary(resumed) == [Text("rebooted and back: 4 of 6")] + dead
+      expect Peers.rebooted == ["a", "b", "c", "d", "e", "f"]
+    },
+  )
+}
+
+test "a restart during a soak halts a campaign, until the machine has soaked afresh" {
+  with_six(
+    rules => rules = Policy { ..rules, max_wave: 1, soak_seconds: 5, max_failures: 0 },
+    () => {
+      process = start_until_a_is_back()
+      wait(2s)
+      process.signal(:kill)
+      soaking = status_of_campaign()
+      expect soaking.exit_code == 1
+        and soaking.stdout.starts_with("rebooted and back: 0 of 6\nwave")
+      expect soaking.stdout.ends_with("wave 5: f\na: it's soaking\n")
+
+      Peers.restart("a")
+      standing: List<Text> = [
+        "rebooted and back: 0 of 6",
+        "halted: 1 failed, 0 allowed (a)",
+        "a: it was back, but it restarted",
+      ]
+      expect summary(status_of_campaign()) == standing + not_started("b c d e f")
+
+      change_policy(rules => rules.blocked_seconds = 1)
+      since = checkpoint()
+      resumed = start_command("resume services.json campaign")
+      wait(5s)
+      expect since.outgoing_calls("POST").is_empty()
+      expect resumed.wait_for_exit(10m) == 0 and resumed.stdout().ends_with("back: 6 of 6\n")
+      expect resumed.stdout().contains("a: has passed\nthe halt has lifted\nwave 1: b\n")
+      expect Peers.reboots_asked_at.size == 6
+      expect_all_done(6)
+    },
+  )
+}
+
+test "a halt undrains the machines that haven't been rebooted" {
+  with_six(
+    rules => rules = Policy { ..rules, max_wave: 2, max_failures: 0 },
+    () => {
+      process = start_command("start services.json campaign")
+      expect becomes_true(1m, () => process.stdout().contains("d: drain accepted"))
+      Peers.set_fault("a", :dead)
+      expect process.wait_for_exit(10m) == 1
+      standing: List<Text> = [
+        "rebooted and back: 1 of 6",
+        "halted: 1 failed, 0 allowed (a)",
+        "a: it was back, but it's down",
+      ]
+      expect summary(CommandResult { stdout: process.stdout() })
+        == standing + not_started("c d e f")
+      expect_all_done(2)
+    },
+  )
+}
+
+test "halts don't count toward setting a machine aside" {
+  with_these("a:db b:db", [("db", 1)], () => {
+    change_policy(rules => rules.max_failures = 0)
+    process = start_command("start services.json campaign")
+    for count in 1..=4 {
+      expect becomes_true(1m, () => process.stdout().count("b: drain accepted") == count)
+      Peers.set_fault("a", :dead)
+      expect becomes_true(1m, () => process.stdout().count("b: undrain accepted") == count)
+      Peers.set_fault("a", none)
+    }
+
+    expect process.wait_for_exit(10m) == 0
+    expect process.stdout().count("b: left the wave: the campaign is halted") == 4
+  })
+}
+
+test "a halt leaves today's lines for machines that are blocked or set aside, which haven't failed" {
+  with_these("a:db b:db c:db d:db e:web", [("db", 0), ("web", 1)], () => {
+    change_policy(rules => rules = Policy { ..rules, max_wave: 1, max_failures: 0 })
+    Peers.set_fault("a", :refuses_drain)
+    Peers.set_fault("c", :never_boots)
+    expect summary(start_campaign()) == [
+      "rebooted and back: 1 of 5",
+      "halted: 1 failed, 0 allowed (c)",
+      "a: set aside: the management server refused to drain it",
+      "c: its reboot was accepted, and it's down",
+      "d: not started: the campaign is halted",
+      "e: blocked: web needs 1 member and would have 0",
+    ]
   })
 }
 

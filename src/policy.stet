@@ -23,6 +23,8 @@ pub data Policy {
   max_wave: WaveSize? = none,
   // How long a machine that's back has to stay well, before it passes.
   soak_seconds: Count = 0,
+  // How many machines may be failed at once, if there's a limit.
+  max_failures: Count? = none,
 }
 
 pub Policy is Json { null_is_none = false }
@@ -50,7 +52,7 @@ test "only the minimums are required" {
   expect policy.minimums == Map.of_pairs([("db", 2), ("batch", 0)])
   expect policy.request_time() == 30s and policy.boot_time() == 10m
   expect policy.movable.is_empty() and not policy.server_checks_boot
-  expect policy.max_wave is none and policy.soak_time() == 0s
+  expect policy.max_wave is none and policy.max_failures is none and policy.soak_time() == 0s
 }
 
 test "a doubtful file is refused" {

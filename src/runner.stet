@@ -27,6 +27,7 @@ type Runner {
   screen: Screen,
   began: MonotonicTime,
   wave_count: Int = 0,
+  has_told_halt: Bool = false,
 }
 
 // Runs until every machine has passed, or nothing more can be done. Returns the campaign as it
@@ -79,7 +80,7 @@ fn Runner.sum_up(edit self) {
     has_succeeded(progress) or Runner.say_why_left(_, name) called
   }
 
-  @say(explain.tally(@situation.campaign))
+  for line in explain.standing(@situation) { @say(line) }
   for name, progress in copy @situation.campaign.machines {
     if not progress.is_done() { @say_why_left(name) }
   }
@@ -88,9 +89,13 @@ fn Runner.sum_up(edit self) {
 fn Runner.say_why_left(edit self, name: Text) {
   claim Runner.say called
 
+  watch = @pacing.watch(name)
   reason = explain.holdup(@situation, name) else {
-    setback = @pacing.watch(name).setbacks.last() else panic("it would be in a wave otherwise")
-    "set aside: {setback}"
+    if watch.is_set_aside() {
+      "set aside: {watch.setbacks[watch.setbacks.size - 1]}"
+    } else {
+      explain.not_started(@situation) else panic("it would be in a wave otherwise")
+    }
   }
 
   @say("{name}: {reason}")
@@ -147,6 +152,7 @@ fn Runner.take_turn(edit self) -> Step {
 
   // A wait is over only if it was over before the report was made, or that could miss its outcome.
   @pass(@pacing.soaked(@situation, asked_at))
+  @tell_of_halt()
   @pacing.follow(@situation.campaign, @now())
   step = steps.next_step(@situation, @pacing, asked_at)
   match step {
@@ -156,6 +162,7 @@ fn Runner.take_turn(edit self) -> Step {
     :send(name, :reboot) => @reboot(name, asked_at)
     :send(name, :undrain) => @undrain(name)
     :leave_wave(name, reason) => @leave_wave(name, reason)
+    :stand_down(name, reason) => @stand_down(name, reason)
     :let_go(name) => @let_go(name)
     :overdue(name) => @mark_overdue(name)
     :wait | :idle => {}
@@ -258,8 +265,15 @@ fn Runner.leave_wave(edit self, name: Str, reason: Str) {
   claim takes_no_drain(old @situation.campaign, @situation.campaign)
   claim forgets_no_request(old @situation.campaign, @situation.campaign)
 
-  @record(name, :leave_wave)
+  @stand_down(name, reason)
   @pacing.watch(name).setbacks.push(reason)
+}
+
+fn Runner.stand_down(edit self, name: Str, reason: Str) {
+  claim takes_no_drain(old @situation.campaign, @situation.campaign)
+  claim forgets_no_request(old @situation.campaign, @situation.campaign)
+
+  @record(name, :leave_wave)
   @say("{name}: left the wave: {reason}")
 }
 
@@ -270,6 +284,18 @@ fn Runner.mark_overdue(edit self, name: Text) {
   @situation.campaign.mark_overdue(name)
   store.save(@folder, @situation.campaign)
   @say("{name}: has failed: {explain.failure(:overdue)}")
+  @tell_of_halt()
+}
+
+// Says if a halt has begun or lifted.
+fn Runner.tell_of_halt(edit self) {
+  is_halted = @situation.is_halted()
+  if is_halted == @has_told_halt { return }
+  @has_told_halt = is_halted
+  @say(match explain.halt(@situation) {
+    some(line) => "the campaign is {line}"
+    none => "the halt has lifted"
+  })
 }
 
 fn Runner.note(edit self, name: Str, take request: Request, answer: Answer) {

@@ -2,6 +2,7 @@
 import ./campaign { Ailment, Campaign, holds_drain }
 import ./fleet { Machine, Report }
 import ./policy { Policy }
+import ./rollout { has_too_many_failures }
 
 // All that a decision is based on.
 pub data Situation { policy: Policy, campaign: Campaign, report: Report }
@@ -87,6 +88,8 @@ pub fn Situation.services_on(self, name: Str) -> List<Text> {
   services
 }
 
+// ## Machines that have rebooted
+
 // Returns none if the report shows the machine well.
 pub fn Situation.ailment(self, name: Str) -> Ailment? {
   progress = @campaign.machines.get(name) else panic("it's in the campaign")
@@ -105,6 +108,8 @@ pub fn Situation.soaking(self) -> List<Text> {
 }
 
 // ## What may go down
+
+pub fn Situation.is_halted(self) -> Bool { rollout.halt(@policy, @campaign) is not none }
 
 // Why a machine can't be rebooted now.
 pub type Obstacle =
@@ -208,10 +213,12 @@ pub fn Situation.may_reboot(self, name: Text) -> Bool {
     and @leadership_to_move(name) is none
     and @leadership_to_hold(name) is none
     and @obstacle(name, [name]) is none
+    and not @is_halted()
 }
 
 pub spec fn is_safe_to_reboot(situation: Situation, name: Text) -> Bool {
   is_available(situation, name)
+    and not has_too_many_failures(situation.policy, situation.campaign)
     and can_lose(situation, name, [name])
     and has_stepped_down(situation, name)
     and leads_none_in_wave(situation, name)
@@ -228,6 +235,7 @@ pub spec fn is_safe_to_reboot(situation: Situation, name: Text) -> Bool {
 // the report shows as drained, which may be someone else's doing.
 pub spec fn is_safe_to_drain(situation: Situation, name: Text) -> Bool {
   is_available(situation, name)
+    and not has_too_many_failures(situation.policy, situation.campaign)
     and can_lose(situation, name, [name])
     and has_stepped_down(situation, name)
     and situation.report.machines.get(name)?.drain == :in_service

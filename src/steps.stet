@@ -2,6 +2,7 @@
 // rules serve a first run, a resumed one, and a fleet that changes in the middle of a wave.
 import ./explain
 import ./pacing { Pacing, Request, Watch, max_tries }
+import ./rollout { has_too_many_failures }
 import ./safety {
   Situation, can_lose, is_available, is_drained_by_others, is_safe_to_drain, is_safe_to_reboot,
   is_safe_to_undrain,
@@ -12,10 +13,11 @@ pub type Step =
   | start_wave(List<Text>)
   | send(machine: Text, Request)
   | leave_wave(machine: Text, reason: Text)
-  | let_go(machine: Text)   // its drain is over, though no undrain was accepted
+  | stand_down(machine: Text, reason: Text)  // it leaves its wave, through no fault of its own
+  | let_go(machine: Text)  // its drain is over, though no undrain was accepted
   | overdue(machine: Text)  // it has failed, by not coming back in time
-  | wait                    // a machine is soaking, or is under way and still has time
-  | idle                    // every machine has passed or failed, or is blocked or set aside
+  | wait  // a machine is soaking, or is under way and still has time
+  | idle  // every machine has passed or failed, or can't be started
 
 // What has to be true for a step to be taken.
 spec fn is_allowed(situation: Situation, step: Step) -> Bool {
@@ -25,11 +27,12 @@ spec fn is_allowed(situation: Situation, step: Step) -> Bool {
     :send(name, :reboot) => is_safe_to_reboot(situation, name)
     :send(name, :undrain) => is_safe_to_undrain(situation, name)
     :send(name, :hand_over(_, _)) => is_available(situation, name)
+      and not has_too_many_failures(situation.policy, situation.campaign)
     :let_go(name) => is_safe_to_undrain(situation, name)
       and situation.report.machines.get(name)?.drain == :in_service
     :overdue(name) =>
       situation.campaign.stage(name) is some(:asked | :accepted | :booted | :recovering)
-    :leave_wave(_, _) | :wait | :idle => true
+    :leave_wave(_, _) | :stand_down(_, _) | :wait | :idle => true
   }
 }
 
@@ -64,6 +67,7 @@ pub fn next_step(situation: Situation, pacing: Pacing, now: Duration) -> Step {
   }
 
   if not is_wave_over { return :wait }
+  if situation.is_halted() { return :idle }
   candidates = situation.campaign.waiting().filter(name => not pacing.watch(name).is_set_aside())
   wave = waves.next_wave(situation, candidates)
   if wave.is_empty() { :idle } else { :start_wave(wave) }
@@ -110,6 +114,8 @@ fn undrain(situation: Situation, name: Text, watch: Watch, now: Duration) -> Ste
 fn prepare(situation: Situation, name: Text, watch: Watch, now: Duration) -> Step {
   proved require situation.campaign.stage(name) is some(:chosen | :draining)
   claim is_allowed(situation, result)
+
+  if situation.is_halted() { return :stand_down(name, "the campaign is halted") }
 
   // The rest of the wave already counts as down.
   if situation.obstacle(name, [name]) is some(found) {

@@ -196,3 +196,37 @@ test "a machine is found overdue before a request is made for any other" {
   trial.pacing.follow(trial.situation.campaign, 0s)
   expect trial.at(599s) == :send("a", :reboot) and trial.at(600s) == :overdue("b")
 }
+
+// Makes d fail, where no failure is allowed.
+fn Trial.halt(edit self) {
+  @situation.policy.max_failures = 0
+  for event in [Event.join_wave, :ask_drain, :ask_reboot, :reboot_accepted] {
+    @situation.campaign.record("d", event)
+  }
+
+  @situation.campaign.mark_overdue("d")
+  @pacing.follow(@situation.campaign, 0s)
+}
+
+test "a halt allows no wave, handover, drain or reboot" {
+  count = each(0..3)
+  events = [Event.join_wave, :ask_drain]
+  var trial = trial_of(each("a:db b:db c:db d:db", "a:db* b:db c:db d:db"), events[..count])
+  trial.halt()
+  expect trial.at(1h) == if count == 0 { :idle } else { :stand_down("a", "the campaign is halted") }
+}
+
+test "a halt allows no repeat of a reboot, so that machine fails too, and stays drained" {
+  var trial = trial_of("a:db b:db c:db d:db", [:join_wave, :ask_drain, :ask_reboot])
+  trial.situation.policy.server_checks_boot = true
+  trial.halt()
+  expect trial.at(629s) == :wait
+  trial.expect_overdue(630s)
+  expect trial.at(630s) == :idle
+}
+
+test "a machine that has rebooted is undrained during a halt" {
+  var trial = trial_of("a:db b:db c:db d:db", [:join_wave, :ask_drain, :ask_reboot])
+  trial.halt()
+  expect trial.with_a_on(8, 0s) == :send("a", :undrain)
+}

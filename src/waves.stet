@@ -61,8 +61,9 @@ pub fn next_wave(situation: Situation, candidates: [Text]) -> List<Text> {
 }
 
 // Returns the waves to come, supposing that each machine returns to the health that it has now. A
-// waiting machine that's in none of them has an obstacle.
+// waiting machine that's in none of them has an obstacle, unless the campaign is halted.
 pub fn forecast(situation: Situation) -> List<List<Text>> {
+  if situation.is_halted() { return [] }
   var waves = List<List<Text>>(), left = situation.campaign.waiting()
   loop {
     wave = next_wave(situation, left)
