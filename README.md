@@ -42,6 +42,7 @@ A machine that can't be rebooted is explained:
 | `boot_seconds` | 600 | How long it has to boot, and then to become healthy. |
 | `blocked_seconds` | 60 | How long to wait for blocked machines when there's nothing else to do. |
 | `max_wave` | no limit | The most machines in a wave. At least 1. |
+| `canaries` | 0 | How many machines must pass before the rest begin. |
 | `soak_seconds` | 0 | How long a machine that's back must stay well. |
 | `max_failures` | no limit | How many machines may be failed at once. |
 

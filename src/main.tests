@@ -99,13 +99,14 @@ test "the settings are checked before the server's address is needed" {
     (`"server_checks_boot": "yes"`, `services.json: "server_checks_boot": `),
     (`"server_checks_boot": 1`, `services.json: "server_checks_boot": `),
     (`"server_checks_boot": null`, `services.json: "server_checks_boot": `),
-    (`"max_wave": 1`, "MANAGER_URL isn't set"),
+    (`"max_wave": 1, "canaries": 0, "soak_seconds": 0, "max_failures": 0`, "MANAGER_URL isn't set"),
     (`"max_wave": 0`, `services.json: "max_wave": `),
     (`"max_wave": 1.5`, `services.json: "max_wave": `),
     (`"max_wave": null`, `services.json: "max_wave": `),
-    (`"soak_seconds": 0`, "MANAGER_URL isn't set"),
+    (`"canaries": -1`, `services.json: "canaries": `),
+    (`"canaries": 2, "soak_seconds": "5m"`, `services.json: "soak_seconds": `),
     (`"soak_seconds": -1`, `services.json: "soak_seconds": `),
-    (`"max_failures": 0`, "MANAGER_URL isn't set"),
+    (`"canaries": 1, "max_failures": -1`, `services.json: "max_failures": `),
     (`"max_failures": null`, `services.json: "max_failures": `),
   )
   services = `{"minimums": {"db": 2, "web": 1}, ` + setting + "}\n"
@@ -930,6 +931,57 @@ test "a halt leaves today's lines for machines that are blocked or set aside, wh
       "d: not started: the campaign is halted",
       "e: blocked: web needs 1 member and would have 0",
     ]
+  })
+}
+
+test "a canary that never boots halts the campaign, until it's back" {
+  with_six(
+    rules => rules = Policy { ..rules, canaries: 1, max_wave: 2 },
+    () => {
+      expect run_command("plan services.json")
+        == CommandResult { stdout: "wave 1: a\nwave 2: b c\nwave 3: d e\nwave 4: f\n" }
+
+      Peers.set_fault("a", :never_boots)
+      since = checkpoint()
+      standing: List<Text> = [
+        "rebooted and back: 0 of 6",
+        "halted: 1 failed, 0 allowed (a)",
+        "a: its reboot was accepted, and it's down",
+      ]
+      for run in [start_campaign(), status_of_campaign(), resume_campaign()] {
+        expect run.exit_code == 1 and summary(run) == standing + not_started("b c d e f")
+      }
+
+      expect since.outgoing_calls("POST").size == 2 and Peers.rebooted == ["a"]
+
+      Peers.set_fault("a", none)
+      run = resume_campaign()
+      expect run.exit_code == 0 and summary(run) == ["rebooted and back: 6 of 6"]
+      expect wave_lines(run) == ["wave 1: b c", "wave 2: d e", "wave 3: f"]
+      expect_all_done(6)
+    },
+  )
+}
+
+test "a canary that has passed once still counts after it fails" {
+  (canaries, rebooted) = each((1, 6), (2, 1))
+  with_six(
+    rules => rules = Policy { ..rules, canaries, max_wave: 1, max_failures: 1 },
+    () => {
+      process = start_command("start services.json campaign")
+      expect becomes_true(1m, () => process.stdout().contains("wave 2: b"))
+      Peers.set_fault("a", :dead)
+      expect process.wait_for_exit(10m) == 1
+      expect process.stdout().contains("halted: 1 failed, 0 allowed (a)") == (canaries == 2)
+      expect_all_done(rebooted)
+    },
+  )
+}
+
+test "a fleet that's smaller than its canaries is finished" {
+  with_these("a:db b:db", [("db", 0)], () => {
+    change_policy(rules => rules.canaries = each(3, Int.max_value()))
+    expect start_campaign().exit_code == 0
   })
 }
 

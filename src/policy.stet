@@ -21,6 +21,8 @@ pub data Policy {
   blocked_seconds: Seconds = 60,
   // The most machines in a wave, if there's a limit.
   max_wave: WaveSize? = none,
+  // How many machines have to pass before the rest begin.
+  canaries: Count = 0,
   // How long a machine that's back has to stay well, before it passes.
   soak_seconds: Count = 0,
   // How many machines may be failed at once, if there's a limit.
@@ -52,7 +54,8 @@ test "only the minimums are required" {
   expect policy.minimums == Map.of_pairs([("db", 2), ("batch", 0)])
   expect policy.request_time() == 30s and policy.boot_time() == 10m
   expect policy.movable.is_empty() and not policy.server_checks_boot
-  expect policy.max_wave is none and policy.max_failures is none and policy.soak_time() == 0s
+  expect policy.max_wave is none and policy.max_failures is none
+  expect policy.canaries == 0 and policy.soak_time() == 0s
 }
 
 test "a doubtful file is refused" {

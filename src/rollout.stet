@@ -1,12 +1,43 @@
 // The limits that stop a bad update early.
 import ./campaign { Campaign }
-import ./policy { Policy }
+import ./policy { Policy, WaveSize }
 
 // ## The rules, for claims
 
 pub spec fn has_too_many_failures(policy: Policy, campaign: Campaign) -> Bool {
   failed = campaign.machines.count((_, progress) => progress.failure is not none)
-  policy.max_failures is some(most) and failed > most
+  (policy.max_failures is some(most) and failed > most)
+    or (ever_passed(campaign) < policy.canaries and failed > 0)
+}
+
+pub spec fn ever_passed(campaign: Campaign) -> Int {
+  campaign.machines.count((_, progress) => progress.stage == :passed)
+}
+
+// A wave may be this large, once this many machines have passed.
+pub spec fn is_within_limits(policy: Policy, passed: Int, size: Int) -> Bool {
+  (if policy.max_wave is some(most) { size <= most })
+    and (if passed < policy.canaries { passed + size <= policy.canaries })
+}
+
+// ## The size of a wave
+
+// A machine that has failed since it passed still counts.
+pub fn passed_count(campaign: Campaign) -> Size {
+  claim result == ever_passed(campaign)
+
+  campaign.machines.count((_, progress) => progress.stage == :passed)
+}
+
+// Returns the most machines that a wave may hold, once this many have passed.
+pub fn wave_limit(policy: Policy, passed: Size) -> WaveSize? {
+  claim every size: Int {
+    is_within_limits(policy, passed, size) == if result is some(most) { size <= most }
+  }
+
+  if passed >= policy.canaries { return policy.max_wave }
+  needed = policy.canaries - passed
+  min(needed, policy.max_wave else needed)
 }
 
 // ## Halting
@@ -17,7 +48,7 @@ pub data Halt { failed: Int, allowed: Int }
 pub fn halt(policy: Policy, campaign: Campaign) -> Halt? {
   claim (result is not none) == has_too_many_failures(policy, campaign)
 
-  allowed = try policy.max_failures
+  allowed = if passed_count(campaign) < policy.canaries { 0 } else { try policy.max_failures }
   failed = campaign.machines.count((_, progress) => progress.failure is not none)
   if failed > allowed { Halt { failed, allowed } } else { none }
 }

@@ -2,7 +2,7 @@
 // rules serve a first run, a resumed one, and a fleet that changes in the middle of a wave.
 import ./explain
 import ./pacing { Pacing, Request, Watch, max_tries }
-import ./rollout { has_too_many_failures }
+import ./rollout { ever_passed, has_too_many_failures, is_within_limits }
 import ./safety {
   Situation, can_lose, is_available, is_drained_by_others, is_safe_to_drain, is_safe_to_reboot,
   is_safe_to_undrain,
@@ -22,7 +22,10 @@ pub type Step =
 // What has to be true for a step to be taken.
 spec fn is_allowed(situation: Situation, step: Step) -> Bool {
   match step {
-    :start_wave(wave) => every name in wave { can_lose(situation, name, wave) }
+    :start_wave(wave) => (every name in wave { can_lose(situation, name, wave) })
+      and is_within_limits(situation.policy, ever_passed(situation.campaign), wave.size)
+      and not has_too_many_failures(situation.policy, situation.campaign)
+      and is_last_wave_judged(situation)
     :send(name, :drain) => is_safe_to_drain(situation, name)
     :send(name, :reboot) => is_safe_to_reboot(situation, name)
     :send(name, :undrain) => is_safe_to_undrain(situation, name)
@@ -33,6 +36,14 @@ spec fn is_allowed(situation: Situation, step: Step) -> Bool {
     :overdue(name) =>
       situation.campaign.stage(name) is some(:asked | :accepted | :booted | :recovering)
     :leave_wave(_, _) | :stand_down(_, _) | :wait | :idle => true
+  }
+}
+
+// No machine is still on its way to a reboot, and each that may have had one has passed or failed.
+spec fn is_last_wave_judged(situation: Situation) -> Bool {
+  every _, progress in situation.campaign.machines {
+    progress.stage is not :chosen | :draining
+      and (progress.stage is :waiting | :releasing | :passed or progress.failure is not none)
   }
 }
 
@@ -69,7 +80,7 @@ pub fn next_step(situation: Situation, pacing: Pacing, now: Duration) -> Step {
   if not is_wave_over { return :wait }
   if situation.is_halted() { return :idle }
   candidates = situation.campaign.waiting().filter(name => not pacing.watch(name).is_set_aside())
-  wave = waves.next_wave(situation, candidates)
+  wave = waves.next_wave(situation, candidates, rollout.passed_count(situation.campaign))
   if wave.is_empty() { :idle } else { :start_wave(wave) }
 }
 

@@ -1,6 +1,7 @@
 // Groups the waiting machines into waves. A wave is formed only when its turn comes, from the
 // latest report, so a failure reshapes every later one.
 import ./policy { WaveSize }
+import ./rollout { is_within_limits }
 import ./safety { Situation, can_lose, is_available }
 
 // Returns machines that can all be down at once, trying the candidates in order.
@@ -54,21 +55,26 @@ fn by_urgency(situation: Situation, candidates: [Text]) -> List<Text> {
   ranked.sorted().map(((_, _, _, name)) => name)
 }
 
-pub fn next_wave(situation: Situation, candidates: [Text]) -> List<Text> {
+// Returns the wave to start once this many machines have passed.
+pub fn next_wave(situation: Situation, candidates: [Text], passed: Size) -> List<Text> {
   claim every name in result { can_lose(situation, name, result) }
+  claim is_within_limits(situation.policy, passed, result.size)
 
-  pack(situation, by_urgency(situation, candidates), situation.policy.max_wave)
+  pack(situation, by_urgency(situation, candidates), rollout.wave_limit(situation.policy, passed))
 }
 
-// Returns the waves to come, supposing that each machine returns to the health that it has now. A
-// waiting machine that's in none of them has an obstacle, unless the campaign is halted.
+// Returns the waves to come, supposing that each machine passes, and returns to the health that it
+// has now. A waiting machine that's in none of them has an obstacle, unless the campaign is halted.
 pub fn forecast(situation: Situation) -> List<List<Text>> {
   if situation.is_halted() { return [] }
   var waves = List<List<Text>>(), left = situation.campaign.waiting()
+  var passed =
+    situation.campaign.machines.count((_, progress) => progress.stage is not :waiting | :releasing)
   loop {
-    wave = next_wave(situation, left)
+    wave = next_wave(situation, left, passed)
     if wave.is_empty() { return waves }
     left.retain(name => not wave.has(name))
+    passed += wave.size
     waves.push(wave)
   }
 }

@@ -1,3 +1,4 @@
+import ./campaign { Event }
 import ./samples { change_machine, situation_of }
 
 test "machines share a wave as far as the minimums allow, and a leader goes last" {
@@ -24,6 +25,21 @@ test "max_wave limits each wave, and a blocked machine doesn't use up a place" {
   expect forecast(situation) == [["a", "d"], ["b", "e"], ["c", "f"]]
 }
 
+test "waves hold no more than the canaries still needed, supposing that every machine passes" {
+  var situation = situation_of("a:web b:web c:web d:web e:web f:web g:web", [("web", 0)])
+  situation.policy.canaries = 3
+  expect forecast(situation) == [["a", "b", "c"], ["d", "e", "f", "g"]]
+
+  situation.policy.max_wave = 2
+  expect forecast(situation) == [["a", "b"], ["c"], ["d", "e"], ["f", "g"]]
+
+  for event in [Event.join_wave, :ask_drain] { situation.campaign.record("a", event) }
+  expect forecast(situation) == [["b", "c"], ["d", "e"], ["f", "g"]]
+
+  situation.campaign.record("a", :leave_wave)
+  expect forecast(situation) == [["b", "c"], ["d"], ["e", "f"], ["g"]]
+}
+
 test "an empty fleet has no waves" { expect forecast(situation_of("", [])).is_empty() }
 
 type Small = Int where 0 <= it <= 3
@@ -36,6 +52,7 @@ test "every machine that can go gets one wave, and no wave breaks a minimum" (
   drawn: [Drawn; 7],
   minimums: [Small; 3],
   max_wave: Limit?,
+  canaries: Small,
 ) {
   var situation = situation_of("0 1 2 3 4 5 6", [0, 1, 2].map(s => ("s{s}", Size(minimums[s]))))
   for i, machine in drawn {
@@ -50,7 +67,14 @@ test "every machine that can go gets one wave, and no wave breaks a minimum" (
   }
 
   situation.policy.max_wave = max_wave.map(most => most)
+  situation.policy.canaries = canaries
   waves = forecast(situation)
+  var started = 0
+  for wave in waves {
+    expect started >= canaries or started + wave.size <= canaries
+    started += wave.size
+  }
+
   if max_wave is some(most) { expect waves.all(wave => wave.size <= most) }
   for i, machine in drawn {
     can_go = machine.is_up and is_spared(drawn, minimums, i, ["{i}"])
