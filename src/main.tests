@@ -978,6 +978,25 @@ test "a canary that has passed once still counts after it fails" {
   )
 }
 
+test "a wave that was begun without limits sheds machines when it's resumed with them" {
+  with_six(
+    _ => {},
+    () => {
+      process = start_command("start services.json campaign")
+      expect becomes_true(1m, () => process.stdout().contains("e: drain accepted"))
+      process.signal(:kill)
+
+      (canaries, rebooted) = each((1, 1), (0, 2))
+      change_policy(rules => rules = Policy { ..rules, canaries, max_wave: 2, max_failures: 0 })
+      for name in "a b c d e f".words() { Peers.set_fault(name, :never_recovers) }
+      run = resume_campaign()
+      expect run.exit_code == 1
+        and run.stdout.contains("a: left the wave: the wave is over its limit")
+      expect_all_done(rebooted)
+    },
+  )
+}
+
 test "a fleet that's smaller than its canaries is finished" {
   with_these("a:db b:db", [("db", 0)], () => {
     change_policy(rules => rules.canaries = each(3, Int.max_value()))

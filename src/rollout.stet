@@ -20,6 +20,16 @@ pub spec fn is_within_limits(policy: Policy, passed: Int, size: Int) -> Bool {
     and (if passed < policy.canaries { passed + size <= policy.canaries })
 }
 
+// The machines that are in a wave or have rebooted, and have neither passed nor failed, are no more
+// than one wave may hold.
+pub spec fn is_wave_within_limits(policy: Policy, campaign: Campaign) -> Bool {
+  size = campaign.machines.count(
+    (_, progress) => progress.stage is not :waiting | :releasing | :passed
+      and progress.failure is none
+  )
+  is_within_limits(policy, ever_passed(campaign), size)
+}
+
 // ## The size of a wave
 
 // A machine that has failed since it passed still counts.
@@ -38,6 +48,19 @@ pub fn wave_limit(policy: Policy, passed: Size) -> WaveSize? {
   if passed >= policy.canaries { return policy.max_wave }
   needed = policy.canaries - passed
   min(needed, policy.max_wave else needed)
+}
+
+// Whether the current wave is over its limit, as it can be if the services file has changed. Every
+// machine that's on its way to passing or failing takes up a place.
+pub fn is_wave_too_large(policy: Policy, campaign: Campaign) -> Bool {
+  claim result == not is_wave_within_limits(policy, campaign)
+
+  limit = wave_limit(policy, passed_count(campaign)) else return false
+  size = campaign.machines.count(
+    (_, progress) => progress.stage is not :waiting | :releasing | :passed
+      and progress.failure is none
+  )
+  size > limit
 }
 
 // ## Halting

@@ -2,7 +2,7 @@
 // rules serve a first run, a resumed one, and a fleet that changes in the middle of a wave.
 import ./explain
 import ./pacing { Pacing, Request, Watch, max_tries }
-import ./rollout { ever_passed, has_too_many_failures, is_within_limits }
+import ./rollout { ever_passed, has_too_many_failures, is_wave_within_limits, is_within_limits }
 import ./safety {
   Situation, can_lose, is_available, is_drained_by_others, is_safe_to_drain, is_safe_to_reboot,
   is_safe_to_undrain,
@@ -59,6 +59,11 @@ spec fn is_patient(situation: Situation, name: Text, watch: Watch, now: Duration
 pub fn next_step(situation: Situation, pacing: Pacing, now: Duration) -> Step {
   claim is_allowed(situation, result)
   claim if result is :send(name, :reboot) { is_patient(situation, name, pacing.watch(name), now) }
+
+  // Even after the services file has changed, a wave that's too large gets no further.
+  claim if result is :send(name, :drain | :reboot) and situation.campaign.stage(name) != :asked {
+    is_wave_within_limits(situation.policy, situation.campaign)
+  }
 
   // No request at all is made for a machine that someone else has drained.
   claim if result is :send(name, _) { not is_drained_by_others(situation, name) }
@@ -127,6 +132,9 @@ fn prepare(situation: Situation, name: Text, watch: Watch, now: Duration) -> Ste
   claim is_allowed(situation, result)
 
   if situation.is_halted() { return :stand_down(name, "the campaign is halted") }
+  if rollout.is_wave_too_large(situation.policy, situation.campaign) {
+    return :stand_down(name, "the wave is over its limit")
+  }
 
   // The rest of the wave already counts as down.
   if situation.obstacle(name, [name]) is some(found) {
