@@ -13,6 +13,7 @@ const healthy_after = 12s
 const drains_after = 2s
 const relisted_after = 3s  // how long a terse server takes to list members after an undrain
 const lingers_for = 12s    // longer than a request takes, and well within the time for a boot
+const dies_after = 15s     // just after it's back
 
 const no_response = 0  // as a status
 
@@ -39,7 +40,12 @@ data Host {
   is_drained_by_hand: Bool = false,
   undrained_at: MonotonicTime? = none,
   rebooted_at: MonotonicTime? = none,
-  restarts: Int = 0,  // since its reboot
+  dies_soon: Bool = false,  // after its reboot
+  restarts: Int = 0,        // since its reboot
+}
+
+fn Host.is_dead(self, now: MonotonicTime) -> Bool {
+  @fault == :dead or (@dies_soon and @rebooted_at is some(at) and now >= at + dies_after)
 }
 
 fn Host.seen(self, now: MonotonicTime) -> Machine {
@@ -56,7 +62,7 @@ fn Host.seen(self, now: MonotonicTime) -> Machine {
   if @rebooted_at is some(at) and now >= at + looks_up_for {
     seen.is_up = now >= at + boots_after and @fault != :never_boots
     if seen.is_up { seen.boot = 8 + @restarts }
-    if @fault == :dead { seen.is_up = false }
+    if @is_dead(now) { seen.is_up = false }
     if now < at + healthy_after { health = :unknown }
     if @fault == :never_recovers { health = :unhealthy }
   }
@@ -76,7 +82,7 @@ fn Host.seen_tersely(self, now: MonotonicTime) -> Machine? {
 
 // The truth, which the report lags behind.
 fn Host.is_working(self, now: MonotonicTime) -> Bool {
-  if @fault == :dead or @drained_at is not none { return false }
+  if @is_dead(now) or @drained_at is not none { return false }
   at = @rebooted_at else return true
   now >= at + healthy_after and @fault is not some(:never_boots | :never_recovers)
 }
@@ -104,6 +110,10 @@ pub fn FakeManager.set_up(edit self, layout: Str, minimums: [(Text, Size)]) {
 
 pub fn FakeManager.set_fault(edit self, name: Str, fault: Fault?) {
   find(edit @hosts, name).fault = fault
+}
+
+pub fn FakeManager.die_after_reboot(edit self, name: Str) {
+  find(edit @hosts, name).dies_soon = true
 }
 
 pub fn FakeManager.delay_reports(edit self, delay: Duration) { @report_delay = delay }

@@ -1048,11 +1048,101 @@ test "any small fleet is rebooted safely, and every machine that's left is expla
   })
 }
 
+type Outcome = good | never_boots | dies_soon
+type Limit = Int where 1 <= it <= 3
+type ShortLifetime = Int where 1 <= it <= 40
+data Limits { max_wave: Limit?, canaries: Few, max_failures: Few? }
+
+// How far the ticket lets an update get, in a fleet whose minimums are no obstacle.
+data Spread { passed: Int = 0, failed: List<Text> = [], allowed: Int? = none }
+
+fn spread_of(outcomes: [Outcome], limits: Limits) -> Spread {
+  var spread = Spread {}, next = 0
+  loop {
+    needed = limits.canaries - spread.passed
+    allowed: Int? = if needed > 0 { 0 } else { limits.max_failures.map(most => Int(most)) }
+    if allowed is some(most) and spread.failed.size > most { return Spread { ..spread, allowed } }
+    if next == outcomes.size { return spread }
+
+    var size = outcomes.size - next
+    if limits.max_wave is some(most) { size = min(size, most) }
+    if needed > 0 { size = min(size, needed) }
+    for i in next..next + size {
+      if outcomes[i] == :good { spread.passed += 1 } else { spread.failed.push("m{i}") }
+    }
+
+    next += size
+  }
+}
+
+test "a bad update gets just as far as the limits allow, however the command is killed" (
+  outcomes: [Outcome; 5],
+  limits: Limits,
+  kills: [ShortLifetime?; 2],
+) {
+  set_time_limit(120s)
+  with_these("m0:web m1:web m2:web m3:web m4:web", [("web", 0)], () => {
+    change_policy(rules => {
+      rules.max_wave = limits.max_wave.map(most => most)
+      rules.canaries = limits.canaries
+      rules.max_failures = limits.max_failures.map(most => most)
+      rules.soak_seconds = 5
+      rules.boot_seconds = 12
+    })
+
+    for i, outcome in outcomes {
+      if outcome == :never_boots { Peers.set_fault("m{i}", :never_boots) }
+      if outcome == :dies_soon { Peers.die_after_reboot("m{i}") }
+    }
+
+    for lifetime in kills {
+      if lifetime is some(seconds) { run_until_killed(1s * seconds) }
+    }
+
+    run = finish_campaign()
+
+    Spread { passed, failed, allowed } = spread_of(outcomes, limits)
+    var expected: List<Text> = ["rebooted and back: {passed} of 5"]
+    if allowed is some(most) {
+      expected.push("halted: {failed.size} failed, {most} allowed ({failed.join(" ")})")
+    }
+
+    expect summary(run).filter(line => not line.starts_with("m")) == expected
+    expect Peers.rebooted.size == passed + failed.size
+    expect run.exit_code == if passed == 5 { 0 } else { 1 }
+  })
+}
+
 // ## A server, a network and a disk that fail
 
 // Does what the administrator would, once the trouble is over.
 fn finish_campaign() -> CommandResult {
   if read_file("campaign/campaign.json") is none { start_campaign() } else { resume_campaign() }
+}
+
+fn run_until_killed(lifetime: Duration) {
+  command = if read_file("campaign/campaign.json") is none { "start" } else { "resume" }
+  process = start_command("{command} services.json campaign")
+  wait(lifetime)
+  process.signal(:kill)
+  _ = process.wait_for_exit(1s)
+}
+
+test "whatever fails, a canary that dies in its soak keeps every other machine untouched" {
+  set_time_limit(120s)
+  with_these("a:db b:db", [("db", 0)], () => {
+    change_policy(rules => rules = Policy {
+      ..rules,
+      canaries: 1,
+      soak_seconds: 5,
+      boot_seconds: 10,
+    })
+
+    for name in ["a", "b"] { Peers.die_after_reboot(name) }
+    _ = simulate(() => start_campaign())
+    expect summary(finish_campaign())[1].starts_with("halted: 1 failed, 0 allowed")
+    expect Peers.reboots_asked_at.size <= 1
+  })
 }
 
 test "whatever fails, each machine is rebooted once and no minimum is broken" {
@@ -1086,13 +1176,7 @@ test "a campaign gets through a flaky server and repeated kills" (kills: [Lifeti
   with_these("a:db*,web b:db c:db,web*", [("db", 2), ("web", 1)], () => {
     change_policy(rules => rules.server_checks_boot = true)
     set_peer("manager", :flaky(30))
-    for seconds in kills {
-      command = if read_file("campaign/campaign.json") is none { "start" } else { "resume" }
-      process = start_command("{command} services.json campaign")
-      wait(1s * seconds)
-      process.signal(:kill)
-      _ = process.wait_for_exit(1s)
-    }
+    for seconds in kills { run_until_killed(1s * seconds) }
 
     set_peer("manager", :ok)
     expect finish_campaign().exit_code == 0
