@@ -258,6 +258,11 @@ pub fn Campaign.record(edit self, name: Str, event: Event) {
 }
 
 pub fn Campaign.mark_overdue(edit self, name: Str) {
+  claim @machines.get(name)?.failure == :overdue
+  claim every other, was in old @machines {
+    @machines.get(other) is some(now) and keeps_verdict(was, now)
+  }
+
   edit progress = @machines.get(name) else panic("it's in the campaign")
   progress.failure = :overdue
 }
@@ -265,6 +270,9 @@ pub fn Campaign.mark_overdue(edit self, name: Str) {
 // Only this makes a machine pass, or ends its failure.
 pub fn Campaign.pass(edit self, name: Str) {
   require @stage(name) is some(:soaking | :passed)
+  claim every other: Text {
+    other == name or @machines.get(other) == (old @machines).get(other)
+  }
 
   edit progress = @machines.get(name) else panic("it has a stage")
   progress.stage = :passed
@@ -309,7 +317,7 @@ pub fn Campaign.observe(edit self, report: Report, movable: [Text]) {
   }
 }
 
-spec fn is_well(was: Progress, seen: Machine, movable: [Text]) -> Bool {
+pub spec fn is_well(was: Progress, seen: Machine, movable: [Text]) -> Bool {
   seen.boot > was.boot
     and seen.is_up
     and seen.drain == :in_service

@@ -23,6 +23,9 @@ claim never uses Manager.undrain except [runner.Runner.undrain]
 claim never uses runner.Runner.drain except [runner.Runner.take_turn]
 claim never uses runner.Runner.reboot except [runner.Runner.take_turn]
 
+// In a run, a machine passes only by the runner's check of its soak.
+claim never uses Campaign.pass except [runner.Runner.pass, status]
+
 // A campaign with no machines would be a success with nothing done, so none is planned or begun.
 claim before Campaign.new(report) { not report.machines.is_empty() }
 
@@ -124,6 +127,7 @@ fn plan(services: cli.File) -> u8 {
 // This takes no lock and saves nothing, so it works beside a running campaign.
 fn status(services: cli.File, folder: Path) -> u8 {
   claim if succeeds and result == 0 { has_saved_campaign_passed() }
+  claim before Campaign.pass(_, _) { last read_policy returned file and file.soak_seconds == 0 }
 
   rules = read_policy(services)
   var campaign = load_campaign(folder)

@@ -3,7 +3,7 @@
 import ./campaign { Campaign, Stage }
 import ./fleet { Report }
 import ./policy { Policy }
-import ./safety { Situation }
+import ./safety { Situation, is_back_and_well }
 
 // How often a run tries something before it gives up on it.
 pub const max_tries = 3
@@ -82,6 +82,13 @@ pub fn Pacing.follow_soaks(edit self, situation: Situation, outage: Duration, no
 
 // Returns the machines that pass, by a report that was asked for at `now`.
 pub fn Pacing.soaked(self, situation: Situation, now: Duration) -> List<Text> {
+  claim every name in result { is_back_and_well(situation, name) }
+  claim every name in result {
+    soak_time = Duration.from_seconds(situation.policy.soak_seconds)
+    situation.policy.soak_seconds == 0
+      or (@watches.get(name)?.soak is some(soak) and now >= soak.since + soak_time)
+  }
+
   situation.soaking().filter(name => @watch(name).has_soaked(situation.policy, now))
 }
 

@@ -8,7 +8,9 @@ import ./fleet { Report }
 import ./manager { Answer, Manager, NoReport }
 import ./pacing { Pacing, Request }
 import ./policy { Policy }
-import ./safety { Situation, is_safe_to_drain, is_safe_to_reboot, is_safe_to_undrain }
+import ./safety {
+  Situation, is_back_and_well, is_safe_to_drain, is_safe_to_reboot, is_safe_to_undrain,
+}
 import ./screen { Screen }
 import ./steps { Step }
 import ./store
@@ -152,6 +154,7 @@ fn Runner.take_turn(edit self) -> Step {
 
   // A wait is over only if it was over before the report was made, or that could miss its outcome.
   @pass(@pacing.soaked(@situation, asked_at))
+  prove forgets_no_request(old @situation.campaign, @situation.campaign)
   @tell_of_halt()
   @pacing.follow(@situation.campaign, @now())
   step = steps.next_step(@situation, @pacing, asked_at)
@@ -216,6 +219,11 @@ fn Runner.wait_for_report(edit self) -> (Report, Duration) {
 }
 
 fn Runner.observe(edit self, take report: Report) {
+  // A failure is saved before anything else is done.
+  claim if succeeds and @situation.campaign != old @situation.campaign {
+    last store.save(_, saved) returned _ and saved == @situation.campaign
+  }
+
   claim takes_no_drain(old @situation.campaign, @situation.campaign)
   claim forgets_no_request(old @situation.campaign, @situation.campaign)
 
@@ -232,6 +240,8 @@ fn Runner.observe(edit self, take report: Report) {
 }
 
 fn Runner.pass(edit self, names: [Text]) {
+  proved require every name in names { is_back_and_well(@situation, name) }
+  claim before Campaign.pass(_, name) { names.has(name) }
   claim takes_no_drain(old @situation.campaign, @situation.campaign)
   claim forgets_no_request(old @situation.campaign, @situation.campaign)
 
@@ -278,6 +288,10 @@ fn Runner.stand_down(edit self, name: Str, reason: Str) {
 }
 
 fn Runner.mark_overdue(edit self, name: Text) {
+  claim if succeeds {
+    last store.save(_, saved) returned _ and saved == @situation.campaign
+  }
+
   claim takes_no_drain(old @situation.campaign, @situation.campaign)
   claim forgets_no_request(old @situation.campaign, @situation.campaign)
 

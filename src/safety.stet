@@ -1,5 +1,5 @@
 // Which members can be counted on, and so which machines may go down.
-import ./campaign { Ailment, Campaign, holds_drain }
+import ./campaign { Ailment, Campaign, holds_drain, is_well }
 import ./fleet { Machine, Report }
 import ./policy { Policy }
 import ./rollout { has_too_many_failures }
@@ -97,6 +97,13 @@ pub fn Situation.ailment(self, name: Str) -> Ailment? {
   progress.ailment(seen, @policy.movable)
 }
 
+pub spec fn is_back_and_well(situation: Situation, name: Text) -> Bool {
+  situation.campaign.machines.get(name) is some(progress)
+    and progress.stage is :soaking | :passed
+    and situation.report.machines.get(name) is some(seen)
+    and is_well(progress, seen, situation.policy.movable)
+}
+
 // Whether the machine is back and well, and has yet to pass, or to pass afresh.
 pub fn Situation.is_soaking(self, name: Str) -> Bool {
   progress = @campaign.machines.get(name) else return false
@@ -104,6 +111,8 @@ pub fn Situation.is_soaking(self, name: Str) -> Bool {
 }
 
 pub fn Situation.soaking(self) -> List<Text> {
+  claim every name in result { is_back_and_well(self, name) }
+
   @campaign.machines.keys().filter(name => @is_soaking(name))
 }
 

@@ -1,7 +1,9 @@
 // Chooses the one thing to do next. Each request is chosen from a report of its own, so the same
 // rules serve a first run, a resumed one, and a fleet that changes in the middle of a wave.
+import ./campaign { Progress }
 import ./explain
 import ./pacing { Pacing, Request, Watch, max_tries }
+import ./policy { Policy }
 import ./rollout { ever_passed, has_too_many_failures, is_wave_within_limits, is_within_limits }
 import ./safety {
   Situation, can_lose, is_available, is_drained_by_others, is_safe_to_drain, is_safe_to_reboot,
@@ -25,7 +27,7 @@ spec fn is_allowed(situation: Situation, step: Step) -> Bool {
     :start_wave(wave) => (every name in wave { can_lose(situation, name, wave) })
       and is_within_limits(situation.policy, ever_passed(situation.campaign), wave.size)
       and not has_too_many_failures(situation.policy, situation.campaign)
-      and is_last_wave_judged(situation)
+      and every _, progress in situation.campaign.machines { is_judged(progress) }
     :send(name, :drain) => is_safe_to_drain(situation, name)
     :send(name, :reboot) => is_safe_to_reboot(situation, name)
     :send(name, :undrain) => is_safe_to_undrain(situation, name)
@@ -39,12 +41,10 @@ spec fn is_allowed(situation: Situation, step: Step) -> Bool {
   }
 }
 
-// No machine is still on its way to a reboot, and each that may have had one has passed or failed.
-spec fn is_last_wave_judged(situation: Situation) -> Bool {
-  every _, progress in situation.campaign.machines {
-    progress.stage is not :chosen | :draining
-      and (progress.stage is :waiting | :releasing | :passed or progress.failure is not none)
-  }
+// The machine isn't on its way to a reboot, and if it may have had one, it has passed or failed.
+spec fn is_judged(progress: Progress) -> Bool {
+  progress.stage is not :chosen | :draining
+    and (progress.stage is :waiting | :releasing | :passed or progress.failure is not none)
 }
 
 // A reboot is asked for again only when the last request has had all its time to be carried out and
@@ -56,6 +56,13 @@ spec fn is_patient(situation: Situation, name: Text, watch: Watch, now: Duration
   if situation.campaign.stage(name) == :asked { now >= asked_at + request_time + boot_time }
 }
 
+// An accepted reboot, or the recovery after one, has had all its time.
+spec fn is_overdue(policy: Policy, watch: Watch, now: Duration) -> Bool {
+  watch.stage is :accepted | :recovering
+    and now >= watch.quiet_until
+    and now >= watch.since + Duration.from_seconds(policy.boot_seconds)
+}
+
 pub fn next_step(situation: Situation, pacing: Pacing, now: Duration) -> Step {
   claim is_allowed(situation, result)
   claim if result is :send(name, :reboot) { is_patient(situation, name, pacing.watch(name), now) }
@@ -65,11 +72,24 @@ pub fn next_step(situation: Situation, pacing: Pacing, now: Duration) -> Step {
     is_wave_within_limits(situation.policy, situation.campaign)
   }
 
+  // No request or wave comes before a failure that's due, which might rule it out.
+  claim result is :overdue(_) or every name, progress in situation.campaign.machines {
+    if progress.stage is :accepted | :recovering and progress.failure is none {
+      not is_overdue(situation.policy, pacing.watch(name), now)
+    }
+  }
+
   // No request at all is made for a machine that someone else has drained.
   claim if result is :send(name, _) { not is_drained_by_others(situation, name) }
 
   // This comes before any request, which a failure may rule out.
   for name, progress in situation.campaign.machines {
+    invariant every other, checked in situation.campaign.machines {
+      if not _rest.has(other) and checked.stage.is_due_back() and checked.failure is none {
+        step_for(situation, other, pacing.watch(other), now) is not :idle
+      }
+    }
+
     is_expected = progress.stage.is_due_back() and progress.failure is none
     if is_expected and step_for(situation, name, pacing.watch(name), now) is :idle {
       return :overdue(name)
@@ -78,6 +98,10 @@ pub fn next_step(situation: Situation, pacing: Pacing, now: Duration) -> Step {
 
   var is_wave_over = true
   for name, _ in situation.campaign.machines {
+    invariant every other, checked in situation.campaign.machines {
+      if is_wave_over and not _rest.has(other) { is_judged(checked) }
+    }
+
     step = step_for(situation, name, pacing.watch(name), now)
     if step is :wait { is_wave_over = false } else if step is not :idle { return step }
   }
@@ -93,6 +117,11 @@ fn step_for(situation: Situation, name: Text, watch: Watch, now: Duration) -> St
   claim is_allowed(situation, result)
   claim if result is :send(machine, :reboot) {
     machine == name and is_patient(situation, name, watch, now)
+  }
+
+  claim if result is :idle {
+    situation.campaign.machines.get(name) is some(idle)
+      and (idle.stage.is_due_back() or is_judged(idle))
   }
 
   progress = situation.campaign.machines.get(name) else panic("it's in the campaign")
