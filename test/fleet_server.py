@@ -11,6 +11,7 @@ import time
 
 BOOTS_AFTER = 0.5  # seconds
 HEALTHY_AFTER = 1.0
+DIES_AFTER = 4.0
 
 
 class Fleet:
@@ -25,6 +26,7 @@ class Fleet:
         self.rebooted_at = {}
         self.loses_reply = set()  # machines whose reboot gets no response
         self.terse = set()  # machines that are unlisted while down, and list only healthy members
+        self.dying = set()  # machines that go down soon after their reboot
         self.movable = []  # services whose members a drain moves to another machine
         self.move_count = 0
         self.broken_rules = []
@@ -32,8 +34,11 @@ class Fleet:
     def has_had(self, name, seconds):
         return name not in self.rebooted_at or time.monotonic() >= self.rebooted_at[name] + seconds
 
+    def is_dead(self, name):
+        return name in self.dying and name in self.rebooted_at and self.has_had(name, DIES_AFTER)
+
     def is_working(self, name):
-        return name not in self.drained and self.has_had(name, HEALTHY_AFTER)
+        return name not in self.drained and self.has_had(name, HEALTHY_AFTER) and not self.is_dead(name)
 
     def machine(self, name):
         is_up = self.has_had(name, BOOTS_AFTER)
@@ -41,7 +46,7 @@ class Fleet:
         is_idle = name in self.terse and not self.is_working(name)
         return {
             "boot": 8 if is_up and name in self.rebooted_at else 7,
-            "is_up": is_up,
+            "is_up": is_up and not self.is_dead(name),
             "drain": "drained" if name in self.drained else "in_service",
             "services": {} if is_idle else {service: health for service in self.hosts[name]},
         }
