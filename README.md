@@ -3,6 +3,7 @@
 Reboots a fleet in waves, while every service keeps enough members running. For each machine it
 hands leadership elsewhere, drains it, reboots it, undrains it and waits for its services to be
 healthy. Each wave is formed from the fleet's health at that moment, so a failure reshapes the rest.
+Canaries, a soak and a limit on failures can stop a bad update early.
 
 ## Try it
 
@@ -25,7 +26,7 @@ A machine that can't be rebooted is explained:
 
 | Exit code | Meaning |
 |-|-|
-| 0 | Every machine is back. For `plan`, none is blocked. |
+| 0 | Every machine has passed, and none is failed. For `plan`, none is blocked. |
 | 1 | Some machines are left, or for `plan`, blocked. |
 | 2 | It couldn't begin: a bad file, setting or folder, no machines for `plan` or `start`, or the campaign is already running. |
 | 3 | The server gave no report, or the campaign couldn't be saved. |
@@ -47,6 +48,41 @@ A machine that can't be rebooted is explained:
 | `max_failures` | no limit | How many machines may be failed at once. |
 
 `resume` and `status` go by the file as it then is, so you can change it during a campaign.
+
+### Stopping a bad update early
+
+For a kernel update, start from these settings. Make the soak longer than a bad kernel might take to
+show itself, and well above `blocked_seconds`.
+
+    {"minimums": {"db": 2, "web": 1},
+     "canaries": 2, "max_wave": 10, "soak_seconds": 600, "max_failures": 1}
+
+A machine is *well* when it has rebooted, is up and in service, and has all of its members healthy.
+It's *back* when it's first well, and *passes* once reports have shown it well, on one boot counter,
+for `soak_seconds`. The next wave and the run's end wait for that. `resume` starts unfinished soaks
+afresh. The tally counts the machines that have passed and aren't failed.
+
+A machine *fails* if it's overdue after a reboot, or after an unanswered request that isn't about to
+be repeated. It also fails if it has been back, and a report shows it not well or restarted. That
+includes a member that moves to it and isn't healthy yet. One that has passed is excused while
+someone else has it drained. A failed machine stays failed until it passes afresh, and isn't rebooted
+a second time. A run waits for its fresh soak only once.
+
+Until `canaries` machines have each passed once, no failure is allowed, and a wave holds no more
+machines than are still needed. While more machines are failed than allowed, the campaign is
+*halted*. It requests no handover, drain or reboot, and undrains the machines that certainly haven't
+been rebooted. If the halt doesn't lift within `blocked_seconds` of its last work, the run ends:
+
+    rebooted and back: 1 of 3
+    halted: 1 failed, 0 allowed (a)
+    a: it was back, but it's down
+    c: not started: the campaign is halted
+
+To carry on after a halt, do one of these, and then run `resume`:
+- Mend the failed machines. You may restart them by hand. Each soaks afresh, and the halt lifts when
+  enough have passed.
+- To go on without them, raise `max_failures`. If the canaries haven't all passed, also lower
+  `canaries` to the number that have. The run exits with 1 for as long as any machine is failed.
 
 ### A member that drops out of the report
 
@@ -92,10 +128,11 @@ and a member is `healthy`, `unhealthy` or `unknown`.
     a: its reboot request went unanswered, and its boot counter hasn't gone up
 
 The machine stays drained and counts as down until its boot counter goes up. After `request_seconds`
-plus `boot_seconds` it's overdue, and the others go on as far as the minimums allow. With
-`server_checks_boot`, the request is then repeated if the machine is still up on its old counter.
-Without it, the request is never sent again, even by `resume`. A run that's killed just as it's about
-to send a reboot leaves its machine in the same way. To finish such a machine:
+plus `boot_seconds` it's overdue. With `server_checks_boot`, the request is then repeated if the
+machine is still up on its old counter, and the campaign isn't halted. Otherwise the machine has
+failed, and the others go on as far as the minimums and the limit on failures allow. Without
+`server_checks_boot`, the request is never sent again, even by `resume`. A run that's killed just as
+it's about to send a reboot leaves its machine in the same way. To finish such a machine:
 
 1. Find out from the management server whether it, or a proxy before it, still holds the request. If
    so, let it go ahead or cancel it. Leave the machine drained meanwhile, since it may go down.
@@ -103,13 +140,14 @@ to send a reboot leaves its machine in the same way. To finish such a machine:
    hand. Look at `status` first: its line for the machine names any service that can't spare it.
 3. Run `resume`, which sees the higher counter, undrains the machine and carries on.
 
-If your server does check `boot`, set `server_checks_boot` and `resume` instead.
+If your server does check `boot`, set `server_checks_boot` and `resume` instead. If this failure has
+halted the campaign, you also have to allow it, as above.
 
 ## What's proved
 
 These take the server's reports as true. A member *counts* unless its machine is down, drained,
 unlisted or on an unexpected boot counter, it isn't known to be healthy, or the campaign has started
-on its machine and that isn't back.
+on its machine and that has yet to be back.
 
 **Minimums**
 - A drain or a reboot is requested only if, by the latest report, every service on the machine keeps
@@ -137,6 +175,21 @@ on its machine and that isn't back.
 - A noted member stops blocking its machine only if it's movable, a report has shown the machine up
   and in service without it, and none has listed it there since.
 
+**Stopping a bad update**
+- No drain or reboot is requested, and no handover or wave is chosen, while the campaign has more
+  machines marked as failed than the services file allows.
+- A wave is chosen only if it keeps to `max_wave` and the canaries still needed, and every machine
+  that may have rebooted has passed or failed. No drain or first reboot is chosen while more machines
+  than that are on their way to passing or failing.
+- A report that the campaign takes in fails a machine just when that has been back, and is unlisted,
+  not well or on a higher counter than the last one noted, unless it has passed, isn't failed and is
+  shown drained or draining. Only passing ends a failure. A run saves a failure when it finds it.
+- A machine whose accepted reboot or recovery is overdue, by the times that the run has noted, is
+  failed before any other step is chosen. The other ways of being overdue are only tested.
+- In a run, a machine passes only if it has been back and the latest report shows it well. It's
+  chosen to pass only once `soak_seconds` have gone by since the time noted for its soak. Noting that
+  time, and starting it again, are only tested. `status` passes a machine only if there's no soak.
+
 **Drains and leaders**
 - A reboot is requested only for a machine that's up and drained. It leads no service that has
   another member that counts, or a healthy one in its wave that has yet to be asked to drain.
@@ -148,8 +201,8 @@ on its machine and that isn't back.
   else's drain in between can't be told from its own.
 
 **The exit code**
-- `start` exits with 0 only if every machine in its first report is back, and `resume` and `status`
-  only if every machine in the saved campaign is.
+- `start` exits with 0 only if every machine in its first report has passed and isn't failed, and
+  `resume` and `status` only if that's so for every machine in the saved campaign.
 - `plan` and `start` make no campaign from a report that has no machines.
 - A run that ends without an error gives a line to each machine that's left. What the line says is
   only tested.
@@ -167,10 +220,13 @@ That a report is at most 15 seconds old, just before each drain and reboot.
   a second run.
 - Reading the services file and the reports, and each request's path and body.
 - That `resume` and `status` go by the services file as it then is, also for an older campaign.
+- That a halt undrains machines without setting them aside, and lifts. That a run waits for only one
+  fresh soak. That the waves which `plan` and `status` show keep the limits.
 - That a campaign finishes, whom a leader hands over to, the explanations, `plan`'s exit code, and
   exit codes 2 and 3.
 
 The tests run the real command against a fake fleet that checks the rules at every request, with
-simulated network and disk faults, and with reports that leave out machines and members. Scripts
-reboot a hundred pretend machines over a real socket, with a terminal that hangs up or goes silent,
-and with drains that move members.
+simulated network and disk faults, and with reports that leave out machines and members. How
+far a bad update gets is compared with a plain model, through kills. Scripts reboot a hundred pretend
+machines over a real socket, with a terminal that hangs up or goes silent, with drains that move
+members, and with a kernel that dies.
