@@ -1,13 +1,13 @@
 # Notes
 
 ## Open questions about the spec
-1. May a lost reboot request be repeated once its machine has failed? A failed machine is "never
-   rebooted again", but this one hasn't rebooted at all, and the server would refuse a second reboot.
-   So it's repeated as before, with `server_checks_boot`, unless the campaign is halted.
-2. Should a run give up on a halt that keeps lifting? A machine that stays well for longer than its
-   soak, but crashes again before the next wave can drain, passes and fails by turns. The run carries
-   on each time, as the ticket says, so it can drain and undrain that wave until someone stops it. A
-   `soak_seconds` that's well above `blocked_seconds` ends the run at that machine's second halt.
+1. Should `release` put back a machine whose reboot was accepted or went unanswered, if its counter
+   hasn't gone up? The ticket sends each such machine of the wave back to waiting. But this one may
+   still go down, so it would reboot in service, be counted on meanwhile, and could be sent a second
+   request, against rules 4, 1 and 2. So it stays drained with its request on record, even with
+   `server_checks_boot`, and `release` names it and exits with 1.
+2. Should `release` wait for such a machine to boot? The ticket gives it no such wait, so it has
+   none. It undrains one that comes up while it's running, and a later `release` takes the rest.
 
 ## Rules that must always hold
 1. No drain or reboot is started that would take a service below its minimum. A machine that we
@@ -20,12 +20,14 @@
 4. A machine is rebooted only after it's drained, and after it has handed over any leadership that
    another member could take.
 5. A machine that we find drained by someone else is never rebooted or put back in service.
-6. The command never reports success while a machine is left, as one that's soaking or failed is,
-   and says why each one is left.
+6. `start`, `resume` and `status` never report success while a machine is left, as one that's soaking
+   or failed is, nor `release` while there's one that it couldn't release. They say why for each one.
 7. No drain or reboot is requested while more machines are failed than allowed, however often the
    command is killed and resumed.
 8. No wave exceeds `max_wave` or the canaries still needed, or starts before the last wave's rebooted
    machines have passed or failed.
+9. `release` requests no handover, drain or reboot.
+10. If `release` is killed at any moment, `release` or `resume` can carry on.
 
 ## Other rules
 - A campaign covers the machines that the server listed at `start`. One that joins later counts
@@ -48,7 +50,11 @@
 - If nothing is wrong with a failed machine now, its line gives the words for what made it fail, or
   says that it restarted if it has since. One that was only overdue is said to be soaking.
 - A run doesn't wait for a machine's second fresh soak, even if the first one passed. The machine
-  can still pass while the run lasts.
+  can still pass while the run lasts, unless the run has given up.
+- A run gives up at its third halt with no reboot requested in between: no failed machine passes for
+  the rest of it. Each halt that it prints counts, even one that it begins in. A reboot request starts
+  the count again whatever its answer. A machine that hasn't failed can still pass, and if that lifts
+  the halt, as the last canary can, the run goes on without the failed ones.
 - `status` has no clock, so it finds no machine overdue, and passes one only if there's no soak.
 - A machine whose counter goes up for any reason has had its reboot. One whose counter goes back is
   blocked, and counts as down.
@@ -69,12 +75,19 @@
   undrained after its reboot becomes overdue too.
 - A machine whose reboot went unanswered stays drained, even if its service runs short.
 - A reboot that was accepted and never happened isn't requested again. Reboot that machine by hand,
-  and `resume`. With `server_checks_boot`, an unanswered one is repeated at most twice in a run.
+  and `resume`. With `server_checks_boot`, an unanswered one is repeated at most twice in a run, even
+  after its machine has failed, unless the campaign is halted.
 - An undrain that wasn't accepted is repeated until a report shows the machine in service, or its
   time runs out. One that was accepted isn't repeated, since a later drain may be someone else's.
 - After a request, a machine is left alone for `request_seconds`, unless the request was accepted
   and a report shows its effect. After `resume`, so is each machine that's under way. `resume` starts
-  every time limit afresh, and reads the services file again.
+  every time limit afresh, and reads the services file again. `release` does the same for its machines.
+- `release` lists as released each machine that it undrained or sent back to waiting, even one that
+  hadn't been drained yet, or had left an earlier wave. One that had rebooted and was already undrained
+  isn't listed. Nor is one that the last report still shows drained after its undrain was accepted:
+  that one couldn't be released, and its drain is someone else's from then on.
+- `release` takes in reports as a run does, so it can find a machine back or failed. It passes none,
+  finds none overdue, and works during a halt.
 - A running campaign waits `boot_seconds` for a server that gives no report. A command that's just
   beginning fails at once.
 - The server doesn't say who drained a machine. If someone drains one that the campaign has also
