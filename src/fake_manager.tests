@@ -37,6 +37,7 @@ data Host {
   move_on_drain: Move? = none,
   fault: Fault? = none,
   drained_at: MonotonicTime? = none,
+  drain_time: Duration = drains_after,
   is_drained_by_hand: Bool = false,
   undrained_at: MonotonicTime? = none,
   rebooted_at: MonotonicTime? = none,
@@ -52,7 +53,7 @@ fn Host.seen(self, now: MonotonicTime) -> Machine {
   var seen = Machine { boot: 7, is_up: @fault != :dead, drain: :in_service, services: Map() }
   var health = Health.healthy
   if @drained_at is some(at) and now >= at {
-    seen.drain = if now >= at + drains_after and @fault != :never_drains {
+    seen.drain = if now >= at + @drain_time and @fault != :never_drains {
       :drained
     } else {
       :draining
@@ -120,6 +121,10 @@ pub fn FakeManager.delay_reports(edit self, delay: Duration) { @report_delay = d
 
 // A drain is accepted at once, and begins this much later. An undrain before then does nothing.
 pub fn FakeManager.delay_drains(edit self, delay: Duration) { @drain_delay = delay }
+
+pub fn FakeManager.slow_drain(edit self, name: Str, time: Duration) {
+  find(edit @hosts, name).drain_time = time
+}
 
 // From now on, reports leave out the machines and the members that aren't running.
 pub fn FakeManager.be_terse(edit self) { @is_terse = true }

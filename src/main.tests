@@ -902,19 +902,105 @@ test "a halt undrains the machines that haven't been rebooted" {
   )
 }
 
-test "halts don't count toward setting a machine aside" {
-  with_these("a:db b:db", [("db", 1)], () => {
-    change_policy(rules => rules.max_failures = 0)
+fn await_line(process: HostProcess, line: Str, count: Int = 1) {
+  expect becomes_true(2m, () => process.stdout().count(line) == count)
+}
+
+// The machine goes down, and three seconds later is healthy on a higher counter.
+fn crash(name: Str) {
+  Peers.set_fault(name, :dead)
+  wait(3s)
+  Peers.restart(name)
+  Peers.set_fault(name, none)
+}
+
+test "halts don't count toward setting a machine aside, and a reboot starts their count again" {
+  with_these("a:db b:db c:db", [("db", 1)], () => {
+    change_policy(rules => rules = Policy { ..rules, canaries: 1, max_failures: 0 })
+    Peers.set_fault("b", :never_drains)
     process = start_command("start services.json campaign")
     for count in 1..=4 {
-      expect becomes_true(1m, () => process.stdout().count("b: drain accepted") == count)
+      await_line(process, "b: drain accepted", count)
+      if count == 3 { await_line(process, "c: reboot accepted") }
       Peers.set_fault("a", :dead)
-      expect becomes_true(1m, () => process.stdout().count("b: undrain accepted") == count)
+      await_line(process, "b: undrain accepted", count)
       Peers.set_fault("a", none)
     }
 
+    Peers.set_fault("b", none)
     expect process.wait_for_exit(10m) == 0
     expect process.stdout().count("b: left the wave: the campaign is halted") == 4
+  })
+}
+
+const gives_up = "after 3 halts with no reboot, no failed machine will pass until `resume`\n"
+
+test "a run gives up at its third halt with no reboot, and resume counts afresh" {
+  with_six(
+    rules => rules = Policy { ..rules, max_wave: 1, max_failures: 0, blocked_seconds: 10 },
+    () => {
+      change_policy(rules => rules.drain_seconds = 300)
+      Peers.slow_drain("b", 1m)
+      for command in ["start", "resume"][..each(1, 2)] {
+        since = checkpoint()
+        process = start_command("{command} services.json campaign")
+        for count in 1..=3 {
+          await_line(process, "b: drain accepted", count)
+          crash("a")
+        }
+
+        expect process.wait_for_exit(1m) == 1 and process.stdout().count(gives_up) == 1
+        standing: List<Text> = [
+          "rebooted and back: 0 of 6",
+          "halted: 1 failed, 0 allowed (a)",
+          "a: it was back, but it restarted",
+        ]
+        expect summary(CommandResult { stdout: process.stdout() })
+          == standing + not_started("b c d e f")
+        for request in ["POST /drain", "POST /undrain"] {
+          expect since.outgoing_calls(request).count(call => call.contains(`"b"`)) == 3
+        }
+
+        expect_all_done(1)
+      }
+
+      run = resume_campaign()
+      expect run.exit_code == 0 and summary(run) == ["rebooted and back: 6 of 6"]
+      expect_all_done(6)
+    },
+  )
+}
+
+test "a run that has given up doesn't wait for a soak, even of a machine that never failed before" {
+  with_these("a:db b:db c:db", [("db", 1)], () => {
+    change_policy(rules => rules = Policy { ..rules, max_failures: 0, soak_seconds: each(0, 2) })
+    Peers.set_fault("c", :never_drains)
+    process = start_command("start services.json campaign")
+    for i, name in ["a", "a", "b"] {
+      await_line(process, "c: drain accepted", i + 1)
+      crash(name)
+    }
+
+    expect process.wait_for_exit(10s) == 1
+    expect process.stdout().contains("back: 1 of 3\nhalted: 1 failed, 0 allowed (b)\n")
+    expect_all_done(2)
+  })
+}
+
+test "a run that has given up passes no failed machine, even if the last canary lifts its halt" {
+  with_these("a:db b:db c:db", [("db", 1)], () => {
+    change_policy(rules => rules.canaries = 2)
+    Peers.set_fault("b", :never_recovers)
+    process = start_until_a_is_back()
+    for _ in 0..3 {
+      crash("a")
+      wait(2s)
+    }
+
+    Peers.set_fault("b", none)
+    expect process.wait_for_exit(1m) == 1
+    expect process.stdout().ends_with("back: 2 of 3\na: it was back, but it restarted\n")
+    expect_all_done(3)
   })
 }
 

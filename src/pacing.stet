@@ -8,6 +8,10 @@ import ./safety { Situation, is_back_and_well }
 // How often a run tries something before it gives up on it.
 pub const max_tries = 3
 
+// How often a run halts, with no reboot requested in between, before it gives up on its failed
+// machines.
+pub const max_halts = 3
+
 pub type Request = hand_over(service: Text, to: Text) | drain | reboot | undrain
 
 fn Request.shows_in(self, report: Report, name: Str) -> Bool {
@@ -35,7 +39,10 @@ pub data Watch {
   fresh_soaks: Int = 0,  // how many soaks it has begun while it was failed
 }
 
-pub type Pacing { watches: Map<Text, Watch> }
+pub type Pacing {
+  watches: Map<Text, Watch>,
+  pub readonly halts: Int = 0,  // since the last reboot request, until the run gives up
+}
 
 // An earlier run may have ended with a request on its way, for any machine that's under way.
 pub fn Pacing.new(policy: Policy, campaign: Campaign) -> Pacing {
@@ -64,12 +71,26 @@ pub fn Pacing.follow(edit self, campaign: Campaign, now: Duration) {
   }
 }
 
+pub fn Pacing.note_halt(edit self) { @halts += 1 }
+
+pub fn Pacing.note_reboot(edit self) {
+  if not @has_given_up() { @halts = 0 }
+}
+
+pub fn Pacing.has_given_up(self) -> Bool { @halts >= max_halts }
+
+// Each time that a halt lifts, the next wave is drained, only to be undrained by the next halt.
+fn Pacing.may_pass(self, campaign: Campaign, name: Str) -> Bool {
+  not @has_given_up() or campaign.machines.get(name)?.failure is none
+}
+
 // Starts and breaks off soaks, by a report that has just come. Before it came, the server gave none
 // for the length of `outage`, which doesn't count toward a soak.
 pub fn Pacing.follow_soaks(edit self, situation: Situation, outage: Duration, now: Duration) {
   for name, progress in situation.campaign.machines {
+    is_soaking = situation.is_soaking(name) and @may_pass(situation.campaign, name)
     edit watch = @watch(name)
-    if not situation.is_soaking(name) {
+    if not is_soaking {
       watch.soak = none
     } else if edit watch.soak is some(soak) and soak.boot == progress.latest_boot {
       soak.since += outage
@@ -89,7 +110,9 @@ pub fn Pacing.soaked(self, situation: Situation, now: Duration) -> List<Text> {
       or (@watches.get(name)?.soak is some(soak) and now >= soak.since + soak_time)
   }
 
-  situation.soaking().filter(name => @watch(name).has_soaked(situation.policy, now))
+  situation.soaking().filter(
+    name => @may_pass(situation.campaign, name) and @watch(name).has_soaked(situation.policy, now)
+  )
 }
 
 // With no soak, one report is enough, though it was asked for before it came.

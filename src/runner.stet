@@ -6,7 +6,7 @@ import ./campaign { Campaign, Event, has_succeeded, holds_drain }
 import ./explain
 import ./fleet { Report }
 import ./manager { Answer, Manager, NoReport }
-import ./pacing { Pacing, Request }
+import ./pacing { Pacing, Request, max_halts }
 import ./policy { Policy }
 import ./safety {
   Situation, is_back_and_well, is_safe_to_drain, is_safe_to_reboot, is_safe_to_undrain,
@@ -155,7 +155,7 @@ fn Runner.take_turn(edit self) -> Step {
   // A wait is over only if it was over before the report was made, or that could miss its outcome.
   @pass(@pacing.soaked(@situation, asked_at))
   prove forgets_no_request(old @situation.campaign, @situation.campaign)
-  @tell_of_halt()
+  @follow_halt()
   @pacing.follow(@situation.campaign, @now())
   step = steps.next_step(@situation, @pacing, asked_at)
   match step {
@@ -298,11 +298,11 @@ fn Runner.mark_overdue(edit self, name: Text) {
   @situation.campaign.mark_overdue(name)
   store.save(@folder, @situation.campaign)
   @say("{name}: has failed: {explain.failure(:overdue)}")
-  @tell_of_halt()
+  @follow_halt()
 }
 
-// Says if a halt has begun or lifted.
-fn Runner.tell_of_halt(edit self) {
+// Says if a halt has begun or lifted, and counts each one that begins.
+fn Runner.follow_halt(edit self) {
   is_halted = @situation.is_halted()
   if is_halted == @has_told_halt { return }
   @has_told_halt = is_halted
@@ -310,6 +310,12 @@ fn Runner.tell_of_halt(edit self) {
     some(line) => "the campaign is {line}"
     none => "the halt has lifted"
   })
+
+  if not is_halted { return }
+  @pacing.note_halt()
+  if @pacing.halts == max_halts {
+    @say("after {max_halts} halts with no reboot, no failed machine will pass until `resume`")
+  }
 }
 
 fn Runner.note(edit self, name: Str, take request: Request, answer: Answer) {
@@ -414,6 +420,7 @@ fn Runner.reboot(edit self, name: Text, report_asked_at: Duration) {
   boot = progress.boot
   @record(name, :ask_reboot)
   answer = if @is_stale(report_asked_at) { too_old } else { @manager.reboot(name, boot) }
+  if answer != too_old { @pacing.note_reboot() }
 
   // Turning down a second request says nothing about the first, so that one stays in doubt.
   match answer {
