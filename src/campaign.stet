@@ -29,6 +29,9 @@ pub fn Stage.is_due_back(self) -> Bool { self is :asked | :accepted | :booted | 
 // Whether the campaign has started on the machine, and it has yet to be back.
 pub fn Stage.is_under_way(self) -> Bool { self is not :waiting | :soaking | :passed }
 
+// Whether the campaign has drained the machine or is about to, and has yet to let it go.
+pub fn Stage.is_held(self) -> Bool { self is not :waiting | :recovering | :soaking | :passed }
+
 // What the program does or is told. What it sees in a report goes through `observe`.
 pub type Event =
   | join_wave
@@ -221,6 +224,10 @@ pub spec fn holds_drain(campaign: Campaign, name: Str) -> Bool {
 
 pub fn Campaign.waiting(self) -> List<Text> {
   @machines.keys().filter(name => @stage(name) == :waiting)
+}
+
+pub fn Campaign.held(self) -> List<Text> {
+  @machines.keys().filter(name => @stage(name) is some(stage) and stage.is_held())
 }
 
 pub fn Campaign.is_complete(self) -> Bool {

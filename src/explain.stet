@@ -185,3 +185,7 @@ pub fn standing(situation: Situation) -> List<Text> {
   if halt(situation) is some(line) { lines.push(line) }
   lines
 }
+
+pub fn released(names: [Text]) -> Text {
+  if names.is_empty() { "released: none" } else { "released: {names.sorted().join(" ")}" }
+}

@@ -39,6 +39,7 @@ data Host {
   drained_at: MonotonicTime? = none,
   drain_time: Duration = drains_after,
   is_drained_by_hand: Bool = false,
+  refuses_undrains: Bool = false,
   undrained_at: MonotonicTime? = none,
   rebooted_at: MonotonicTime? = none,
   dies_soon: Bool = false,  // after its reboot
@@ -124,6 +125,10 @@ pub fn FakeManager.delay_drains(edit self, delay: Duration) { @drain_delay = del
 
 pub fn FakeManager.slow_drain(edit self, name: Str, time: Duration) {
   find(edit @hosts, name).drain_time = time
+}
+
+pub fn FakeManager.refuse_undrains(edit self, name: Str, refuses: Bool) {
+  find(edit @hosts, name).refuses_undrains = refuses
 }
 
 // From now on, reports leave out the machines and the members that aren't running.
@@ -225,6 +230,7 @@ fn FakeManager.move_member(edit self, name: Str, now: MonotonicTime) {
 fn FakeManager.undrain(edit self, name: Str) -> Int {
   edit host = find(edit @hosts, name)
   expect not host.is_drained_by_hand
+  if host.refuses_undrains { return 403 }
   if host.drained_at is some(at) and at > Clock.monotonic() { return 200 }
   if host.drained_at is not none { host.undrained_at = Clock.monotonic() }
   host.drained_at = none

@@ -34,6 +34,8 @@ type Command =
   | plan(services: cli.File)                        // show the waves, and change nothing
   | start(services: cli.File, campaign: cli.File)   // begin a campaign, and keep it in this folder
   | resume(services: cli.File, campaign: cli.File)  // carry on with a campaign that stopped
+  // call off the current wave of a campaign that stopped, and undrain its machines
+  | release(services: cli.File, campaign: cli.File)
   // show a campaign's progress, and change nothing
   | status(services: cli.File, campaign: cli.File)
 
@@ -175,13 +177,27 @@ fn resume(services: cli.File, folder: Path) -> u8 {
   carry_out(server, folder, Situation { policy: rules, campaign, report: first_report(server) })
 }
 
+fn release(services: cli.File, folder: Path) -> u8 {
+  rules = read_policy(services)
+  server = connect()
+  _lock = lock(folder)
+  campaign = load_campaign(folder)
+  situation = Situation { policy: rules, campaign, report: first_report(server) }
+  is_released = log_if_stopped(folder, () => runner.release(server, folder, situation))
+  if is_released { 0 } else { 1 }
+}
+
 fn carry_out(server: Manager, folder: Path, situation: Situation) -> u8 {
+  exit_code_for(log_if_stopped(folder, () => runner.run(server, folder, situation)))
+}
+
+fn log_if_stopped<T>(folder: Path, work: fn() -> T fails NoReport | io.Error) -> T {
   // The terminal may be gone, so the log has to say why the run stopped.
   claim if fails Failure(failure) {
     failure is :stopped(reason) and store.log_stop(_, reason) called
   }
 
-  ended = runner.run(server, folder, situation) catch e {
+  work() catch e {
     reason = match e {
       NoReport(outage) => "no report from the management server: {outage.reason}"
       io.Error(cause) => "can't save the campaign: {cause}"
@@ -190,8 +206,6 @@ fn carry_out(server: Manager, folder: Path, situation: Situation) -> u8 {
     store.log_stop(folder, reason) catch _ {}  // The disk may be what failed.
     fail Failure.stopped(reason)
   }
-
-  exit_code_for(ended)
 }
 
 fn perform(command: Command) -> u8 {
@@ -200,7 +214,7 @@ fn perform(command: Command) -> u8 {
     match command {
       :start(_, _) => has_fleet_passed()
       :resume(_, _) | :status(_, _) => has_saved_campaign_passed()
-      :plan(_) => true
+      :plan(_) | :release(_, _) => true
     }
   }
 
@@ -210,6 +224,8 @@ fn perform(command: Command) -> u8 {
     :start(services, folder) => sockets.ignore_signals([:hup], () => start(services, folder.path()))
     :resume(services, folder) =>
       sockets.ignore_signals([:hup], () => resume(services, folder.path()))
+    :release(services, folder) =>
+      sockets.ignore_signals([:hup], () => release(services, folder.path()))
     :status(services, folder) => status(services, folder.path())
   }
 }

@@ -47,6 +47,7 @@ fn change_policy(change: fn(edit Policy)) {
 
 fn start_campaign() -> CommandResult { run_command("start services.json campaign") }
 fn resume_campaign() -> CommandResult { run_command("resume services.json campaign") }
+fn release_campaign() -> CommandResult { run_command("release services.json campaign") }
 fn status_of_campaign() -> CommandResult { run_command("status services.json campaign") }
 
 fn expect_all_done(count: Int) {
@@ -275,7 +276,7 @@ test "status works beside a running campaign, and a second run is kept out" {
       == CommandResult { exit_code: 1, stdout: expected }
 
     busy = CommandResult { exit_code: 2, stderr: "rollboot: the campaign is already running\n" }
-    expect resume_campaign() == busy and start_campaign() == busy
+    expect resume_campaign() == busy and start_campaign() == busy and release_campaign() == busy
     expect process.wait_for_exit(10m) == 0
     expect run_command("status services.json campaign")
       == CommandResult { stdout: "rebooted and back: 5 of 5\n" }
@@ -1087,6 +1088,130 @@ test "a fleet that's smaller than its canaries is finished" {
   with_these("a:db b:db", [("db", 0)], () => {
     change_policy(rules => rules.canaries = each(3, Int.max_value()))
     expect start_campaign().exit_code == 0
+  })
+}
+
+// ## Calling off a wave
+
+fn start_and_kill_at(line: Str) {
+  process = start_command("start services.json campaign")
+  await_line(process, line)
+  process.signal(:kill)
+  _ = process.wait_for_exit(1s)
+}
+
+fn with_pairs_killed_at(line: Str, story: fn()) {
+  with_six(
+    rules => rules.max_wave = 2,
+    () => {
+      start_and_kill_at(line)
+      story()
+    },
+  )
+}
+
+fn expect_release(exit_code: Int, ending: [Text]) {
+  run = release_campaign()
+  expect run.stdout.lines().last_items(ending.size).map(line => Text(line)) == ending
+  expect run.exit_code == exit_code and run.stderr == ""
+}
+
+test "release checks its arguments and the file before it needs the server" {
+  (arguments, setting, message) = each(
+    ("services.json january", "", "MANAGER_URL"),
+    ("services.json january", `, "drain_seconds": 0`, "drain_seconds"),
+    ("absent.json january", "", "absent.json"),
+    ("services.json", "", "CAMPAIGN"),
+  )
+  services = `{"minimums": {"web": 1}` + setting + "}\n"
+  scenarios.run(main, autostart: false, files: [("services.json", services)], () => {
+    run = run_command("release {arguments}")
+    expect run.exit_code == 2 and run.stdout == "" and run.stderr.contains(message)
+  })
+}
+
+test "release sends machines that were draining back to waiting" {
+  with_pairs_killed_at("b: drain accepted", () => {
+    expected = """
+      a: left the wave: the wave is called off
+      a: undrain accepted
+      b: left the wave: the wave is called off
+      b: undrain accepted
+      released: a b
+
+      """
+    expect release_campaign() == CommandResult { stdout: expected }
+    expect read_file("campaign/log") is some(log)
+      and expected.lines().all(line => log.contains(" {line}\n"))
+    expect_all_done(0)
+    expect status_of_campaign().stdout
+      == "rebooted and back: 0 of 6\nwave 1: a b\nwave 2: c d\nwave 3: e f\n"
+
+    since = checkpoint()
+    expect release_campaign() == CommandResult { stdout: "released: none\n" }
+    expect since.outgoing_calls("POST").is_empty()
+
+    run = resume_campaign()
+    expect run.exit_code == 0 and summary(run) == ["rebooted and back: 6 of 6"]
+    expect_all_done(6)
+  })
+}
+
+test "release undrains machines that have rebooted, and leaves their soak to resume" {
+  with_pairs_killed_at("b: reboot accepted", () => {
+    wait(1m)
+    since = checkpoint()
+    expect_release(0, ["released: a b"])
+    expect release_campaign() == CommandResult { stdout: "released: none\n" }
+    expect since.outgoing_calls("POST").size == 2
+    expect_all_done(2)
+
+    if each(false, true) {
+      change_policy(rules => rules.soak_seconds = 5)
+      expect status_of_campaign().stdout.ends_with("a: it's soaking\nb: it's soaking\n")
+    }
+
+    run = resume_campaign()
+    expect run.exit_code == 0 and summary(run) == ["rebooted and back: 6 of 6"]
+    expect wave_lines(run) == ["wave 1: c d", "wave 2: e f"]
+    expect_all_done(6)
+  })
+}
+
+test "release repeats an undrain until its time runs out, and another release can finish" {
+  with_pairs_killed_at("b: drain accepted", () => {
+    Peers.refuse_undrains("b", true)
+    since = checkpoint()
+    expect_release(1, ["released: a", "b: it wasn't rebooted, and has yet to be undrained"])
+    expect since.outgoing_calls("POST /undrain").count(call => call.contains(`"b"`)) == 4
+
+    Peers.refuse_undrains("b", false)
+    expect_release(0, ["released: b"])
+    expect_all_done(0)
+  })
+}
+
+test "release leaves drained a machine whose reboot may still happen, and takes it once it has" {
+  with_these("a:db b:db", [("db", 0)], () => {
+    change_policy(rules => rules.server_checks_boot = each(false, true))
+    (status, line) = each(
+      (202, "a: its reboot was accepted, and its boot counter hasn't gone up"),
+      (504, "a: its reboot request went unanswered, and its boot counter hasn't gone up"),
+    )
+    set_peer_behavior("manager", Behavior { path: "/reboot", response: :status(status) })
+    Peers.slow_drain("b", 10s)
+    start_and_kill_at("a: reboot ")
+    set_peer("manager", :ok)
+    wait(each(0s, 12h))
+    expect_release(1, ["released: b", line])
+    expect_release(1, ["released: none", line])
+    expect Peers.out_of_service() == ["a"]
+
+    Peers.reboot_by_hand("a")  // The server gets round to the request.
+    wait(5s)                   // It comes up during the release.
+    expect_release(0, ["released: a"])
+    expect resume_campaign().exit_code == 0
+    expect_all_done(2)
   })
 }
 

@@ -1,4 +1,4 @@
-// Runs a campaign: gets a report, takes one step, and repeats.
+// Runs a campaign, or calls off its wave: gets a report, takes one step, and repeats.
 import printf
 import system { Stdout }
 import tasks
@@ -32,6 +32,11 @@ type Runner {
   has_told_halt: Bool = false,
 }
 
+fn Runner.new(take manager: Manager, folder: Path, take situation: Situation) -> Runner {
+  pacing = Pacing.new(situation.policy, situation.campaign)
+  Runner { manager, folder, situation, pacing, screen: Screen.new(), began: Clock.monotonic() }
+}
+
 // Runs until every machine has passed, or nothing more can be done. Returns the campaign as it
 // ends.
 pub fn run(take manager: Manager, folder: Path, take situation: Situation) -> Campaign {
@@ -45,16 +50,7 @@ pub fn run(take manager: Manager, folder: Path, take situation: Situation) -> Ca
   claim never uses Console except [Screen.print]
   claim never uses Stderr
 
-  pacing = Pacing.new(situation.policy, situation.campaign)
-  var runner = Runner {
-    manager,
-    folder,
-    situation,
-    pacing,
-    screen: Screen.new(),
-    began: Clock.monotonic(),
-  }
-
+  var runner = Runner.new(manager, folder, situation)
   var last_busy = 0s
   loop {
     step = runner.take_turn()
@@ -70,6 +66,24 @@ pub fn run(take manager: Manager, folder: Path, take situation: Situation) -> Ca
 
   runner.sum_up()
   runner.situation.campaign
+}
+
+// Calls off the current wave. Returns whether every machine of it was released.
+pub fn release(take manager: Manager, folder: Path, take situation: Situation) -> Bool {
+  var runner = Runner.new(manager, folder, situation)
+  runner.observe(runner.situation.report)
+  began = copy runner.situation.campaign
+  wave = began.held()
+  loop {
+    step = runner.take_release_turn(wave)
+    if step is :idle { break }
+    if step is :wait { _ = tasks.sleep(poll_interval) }
+  }
+
+  left = runner.situation.unreleased(began)
+  runner.say(explain.released(wave.filter(name => not left.has(name))))
+  for name in left { runner.say_why_left(name) }
+  left.is_empty()
 }
 
 spec fn keeps_machines(was: Campaign, now: Campaign) -> Bool {
@@ -169,6 +183,23 @@ fn Runner.take_turn(edit self) -> Step {
     :let_go(name) => @let_go(name)
     :overdue(name) => @mark_overdue(name)
     :wait | :idle => {}
+  }
+
+  step
+}
+
+// Returns the step that it took. No machine passes, since its soak is for `resume` to see through.
+fn Runner.take_release_turn(edit self, wave: [Text]) -> Step {
+  (report, asked_at) = @wait_for_report()
+  @observe(report)
+  @pacing.follow(@situation.campaign, @now())
+  step = steps.next_release_step(@situation, @pacing, wave, asked_at)
+  match step {
+    :stand_down(name, reason) => @stand_down(name, reason)
+    :send(name, :undrain) => @undrain(name)
+    :let_go(name) => @let_go(name)
+    :wait | :idle => {}
+    else => panic("a release takes no other step")
   }
 
   step

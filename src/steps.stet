@@ -113,6 +113,31 @@ pub fn next_step(situation: Situation, pacing: Pacing, now: Duration) -> Step {
   if wave.is_empty() { :idle } else { :start_wave(wave) }
 }
 
+// Chooses the next step in calling off a wave.
+pub fn next_release_step(
+  situation: Situation,
+  pacing: Pacing,
+  wave: [Text],
+  now: Duration,
+) -> Step {
+  var is_over = true
+  for name in wave {
+    watch = pacing.watch(name)
+    step: Step = match situation.campaign.stage(name) else panic("it's in the campaign") {
+      _ if watch.is_pending(situation.report, name, now) => :wait
+      :chosen | :draining => :stand_down(name, "the wave is called off")
+      :releasing | :booted => step_for(situation, name, watch, now)
+      // It may yet go down, so it stays drained, with its request on record.
+      :asked | :accepted => :idle
+      :waiting | :recovering | :soaking | :passed => :idle
+    }
+
+    if step is :wait { is_over = false } else if step is not :idle { return step }
+  }
+
+  if is_over { :idle } else { :wait }
+}
+
 fn step_for(situation: Situation, name: Text, watch: Watch, now: Duration) -> Step {
   claim is_allowed(situation, result)
   claim if result is :send(machine, :reboot) {
