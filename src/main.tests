@@ -305,7 +305,7 @@ test "of two people who start at once, one runs the campaign" {
 
 test "a missing or damaged campaign is never started over" {
   with_fleet(() => {
-    expect resume_campaign().exit_code == 2
+    expect resume_campaign().exit_code == 2 and release_campaign().exit_code == 2
 
     write_file("campaign/other", "")
     expect resume_campaign().stderr
@@ -1212,6 +1212,138 @@ test "release leaves drained a machine whose reboot may still happen, and takes 
     expect_release(0, ["released: a"])
     expect resume_campaign().exit_code == 0
     expect_all_done(2)
+  })
+}
+
+test "release undoes a drain that had yet to begin when the run was killed" {
+  with_these("a:db", [("db", 0)], () => {
+    Peers.delay_drains(4s)
+    start_and_kill_at("a: drain accepted")
+    expect_release(0, ["released: a"])
+    expect_all_done(0)
+  })
+}
+
+test "release leaves leadership, and someone else's drain, where they are" {
+  with_these("a:db* b:db", [("db", 1)], () => {
+    Peers.set_fault("b", :refuses_to_lead)
+    start_and_kill_at("a: handover of db to b refused")
+    if each(false, true) { Peers.drain_by_hand("a") }
+    since = checkpoint()
+    expect_release(0, ["released: a"])
+    expect since.outgoing_calls("POST").is_empty()
+  })
+}
+
+test "release doesn't wait for a boot or for health, and works during a halt" {
+  with_these("a:db b:db", [("db", 0)], () => {
+    Peers.set_fault("a", :never_boots)
+    Peers.set_fault("b", :never_recovers)
+    change_policy(rules => rules.max_failures = 0)
+    start_and_kill_at("b: reboot accepted")
+    wait(1m)
+    began = Clock.monotonic()
+    expect_release(1, ["released: b", "a: its reboot was accepted, and it's down"])
+    expect Clock.monotonic() - began < 7s
+
+    expect summary(resume_campaign())[1] == "halted: 2 failed, 0 allowed (a b)"
+    Peers.set_fault("a", none)
+    expect_release(0, ["a: is back", "released: a"])
+    expect_all_done(2)
+  })
+}
+
+test "the report settles whether an undrain released its machine, whatever the reply was" {
+  with_pairs_killed_at(each("b: drain accepted", "b: reboot accepted"), () => {
+    wait(1m)
+    if each(false, true) {
+      Peers.reply_to("undrain", FakeResponse { status: 502 })
+      expect_release(0, ["released: a b"])
+      expect Peers.out_of_service().is_empty()
+    } else {
+      set_peer_behavior("manager", Behavior { path: "/undrain", response: :status(202) })
+      run = release_campaign()
+      lines = status_of_campaign().stdout.lines().last_items(2).join("\n")
+      expect run.exit_code == 1 and run.stdout.ends_with("released: none\n{lines}\n")
+    }
+  })
+}
+
+test "release outlives its terminal, and stops as a run does if the server is gone" {
+  with_pairs_killed_at("b: drain accepted", () => {
+    process = start_command("release services.json campaign")
+    wait(1s)
+    process.close_output()
+    process.signal(:hup)
+    (exit_code, ending) = each(
+      (0, " released: a b\n"),
+      (3, " stopped: no report from the management server: the peer refused it: 401\n"),
+    )
+    if exit_code == 3 { set_peer("manager", :status(401)) }
+    expect process.wait_for_exit(10m) == exit_code
+    expect read_file("campaign/log") is some(log) and log.ends_with(ending)
+  })
+}
+
+test "of a release and another command that begin at once, one is kept out" {
+  with_these("a:db", [("db", 0)], () => {
+    start_and_kill_at("a: drain accepted")
+    commands = ["release", each("release", "resume")]
+    codes = simulate(
+      only: [],
+      () => tasks.map_index(2, i => run_command("{commands[i]} services.json campaign").exit_code),
+    )
+    expect codes.sorted() == [0, 2] and Peers.out_of_service().is_empty()
+  })
+}
+
+test "whatever fails during a release, release or resume can carry on" {
+  set_time_limit(120s)
+  with_these("a:db b:db", [("db", 0)], () => {
+    Peers.slow_drain("b", 4s)
+    start_and_kill_at("a: reboot accepted")
+    wait(1m)
+    _ = simulate(() => release_campaign())
+    if each(false, true) {
+      expect release_campaign().exit_code == 0
+      expect_all_done(1)
+    }
+
+    expect resume_campaign().exit_code == 0
+    expect_all_done(2)
+  })
+}
+
+data Night { run_for: ShortLifetime, kills_release_after: Tenths? }
+
+test "a campaign can be stopped for the night at any moment" (nights: [Night; 3], is_terse: Bool) {
+  set_time_limit(120s)
+  with_fleet(() => {
+    change_policy(rules => rules.server_checks_boot = true)
+    if is_terse { Peers.be_terse() }
+    Peers.set_fault("b", :lingers)
+    Peers.set_fault("c", :loses_reboot_reply)
+    for night in nights {
+      run_until_killed(1s * night.run_for)
+      since = checkpoint()
+      process = start_command("release services.json campaign")
+      if night.kills_release_after is some(tenths) {
+        wait(100ms * tenths)
+        process.signal(:kill)
+        _ = process.wait_for_exit(1s)
+      } else {
+        exit_code = process.wait_for_exit(10m)
+        drained = Peers.out_of_service()
+        ending = Text(process.stdout().cut_text("released: ").1 else panic("no ending"))
+        expect ending.lines()[1..].map(line => Text(line.cut(':').0)) == drained
+        expect exit_code == if drained.is_empty() { 0 } else { 1 }
+      }
+
+      expect since.outgoing_calls("POST").size == since.outgoing_calls("POST /undrain").size
+    }
+
+    expect resume_campaign().exit_code == 0
+    expect_all_done(5)
   })
 }
 
