@@ -23,6 +23,7 @@ class Fleet:
             for service in services:
                 self.leaders.setdefault(service, name)
         self.drained = set()
+        self.slow_to_drain = set()  # machines whose drain doesn't finish
         self.rebooted_at = {}
         self.loses_reply = set()  # machines whose reboot gets no response
         self.terse = set()  # machines that are unlisted while down, and list only healthy members
@@ -44,10 +45,11 @@ class Fleet:
         is_up = self.has_had(name, BOOTS_AFTER)
         health = "healthy" if self.has_had(name, HEALTHY_AFTER) else "unknown"
         is_idle = name in self.terse and not self.is_working(name)
+        drain = "draining" if name in self.slow_to_drain else "drained"
         return {
             "boot": 8 if is_up and name in self.rebooted_at else 7,
             "is_up": is_up and not self.is_dead(name),
-            "drain": "drained" if name in self.drained else "in_service",
+            "drain": drain if name in self.drained else "in_service",
             "services": {} if is_idle else {service: health for service in self.hosts[name]},
         }
 
