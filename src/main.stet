@@ -178,6 +178,10 @@ fn resume(services: cli.File, folder: Path) -> u8 {
 }
 
 fn release(services: cli.File, folder: Path) -> u8 {
+  claim never uses network except [Manager.report, Manager.undrain]
+  claim never uses Campaign.pass
+  claim if succeeds { (result == 0) == runner.release returned true }
+
   rules = read_policy(services)
   server = connect()
   _lock = lock(folder)
@@ -214,7 +218,8 @@ fn perform(command: Command) -> u8 {
     match command {
       :start(_, _) => has_fleet_passed()
       :resume(_, _) | :status(_, _) => has_saved_campaign_passed()
-      :plan(_) | :release(_, _) => true
+      :release(_, _) => runner.release returned true
+      :plan(_) => true
     }
   }
 

@@ -104,6 +104,10 @@ pub fn Pacing.follow_soaks(edit self, situation: Situation, outage: Duration, no
 // Returns the machines that pass, by a report that was asked for at `now`.
 pub fn Pacing.soaked(self, situation: Situation, now: Duration) -> List<Text> {
   claim every name in result { is_back_and_well(situation, name) }
+  claim if @halts >= 3 {
+    every name in result { situation.campaign.machines.get(name)?.failure is none }
+  }
+
   claim every name in result {
     soak_time = Duration.from_seconds(situation.policy.soak_seconds)
     situation.policy.soak_seconds == 0

@@ -70,11 +70,19 @@ pub fn run(take manager: Manager, folder: Path, take situation: Situation) -> Ca
 
 // Calls off the current wave. Returns whether every machine of it was released.
 pub fn release(take manager: Manager, folder: Path, take situation: Situation) -> Bool {
+  claim if succeeds {
+    last Situation.unreleased(ended, _) returned _
+      and forgets_no_request(old situation.campaign, ended.campaign)
+      and if result { holds_nothing(ended.campaign) }
+  }
+
   var runner = Runner.new(manager, folder, situation)
   runner.observe(runner.situation.report)
   began = copy runner.situation.campaign
   wave = began.held()
   loop {
+    invariant forgets_no_request(old situation.campaign, runner.situation.campaign)
+
     step = runner.take_release_turn(wave)
     if step is :idle { break }
     if step is :wait { _ = tasks.sleep(poll_interval) }
@@ -84,6 +92,12 @@ pub fn release(take manager: Manager, folder: Path, take situation: Situation) -
   runner.say(explain.released(wave.filter(name => not left.has(name))))
   for name in left { runner.say_why_left(name) }
   left.is_empty()
+}
+
+spec fn holds_nothing(campaign: Campaign) -> Bool {
+  every name: Text {
+    not holds_drain(campaign, name) and campaign.stage(name) != :chosen
+  }
 }
 
 spec fn keeps_machines(was: Campaign, now: Campaign) -> Bool {
@@ -161,6 +175,9 @@ fn Runner.take_turn(edit self) -> Step {
   claim forgets_no_request(old @situation.campaign, @situation.campaign)
   claim keeps_machines(old @situation.campaign, @situation.campaign)
 
+  // A run that has given up on its failed machines stays that way.
+  claim if old @pacing.halts >= 3 { @pacing.halts >= 3 }
+
   first_asked_at = @now()
   (report, asked_at) = @wait_for_report()
   @observe(report)
@@ -190,6 +207,9 @@ fn Runner.take_turn(edit self) -> Step {
 
 // Returns the step that it took. No machine passes, since its soak is for `resume` to see through.
 fn Runner.take_release_turn(edit self, wave: [Text]) -> Step {
+  claim takes_no_drain(old @situation.campaign, @situation.campaign)
+  claim forgets_no_request(old @situation.campaign, @situation.campaign)
+
   (report, asked_at) = @wait_for_report()
   @observe(report)
   @pacing.follow(@situation.campaign, @now())
@@ -272,6 +292,10 @@ fn Runner.observe(edit self, take report: Report) {
 
 fn Runner.pass(edit self, names: [Text]) {
   proved require every name in names { is_back_and_well(@situation, name) }
+  proved require if @pacing.halts >= 3 {
+    every name in names { @situation.campaign.machines.get(name)?.failure is none }
+  }
+
   claim before Campaign.pass(_, name) { names.has(name) }
   claim takes_no_drain(old @situation.campaign, @situation.campaign)
   claim forgets_no_request(old @situation.campaign, @situation.campaign)
@@ -408,6 +432,7 @@ fn Runner.undrain(edit self, name: Text) {
   claim holds_drain(@situation.campaign, name) == not Manager.undrain returned :accepted
 
   claim changes_only(name, old @situation.campaign, @situation.campaign)
+  claim forgets_no_request(old @situation.campaign, @situation.campaign)
 
   answer = @manager.undrain(name)
   if answer == :accepted { @record(name, :undrained) }
@@ -445,6 +470,7 @@ fn Runner.reboot(edit self, name: Text, report_asked_at: Duration) {
   }
 
   claim changes_only(name, old @situation.campaign, @situation.campaign)
+  claim if old @pacing.halts >= 3 { @pacing.halts >= 3 }
 
   progress = @situation.campaign.machines.get(name) else panic("it's in the campaign")
   is_first = progress.stage == :draining

@@ -267,6 +267,10 @@ pub spec fn is_drained_by_others(situation: Situation, name: Text) -> Bool {
 // Returns the machines that haven't been released, by a `release` that began with this campaign.
 // The server may accept an undrain and never act on it, so the report has a say too.
 pub fn Situation.unreleased(self, began: Campaign) -> List<Text> {
+  claim every name: Text {
+    if holds_drain(@campaign, name) or @campaign.stage(name) == :chosen { result.has(name) }
+  }
+
   @campaign.machines.keys().filter(name => {
     is_held = @campaign.stage(name) is some(stage) and stage.is_held()
     was_ours = began.stage(name) is some(was) and was.is_held() and was != :chosen

@@ -120,6 +120,10 @@ pub fn next_release_step(
   wave: [Text],
   now: Duration,
 ) -> Step {
+  claim result is :stand_down(_, _) | :send(_, :undrain) | :let_go(_) | :wait | :idle
+  claim is_allowed(situation, result)
+  claim if result is :send(name, _) { not is_drained_by_others(situation, name) }
+
   var is_over = true
   for name in wave {
     watch = pacing.watch(name)
