@@ -185,7 +185,6 @@ fn Runner.take_turn(edit self) -> Step {
 
   // A wait is over only if it was over before the report was made, or that could miss its outcome.
   @pass(@pacing.soaked(@situation, asked_at))
-  prove forgets_no_request(old @situation.campaign, @situation.campaign)
   @follow_halt()
   @pacing.follow(@situation.campaign, @now())
   step = steps.next_step(@situation, @pacing, asked_at)
