@@ -12,24 +12,49 @@ Build it with `stet build -o tmp/rollboot`. The second line starts a pretend fle
     echo '{"minimums": {"db": 2, "web": 1}}' > tmp/services.json
     python3 test/fleet_server.py 8099 &
     export MANAGER_URL=http://127.0.0.1:8099
-    tmp/rollboot plan tmp/services.json                # show the waves, and change nothing
-    tmp/rollboot start tmp/services.json tmp/january   # begin a campaign, kept in this folder
-    tmp/rollboot status tmp/services.json tmp/january  # look at it, even while it runs
-    tmp/rollboot resume tmp/services.json tmp/january  # carry on after it stopped
+    tmp/rollboot plan tmp/services.json                 # show the waves, and change nothing
+    tmp/rollboot start tmp/services.json tmp/january    # begin a campaign, kept in this folder
+    tmp/rollboot status tmp/services.json tmp/january   # look at it, even while it runs
+    tmp/rollboot release tmp/services.json tmp/january  # call off its wave after it stopped
+    tmp/rollboot resume tmp/services.json tmp/january   # carry on after it stopped
 
 If the terminal drops or stops taking output, the campaign keeps running, and what it prints is also
 in `log` in its folder, as is the reason if an error stops it.
-You can stop it at any moment, by Ctrl-C or `kill`, but machines stay drained until you `resume`.
-A machine that can't be rebooted is explained:
+You can stop it at any moment, by Ctrl-C or `kill`, but machines stay drained until you `release`
+or `resume`. A machine that can't be rebooted is explained:
 
     a: blocked: db needs 2 members and would have 1 (b is down)
 
 | Exit code | Meaning |
 |-|-|
-| 0 | Every machine has passed, and none is failed. For `plan`, none is blocked. |
-| 1 | Some machines are left, or for `plan`, blocked. |
+| 0 | Every machine has passed, and none is failed. For `plan`, none is blocked. For `release`, the whole wave was released. |
+| 1 | Some machines are left, or for `plan`, blocked. For `release`, some couldn't be released. |
 | 2 | It couldn't begin: a bad file, setting or folder, no machines for `plan` or `start`, or the campaign is already running. |
 | 3 | The server gave no report, or the campaign couldn't be saved. |
+
+## Stopping for the night
+
+Stop the run with Ctrl-C, and call off its wave:
+
+    $ tmp/rollboot release tmp/services.json tmp/january
+    a: has rebooted
+    a: undrain accepted
+    b: left the wave: the wave is called off
+    b: undrain accepted
+    released: a b
+    c: its reboot was accepted, and it's down
+
+`release` first waits `request_seconds`, since the run's last requests may still be on their way. It
+then undrains the machines that the campaign has drained, with the same time limits and repeats as
+`resume`. Those that certainly haven't been rebooted go back to waiting, and those that have are left
+for `resume` to soak. It leaves leadership where it is, and doesn't wait for services to be healthy.
+
+If it exits with 1, its last lines say which machines it couldn't release. **A machine whose reboot
+was accepted or went unanswered stays drained until its boot counter goes up,** as c does here, since
+it may still go down. `release` doesn't wait for that, so run it again once the machine is up. If its
+request was lost, see "An unanswered reboot". You can repeat or kill `release` at any time.
+
+When the next window opens, run `resume`.
 
 ## The services file
 
@@ -47,7 +72,7 @@ A machine that can't be rebooted is explained:
 | `soak_seconds` | 0 | How long a machine that's back must stay well. |
 | `max_failures` | no limit | How many machines may be failed at once. |
 
-`resume` and `status` go by the file as it then is, so you can change it during a campaign.
+`resume`, `release` and `status` go by the file as it then is, so you can change it during a campaign.
 
 ### Stopping a bad update early
 
@@ -77,6 +102,10 @@ been rebooted. If the halt doesn't lift within `blocked_seconds` of its last wor
     halted: 1 failed, 0 allowed (a)
     a: it was back, but it's down
     c: not started: the campaign is halted
+
+A run also gives up on a halt that keeps lifting. Once it has halted three times with no reboot
+requested in between, no failed machine passes for the rest of that run, which ends in the same way.
+`resume` counts afresh.
 
 To carry on after a halt, do one of these, and then run `resume`:
 - Mend the failed machines. You may restart them by hand. Each soaks afresh, and the halt lifts when
@@ -138,7 +167,8 @@ it's about to send a reboot leaves its machine in the same way. To finish such a
    so, let it go ahead or cancel it. Leave the machine drained meanwhile, since it may go down.
 2. Only when the request is gone for certain, and the counter hasn't gone up, reboot the machine by
    hand. Look at `status` first: its line for the machine names any service that can't spare it.
-3. Run `resume`, which sees the higher counter, undrains the machine and carries on.
+3. Run `resume`, which sees the higher counter, undrains the machine and carries on. To only undrain
+   it, run `release`.
 
 If your server does check `boot`, set `server_checks_boot` and `resume` instead. If this failure has
 halted the campaign, you also have to allow it, as above.
@@ -189,6 +219,8 @@ on its machine and that has yet to be back.
 - In a run, a machine passes only if it has been back and the latest report shows it well. It's
   chosen to pass only once `soak_seconds` have gone by since the time noted for its soak. Noting that
   time, and starting it again, are only tested. `status` passes a machine only if there's no soak.
+- Once a run's count of halts has reached three, no failed machine passes for the rest of it. Counting
+  them, and starting again at a reboot request, are only tested.
 
 **Drains and leaders**
 - A reboot is requested only for a machine that's up and drained. It leads no service that has
@@ -199,6 +231,13 @@ on its machine and that has yet to be back.
   shows in service, and saves that first. It lets go if that first request did nothing, when an
   undrain is accepted, or on a report that shows in service a machine that it was to undrain. Someone
   else's drain in between can't be told from its own.
+
+**Calling off a wave**
+- `release` asks the server for nothing but reports and undrains, and passes no machine.
+- It sends no machine back to waiting that has a reboot on record which may have been carried out. It
+  undrains none while that reboot is still recorded as accepted or unanswered.
+- It exits with 0 only if the campaign then holds no drain, and has no machine that's about to be
+  drained. That it gets that far, and what it prints, are only tested.
 
 **The exit code**
 - `start` exits with 0 only if every machine in its first report has passed and isn't failed, and
@@ -222,6 +261,7 @@ That a report is at most 15 seconds old, just before each drain and reboot.
 - That `resume` and `status` go by the services file as it then is, also for an older campaign.
 - That a halt undrains machines without setting them aside, and lifts. That a run waits for only one
   fresh soak. That the waves which `plan` and `status` show keep the limits.
+- That `release` or `resume` can carry on after `release` is killed, or the power is cut.
 - That a campaign finishes, whom a leader hands over to, the explanations, `plan`'s exit code, and
   exit codes 2 and 3.
 
@@ -229,4 +269,4 @@ The tests run the real command against a fake fleet that checks the rules at eve
 simulated network and disk faults, and with reports that leave out machines and members. How
 far a bad update gets is compared with a plain model, through kills. Scripts reboot a hundred pretend
 machines over a real socket, with a terminal that hangs up or goes silent, with drains that move
-members, and with a kernel that dies.
+members, with a kernel that dies, and with a wave that's called off.
