@@ -175,9 +175,15 @@ halted the campaign, you also have to allow it, as above.
 
 ## What's proved
 
-These take the server's reports as true. A member *counts* unless its machine is down, drained,
-unlisted or on an unexpected boot counter, it isn't known to be healthy, or the campaign has started
-on its machine and that has yet to be back.
+These rules share three gaps:
+- They take the server's reports as true, and say what holds when a request is sent. The fleet may
+  change before the server acts on it.
+- Where a step is *chosen*, the choice is proved. That the run then takes that step is only tested.
+- Waits are measured from times that the run notes. Noting them, and starting a soak again, are only
+  tested.
+
+A member *counts* if it's healthy, and its machine is listed, up, in service and on the expected boot
+counter. From when its machine joins a wave, it doesn't count until that is back, or waiting again.
 
 **Minimums**
 - A drain or a reboot is requested only if, by the latest report, every service on the machine keeps
@@ -194,9 +200,8 @@ on its machine and that has yet to be back.
   with its retries off.
 - Unless `server_checks_boot` is true, none is requested for a machine that has a request on record
   that may have been carried out, and a run never drops such a record.
-- An unanswered reboot stays in doubt, whatever a repeat of it is told. A repeat is chosen only once
-  `request_seconds` plus `boot_seconds` have passed since the time that the run has noted for the
-  last request. Noting that time is only tested.
+- An unanswered reboot stays in doubt, even if a repeat of it is refused. A repeat is chosen only once
+  `request_seconds` plus `boot_seconds` have passed since the last request.
 
 **Being back**
 - A machine becomes back only on a report that shows a higher counter, no drain, every listed member
@@ -209,35 +214,39 @@ on its machine and that has yet to be back.
 - No drain or reboot is requested, and no handover or wave is chosen, while the campaign has more
   machines marked as failed than the services file allows.
 - A wave is chosen only if it keeps to `max_wave` and the canaries still needed, and every machine
-  that may have rebooted has passed or failed. No drain or first reboot is chosen while more machines
-  than that are on their way to passing or failing.
-- A report that the campaign takes in fails a machine just when that has been back, and is unlisted,
-  not well or on a higher counter than the last one noted, unless it has passed, isn't failed and is
-  shown drained or draining. Only passing ends a failure. A run saves a failure when it finds it.
-- A machine whose accepted reboot or recovery is overdue, by the times that the run has noted, is
-  failed before any other step is chosen. The other ways of being overdue are only tested.
+  that may have rebooted has passed or failed. No drain or first reboot is chosen while the current
+  wave is over those limits.
+- A machine that has been back fails if a report leaves it out, or shows it restarted or not well.
+  One that has passed and isn't failed is excused while it's shown drained or draining. A report
+  fails no other machine.
+- Only passing ends a failure. A run saves a failure when it finds it.
+- If a machine is overdue to boot after an accepted reboot, or to become well after its undrain, the
+  next step chosen is to fail an overdue machine. The other ways of being overdue are only tested.
 - In a run, a machine passes only if it has been back and the latest report shows it well. It's
-  chosen to pass only once `soak_seconds` have gone by since the time noted for its soak. Noting that
-  time, and starting it again, are only tested. `status` passes a machine only if there's no soak.
+  chosen to pass only once its soak has lasted `soak_seconds`. `status` passes a machine only if
+  there's no soak.
 - Once a run's count of halts has reached three, no failed machine passes for the rest of it. Counting
   them, and starting again at a reboot request, are only tested.
 
 **Drains and leaders**
-- A reboot is requested only for a machine that's up and drained. It leads no service that has
-  another member that counts, or a healthy one in its wave that has yet to be asked to drain.
-- No request is made for a machine that the latest report shows as drained, unless the campaign
-  holds that drain. An undrain is requested only for a drain that it holds.
-- The campaign comes to hold a drain only by setting out to drain a machine that the latest report
-  shows in service, and saves that first. It lets go if that first request did nothing, when an
-  undrain is accepted, or on a report that shows in service a machine that it was to undrain. Someone
-  else's drain in between can't be told from its own.
+- A reboot is requested only for a machine that the latest report shows up and drained. That it's
+  still drained when it reboots isn't proved: an earlier undrain can land late (REVIEWS.md, bug 1).
+- No reboot is requested for a service's leader while another member counts, or a healthy one in its
+  wave has yet to be asked to drain.
+- The campaign *holds* a drain, which means taking it for its own, only by setting out to drain a
+  machine that the latest report shows in service. It saves that first. It lets go if that first
+  request did nothing, or when an undrain is accepted. When else it lets go is only tested.
+- An undrain is requested only for a drain that the campaign holds, and no request is chosen for any
+  other machine that's shown drained. Until it lets go, it takes anyone's drain of that machine for
+  its own, even if reports have shown the machine in service in between (REVIEWS.md, bug 2).
 
 **Calling off a wave**
 - `release` asks the server for nothing but reports and undrains, and passes no machine.
-- It sends no machine back to waiting that has a reboot on record which may have been carried out. It
-  undrains none while that reboot is still recorded as accepted or unanswered.
-- It exits with 0 only if the campaign then holds no drain, and has no machine that's about to be
-  drained. That it gets that far, and what it prints, are only tested.
+- A machine that may have been rebooted never goes back to waiting. It isn't undrained while its
+  reboot is still recorded as accepted or unanswered.
+- `release` exits with 0 only if the campaign then holds no drain, and has no machine that's about to
+  be drained. That the machines are then in service, and what it prints, are only tested. If the
+  server accepts an undrain and never acts on it, a later `release` exits with 0 and leaves it drained.
 
 **The exit code**
 - `start` exits with 0 only if every machine in its first report has passed and isn't failed, and
@@ -254,7 +263,8 @@ That a report is at most 15 seconds old, just before each drain and reboot.
 
 - That no machine reboots twice when requests are lost, which with `server_checks_boot` also rests
   on the server's check.
-- That no request overtakes an earlier one for the same machine.
+- That no request overtakes an earlier one for the same machine. A drain can still overtake the
+  undrain of a machine that was already in service (REVIEWS.md, bug 1).
 - Reading a saved campaign back after a kill or a power cut, outliving the terminal, and keeping out
   a second run.
 - Reading the services file and the reports, and each request's path and body.
