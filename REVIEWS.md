@@ -80,3 +80,92 @@ I saw each of these. README.md or NOTES.md gives most of them as the rule.
 12. **Limits that README.md doesn't give.** Every call is cut off at 10 s, whatever `request_seconds`
     is, so a server that takes 11 s over a report can't be used. With waves of one, `plan` took 0.1 s
     for 100 machines, 5 s for 500 and 34 s for 1,000.
+
+## 2027-01-08, a second review, at c2602a2
+
+The code is the same, so the findings above stand, and the numbers here carry on from them. I looked
+mostly at leaders, time limits and what others do to the fleet, with the built program and a pretend
+server. These went as they should:
+- Forty random fleets of 10 machines, with crashes, unlisted machines and members, counters that go
+  back, others' drains, failing requests and kills, and a new services file for each run. None had a
+  panic, a request that broke a minimum, or a reboot request after one that may have worked.
+- Redirects, 1xx, chunked, cut-off and garbled replies to a reboot. Odd addresses and tokens.
+- Ctrl-C and SIGTERM during a hung call or an outage. Closed or full output, an error after the
+  terminal has hung up or gone silent, odd folder names, and a log that can't be written.
+- A hundred machines with 1,000 services (25 s), and six minutes of polling with no growth in memory.
+
+### Bugs, worst first
+
+Settings have their defaults unless they're given.
+
+**4. A leader is rebooted before anyone has taken over, if a report shows no leader meanwhile.**
+- Input: a and b host db, with a minimum of 1, and b leads. The server accepts b's handover, and
+  leaves db out of `leaders` during a 3 s election, which b wins again. It acts on a drain after 1 s,
+  and on a reboot after 5 s.
+- Right answer: b isn't rebooted until it has handed over (NOTES.md, rule 4). No report has shown
+  another leader, so b is left alone for `request_seconds`, and then asked again. The program does
+  just that if the reports go on naming b during the election.
+- What it did: it sent b's drain at once, and its reboot a second later, while db had no leader. b went
+  down as db's leader. `start` gave no warning, and exited with 0 at 2 of 2.
+
+**5. A leader is rebooted with no handover, while another member is healthy and in service.**
+- Input: a and b host db, with a minimum of 0, and a leads. The server answers b's drains with 503,
+  and does nothing.
+- Right answer: by NOTES.md, a "first waits for the members in its wave to be drained, and hands over
+  to one that leaves the wave instead". See also rule 4.
+- What it did: it rebooted a within 0.1 s of b's 503, and never requested a handover. Every report
+  showed b healthy and in service.
+- If b's drains get 429 instead, a does wait, but still never hands over. With `request_seconds` 3 and
+  `drain_seconds` 30, a spent 90 s as a drained leader, over three waves. The run ended with
+  `a: set aside: it didn't hand over db in time`, though it had never been asked to.
+
+**6. A leader can never be rebooted if the member that can take over comes late in the alphabet.**
+- Input: replica00 to replica09, voter1 and voter2 host db, with a minimum of 6, and voter2 leads. The
+  server refuses a handover to a replica with 409, and takes one to voter1. `request_seconds` is 3 and
+  `drain_seconds` is 30, a tenth of their defaults.
+- Right answer: voter2 hands over to voter1, which is back and healthy, and the run ends at 12 of 12.
+  There's time for 30 tries, and there are only 11 members to try.
+- What it did: it asked for each replica three times, and never for voter1. It exited with 1 at 11 of
+  12. `resume` made the same 30 requests, and ended in the same way.
+
+**7. A try that works is thrown away if it's late, and a request that was never made gets the blame.**
+- Input: a and b host web, with a minimum of 1, and `drain_seconds` is 60. The server answers three of
+  every four drains of a with 503, and does nothing. It carries out the fourth at once.
+- Right answer: a is drained and safe to reboot, so it's rebooted. If it's too late for that, it isn't
+  drained only to be undrained, and its line gives the true reason (rule 6).
+- What it did: in each of three waves, it undrained a the moment that it was drained. It exited with 1
+  and `a: set aside: the management server didn't take its reboot request in time`. It had never
+  requested a's reboot.
+- It needs no failing request. Take 100 machines that host web, with reports that take 1.2 s. The last
+  three, m097 to m099, also host x, y and z. m097 leads those, m099 leads web, and every minimum is 1.
+  m097's turn came at 353 s, and its three handovers worked at once. It then `left the wave: it didn't
+  drain in time`, without having been asked to drain. It was rebooted in a second wave.
+
+### Gaps for the owner to decide
+
+I saw each of these. README.md or NOTES.md gives most of them as the rule.
+
+13. **A server that drains dead machines hides a bad update.** Each machine died 10 s after it booted,
+    and was then shown down and drained. With `canaries` 1, `max_failures` 0 and a 2 s soak, none
+    failed. The run rebooted all six, and exited with 0 at 6 of 6, with three of them down.
+14. **A campaign isn't tied to its server.** With `MANAGER_URL` set to another fleet with the same
+    names and higher counters, `resume` exited with 0 at 4 of 4. Back on the right server, the three
+    machines that had never been rebooted were failed, and the campaign wouldn't reboot them.
+15. **Refused reboots never halt a campaign.** With 403 for every reboot, `canaries` 1 and
+    `max_failures` 0, each machine in the fleet was drained three times. The server's reason isn't
+    shown, and `status` then lists the waves as if nothing were wrong.
+16. **Leadership can go to a failed machine.** c handed db to a, which had just failed its soak because
+    its web was unhealthy, though b was healthy and untouched.
+17. **A halt can have nothing to do with the update.** A machine whose member was already unhealthy was
+    chosen as the only canary, ahead of three healthy ones, and `plan` gave no warning. A machine that
+    someone else had drained and restarted held up every wave for `boot_seconds`, and then failed. A
+    member that the run's own drain moved failed the machine on which it was starting up.
+18. **Deleting the folder defeats the lock.** After `rm -r` of a running campaign's folder, as when its
+    terminal has dropped and it's thought dead, `start` began another there. Both ran on in that
+    folder, a was rebooted twice, and both exited with 0. Between them they left web below its minimum.
+19. **A member that was listed for two seconds goes on blocking its machine.** After a backup job came
+    and went on b, the run ended with `b: blocked: backup has no minimum in the services file`.
+20. **`resume` waits all of `boot_seconds` again for a machine that has already failed by not booting.**
+    After `max_failures` was raised to go on without it, no wave began until that time was up.
+21. **A blocked machine's line doesn't name a member whose machine is unlisted.** It only says
+    `db needs 2 members and would have 1`.
