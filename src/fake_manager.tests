@@ -32,6 +32,11 @@ pub type Fault =
 
 data Move { service: Text, to: Text }
 
+// The reply that a request gets at once, and how much later the server acts on it, if it does.
+pub data Handling { status: Int = 202, acts_after: Duration? = none }
+
+data Deferred { request: PeerRequest, due: MonotonicTime }
+
 data Host {
   services: List<Text>,
   move_on_drain: Move? = none,
@@ -97,6 +102,8 @@ pub shared type FakeManager {
   drain_delay: Duration = 0s,
   is_terse: Bool = false,
   replies: Map<Text, FakeResponse> = Map(),
+  handlings: Map<(Text, Text), List<Handling>> = Map(),  // by action and machine
+  deferred: List<Deferred> = [],
   pub rebooted: List<Text> = [],
   pub reboots_asked_at: List<MonotonicTime> = [],
 }
@@ -139,16 +146,23 @@ pub fn FakeManager.reply_to(edit self, action: Str, take reply: FakeResponse) {
   @replies[action] = reply
 }
 
+// Sets what comes of the machine's next requests of this kind. The last goes for all later ones.
+pub fn FakeManager.handle(edit self, action: Str, name: Str, take handlings: List<Handling>) {
+  @handlings[(Text(action), Text(name))] = handlings
+}
+
 // These are another administrator's doing.
 pub fn FakeManager.drain_by_hand(edit self, name: Str) {
+  @catch_up()
   edit host = find(edit @hosts, name)
   host.drained_at = Clock.monotonic()
   host.is_drained_by_hand = true
 }
 
 pub fn FakeManager.undrain_by_hand(edit self, name: Str) {
+  @catch_up()
   find(edit @hosts, name).is_drained_by_hand = false
-  _ = @undrain(name)
+  _ = @undrain(name, Clock.monotonic())
 }
 
 pub fn FakeManager.reboot_by_hand(edit self, name: Str) {
@@ -227,12 +241,12 @@ fn FakeManager.move_member(edit self, name: Str, now: MonotonicTime) {
   }
 }
 
-fn FakeManager.undrain(edit self, name: Str) -> Int {
+fn FakeManager.undrain(edit self, name: Str, now: MonotonicTime) -> Int {
   edit host = find(edit @hosts, name)
   expect not host.is_drained_by_hand
   if host.refuses_undrains { return 403 }
-  if host.drained_at is some(at) and at > Clock.monotonic() { return 200 }
-  if host.drained_at is not none { host.undrained_at = Clock.monotonic() }
+  if host.drained_at is some(at) and at > now { return 200 }
+  if host.drained_at is not none { host.undrained_at = now }
   host.drained_at = none
   200
 }
@@ -258,25 +272,48 @@ fn FakeManager.reboot(edit self, name: Text, boot: Int, now: MonotonicTime) -> I
   if host.fault == :loses_reboot_reply { no_response } else { 202 }
 }
 
+fn machine_of(request: PeerRequest) -> Text {
+  request.text_at(if request.route[1] == "handover" { "from" } else { "machine" })
+}
+
+fn FakeManager.act(edit self, request: PeerRequest, now: MonotonicTime) -> Int {
+  match request.route {
+    ["POST", "handover"] => @hand_over(request, now)
+    ["POST", "drain"] => @drain(machine_of(request), now)
+    ["POST", "undrain"] => @undrain(machine_of(request), now)
+    ["POST", "reboot"] => @reboot(machine_of(request), request.int_at("boot"), now)
+    else => 404
+  }
+}
+
+// Acts on each deferred request that has come due, as of the time when it did.
+fn FakeManager.catch_up(edit self) {
+  while @deferred.find_min_by(next => next.due) is some(at) {
+    if @deferred[at].due > Clock.monotonic() { return }
+    next = @deferred.remove(at)
+    _ = @act(next.request, next.due)
+  }
+}
+
+fn FakeManager.receive(edit self, request: PeerRequest, now: MonotonicTime) -> Int {
+  edit script =
+    @handlings.get((request.route[1], machine_of(request))) else return @act(request, now)
+  handling = if script.size > 1 { script.remove(0) } else { script[0] }
+  if handling.acts_after is some(delay) { @deferred.push(Deferred { request, due: now + delay }) }
+  handling.status
+}
+
 pub FakeManager is Peers {
   fn respond(edit self, request: PeerRequest) -> FakeResponse {
     now = Clock.monotonic()  // `request.at` would follow jumps in the administrator's date.
-
-    // A cached report could allow a reboot that's no longer safe.
-    if request.route == ["GET", "fleet"] { expect request.header("cache-control") == "no-cache" }
-
-    status = match request.route {
-      ["GET", "fleet"] => return FakeResponse {
-        body: json.encode(@report(now)),
-        delay_ms: @report_delay.ms(),
-      }
-      ["POST", "handover"] => @hand_over(request, now)
-      ["POST", "drain"] => @drain(request.text_at("machine"), now)
-      ["POST", "undrain"] => @undrain(request.text_at("machine"))
-      ["POST", "reboot"] => @reboot(request.text_at("machine"), request.int_at("boot"), now)
-      else => 404
+    @catch_up()
+    if request.route == ["GET", "fleet"] {
+      // A cached report could allow a reboot that's no longer safe.
+      expect request.header("cache-control") == "no-cache"
+      return FakeResponse { body: json.encode(@report(now)), delay_ms: @report_delay.ms() }
     }
 
+    status = @receive(request, now)
     if status is 200..=299 and @replies.get(request.route[1]) is some(reply) { return reply }
     FakeResponse { status }
   }

@@ -6,7 +6,7 @@ import server/scenarios {
   set_disk_fault, set_peer, set_peer_deadline, set_peer_behavior, Behavior, becomes_true,
   checkpoint, start_command, wait, write_file,
 }
-import ./fake_manager { FakeManager, Fault }
+import ./fake_manager { FakeManager, Fault, Handling }
 
 with scenarios
 with Peers = FakeManager.new()
@@ -1093,8 +1093,8 @@ test "a fleet that's smaller than its canaries is finished" {
 
 // ## Calling off a wave
 
-fn start_and_kill_at(line: Str) {
-  process = start_command("start services.json campaign")
+fn start_and_kill_at(line: Str, command: Str = "start") {
+  process = start_command("{command} services.json campaign")
   await_line(process, line)
   process.signal(:kill)
   _ = process.wait_for_exit(1s)
@@ -1344,6 +1344,48 @@ test "a campaign can be stopped for the night at any moment" (nights: [Night; 3]
 
     expect resume_campaign().exit_code == 0
     expect_all_done(5)
+  })
+}
+
+// ## Requests that take effect late
+
+fn one_at_a_time(layout: Str, service: Text, story: fn()) {
+  with_these(layout, [(service, 1)], () => {
+    change_policy(rules => rules = Policy { ..rules, max_wave: 1, request_seconds: 8 })
+    story()
+  })
+}
+
+fn with_web_pair(story: fn()) { one_at_a_time("a:web b:web", "web", story) }
+
+fn expect_ending(run: CommandResult, exit_code: Int, ending: [Text]) {
+  expect summary(run) == ending and run.exit_code == exit_code
+}
+
+test "a machine whose first drains did nothing is still drained when it reboots" {
+  with_web_pair(() => {
+    change_policy(rules => rules.drain_seconds = 10)
+    Peers.handle(
+      "drain",
+      "a",
+      List.filled(4, Handling { status: 503 }) + [Handling { acts_after: 1s }],
+    )
+    for action in ["undrain", "reboot"] { Peers.handle(action, "a", [Handling { acts_after: 5s }]) }
+    expect_ending(start_campaign(), 0, ["rebooted and back: 2 of 2"])
+  })
+}
+
+test "a machine is still drained when it reboots, after a release that was killed" {
+  with_web_pair(() => {
+    Peers.handle("drain", "a", [Handling { acts_after: 1s }])
+    Peers.handle("reboot", "a", [Handling { acts_after: 5s }])
+    Peers.handle("undrain", "a", [
+      Handling { status: 504, acts_after: 0s },
+      Handling { acts_after: 5s },
+    ])
+    start_and_kill_at("a: drain accepted")
+    start_and_kill_at("a: undrain unanswered", "release")
+    expect_ending(resume_campaign(), 0, ["rebooted and back: 2 of 2"])
   })
 }
 
