@@ -295,9 +295,14 @@ fn FakeManager.catch_up(edit self) {
   }
 }
 
+fn FakeManager.has_deferred(self, action: Str, name: Str) -> Bool {
+  @deferred.any(next => next.request.route[1] == action and machine_of(next.request) == name)
+}
+
 fn FakeManager.receive(edit self, request: PeerRequest, now: MonotonicTime) -> Int {
-  edit script =
-    @handlings.get((request.route[1], machine_of(request))) else return @act(request, now)
+  (action, name) = (request.route[1], machine_of(request))
+  if action == "drain" { expect not @has_deferred("undrain", name) }
+  edit script = @handlings.get((action, name)) else return @act(request, now)
   handling = if script.size > 1 { script.remove(0) } else { script[0] }
   if handling.acts_after is some(delay) { @deferred.push(Deferred { request, due: now + delay }) }
   handling.status

@@ -1389,6 +1389,47 @@ test "a machine is still drained when it reboots, after a release that was kille
   })
 }
 
+// What a server may make of a request, if it acts within `request_seconds`.
+type Treatment = accepted(Lag) | unanswered(Lag) | lost | busy
+type Lag = Int where 0 <= it < 8
+
+// The server treats these requests so, and acts on each later one after this long.
+fn handlings(treatments: [Treatment], later: Duration) -> List<Handling> {
+  first = treatments.map(treatment => match treatment {
+    :accepted(lag) => Handling { acts_after: 1s * lag }
+    :unanswered(lag) => Handling { status: 504, acts_after: 1s * lag }
+    :lost => Handling { status: 503 }
+    :busy => Handling { status: 429 }
+  })
+
+  first + [Handling { acts_after: later }]
+}
+
+// The fake checks this at each drain request.
+test "no drain is requested while an undrain may still be acted on, whichever command sent it" (
+  drain: Treatment,
+  undrains: [Treatment; 2],
+  is_called_off: Bool,
+  is_killed: Bool,
+  is_helped: Bool,
+  is_later: Bool,
+) {
+  with_web_pair(() => {
+    Peers.handle("drain", "a", handlings([drain], 1s))
+    Peers.handle("undrain", "a", handlings(undrains, 7s))
+    Peers.handle("reboot", "a", [Handling { status: 409 }, Handling { acts_after: 7s }])
+    if is_called_off { start_and_kill_at("a: drain ") }
+    command = if is_called_off { "release" } else { "start" }
+    process = start_command("{command} services.json campaign")
+    await_line(process, "a: left the wave")
+    wait(if is_later { 10500ms } else { 2500ms })  // Requests are 8s apart.
+    if is_helped { Peers.undrain_by_hand("a") }
+    if is_killed { process.signal(:kill) }
+    _ = process.wait_for_exit(10m)
+    expect_ending(resume_campaign(), 0, ["rebooted and back: 2 of 2"])
+  })
+}
+
 // ## Any small fleet
 
 data DrawnHost { hosts_db: Bool, hosts_web: Bool, fault: Fault? }
