@@ -41,7 +41,9 @@ pub type Event =
   | ask_reboot
   | reboot_denied  // the only request so far certainly had no effect
   | reboot_accepted
+  | ask_undrain
   | undrained
+  | settled  // the request that was in flight can no longer take effect
 
 table stage_after(stage: Stage, event: Event) -> Stage? {
   :waiting             | :join_wave       => :chosen
@@ -52,8 +54,10 @@ table stage_after(stage: Stage, event: Event) -> Stage? {
   :draining or :asked  | :ask_reboot      => :asked
   :asked               | :reboot_denied   => :draining
   :asked               | :reboot_accepted => :accepted
+  :releasing           | :ask_undrain     => :releasing
   :releasing           | :undrained       => :waiting
   :booted              | :undrained       => :recovering
+  _                    | :settled         => stage
   _                    | _                => none
 }
 
@@ -66,12 +70,43 @@ pub data Progress {
   stage: Stage = :waiting,
   latest_boot: Int? = none,  // the counter that it was last seen on since its reboot
   failure: Failure? = none,  // it's failed until it passes afresh
+  in_flight: InFlight? = none,
 }
+
+// A request that the server may yet act on. It's saved before it's sent, so that a later command
+// knows of it too. An undrain after a reboot isn't kept, since no drain follows it.
+pub type InFlight = | undrain
 
 // What made a machine fail.
 pub type Failure = overdue | restarted | unwell(Ailment)
 
-pub Progress is Json { removed = ["was_undrained"] }
+pub Progress is Json {
+  version = 2
+
+  fn upgrade(take old: ProgressV1) -> Progress {
+    Progress {
+      boot: old.boot,
+      services: old.services,
+      dropped: old.dropped,
+      stage: old.stage,
+      latest_boot: old.latest_boot,
+      failure: old.failure,
+      in_flight: if old.stage == :releasing { :undrain } else { none },
+    }
+  }
+}
+
+// In an older campaign, only the stage says what may be in flight.
+data ProgressV1 {
+  boot: Int,
+  services: List<Text>,
+  dropped: List<Text> = [],
+  stage: Stage = :waiting,
+  latest_boot: Int? = none,
+  failure: Failure? = none,
+}
+
+pub ProgressV1 is Json { removed = ["was_undrained"] }
 
 // Whether the machine has had a member of the service, and that hasn't moved.
 pub fn Progress.hosts(self, service: Text, movable: [Text]) -> Bool {
@@ -216,6 +251,8 @@ spec fn is_fresh(progress: Progress, seen: Machine) -> Bool {
 // Returns none for a machine that joined the fleet after the campaign began.
 pub fn Campaign.stage(self, name: Str) -> Stage? { @machines.get(name)?.stage }
 
+pub fn Campaign.in_flight(self, name: Str) -> InFlight? { @machines.get(name)?.in_flight }
+
 // The campaign has asked to drain the machine, and that may still be in effect. Any other machine's
 // drain is someone else's.
 pub spec fn holds_drain(campaign: Campaign, name: Str) -> Bool {
@@ -262,6 +299,11 @@ pub fn Campaign.record(edit self, name: Str, event: Event) {
 
   edit progress = @machines.get(name) else panic("events are about the campaign's machines")
   progress.stage = stage_after(progress.stage, event) else panic("the event suits the stage")
+  match event {
+    :ask_undrain => progress.in_flight = :undrain
+    :settled => progress.in_flight = none
+    else => {}
+  }
 }
 
 pub fn Campaign.mark_overdue(edit self, name: Str) {

@@ -1389,6 +1389,30 @@ test "a machine is still drained when it reboots, after a release that was kille
   })
 }
 
+test "an undrain that works promptly doesn't delay the next drain" {
+  with_web_pair(() => {
+    Peers.handle("undrain", "a", [Handling { acts_after: each(0s, 1s) }])
+    start_and_kill_at("a: drain accepted")
+    expect_release(0, ["released: a"])
+    process = start_command("resume services.json campaign")
+    expect becomes_true(1s, () => process.stdout().contains("a: drain accepted"))
+  })
+}
+
+test "the undrain of a machine that was unlisted isn't settled by finding it in service" {
+  with_web_pair(() => {
+    Peers.be_terse()
+    Peers.handle("drain", "a", handlings([:lost], 1s))
+    Peers.handle("undrain", "a", [Handling { acts_after: 7s }])
+    process = start_command("start services.json campaign")
+    await_line(process, "a: drain unanswered")
+    Peers.set_fault("a", :dead)
+    await_line(process, "a: undrain accepted")
+    Peers.set_fault("a", none)
+    expect process.wait_for_exit(10m) == 0
+  })
+}
+
 // What a server may make of a request, if it acts within `request_seconds`.
 type Treatment = accepted(Lag) | unanswered(Lag) | lost | busy
 type Lag = Int where 0 <= it < 8

@@ -12,6 +12,10 @@ pub const max_tries = 3
 // machines.
 pub const max_halts = 3
 
+// A report doesn't say who put a machine back in service. Only this soon after our undrain was
+// accepted is that taken to show that the server has acted on it.
+const prompt_time = 2s
+
 pub type Request = hand_over(service: Text, to: Text) | drain | reboot | undrain
 
 fn Request.shows_in(self, report: Report, name: Str) -> Bool {
@@ -33,7 +37,7 @@ pub data Watch {
   since: Duration,
   attempts: List<Attempt> = [],  // during this stage
   quiet_until: Duration = 0s,    // the latest request may take effect until then
-  accepted: Request? = none,     // the latest request, if the server accepted it
+  accepted: Attempt? = none,     // the latest request, if the server accepted it
   setbacks: List<Text> = [],     // why it left each wave that didn't reboot it
   soak: Soak? = none,
   fresh_soaks: Int = 0,  // how many soaks it has begun while it was failed
@@ -44,11 +48,13 @@ pub type Pacing {
   pub readonly halts: Int = 0,  // since the last reboot request, until the run gives up
 }
 
-// An earlier run may have ended with a request on its way, for any machine that's under way.
+// An earlier run may have ended with a request on its way, for any machine that's under way or that
+// it has just undrained.
 pub fn Pacing.new(policy: Policy, campaign: Campaign) -> Pacing {
   var watches = Map<Text, Watch>()
   for name, progress in campaign.machines {
-    quiet_until = if progress.stage.is_under_way() { policy.request_time() } else { 0s }
+    is_in_doubt = progress.stage.is_under_way() or progress.in_flight is not none
+    quiet_until = if is_in_doubt { policy.request_time() } else { 0s }
     watches[name] = Watch { stage: progress.stage, since: 0s, quiet_until }
   }
 
@@ -135,13 +141,34 @@ pub fn Watch.note_request(
   now: Duration,
 ) {
   @quiet_until = now + policy.request_time()
-  @accepted = if is_accepted { request } else { none }
-  @attempts.push(Attempt { request, at: now })
+  attempt = Attempt { request, at: now }
+  @accepted = if is_accepted { attempt } else { none }
+  @attempts.push(attempt)
 }
 
 // Whether the machine's latest request may still take effect, so that another could overtake it.
 pub fn Watch.is_pending(self, report: Report, name: Str, now: Duration) -> Bool {
-  now < @quiet_until and not (@accepted is some(request) and request.shows_in(report, name))
+  now < @quiet_until and not (@accepted is some(sent) and sent.request.shows_in(report, name))
+}
+
+// Returns the machines whose request is no longer in flight, by a report that was asked for at
+// `now`.
+pub fn Pacing.settled(self, campaign: Campaign, report: Report, now: Duration) -> List<Text> {
+  claim every name in result {
+    @watches.get(name) is some(watch)
+      and (now >= watch.quiet_until
+        or (watch.accepted is some(sent) and sent.request.shows_in(report, name)))
+  }
+
+  campaign.machines.keys().filter(
+    name => campaign.in_flight(name) is not none and @watch(name).is_settled(report, name, now)
+  )
+}
+
+fn Watch.is_settled(self, report: Report, name: Str, now: Duration) -> Bool {
+  is_slow_undrain =
+    @accepted is some(sent) and sent.request == :undrain and now >= sent.at + prompt_time
+  if is_slow_undrain { now >= @quiet_until } else { not @is_pending(report, name, now) }
 }
 
 // Whether the machine has had all the time that its stage allows.

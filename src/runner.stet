@@ -77,7 +77,7 @@ pub fn release(take manager: Manager, folder: Path, take situation: Situation) -
   }
 
   var runner = Runner.new(manager, folder, situation)
-  runner.observe(runner.situation.report)
+  runner.observe(runner.situation.report, 0s)
   began = copy runner.situation.campaign
   wave = began.held()
   loop {
@@ -180,7 +180,7 @@ fn Runner.take_turn(edit self) -> Step {
 
   first_asked_at = @now()
   (report, asked_at) = @wait_for_report()
-  @observe(report)
+  @observe(report, asked_at)
   @pacing.follow_soaks(@situation, asked_at - first_asked_at, @now())
 
   // A wait is over only if it was over before the report was made, or that could miss its outcome.
@@ -210,7 +210,7 @@ fn Runner.take_release_turn(edit self, wave: [Text]) -> Step {
   claim forgets_no_request(old @situation.campaign, @situation.campaign)
 
   (report, asked_at) = @wait_for_report()
-  @observe(report)
+  @observe(report, asked_at)
   @pacing.follow(@situation.campaign, @now())
   step = steps.next_release_step(@situation, @pacing, wave, asked_at)
   match step {
@@ -268,7 +268,7 @@ fn Runner.wait_for_report(edit self) -> (Report, Duration) {
   }
 }
 
-fn Runner.observe(edit self, take report: Report) {
+fn Runner.observe(edit self, take report: Report, asked_at: Duration) {
   // A failure is saved before anything else is done.
   claim if succeeds and @situation.campaign != old @situation.campaign {
     last store.save(_, saved) returned _ and saved == @situation.campaign
@@ -278,6 +278,10 @@ fn Runner.observe(edit self, take report: Report) {
   claim forgets_no_request(old @situation.campaign, @situation.campaign)
 
   earlier = copy @situation.campaign
+  for name in @pacing.settled(earlier, report, asked_at) {
+    @situation.campaign.record(name, :settled)
+  }
+
   @situation.campaign.observe(report, @situation.policy.movable)
   @situation.report = report
   if @situation.campaign == earlier { return }
@@ -380,8 +384,12 @@ fn Runner.note(edit self, name: Str, take request: Request, answer: Answer) {
     :undrain => "undrain"
   }
 
+  // No report can show the effect of an undrain, unless the machine was shown out of service.
+  can_show =
+    request != :undrain or @situation.report.machines.get(name)?.drain is some(:draining | :drained)
   now = @now()
-  @pacing.watch(name).note_request(request, answer == :accepted, @situation.policy, now)
+  @pacing.watch(name)
+    .note_request(request, answer == :accepted and can_show, @situation.policy, now)
   @say(match answer {
     :accepted => "{name}: {action} accepted"
     :refused(reason) => "{name}: {action} refused: {reason}"
@@ -427,12 +435,23 @@ fn Runner.undrain(edit self, name: Text) {
   proved require is_safe_to_undrain(@situation, name)
   claim before Manager.undrain(_, machine) { machine == name }
 
+  // If the machine may be drained again, the request is saved first, and stays in flight.
+  spec is_releasing = (old @situation.campaign).stage(name) == :releasing
+  claim before Manager.undrain(_, _) {
+    if is_releasing {
+      last store.save(_, saved) returned _ and saved.in_flight(name) == :undrain
+    }
+  }
+
+  claim if is_releasing { @situation.campaign.in_flight(name) == :undrain }
+
   // Once it's undrained, a later drain is someone else's.
   claim holds_drain(@situation.campaign, name) == not Manager.undrain returned :accepted
 
   claim changes_only(name, old @situation.campaign, @situation.campaign)
   claim forgets_no_request(old @situation.campaign, @situation.campaign)
 
+  if @situation.campaign.stage(name) == :releasing { @record(name, :ask_undrain) }
   answer = @manager.undrain(name)
   if answer == :accepted { @record(name, :undrained) }
   @note(name, :undrain, answer)

@@ -241,7 +241,8 @@ pub spec fn is_safe_to_reboot(situation: Situation, name: Text) -> Bool {
 }
 
 // A drain takes members out of service as a reboot does. It's also never asked of a machine that
-// the report shows as drained, which may be someone else's doing.
+// the report shows as drained, which may be someone else's doing, or while it could overtake an
+// undrain.
 pub spec fn is_safe_to_drain(situation: Situation, name: Text) -> Bool {
   is_available(situation, name)
     and not has_too_many_failures(situation.policy, situation.campaign)
@@ -249,6 +250,7 @@ pub spec fn is_safe_to_drain(situation: Situation, name: Text) -> Bool {
     and has_stepped_down(situation, name)
     and situation.report.machines.get(name)?.drain == :in_service
     and situation.campaign.machines.get(name)?.stage is some(:chosen | :draining)
+    and situation.campaign.in_flight(name) != :undrain
 }
 
 // The drain is ours, and no reboot is still to come.

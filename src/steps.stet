@@ -159,6 +159,7 @@ fn step_for(situation: Situation, name: Text, watch: Watch, now: Duration) -> St
   may_repeat = now >= watch.overdue_at(situation.policy) and watch.attempts.size < max_tries - 1
   is_up = situation.report.machines.get(name)?.is_up == true
   match progress.stage {
+    :waiting | :chosen | :draining if progress.in_flight == :undrain => :wait
     :waiting => :idle
     :soaking | :passed if progress.failure is not none => if watch.is_in_first_fresh_soak() {
       :wait
