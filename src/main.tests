@@ -1454,6 +1454,44 @@ test "no drain is requested while an undrain may still be acted on, whichever co
   })
 }
 
+// ## Whose drain it is
+
+test "someone else's drain is left in place after an undrain that worked, but went unanswered" {
+  with_web_pair(() => {
+    Peers.reply_to("undrain", FakeResponse { status: 504 })
+    since = checkpoint()
+    process = start_command("start services.json campaign")
+    await_line(process, "a: undrain unanswered")
+    wait(4s)
+    Peers.drain_by_hand("a")
+    expect process.wait_for_exit(10m) == 1
+    expect since.outgoing_calls("POST /undrain").size == 1 and Peers.out_of_service() == ["a"]
+  })
+}
+
+test "release leaves someone else's drain on a machine that was undrained by hand" {
+  with_web_pair(() => {
+    start_and_kill_at("a: reboot accepted")
+    wait(1m)
+    Peers.undrain_by_hand("a")
+    since = checkpoint()
+    process = start_command("release services.json campaign")
+    wait(4s)
+    Peers.drain_by_hand("a")
+    expect process.wait_for_exit(10m) == 0 and process.stdout().ends_with("released: none\n")
+    expect since.outgoing_calls("POST").is_empty() and Peers.out_of_service() == ["a"]
+  })
+}
+
+test "release undoes an unanswered drain that takes effect after it has begun" {
+  with_web_pair(() => {
+    Peers.handle("drain", "a", [Handling { status: 504, acts_after: 4s }])
+    start_and_kill_at("a: drain unanswered")
+    expect_release(0, ["a: undrain accepted", "released: a"])
+    expect_all_done(0)
+  })
+}
+
 // ## Any small fleet
 
 data DrawnHost { hosts_db: Bool, hosts_web: Bool, fault: Fault? }
