@@ -1492,6 +1492,41 @@ test "release undoes an unanswered drain that takes effect after it has begun" {
   })
 }
 
+type Stop = draining | rebooting | undraining | releasing
+
+test "once a report has shown a machine's drain to be over, no command undoes a later one" (
+  lag: Lag,
+  are_releases: [Bool; 2],
+  is_killed: Bool,
+) {
+  stop = each(Stop.all)
+  with_web_pair(() => {
+    Peers.handle("undrain", "a", handlings([:lost], 0s))
+    if stop == :draining { Peers.slow_drain("a", 1m) }
+    if stop == :releasing { Peers.set_fault("a", :refuses_reboot) }
+    match stop {
+      :draining => run_until_killed(2s)
+      :rebooting => start_and_kill_at("a: reboot accepted")
+      :undraining | :releasing => start_and_kill_at("a: undrain unanswered")
+    }
+
+    wait(1m)
+    Peers.undrain_by_hand("a")
+    since = checkpoint()
+
+    // `resume` would go on with the drain, so there the machine isn't due to be undrained.
+    command = if are_releases[0] or stop == :draining { "release" } else { "resume" }
+    process = start_command("{command} services.json campaign")
+    wait(500ms + 1s * lag)
+    if is_killed { process.signal(:kill) }
+    Peers.drain_by_hand("a")
+    _ = process.wait_for_exit(10m)
+    if are_releases[1] { expect release_campaign().exit_code == 0 } else { _ = resume_campaign() }
+    expect not since.outgoing_calls("POST").any(call => call.contains(`"a"`))
+    expect Peers.out_of_service() == ["a"]
+  })
+}
+
 // ## Any small fleet
 
 data DrawnHost { hosts_db: Bool, hosts_web: Bool, fault: Fault? }

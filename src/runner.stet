@@ -458,7 +458,7 @@ fn Runner.undrain(edit self, name: Text) {
 }
 
 fn Runner.let_go(edit self, name: Text) {
-  proved require is_safe_to_undrain(@situation, name)
+  proved require @situation.campaign.stage(name) is some(:releasing | :booted)
   proved require @situation.report.machines.get(name)?.drain == :in_service
   claim not holds_drain(@situation.campaign, name)
   claim takes_no_drain(old @situation.campaign, @situation.campaign)

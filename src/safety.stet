@@ -253,9 +253,11 @@ pub spec fn is_safe_to_drain(situation: Situation, name: Text) -> Bool {
     and situation.campaign.in_flight(name) != :undrain
 }
 
-// The drain is ours, and no reboot is still to come.
+// The drain is ours, and no reboot is still to come. An undrain of a machine that's in service
+// could only undo a later drain.
 pub spec fn is_safe_to_undrain(situation: Situation, name: Text) -> Bool {
   situation.campaign.stage(name) is some(:releasing | :booted)
+    and situation.report.machines.get(name)?.drain != :in_service
 }
 
 pub spec fn is_drained_by_others(situation: Situation, name: Text) -> Bool {

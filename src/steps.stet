@@ -33,7 +33,7 @@ spec fn is_allowed(situation: Situation, step: Step) -> Bool {
     :send(name, :undrain) => is_safe_to_undrain(situation, name)
     :send(name, :hand_over(_, _)) => is_available(situation, name)
       and not has_too_many_failures(situation.policy, situation.campaign)
-    :let_go(name) => is_safe_to_undrain(situation, name)
+    :let_go(name) => situation.campaign.stage(name) is some(:releasing | :booted)
       and situation.report.machines.get(name)?.drain == :in_service
     :overdue(name) =>
       situation.campaign.stage(name) is some(:asked | :accepted | :booted | :recovering)
