@@ -75,7 +75,7 @@ pub data Progress {
 
 // A request that the server may yet act on. It's saved before it's sent, so that a later command
 // knows of it too. An undrain after a reboot isn't kept, since no drain follows it.
-pub type InFlight = | undrain
+pub type InFlight = drain | undrain
 
 // What made a machine fail.
 pub type Failure = overdue | restarted | unwell(Ailment)
@@ -91,7 +91,11 @@ pub Progress is Json {
       stage: old.stage,
       latest_boot: old.latest_boot,
       failure: old.failure,
-      in_flight: if old.stage == :releasing { :undrain } else { none },
+      in_flight: match old.stage {
+        :draining => :drain
+        :releasing => :undrain
+        else => none
+      },
     }
   }
 }
@@ -137,6 +141,11 @@ pub fn Progress.ailment(self, seen: Machine, movable: [Text]) -> Ailment? {
   if seen.boot > @boot { none } else { :old_counter }
 }
 
+// Whether the machine is in service, and no drain of ours may still take effect.
+pub fn Progress.is_drain_over(self, seen: Machine) -> Bool {
+  seen.drain == :in_service and @in_flight != :drain
+}
+
 fn Progress.observe(edit self, seen: Machine, movable: [Text]) {
   claim never_goes_back(old self, self)
   claim if not (old @stage).has_been_back() and @stage.has_been_back() {
@@ -146,6 +155,7 @@ fn Progress.observe(edit self, seen: Machine, movable: [Text]) {
   claim if old @stage == :recovering and is_well(old self, seen, movable) { @stage == :soaking }
   claim has_noted(old self, self, seen)
   claim keeps_verdict(old self, self)
+  claim lets_go_when_due(old self, self, seen)
   claim (@failure is not none) == (old @failure is not none or relapses(old self, seen, movable))
   claim @latest_boot == if seen.boot > @boot { seen.boot } else { old @latest_boot }
 
@@ -166,15 +176,15 @@ fn Progress.observe(edit self, seen: Machine, movable: [Text]) {
 
     // A reboot counts whoever caused it, but a drain is only ours to undo if we asked for it.
     @stage = match @stage {
-      :waiting | :chosen | :recovering => if @ailment(seen, movable) is none {
-        :soaking
-      } else {
-        :recovering
-      }
+      :waiting | :chosen | :recovering => :recovering
       :draining | :releasing | :asked | :accepted | :booted => :booted
       :soaking | :passed => @stage
     }
   }
+
+  // Whoever ended our drain, any later one is someone else's.
+  if @is_drain_over(seen) and stage_after(@stage, :undrained) is some(next) { @stage = next }
+  if @stage == :recovering and @ailment(seen, movable) is none { @stage = :soaking }
 }
 
 // An earlier relapse stays the reason, since it says more than the stages of the machine's return.
@@ -196,7 +206,7 @@ spec fn never_goes_back(was: Progress, now: Progress) -> Bool {
   now.boot == was.boot
     and (every service in was.services { now.services.has(service) })
     and match was.stage {
-      :accepted => now.stage is :accepted | :booted
+      :accepted => now.stage is :accepted | :booted | :recovering | :soaking
       :booted | :recovering => now.stage is :booted | :recovering | :soaking | :passed
       :soaking => now.stage is :soaking | :passed
       :passed => now.stage == :passed
@@ -208,6 +218,15 @@ spec fn never_goes_back(was: Progress, now: Progress) -> Bool {
 spec fn keeps_verdict(was: Progress, now: Progress) -> Bool {
   (now.stage == :passed) == (was.stage == :passed)
     and if was.failure is not none { now.failure is not none }
+}
+
+// A report makes no drain ours. It ends ours just if it shows the machine in service when it's due
+// to be undrained, and none of our drains may still take effect.
+spec fn lets_go_when_due(was: Progress, now: Progress, seen: Machine) -> Bool {
+  is_due = was.stage is :releasing | :booted or seen.boot > was.boot
+  is_over = is_due and seen.drain == :in_service and was.in_flight != :drain
+  has_our_drain(now.stage) == (has_our_drain(was.stage) and not is_over)
+    and now.in_flight == was.in_flight
 }
 
 // The machine has been back, and this report of it makes it fail.
@@ -256,7 +275,11 @@ pub fn Campaign.in_flight(self, name: Str) -> InFlight? { @machines.get(name)?.i
 // The campaign has asked to drain the machine, and that may still be in effect. Any other machine's
 // drain is someone else's.
 pub spec fn holds_drain(campaign: Campaign, name: Str) -> Bool {
-  campaign.stage(name) is some(:draining | :releasing | :asked | :accepted | :booted)
+  campaign.stage(name) is some(stage) and has_our_drain(stage)
+}
+
+spec fn has_our_drain(stage: Stage) -> Bool {
+  stage is :draining | :releasing | :asked | :accepted | :booted
 }
 
 pub fn Campaign.waiting(self) -> List<Text> {
@@ -300,8 +323,9 @@ pub fn Campaign.record(edit self, name: Str, event: Event) {
   edit progress = @machines.get(name) else panic("events are about the campaign's machines")
   progress.stage = stage_after(progress.stage, event) else panic("the event suits the stage")
   match event {
+    :ask_drain => progress.in_flight = :drain
     :ask_undrain => progress.in_flight = :undrain
-    :settled => progress.in_flight = none
+    :drain_denied | :settled => progress.in_flight = none
     else => {}
   }
 }
@@ -356,7 +380,12 @@ pub fn Campaign.observe(edit self, report: Report, movable: [Text]) {
   }
 
   // Nothing in a report makes a drain ours.
-  claim every name: Text { holds_drain(self, name) == holds_drain(old self, name) }
+  claim every name: Text { holds_drain(old self, name) or not holds_drain(self, name) }
+  claim every name, was in old @machines {
+    if report.machines.get(name) is some(seen) {
+      @machines.get(name) is some(now) and lets_go_when_due(was, now, seen)
+    }
+  }
 
   for name, edit progress in @machines {
     match report.machines.get(name) {

@@ -5,7 +5,7 @@ const layout = "a:db,web b:db"
 // A campaign in which a has been asked to reboot, and no answer has come.
 fn with_a_asked() -> Campaign {
   var campaign = Campaign.new(fleet_of(layout))
-  for event in [Event.join_wave, :ask_drain, :ask_reboot] { campaign.record("a", event) }
+  for event in [Event.join_wave, :ask_drain, :settled, :ask_reboot] { campaign.record("a", event) }
   campaign
 }
 
@@ -21,13 +21,13 @@ test "only a higher boot counter settles an unanswered request" {
   campaign.observe(report, [])
   expect campaign.stage("a") == :asked
 
-  campaign.observe(after_a_rebooted(), [])
+  campaign.see_a(a => a.drain = :drained)
   expect campaign.stage("a") == :booted
 }
 
 test "a machine is back once it's in service, with every service that it had healthy" {
   var campaign = with_a_asked(), ailing = after_a_rebooted()
-  campaign.observe(after_a_rebooted(), [])
+  campaign.see_a(a => a.drain = :drained)
   campaign.record("a", :undrained)
 
   change_machine(edit ailing, "a", a => match each(0..7) {
@@ -56,6 +56,17 @@ test "a machine that rebooted by itself needs no second reboot" {
   var campaign = Campaign.new(fleet_of(layout))
   campaign.observe(after_a_rebooted(), [])
   expect campaign.stage("a") == :soaking and campaign.stage("b") == :waiting
+}
+
+test "a machine that reboots by itself is held for as long as its drain may still take effect" {
+  var campaign = Campaign.new(fleet_of(layout))
+  for event in [Event.join_wave, :ask_drain] { campaign.record("a", event) }
+  campaign.observe(after_a_rebooted(), [])
+  expect campaign.stage("a") == :booted
+
+  campaign.record("a", :settled)
+  campaign.observe(after_a_rebooted(), [])
+  expect campaign.stage("a") == :soaking
 }
 
 test "a member that drops out before the machine's turn is waited for, even if another appears" {
@@ -264,4 +275,10 @@ test "a campaign that the second version saved can still be read" {
   saved =
     `{"machines": {"a": {"boot": 7, "services": [], "stage": "waiting", "was_undrained": true}}}`
   expect json.decode_saved<Campaign>(saved).machines.get("a") == Progress { boot: 7, services: [] }
+}
+
+test "an older campaign's stages say what may be in flight" {
+  (stage, in_flight) = each(("draining", InFlight.drain), ("releasing", InFlight.undrain))
+  saved = `{"machines": {"a": {"boot": 7, "services": [], "stage": "` + stage + `"}}}`
+  expect json.decode_saved<Campaign>(saved).in_flight("a") == in_flight
 }

@@ -139,6 +139,10 @@ pub fn not_started(situation: Situation) -> Text? {
 pub fn news(was: Progress, now: Progress) -> List<Text> {
   var events = List<Text>()
   if now.stage.has_rebooted() and not was.stage.has_rebooted() { events.push("has rebooted") }
+  if was.stage.is_held() and was.stage != :chosen and not now.stage.is_held() {
+    events.push("is in service again")
+  }
+
   if now.stage.has_been_back() and not was.stage.has_been_back() { events.push("is back") }
   if now.failure is some(cause) and was.failure is none {
     events.push("has failed: {failure(cause)}")

@@ -51,6 +51,7 @@ pub fn run(take manager: Manager, folder: Path, take situation: Situation) -> Ca
   claim never uses Stderr
 
   var runner = Runner.new(manager, folder, situation)
+  runner.observe(runner.situation.report, 0s)
   var last_busy = 0s
   loop {
     step = runner.take_turn()
@@ -77,19 +78,32 @@ pub fn release(take manager: Manager, folder: Path, take situation: Situation) -
   }
 
   var runner = Runner.new(manager, folder, situation)
-  runner.observe(runner.situation.report, 0s)
-  began = copy runner.situation.campaign
-  wave = began.held()
+  wave = runner.situation.campaign.held()
+  runner.observe_in_release(runner.situation.report, 0s)
+
+  // The machines that it has asked to undrain, and those of them that have yet to be seen in
+  // service.
+  var asked = Set<Text>(), unconfirmed = Set<Text>()
   loop {
     invariant forgets_no_request(old situation.campaign, runner.situation.campaign)
 
     step = runner.take_release_turn(wave)
+    if step is :send(name, :undrain) {
+      asked.add(name)
+      unconfirmed.add(name)
+    }
+
+    unconfirmed.retain(name => runner.situation.report.machines.get(name)?.drain != :in_service)
     if step is :idle { break }
     if step is :wait { _ = tasks.sleep(poll_interval) }
   }
 
-  left = runner.situation.unreleased(began)
-  runner.say(explain.released(wave.filter(name => not left.has(name))))
+  left = runner.situation.unreleased(unconfirmed)
+  released = wave.filter(
+    name => not left.has(name)
+      and (asked.has(name) or runner.situation.campaign.stage(name) == :waiting)
+  )
+  runner.say(explain.released(released))
   for name in left { runner.say_why_left(name) }
   left.is_empty()
 }
@@ -196,7 +210,6 @@ fn Runner.take_turn(edit self) -> Step {
     :send(name, :undrain) => @undrain(name)
     :leave_wave(name, reason) => @leave_wave(name, reason)
     :stand_down(name, reason) => @stand_down(name, reason)
-    :let_go(name) => @let_go(name)
     :overdue(name) => @mark_overdue(name)
     :wait | :idle => {}
   }
@@ -210,13 +223,12 @@ fn Runner.take_release_turn(edit self, wave: [Text]) -> Step {
   claim forgets_no_request(old @situation.campaign, @situation.campaign)
 
   (report, asked_at) = @wait_for_report()
-  @observe(report, asked_at)
+  @observe_in_release(report, asked_at)
   @pacing.follow(@situation.campaign, @now())
   step = steps.next_release_step(@situation, @pacing, wave, asked_at)
   match step {
     :stand_down(name, reason) => @stand_down(name, reason)
     :send(name, :undrain) => @undrain(name)
-    :let_go(name) => @let_go(name)
     :wait | :idle => {}
     else => panic("a release takes no other step")
   }
@@ -291,6 +303,22 @@ fn Runner.observe(edit self, take report: Report, asked_at: Duration) {
     now = @situation.campaign.machines.get(name) else panic("a campaign keeps its machines")
     for event in explain.news(was, now) { @say("{name}: {event}") }
   }
+}
+
+// A machine that's still in the wave is due to be undrained too. If its drain is already over, it
+// leaves at once, so that this report lets it go.
+fn Runner.observe_in_release(edit self, take report: Report, asked_at: Duration) {
+  claim takes_no_drain(old @situation.campaign, @situation.campaign)
+  claim forgets_no_request(old @situation.campaign, @situation.campaign)
+
+  for name, seen in report.machines {
+    progress = @situation.campaign.machines.get(name) else continue
+    if progress.stage == :draining and progress.is_drain_over(seen) {
+      @stand_down(name, steps.called_off)
+    }
+  }
+
+  @observe(report, asked_at)
 }
 
 fn Runner.pass(edit self, names: [Text]) {
@@ -384,9 +412,8 @@ fn Runner.note(edit self, name: Str, take request: Request, answer: Answer) {
     :undrain => "undrain"
   }
 
-  // No report can show the effect of an undrain, unless the machine was shown out of service.
-  can_show =
-    request != :undrain or @situation.report.machines.get(name)?.drain is some(:draining | :drained)
+  // A machine that's unlisted may be in service already, so no report can show an undrain's effect.
+  can_show = @situation.report.machines.has(name)
   now = @now()
   @pacing.watch(name)
     .note_request(request, answer == :accepted and can_show, @situation.policy, now)
@@ -455,17 +482,6 @@ fn Runner.undrain(edit self, name: Text) {
   answer = @manager.undrain(name)
   if answer == :accepted { @record(name, :undrained) }
   @note(name, :undrain, answer)
-}
-
-fn Runner.let_go(edit self, name: Text) {
-  proved require @situation.campaign.stage(name) is some(:releasing | :booted)
-  proved require @situation.report.machines.get(name)?.drain == :in_service
-  claim not holds_drain(@situation.campaign, name)
-  claim takes_no_drain(old @situation.campaign, @situation.campaign)
-  claim forgets_no_request(old @situation.campaign, @situation.campaign)
-
-  @record(name, :undrained)
-  @say("{name}: is in service again")
 }
 
 fn Runner.reboot(edit self, name: Text, report_asked_at: Duration) {

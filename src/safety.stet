@@ -268,16 +268,17 @@ pub spec fn is_drained_by_others(situation: Situation, name: Text) -> Bool {
 
 // ## Calling off a wave
 
-// Returns the machines that haven't been released, by a `release` that began with this campaign.
-// The server may accept an undrain and never act on it, so the report has a say too.
-pub fn Situation.unreleased(self, began: Campaign) -> List<Text> {
+// Returns the machines that haven't been released. The server may accept an undrain and never act
+// on it, so the report has a say for the `unconfirmed` ones, which no report has since shown in
+// service.
+pub fn Situation.unreleased(self, unconfirmed: Set<Text>) -> List<Text> {
   claim every name: Text {
     if holds_drain(@campaign, name) or @campaign.stage(name) == :chosen { result.has(name) }
   }
 
   @campaign.machines.keys().filter(name => {
     is_held = @campaign.stage(name) is some(stage) and stage.is_held()
-    was_ours = began.stage(name) is some(was) and was.is_held() and was != :chosen
-    is_held or (was_ours and @report.machines.get(name)?.drain is some(:draining | :drained))
+    is_held
+      or (unconfirmed.has(name) and @report.machines.get(name)?.drain is some(:draining | :drained))
   })
 }

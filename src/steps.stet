@@ -16,7 +16,6 @@ pub type Step =
   | send(machine: Text, Request)
   | leave_wave(machine: Text, reason: Text)
   | stand_down(machine: Text, reason: Text)  // it leaves its wave, through no fault of its own
-  | let_go(machine: Text)  // its drain is over, though no undrain was accepted
   | overdue(machine: Text)  // it has failed, by not coming back in time
   | wait  // a machine is soaking, or is under way and still has time
   | idle  // every machine has passed or failed, or can't be started
@@ -33,8 +32,6 @@ spec fn is_allowed(situation: Situation, step: Step) -> Bool {
     :send(name, :undrain) => is_safe_to_undrain(situation, name)
     :send(name, :hand_over(_, _)) => is_available(situation, name)
       and not has_too_many_failures(situation.policy, situation.campaign)
-    :let_go(name) => situation.campaign.stage(name) is some(:releasing | :booted)
-      and situation.report.machines.get(name)?.drain == :in_service
     :overdue(name) =>
       situation.campaign.stage(name) is some(:asked | :accepted | :booted | :recovering)
     :leave_wave(_, _) | :stand_down(_, _) | :wait | :idle => true
@@ -113,6 +110,8 @@ pub fn next_step(situation: Situation, pacing: Pacing, now: Duration) -> Step {
   if wave.is_empty() { :idle } else { :start_wave(wave) }
 }
 
+pub const called_off = "the wave is called off"
+
 // Chooses the next step in calling off a wave.
 pub fn next_release_step(
   situation: Situation,
@@ -120,7 +119,7 @@ pub fn next_release_step(
   wave: [Text],
   now: Duration,
 ) -> Step {
-  claim result is :stand_down(_, _) | :send(_, :undrain) | :let_go(_) | :wait | :idle
+  claim result is :stand_down(_, _) | :send(_, :undrain) | :wait | :idle
   claim is_allowed(situation, result)
   claim if result is :send(name, _) { not is_drained_by_others(situation, name) }
 
@@ -129,7 +128,7 @@ pub fn next_release_step(
     watch = pacing.watch(name)
     step: Step = match situation.campaign.stage(name) else panic("it's in the campaign") {
       _ if watch.is_pending(situation.report, name, now) => :wait
-      :chosen | :draining => :stand_down(name, "the wave is called off")
+      :chosen | :draining => :stand_down(name, called_off)
       :releasing | :booted => step_for(situation, name, watch, now)
       // It may yet go down, so it stays drained, with its request on record.
       :asked | :accepted => :idle
@@ -178,9 +177,8 @@ fn step_for(situation: Situation, name: Text, watch: Watch, now: Duration) -> St
 }
 
 fn undrain(situation: Situation, name: Text, watch: Watch, now: Duration) -> Step {
-  // The report settles an undrain that wasn't accepted, as the boot counter does a reboot.
-  is_in_service = situation.report.machines.get(name)?.drain == :in_service
-  if is_in_service and not watch.attempts.is_empty() { return :let_go(name) }
+  // The campaign holds such a machine only while its drain may still take effect.
+  if situation.report.machines.get(name)?.drain == :in_service { return :wait }
 
   if watch.is_spent(situation.policy, now) { :idle } else { :send(name, :undrain) }
 }
