@@ -101,6 +101,7 @@ pub shared type FakeManager {
   report_delay: Duration = 0s,
   drain_delay: Duration = 0s,
   is_terse: Bool = false,
+  drains_the_dead: Bool = false,
   replies: Map<Text, FakeResponse> = Map(),
   handlings: Map<(Text, Text), List<Handling>> = Map(),  // by action and machine
   deferred: List<Deferred> = [],
@@ -140,6 +141,9 @@ pub fn FakeManager.refuse_undrains(edit self, name: Str, refuses: Bool) {
 
 // From now on, reports leave out the machines and the members that aren't running.
 pub fn FakeManager.be_terse(edit self) { @is_terse = true }
+
+// From now on, reports show each dead machine as drained.
+pub fn FakeManager.drain_the_dead(edit self) { @drains_the_dead = true }
 
 // Sets the reply to each such request that's carried out, which a proxy may turn into anything.
 pub fn FakeManager.reply_to(edit self, action: Str, take reply: FakeResponse) {
@@ -207,7 +211,9 @@ fn FakeManager.report(self, now: MonotonicTime) -> Report {
   var machines = Map<Text, Machine>()
   for name, host in @hosts {
     listed: Machine? = if @is_terse { host.seen_tersely(now) } else { host.seen(now) }
-    if listed is some(seen) { machines[name] = seen }
+    var seen = listed else continue
+    if @drains_the_dead and host.is_dead(now) { seen.drain = :drained }
+    machines[name] = seen
   }
 
   Report { machines, leaders: @leaders }

@@ -710,6 +710,57 @@ test "status goes by how the machines are now, and excuses one that someone else
   })
 }
 
+test "a bad update halts the campaign, even if the server drains the machines that it kills" {
+  with_six(
+    rules => rules = Policy { ..rules, max_wave: 1, max_failures: 0 },
+    () => {
+      Peers.drain_the_dead()
+      for name in "a b c d e f".words() { Peers.die_after_reboot(name) }
+      run = start_campaign()
+      expect run.exit_code == 1 and summary(run)[0] == "rebooted and back: 0 of 6"
+      expect Peers.rebooted == ["a", "b"]  // a dies just after b's reboot is requested.
+    },
+  )
+}
+
+// Returns when a has passed, and b has begun to drain.
+fn start_until_b_drains() -> HostProcess {
+  change_policy(rules => rules.max_failures = 0)
+  Peers.drain_the_dead()
+  Peers.slow_drain("b", 3s)
+  process = start_command("start services.json campaign")
+  await_line(process, "b: drain accepted")
+  process
+}
+
+test "a passed machine fails if it's first shown drained when it's down" {
+  one_at_a_time("a:web b:web c:web", "web", () => {
+    process = start_until_b_drains()
+    Peers.set_fault("a", :dead)
+    expect process.wait_for_exit(10m) == 1
+    standing: List<Text> = [
+      "rebooted and back: 0 of 3",
+      "halted: 1 failed, 0 allowed (a)",
+      "a: it was back, but it's down",
+    ]
+    expect summary(CommandResult { stdout: process.stdout() }) == standing + not_started("b c")
+    expect_all_done(1)
+  })
+}
+
+test "a passed machine that was shown up and drained is excused when it's down, even after a kill" {
+  one_at_a_time("a:web b:web c:web", "web", () => {
+    process = start_until_b_drains()
+    Peers.drain_by_hand("a")
+    wait(5s)
+    Peers.set_fault("a", :dead)
+    if each(false, true) { process.signal(:kill) } else { expect process.wait_for_exit(10m) == 0 }
+    wait(1m)
+    for run in [status_of_campaign(), release_campaign()] { expect not run.stdout.contains("a: ") }
+    expect_ending(resume_campaign(), 0, ["rebooted and back: 3 of 3"])
+  })
+}
+
 test "with no soak, a machine that has restarted and is well passes again at once" {
   with_these("a:db", [("db", 0)], () => {
     expect start_campaign().exit_code == 0
