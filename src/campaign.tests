@@ -242,6 +242,24 @@ test "someone else's drain excuses a machine that has passed, and its restart, b
   expect campaign.failure_of_a() == if has_passed { none } else { Failure.restarted }
 }
 
+data Look { is_up: Bool, drain: fleet.Drain }
+
+test "a passed machine fails just if it's down under no drain that began while it was up" (
+  looks: List<Look>,
+) {
+  var campaign = with_a_back(true), has_died = false
+  for at, look in looks {
+    in_service_at = looks[..at].find_last_where(earlier => earlier.drain == :in_service) else -1
+    first_drained = looks[in_service_at + 1]
+    if not look.is_up and (look.drain == :in_service or not first_drained.is_up) { has_died = true }
+
+    // Each report may be another command's.
+    campaign = json.decode_saved<Campaign>(json.encode(campaign))
+    campaign.see_a(a => a = Machine { ..a, is_up: look.is_up, drain: look.drain })
+    expect (campaign.failure_of_a() is not none) == has_died
+  }
+}
+
 test "a drain doesn't end a failure" {
   var campaign = with_a_back(true)
   campaign.see_a(a => a.is_up = false)
