@@ -71,6 +71,7 @@ pub data Progress {
   latest_boot: Int? = none,  // the counter that it was last seen on since its reboot
   failure: Failure? = none,  // it's failed until it passes afresh
   in_flight: InFlight? = none,
+  is_excused: Bool = false,  // it has passed, and was up in the first report of its present drain
 }
 
 // A request that the server may yet act on. It's saved before it's sent, so that a later command
@@ -156,11 +157,12 @@ fn Progress.observe(edit self, seen: Machine, movable: [Text]) {
   claim has_noted(old self, self, seen)
   claim keeps_verdict(old self, self)
   claim lets_go_when_due(old self, self, seen)
+  claim hides_no_death(old self, self, seen)
   claim (@failure is not none) == (old @failure is not none or relapses(old self, seen, movable))
   claim @latest_boot == if seen.boot > @boot { seen.boot } else { old @latest_boot }
 
-  is_excused = @is_done() and seen.drain != :in_service
-  if @stage.has_been_back() and not is_excused {
+  @is_excused = @is_done() and seen.drain != :in_service and (@is_excused or seen.is_up)
+  if @stage.has_been_back() and not @is_excused {
     if @latest_boot is some(latest) and seen.boot > latest {
       @failure = :restarted
     } else if @ailment(seen, movable) is some(found) {
@@ -232,10 +234,22 @@ spec fn lets_go_when_due(was: Progress, now: Progress, seen: Machine) -> Bool {
 // The machine has been back, and this report of it makes it fail.
 spec fn relapses(was: Progress, seen: Machine, movable: [Text]) -> Bool {
   has_restarted = was.latest_boot is some(latest) and seen.boot > latest
-  is_excused = was.stage == :passed and was.failure is none and seen.drain != :in_service
+  is_excused = was.stage == :passed
+    and was.failure is none
+    and seen.drain != :in_service
+    and (was.is_excused or seen.is_up)
   was.stage is :soaking | :passed
     and not is_excused
     and (has_restarted or not is_well(was, seen, movable))
+}
+
+// An excuse begins only while the machine is up, and ends when it's in service. Without one, a
+// passed machine that's shown down has failed.
+spec fn hides_no_death(was: Progress, now: Progress, seen: Machine) -> Bool {
+  (if seen.drain == :in_service { not now.is_excused })
+    and if not seen.is_up and not was.is_excused {
+      not now.is_excused and (was.stage != :passed or now.failure is not none)
+    }
 }
 
 // Begins a campaign for every machine in the report.
@@ -363,6 +377,8 @@ pub fn Campaign.observe(edit self, report: Report, movable: [Text]) {
   claim every name, was in old @machines {
     @machines.get(name) is some(now) and match report.machines.get(name) {
       some(seen) => has_noted(was, now, seen)
+        and lets_go_when_due(was, now, seen)
+        and hides_no_death(was, now, seen)
       none => identical(now, Progress { ..was, failure: now.failure })
     }
   }
@@ -381,11 +397,6 @@ pub fn Campaign.observe(edit self, report: Report, movable: [Text]) {
 
   // Nothing in a report makes a drain ours.
   claim every name: Text { holds_drain(old self, name) or not holds_drain(self, name) }
-  claim every name, was in old @machines {
-    if report.machines.get(name) is some(seen) {
-      @machines.get(name) is some(now) and lets_go_when_due(was, now, seen)
-    }
-  }
 
   for name, edit progress in @machines {
     match report.machines.get(name) {

@@ -228,6 +228,7 @@ test "a machine that has been back fails if it's unwell or restarts, until it pa
 test "someone else's drain excuses a machine that has passed, and its restart, but no other" {
   has_passed = each(false, true)
   var campaign = with_a_back(has_passed)
+  campaign.see_a(a => a.drain = :draining)
   campaign.see_a(a => {
     a.drain = each(:draining, :drained)
     a.is_up = false
