@@ -98,6 +98,8 @@ pub shared type FakeManager {
   hosts: Map<Text, Host> = Map(),
   minimums: Map<Text, Size> = Map(),
   leaders: Map<Text, Text> = Map(),
+  election_time: Duration = 0s,
+  leaderless_until: MonotonicTime? = none,
   report_delay: Duration = 0s,
   drain_delay: Duration = 0s,
   is_terse: Bool = false,
@@ -144,6 +146,13 @@ pub fn FakeManager.be_terse(edit self) { @is_terse = true }
 
 // From now on, reports show each dead machine as drained.
 pub fn FakeManager.drain_the_dead(edit self) { @drains_the_dead = true }
+
+// After each handover request, reports name no leader for this long.
+pub fn FakeManager.slow_elections(edit self, time: Duration) { @election_time = time }
+
+pub fn FakeManager.hide_leaders(edit self, time: Duration) {
+  @leaderless_until = Clock.monotonic() + time
+}
 
 // Sets the reply to each such request that's carried out, which a proxy may turn into anything.
 pub fn FakeManager.reply_to(edit self, action: Str, take reply: FakeResponse) {
@@ -216,7 +225,8 @@ fn FakeManager.report(self, now: MonotonicTime) -> Report {
     machines[name] = seen
   }
 
-  Report { machines, leaders: @leaders }
+  is_leaderless = @leaderless_until is some(end) and now < end
+  Report { machines, leaders: if is_leaderless { Map() } else { @leaders } }
 }
 
 fn FakeManager.hand_over(edit self, request: PeerRequest, now: MonotonicTime) -> Int {
@@ -308,6 +318,7 @@ fn FakeManager.has_deferred(self, action: Str, name: Str) -> Bool {
 fn FakeManager.receive(edit self, request: PeerRequest, now: MonotonicTime) -> Int {
   (action, name) = (request.route[1], machine_of(request))
   if action == "drain" { expect not @has_deferred("undrain", name) }
+  if action == "handover" { @hide_leaders(@election_time) }
   edit script = @handlings.get((action, name)) else return @act(request, now)
   handling = if script.size > 1 { script.remove(0) } else { script[0] }
   if handling.acts_after is some(delay) { @deferred.push(Deferred { request, due: now + delay }) }

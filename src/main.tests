@@ -1578,6 +1578,39 @@ test "once a report has shown a machine's drain to be over, no command undoes a 
   })
 }
 
+// ## Leaders
+
+fn with_b_leading(story: fn()) { one_at_a_time("a:db b:db*", "db", story) }
+
+test "a leader that wins its own election is asked again, and only then drained" {
+  with_b_leading(() => {
+    Peers.slow_elections(3s)
+    Peers.handle("handover", "b", [Handling {}, Handling { acts_after: 3s }])
+    process = start_command("start services.json campaign")
+    asked = "b: handover of db to a accepted\n"
+    await_line(process, asked)
+    wait(7s)
+    expect process.stdout().ends_with("wave 2: b\n{asked}")
+    expect process.wait_for_exit(10m) == 0 and process.stdout().ends_with("back: 2 of 2\n")
+    expect process.stdout().contains("wave 2: b\n{asked}{asked}b: drain accepted\n")
+  })
+}
+
+test "a leader is never drained if its election never ends" {
+  with_b_leading(() => {
+    Peers.slow_elections(1h)
+    run = start_campaign()
+    expect_ending(run, 1, [
+      "rebooted and back: 1 of 2",
+      "b: set aside: it didn't hand over db in time",
+    ])
+    expect not run.stdout.contains("b: drain")
+
+    // A run that has seen no leader assumes none.
+    expect_ending(resume_campaign(), 0, ["rebooted and back: 2 of 2"])
+  })
+}
+
 // ## Any small fleet
 
 data DrawnHost { hosts_db: Bool, hosts_web: Bool, fault: Fault? }
