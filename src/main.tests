@@ -1611,6 +1611,24 @@ test "a leader is never drained if its election never ends" {
   })
 }
 
+// The fake checks who really leads when it acts on each reboot.
+test "no leader is rebooted, whenever reports stop naming it" (
+  handovers: [Treatment; 2],
+  election: Lag,
+  hidden_from: Few,
+  hidden_for: ShortLifetime,
+) {
+  with_b_leading(() => {
+    Peers.slow_elections(1s * election)
+    Peers.handle("handover", "b", handlings(handovers, 0s))
+    process = start_command("start services.json campaign")
+    wait(1s + 4s * hidden_from)
+    Peers.hide_leaders(1s * hidden_for)
+    expect process.wait_for_exit(10m) == 0
+    expect_all_done(2)
+  })
+}
+
 // ## Any small fleet
 
 data DrawnHost { hosts_db: Bool, hosts_web: Bool, fault: Fault? }

@@ -242,6 +242,13 @@ spec fn is_current(situation: Situation, policy: Policy) -> Bool {
     and identical(situation.policy, policy)
 }
 
+// The run goes by the latest report, but a service keeps its leader until a report names another.
+spec fn follows(was: Report, latest: Report, now: Report) -> Bool {
+  identical(now.machines, latest.machines) and every service: Text {
+    now.leaders.get(service) == (latest.leaders.get(service) else was.leaders.get(service))
+  }
+}
+
 spec fn takes_no_drain(was: Campaign, now: Campaign) -> Bool {
   every name: Text { holds_drain(was, name) or not holds_drain(now, name) }
 }
@@ -288,6 +295,7 @@ fn Runner.observe(edit self, take report: Report, asked_at: Duration) {
 
   claim takes_no_drain(old @situation.campaign, @situation.campaign)
   claim forgets_no_request(old @situation.campaign, @situation.campaign)
+  claim follows(old @situation.report, old report, @situation.report)
 
   earlier = copy @situation.campaign
   for name in @pacing.settled(earlier, report, asked_at) {
