@@ -21,6 +21,12 @@ pub data Report {
 
 pub Report is Json
 
+// A service keeps its leader while reports name none, since that one may win the election.
+pub fn Report.update(edit self, take latest: Report) {
+  for service, leader in latest.leaders { @leaders[service] = leader }
+  @machines = latest.machines
+}
+
 // This refuses a repeated name, since two entries for one machine could disagree.
 pub fn parse(source: [u8]) -> Report {
   json.decode_strict<Report>(source, ignores_unknown_names: true)

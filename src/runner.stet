@@ -7,7 +7,6 @@ import ./explain
 import ./fleet { Report }
 import ./manager { Answer, Manager, NoReport }
 import ./pacing { Pacing, Request, max_halts }
-import ./policy { Policy }
 import ./safety {
   Situation, is_back_and_well, is_safe_to_drain, is_safe_to_reboot, is_safe_to_undrain,
 }
@@ -161,8 +160,8 @@ fn Runner.say(edit self, message: Str) {
 // Returns the step that it took.
 fn Runner.take_turn(edit self) -> Step {
   // A request is judged by the report that this turn got, and by the administrator's minimums.
-  claim before Runner.drain(runner, _, _) { is_current(runner.situation, old @situation.policy) }
-  claim before Runner.reboot(runner, _, _) { is_current(runner.situation, old @situation.policy) }
+  claim before Runner.drain(runner, _, _) { is_current(runner.situation, old @situation) }
+  claim before Runner.reboot(runner, _, _) { is_current(runner.situation, old @situation) }
   claim identical(@situation.policy, old @situation.policy)
 
   // Only the server's own report can show that a machine is back, and only the administrator says
@@ -236,10 +235,10 @@ fn Runner.take_release_turn(edit self, wave: [Text]) -> Step {
   step
 }
 
-spec fn is_current(situation: Situation, policy: Policy) -> Bool {
+spec fn is_current(situation: Situation, was: Situation) -> Bool {
   last Manager.report returned report
-    and identical(situation.report, report)
-    and identical(situation.policy, policy)
+    and follows(was.report, report, situation.report)
+    and identical(situation.policy, was.policy)
 }
 
 // The run goes by the latest report, but a service keeps its leader until a report names another.
@@ -303,7 +302,7 @@ fn Runner.observe(edit self, take report: Report, asked_at: Duration) {
   }
 
   @situation.campaign.observe(report, @situation.policy.movable)
-  @situation.report = report
+  @situation.report.update(report)
   if @situation.campaign == earlier { return }
 
   store.save(@folder, @situation.campaign)
