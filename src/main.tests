@@ -1629,6 +1629,23 @@ test "no leader is rebooted, whenever reports stop naming it" (
   })
 }
 
+test "a leader waits for a member whose drains do nothing, and hands over when it leaves the wave" {
+  (leader, other) = each(("a", "b"), ("b", "a"))
+  with_these("{leader}:db* {other}:db", [("db", 0)], () => {
+    change_policy(rules => rules = Policy { ..rules, request_seconds: 8, drain_seconds: 30 })
+    Peers.handle("drain", other, [Handling { status: each(503, 502, 429) }])
+    run = start_campaign()
+    expect_ending(run, 1, [
+      "rebooted and back: 1 of 2",
+      "{other}: set aside: it didn't drain in time",
+    ])
+    expect run.stdout.contains(
+      "{leader}: handover of db to {other} accepted\n{leader}: reboot accepted\n"
+    )
+    expect not run.stdout.contains("{leader}: left the wave")
+  })
+}
+
 // ## Any small fleet
 
 data DrawnHost { hosts_db: Bool, hosts_web: Bool, fault: Fault? }
