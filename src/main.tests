@@ -1646,6 +1646,26 @@ test "a leader waits for a member whose drains do nothing, and hands over when i
   })
 }
 
+// These requests do nothing, and later ones work at once.
+fn after_misses(are_lost: [Bool]) -> List<Handling> {
+  handlings(are_lost.map(is_lost => if is_lost { Treatment.lost } else { :busy }), 0s)
+}
+
+test "a leader's wait for its wave leaves it all of its time and tries" (
+  own_drains: [Bool; 2],
+  handovers: [Bool; 2],
+  other_drains: [Bool; 4],
+) {
+  with_these("a:db* b:db", [("db", 0)], () => {
+    Peers.handle("drain", "a", after_misses(own_drains))
+    Peers.handle("handover", "a", after_misses(handovers))
+    Peers.handle("drain", "b", after_misses(other_drains))
+    run = start_campaign()
+    expect_ending(run, 0, ["rebooted and back: 2 of 2"])
+    expect not run.stdout.contains("a: left the wave")
+  })
+}
+
 // ## Any small fleet
 
 data DrawnHost { hosts_db: Bool, hosts_web: Bool, fault: Fault? }

@@ -185,7 +185,7 @@ pub spec fn has_stepped_down(situation: Situation, name: Str) -> Bool {
 // Returns a service that the machine leads, and that another machine of its wave is still serving.
 // That one is about to be drained, so it's no successor yet, but it will be if it leaves the wave.
 pub fn Situation.leadership_to_hold(self, name: Str) -> Text? {
-  claim if result is none { leads_none_in_wave(self, name) }
+  claim if result is none { none_could_take_over(@report, name) }
 
   for service, leader in @report.leaders {
     if leader != name { continue }
@@ -202,10 +202,12 @@ pub fn Situation.leadership_to_hold(self, name: Str) -> Text? {
   none
 }
 
-spec fn leads_none_in_wave(situation: Situation, name: Str) -> Bool {
-  every service, leader in situation.report.leaders {
-    every other, seen in situation.report.machines {
-      if leader == name and situation.campaign.machines.get(other)?.stage == :chosen {
+// Whatever the campaign has asked of them, the report shows no other member of a service that the
+// machine leads as up, in service and healthy.
+spec fn none_could_take_over(report: Report, name: Str) -> Bool {
+  every service, leader in report.leaders {
+    every other, seen in report.machines {
+      if leader == name and other != name {
         not seen.is_up or seen.drain != :in_service or seen.services.get(service) != :healthy
       }
     }
@@ -230,7 +232,7 @@ pub spec fn is_safe_to_reboot(situation: Situation, name: Text) -> Bool {
     and not has_too_many_failures(situation.policy, situation.campaign)
     and can_lose(situation, name, [name])
     and has_stepped_down(situation, name)
-    and leads_none_in_wave(situation, name)
+    and none_could_take_over(situation.report, name)
     and situation.report.machines.get(name)?.drain == :drained
     and match situation.campaign.machines.get(name)?.stage {
       some(:draining) => true
