@@ -13,6 +13,10 @@ pub data Machine {
 
 pub fn Machine.is_at_work(self) -> Bool { @is_up and @drain == :in_service }
 
+pub fn Machine.runs(self, service: Str) -> Bool {
+  @is_at_work() and @services.get(service) == :healthy
+}
+
 // No field has a default, so a report that leaves something out is refused and not guessed at.
 pub data Report {
   machines: Map<Text, Machine>,

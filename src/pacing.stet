@@ -71,10 +71,21 @@ pub fn Pacing.follow(edit self, campaign: Campaign, now: Duration) {
     edit watch = @watch(name)
     if watch.stage != progress.stage {
       watch.stage = progress.stage
-      watch.since = now
-      watch.attempts.clear()
+      watch.restart(now)
     }
   }
+}
+
+// A leader that has to wait for another member has all of its time and tries when the wait ends.
+pub fn Pacing.follow_leaders(edit self, situation: Situation, now: Duration) {
+  for name, edit watch in @watches {
+    if situation.awaits_successor(name) { watch.restart(now) }
+  }
+}
+
+fn Watch.restart(edit self, now: Duration) {
+  @since = now
+  @attempts.clear()
 }
 
 pub fn Pacing.note_halt(edit self) { @halts += 1 }

@@ -200,6 +200,7 @@ fn Runner.take_turn(edit self) -> Step {
   @pass(@pacing.soaked(@situation, asked_at))
   @follow_halt()
   @pacing.follow(@situation.campaign, @now())
+  @pacing.follow_leaders(@situation, @now())
   step = steps.next_step(@situation, @pacing, asked_at)
   match step {
     :start_wave(wave) => @start_wave(wave)

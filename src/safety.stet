@@ -153,10 +153,25 @@ pub spec fn is_available(situation: Situation, name: Str) -> Bool {
     and if progress.stage is :waiting | :chosen { seen.drain == :in_service }
 }
 
-// Returns the other machines that could lead the service.
+// A machine that's under way can't take over yet. In a limited time, it will be out of service, out
+// of its wave, back or failed.
+fn Situation.can_lead(self, name: Str, seen: Machine, service: Str) -> Bool {
+  if not seen.runs(service) { return false }
+  progress = @campaign.machines.get(name) else return true
+  not progress.stage.is_under_way() or progress.failure is not none
+}
+
+// Returns the other machines that could lead the service. Those that don't count are a last resort.
 pub fn Situation.successors(self, service: Str, leader: Str) -> List<Text> {
+  has_certain = @members_left(service, [Text(leader)]) > 0
   @report.machines.filter_map((name, seen) => {
-    if name != leader and @is_serving(name, seen, service) { Text(name) } else { none }
+    is_fit = if has_certain {
+      @is_serving(name, seen, service)
+    } else {
+      @can_lead(name, seen, service)
+    }
+
+    if name != leader and is_fit { Text(name) } else { none }
   })
 }
 
@@ -166,7 +181,10 @@ pub fn Situation.leadership_to_move(self, name: Str) -> Text? {
   claim if result is none { has_stepped_down(self, name) }
 
   for service, leader in @report.leaders {
-    if leader == name and @members_left(service, [Text(name)]) > 0 { return service }
+    if leader != name { continue }
+    if @report.machines.any((other, seen) => other != name and @can_lead(other, seen, service)) {
+      return service
+    }
   }
 
   none
@@ -182,24 +200,27 @@ pub spec fn has_stepped_down(situation: Situation, name: Str) -> Bool {
   }
 }
 
-// Returns a service that the machine leads, and that another machine of its wave is still serving.
-// That one is about to be drained, so it's no successor yet, but it will be if it leaves the wave.
-pub fn Situation.leadership_to_hold(self, name: Str) -> Text? {
+// Returns a service that the machine leads, and that another is running, even one that can't take
+// over yet. That one may leave its wave, whatever it has been asked to do.
+fn Situation.leadership_to_hold(self, name: Str) -> Text? {
   claim if result is none { none_could_take_over(@report, name) }
 
   for service, leader in @report.leaders {
     if leader != name { continue }
-    is_served = @report.machines.any((other, seen) => {
-      @campaign.stage(other) == :chosen
-        and seen.is_up
-        and seen.drain == :in_service
-        and seen.services.get(service) == :healthy
-    })
-
-    if is_served { return service }
+    if @report.machines.any((other, seen) => other != name and seen.runs(service)) {
+      return service
+    }
   }
 
   none
+}
+
+// Whether the machine is a drained leader that can neither hand over yet, nor reboot without that.
+pub fn Situation.awaits_successor(self, name: Str) -> Bool {
+  @campaign.stage(name) == :draining
+    and @report.machines.get(name)?.drain == :drained
+    and @leadership_to_hold(name) is not none
+    and @leadership_to_move(name) is none
 }
 
 // Whatever the campaign has asked of them, the report shows no other member of a service that the
@@ -221,7 +242,6 @@ pub fn Situation.may_reboot(self, name: Text) -> Bool {
   stage = @campaign.stage(name)
   (stage == :draining or (stage == :asked and @policy.server_checks_boot))
     and @report.machines.get(name)?.drain == :drained
-    and @leadership_to_move(name) is none
     and @leadership_to_hold(name) is none
     and @obstacle(name, [name]) is none
     and not @is_halted()

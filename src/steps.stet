@@ -198,6 +198,7 @@ fn prepare(situation: Situation, name: Text, watch: Watch, now: Duration) -> Ste
     return :leave_wave(name, explain.obstacle(situation, name, found))
   }
 
+  if situation.awaits_successor(name) { return :wait }
   if watch.is_spent(situation.policy, now) { return :leave_wave(name, overdue(situation, name)) }
   if situation.may_reboot(name) { return :send(name, :reboot) }
 
@@ -217,8 +218,6 @@ fn overdue(situation: Situation, name: Text) -> Text {
     "it didn't hand over {service} in time"
   } else if situation.report.machines.get(name)?.drain != :drained {
     "it didn't drain in time"
-  } else if situation.leadership_to_hold(name) is some(service) {
-    "it didn't hand over {service} in time"
   } else {
     "the management server didn't take its reboot request in time"
   }

@@ -74,12 +74,32 @@ test "a leader with no successor waits for the rest of its wave to drain or to l
   var trial = trial_of("a:db* b:db", [:join_wave, :ask_drain])
   trial.situation.policy.minimums["db"] = 0
   trial.situation.campaign.record("b", :join_wave)
-  expect trial.at(0s) == :send("b", :drain)
-  expect trial.at(5m) == :leave_wave("a", "it didn't hand over db in time")
+  expect trial.at(each(0s, 5m)) == :send("b", :drain)
 
-  (event, request) = each((Event.ask_drain, Request.reboot), (:leave_wave, :hand_over("db", "b")))
-  trial.situation.campaign.record("b", event)
-  expect trial.at(0s) == :send("a", request)
+  if each(false, true) {
+    trial.situation.campaign.record("b", :leave_wave)
+    expect trial.at(0s) == :send("a", :hand_over("db", "b"))
+  } else {
+    trial.situation.campaign.record("b", :ask_drain)
+    expect trial.at(0s) == :send("b", :drain)
+    change_machine(edit trial.situation.report, "b", b => b.drain = :draining)
+    expect trial.at(0s) == :send("a", :reboot)
+  }
+}
+
+test "a leader waits for a healthy member's machine to be back, and hands over even if it's overdue" {
+  var trial = trial_of("a:db* b:db,web", [:join_wave, :ask_drain])
+  trial.situation.policy.minimums["db"] = 0
+  change_machine(edit trial.situation.report, "b", b => {
+    b.boot = 8
+    b.services["web"] = :unhealthy
+  })
+
+  trial.situation.campaign.observe(trial.situation.report, [])
+  expect trial.at(5m) == :wait
+
+  trial.situation.campaign.mark_overdue("b")
+  expect trial.at(10m) == :send("a", :hand_over("db", "b"))
 }
 
 test "nothing overtakes a request that went unanswered, in this run or the last" {
