@@ -120,6 +120,19 @@ test "the settings are checked before the server's address is needed" {
   })
 }
 
+test "each command names the first thing that keeps it from beginning" {
+  (command, services, message) = each(
+    ("resume", `{"minimums": {"db": 0}, "request_seconds": 3, "drain_seconds": 30}`, "MANAGER_URL"),
+    ("status", `{"minimums": {"web": 1}, "max_wave": 1, "max_failures": 0}`, "campaign"),
+    ("resume", `{"minimums": {"web": 1}, "request_seconds": -8}`, "request_seconds"),
+    ("start", `{"minimums": {"db": -1}}`, "minimums"),
+  )
+  scenarios.run(main, autostart: false, files: [("services.json", services)], () => {
+    run = run_command("{command} services.json january")
+    expect run.exit_code == 2 and run.stdout == "" and run.stderr.contains(message)
+  })
+}
+
 test "plan fails if the server gives no report" {
   with_fleet(() => {
     set_peer("manager", :status(401))
