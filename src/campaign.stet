@@ -156,6 +156,7 @@ fn Progress.observe(edit self, seen: Machine, movable: [Text]) {
   claim if old @stage == :recovering and is_well(old self, seen, movable) { @stage == :soaking }
   claim has_noted(old self, self, seen)
   claim keeps_verdict(old self, self)
+  claim if old @stage == :asked { @stage == :asked or @stage.has_rebooted() }
   claim lets_go_when_due(old self, self, seen)
   claim hides_no_death(old self, self, seen)
   claim (@failure is not none) == (old @failure is not none or relapses(old self, seen, movable))
@@ -344,6 +345,12 @@ pub fn Campaign.record(edit self, name: Str, event: Event) {
   }
 }
 
+pub fn Campaign.settle(edit self, names: [Text]) {
+  claim every name: Text { @stage(name) == (old self).stage(name) }
+
+  for name in names { @record(name, :settled) }
+}
+
 pub fn Campaign.mark_overdue(edit self, name: Str) {
   claim @machines.get(name)?.failure == :overdue
   claim every other, was in old @machines {
@@ -393,6 +400,13 @@ pub fn Campaign.observe(edit self, report: Report, movable: [Text]) {
     @machines.get(name) is some(now)
       and keeps_verdict(was, now)
       and (now.failure is not none) == (was.failure is not none or fails_now)
+  }
+
+  // An unanswered reboot stays on record until it has happened.
+  claim every name, was in old @machines {
+    if was.stage == :asked {
+      @stage(name) is some(stage) and (stage == :asked or stage.has_rebooted())
+    }
   }
 
   // Nothing in a report makes a drain ours.

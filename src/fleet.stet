@@ -27,8 +27,17 @@ pub Report is Json
 
 // A service keeps its leader while reports name none, since that one may win the election.
 pub fn Report.update(edit self, take latest: Report) {
+  claim follows(old self, old latest, self)
+
   for service, leader in latest.leaders { @leaders[service] = leader }
   @machines = latest.machines
+}
+
+// A run goes by the latest report, but a service keeps its leader until a report names another.
+pub spec fn follows(was: Report, latest: Report, now: Report) -> Bool {
+  identical(now.machines, latest.machines) and every service: Text {
+    now.leaders.get(service) == (latest.leaders.get(service) else was.leaders.get(service))
+  }
 }
 
 // This refuses a repeated name, since two entries for one machine could disagree.

@@ -4,7 +4,7 @@ import system { Stdout }
 import tasks
 import ./campaign { Campaign, Event, has_succeeded, holds_drain }
 import ./explain
-import ./fleet { Report }
+import ./fleet { Report, follows }
 import ./manager { Answer, Manager, NoReport }
 import ./pacing { Pacing, Request, max_halts }
 import ./safety {
@@ -242,13 +242,6 @@ spec fn is_current(situation: Situation, was: Situation) -> Bool {
     and identical(situation.policy, was.policy)
 }
 
-// The run goes by the latest report, but a service keeps its leader until a report names another.
-spec fn follows(was: Report, latest: Report, now: Report) -> Bool {
-  identical(now.machines, latest.machines) and every service: Text {
-    now.leaders.get(service) == (latest.leaders.get(service) else was.leaders.get(service))
-  }
-}
-
 spec fn takes_no_drain(was: Campaign, now: Campaign) -> Bool {
   every name: Text { holds_drain(was, name) or not holds_drain(now, name) }
 }
@@ -298,10 +291,7 @@ fn Runner.observe(edit self, take report: Report, asked_at: Duration) {
   claim follows(old @situation.report, old report, @situation.report)
 
   earlier = copy @situation.campaign
-  for name in @pacing.settled(earlier, report, asked_at) {
-    @situation.campaign.record(name, :settled)
-  }
-
+  @situation.campaign.settle(@pacing.settled(earlier, report, asked_at))
   @situation.campaign.observe(report, @situation.policy.movable)
   @situation.report.update(report)
   if @situation.campaign == earlier { return }
@@ -320,6 +310,9 @@ fn Runner.observe_in_release(edit self, take report: Report, asked_at: Duration)
   claim forgets_no_request(old @situation.campaign, @situation.campaign)
 
   for name, seen in report.machines {
+    invariant takes_no_drain(old @situation.campaign, @situation.campaign)
+    invariant forgets_no_request(old @situation.campaign, @situation.campaign)
+
     progress = @situation.campaign.machines.get(name) else continue
     if progress.stage == :draining and progress.is_drain_over(seen) {
       @stand_down(name, steps.called_off)
@@ -443,7 +436,10 @@ fn Runner.drain(edit self, name: Text, report_asked_at: Duration) {
   // There's one request, for the machine that was checked, and it's saved first.
   claim Manager.drain.calls.size <= 1
   claim before Manager.drain(_, machine) {
-    machine == name and last store.save(_, saved) returned _ and saved.stage(name) == :draining
+    machine == name
+      and last store.save(_, saved) returned _
+      and saved.stage(name) == :draining
+      and saved.in_flight(name) == :drain
   }
 
   // A drain that may have worked stays ours to undo, and one that can't have doesn't become ours.

@@ -186,6 +186,7 @@ fn undrain(situation: Situation, name: Text, watch: Watch, now: Duration) -> Ste
 // Takes a machine of the current wave through its handovers and its drain, to its reboot.
 fn prepare(situation: Situation, name: Text, watch: Watch, now: Duration) -> Step {
   proved require situation.campaign.stage(name) is some(:chosen | :draining)
+  proved require situation.campaign.in_flight(name) != :undrain
   claim is_allowed(situation, result)
 
   if situation.is_halted() { return :stand_down(name, "the campaign is halted") }
