@@ -1556,6 +1556,17 @@ test "release undoes an unanswered drain that takes effect after it has begun" {
   })
 }
 
+test "someone else's drain is left in place if ours was lost, and its repeat was refused" {
+  with_web_pair(() => {
+    Peers.handle("drain", "a", [Handling { status: 503 }, Handling { status: 409 }])
+    process = start_command("start services.json campaign")
+    await_line(process, "a: drain refused")
+    wait(4s)
+    Peers.drain_by_hand("a")
+    expect process.wait_for_exit(10m) == 1 and Peers.out_of_service() == ["a"]
+  })
+}
+
 type Stop = draining | rebooting | undraining | releasing
 
 test "once a report has shown a machine's drain to be over, no command undoes a later one" (

@@ -450,12 +450,20 @@ fn Runner.drain(edit self, name: Text, report_asked_at: Duration) {
         or Manager.drain returned :unanswered(_))
   }
 
+  claim if succeeds {
+    (@situation.campaign.in_flight(name) == :drain)
+      == (Manager.drain returned :accepted or Manager.drain returned :unanswered(_))
+  }
+
   claim changes_only(name, old @situation.campaign, @situation.campaign)
 
   is_first = @situation.campaign.stage(name) == :chosen
   @record(name, :ask_drain)
   answer = if @is_stale(report_asked_at) { too_old } else { @manager.drain(name) }
-  if is_first and answer is :refused(_) | :not_taken(_) { @record(name, :drain_denied) }
+  if answer is :refused(_) | :not_taken(_) {
+    @record(name, if is_first { :drain_denied } else { :settled })
+  }
+
   @note(name, :drain, answer)
   if answer is :refused(_) {
     @leave_wave(name, "the management server refused to drain it")
