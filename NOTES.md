@@ -1,13 +1,12 @@
 # Notes
 
 ## Open questions about the spec
-1. Should `release` put back a machine whose reboot was accepted or went unanswered, if its counter
-   hasn't gone up? The ticket sends each such machine of the wave back to waiting. But this one may
-   still go down, so it would reboot in service, be counted on meanwhile, and could be sent a second
-   request, against rules 4, 1 and 2. So it stays drained with its request on record, even with
-   `server_checks_boot`, and `release` names it and exits with 1.
-2. Should `release` wait for such a machine to boot? The ticket gives it no such wait, so it has
-   none. It undrains one that comes up while it's running, and a later `release` takes the rest.
+1. When has the server acted on an undrain that it accepted? A report doesn't say who put a machine
+   back in service, so only waiting all of `request_seconds` makes rule 11 certain. But a campaign whose
+   requests work promptly must take no longer. So a report of the machine in service settles the
+   undrain if it's asked for within 2 seconds, and otherwise the next drain waits out the full time.
+   If someone undrains the machine by hand in those 2 seconds, and the server is slow with ours, a
+   drain can still overtake it.
 
 ## Rules that must always hold
 1. No drain or reboot is started that would take a service below its minimum. A machine that we
@@ -28,6 +27,9 @@
    machines have passed or failed.
 9. `release` requests no handover, drain or reboot.
 10. If `release` is killed at any moment, `release` or `resume` can carry on.
+11. If the server acts within `request_seconds`, none of the campaign's undrains leaves a machine in
+    service for its reboot, or undoes a drain that reports had shown to be someone else's.
+12. A passed machine that's next shown down, straight from being in service, has failed.
 
 ## Other rules
 - A campaign covers the machines that the server listed at `start`. One that joins later counts
@@ -41,7 +43,10 @@
 - Only a machine's own members decide whether it's back. A sick one elsewhere can block later reboots.
 - A machine that has been back fails if a report leaves it out, even if it was last seen drained.
 - A restart of a machine that has passed is excused if the first report of its new counter shows it
-  drained. It has to be well as soon as it's in service again. A drain excuses no earlier failure.
+  under a drain that excuses it. It has to be well as soon as it's in service again. A drain excuses no
+  earlier failure.
+- An older version saved no excuses, so a passed machine that's first found down and drained fails. Nor
+  did it save an undrain once that was accepted. It can't read a campaign that this version has saved.
 - A machine that an older version saved as back has no saved counter. It's held to the first one that
   a run sees.
 - With no soak, a machine that has restarted and is well fails and passes on the same report.
@@ -62,10 +67,12 @@
   already unhealthy.
 - A service that the file doesn't list blocks all of its machines. A listed one with no members is
   ignored.
-- A leader is rebooted without a handover only if no other member counts, which takes a minimum of 0
-  unless its own member has moved. It first waits for the members in its wave to be drained, and
-  hands over to one that leaves the wave instead. A handover prefers a machine that's already back,
-  and hasn't failed.
+- A leader is rebooted without a handover only if no other member is shown up, in service and healthy,
+  which takes a minimum of 0 unless its own member has moved. While such a member's machine is under
+  way, the leader waits, drained, until that is out of service, out of its wave, back or overdue. Its
+  own time and tries then start afresh.
+- A handover prefers a machine that's already back, and hasn't failed. It goes to a healthy member that
+  doesn't count, as on an overdue machine, only if none counts.
 - A machine leaves its wave, and is undrained, if it's no longer safe to reboot, if its drain or
   reboot is refused, or if it runs out of time. After three such waves it's set aside until `resume`.
 - A wave that's over its limit, as after `resume` with a lower one, sheds machines that haven't been
@@ -76,22 +83,29 @@
 - A machine whose reboot went unanswered stays drained, even if its service runs short.
 - A reboot that was accepted and never happened isn't requested again. Reboot that machine by hand,
   and `resume`. With `server_checks_boot`, an unanswered one is repeated at most twice in a run, even
-  after its machine has failed, unless the campaign is halted.
+  after its machine has failed, unless the campaign is halted, or it leads a service that another
+  member could now take over.
 - An undrain that wasn't accepted is repeated until a report shows the machine in service, or its
   time runs out. One that was accepted isn't repeated, since a later drain may be someone else's.
+- No wave starts while the undrain of a machine that wasn't rebooted may still be acted on. If a command
+  ends before that's settled, `resume` first waits `request_seconds`, however much later it's run.
 - After a request, a machine is left alone for `request_seconds`, unless the request was accepted
   and a report shows its effect. After `resume`, so is each machine that's under way. `resume` starts
   every time limit afresh, and reads the services file again. `release` does the same for its machines.
 - `release` lists as released each machine that it undrained or sent back to waiting, even one that
   hadn't been drained yet, or had left an earlier wave. One that had rebooted and was already undrained
-  isn't listed. Nor is one that the last report still shows drained after its undrain was accepted:
-  that one couldn't be released, and its drain is someone else's from then on.
+  isn't listed. Nor is one that's still shown drained after its undrain was accepted: that one couldn't
+  be released, and its drain is someone else's from then on. A machine that someone else drains after
+  it was shown in service doesn't count against `release`.
 - `release` takes in reports as a run does, so it can find a machine back or failed. It passes none,
   finds none overdue, and works during a halt.
 - A running campaign waits `boot_seconds` for a server that gives no report. A command that's just
   beginning fails at once.
 - The server doesn't say who drained a machine. If someone drains one that the campaign has also
-  asked to drain, the campaign takes the drain for its own, and may reboot and undrain it.
+  asked to drain, the campaign takes the drain for its own, and may reboot and undrain it. But once a
+  report shows a machine in service when it's due to be undrained, and no drain of the campaign's may
+  still take effect, it's sent no undrain, and any later drain is someone else's. During `release`, a
+  machine that was being drained is due to be undrained from the first report on.
 - A run doesn't wait for a terminal or a pipe that has taken no output for 2 seconds. It gets what it
   missed with a later line, and whatever it still hasn't taken at the end is only in the log.
 - Only one run can use a campaign's folder. Two campaigns see each other only through their drains,

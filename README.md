@@ -89,9 +89,13 @@ afresh. The tally counts the machines that have passed and aren't failed.
 
 A machine *fails* if it's overdue after a reboot, or after an unanswered request that isn't about to
 be repeated. It also fails if it has been back, and a report shows it not well or restarted. That
-includes a member that moves to it and isn't healthy yet. One that has passed is excused while
-someone else has it drained. A failed machine stays failed until it passes afresh, and isn't rebooted
-a second time. A run waits for its fresh soak only once.
+includes a member that moves to it and isn't healthy yet. A failed machine stays failed until it
+passes afresh, and isn't rebooted a second time. A run waits for its fresh soak only once.
+
+A machine that has passed is excused while someone else has it drained, but only if the first report
+to show that drain showed the machine up. `resume`, `release` and `status` go by what the campaign has
+already seen. **So a machine that's drained and switched off between reports, or between runs, is taken
+for dead.**
 
 Until `canaries` machines have each passed once, no failure is allowed, and a wave holds no more
 machines than are still needed. While more machines are failed than allowed, the campaign is
@@ -138,6 +142,9 @@ https or a local address. `GET /fleet` returns the current state, with no cachin
 
 `boot` goes up each time that the machine starts. `drain` is `in_service`, `draining` or `drained`,
 and a member is `healthy`, `unhealthy` or `unknown`.
+
+While reports name no leader for a service, the last one that this run saw is still its leader.
+**A run that has seen no leader assumes none,** so don't `start` or `resume` during an election.
 
 | Request | Body |
 |-|-|
@@ -217,8 +224,8 @@ counter. From when its machine joins a wave, it doesn't count until that is back
   that may have rebooted has passed or failed. No drain or first reboot is chosen while the current
   wave is over those limits.
 - A machine that has been back fails if a report leaves it out, or shows it restarted or not well.
-  One that has passed and isn't failed is excused while it's shown drained or draining. A report
-  fails no other machine.
+  One that has passed and isn't failed is excused while it's shown drained or draining, if the first
+  report of that drain showed it up. A report fails no other machine.
 - Only passing ends a failure. A run saves a failure when it finds it.
 - If a machine is overdue to boot after an accepted reboot, or to become well after its undrain, the
   next step chosen is to fail an overdue machine. The other ways of being overdue are only tested.
@@ -230,15 +237,19 @@ counter. From when its machine joins a wave, it doesn't count until that is back
 
 **Drains and leaders**
 - A reboot is requested only for a machine that the latest report shows up and drained. That it's
-  still drained when it reboots isn't proved: an earlier undrain can land late (REVIEWS.md, bug 1).
-- No reboot is requested for a service's leader while another member counts, or a healthy one in its
-  wave has yet to be asked to drain.
+  still drained when it reboots is only tested.
+- Each drain, and each undrain of a machine that hasn't rebooted, is saved as *in flight* before it's
+  sent. No drain is requested for a machine whose undrain is in flight. That a request stays in flight
+  for long enough is only tested, and NOTES.md's open question gives a case where it doesn't.
+- No reboot is requested for a service's leader while the latest report shows another member up, in
+  service and healthy. A run keeps a service's leader until a report names another.
 - The campaign *holds* a drain, which means taking it for its own, only by setting out to drain a
   machine that the latest report shows in service. It saves that first. It lets go if that first
-  request did nothing, or when an undrain is accepted. When else it lets go is only tested.
-- An undrain is requested only for a drain that the campaign holds, and no request is chosen for any
-  other machine that's shown drained. Until it lets go, it takes anyone's drain of that machine for
-  its own, even if reports have shown the machine in service in between (REVIEWS.md, bug 2).
+  request did nothing, or when an undrain is accepted. A report makes it let go just if it shows in
+  service a machine that has rebooted or left its wave, and has no drain in flight. That's saved too.
+  That `release` does likewise for a machine that's still in its wave is only tested.
+- An undrain is requested only for a drain that the campaign holds, and never for a machine that's
+  shown in service. No request is chosen for any other machine that's shown drained.
 
 **Calling off a wave**
 - `release` asks the server for nothing but reports and undrains, and passes no machine.
@@ -263,8 +274,8 @@ That a report is at most 15 seconds old, just before each drain and reboot.
 
 - That no machine reboots twice when requests are lost, which with `server_checks_boot` also rests
   on the server's check.
-- That no request overtakes an earlier one for the same machine. A drain can still overtake the
-  undrain of a machine that was already in service (REVIEWS.md, bug 1).
+- That no request overtakes an earlier one for the same machine.
+- That a leader's wait for another member doesn't use up its time or tries.
 - Reading a saved campaign back after a kill or a power cut, outliving the terminal, and keeping out
   a second run.
 - Reading the services file and the reports, and each request's path and body.
@@ -276,7 +287,7 @@ That a report is at most 15 seconds old, just before each drain and reboot.
   exit codes 2 and 3.
 
 The tests run the real command against a fake fleet that checks the rules at every request, with
-simulated network and disk faults, and with reports that leave out machines and members. How
-far a bad update gets is compared with a plain model, through kills. Scripts reboot a hundred pretend
-machines over a real socket, with a terminal that hangs up or goes silent, with drains that move
-members, with a kernel that dies, and with a wave that's called off.
+simulated network and disk faults, with requests that take effect late, and with reports that leave
+out machines, members and leaders. How far a bad update gets is compared with a plain model, through
+kills. Scripts reboot a hundred pretend machines over a real socket, with a terminal that hangs up or
+goes silent, with drains that move members, with a kernel that dies, and with a wave that's called off.

@@ -1,5 +1,7 @@
 # Reviews
 
+Bugs 1, 2, 4 and 5 and gap 13 have since been fixed. The other findings stand.
+
 ## 2027-01-08, at 7c27aa0
 
 I ran the built program against a pretend server of my own. These went as they should:
