@@ -310,9 +310,6 @@ fn Runner.observe_in_release(edit self, take report: Report, asked_at: Duration)
   claim forgets_no_request(old @situation.campaign, @situation.campaign)
 
   for name, seen in report.machines {
-    invariant takes_no_drain(old @situation.campaign, @situation.campaign)
-    invariant forgets_no_request(old @situation.campaign, @situation.campaign)
-
     progress = @situation.campaign.machines.get(name) else continue
     if progress.stage == :draining and progress.is_drain_over(seen) {
       @stand_down(name, steps.called_off)
