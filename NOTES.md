@@ -1,13 +1,5 @@
 # Notes
 
-## Open questions about the spec
-1. When has the server acted on an undrain that it accepted? A report doesn't say who put a machine
-   back in service, so only waiting all of `request_seconds` makes rule 11 certain. But a campaign whose
-   requests work promptly must take no longer. So a report of the machine in service settles the
-   undrain if it's asked for within 2 seconds, and otherwise the next drain waits out the full time.
-   If someone undrains the machine by hand in those 2 seconds, and the server is slow with ours, a
-   drain can still overtake it.
-
 ## Rules that must always hold
 1. No drain or reboot is started that would take a service below its minimum. A machine that we
    aren't sure of counts as down.
@@ -28,7 +20,10 @@
 9. `release` requests no handover, drain or reboot.
 10. If `release` is killed at any moment, `release` or `resume` can carry on.
 11. If the server acts within `request_seconds`, none of the campaign's undrains leaves a machine in
-    service for its reboot, or undoes a drain that reports had shown to be someone else's.
+    service for its reboot, or undoes a drain that reports had shown to be someone else's. There's
+    one exception. A report doesn't say who undrained a machine, so an accepted undrain counts as done
+    if a report that's asked for within 2 seconds shows the machine in service. If someone undrained it
+    by hand in those seconds, and the server is slow with ours, a drain can overtake ours.
 12. A passed machine that's next shown down, straight from being in service, has failed.
 
 ## Other rules

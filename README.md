@@ -240,7 +240,7 @@ counter. From when its machine joins a wave, it doesn't count until that is back
   still drained when it reboots is only tested.
 - Each drain, and each undrain of a machine that hasn't rebooted, is saved as *in flight* before it's
   sent. No drain is requested for a machine whose undrain is in flight. That a request stays in flight
-  for long enough is only tested, and NOTES.md's open question gives a case where it doesn't.
+  for long enough is only tested, and rule 11 in NOTES.md gives a case where it doesn't.
 - No reboot is requested for a service's leader while the latest report shows another member up, in
   service and healthy. A run keeps a service's leader until a report names another.
 - The campaign *holds* a drain, which means taking it for its own, only by setting out to drain a
