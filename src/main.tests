@@ -133,6 +133,43 @@ test "each command names the first thing that keeps it from beginning" {
   })
 }
 
+test "a misspelled setting, a repeated service and an unknown command are refused" {
+  (command, services, message) = each(
+    ("plan", `{"minimums": {"web": 1}, "soak_second": 600}`, "soak_seconds"),
+    ("plan", `{"minimums": {"db": 3, "db": 1}}`, "twice"),
+    ("reboot", `{"minimums": {"web": 1}}`, "unknown"),
+  )
+  scenarios.run(main, autostart: false, files: [("services.json", services)], () => {
+    run = run_command("{command} services.json")
+    expect run.exit_code == 2 and run.stdout == "" and run.stderr.contains(message)
+  })
+}
+
+test "a campaign of either saved version opens, unless it has an unknown stage" {
+  first_version = `{"a": {"boot": 7, "services": ["web"], "stage": "waiting", `
+    + `"was_undrained": true}, "b": {"boot": 7, "services": ["web"], "stage": "back"}, `
+    + `"c": {"boot": 7, "services": ["web"], "stage": "releasing"}}`
+  second_version = `{"a": {"stet_version": 2, "boot": 7, "services": ["web"], "dropped": [], `
+    + `"stage": "back", "latest_boot": 8, "is_excused": true}, `
+    + `"b": {"stet_version": 2, "boot": 7, "services": ["web"], "dropped": [], `
+    + `"stage": "releasing", "in_flight": "undrain", "is_excused": false}}`
+  (machines, message) = each(
+    (first_version, "MANAGER_URL"),
+    (second_version, "MANAGER_URL"),
+    (`{"a": {"boot": 7, "services": ["web"], "stage": "flying"}}`, "stage"),
+  )
+  scenarios.run(
+    main,
+    autostart: false,
+    files: [("services.json", `{"minimums": {"web": 1}}`)],
+    () => {
+      write_file("january/campaign.json", `{"machines": ` + machines + "}\n")
+      run = run_command("status services.json january")
+      expect run.exit_code == 2 and run.stdout == "" and run.stderr.contains(message)
+    },
+  )
+}
+
 test "plan fails if the server gives no report" {
   with_fleet(() => {
     set_peer("manager", :status(401))
@@ -1242,6 +1279,30 @@ test "release undrains machines that have rebooted, and leaves their soak to res
   })
 }
 
+test "release neither undrains nor lists a machine that someone has rebooted and put back" {
+  with_these("a:web b:web c:web", [("web", 1)], () => {
+    start_and_kill_at("b: drain accepted")
+    Peers.reboot_by_hand("a")
+    Peers.undrain_by_hand("a")
+    wait(1m)
+    since = checkpoint()
+    expected = """
+      a: left the wave: the wave is called off
+      a: has rebooted
+      a: is in service again
+      a: is back
+      b: left the wave: the wave is called off
+      b: undrain accepted
+      released: b
+
+      """
+    expect release_campaign() == CommandResult { stdout: expected }
+    expect since.outgoing_calls("POST").size == 1 and Peers.out_of_service().is_empty()
+    expect status_of_campaign()
+      == CommandResult { exit_code: 1, stdout: "rebooted and back: 1 of 3\nwave 1: b c\n" }
+  })
+}
+
 test "release repeats an undrain until its time runs out, and another release can finish" {
   with_pairs_killed_at("b: drain accepted", () => {
     Peers.refuse_undrains("b", true)
@@ -1667,6 +1728,21 @@ test "a leader waits for a member whose drains do nothing, and hands over when i
       "{leader}: handover of db to {other} accepted\n{leader}: reboot accepted\n"
     )
     expect not run.stdout.contains("{leader}: left the wave")
+  })
+}
+
+test "a leader whose reboot was lost stays drained, once another member could take over" {
+  with_these("a:db* b:db", [("db", 0)], () => {
+    change_policy(rules => rules.server_checks_boot = true)
+    Peers.set_fault("a", :holds_reboot_request)
+    since = checkpoint()
+    expect_ending(start_campaign(), 1, [
+      "rebooted and back: 1 of 2",
+      "a: its reboot request went unanswered, and its boot counter hasn't gone up",
+    ])
+    expect since.outgoing_calls("POST /handover").is_empty()
+    expect since.outgoing_calls("POST /reboot").count(call => call.contains(`"a"`)) == 1
+    expect Peers.out_of_service() == ["a"]
   })
 }
 
