@@ -1,6 +1,7 @@
 // Puts a situation into words for the administrator.
 import ./campaign { Ailment, Campaign, Failure, Progress, has_succeeded }
 import ./fleet { Machine }
+import ./leadership
 import ./rollout
 import ./safety { Obstacle, Situation, can_lose, is_available }
 import ./waves
@@ -110,9 +111,9 @@ pub fn holdup(situation: Situation, name: Text) -> Text? {
   stage = progress.stage
   reason: Text = match stage {
     :waiting => "blocked: {obstacle(situation, name, try situation.obstacle(name, [name]))}"
-    :chosen | :draining => match situation.leadership_to_move(name) {
-      some(service) => "it hasn't handed over {service}"
-      none => "it's being drained"
+    :chosen | :draining => match leadership.duty(situation, name) {
+      :hand_over(service) => "it hasn't handed over {service}"
+      :wait | :free => "it's being drained"
     }
     :releasing => "it wasn't rebooted, and has yet to be undrained"
     :asked => "its reboot request went unanswered, and {sign}"

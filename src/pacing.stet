@@ -2,6 +2,7 @@
 // starts every wait afresh, so nothing depends on the date. Times are since the run began.
 import ./campaign { Campaign, Stage }
 import ./fleet { Report }
+import ./leadership
 import ./policy { Policy }
 import ./safety { Situation, is_back_and_well }
 
@@ -79,7 +80,7 @@ pub fn Pacing.follow(edit self, campaign: Campaign, now: Duration) {
 // A leader that has to wait for another member has all of its time and tries when the wait ends.
 pub fn Pacing.follow_leaders(edit self, situation: Situation, now: Duration) {
   for name, edit watch in @watches {
-    if situation.awaits_successor(name) { watch.restart(now) }
+    if leadership.is_drained_and_waiting(situation, name) { watch.restart(now) }
   }
 }
 

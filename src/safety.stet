@@ -1,6 +1,7 @@
 // Which members can be counted on, and so which machines may go down.
 import ./campaign { Ailment, Campaign, holds_drain, is_well }
 import ./fleet { Machine, Report }
+import ./leadership { has_stepped_down, none_could_take_over }
 import ./policy { Policy }
 import ./rollout { has_too_many_failures }
 
@@ -153,88 +154,6 @@ pub spec fn is_available(situation: Situation, name: Str) -> Bool {
     and if progress.stage is :waiting | :chosen { seen.drain == :in_service }
 }
 
-// A machine that's under way can't take over yet. In a limited time, it will be out of service, out
-// of its wave, back or failed.
-fn Situation.can_lead(self, name: Str, seen: Machine, service: Str) -> Bool {
-  if not seen.runs(service) { return false }
-  progress = @campaign.machines.get(name) else return true
-  not progress.stage.is_under_way() or progress.failure is not none
-}
-
-// Returns the other machines that could lead the service. Those that don't count are a last resort.
-pub fn Situation.successors(self, service: Str, leader: Str) -> List<Text> {
-  has_certain = @members_left(service, [Text(leader)]) > 0
-  @report.machines.filter_map((name, seen) => {
-    is_fit = if has_certain {
-      @is_serving(name, seen, service)
-    } else {
-      @can_lead(name, seen, service)
-    }
-
-    if name != leader and is_fit { Text(name) } else { none }
-  })
-}
-
-// Returns a service that the machine leads and another could. Only a service whose minimum is 0 can
-// be left with nobody to take over.
-pub fn Situation.leadership_to_move(self, name: Str) -> Text? {
-  claim if result is none { has_stepped_down(self, name) }
-
-  for service, leader in @report.leaders {
-    if leader != name { continue }
-    if @report.machines.any((other, seen) => other != name and @can_lead(other, seen, service)) {
-      return service
-    }
-  }
-
-  none
-}
-
-pub spec fn has_stepped_down(situation: Situation, name: Str) -> Bool {
-  every service, leader in situation.report.leaders {
-    if leader == name {
-      every other, seen in situation.report.machines {
-        other == name or not is_certain(situation, other, seen, service)
-      }
-    }
-  }
-}
-
-// Returns a service that the machine leads, and that another is running, even one that can't take
-// over yet. That one may leave its wave, whatever it has been asked to do.
-fn Situation.leadership_to_hold(self, name: Str) -> Text? {
-  claim if result is none { none_could_take_over(@report, name) }
-
-  for service, leader in @report.leaders {
-    if leader != name { continue }
-    if @report.machines.any((other, seen) => other != name and seen.runs(service)) {
-      return service
-    }
-  }
-
-  none
-}
-
-// Whether the machine is a drained leader that can neither hand over yet, nor reboot without that.
-pub fn Situation.awaits_successor(self, name: Str) -> Bool {
-  @campaign.stage(name) == :draining
-    and @report.machines.get(name)?.drain == :drained
-    and @leadership_to_hold(name) is not none
-    and @leadership_to_move(name) is none
-}
-
-// Whatever the campaign has asked of them, the report shows no other member of a service that the
-// machine leads as up, in service and healthy.
-spec fn none_could_take_over(report: Report, name: Str) -> Bool {
-  every service, leader in report.leaders {
-    every other, seen in report.machines {
-      if leader == name and other != name {
-        not seen.is_up or seen.drain != :in_service or seen.services.get(service) != :healthy
-      }
-    }
-  }
-}
-
 // The last check before a reboot request.
 pub fn Situation.may_reboot(self, name: Text) -> Bool {
   claim if result { is_safe_to_reboot(self, name) }
@@ -242,7 +161,7 @@ pub fn Situation.may_reboot(self, name: Text) -> Bool {
   stage = @campaign.stage(name)
   (stage == :draining or (stage == :asked and @policy.server_checks_boot))
     and @report.machines.get(name)?.drain == :drained
-    and @leadership_to_hold(name) is none
+    and leadership.duty(self, name) == :free
     and @obstacle(name, [name]) is none
     and not @is_halted()
 }
@@ -251,7 +170,6 @@ pub spec fn is_safe_to_reboot(situation: Situation, name: Text) -> Bool {
   is_available(situation, name)
     and not has_too_many_failures(situation.policy, situation.campaign)
     and can_lose(situation, name, [name])
-    and has_stepped_down(situation, name)
     and none_could_take_over(situation.report, name)
     and situation.report.machines.get(name)?.drain == :drained
     and match situation.campaign.machines.get(name)?.stage {

@@ -43,7 +43,7 @@ test "a machine that joins later counts toward the minimums, and isn't rebooted"
 test "a service with no minimum holds its machines, and one with 0 doesn't" {
   situation = situation_of("a:typo b:batch* c", [("batch", 0), ("absent", 5)])
   expect situation.obstacle("a", ["a"]) == :needed_by(["typo"])
-  expect situation.obstacle("b", ["b"]) is none and situation.leadership_to_move("b") is none
+  expect situation.obstacle("b", ["b"]) is none and leadership.duty(situation, "b") == :free
   expect situation.obstacle("c", ["c"]) is none
 }
 
@@ -58,7 +58,7 @@ test "a reboot waits for the drain and the handover" {
   expect not situation.may_reboot("a")
 
   drain(edit situation, "a")
-  expect not situation.may_reboot("a") and situation.successors("db", "a") == ["b", "c"]
+  expect not situation.may_reboot("a") and leadership.successors(situation, "db", "a") == ["b", "c"]
 
   situation.report.leaders["db"] = "b"
   expect situation.may_reboot("a")

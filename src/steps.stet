@@ -2,6 +2,7 @@
 // rules serve a first run, a resumed one, and a fleet that changes in the middle of a wave.
 import ./campaign { Progress }
 import ./explain
+import ./leadership
 import ./pacing { Pacing, Request, Watch, max_tries }
 import ./policy { Policy }
 import ./rollout { ever_passed, has_too_many_failures, is_wave_within_limits, is_within_limits }
@@ -199,11 +200,11 @@ fn prepare(situation: Situation, name: Text, watch: Watch, now: Duration) -> Ste
     return :leave_wave(name, explain.obstacle(situation, name, found))
   }
 
-  if situation.awaits_successor(name) { return :wait }
+  if leadership.is_drained_and_waiting(situation, name) { return :wait }
   if watch.is_spent(situation.policy, now) { return :leave_wave(name, overdue(situation, name)) }
   if situation.may_reboot(name) { return :send(name, :reboot) }
 
-  if situation.leadership_to_move(name) is some(service) {
+  if leadership.duty(situation, name) is :hand_over(service) {
     :send(name, :hand_over(service, successor(situation, service, name, watch)))
   } else if situation.report.machines.get(name)?.drain == :in_service {
     :send(name, :drain)
@@ -215,7 +216,7 @@ fn prepare(situation: Situation, name: Text, watch: Watch, now: Duration) -> Ste
 }
 
 fn overdue(situation: Situation, name: Text) -> Text {
-  if situation.leadership_to_move(name) is some(service) {
+  if leadership.duty(situation, name) is :hand_over(service) {
     "it didn't hand over {service} in time"
   } else if situation.report.machines.get(name)?.drain != :drained {
     "it didn't drain in time"
@@ -224,16 +225,9 @@ fn overdue(situation: Situation, name: Text) -> Text {
   }
 }
 
-// Prefers a machine that's back and hasn't failed, which won't have to hand over again. If a
-// handover doesn't work, the next one goes to another machine.
+// If a handover doesn't work, the next one goes to another machine.
 fn successor(situation: Situation, service: Str, leader: Str, watch: Watch) -> Text {
-  others = situation.successors(service, leader).sorted_by(name => {
-    is_preferred = situation.campaign.machines.get(name) is some(progress)
-      and progress.stage.has_been_back()
-      and progress.failure is none
-    (not is_preferred, name[..])
-  })
-
+  others = leadership.successors(situation, service, leader)
   tried = watch.attempts.count(attempt => attempt.request is :hand_over(s, _) and s == service)
   others[tried % others.size]
 }
