@@ -5,19 +5,19 @@ import ./fleet { Machine, Report }
 // A stage that stands for a request is saved before the request is sent. So after a crash it means
 // that the request may have been carried out.
 pub type Stage =
-  | waiting     // untouched so far
-  | chosen      // in the current wave, and handing over its leadership
-  | draining    // asked to drain
-  | releasing   // left its wave without a reboot, and has to be undrained
-  | asked       // asked to reboot, with no answer
-  | accepted    // the server has accepted the reboot
-  | booted      // its boot counter has gone up, and it has to be undrained
-  | recovering  // its boot counter has gone up, and its services have to become healthy
-  | soaking     // it has been back, and has never passed
-  | passed      // it has passed, though it may have failed since
+  | waiting      // untouched so far
+  | chosen       // in the current wave, and handing over its leadership
+  | draining     // asked to drain
+  | backing_out  // left its wave without a reboot, for whatever reason, and has to be undrained
+  | asked        // asked to reboot, with no answer
+  | accepted     // the server has accepted the reboot
+  | booted       // its boot counter has gone up, and it has to be undrained
+  | recovering   // its boot counter has gone up, and its services have to become healthy
+  | soaking      // it has been back, and has never passed
+  | passed       // it has passed, though it may have failed since
 
-// Machines that an older campaign saved as back have passed.
-pub Stage is Json { passed as "back" }
+// These keep the names that they were first saved under.
+pub Stage is Json { backing_out as "releasing", passed as "back" }
 
 pub fn Stage.has_been_back(self) -> Bool { self is :soaking | :passed }
 
@@ -29,8 +29,12 @@ pub fn Stage.is_due_back(self) -> Bool { self is :asked | :accepted | :booted | 
 // Whether the campaign has started on the machine, and it has yet to be back.
 pub fn Stage.is_under_way(self) -> Bool { self is not :waiting | :soaking | :passed }
 
-// Whether the campaign has drained the machine or is about to, and has yet to let it go.
-pub fn Stage.is_held(self) -> Bool { self is not :waiting | :recovering | :soaking | :passed }
+// Whether the campaign holds the machine's drain: it has asked for one, and has yet to let it go.
+pub fn Stage.holds_drain(self) -> Bool {
+  claim result == holds_drain_at(self)
+
+  self is not :waiting | :chosen | :recovering | :soaking | :passed
+}
 
 // What the program does or is told. What it sees in a report goes through `observe`.
 pub type Event =
@@ -50,12 +54,12 @@ table stage_after(stage: Stage, event: Event) -> Stage? {
   :chosen              | :leave_wave      => :waiting
   :chosen or :draining | :ask_drain       => :draining
   :draining            | :drain_denied    => :chosen
-  :draining            | :leave_wave      => :releasing
+  :draining            | :leave_wave      => :backing_out
   :draining or :asked  | :ask_reboot      => :asked
   :asked               | :reboot_denied   => :draining
   :asked               | :reboot_accepted => :accepted
-  :releasing           | :ask_undrain     => :releasing
-  :releasing           | :undrained       => :waiting
+  :backing_out         | :ask_undrain     => :backing_out
+  :backing_out         | :undrained       => :waiting
   :booted              | :undrained       => :recovering
   _                    | :settled         => stage
   _                    | _                => none
@@ -94,7 +98,7 @@ pub Progress is Json {
       failure: old.failure,
       in_flight: match old.stage {
         :draining => :drain
-        :releasing => :undrain
+        :backing_out => :undrain
         else => none
       },
     }
@@ -180,7 +184,7 @@ fn Progress.observe(edit self, seen: Machine, movable: [Text]) {
     // A reboot counts whoever caused it, but a drain is only ours to undo if we asked for it.
     @stage = match @stage {
       :waiting | :chosen | :recovering => :recovering
-      :draining | :releasing | :asked | :accepted | :booted => :booted
+      :draining | :backing_out | :asked | :accepted | :booted => :booted
       :soaking | :passed => @stage
     }
   }
@@ -226,9 +230,9 @@ spec fn keeps_verdict(was: Progress, now: Progress) -> Bool {
 // A report makes no drain ours. It ends ours just if it shows the machine in service when it's due
 // to be undrained, and none of our drains may still take effect.
 spec fn lets_go_when_due(was: Progress, now: Progress, seen: Machine) -> Bool {
-  is_due = was.stage is :releasing | :booted or seen.boot > was.boot
+  is_due = was.stage is :backing_out | :booted or seen.boot > was.boot
   is_over = is_due and seen.drain == :in_service and was.in_flight != :drain
-  has_our_drain(now.stage) == (has_our_drain(was.stage) and not is_over)
+  holds_drain_at(now.stage) == (holds_drain_at(was.stage) and not is_over)
     and now.in_flight == was.in_flight
 }
 
@@ -290,19 +294,20 @@ pub fn Campaign.in_flight(self, name: Str) -> InFlight? { @machines.get(name)?.i
 // The campaign has asked to drain the machine, and that may still be in effect. Any other machine's
 // drain is someone else's.
 pub spec fn holds_drain(campaign: Campaign, name: Str) -> Bool {
-  campaign.stage(name) is some(stage) and has_our_drain(stage)
+  campaign.stage(name) is some(stage) and holds_drain_at(stage)
 }
 
-spec fn has_our_drain(stage: Stage) -> Bool {
-  stage is :draining | :releasing | :asked | :accepted | :booted
+pub spec fn holds_drain_at(stage: Stage) -> Bool {
+  stage is :draining | :backing_out | :asked | :accepted | :booted
 }
 
 pub fn Campaign.waiting(self) -> List<Text> {
   @machines.keys().filter(name => @stage(name) == :waiting)
 }
 
-pub fn Campaign.held(self) -> List<Text> {
-  @machines.keys().filter(name => @stage(name) is some(stage) and stage.is_held())
+// Whether calling off the wave has work left for the machine.
+pub fn Campaign.needs_release(self, name: Str) -> Bool {
+  @stage(name) is some(stage) and (stage == :chosen or stage.holds_drain())
 }
 
 pub fn Campaign.is_complete(self) -> Bool {

@@ -296,6 +296,10 @@ test "a campaign that the second version saved can still be read" {
   expect json.decode_saved<Campaign>(saved).machines.get("a") == Progress { boot: 7, services: [] }
 }
 
+test "stages are saved under their first names" {
+  expect json.encode(Stage.backing_out) == `"releasing"` and json.encode(Stage.passed) == `"back"`
+}
+
 test "an older campaign's stages say what may be in flight" {
   (stage, in_flight) = each(("draining", InFlight.drain), ("releasing", InFlight.undrain))
   saved = `{"machines": {"a": {"boot": 7, "services": [], "stage": "` + stage + `"}}}`

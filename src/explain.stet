@@ -45,6 +45,17 @@ pub fn obstacle(situation: Situation, name: Text, found: Obstacle) -> Text {
   }
 }
 
+// Says why a machine leaves its wave when it has run out of time before its reboot.
+pub fn out_of_time(situation: Situation, name: Text) -> Text {
+  if leadership.duty(situation, name) is :hand_over(service) {
+    "it didn't hand over {service} in time"
+  } else if situation.report.machines.get(name)?.drain != :drained {
+    "it didn't drain in time"
+  } else {
+    "the management server didn't take its reboot request in time"
+  }
+}
+
 fn ailment(found: Ailment) -> Text {
   match found {
     :unlisted => "the management server no longer lists it"
@@ -115,14 +126,14 @@ pub fn holdup(situation: Situation, name: Text) -> Text? {
       :hand_over(service) => "it hasn't handed over {service}"
       :wait | :free => "it's being drained"
     }
-    :releasing => "it wasn't rebooted, and has yet to be undrained"
+    :backing_out => "it wasn't rebooted, and has yet to be undrained"
     :asked => "its reboot request went unanswered, and {sign}"
     :accepted => "its reboot was accepted, and {sign}"
     :booted | :recovering => "it has rebooted, but {recovery(situation, name)}"
     :soaking | :passed => probation(situation, name, progress.failure)
   }
 
-  if stage is :chosen | :draining | :releasing | :asked
+  if stage is :chosen | :draining | :backing_out | :asked
       and situation.obstacle(name, [name]) is some(found)
       and found is :needed_by(_) {
     return "{reason}; blocked: {obstacle(situation, name, found)}"
@@ -140,9 +151,7 @@ pub fn not_started(situation: Situation) -> Text? {
 pub fn news(was: Progress, now: Progress) -> List<Text> {
   var events = List<Text>()
   if now.stage.has_rebooted() and not was.stage.has_rebooted() { events.push("has rebooted") }
-  if was.stage.is_held() and was.stage != :chosen and not now.stage.is_held() {
-    events.push("is in service again")
-  }
+  if was.stage.holds_drain() and not now.stage.holds_drain() { events.push("is in service again") }
 
   if now.stage.has_been_back() and not was.stage.has_been_back() { events.push("is back") }
   if now.failure is some(cause) and was.failure is none {

@@ -42,34 +42,34 @@ type Command =
 Command is cli.Cli
 
 // The ways that a command can fail. Each one holds the message for the user.
-type Failure = cannot_start(Text) | stopped(Text)
+type CommandError = cannot_start(Text) | stopped(Text)
 
 fn read_policy(file: cli.File) -> Policy {
-  source = io.read(file.path()) catch e { fail Failure.cannot_start("{e}") }
+  source = io.read(file.path()) catch e { fail CommandError.cannot_start("{e}") }
   policy.parse(source) catch e {
     reason = match e {
       json.Error(cause) => "{cause}"
       UnknownMovable(unknown) => "\"movable\": {unknown.service} isn't in \"minimums\""
     }
 
-    fail Failure.cannot_start("{file.text()}: {reason}")
+    fail CommandError.cannot_start("{file.text()}: {reason}")
   }
 }
 
 fn connect() -> Manager {
-  manager.from_env() catch e { fail Failure.cannot_start("{e}") }
+  manager.from_env() catch e { fail CommandError.cannot_start("{e}") }
 }
 
 fn first_report(server: Manager) -> Report {
   server.report() catch NoReport(e) {
-    fail Failure.stopped("no report from the management server: {e.reason}")
+    fail CommandError.stopped("no report from the management server: {e.reason}")
   }
 }
 
 fn fleet_to_reboot(server: Manager) -> Report {
   report = first_report(server)
   if report.machines.is_empty() {
-    fail Failure.cannot_start("the management server lists no machines")
+    fail CommandError.cannot_start("the management server lists no machines")
   }
 
   report
@@ -78,15 +78,18 @@ fn fleet_to_reboot(server: Manager) -> Report {
 // Keeps a second run out of the campaign until the result is dropped, or the process ends.
 fn lock(folder: Path) -> io.Lock {
   io.lock("{folder}/", 0s) catch e {
-    fail Failure.cannot_start(
+    fail CommandError.cannot_start(
       if e.reason is :busy { "the campaign is already running" } else { "{e}" }
     )
   }
 }
 
 fn load_campaign(folder: Path) -> Campaign {
-  saved = store.load(folder) catch e { fail Failure.cannot_start("can't read the campaign: {e}") }
-  saved else fail Failure.cannot_start("that folder has no campaign: use `rollboot start`")
+  saved = store.load(folder) catch e {
+    fail CommandError.cannot_start("can't read the campaign: {e}")
+  }
+
+  saved else fail CommandError.cannot_start("that folder has no campaign: use `rollboot start`")
 }
 
 fn print_lines(lines: [Text]) {
@@ -154,16 +157,16 @@ fn start(services: cli.File, folder: Path) -> u8 {
 
   rules = read_policy(services)
   server = connect()
-  io.make_folders(folder) catch e { fail Failure.cannot_start("{e}") }
+  io.make_folders(folder) catch e { fail CommandError.cannot_start("{e}") }
   _lock = lock(folder)
-  is_taken = store.exists(folder) catch e { fail Failure.cannot_start("{e}") }
+  is_taken = store.exists(folder) catch e { fail CommandError.cannot_start("{e}") }
   if is_taken {
-    fail Failure.cannot_start("that folder already has a campaign: use `rollboot resume`")
+    fail CommandError.cannot_start("that folder already has a campaign: use `rollboot resume`")
   }
 
   report = fleet_to_reboot(server)
   campaign = Campaign.new(report)
-  store.save(folder, campaign) catch e { fail Failure.cannot_start("{e}") }
+  store.save(folder, campaign) catch e { fail CommandError.cannot_start("{e}") }
   carry_out(server, folder, Situation { policy: rules, campaign, report })
 }
 
@@ -197,8 +200,8 @@ fn carry_out(server: Manager, folder: Path, situation: Situation) -> u8 {
 
 fn log_if_stopped<T>(folder: Path, work: fn() -> T fails NoReport | io.Error) -> T {
   // The terminal may be gone, so the log has to say why the run stopped.
-  claim if fails Failure(failure) {
-    failure is :stopped(reason) and store.log_stop(_, reason) called
+  claim if fails CommandError(error) {
+    error is :stopped(reason) and store.log_stop(_, reason) called
   }
 
   work() catch e {
@@ -208,7 +211,7 @@ fn log_if_stopped<T>(folder: Path, work: fn() -> T fails NoReport | io.Error) ->
     }
 
     store.log_stop(folder, reason) catch _ {}  // The disk may be what failed.
-    fail Failure.stopped(reason)
+    fail CommandError.stopped(reason)
   }
 }
 
@@ -244,8 +247,8 @@ fn main() -> u8 {
   claim result != 0 or perform returned 0 or perform never called
 
   command = cli.read<Command>("rollboot") catch e { return cli.report(e) }
-  perform(command) catch failure {
-    match failure {
+  perform(command) catch error {
+    match error {
       :cannot_start(message) => report_error(2, message)
       :stopped(message) => report_error(3, message)
     }

@@ -1628,7 +1628,7 @@ test "someone else's drain is left in place if ours was lost, and its repeat was
   })
 }
 
-type Stop = draining | rebooting | undraining | releasing
+type Stop = draining | rebooting | undraining | backing_out
 
 test "once a report has shown a machine's drain to be over, no command undoes a later one" (
   lag: Lag,
@@ -1639,11 +1639,11 @@ test "once a report has shown a machine's drain to be over, no command undoes a 
   with_web_pair(() => {
     Peers.handle("undrain", "a", handlings([:lost], 0s))
     if stop == :draining { Peers.slow_drain("a", 1m) }
-    if stop == :releasing { Peers.set_fault("a", :refuses_reboot) }
+    if stop == :backing_out { Peers.set_fault("a", :refuses_reboot) }
     match stop {
       :draining => run_until_killed(2s)
       :rebooting => start_and_kill_at("a: reboot accepted")
-      :undraining | :releasing => start_and_kill_at("a: undrain unanswered")
+      :undraining | :backing_out => start_and_kill_at("a: undrain unanswered")
     }
 
     wait(1m)

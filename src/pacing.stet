@@ -187,7 +187,7 @@ fn Watch.is_settled(self, report: Report, name: Str, now: Duration) -> Bool {
 pub fn Watch.is_late(self, policy: Policy, now: Duration) -> Bool {
   match @stage {
     :waiting | :soaking | :passed => false
-    :chosen | :draining | :releasing => now >= @since + policy.drain_time()
+    :chosen | :draining | :backing_out => now >= @since + policy.drain_time()
     :accepted | :booted | :recovering => now >= @since + policy.boot_time()
     :asked => now >= @overdue_at(policy)
   }

@@ -24,7 +24,7 @@ pub spec fn is_within_limits(policy: Policy, passed: Int, size: Int) -> Bool {
 // than one wave may hold.
 pub spec fn is_wave_within_limits(policy: Policy, campaign: Campaign) -> Bool {
   size = campaign.machines.count(
-    (_, progress) => progress.stage is not :waiting | :releasing | :passed
+    (_, progress) => progress.stage is not :waiting | :backing_out | :passed
       and progress.failure is none
   )
   is_within_limits(policy, ever_passed(campaign), size)
@@ -57,7 +57,7 @@ pub fn is_wave_too_large(policy: Policy, campaign: Campaign) -> Bool {
 
   limit = wave_limit(policy, passed_count(campaign)) else return false
   size = campaign.machines.count(
-    (_, progress) => progress.stage is not :waiting | :releasing | :passed
+    (_, progress) => progress.stage is not :waiting | :backing_out | :passed
       and progress.failure is none
   )
   size > limit

@@ -77,7 +77,8 @@ pub fn release(take manager: Manager, folder: Path, take situation: Situation) -
   }
 
   var runner = Runner.new(manager, folder, situation)
-  wave = runner.situation.campaign.held()
+  campaign = runner.situation.campaign
+  wave = campaign.machines.keys().filter(name => campaign.needs_release(name))
   runner.observe_in_release(runner.situation.report, 0s)
 
   // The machines that it has asked to undrain, and those of them that have yet to be seen in
@@ -210,7 +211,7 @@ fn Runner.take_turn(edit self) -> Step {
     :send(name, :undrain) => @undrain(name)
     :leave_wave(name, reason) => @leave_wave(name, reason)
     :stand_down(name, reason) => @stand_down(name, reason)
-    :overdue(name) => @mark_overdue(name)
+    :mark_overdue(name) => @mark_overdue(name)
     :wait | :idle => {}
   }
 
@@ -472,14 +473,14 @@ fn Runner.undrain(edit self, name: Text) {
   claim before Manager.undrain(_, machine) { machine == name }
 
   // If the machine may be drained again, the request is saved first, and stays in flight.
-  spec is_releasing = (old @situation.campaign).stage(name) == :releasing
+  spec is_backing_out = (old @situation.campaign).stage(name) == :backing_out
   claim before Manager.undrain(_, _) {
-    if is_releasing {
+    if is_backing_out {
       last store.save(_, saved) returned _ and saved.in_flight(name) == :undrain
     }
   }
 
-  claim if is_releasing { @situation.campaign.in_flight(name) == :undrain }
+  claim if is_backing_out { @situation.campaign.in_flight(name) == :undrain }
 
   // Once it's undrained, a later drain is someone else's.
   claim holds_drain(@situation.campaign, name) == not Manager.undrain returned :accepted
@@ -487,7 +488,7 @@ fn Runner.undrain(edit self, name: Text) {
   claim changes_only(name, old @situation.campaign, @situation.campaign)
   claim forgets_no_request(old @situation.campaign, @situation.campaign)
 
-  if @situation.campaign.stage(name) == :releasing { @record(name, :ask_undrain) }
+  if @situation.campaign.stage(name) == :backing_out { @record(name, :ask_undrain) }
   answer = @manager.undrain(name)
   if answer == :accepted { @record(name, :undrained) }
   @note(name, :undrain, answer)

@@ -52,7 +52,7 @@ pub fn Situation.is_serving(self, name: Str, seen: Machine, service: Str) -> Boo
   match progress.stage {
     :waiting => seen.boot == progress.boot
     :soaking | :passed => seen.boot > progress.boot
-    :chosen | :draining | :releasing | :asked | :accepted | :booted | :recovering => false
+    :chosen | :draining | :backing_out | :asked | :accepted | :booted | :recovering => false
   }
 }
 
@@ -196,7 +196,7 @@ pub spec fn is_safe_to_drain(situation: Situation, name: Text) -> Bool {
 // The drain is ours, and no reboot is still to come. An undrain of a machine that's in service
 // could only undo a later drain.
 pub spec fn is_safe_to_undrain(situation: Situation, name: Text) -> Bool {
-  situation.campaign.stage(name) is some(:releasing | :booted)
+  situation.campaign.stage(name) is some(:backing_out | :booted)
     and situation.report.machines.get(name)?.drain != :in_service
 }
 
@@ -217,8 +217,7 @@ pub fn Situation.unreleased(self, unconfirmed: Set<Text>) -> List<Text> {
   }
 
   @campaign.machines.keys().filter(name => {
-    is_held = @campaign.stage(name) is some(stage) and stage.is_held()
-    is_held
+    @campaign.needs_release(name)
       or (unconfirmed.has(name) and @report.machines.get(name)?.drain is some(:draining | :drained))
   })
 }

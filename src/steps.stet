@@ -17,7 +17,7 @@ pub type Step =
   | send(machine: Text, Request)
   | leave_wave(machine: Text, reason: Text)
   | stand_down(machine: Text, reason: Text)  // it leaves its wave, through no fault of its own
-  | overdue(machine: Text)  // it has failed, by not coming back in time
+  | mark_overdue(machine: Text)  // it has failed, by not coming back in time
   | wait  // a machine is soaking, or is under way and still has time
   | idle  // every machine has passed or failed, or can't be started
 
@@ -33,7 +33,7 @@ spec fn is_allowed(situation: Situation, step: Step) -> Bool {
     :send(name, :undrain) => is_safe_to_undrain(situation, name)
     :send(name, :hand_over(_, _)) => is_available(situation, name)
       and not has_too_many_failures(situation.policy, situation.campaign)
-    :overdue(name) =>
+    :mark_overdue(name) =>
       situation.campaign.stage(name) is some(:asked | :accepted | :booted | :recovering)
     :leave_wave(_, _) | :stand_down(_, _) | :wait | :idle => true
   }
@@ -42,7 +42,7 @@ spec fn is_allowed(situation: Situation, step: Step) -> Bool {
 // The machine isn't on its way to a reboot, and if it may have had one, it has passed or failed.
 spec fn is_judged(progress: Progress) -> Bool {
   progress.stage is not :chosen | :draining
-    and (progress.stage is :waiting | :releasing | :passed or progress.failure is not none)
+    and (progress.stage is :waiting | :backing_out | :passed or progress.failure is not none)
 }
 
 // A reboot is asked for again only when the last request has had all its time to be carried out and
@@ -71,7 +71,7 @@ pub fn next_step(situation: Situation, pacing: Pacing, now: Duration) -> Step {
   }
 
   // No request or wave comes before a failure that's due, which might rule it out.
-  claim result is :overdue(_) or every name, progress in situation.campaign.machines {
+  claim result is :mark_overdue(_) or every name, progress in situation.campaign.machines {
     if progress.stage is :accepted | :recovering and progress.failure is none {
       not is_overdue(situation.policy, pacing.watch(name), now)
     }
@@ -90,7 +90,7 @@ pub fn next_step(situation: Situation, pacing: Pacing, now: Duration) -> Step {
 
     is_expected = progress.stage.is_due_back() and progress.failure is none
     if is_expected and step_for(situation, name, pacing.watch(name), now) is :idle {
-      return :overdue(name)
+      return :mark_overdue(name)
     }
   }
 
@@ -130,7 +130,7 @@ pub fn next_release_step(
     step: Step = match situation.campaign.stage(name) else panic("it's in the campaign") {
       _ if watch.is_pending(situation.report, name, now) => :wait
       :chosen | :draining => :stand_down(name, called_off)
-      :releasing | :booted => step_for(situation, name, watch, now)
+      :backing_out | :booted => step_for(situation, name, watch, now)
       // It may yet go down, so it stays drained, with its request on record.
       :asked | :accepted => :idle
       :waiting | :recovering | :soaking | :passed => :idle
@@ -171,7 +171,7 @@ fn step_for(situation: Situation, name: Text, watch: Watch, now: Duration) -> St
     :chosen | :draining => prepare(situation, name, watch, now)
     // If it's still up on its old boot counter after all this time, the request may be lost.
     :asked if may_repeat and situation.may_reboot(name) => :send(name, :reboot)
-    :releasing => undrain(situation, name, watch, now)
+    :backing_out => undrain(situation, name, watch, now)
     :booted if is_up => undrain(situation, name, watch, now)
     :asked | :accepted | :booted | :recovering => if is_late { :idle } else { :wait }
   }
@@ -201,7 +201,10 @@ fn prepare(situation: Situation, name: Text, watch: Watch, now: Duration) -> Ste
   }
 
   if leadership.is_drained_and_waiting(situation, name) { return :wait }
-  if watch.is_spent(situation.policy, now) { return :leave_wave(name, overdue(situation, name)) }
+  if watch.is_spent(situation.policy, now) {
+    return :leave_wave(name, explain.out_of_time(situation, name))
+  }
+
   if situation.may_reboot(name) { return :send(name, :reboot) }
 
   if leadership.duty(situation, name) is :hand_over(service) {
@@ -209,19 +212,9 @@ fn prepare(situation: Situation, name: Text, watch: Watch, now: Duration) -> Ste
   } else if situation.report.machines.get(name)?.drain == :in_service {
     :send(name, :drain)
   } else if watch.is_late(situation.policy, now) {
-    :leave_wave(name, overdue(situation, name))
+    :leave_wave(name, explain.out_of_time(situation, name))
   } else {
     :wait
-  }
-}
-
-fn overdue(situation: Situation, name: Text) -> Text {
-  if leadership.duty(situation, name) is :hand_over(service) {
-    "it didn't hand over {service} in time"
-  } else if situation.report.machines.get(name)?.drain != :drained {
-    "it didn't drain in time"
-  } else {
-    "the management server didn't take its reboot request in time"
   }
 }
 

@@ -21,7 +21,7 @@ fn Trial.at(self, now: Duration) -> Step { next_step(@situation, @pacing, now) }
 
 // Expects a to fail at this time, and records that.
 fn Trial.expect_overdue(edit self, now: Duration) {
-  expect @at(now) == :overdue("a")
+  expect @at(now) == :mark_overdue("a")
   @situation.campaign.mark_overdue("a")
 }
 
@@ -214,7 +214,7 @@ test "a machine is found overdue before a request is made for any other" {
   }
 
   trial.pacing.follow(trial.situation.campaign, 0s)
-  expect trial.at(599s) == :send("a", :reboot) and trial.at(600s) == :overdue("b")
+  expect trial.at(599s) == :send("a", :reboot) and trial.at(600s) == :mark_overdue("b")
 }
 
 // Makes d fail, where no failure is allowed.

@@ -68,8 +68,9 @@ pub fn next_wave(situation: Situation, candidates: [Text], passed: Size) -> List
 pub fn forecast(situation: Situation) -> List<List<Text>> {
   if situation.is_halted() { return [] }
   var waves = List<List<Text>>(), left = situation.campaign.waiting()
-  var passed =
-    situation.campaign.machines.count((_, progress) => progress.stage is not :waiting | :releasing)
+  var passed = situation.campaign.machines.count(
+    (_, progress) => progress.stage is not :waiting | :backing_out
+  )
   loop {
     wave = next_wave(situation, left, passed)
     if wave.is_empty() { return waves }
