@@ -79,7 +79,8 @@ pub data Progress {
 }
 
 // A request that the server may yet act on. It's saved before it's sent, so that a later command
-// knows of it too. An undrain after a reboot isn't kept, since no drain follows it.
+// knows of it too, and is cleared when `Flight.status` says that it's settled. An undrain after a
+// reboot isn't kept, since no drain follows it.
 pub type InFlight = drain | undrain
 
 // What made a machine fail.

@@ -2,6 +2,7 @@
 // starts every wait afresh, so nothing depends on the date. Times are since the run began.
 import ./campaign { Campaign, Stage }
 import ./fleet { Report }
+import ./flight { Attempt, Flight, Request }
 import ./leadership
 import ./policy { Policy }
 import ./safety { Situation, is_back_and_well }
@@ -13,32 +14,14 @@ pub const max_tries = 3
 // machines.
 pub const max_halts = 3
 
-// A report doesn't say who put a machine back in service. Only this soon after our undrain was
-// accepted is that taken to show that the server has acted on it.
-const prompt_time = 2s
-
-pub type Request = hand_over(service: Text, to: Text) | drain | reboot | undrain
-
-fn Request.shows_in(self, report: Report, name: Str) -> Bool {
-  match self {
-    :hand_over(service, _) => report.leaders.get(service) != name
-    :drain => report.machines.get(name)?.drain is some(:draining | :drained)
-    :undrain => report.machines.get(name)?.drain == :in_service
-    :reboot => true  // The machine's stage waits for the boot counter.
-  }
-}
-
-pub data Attempt { request: Request, at: Duration }
-
 // Every report since this time has shown the machine well, on this boot counter.
 pub data Soak { boot: Int?, since: Duration }
 
 pub data Watch {
   stage: Stage,
   since: Duration,
+  flight: Flight,
   attempts: List<Attempt> = [],  // during this stage
-  quiet_until: Duration = 0s,    // the latest request may take effect until then
-  accepted: Attempt? = none,     // the latest request, if the server accepted it
   setbacks: List<Text> = [],     // why it left each wave that didn't reboot it
   soak: Soak? = none,
   fresh_soaks: Int = 0,  // how many soaks it has begun while it was failed
@@ -55,8 +38,8 @@ pub fn Pacing.new(policy: Policy, campaign: Campaign) -> Pacing {
   var watches = Map<Text, Watch>()
   for name, progress in campaign.machines {
     is_in_doubt = progress.stage.is_under_way() or progress.in_flight is not none
-    quiet_until = if is_in_doubt { policy.request_time() } else { 0s }
-    watches[name] = Watch { stage: progress.stage, since: 0s, quiet_until }
+    flight = Flight { ends_at: if is_in_doubt { policy.request_time() } else { 0s } }
+    watches[name] = Watch { stage: progress.stage, since: 0s, flight }
   }
 
   Pacing { watches }
@@ -152,15 +135,10 @@ pub fn Watch.note_request(
   policy: Policy,
   now: Duration,
 ) {
-  @quiet_until = now + policy.request_time()
   attempt = Attempt { request, at: now }
-  @accepted = if is_accepted { attempt } else { none }
+  accepted: Attempt? = if is_accepted { attempt } else { none }
+  @flight = Flight { ends_at: now + policy.request_time(), accepted }
   @attempts.push(attempt)
-}
-
-// Whether the machine's latest request may still take effect, so that another could overtake it.
-pub fn Watch.is_pending(self, report: Report, name: Str, now: Duration) -> Bool {
-  now < @quiet_until and not (@accepted is some(sent) and sent.request.shows_in(report, name))
 }
 
 // Returns the machines whose request is no longer in flight, by a report that was asked for at
@@ -168,19 +146,14 @@ pub fn Watch.is_pending(self, report: Report, name: Str, now: Duration) -> Bool 
 pub fn Pacing.settled(self, campaign: Campaign, report: Report, now: Duration) -> List<Text> {
   claim every name in result {
     @watches.get(name) is some(watch)
-      and (now >= watch.quiet_until
-        or (watch.accepted is some(sent) and sent.request.shows_in(report, name)))
+      and (now >= watch.flight.ends_at
+        or (watch.flight.accepted is some(sent) and sent.request.shows_in(report, name)))
   }
 
   campaign.machines.keys().filter(
-    name => campaign.in_flight(name) is not none and @watch(name).is_settled(report, name, now)
+    name => campaign.in_flight(name) is not none
+      and @watch(name).flight.status(report, name, now) == :settled
   )
-}
-
-fn Watch.is_settled(self, report: Report, name: Str, now: Duration) -> Bool {
-  is_slow_undrain =
-    @accepted is some(sent) and sent.request == :undrain and now >= sent.at + prompt_time
-  if is_slow_undrain { now >= @quiet_until } else { not @is_pending(report, name, now) }
 }
 
 // Whether the machine has had all the time that its stage allows.

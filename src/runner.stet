@@ -5,8 +5,9 @@ import tasks
 import ./campaign { Campaign, Event, has_succeeded, holds_drain }
 import ./explain
 import ./fleet { Report, follows }
+import ./flight { Request }
 import ./manager { Answer, Manager, NoReport }
-import ./pacing { Pacing, Request, max_halts }
+import ./pacing { Pacing, max_halts }
 import ./safety {
   Situation, is_back_and_well, is_safe_to_drain, is_safe_to_reboot, is_safe_to_undrain,
 }

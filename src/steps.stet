@@ -2,8 +2,9 @@
 // rules serve a first run, a resumed one, and a fleet that changes in the middle of a wave.
 import ./campaign { Progress }
 import ./explain
+import ./flight { Request }
 import ./leadership
-import ./pacing { Pacing, Request, Watch, max_tries }
+import ./pacing { Pacing, Watch, max_tries }
 import ./policy { Policy }
 import ./rollout { ever_passed, has_too_many_failures, is_wave_within_limits, is_within_limits }
 import ./safety {
@@ -57,7 +58,7 @@ spec fn is_patient(situation: Situation, name: Text, watch: Watch, now: Duration
 // An accepted reboot, or the recovery after one, has had all its time.
 spec fn is_overdue(policy: Policy, watch: Watch, now: Duration) -> Bool {
   watch.stage is :accepted | :recovering
-    and now >= watch.quiet_until
+    and now >= watch.flight.ends_at
     and now >= watch.since + Duration.from_seconds(policy.boot_seconds)
 }
 
@@ -128,7 +129,7 @@ pub fn next_release_step(
   for name in wave {
     watch = pacing.watch(name)
     step: Step = match situation.campaign.stage(name) else panic("it's in the campaign") {
-      _ if watch.is_pending(situation.report, name, now) => :wait
+      _ if watch.flight.status(situation.report, name, now) == :awaited => :wait
       :chosen | :draining => :stand_down(name, called_off)
       :backing_out | :booted => step_for(situation, name, watch, now)
       // It may yet go down, so it stays drained, with its request on record.
@@ -154,7 +155,7 @@ fn step_for(situation: Situation, name: Text, watch: Watch, now: Duration) -> St
   }
 
   progress = situation.campaign.machines.get(name) else panic("it's in the campaign")
-  if watch.is_pending(situation.report, name, now) { return :wait }
+  if watch.flight.status(situation.report, name, now) == :awaited { return :wait }
   is_late = watch.is_late(situation.policy, now)
   may_repeat = now >= watch.overdue_at(situation.policy) and watch.attempts.size < max_tries - 1
   is_up = situation.report.machines.get(name)?.is_up == true
