@@ -3,16 +3,13 @@
 import ./campaign { Campaign, Stage }
 import ./fleet { Report }
 import ./flight { Attempt, Flight, Request }
+import ./halts { Halts }
 import ./leadership
 import ./policy { Policy }
 import ./safety { Situation, is_back_and_well }
 
 // How often a run tries something before it gives up on it.
 pub const max_tries = 3
-
-// How often a run halts, with no reboot requested in between, before it gives up on its failed
-// machines.
-pub const max_halts = 3
 
 // Every report since this time has shown the machine well, on this boot counter.
 pub data Soak { boot: Int?, since: Duration }
@@ -27,10 +24,7 @@ pub data Watch {
   fresh_soaks: Int = 0,  // how many soaks it has begun while it was failed
 }
 
-pub type Pacing {
-  watches: Map<Text, Watch>,
-  pub readonly halts: Int = 0,  // since the last reboot request, until the run gives up
-}
+pub type Pacing { watches: Map<Text, Watch>, pub halts: Halts }
 
 // An earlier run may have ended with a request on its way, for any machine that's under way or that
 // it has just undrained.
@@ -42,7 +36,7 @@ pub fn Pacing.new(policy: Policy, campaign: Campaign) -> Pacing {
     watches[name] = Watch { stage: progress.stage, since: 0s, flight }
   }
 
-  Pacing { watches }
+  Pacing { watches, halts: Halts.new() }
 }
 
 pub fn Pacing.watch(self, name: Str) -> edit Watch {
@@ -72,17 +66,9 @@ fn Watch.restart(edit self, now: Duration) {
   @attempts.clear()
 }
 
-pub fn Pacing.note_halt(edit self) { @halts += 1 }
-
-pub fn Pacing.note_reboot(edit self) {
-  if not @has_given_up() { @halts = 0 }
-}
-
-pub fn Pacing.has_given_up(self) -> Bool { @halts >= max_halts }
-
 // Each time that a halt lifts, the next wave is drained, only to be undrained by the next halt.
 fn Pacing.may_pass(self, campaign: Campaign, name: Str) -> Bool {
-  not @has_given_up() or campaign.machines.get(name)?.failure is none
+  not @halts.has_given_up() or campaign.machines.get(name)?.failure is none
 }
 
 // Starts and breaks off soaks, by a report that has just come. Before it came, the server gave none
@@ -105,7 +91,7 @@ pub fn Pacing.follow_soaks(edit self, situation: Situation, outage: Duration, no
 // Returns the machines that pass, by a report that was asked for at `now`.
 pub fn Pacing.soaked(self, situation: Situation, now: Duration) -> List<Text> {
   claim every name in result { is_back_and_well(situation, name) }
-  claim if @halts >= 3 {
+  claim if @halts.count >= 3 {
     every name in result { situation.campaign.machines.get(name)?.failure is none }
   }
 

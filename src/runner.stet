@@ -1,13 +1,13 @@
 // Runs a campaign, or calls off its wave: gets a report, takes one step, and repeats.
-import printf
 import system { Stdout }
 import tasks
 import ./campaign { Campaign, Event, has_succeeded, holds_drain }
 import ./explain
 import ./fleet { Report, follows }
 import ./flight { Request }
+import ./journal { Journal }
 import ./manager { Answer, Manager, NoReport }
-import ./pacing { Pacing, max_halts }
+import ./pacing { Pacing }
 import ./safety {
   Situation, is_back_and_well, is_safe_to_drain, is_safe_to_reboot, is_safe_to_undrain,
 }
@@ -26,15 +26,20 @@ type Runner {
   folder: Path,
   situation: Situation,
   pacing: Pacing,
-  screen: Screen,
+  journal: Journal,
   began: MonotonicTime,
-  wave_count: Int = 0,
-  has_told_halt: Bool = false,
 }
 
 fn Runner.new(take manager: Manager, folder: Path, take situation: Situation) -> Runner {
   pacing = Pacing.new(situation.policy, situation.campaign)
-  Runner { manager, folder, situation, pacing, screen: Screen.new(), began: Clock.monotonic() }
+  Runner {
+    manager,
+    folder,
+    situation,
+    pacing,
+    journal: Journal.new(folder),
+    began: Clock.monotonic(),
+  }
 }
 
 // Runs until every machine has passed, or nothing more can be done. Returns the campaign as it
@@ -104,8 +109,11 @@ pub fn release(take manager: Manager, folder: Path, take situation: Situation) -
     name => not left.has(name)
       and (asked.has(name) or runner.situation.campaign.stage(name) == :waiting)
   )
-  runner.say(explain.released(released))
-  for name in left { runner.say_why_left(name) }
+  runner.journal.say(explain.released(released))
+  for name in left {
+    runner.journal.say_why_left(name, runner.situation, runner.pacing.watch(name))
+  }
+
   left.is_empty()
 }
 
@@ -122,41 +130,19 @@ spec fn keeps_machines(was: Campaign, now: Campaign) -> Bool {
 fn Runner.sum_up(edit self) {
   // Each machine that's left gets a line.
   claim every name, progress in @situation.campaign.machines {
-    has_succeeded(progress) or Runner.say_why_left(_, name) called
+    has_succeeded(progress) or Journal.say_why_left(_, name, _, _) called
   }
 
-  for line in explain.standing(@situation) { @say(line) }
-  for name, progress in copy @situation.campaign.machines {
-    if not progress.is_done() { @say_why_left(name) }
+  for line in explain.standing(@situation) { @journal.say(line) }
+  for name, progress in @situation.campaign.machines {
+    if not progress.is_done() { @journal.say_why_left(name, @situation, @pacing.watch(name)) }
   }
-}
-
-fn Runner.say_why_left(edit self, name: Text) {
-  claim Runner.say called
-
-  watch = @pacing.watch(name)
-  reason = explain.holdup(@situation, name) else {
-    if watch.is_set_aside() {
-      "set aside: {watch.setbacks[watch.setbacks.size - 1]}"
-    } else {
-      explain.not_started(@situation) else panic("it would be in a wave otherwise")
-    }
-  }
-
-  @say("{name}: {reason}")
 }
 
 fn Runner.now(self) -> Duration { Clock.monotonic() - @began }
 
 fn Runner.is_stale(self, report_asked_at: Duration) -> Bool {
   @now() - report_asked_at > max_report_age
-}
-
-// The terminal may be gone, and that mustn't strand a wave halfway. The log has the same lines.
-fn Runner.say(edit self, message: Str) {
-  line = printf.replace_control_chars(message)
-  store.add_to_log(@folder, line) catch e { @screen.print("can't write the log: {e}") }
-  @screen.print(line)
 }
 
 // Returns the step that it took.
@@ -191,7 +177,7 @@ fn Runner.take_turn(edit self) -> Step {
   claim keeps_machines(old @situation.campaign, @situation.campaign)
 
   // A run that has given up on its failed machines stays that way.
-  claim if old @pacing.halts >= 3 { @pacing.halts >= 3 }
+  claim if old @pacing.halts.count >= 3 { @pacing.halts.count >= 3 }
 
   first_asked_at = @now()
   (report, asked_at) = @wait_for_report()
@@ -272,7 +258,10 @@ fn Runner.wait_for_report(edit self) -> (Report, Duration) {
     asked_at = @now()
     report = @manager.report() catch NoReport(e) {
       if @now() >= deadline { fail e }
-      if not has_warned { @say("waiting for the management server: {e.reason}") }
+      if not has_warned {
+        @journal.say("waiting for the management server: {e.reason}")
+      }
+
       has_warned = true
       _ = tasks.sleep(poll_interval)
       continue
@@ -301,7 +290,7 @@ fn Runner.observe(edit self, take report: Report, asked_at: Duration) {
   store.save(@folder, @situation.campaign)
   for name, was in earlier.machines {
     now = @situation.campaign.machines.get(name) else panic("a campaign keeps its machines")
-    for event in explain.news(was, now) { @say("{name}: {event}") }
+    for event in explain.news(was, now) { @journal.say("{name}: {event}") }
   }
 }
 
@@ -323,7 +312,7 @@ fn Runner.observe_in_release(edit self, take report: Report, asked_at: Duration)
 
 fn Runner.pass(edit self, names: [Text]) {
   proved require every name in names { is_back_and_well(@situation, name) }
-  proved require if @pacing.halts >= 3 {
+  proved require if @pacing.halts.count >= 3 {
     every name in names { @situation.campaign.machines.get(name)?.failure is none }
   }
 
@@ -339,7 +328,7 @@ fn Runner.pass(edit self, names: [Text]) {
     names.filter(name => has_soak or @situation.campaign.machines.get(name)?.failure is not none)
   for name in names { @situation.campaign.pass(name) }
   store.save(@folder, @situation.campaign)
-  for name in noteworthy { @say("{name}: has passed") }
+  for name in noteworthy { @journal.say("{name}: has passed") }
 }
 
 fn Runner.record(edit self, name: Str, event: Event) {
@@ -353,8 +342,7 @@ fn Runner.start_wave(edit self, wave: [Text]) {
 
   for name in wave { @situation.campaign.record(name, :join_wave) }
   store.save(@folder, @situation.campaign)
-  @wave_count += 1
-  @say("wave {@wave_count}: {wave.sorted().join(" ")}")
+  @journal.say_wave(wave)
 }
 
 fn Runner.leave_wave(edit self, name: Str, reason: Str) {
@@ -370,7 +358,7 @@ fn Runner.stand_down(edit self, name: Str, reason: Str) {
   claim forgets_no_request(old @situation.campaign, @situation.campaign)
 
   @record(name, :leave_wave)
-  @say("{name}: left the wave: {reason}")
+  @journal.say("{name}: left the wave: {reason}")
 }
 
 fn Runner.mark_overdue(edit self, name: Text) {
@@ -383,46 +371,21 @@ fn Runner.mark_overdue(edit self, name: Text) {
 
   @situation.campaign.mark_overdue(name)
   store.save(@folder, @situation.campaign)
-  @say("{name}: has failed: {explain.failure(:overdue)}")
+  @journal.say("{name}: has failed: {explain.failure(:overdue)}")
   @follow_halt()
 }
 
-// Says if a halt has begun or lifted, and counts each one that begins.
 fn Runner.follow_halt(edit self) {
-  is_halted = @situation.is_halted()
-  if is_halted == @has_told_halt { return }
-  @has_told_halt = is_halted
-  @say(match explain.halt(@situation) {
-    some(line) => "the campaign is {line}"
-    none => "the halt has lifted"
-  })
-
-  if not is_halted { return }
-  @pacing.note_halt()
-  if @pacing.halts == max_halts {
-    @say("after {max_halts} halts with no reboot, no failed machine will pass until `resume`")
-  }
+  for line in @pacing.halts.follow(@situation) { @journal.say(line) }
 }
 
-fn Runner.note(edit self, name: Str, take request: Request, answer: Answer) {
-  action: Text = match request {
-    :hand_over(service, to) => "handover of {service} to {to}"
-    :drain => "drain"
-    :reboot => "reboot"
-    :undrain => "undrain"
-  }
-
+fn Runner.note(edit self, name: Str, request: Request, answer: Answer) {
   // A machine that's unlisted may be in service already, so no report can show an undrain's effect.
   can_show = @situation.report.machines.has(name)
   now = @now()
   @pacing.watch(name)
     .note_request(request, answer == :accepted and can_show, @situation.policy, now)
-  @say(match answer {
-    :accepted => "{name}: {action} accepted"
-    :refused(reason) => "{name}: {action} refused: {reason}"
-    :not_taken(reason) => "{name}: {action} not taken: {reason}"
-    :unanswered(reason) => "{name}: {action} unanswered: {reason}"
-  })
+  @journal.say_answer(name, request, answer)
 }
 
 fn Runner.hand_over(edit self, name: Str, service: Str, to: Str) {
@@ -515,14 +478,14 @@ fn Runner.reboot(edit self, name: Text, report_asked_at: Duration) {
   }
 
   claim changes_only(name, old @situation.campaign, @situation.campaign)
-  claim if old @pacing.halts >= 3 { @pacing.halts >= 3 }
+  claim if old @pacing.halts.count >= 3 { @pacing.halts.count >= 3 }
 
   progress = @situation.campaign.machines.get(name) else panic("it's in the campaign")
   is_first = progress.stage == :draining
   boot = progress.boot
   @record(name, :ask_reboot)
   answer = if @is_stale(report_asked_at) { too_old } else { @manager.reboot(name, boot) }
-  if answer != too_old { @pacing.note_reboot() }
+  if answer != too_old { @pacing.halts.note_reboot() }
 
   // Turning down a second request says nothing about the first, so that one stays in doubt.
   match answer {
