@@ -15,6 +15,8 @@ pub fn Halts.new() -> Halts { Halts {} }
 
 // Counts a halt that has just begun. Returns the lines that say if one has begun or lifted.
 pub fn Halts.follow(edit self, situation: Situation) -> List<Text> {
+  claim @count >= old @count
+
   if situation.is_halted() == @is_halted { return [] }
   @is_halted = not @is_halted
   halt = explain.halt(situation) else return ["the halt has lifted"]

@@ -12,19 +12,20 @@ import ./explain
 import ./fleet { Report }
 import ./manager { Manager, NoReport }
 import ./policy { Policy, UnknownMovable }
+import ./requests
 import ./runner
 import ./safety { Situation }
 import ./store
 
-// The runner's claims cover every drain, reboot and undrain that the program asks for.
-claim never uses Manager.drain except [runner.Runner.drain]
-claim never uses Manager.reboot except [runner.Runner.reboot]
-claim never uses Manager.undrain except [runner.Runner.undrain]
-claim never uses runner.Runner.drain except [runner.Runner.take_turn]
-claim never uses runner.Runner.reboot except [runner.Runner.take_turn]
+// The claims in requests.stet cover every drain, reboot and undrain that the program asks for.
+claim never uses Manager.drain except [requests.drain]
+claim never uses Manager.reboot except [requests.reboot]
+claim never uses Manager.undrain except [requests.undrain]
+claim never uses requests.drain except [runner.take_turn]
+claim never uses requests.reboot except [runner.take_turn]
 
 // In a run, a machine passes only by the runner's check of its soak.
-claim never uses Campaign.pass except [runner.Runner.pass, status]
+claim never uses Campaign.pass except [runner.pass, status]
 
 // A campaign with no machines would be a success with nothing done, so none is planned or begun.
 claim before Campaign.new(report) { not report.machines.is_empty() }
