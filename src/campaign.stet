@@ -298,17 +298,12 @@ pub spec fn holds_drain(campaign: Campaign, name: Str) -> Bool {
   campaign.stage(name) is some(stage) and holds_drain_at(stage)
 }
 
-pub spec fn holds_drain_at(stage: Stage) -> Bool {
+spec fn holds_drain_at(stage: Stage) -> Bool {
   stage is :draining | :backing_out | :asked | :accepted | :booted
 }
 
 pub fn Campaign.waiting(self) -> List<Text> {
   @machines.keys().filter(name => @stage(name) == :waiting)
-}
-
-// Whether calling off the wave has work left for the machine.
-pub fn Campaign.needs_release(self, name: Str) -> Bool {
-  @stage(name) is some(stage) and (stage == :chosen or stage.holds_drain())
 }
 
 pub fn Campaign.is_complete(self) -> Bool {

@@ -12,6 +12,7 @@ import ./explain
 import ./fleet { Report }
 import ./manager { Manager, NoReport }
 import ./policy { Policy, UnknownMovable }
+import ./release
 import ./requests
 import ./runner
 import ./safety { Situation }
@@ -184,14 +185,14 @@ fn resume(services: cli.File, folder: Path) -> u8 {
 fn release(services: cli.File, folder: Path) -> u8 {
   claim never uses network except [Manager.report, Manager.undrain]
   claim never uses Campaign.pass
-  claim if succeeds { (result == 0) == runner.release returned true }
+  claim if succeeds { (result == 0) == release.call_off_wave returned true }
 
   rules = read_policy(services)
   server = connect()
   _lock = lock(folder)
   campaign = load_campaign(folder)
   situation = Situation { policy: rules, campaign, report: first_report(server) }
-  is_released = log_if_stopped(folder, () => runner.release(server, folder, situation))
+  is_released = log_if_stopped(folder, () => release.call_off_wave(server, folder, situation))
   if is_released { 0 } else { 1 }
 }
 
@@ -222,7 +223,7 @@ fn perform(command: Command) -> u8 {
     match command {
       :start(_, _) => has_fleet_passed()
       :resume(_, _) | :status(_, _) => has_saved_campaign_passed()
-      :release(_, _) => runner.release returned true
+      :release(_, _) => release.call_off_wave returned true
       :plan(_) => true
     }
   }

@@ -1,9 +1,9 @@
-// Runs a campaign, or calls off its wave: gets a report, takes one step, and repeats.
+// Runs a campaign: gets a report, takes one step, and repeats.
 import system { Stdout }
 import tasks
 import ./campaign { Campaign, has_succeeded, holds_drain }
 import ./explain
-import ./fleet { Report, follows }
+import ./fleet { follows }
 import ./journal { Journal }
 import ./manager { Manager }
 import ./requests
@@ -27,7 +27,7 @@ pub fn run(take manager: Manager, folder: Path, take situation: Situation) -> Ca
   claim never uses Stderr
 
   var session = Session.new(manager, folder, situation)
-  session.observe(session.situation.report, 0s)
+  session.observe_first_report()
   var last_busy = 0s
   loop {
     step = take_turn(edit session)
@@ -43,55 +43,6 @@ pub fn run(take manager: Manager, folder: Path, take situation: Situation) -> Ca
 
   sum_up(edit session)
   session.situation.campaign
-}
-
-// Calls off the current wave. Returns whether every machine of it was released.
-pub fn release(take manager: Manager, folder: Path, take situation: Situation) -> Bool {
-  claim if succeeds {
-    last Situation.unreleased(ended, _) returned _
-      and forgets_no_request(old situation.campaign, ended.campaign)
-      and if result { holds_nothing(ended.campaign) }
-  }
-
-  var session = Session.new(manager, folder, situation)
-  campaign = session.situation.campaign
-  wave = campaign.machines.keys().filter(name => campaign.needs_release(name))
-  observe_in_release(edit session, session.situation.report, 0s)
-
-  // The machines that it has asked to undrain, and those of them that have yet to be seen in
-  // service.
-  var asked = Set<Text>(), unconfirmed = Set<Text>()
-  loop {
-    invariant forgets_no_request(old situation.campaign, session.situation.campaign)
-
-    step = take_release_turn(edit session, wave)
-    if step is :send(name, :undrain) {
-      asked.add(name)
-      unconfirmed.add(name)
-    }
-
-    unconfirmed.retain(name => session.situation.report.machines.get(name)?.drain != :in_service)
-    if step is :idle { break }
-    if step is :wait { _ = tasks.sleep(poll_interval) }
-  }
-
-  left = session.situation.unreleased(unconfirmed)
-  released = wave.filter(
-    name => not left.has(name)
-      and (asked.has(name) or session.situation.campaign.stage(name) == :waiting)
-  )
-  session.journal.say(explain.released(released))
-  for name in left {
-    session.journal.say_why_left(name, session.situation, session.pacing.watch(name))
-  }
-
-  left.is_empty()
-}
-
-spec fn holds_nothing(campaign: Campaign) -> Bool {
-  every name: Text {
-    not holds_drain(campaign, name) and campaign.stage(name) != :chosen
-  }
 }
 
 spec fn keeps_machines(was: Campaign, now: Campaign) -> Bool {
@@ -173,45 +124,10 @@ fn take_turn(edit session: Session) -> Step {
   step
 }
 
-// Returns the step that it took. No machine passes, since its soak is for `resume` to see through.
-fn take_release_turn(edit session: Session, wave: [Text]) -> Step {
-  claim takes_no_drain(old session.situation.campaign, session.situation.campaign)
-  claim forgets_no_request(old session.situation.campaign, session.situation.campaign)
-
-  (report, asked_at) = session.wait_for_report()
-  observe_in_release(edit session, report, asked_at)
-  session.pacing.follow(session.situation.campaign, session.now())
-  step = steps.next_release_step(session.situation, session.pacing, wave, asked_at)
-  match step {
-    :stand_down(name, reason) => session.stand_down(name, reason)
-    :send(name, :undrain) => requests.undrain(edit session, name)
-    :wait | :idle => {}
-    else => panic("a release takes no other step")
-  }
-
-  step
-}
-
 spec fn is_current(situation: Situation, was: Situation) -> Bool {
   last Manager.report returned report
     and follows(was.report, report, situation.report)
     and identical(situation.policy, was.policy)
-}
-
-// A machine that's still in the wave is due to be undrained too. If its drain is already over, it
-// leaves at once, so that this report lets it go.
-fn observe_in_release(edit session: Session, take report: Report, asked_at: Duration) {
-  claim takes_no_drain(old session.situation.campaign, session.situation.campaign)
-  claim forgets_no_request(old session.situation.campaign, session.situation.campaign)
-
-  for name, seen in report.machines {
-    progress = session.situation.campaign.machines.get(name) else continue
-    if progress.stage == :draining and progress.is_drain_over(seen) {
-      session.stand_down(name, steps.called_off)
-    }
-  }
-
-  session.observe(report, asked_at)
 }
 
 fn pass(edit session: Session, names: [Text]) {

@@ -205,19 +205,3 @@ pub spec fn is_drained_by_others(situation: Situation, name: Text) -> Bool {
     and seen.drain != :in_service
     and not holds_drain(situation.campaign, name)
 }
-
-// ## Calling off a wave
-
-// Returns the machines that haven't been released. The server may accept an undrain and never act
-// on it, so the report has a say for the `unconfirmed` ones, which no report has since shown in
-// service.
-pub fn Situation.unreleased(self, unconfirmed: Set<Text>) -> List<Text> {
-  claim every name: Text {
-    if holds_drain(@campaign, name) or @campaign.stage(name) == :chosen { result.has(name) }
-  }
-
-  @campaign.machines.keys().filter(name => {
-    @campaign.needs_release(name)
-      or (unconfirmed.has(name) and @report.machines.get(name)?.drain is some(:draining | :drained))
-  })
-}

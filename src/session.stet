@@ -81,6 +81,10 @@ pub fn Session.observe(edit self, take report: Report, asked_at: Duration) {
   }
 }
 
+// The report that the session was made with was asked for before its clock began. So it counts as
+// asked for at 0s, and ends no wait.
+pub fn Session.observe_first_report(edit self) { @observe(@situation.report, 0s) }
+
 pub fn Session.record(edit self, name: Str, event: Event) {
   @situation.campaign.record(name, event)
   store.save(@folder, @situation.campaign)

@@ -23,7 +23,7 @@ pub type Step =
   | idle  // every machine has passed or failed, or can't be started
 
 // What has to be true for a step to be taken.
-spec fn is_allowed(situation: Situation, step: Step) -> Bool {
+pub spec fn is_allowed(situation: Situation, step: Step) -> Bool {
   match step {
     :start_wave(wave) => (every name in wave { can_lose(situation, name, wave) })
       and is_within_limits(situation.policy, ever_passed(situation.campaign), wave.size)
@@ -112,38 +112,8 @@ pub fn next_step(situation: Situation, pacing: Pacing, now: Duration) -> Step {
   if wave.is_empty() { :idle } else { :start_wave(wave) }
 }
 
-pub const called_off = "the wave is called off"
-
-// Chooses the next step in calling off a wave.
-pub fn next_release_step(
-  situation: Situation,
-  pacing: Pacing,
-  wave: [Text],
-  now: Duration,
-) -> Step {
-  claim result is :stand_down(_, _) | :send(_, :undrain) | :wait | :idle
-  claim is_allowed(situation, result)
-  claim if result is :send(name, _) { not is_drained_by_others(situation, name) }
-
-  var is_over = true
-  for name in wave {
-    watch = pacing.watch(name)
-    step: Step = match situation.campaign.stage(name) else panic("it's in the campaign") {
-      _ if watch.flight.status(situation.report, name, now) == :awaited => :wait
-      :chosen | :draining => :stand_down(name, called_off)
-      :backing_out | :booted => step_for(situation, name, watch, now)
-      // It may yet go down, so it stays drained, with its request on record.
-      :asked | :accepted => :idle
-      :waiting | :recovering | :soaking | :passed => :idle
-    }
-
-    if step is :wait { is_over = false } else if step is not :idle { return step }
-  }
-
-  if is_over { :idle } else { :wait }
-}
-
-fn step_for(situation: Situation, name: Text, watch: Watch, now: Duration) -> Step {
+// Chooses the next step for one machine.
+pub fn step_for(situation: Situation, name: Text, watch: Watch, now: Duration) -> Step {
   claim is_allowed(situation, result)
   claim if result is :send(machine, :reboot) {
     machine == name and is_patient(situation, name, watch, now)
