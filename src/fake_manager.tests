@@ -1,5 +1,11 @@
 // A management server and its fleet. It does whatever it's asked, even to a machine that's on its
 // way down, and fails the test if that breaks a rule.
+//
+// - To make a request go wrong, use `handle`. Whatever comes of a request, it's checked against the
+//   rules when it arrives, and again when it's acted on.
+// - To make a machine go wrong, use `set_fault`.
+// - To cut off the whole server, reports and all, use the scenario's own `set_peer`. The fake never
+//   sees the requests that this stops.
 import json
 import server/scenarios { FakeResponse, PeerRequest, Peers }
 import ./fleet { Health, Machine, Report }
@@ -15,27 +21,41 @@ const relisted_after = 3s  // how long a terse server takes to list members afte
 const lingers_for = 12s    // longer than a request takes, and well within the time for a boot
 const dies_after = 15s     // just after it's back
 
-const no_response = 0  // as a status
-
 pub type Fault =
   | dead
   | lingers  // looks untouched for a long time after its reboot has begun
   | never_boots
   | never_recovers
   | never_drains
-  | refuses_to_lead
-  | refuses_drain
-  | refuses_reboot
-  | holds_reboot_request  // once, and answers it with 504
-  | loses_reboot_request  // once
-  | loses_reboot_reply
+
+pub type Action = handover | drain | reboot | undrain
+
+// The reply that a request gets, and how long after it arrives the server acts on it, if it does.
+pub data Handling { reply: FakeResponse, acts_after: Duration? }
+
+pub const no_response = 0  // as a status
+
+// The server carries out the request, whatever its reply says.
+pub fn acts(after: Duration = 0s, status: Int = 202) -> Handling {
+  Handling { reply: FakeResponse { status }, acts_after: after }
+}
+
+// The server does nothing, whatever its reply says.
+pub fn ignores(status: Int) -> Handling {
+  Handling { reply: FakeResponse { status }, acts_after: none }
+}
+
+// A request that the server has yet to act on.
+data Job {
+  action: Action,
+  machine: Text,  // for a handover, the one that's to take over
+  request: PeerRequest,
+  due: MonotonicTime,
+  // The program couldn't foresee these deaths when it sent the request.
+  died_since: List<Text> = [],
+}
 
 data Move { service: Text, to: Text }
-
-// The reply that a request gets at once, and how much later the server acts on it, if it does.
-pub data Handling { status: Int = 202, acts_after: Duration? = none }
-
-data Deferred { request: PeerRequest, due: MonotonicTime }
 
 data Host {
   services: List<Text>,
@@ -44,7 +64,6 @@ data Host {
   drained_at: MonotonicTime? = none,
   drain_time: Duration = drains_after,
   is_drained_by_hand: Bool = false,
-  refuses_undrains: Bool = false,
   undrained_at: MonotonicTime? = none,
   rebooted_at: MonotonicTime? = none,
   dies_soon: Bool = false,  // after its reboot
@@ -58,7 +77,7 @@ fn Host.is_dead(self, now: MonotonicTime) -> Bool {
 fn Host.seen(self, now: MonotonicTime) -> Machine {
   var seen = Machine { boot: 7, is_up: @fault != :dead, drain: :in_service, services: Map() }
   var health = Health.healthy
-  if @drained_at is some(at) and now >= at {
+  if @drained_at is some(at) {
     seen.drain = if now >= at + @drain_time and @fault != :never_drains {
       :drained
     } else {
@@ -101,12 +120,10 @@ pub shared type FakeManager {
   election_time: Duration = 0s,
   leaderless_until: MonotonicTime? = none,
   report_delay: Duration = 0s,
-  drain_delay: Duration = 0s,
   is_terse: Bool = false,
   drains_the_dead: Bool = false,
-  replies: Map<Text, FakeResponse> = Map(),
-  handlings: Map<(Text, Text), List<Handling>> = Map(),  // by action and machine
-  deferred: List<Deferred> = [],
+  handlings: Map<(Action, Text), List<Handling>> = Map(),  // by action and machine
+  jobs: List<Job> = [],
   pub rebooted: List<Text> = [],
   pub reboots_asked_at: List<MonotonicTime> = [],
 }
@@ -121,7 +138,11 @@ pub fn FakeManager.set_up(edit self, layout: Str, minimums: [(Text, Size)]) {
 }
 
 pub fn FakeManager.set_fault(edit self, name: Str, fault: Fault?) {
+  @catch_up()
   find(edit @hosts, name).fault = fault
+  if fault == :dead {
+    for edit job in @jobs { job.died_since.push(name) }
+  }
 }
 
 pub fn FakeManager.die_after_reboot(edit self, name: Str) {
@@ -130,15 +151,8 @@ pub fn FakeManager.die_after_reboot(edit self, name: Str) {
 
 pub fn FakeManager.delay_reports(edit self, delay: Duration) { @report_delay = delay }
 
-// A drain is accepted at once, and begins this much later. An undrain before then does nothing.
-pub fn FakeManager.delay_drains(edit self, delay: Duration) { @drain_delay = delay }
-
 pub fn FakeManager.slow_drain(edit self, name: Str, time: Duration) {
   find(edit @hosts, name).drain_time = time
-}
-
-pub fn FakeManager.refuse_undrains(edit self, name: Str, refuses: Bool) {
-  find(edit @hosts, name).refuses_undrains = refuses
 }
 
 // From now on, reports leave out the machines and the members that aren't running.
@@ -154,14 +168,13 @@ pub fn FakeManager.hide_leaders(edit self, time: Duration) {
   @leaderless_until = Clock.monotonic() + time
 }
 
-// Sets the reply to each such request that's carried out, which a proxy may turn into anything.
-pub fn FakeManager.reply_to(edit self, action: Str, take reply: FakeResponse) {
-  @replies[action] = reply
-}
-
-// Sets what comes of the machine's next requests of this kind. The last goes for all later ones.
-pub fn FakeManager.handle(edit self, action: Str, name: Str, take handlings: List<Handling>) {
-  @handlings[(Text(action), Text(name))] = handlings
+// Sets what comes of the next requests of this kind for each machine in `names`, such as "a b". The
+// last handling goes for all later requests. A handover is for the machine that's to take over.
+pub fn FakeManager.handle(edit self, action: Action, names: Str, handlings: [Handling]) {
+  for name in names.words() {
+    expect @hosts.has(name)
+    @handlings[(action, Text(name))] = copy handlings
+  }
 }
 
 // These are another administrator's doing.
@@ -175,7 +188,7 @@ pub fn FakeManager.drain_by_hand(edit self, name: Str) {
 pub fn FakeManager.undrain_by_hand(edit self, name: Str) {
   @catch_up()
   find(edit @hosts, name).is_drained_by_hand = false
-  _ = @undrain(name, Clock.monotonic())
+  @undrain(name, Clock.monotonic())
 }
 
 pub fn FakeManager.reboot_by_hand(edit self, name: Str) {
@@ -195,25 +208,17 @@ pub fn FakeManager.move_on_drain(edit self, name: Str, service: Str, to: Str) {
   find(edit @hosts, name).move_on_drain = Move { service, to }
 }
 
+// Returns the machines that are drained, or that a request is still going to drain.
 pub fn FakeManager.out_of_service(self) -> List<Text> {
-  @hosts.filter_map((name, host) => if host.drained_at is none { none } else { Text(name) })
+  @hosts.keys().filter(name => find(@hosts, name).drained_at is not none or @has_job(:drain, name))
 }
 
 fn find(hosts: Map<Text, Host>, name: Str) -> edit Host {
   hosts.get(name) else panic("no host {name}")
 }
 
-fn FakeManager.others_working(self, service: Text, name: Str, now: MonotonicTime) -> Int {
-  @hosts.count(
-    (other, host) => other != name and host.services.has(service) and host.is_working(now)
-  )
-}
-
-fn FakeManager.expect_to_spare(self, name: Str, now: MonotonicTime) {
-  for service in find(@hosts, name).services {
-    others = @others_working(service, name, now)
-    expect @minimums.get(service) is some(minimum) and others >= minimum
-  }
+fn FakeManager.has_job(self, action: Action, name: Str) -> Bool {
+  @jobs.any(job => job.action == action and job.machine == name)
 }
 
 fn FakeManager.report(self, now: MonotonicTime) -> Report {
@@ -229,23 +234,69 @@ fn FakeManager.report(self, now: MonotonicTime) -> Report {
   Report { machines, leaders: if is_leaderless { Map() } else { @leaders } }
 }
 
-fn FakeManager.hand_over(edit self, request: PeerRequest, now: MonotonicTime) -> Int {
-  (service, to) = (request.text_at("service"), request.text_at("to"))
-  if @leaders.get(service) != request.text_at("from") { return 409 }
-  expect find(@hosts, to).services.has(service) and find(@hosts, to).is_working(now)
-  if find(@hosts, to).fault == :refuses_to_lead { return 409 }
-  @leaders[service] = to
-  200
+// A handover from any machine but the leader does nothing.
+fn FakeManager.is_void(self, job: Job) -> Bool {
+  job.action == :handover
+    and @leaders.get(job.request.text_at("service")) != job.request.text_at("from")
 }
 
-fn FakeManager.drain(edit self, name: Str, now: MonotonicTime) -> Int {
-  @expect_to_spare(name, now)
-  expect not @rebooted.has(Text(name)) and not find(@hosts, name).is_drained_by_hand
-  if find(@hosts, name).fault == :refuses_drain { return 409 }
-  begins_at = now + @drain_delay
-  if find(@hosts, name).drained_at is none { find(edit @hosts, name).drained_at = begins_at }
+// ## The rules
+
+fn FakeManager.check(self, job: Job, now: MonotonicTime) {
+  if @is_void(job) { return }
+  host = find(@hosts, job.machine)
+  match job.action {
+    :handover => expect host.services.has(job.request.text_at("service")) and host.is_working(now)
+    :drain => {
+      expect not @rebooted.has(job.machine) and not host.is_drained_by_hand
+      @expect_to_spare(job, now)
+    }
+    :reboot => {
+      expect job.request.int_at("boot") == 7 and not @rebooted.has(job.machine)
+      expect host.seen(now).drain == :drained and not host.is_drained_by_hand
+      @expect_to_spare(job, now)
+      for service, leader in @leaders {
+        if leader != job.machine { continue }
+        expect not @other_members(service, leader).any(name => find(@hosts, name).is_working(now))
+      }
+    }
+    :undrain => expect not host.is_drained_by_hand
+  }
+}
+
+fn FakeManager.expect_to_spare(self, job: Job, now: MonotonicTime) {
+  for service in find(@hosts, job.machine).services {
+    left = @other_members(service, job.machine).count(name => {
+      var other = copy find(@hosts, name)
+      if job.died_since.has(name) and other.fault == :dead { other.fault = none }
+      other.is_working(now) and not @has_job(:drain, name)
+    })
+
+    expect @minimums.get(service) is some(minimum) and left >= minimum
+  }
+}
+
+fn FakeManager.other_members(self, service: Text, name: Str) -> List<Text> {
+  @hosts.keys().filter(other => other != name and find(@hosts, other).services.has(service))
+}
+
+// ## Acting on requests
+
+fn FakeManager.act(edit self, job: Job) {
+  @check(job, job.due)
+  if @is_void(job) { return }
+  match job.action {
+    :handover => @leaders[job.request.text_at("service")] = job.machine
+    :drain => @drain(job.machine, job.due)
+    :reboot => @reboot(job.machine, job.due)
+    :undrain => @undrain(job.machine, job.due)
+  }
+}
+
+fn FakeManager.drain(edit self, name: Str, now: MonotonicTime) {
+  edit host = find(edit @hosts, name)
+  if host.drained_at is none { host.drained_at = now }
   @move_member(name, now)
-  202
 }
 
 fn FakeManager.move_member(edit self, name: Str, now: MonotonicTime) {
@@ -257,86 +308,67 @@ fn FakeManager.move_member(edit self, name: Str, now: MonotonicTime) {
   }
 }
 
-fn FakeManager.undrain(edit self, name: Str, now: MonotonicTime) -> Int {
+fn FakeManager.undrain(edit self, name: Str, now: MonotonicTime) {
   edit host = find(edit @hosts, name)
-  expect not host.is_drained_by_hand
-  if host.refuses_undrains { return 403 }
-  if host.drained_at is some(at) and at > now { return 200 }
   if host.drained_at is not none { host.undrained_at = now }
   host.drained_at = none
-  200
 }
 
-fn FakeManager.reboot(edit self, name: Text, boot: Int, now: MonotonicTime) -> Int {
-  expect boot == 7 and not @rebooted.has(name)
-  expect find(@hosts, name).seen(now).drain == :drained
-    and not find(@hosts, name).is_drained_by_hand
-  @expect_to_spare(name, now)
-  for service, leader in @leaders {
-    expect leader != name or @others_working(service, name, now) == 0
-  }
-
-  @reboots_asked_at.push(now)
+fn FakeManager.reboot(edit self, name: Text, now: MonotonicTime) {
   edit host = find(edit @hosts, name)
-  if host.fault == :refuses_reboot { return 403 }
-  if host.fault is some(:holds_reboot_request | :loses_reboot_request) {
-    return if host.fault.take() == :holds_reboot_request { 504 } else { no_response }
-  }
-
   host.rebooted_at = if host.fault == :lingers { now + lingers_for } else { now }
   @rebooted.push(name)
-  if host.fault == :loses_reboot_reply { no_response } else { 202 }
 }
 
-fn machine_of(request: PeerRequest) -> Text {
-  request.text_at(if request.route[1] == "handover" { "from" } else { "machine" })
-}
-
-fn FakeManager.act(edit self, request: PeerRequest, now: MonotonicTime) -> Int {
-  match request.route {
-    ["POST", "handover"] => @hand_over(request, now)
-    ["POST", "drain"] => @drain(machine_of(request), now)
-    ["POST", "undrain"] => @undrain(machine_of(request), now)
-    ["POST", "reboot"] => @reboot(machine_of(request), request.int_at("boot"), now)
-    else => 404
-  }
-}
-
-// Acts on each deferred request that has come due, as of the time when it did.
+// Acts on each request that has come due, as of the time when it did.
 fn FakeManager.catch_up(edit self) {
-  while @deferred.find_min_by(next => next.due) is some(at) {
-    if @deferred[at].due > Clock.monotonic() { return }
-    next = @deferred.remove(at)
-    _ = @act(next.request, next.due)
+  while @jobs.find_min_by(job => job.due) is some(at) {
+    if @jobs[at].due > Clock.monotonic() { return }
+    job = @jobs.remove(at)
+    @act(job)
   }
 }
 
-fn FakeManager.has_deferred(self, action: Str, name: Str) -> Bool {
-  @deferred.any(next => next.request.route[1] == action and machine_of(next.request) == name)
+fn FakeManager.next_handling(edit self, job: Job) -> Handling {
+  usual = if @is_void(job) { ignores(409) } else { acts() }
+  edit script = @handlings.get((job.action, job.machine)) else return usual
+  if script.size > 1 { script.remove(0) } else { script[0] }
 }
 
-fn FakeManager.receive(edit self, request: PeerRequest, now: MonotonicTime) -> Int {
-  (action, name) = (request.route[1], machine_of(request))
-  if action == "drain" { expect not @has_deferred("undrain", name) }
-  if action == "handover" { @hide_leaders(@election_time) }
-  edit script = @handlings.get((action, name)) else return @act(request, now)
-  handling = if script.size > 1 { script.remove(0) } else { script[0] }
-  if handling.acts_after is some(delay) { @deferred.push(Deferred { request, due: now + delay }) }
-  handling.status
+fn FakeManager.receive(
+  edit self,
+  action: Action,
+  request: PeerRequest,
+  now: MonotonicTime,
+) -> FakeResponse {
+  machine = request.text_at(if action == :handover { "to" } else { "machine" })
+  job = Job { action, machine, request, due: now }
+  @check(job, now)
+  match action {
+    :handover => @hide_leaders(@election_time)
+    :drain => expect not @has_job(:undrain, machine)
+    :reboot => @reboots_asked_at.push(now)
+    :undrain => {}
+  }
+
+  handling = @next_handling(job)
+  if handling.acts_after is some(delay) { @jobs.push(Job { ..job, due: now + delay }) }
+  @catch_up()
+  handling.reply
 }
 
 pub FakeManager is Peers {
   fn respond(edit self, request: PeerRequest) -> FakeResponse {
     now = Clock.monotonic()  // `request.at` would follow jumps in the administrator's date.
     @catch_up()
-    if request.route == ["GET", "fleet"] {
-      // A cached report could allow a reboot that's no longer safe.
-      expect request.header("cache-control") == "no-cache"
-      return FakeResponse { body: json.encode(@report(now)), delay_ms: @report_delay.ms() }
+    match request.route {
+      ["GET", "fleet"] => {
+        // A cached report could allow a reboot that's no longer safe.
+        expect request.header("cache-control") == "no-cache"
+        FakeResponse { body: json.encode(@report(now)), delay_ms: @report_delay.ms() }
+      }
+      ["POST", path] if Action.from_name(path) is some(action) => @receive(action, request, now)
+      else => FakeResponse { status: 404 }
     }
-
-    status = @receive(request, now)
-    if status is 200..=299 and @replies.get(request.route[1]) is some(reply) { return reply }
-    FakeResponse { status }
   }
 }

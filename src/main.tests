@@ -3,10 +3,10 @@ import json
 import tasks
 import server/scenarios {
   CommandResult, FakeResponse, HostProcess, Peers, peer_address, read_file, run_command,
-  set_disk_fault, set_peer, set_peer_deadline, set_peer_behavior, Behavior, becomes_true,
-  checkpoint, start_command, wait, write_file,
+  set_disk_fault, set_peer, set_peer_deadline, becomes_true, checkpoint, start_command, wait,
+  write_file,
 }
-import ./fake_manager { FakeManager, Fault, Handling }
+import ./fake_manager { Action, FakeManager, Fault, Handling, acts, ignores, no_response }
 
 with scenarios
 with Peers = FakeManager.new()
@@ -423,7 +423,7 @@ test "a machine is put back unrebooted if another member dies during its drain" 
 
 test "a drain that's called off before it has begun is still undone" {
   with_these("a:db b:db c:db", [("db", 2)], () => {
-    Peers.delay_drains(4s)
+    Peers.handle(:drain, "a b c", [acts(after: 4s)])
     since = checkpoint()
     process = start_command("start services.json campaign")
     wait(1s)
@@ -434,13 +434,22 @@ test "a drain that's called off before it has begun is still undone" {
 }
 
 test "a machine that won't cooperate is set aside, and the others go on" {
-  (fault, reason) = each(
-    (Fault.never_drains, "it didn't drain in time"),
-    (Fault.refuses_drain, "the management server refused to drain it"),
-    (Fault.refuses_reboot, "the management server refused to reboot it"),
-  )
   with_fleet(() => {
-    Peers.set_fault("b", fault)
+    reason = match each(0..3) {
+      0 => {
+        Peers.set_fault("b", :never_drains)
+        "it didn't drain in time"
+      }
+      1 => {
+        Peers.handle(:drain, "b", [ignores(409)])
+        "the management server refused to drain it"
+      }
+      else => {
+        Peers.handle(:reboot, "b", [ignores(403)])
+        "the management server refused to reboot it"
+      }
+    }
+
     run = start_campaign()
     expect run.exit_code == 1
       and summary(run) == ["rebooted and back: 4 of 5", "b: set aside: {reason}"]
@@ -450,11 +459,11 @@ test "a machine that won't cooperate is set aside, and the others go on" {
 
 test "a leader tries another successor, and isn't rebooted if none will take over" {
   with_these("a:db* b:db c:db", [("db", 2)], () => {
-    for name in ["b", "c"] { Peers.set_fault(name, :refuses_to_lead) }
+    Peers.handle(:handover, "b c", [ignores(409)])
     expect summary(start_campaign())
       == ["rebooted and back: 2 of 3", "a: set aside: it didn't hand over db in time"]
 
-    Peers.set_fault("c", none)
+    Peers.handle(:handover, "c", [acts()])
     expect resume_campaign().exit_code == 0
     expect_all_done(3)
   })
@@ -463,8 +472,8 @@ test "a leader tries another successor, and isn't rebooted if none will take ove
 test "a leader isn't rebooted while a machine that's stuck in its wave could take over" {
   with_these("m0:db m1 m2:web m3:db m4:db*,web*", [("db", 0), ("web", 0)], () => {
     Peers.set_fault("m0", :never_recovers)
-    Peers.set_fault("m2", :refuses_to_lead)
-    for name in ["m3", "m4"] { Peers.set_fault(name, :refuses_reboot) }
+    Peers.handle(:handover, "m2", [ignores(409)])
+    Peers.handle(:reboot, "m3 m4", [ignores(403)])
     expect start_campaign().exit_code == 1
     expect_all_done(3)
   })
@@ -482,7 +491,7 @@ test "someone else's drain counts as down, and is left in place" {
 
 test "someone else's drain is left in place if it comes during a handover" {
   with_these("a:db* b:db", [("db", 1)], () => {
-    Peers.set_fault("b", :refuses_to_lead)
+    Peers.handle(:handover, "b", [ignores(409)])
     process = start_command("start services.json campaign")
     expect becomes_true(1m, () => process.stdout().contains("a: handover of db to b refused"))
     Peers.drain_by_hand("a")
@@ -494,11 +503,11 @@ test "someone else's drain is left in place if it comes during a handover" {
 
 test "someone else's drain is left in place if ours wasn't taken" {
   with_these("a:db b:db", [("db", 1)], () => {
-    set_peer_behavior("manager", Behavior { path: "/drain", response: :status(each(409, 429)) })
+    Peers.handle(:drain, "a b", [ignores(each(409, 429))])
     process = start_command("start services.json campaign")
     wait(1s)
     Peers.drain_by_hand("a")
-    set_peer("manager", :ok)
+    Peers.handle(:drain, "a b", [acts()])
     expect process.wait_for_exit(10m) == 1
     expect Peers.rebooted.is_empty() and Peers.out_of_service() == ["a"]
   })
@@ -517,15 +526,15 @@ test "someone else's drain is left in place after a reboot, whether it was their
 }
 
 test "the boot counter settles a lost reply, and a lost request if the server checks `boot`" {
-  (fault, checks_boot, requests) = each(
-    (Fault.loses_reboot_reply, false, 5),
-    (Fault.loses_reboot_reply, true, 5),
-    (Fault.loses_reboot_request, true, 6),
-    (Fault.holds_reboot_request, true, 6),
+  (first, checks_boot, requests) = each(
+    (acts(status: no_response), false, 5),
+    (acts(status: no_response), true, 5),
+    (ignores(no_response), true, 6),
+    (ignores(504), true, 6),
   )
   with_fleet(() => {
     change_policy(rules => rules.server_checks_boot = checks_boot)
-    Peers.set_fault("b", fault)
+    Peers.handle(:reboot, "b", [first, acts()])
     since = checkpoint()
     expect start_campaign().exit_code == 0
     expect since.outgoing_calls("POST /reboot").size == requests
@@ -584,9 +593,10 @@ test "a machine isn't back while a member is missing, whoever drained and reboot
 test "a member that's slow to return after a drain that was called off is still waited for" {
   with_these("a:db", [("db", 0)], () => {
     Peers.be_terse()
-    Peers.set_fault("a", :refuses_reboot)
+    Peers.handle(:reboot, "a", [ignores(403)])
     process = start_command("start services.json campaign")
     expect becomes_true(1m, () => process.stdout().contains("a: left the wave"))
+    Peers.handle(:reboot, "a", [acts()])
     Peers.set_fault("a", :never_recovers)
     expect process.wait_for_exit(10m) == 1
     expect process.stdout().ends_with("back: 0 of 1\na: it has rebooted, but db is missing\n")
@@ -826,15 +836,15 @@ test "a machine that's overdue fails once, and passes when it returns in a later
     match each(0..4) {
       0 => Peers.set_fault("a", :never_boots)
       1 => Peers.set_fault("a", :never_recovers)
-      2 => Peers.set_fault("a", :holds_reboot_request)
-      else => set_peer_behavior("manager", Behavior { path: "/undrain", response: :status(403) })
+      2 => Peers.handle(:reboot, "a", [ignores(504), acts()])
+      else => Peers.handle(:undrain, "a", [ignores(403)])
     }
 
     expect start_campaign().stdout.count("a: has failed: it's overdue\n") == 1
     again = resume_campaign()
     expect again.exit_code == 1 and not again.stdout.contains("has failed")
 
-    set_peer("manager", :ok)
+    Peers.handle(:undrain, "a", [acts()])
     Peers.set_fault("a", none)
     if Peers.rebooted.is_empty() { Peers.reboot_by_hand("a") }
     expect resume_campaign().stdout.ends_with("a: has passed\nrebooted and back: 1 of 1\n")
@@ -843,7 +853,7 @@ test "a machine that's overdue fails once, and passes when it returns in a later
 
 test "a lost reboot is still repeated after its machine has failed, if the server checks `boot`" {
   with_these("a:db", [("db", 0)], () => {
-    Peers.set_fault("a", :loses_reboot_request)
+    Peers.handle(:reboot, "a", [ignores(no_response), acts()])
     expect start_campaign().stdout.contains("a: has failed")
     change_policy(rules => rules.server_checks_boot = true)
     expect resume_campaign().exit_code == 0
@@ -1109,7 +1119,7 @@ test "a run that has given up passes no failed machine, even if the last canary 
 test "a halt leaves today's lines for machines that are blocked or set aside, which haven't failed" {
   with_these("a:db b:db c:db d:db e:web", [("db", 0), ("web", 1)], () => {
     change_policy(rules => rules = Policy { ..rules, max_wave: 1, max_failures: 0 })
-    Peers.set_fault("a", :refuses_drain)
+    Peers.handle(:drain, "a", [ignores(409)])
     Peers.set_fault("c", :never_boots)
     expect summary(start_campaign()) == [
       "rebooted and back: 1 of 5",
@@ -1305,12 +1315,12 @@ test "release neither undrains nor lists a machine that someone has rebooted and
 
 test "release repeats an undrain until its time runs out, and another release can finish" {
   with_pairs_killed_at("b: drain accepted", () => {
-    Peers.refuse_undrains("b", true)
+    Peers.handle(:undrain, "b", [ignores(403)])
     since = checkpoint()
     expect_release(1, ["released: a", "b: it wasn't rebooted, and has yet to be undrained"])
     expect since.outgoing_calls("POST /undrain").count(call => call.contains(`"b"`)) == 4
 
-    Peers.refuse_undrains("b", false)
+    Peers.handle(:undrain, "b", [acts()])
     expect_release(0, ["released: b"])
     expect_all_done(0)
   })
@@ -1323,10 +1333,9 @@ test "release leaves drained a machine whose reboot may still happen, and takes 
       (202, "a: its reboot was accepted, and its boot counter hasn't gone up"),
       (504, "a: its reboot request went unanswered, and its boot counter hasn't gone up"),
     )
-    set_peer_behavior("manager", Behavior { path: "/reboot", response: :status(status) })
+    Peers.handle(:reboot, "a", [ignores(status), acts()])
     Peers.slow_drain("b", 10s)
     start_and_kill_at("a: reboot ")
-    set_peer("manager", :ok)
     wait(each(0s, 12h))
     expect_release(1, ["released: b", line])
     expect_release(1, ["released: none", line])
@@ -1342,7 +1351,7 @@ test "release leaves drained a machine whose reboot may still happen, and takes 
 
 test "release undoes a drain that had yet to begin when the run was killed" {
   with_these("a:db", [("db", 0)], () => {
-    Peers.delay_drains(4s)
+    Peers.handle(:drain, "a", [acts(after: 4s)])
     start_and_kill_at("a: drain accepted")
     expect_release(0, ["released: a"])
     expect_all_done(0)
@@ -1351,7 +1360,7 @@ test "release undoes a drain that had yet to begin when the run was killed" {
 
 test "release leaves leadership, and someone else's drain, where they are" {
   with_these("a:db* b:db", [("db", 1)], () => {
-    Peers.set_fault("b", :refuses_to_lead)
+    Peers.handle(:handover, "b", [ignores(409)])
     start_and_kill_at("a: handover of db to b refused")
     if each(false, true) { Peers.drain_by_hand("a") }
     since = checkpoint()
@@ -1382,11 +1391,11 @@ test "the report settles whether an undrain released its machine, whatever the r
   with_pairs_killed_at(each("b: drain accepted", "b: reboot accepted"), () => {
     wait(1m)
     if each(false, true) {
-      Peers.reply_to("undrain", FakeResponse { status: 502 })
+      Peers.handle(:undrain, "a b", [acts(status: 502)])
       expect_release(0, ["released: a b"])
       expect Peers.out_of_service().is_empty()
     } else {
-      set_peer_behavior("manager", Behavior { path: "/undrain", response: :status(202) })
+      Peers.handle(:undrain, "a b", [ignores(202)])
       run = release_campaign()
       lines = status_of_campaign().stdout.lines().last_items(2).join("\n")
       expect run.exit_code == 1 and run.stdout.ends_with("released: none\n{lines}\n")
@@ -1447,7 +1456,7 @@ test "a campaign can be stopped for the night at any moment" (nights: [Night; 3]
     change_policy(rules => rules.server_checks_boot = true)
     if is_terse { Peers.be_terse() }
     Peers.set_fault("b", :lingers)
-    Peers.set_fault("c", :loses_reboot_reply)
+    Peers.handle(:reboot, "c", [acts(status: no_response)])
     for night in nights {
       run_until_killed(1s * night.run_for)
       since = checkpoint()
@@ -1490,24 +1499,17 @@ fn expect_ending(run: CommandResult, exit_code: Int, ending: [Text]) {
 test "a machine whose first drains did nothing is still drained when it reboots" {
   with_web_pair(() => {
     change_policy(rules => rules.drain_seconds = 10)
-    Peers.handle(
-      "drain",
-      "a",
-      List.filled(4, Handling { status: 503 }) + [Handling { acts_after: 1s }],
-    )
-    for action in ["undrain", "reboot"] { Peers.handle(action, "a", [Handling { acts_after: 5s }]) }
+    Peers.handle(:drain, "a", List.filled(4, ignores(503)) + [acts(after: 1s)])
+    for action in [Action.undrain, :reboot] { Peers.handle(action, "a", [acts(after: 5s)]) }
     expect_ending(start_campaign(), 0, ["rebooted and back: 2 of 2"])
   })
 }
 
 test "a machine is still drained when it reboots, after a release that was killed" {
   with_web_pair(() => {
-    Peers.handle("drain", "a", [Handling { acts_after: 1s }])
-    Peers.handle("reboot", "a", [Handling { acts_after: 5s }])
-    Peers.handle("undrain", "a", [
-      Handling { status: 504, acts_after: 0s },
-      Handling { acts_after: 5s },
-    ])
+    Peers.handle(:drain, "a", [acts(after: 1s)])
+    Peers.handle(:reboot, "a", [acts(after: 5s)])
+    Peers.handle(:undrain, "a", [acts(status: 504), acts(after: 5s)])
     start_and_kill_at("a: drain accepted")
     start_and_kill_at("a: undrain unanswered", "release")
     expect_ending(resume_campaign(), 0, ["rebooted and back: 2 of 2"])
@@ -1516,7 +1518,7 @@ test "a machine is still drained when it reboots, after a release that was kille
 
 test "an undrain that works promptly doesn't delay the next drain" {
   with_web_pair(() => {
-    Peers.handle("undrain", "a", [Handling { acts_after: each(0s, 1s) }])
+    Peers.handle(:undrain, "a", [acts(after: each(0s, 1s))])
     start_and_kill_at("a: drain accepted")
     expect_release(0, ["released: a"])
     process = start_command("resume services.json campaign")
@@ -1527,8 +1529,8 @@ test "an undrain that works promptly doesn't delay the next drain" {
 test "the undrain of a machine that was unlisted isn't settled by finding it in service" {
   with_web_pair(() => {
     Peers.be_terse()
-    Peers.handle("drain", "a", handlings([:lost], 1s))
-    Peers.handle("undrain", "a", [Handling { acts_after: 7s }])
+    Peers.handle(:drain, "a", handlings([:lost], 1s))
+    Peers.handle(:undrain, "a", [acts(after: 7s)])
     process = start_command("start services.json campaign")
     await_line(process, "a: drain unanswered")
     Peers.set_fault("a", :dead)
@@ -1545,13 +1547,13 @@ type Lag = Int where 0 <= it < 8
 // The server treats these requests so, and acts on each later one after this long.
 fn handlings(treatments: [Treatment], later: Duration) -> List<Handling> {
   first = treatments.map(treatment => match treatment {
-    :accepted(lag) => Handling { acts_after: 1s * lag }
-    :unanswered(lag) => Handling { status: 504, acts_after: 1s * lag }
-    :lost => Handling { status: 503 }
-    :busy => Handling { status: 429 }
+    :accepted(lag) => acts(after: 1s * lag)
+    :unanswered(lag) => acts(after: 1s * lag, status: 504)
+    :lost => ignores(503)
+    :busy => ignores(429)
   })
 
-  first + [Handling { acts_after: later }]
+  first + [acts(after: later)]
 }
 
 // The fake checks this at each drain request.
@@ -1564,9 +1566,9 @@ test "no drain is requested while an undrain may still be acted on, whichever co
   is_later: Bool,
 ) {
   with_web_pair(() => {
-    Peers.handle("drain", "a", handlings([drain], 1s))
-    Peers.handle("undrain", "a", handlings(undrains, 7s))
-    Peers.handle("reboot", "a", [Handling { status: 409 }, Handling { acts_after: 7s }])
+    Peers.handle(:drain, "a", handlings([drain], 1s))
+    Peers.handle(:undrain, "a", handlings(undrains, 7s))
+    Peers.handle(:reboot, "a", [ignores(409), acts(after: 7s)])
     if is_called_off { start_and_kill_at("a: drain ") }
     command = if is_called_off { "release" } else { "start" }
     process = start_command("{command} services.json campaign")
@@ -1583,7 +1585,7 @@ test "no drain is requested while an undrain may still be acted on, whichever co
 
 test "someone else's drain is left in place after an undrain that worked, but went unanswered" {
   with_web_pair(() => {
-    Peers.reply_to("undrain", FakeResponse { status: 504 })
+    Peers.handle(:undrain, "a b", [acts(status: 504)])
     since = checkpoint()
     process = start_command("start services.json campaign")
     await_line(process, "a: undrain unanswered")
@@ -1610,7 +1612,7 @@ test "release leaves someone else's drain on a machine that was undrained by han
 
 test "release undoes an unanswered drain that takes effect after it has begun" {
   with_web_pair(() => {
-    Peers.handle("drain", "a", [Handling { status: 504, acts_after: 4s }])
+    Peers.handle(:drain, "a", [acts(after: 4s, status: 504)])
     start_and_kill_at("a: drain unanswered")
     expect_release(0, ["a: undrain accepted", "released: a"])
     expect_all_done(0)
@@ -1619,7 +1621,7 @@ test "release undoes an unanswered drain that takes effect after it has begun" {
 
 test "someone else's drain is left in place if ours was lost, and its repeat was refused" {
   with_web_pair(() => {
-    Peers.handle("drain", "a", [Handling { status: 503 }, Handling { status: 409 }])
+    Peers.handle(:drain, "a", [ignores(503), ignores(409)])
     process = start_command("start services.json campaign")
     await_line(process, "a: drain refused")
     wait(4s)
@@ -1637,9 +1639,9 @@ test "once a report has shown a machine's drain to be over, no command undoes a 
 ) {
   stop = each(Stop.all)
   with_web_pair(() => {
-    Peers.handle("undrain", "a", handlings([:lost], 0s))
+    Peers.handle(:undrain, "a", handlings([:lost], 0s))
     if stop == :draining { Peers.slow_drain("a", 1m) }
-    if stop == :backing_out { Peers.set_fault("a", :refuses_reboot) }
+    if stop == :backing_out { Peers.handle(:reboot, "a", [ignores(403)]) }
     match stop {
       :draining => run_until_killed(2s)
       :rebooting => start_and_kill_at("a: reboot accepted")
@@ -1670,7 +1672,7 @@ fn with_b_leading(story: fn()) { one_at_a_time("a:db b:db*", "db", story) }
 test "a leader that wins its own election is asked again, and only then drained" {
   with_b_leading(() => {
     Peers.slow_elections(3s)
-    Peers.handle("handover", "b", [Handling {}, Handling { acts_after: 3s }])
+    Peers.handle(:handover, "a", [ignores(202), acts(after: 3s)])
     process = start_command("start services.json campaign")
     asked = "b: handover of db to a accepted\n"
     await_line(process, asked)
@@ -1705,7 +1707,7 @@ test "no leader is rebooted, whenever reports stop naming it" (
 ) {
   with_b_leading(() => {
     Peers.slow_elections(1s * election)
-    Peers.handle("handover", "b", handlings(handovers, 0s))
+    Peers.handle(:handover, "a", handlings(handovers, 0s))
     process = start_command("start services.json campaign")
     wait(1s + 4s * hidden_from)
     Peers.hide_leaders(1s * hidden_for)
@@ -1718,7 +1720,7 @@ test "a leader waits for a member whose drains do nothing, and hands over when i
   (leader, other) = each(("a", "b"), ("b", "a"))
   with_these("{leader}:db* {other}:db", [("db", 0)], () => {
     change_policy(rules => rules = Policy { ..rules, request_seconds: 8, drain_seconds: 30 })
-    Peers.handle("drain", other, [Handling { status: each(503, 502, 429) }])
+    Peers.handle(:drain, other, [ignores(each(503, 502, 429))])
     run = start_campaign()
     expect_ending(run, 1, [
       "rebooted and back: 1 of 2",
@@ -1734,7 +1736,7 @@ test "a leader waits for a member whose drains do nothing, and hands over when i
 test "a leader whose reboot was lost stays drained, once another member could take over" {
   with_these("a:db* b:db", [("db", 0)], () => {
     change_policy(rules => rules.server_checks_boot = true)
-    Peers.set_fault("a", :holds_reboot_request)
+    Peers.handle(:reboot, "a", [ignores(504), acts()])
     since = checkpoint()
     expect_ending(start_campaign(), 1, [
       "rebooted and back: 1 of 2",
@@ -1757,9 +1759,9 @@ test "a leader's wait for its wave leaves it all of its time and tries" (
   other_drains: [Bool; 4],
 ) {
   with_these("a:db* b:db", [("db", 0)], () => {
-    Peers.handle("drain", "a", after_misses(own_drains))
-    Peers.handle("handover", "a", after_misses(handovers))
-    Peers.handle("drain", "b", after_misses(other_drains))
+    Peers.handle(:drain, "a", after_misses(own_drains))
+    Peers.handle(:handover, "b", after_misses(handovers))
+    Peers.handle(:drain, "b", after_misses(other_drains))
     run = start_campaign()
     expect_ending(run, 0, ["rebooted and back: 2 of 2"])
     expect not run.stdout.contains("a: left the wave")
@@ -1768,7 +1770,31 @@ test "a leader's wait for its wave leaves it all of its time and tries" (
 
 // ## Any small fleet
 
-data DrawnHost { hosts_db: Bool, hosts_web: Bool, fault: Fault? }
+data DrawnHost { hosts_db: Bool, hosts_web: Bool, trouble: Trouble? }
+type Trouble = machine(Fault) | request(Mishap)
+
+type Mishap =
+  | refuses_to_lead
+  | refuses_drain
+  | refuses_reboot
+  | holds_reboot
+  | loses_reboot
+  | loses_reboot_reply
+
+fn DrawnHost.has(self, fault: Fault) -> Bool { @trouble == :machine(fault) }
+
+fn cause(trouble: Trouble, name: Str) {
+  match trouble {
+    :machine(fault) => Peers.set_fault(name, fault)
+    :request(:refuses_to_lead) => Peers.handle(:handover, name, [ignores(409)])
+    :request(:refuses_drain) => Peers.handle(:drain, name, [ignores(409)])
+    :request(:refuses_reboot) => Peers.handle(:reboot, name, [ignores(403)])
+    :request(:holds_reboot) => Peers.handle(:reboot, name, [ignores(504), acts()])
+    :request(:loses_reboot) => Peers.handle(:reboot, name, [ignores(no_response), acts()])
+    :request(:loses_reboot_reply) => Peers.handle(:reboot, name, [acts(status: no_response)])
+  }
+}
+
 type Few = Size where it <= 3
 
 // The fake checks the rules at each request, so this only has to look at the ending.
@@ -1790,18 +1816,21 @@ test "any small fleet is rebooted safely, and every machine that's left is expla
   with_these(entries.join(" "), [("db", db), ("web", web)], () => {
     change_policy(rules => rules.server_checks_boot = checks_boot)
     if is_terse { Peers.be_terse() }
-    for i, host in hosts { Peers.set_fault("m{i}", host.fault) }
+    for i, host in hosts {
+      if host.trouble is some(trouble) { cause(trouble, "m{i}") }
+    }
+
     run = start_campaign()
-    if is_terse and hosts.all(host => host.fault == :dead) {
+    if is_terse and hosts.all(host => host.has(:dead)) {
       expect run == CommandResult { exit_code: 2, stderr: no_machines }
       return
     }
 
     var left = List<Text>()
     for i, host in hosts {
-      stays_ill = host.fault == :never_recovers and (host.hosts_db or host.hosts_web)
-      is_back = Peers.rebooted.has("m{i}") and host.fault != :never_boots and not stays_ill
-      is_in_campaign = not (is_terse and host.fault == :dead)
+      stays_ill = host.has(:never_recovers) and (host.hosts_db or host.hosts_web)
+      is_back = Peers.rebooted.has("m{i}") and not host.has(:never_boots) and not stays_ill
+      is_in_campaign = not (is_terse and host.has(:dead))
       if is_in_campaign and not is_back { left.push("m{i}") }
     }
 
@@ -1921,7 +1950,7 @@ test "whatever fails, a server that ignores `boot` never gets a second request f
   set_time_limit(120s)
   with_these("a:db", [("db", 0)], () => {
     change_policy(rules => rules.boot_seconds = 10)  // Each second of waiting adds faults to try.
-    Peers.set_fault("a", :holds_reboot_request)
+    Peers.handle(:reboot, "a", [ignores(504), acts()])
     _ = simulate(() => start_campaign())
     expect summary(finish_campaign())[1]
       == "a: its reboot request went unanswered, and its boot counter hasn't gone up"
@@ -1951,9 +1980,11 @@ type Lifetime = Int where 1 <= it <= 90
 test "a reboot that happens after an error reply is waited for, and not asked for again" {
   with_fleet(() => {
     change_policy(rules => rules.server_checks_boot = each(false, true))
-    set_peer_behavior("manager", Behavior { path: "/reboot", response: :late(4s) })
+    Peers.handle(:reboot, "a b c d e", [acts(after: 4s, status: 500)])
     since = checkpoint()
-    expect start_campaign().exit_code == 0 and since.outgoing_calls("POST /reboot").size == 5
+    run = start_campaign()
+    expect run.stdout.count("reboot unanswered") == 5
+    expect run.exit_code == 0 and since.outgoing_calls("POST /reboot").size == 5
     expect_all_done(5)
   })
 }
@@ -1964,7 +1995,7 @@ test "a reboot that has begun isn't asked for again, whatever doubtful reply it 
   with_these("a:db b:db", [("db", 1)], () => {
     change_policy(rules => rules.server_checks_boot = each(false, true))
     Peers.set_fault("a", :lingers)
-    Peers.reply_to("reboot", FakeResponse { status, headers })
+    Peers.handle(:reboot, "a b", [Handling { ..acts(), reply: FakeResponse { status, headers } }])
     since = checkpoint()
     run = start_campaign()
     expect run.exit_code == 0 and run.stdout.contains("a: reboot unanswered: ")
@@ -1975,7 +2006,7 @@ test "a reboot that has begun isn't asked for again, whatever doubtful reply it 
 
 test "a reboot that the server holds isn't asked for again, and is picked up when it happens" {
   with_these("a:db b:db c:db", [("db", 2)], () => {
-    Peers.set_fault("a", :holds_reboot_request)
+    Peers.handle(:reboot, "a", [ignores(504), acts()])
     for run in [start_campaign(), resume_campaign()] {
       expect run.exit_code == 1
       expect summary(run) == [
@@ -1997,8 +2028,8 @@ test "a reboot that the server holds isn't asked for again, and is picked up whe
 
 test "a slow report doesn't settle a request that was still on its way when it was made" {
   with_these("a:db b:db", [("db", 1)], () => {
+    Peers.handle(:drain, "a b", [acts(after: 4s, status: 500)])
     process = start_command("start services.json campaign")
-    set_peer_behavior("manager", Behavior { path: "/drain", response: :late(4s) })
     since = checkpoint()
     expect becomes_true(1s, () => process.stdout().contains("a: drain unanswered"))
     Peers.delay_reports(6s)
@@ -2010,7 +2041,8 @@ test "a slow report doesn't settle a request that was still on its way when it w
 test "a reboot that's never answered keeps its machine counted as down" {
   with_these("a:db b:db", [("db", 1)], () => {
     change_policy(rules => rules.server_checks_boot = true)
-    set_peer_behavior("manager", Behavior { path: "/reboot", response: :stall })
+    stall = Handling { reply: FakeResponse { delay_ms: 1h.ms() }, acts_after: none }
+    Peers.handle(:reboot, "a b", [stall])
     since = checkpoint()
     expect summary(start_campaign()) == [
       "rebooted and back: 0 of 2",
@@ -2020,15 +2052,17 @@ test "a reboot that's never answered keeps its machine counted as down" {
     expect since.outgoing_calls("POST /reboot").size == 3
 
     // A refusal now doesn't show that the earlier requests had no effect.
-    set_peer_behavior("manager", Behavior { path: "/reboot", response: :status(409) })
-    expect resume_campaign().exit_code == 1 and Peers.out_of_service() == ["a"]
+    Peers.handle(:reboot, "a b", [ignores(409)])
+    run = resume_campaign()
+    expect run.stdout.contains("a: reboot refused")
+    expect run.exit_code == 1 and Peers.out_of_service() == ["a"]
   })
 }
 
 test "a lost reboot that can't be repeated says which service is in the way" {
   with_these("a:db b:db c:db", [("db", 2)], () => {
     change_policy(rules => rules.server_checks_boot = true)
-    Peers.set_fault("a", :loses_reboot_request)
+    Peers.handle(:reboot, "a", [ignores(no_response), acts()])
     process = start_command("start services.json campaign")
     expect becomes_true(1m, () => Peers.reboots_asked_at.size == 1)
     Peers.set_fault("c", :dead)
@@ -2042,10 +2076,9 @@ test "a lost reboot that can't be repeated says which service is in the way" {
 test "each repeat of a reboot waits out the time for a request and a boot, even after a kill" {
   with_these("a:db", [("db", 0)], () => {
     change_policy(rules => rules.server_checks_boot = true)
-    Peers.set_fault("a", :loses_reboot_request)
+    Peers.handle(:reboot, "a", [ignores(no_response), ignores(no_response), acts()])
     var process = start_command("start services.json campaign")
     expect becomes_true(1m, () => Peers.reboots_asked_at.size == 1)
-    Peers.set_fault("a", :loses_reboot_request)
     if each(false, true) {
       process.signal(:kill)
       _ = process.wait_for_exit(1s)
@@ -2061,19 +2094,16 @@ test "each repeat of a reboot waits out the time for a request and a boot, even 
 
 test "a reboot request that certainly did nothing is sent again" {
   with_these("a:db", [("db", 0)], () => {
-    set_peer_behavior("manager", Behavior { path: "/reboot", response: :status(each(409, 429)) })
+    Peers.handle(:reboot, "a", [ignores(each(409, 429)), acts()])
     since = checkpoint()
-    process = start_command("start services.json campaign")
-    expect becomes_true(1m, () => process.stdout().contains("a: reboot "))
-    set_peer("manager", :ok)
-    expect process.wait_for_exit(10m) == 0 and since.outgoing_calls("POST /reboot").size == 2
+    expect start_campaign().exit_code == 0 and since.outgoing_calls("POST /reboot").size == 2
     expect_all_done(1)
   })
 }
 
 test "a reboot that was accepted and never happens isn't asked for again" {
   with_these("a:db", [("db", 0)], () => {
-    set_peer_behavior("manager", Behavior { path: "/reboot", response: :status(202) })
+    Peers.handle(:reboot, "a", [ignores(202)])
     since = checkpoint()
     for run in [start_campaign(), resume_campaign()] {
       expect run.exit_code == 1
@@ -2089,8 +2119,7 @@ test "a reboot that was accepted and never happens isn't asked for again" {
 
 test "a server that's always too busy for a request doesn't keep the command for ever" {
   with_these("a:db* b:db", [("db", 1)], () => {
-    path = each("/drain", "/reboot")
-    set_peer_behavior("manager", Behavior { path, response: :status(429) })
+    Peers.handle(each(:drain, :reboot), "a b", [ignores(429)])
     expect start_campaign().exit_code == 1
     expect_all_done(0)
   })
@@ -2098,7 +2127,7 @@ test "a server that's always too busy for a request doesn't keep the command for
 
 test "a machine that can't be undrained isn't back, until someone does it by hand" {
   with_these("a:db b:db", [("db", 1)], () => {
-    set_peer_behavior("manager", Behavior { path: "/undrain", response: :status(403) })
+    Peers.handle(:undrain, "a b", [ignores(403)])
     expect summary(start_campaign())[1] == "a: it has rebooted, but it's still drained"
     expect Peers.rebooted == ["a"]
 
@@ -2109,15 +2138,16 @@ test "a machine that can't be undrained isn't back, until someone does it by han
 
 test "a machine is back if its undrain worked, though no reply said so" {
   with_these("a:db b:db", [("db", 1)], () => {
-    set_peer_behavior("manager", Behavior { path: "/undrain", response: :late(4s) })
+    Peers.handle(:undrain, "a b", [acts(after: 4s, status: 500)])
     run = start_campaign()
     expect summary(run) == ["rebooted and back: 2 of 2"] and run.exit_code == 0
+    expect run.stdout.count("undrain unanswered") == 2
     expect_all_done(2)
   })
 }
 
 table Garbled | status: Int {
-  dropped     | 0
+  dropped     | no_response
   timed_out   | 408
   bad_gateway | 502
 }
@@ -2127,13 +2157,11 @@ test "the replies that are lost make no difference to how a campaign ends" (
   is_refused: Bool,
 ) {
   with_these("a:db* b:db", [("db", 1)], () => {
-    for i, action in ["handover", "drain", "reboot", "undrain"] {
-      if replies[i] is some(reply) {
-        Peers.reply_to(action, FakeResponse { status: reply.status })
-      }
+    for i, action in Action.all {
+      if replies[i] is some(reply) { Peers.handle(action, "a b", [acts(status: reply.status)]) }
     }
 
-    if is_refused { Peers.set_fault("b", :refuses_reboot) }
+    if is_refused { Peers.handle(:reboot, "b", [ignores(403)]) }
     expected: List<Text> = if is_refused {
       ["rebooted and back: 1 of 2", "b: set aside: the management server refused to reboot it"]
     } else {
