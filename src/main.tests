@@ -11,7 +11,12 @@ import ./fake_manager { Action, FakeManager, Fault, Handling, acts, ignores, no_
 with scenarios
 with Peers = FakeManager.new()
 
-fn with_these(layout: Str, minimums: [(Text, Size)], story: fn()) {
+// Layouts that many tests use.
+const db_and_web = "a:db* b:db c:db d:web e:web"
+const six_web = "a:web b:web c:web d:web e:web f:web"
+
+// Runs a story with this fleet, laid out as for `samples.fleet_of`, and a services file for it.
+fn with_fleet(layout: Str, minimums: [(Text, Size)], story: fn()) {
   Peers.set_up(layout, minimums)
 
   // Short time limits, since each simulated second costs a report.
@@ -35,14 +40,16 @@ fn with_these(layout: Str, minimums: [(Text, Size)], story: fn()) {
   )
 }
 
-fn with_fleet(story: fn()) {
-  with_these("a:db* b:db c:db d:web e:web", [("db", 2), ("web", 1)], story)
-}
-
 fn change_policy(change: fn(edit Policy)) {
   var rules = policy.parse(read_file("services.json") else panic("no services file"))
   change(edit rules)
   write_file("services.json", json.encode(rules))
+}
+
+// A change for `change_policy`, which also gives the server longer to act on a request.
+fn one_at_a_time(edit rules: Policy) {
+  rules.max_wave = 1
+  rules.request_seconds = 8
 }
 
 fn start_campaign() -> CommandResult { run_command("start services.json campaign") }
@@ -57,14 +64,14 @@ fn expect_all_done(count: Int) {
 // ## Planning
 
 test "plan shows the waves" {
-  with_fleet(() => {
+  with_fleet(db_and_web, [("db", 2), ("web", 1)], () => {
     expect run_command("plan services.json")
       == CommandResult { stdout: "wave 1: b d\nwave 2: c e\nwave 3: a\n" }
   })
 }
 
 test "plan says which service blocks a machine" {
-  with_fleet(() => {
+  with_fleet(db_and_web, [("db", 2), ("web", 1)], () => {
     write_file("services.json", `{"minimums": {"db": 1, "web": 2}}`)
     expected = """
       wave 1: b c
@@ -78,7 +85,7 @@ test "plan says which service blocks a machine" {
 }
 
 test "a missing or mistaken file is refused" {
-  with_fleet(() => {
+  with_fleet(db_and_web, [("db", 2), ("web", 1)], () => {
     expect run_command("plan x")
       == CommandResult { exit_code: 2, stderr: "rollboot: \"x\": no such file or folder\n" }
 
@@ -88,6 +95,11 @@ test "a missing or mistaken file is refused" {
       stderr: "rollboot: x: \"minimums.*\": must be at least 0, and not too large\n",
     }
   })
+}
+
+// Runs a story with this services file, and MANAGER_URL unset.
+fn without_server(services: Str, story: fn()) {
+  scenarios.run(main, autostart: false, files: [("services.json", services)], story)
 }
 
 test "the settings are checked before the server's address is needed" {
@@ -111,7 +123,7 @@ test "the settings are checked before the server's address is needed" {
     (`"max_failures": null`, `services.json: "max_failures": `),
   )
   services = `{"minimums": {"db": 2, "web": 1}, ` + setting + "}\n"
-  scenarios.run(main, autostart: false, files: [("services.json", services)], () => {
+  without_server(services, () => {
     for command in ["plan services.json", "start services.json january"] {
       run = run_command(command)
       expect run.exit_code == 2 and run.stdout == ""
@@ -127,7 +139,7 @@ test "each command names the first thing that keeps it from beginning" {
     ("resume", `{"minimums": {"web": 1}, "request_seconds": -8}`, "request_seconds"),
     ("start", `{"minimums": {"db": -1}}`, "minimums"),
   )
-  scenarios.run(main, autostart: false, files: [("services.json", services)], () => {
+  without_server(services, () => {
     run = run_command("{command} services.json january")
     expect run.exit_code == 2 and run.stdout == "" and run.stderr.contains(message)
   })
@@ -139,7 +151,7 @@ test "a misspelled setting, a repeated service and an unknown command are refuse
     ("plan", `{"minimums": {"db": 3, "db": 1}}`, "twice"),
     ("reboot", `{"minimums": {"web": 1}}`, "unknown"),
   )
-  scenarios.run(main, autostart: false, files: [("services.json", services)], () => {
+  without_server(services, () => {
     run = run_command("{command} services.json")
     expect run.exit_code == 2 and run.stdout == "" and run.stderr.contains(message)
   })
@@ -158,20 +170,15 @@ test "a campaign of either saved version opens, unless it has an unknown stage" 
     (second_version, "MANAGER_URL"),
     (`{"a": {"boot": 7, "services": ["web"], "stage": "flying"}}`, "stage"),
   )
-  scenarios.run(
-    main,
-    autostart: false,
-    files: [("services.json", `{"minimums": {"web": 1}}`)],
-    () => {
-      write_file("january/campaign.json", `{"machines": ` + machines + "}\n")
-      run = run_command("status services.json january")
-      expect run.exit_code == 2 and run.stdout == "" and run.stderr.contains(message)
-    },
-  )
+  without_server(`{"minimums": {"web": 1}}`, () => {
+    write_file("january/campaign.json", `{"machines": ` + machines + "}\n")
+    run = run_command("status services.json january")
+    expect run.exit_code == 2 and run.stdout == "" and run.stderr.contains(message)
+  })
 }
 
 test "plan fails if the server gives no report" {
-  with_fleet(() => {
+  with_fleet(db_and_web, [("db", 2), ("web", 1)], () => {
     set_peer("manager", :status(401))
     expect run_command("plan services.json") == CommandResult {
       exit_code: 3,
@@ -183,14 +190,14 @@ test "plan fails if the server gives no report" {
 // ## Running and resuming
 
 test "a campaign reboots every machine, in the waves that were planned" {
-  with_fleet(() => {
+  with_fleet(db_and_web, [("db", 2), ("web", 1)], () => {
     expect start_campaign().exit_code == 0
     expect Peers.rebooted == ["b", "d", "c", "e", "a"] and Peers.out_of_service().is_empty()
   })
 }
 
 test "a campaign tells each step, and a leader hands over first" {
-  with_these("a:db* b:db", [("db", 1)], () => {
+  with_fleet("a:db* b:db", [("db", 1)], () => {
     expected = """
       wave 1: b
       b: drain accepted
@@ -215,7 +222,7 @@ test "a campaign tells each step, and a leader hands over first" {
 const no_machines = "rollboot: the management server lists no machines\n"
 
 test "an empty first report is refused, and doesn't use up the folder" {
-  with_these("", [("db", 2)], () => {
+  with_fleet("", [("db", 2)], () => {
     for run in [run_command("plan services.json"), start_campaign()] {
       expect run == CommandResult { exit_code: 2, stderr: no_machines }
     }
@@ -229,7 +236,7 @@ test "an empty first report is refused, and doesn't use up the folder" {
 }
 
 test "an empty report during a campaign only blocks its machines" {
-  with_these("a:db", [("db", 1)], () => {
+  with_fleet("a:db", [("db", 1)], () => {
     expect start_campaign().exit_code == 1
     Peers.be_terse()
     Peers.set_fault("a", :dead)
@@ -241,7 +248,7 @@ test "an empty report during a campaign only blocks its machines" {
 }
 
 test "a campaign can't be started twice" {
-  with_fleet(() => {
+  with_fleet(db_and_web, [("db", 2), ("web", 1)], () => {
     expect start_campaign().exit_code == 0
     expect start_campaign() == CommandResult {
       exit_code: 2,
@@ -251,7 +258,7 @@ test "a campaign can't be started twice" {
 }
 
 test "a campaign goes on when its terminal drops, and its log has the rest" {
-  with_fleet(() => {
+  with_fleet(db_and_web, [("db", 2), ("web", 1)], () => {
     process = start_command("start services.json campaign")
     wait(5s)
     process.close_output()
@@ -263,7 +270,7 @@ test "a campaign goes on when its terminal drops, and its log has the rest" {
 }
 
 test "a campaign goes on when its terminal drops before the first report has come" {
-  with_these("a:db b:db", [("db", 1)], () => {
+  with_fleet("a:db b:db", [("db", 1)], () => {
     Peers.delay_reports(2s)
     process = start_command("start services.json campaign")
     wait(1s)
@@ -278,7 +285,7 @@ test "neither start nor resume is ended by a hangup, whenever it comes" (
   tenths: Tenths,
   is_resumed: Bool,
 ) {
-  with_these("a:db", [("db", 0)], () => {
+  with_fleet("a:db", [("db", 0)], () => {
     if is_resumed {
       Peers.set_fault("a", :dead)
       expect start_campaign().exit_code == 1
@@ -297,7 +304,7 @@ test "neither start nor resume is ended by a hangup, whenever it comes" (
 }
 
 test "a campaign that's stopped at any stage can be resumed" {
-  with_fleet(() => {
+  with_fleet(db_and_web, [("db", 2), ("web", 1)], () => {
     process = start_command("start services.json campaign")
     wait(each(1s, 3s, 6s, 11s, 15s, 29s, 40s))
     process.signal(each(:kill, :int))
@@ -310,7 +317,7 @@ test "a campaign that's stopped at any stage can be resumed" {
 }
 
 test "status works beside a running campaign, and a second run is kept out" {
-  with_fleet(() => {
+  with_fleet(db_and_web, [("db", 2), ("web", 1)], () => {
     process = start_command("start services.json campaign")
     wait(7s)
     expected = """
@@ -334,7 +341,7 @@ test "status works beside a running campaign, and a second run is kept out" {
 }
 
 test "status goes by the latest report, and saves nothing" {
-  with_these("a:db", [("db", 1)], () => {
+  with_fleet("a:db", [("db", 1)], () => {
     expect start_campaign().exit_code == 1
     saved = read_file("campaign/campaign.json")
     Peers.reboot_by_hand("a")
@@ -346,7 +353,7 @@ test "status goes by the latest report, and saves nothing" {
 }
 
 test "of two people who start at once, one runs the campaign" {
-  with_fleet(() => {
+  with_fleet(db_and_web, [("db", 2), ("web", 1)], () => {
     codes = simulate(only: [], () => tasks.map_index(2, _ => start_campaign().exit_code))
     expect codes.sorted() == [0, 2]
     expect_all_done(5)
@@ -354,7 +361,7 @@ test "of two people who start at once, one runs the campaign" {
 }
 
 test "a missing or damaged campaign is never started over" {
-  with_fleet(() => {
+  with_fleet(db_and_web, [("db", 2), ("web", 1)], () => {
     expect resume_campaign().exit_code == 2 and release_campaign().exit_code == 2
 
     write_file("campaign/other", "")
@@ -382,7 +389,7 @@ fn summary(run: CommandResult) -> List<Text> {
 }
 
 test "later waves shrink when a machine doesn't come back" {
-  with_these("a:web b:web c:web d:web", [("web", 2)], () => {
+  with_fleet("a:web b:web c:web d:web", [("web", 2)], () => {
     Peers.set_fault("a", :never_boots)
     run = start_campaign()
     expect run.exit_code == 1 and wave_lines(run) == ["wave 1: a b", "wave 2: c", "wave 3: d"]
@@ -392,7 +399,7 @@ test "later waves shrink when a machine doesn't come back" {
 }
 
 test "an unhealthy machine isn't back, and blocks its service until it's mended" {
-  with_fleet(() => {
+  with_fleet(db_and_web, [("db", 2), ("web", 1)], () => {
     Peers.set_fault("b", :never_recovers)
     run = start_campaign()
     expect run.exit_code == 1
@@ -410,7 +417,7 @@ test "an unhealthy machine isn't back, and blocks its service until it's mended"
 }
 
 test "a machine is put back unrebooted if another member dies during its drain" {
-  with_these("a:db b:db c:db", [("db", 2)], () => {
+  with_fleet("a:db b:db c:db", [("db", 2)], () => {
     process = start_command("start services.json campaign")
     wait(1s)
     Peers.set_fault("c", :dead)
@@ -422,7 +429,7 @@ test "a machine is put back unrebooted if another member dies during its drain" 
 }
 
 test "a drain that's called off before it has begun is still undone" {
-  with_these("a:db b:db c:db", [("db", 2)], () => {
+  with_fleet("a:db b:db c:db", [("db", 2)], () => {
     Peers.handle(:drain, "a b c", [acts(after: 4s)])
     since = checkpoint()
     process = start_command("start services.json campaign")
@@ -434,7 +441,7 @@ test "a drain that's called off before it has begun is still undone" {
 }
 
 test "a machine that won't cooperate is set aside, and the others go on" {
-  with_fleet(() => {
+  with_fleet(db_and_web, [("db", 2), ("web", 1)], () => {
     reason = match each(0..3) {
       0 => {
         Peers.set_fault("b", :never_drains)
@@ -458,7 +465,7 @@ test "a machine that won't cooperate is set aside, and the others go on" {
 }
 
 test "a leader tries another successor, and isn't rebooted if none will take over" {
-  with_these("a:db* b:db c:db", [("db", 2)], () => {
+  with_fleet("a:db* b:db c:db", [("db", 2)], () => {
     Peers.handle(:handover, "b c", [ignores(409)])
     expect summary(start_campaign())
       == ["rebooted and back: 2 of 3", "a: set aside: it didn't hand over db in time"]
@@ -470,7 +477,7 @@ test "a leader tries another successor, and isn't rebooted if none will take ove
 }
 
 test "a leader isn't rebooted while a machine that's stuck in its wave could take over" {
-  with_these("m0:db m1 m2:web m3:db m4:db*,web*", [("db", 0), ("web", 0)], () => {
+  with_fleet("m0:db m1 m2:web m3:db m4:db*,web*", [("db", 0), ("web", 0)], () => {
     Peers.set_fault("m0", :never_recovers)
     Peers.handle(:handover, "m2", [ignores(409)])
     Peers.handle(:reboot, "m3 m4", [ignores(403)])
@@ -480,7 +487,7 @@ test "a leader isn't rebooted while a machine that's stuck in its wave could tak
 }
 
 test "someone else's drain counts as down, and is left in place" {
-  with_these("a:web b:web c:web", [("web", 1)], () => {
+  with_fleet("a:web b:web c:web", [("web", 1)], () => {
     Peers.drain_by_hand("a")
     run = start_campaign()
     expect wave_lines(run) == ["wave 1: b", "wave 2: c"]
@@ -490,7 +497,7 @@ test "someone else's drain counts as down, and is left in place" {
 }
 
 test "someone else's drain is left in place if it comes during a handover" {
-  with_these("a:db* b:db", [("db", 1)], () => {
+  with_fleet("a:db* b:db", [("db", 1)], () => {
     Peers.handle(:handover, "b", [ignores(409)])
     process = start_command("start services.json campaign")
     expect becomes_true(1m, () => process.stdout().contains("a: handover of db to b refused"))
@@ -502,7 +509,7 @@ test "someone else's drain is left in place if it comes during a handover" {
 }
 
 test "someone else's drain is left in place if ours wasn't taken" {
-  with_these("a:db b:db", [("db", 1)], () => {
+  with_fleet("a:db b:db", [("db", 1)], () => {
     Peers.handle(:drain, "a b", [ignores(each(409, 429))])
     process = start_command("start services.json campaign")
     wait(1s)
@@ -514,7 +521,7 @@ test "someone else's drain is left in place if ours wasn't taken" {
 }
 
 test "someone else's drain is left in place after a reboot, whether it was theirs or ours" {
-  with_these("a:db", [("db", 0)], () => {
+  with_fleet("a:db", [("db", 0)], () => {
     is_theirs = each(false, true)
     if is_theirs { Peers.drain_by_hand("a") } else { Peers.set_fault("a", :never_recovers) }
     expect start_campaign().exit_code == 1
@@ -532,7 +539,7 @@ test "the boot counter settles a lost reply, and a lost request if the server ch
     (ignores(no_response), true, 6),
     (ignores(504), true, 6),
   )
-  with_fleet(() => {
+  with_fleet(db_and_web, [("db", 2), ("web", 1)], () => {
     change_policy(rules => rules.server_checks_boot = checks_boot)
     Peers.handle(:reboot, "b", [first, acts()])
     since = checkpoint()
@@ -545,7 +552,7 @@ test "the boot counter settles a lost reply, and a lost request if the server ch
 // ## Reports that leave things out
 
 test "a machine that the server stops listing counts as down, and isn't back" {
-  with_these("a:db b:db c:db", [("db", 2)], () => {
+  with_fleet("a:db b:db c:db", [("db", 2)], () => {
     Peers.be_terse()
     Peers.set_fault("a", :never_boots)
     run = start_campaign()
@@ -560,7 +567,7 @@ test "a machine that the server stops listing counts as down, and isn't back" {
 }
 
 test "a machine that vanishes before its turn is left, and isn't forgotten" {
-  with_these("a:db b:db c:db", [("db", 1)], () => {
+  with_fleet("a:db b:db c:db", [("db", 1)], () => {
     Peers.be_terse()
     process = start_command("start services.json campaign")
     wait(5s)
@@ -572,7 +579,7 @@ test "a machine that vanishes before its turn is left, and isn't forgotten" {
 }
 
 test "a machine isn't back while a member is missing, whoever drained and rebooted it" {
-  with_these("a:db b:db", [("db", 1)], () => {
+  with_fleet("a:db b:db", [("db", 1)], () => {
     Peers.be_terse()
     Peers.set_fault("b", :never_recovers)
     process = start_command("start services.json campaign")
@@ -591,7 +598,7 @@ test "a machine isn't back while a member is missing, whoever drained and reboot
 }
 
 test "a member that's slow to return after a drain that was called off is still waited for" {
-  with_these("a:db", [("db", 0)], () => {
+  with_fleet("a:db", [("db", 0)], () => {
     Peers.be_terse()
     Peers.handle(:reboot, "a", [ignores(403)])
     process = start_command("start services.json campaign")
@@ -604,7 +611,7 @@ test "a member that's slow to return after a drain that was called off is still 
 }
 
 test "a member that's slow to return after someone else's drain is still waited for" {
-  with_these("a:db b:db", [("db", 1)], () => {
+  with_fleet("a:db b:db", [("db", 1)], () => {
     Peers.be_terse()
     Peers.set_fault("b", :never_recovers)
     process = start_command("start services.json campaign")
@@ -619,7 +626,7 @@ test "a member that's slow to return after someone else's drain is still waited 
 
 test "a member that drops out between runs is waited for, unless it's movable" {
   is_movable = each(false, true)
-  with_these("a:db b:db,log", [("db", 1), ("log", 0)], () => {
+  with_fleet("a:db b:db,log", [("db", 1), ("log", 0)], () => {
     if is_movable { change_policy(rules => rules.movable = ["log"]) }
     Peers.drain_by_hand("a")
     expect start_campaign().exit_code == 1
@@ -638,7 +645,7 @@ test "a member that drops out between runs is waited for, unless it's movable" {
 }
 
 test "a member that drops out before its machine's turn keeps that machine from being back" {
-  with_these("a:db,web b:db,web c:db,web d:db,web", [("db", 2), ("web", 3)], () => {
+  with_fleet("a:db,web b:db,web c:db,web d:db,web", [("db", 2), ("web", 3)], () => {
     change_policy(rules => rules.movable = ["web"])
     process = start_command("start services.json campaign")
     expect becomes_true(1m, () => Peers.rebooted == ["a"])
@@ -652,7 +659,7 @@ test "a member that drops out before its machine's turn keeps that machine from 
 // ## Members that move
 
 test "a member that its drain moves is waited for only until its service is called movable" {
-  with_these("a:db,web b:db,web c:db", [("db", 2), ("web", 1)], () => {
+  with_fleet("a:db,web b:db,web c:db", [("db", 2), ("web", 1)], () => {
     Peers.move_on_drain("a", "web", "c")
     stalled = start_campaign()
     expect stalled.exit_code == 1
@@ -672,8 +679,8 @@ test "a member that its drain moves is waited for only until its service is call
   })
 }
 
-test "a campaign that an earlier version left waiting for a member goes by today's file" {
-  with_these("a:db", [("db", 0), ("web", 0)], () => {
+test "a campaign that an earlier version left waiting for a member goes by the current file" {
+  with_fleet("a:db", [("db", 0), ("web", 0)], () => {
     progress = `{"boot":7,"services":["db","web"],"stage":"recovering","was_undrained":true}`
     saved = `{"machines":{"a":` + progress + "}}"
     write_file("campaign/campaign.json", saved)
@@ -699,7 +706,7 @@ test "a healthy fleet is finished, wherever its drains move the movable members"
   db: Few,
   is_terse: Bool,
 ) {
-  with_these("m0:db,web m1:db m2:db*,web m3:db", [("db", db), ("web", 1)], () => {
+  with_fleet("m0:db,web m1:db m2:db*,web m3:db", [("db", db), ("web", 1)], () => {
     change_policy(rules => rules.movable = ["web"])
     if is_terse { Peers.be_terse() }
     for i, target in targets { Peers.move_on_drain("m{i}", "web", "m{target}") }
@@ -711,51 +718,39 @@ test "a healthy fleet is finished, wherever its drains move the movable members"
 
 // ## Stopping a bad update early
 
-fn with_six(change: fn(edit Policy), story: fn()) {
-  with_these("a:web b:web c:web d:web e:web f:web", [("web", 1)], () => {
-    change_policy(change)
-    story()
+test "a run keeps to max_wave, as its plan does" {
+  with_fleet(six_web, [("web", 1)], () => {
+    change_policy(rules => rules.max_wave = 4)
+    expect run_command("plan services.json").stdout == "wave 1: a b c d\nwave 2: e f\n"
+    run = start_campaign()
+    expect run.exit_code == 0 and wave_lines(run) == ["wave 1: a b c d", "wave 2: e f"]
+    expect_all_done(6)
   })
 }
 
-test "a run keeps to max_wave, as its plan does" {
-  with_six(
-    rules => rules.max_wave = 4,
-    () => {
-      expect run_command("plan services.json").stdout == "wave 1: a b c d\nwave 2: e f\n"
-      run = start_campaign()
-      expect run.exit_code == 0 and wave_lines(run) == ["wave 1: a b c d", "wave 2: e f"]
-      expect_all_done(6)
-    },
-  )
-}
+test "a machine that dies after it was back isn't counted, even with no soak or limit on failures" {
+  with_fleet(six_web, [("web", 1)], () => {
+    process = start_command("start services.json campaign")
+    expect becomes_true(1m, () => Peers.rebooted.has("f"))
+    Peers.set_fault("a", :dead)
+    expect process.wait_for_exit(10m) == 1
+    run = CommandResult { stdout: process.stdout() }
+    expect wave_lines(run) == ["wave 1: a b c d e", "wave 2: f"]
+    expect summary(run) == ["rebooted and back: 5 of 6", "a: it was back, but it's down"]
 
-test "a machine that dies after it was back isn't counted, even without the new settings" {
-  with_six(
-    _ => {},
-    () => {
-      process = start_command("start services.json campaign")
-      expect becomes_true(1m, () => Peers.rebooted.has("f"))
-      Peers.set_fault("a", :dead)
-      expect process.wait_for_exit(10m) == 1
-      run = CommandResult { stdout: process.stdout() }
-      expect wave_lines(run) == ["wave 1: a b c d e", "wave 2: f"]
-      expect summary(run) == ["rebooted and back: 5 of 6", "a: it was back, but it's down"]
+    failure = "a: has failed: it was back, but it's down\n"
+    expect run.stdout.count(failure) == 1
+    expect read_file("campaign/log") is some(log) and log.contains(failure)
 
-      failure = "a: has failed: it was back, but it's down\n"
-      expect run.stdout.count(failure) == 1
-      expect read_file("campaign/log") is some(log) and log.contains(failure)
-
-      Peers.set_fault("a", none)
-      expect resume_campaign()
-        == CommandResult { stdout: "a: has passed\nrebooted and back: 6 of 6\n" }
-      expect_all_done(6)
-    },
-  )
+    Peers.set_fault("a", none)
+    expect resume_campaign()
+      == CommandResult { stdout: "a: has passed\nrebooted and back: 6 of 6\n" }
+    expect_all_done(6)
+  })
 }
 
 test "status goes by how the machines are now, and excuses one that someone else has drained" {
-  with_these("a:db", [("db", 0)], () => {
+  with_fleet("a:db", [("db", 0)], () => {
     expect start_campaign().exit_code == 0
     Peers.set_fault("a", :never_recovers)
     expect status_of_campaign() == CommandResult {
@@ -771,16 +766,14 @@ test "status goes by how the machines are now, and excuses one that someone else
 }
 
 test "a bad update halts the campaign, even if the server drains the machines that it kills" {
-  with_six(
-    rules => rules = Policy { ..rules, max_wave: 1, max_failures: 0 },
-    () => {
-      Peers.drain_the_dead()
-      for name in "a b c d e f".words() { Peers.die_after_reboot(name) }
-      run = start_campaign()
-      expect run.exit_code == 1 and summary(run)[0] == "rebooted and back: 0 of 6"
-      expect Peers.rebooted == ["a", "b"]  // a dies just after b's reboot is requested.
-    },
-  )
+  with_fleet(six_web, [("web", 1)], () => {
+    change_policy(rules => rules = Policy { ..rules, max_wave: 1, max_failures: 0 })
+    Peers.drain_the_dead()
+    for name in "a b c d e f".words() { Peers.die_after_reboot(name) }
+    run = start_campaign()
+    expect run.exit_code == 1 and summary(run)[0] == "rebooted and back: 0 of 6"
+    expect Peers.rebooted == ["a", "b"]  // a dies just after b's reboot is requested.
+  })
 }
 
 // Returns when a has passed, and b has begun to drain.
@@ -794,7 +787,8 @@ fn start_until_b_drains() -> HostProcess {
 }
 
 test "a passed machine fails if it's first shown drained when it's down" {
-  one_at_a_time("a:web b:web c:web", "web", () => {
+  with_fleet("a:web b:web c:web", [("web", 1)], () => {
+    change_policy(one_at_a_time)
     process = start_until_b_drains()
     Peers.set_fault("a", :dead)
     expect process.wait_for_exit(10m) == 1
@@ -809,7 +803,8 @@ test "a passed machine fails if it's first shown drained when it's down" {
 }
 
 test "a passed machine that was shown up and drained is excused when it's down, even after a kill" {
-  one_at_a_time("a:web b:web c:web", "web", () => {
+  with_fleet("a:web b:web c:web", [("web", 1)], () => {
+    change_policy(one_at_a_time)
     process = start_until_b_drains()
     Peers.drain_by_hand("a")
     wait(5s)
@@ -822,7 +817,7 @@ test "a passed machine that was shown up and drained is excused when it's down, 
 }
 
 test "with no soak, a machine that has restarted and is well passes again at once" {
-  with_these("a:db", [("db", 0)], () => {
+  with_fleet("a:db", [("db", 0)], () => {
     expect start_campaign().exit_code == 0
     Peers.restart("a")
     expect status_of_campaign().exit_code == 0
@@ -832,7 +827,7 @@ test "with no soak, a machine that has restarted and is well passes again at onc
 }
 
 test "a machine that's overdue fails once, and passes when it returns in a later run" {
-  with_these("a:db", [("db", 0)], () => {
+  with_fleet("a:db", [("db", 0)], () => {
     match each(0..4) {
       0 => Peers.set_fault("a", :never_boots)
       1 => Peers.set_fault("a", :never_recovers)
@@ -852,7 +847,7 @@ test "a machine that's overdue fails once, and passes when it returns in a later
 }
 
 test "a lost reboot is still repeated after its machine has failed, if the server checks `boot`" {
-  with_these("a:db", [("db", 0)], () => {
+  with_fleet("a:db", [("db", 0)], () => {
     Peers.handle(:reboot, "a", [ignores(no_response), acts()])
     expect start_campaign().stdout.contains("a: has failed")
     change_policy(rules => rules.server_checks_boot = true)
@@ -870,7 +865,7 @@ fn start_until_a_is_back() -> HostProcess {
 
 test "the next wave and the run's end wait for a soak, which an outage doesn't count toward" {
   outage = each(0s, 15s)
-  with_these("a:db b:db", [("db", 1)], () => {
+  with_fleet("a:db b:db", [("db", 1)], () => {
     change_policy(rules => rules.soak_seconds = 10)
     process = start_until_a_is_back()
     if outage > 0s {
@@ -893,7 +888,7 @@ test "the next wave and the run's end wait for a soak, which an outage doesn't c
 }
 
 test "resume starts an unfinished soak afresh, and a finished one is kept" {
-  with_these("a:db", [("db", 0)], () => {
+  with_fleet("a:db", [("db", 0)], () => {
     change_policy(rules => rules.soak_seconds = 10)
     process = start_until_a_is_back()
     wait(8s)
@@ -906,7 +901,7 @@ test "resume starts an unfinished soak afresh, and a finished one is kept" {
 }
 
 test "a machine that ails during its soak has to soak again from the start" {
-  with_these("a:db", [("db", 0)], () => {
+  with_fleet("a:db", [("db", 0)], () => {
     change_policy(rules => rules.soak_seconds = 10)
     process = start_until_a_is_back()
     wait(5s)
@@ -920,7 +915,7 @@ test "a machine that ails during its soak has to soak again from the start" {
 }
 
 test "a machine that keeps crashing holds neither the next wave nor the run" {
-  with_these("a:db b:db", [("db", 1)], () => {
+  with_fleet("a:db b:db", [("db", 1)], () => {
     change_policy(rules => rules.soak_seconds = 10)
     process = start_until_a_is_back()
     for _ in 0..10 {
@@ -938,80 +933,78 @@ fn not_started(names: Str) -> List<Text> {
 }
 
 test "too many failures halt a campaign, until more are allowed" {
-  with_six(
-    rules => rules = Policy { ..rules, max_wave: 2, max_failures: 1 },
-    () => {
-      for name in ["a", "c"] { Peers.set_fault(name, :never_boots) }
-      dead = ["a", "c"].map(name => "{name}: its reboot was accepted, and it's down")
-      standing: List<Text> = ["rebooted and back: 2 of 6", "halted: 2 failed, 1 allowed (a c)"]
-      run = start_campaign()
-      expect run.exit_code == 1 and wave_lines(run) == ["wave 1: a b", "wave 2: c d"]
-      expect summary(run) == standing + dead + not_started("e f")
+  with_fleet(six_web, [("web", 1)], () => {
+    change_policy(rules => rules = Policy { ..rules, max_wave: 2, max_failures: 1 })
+    for name in ["a", "c"] { Peers.set_fault(name, :never_boots) }
+    dead = ["a", "c"].map(name => "{name}: its reboot was accepted, and it's down")
+    standing: List<Text> = ["rebooted and back: 2 of 6", "halted: 2 failed, 1 allowed (a c)"]
+    run = start_campaign()
+    expect run.exit_code == 1 and wave_lines(run) == ["wave 1: a b", "wave 2: c d"]
+    expect summary(run) == standing + dead + not_started("e f")
 
-      news = "the campaign is halted: 2 failed, 1 allowed (a c)\n"
-      expect run.stdout.contains("c: has failed: it's overdue\n{news}")
-      expect read_file("campaign/log") is some(log) and log.contains(news)
+    news = "the campaign is halted: 2 failed, 1 allowed (a c)\n"
+    expect run.stdout.contains("c: has failed: it's overdue\n{news}")
+    expect read_file("campaign/log") is some(log) and log.contains(news)
 
-      change_policy(rules => rules.max_failures = 2)
-      resumed = resume_campaign()
-      expect resumed.exit_code == 1 and not resumed.stdout.contains("halted")
-      expect summary(resumed) == [Text("rebooted and back: 4 of 6")] + dead
-      expect Peers.rebooted == ["a", "b", "c", "d", "e", "f"]
-    },
-  )
+    change_policy(rules => rules.max_failures = 2)
+    resumed = resume_campaign()
+    expect resumed.exit_code == 1 and not resumed.stdout.contains("halted")
+    expect summary(resumed) == [Text("rebooted and back: 4 of 6")] + dead
+    expect Peers.rebooted == ["a", "b", "c", "d", "e", "f"]
+  })
 }
 
 test "a restart during a soak halts a campaign, until the machine has soaked afresh" {
-  with_six(
-    rules => rules = Policy { ..rules, max_wave: 1, soak_seconds: 5, max_failures: 0 },
-    () => {
-      process = start_until_a_is_back()
-      wait(2s)
-      process.signal(:kill)
-      soaking = status_of_campaign()
-      expect soaking.exit_code == 1
-        and soaking.stdout.starts_with("rebooted and back: 0 of 6\nwave")
-      expect soaking.stdout.ends_with("wave 5: f\na: it's soaking\n")
+  with_fleet(six_web, [("web", 1)], () => {
+    change_policy(rules => rules = Policy {
+      ..rules,
+      max_wave: 1,
+      soak_seconds: 5,
+      max_failures: 0,
+    })
 
-      Peers.restart("a")
-      standing: List<Text> = [
-        "rebooted and back: 0 of 6",
-        "halted: 1 failed, 0 allowed (a)",
-        "a: it was back, but it restarted",
-      ]
-      expect summary(status_of_campaign()) == standing + not_started("b c d e f")
+    process = start_until_a_is_back()
+    wait(2s)
+    process.signal(:kill)
+    soaking = status_of_campaign()
+    expect soaking.exit_code == 1 and soaking.stdout.starts_with("rebooted and back: 0 of 6\nwave")
+    expect soaking.stdout.ends_with("wave 5: f\na: it's soaking\n")
 
-      change_policy(rules => rules.blocked_seconds = 1)
-      since = checkpoint()
-      resumed = start_command("resume services.json campaign")
-      wait(5s)
-      expect since.outgoing_calls("POST").is_empty()
-      expect resumed.wait_for_exit(10m) == 0 and resumed.stdout().ends_with("back: 6 of 6\n")
-      expect resumed.stdout().contains("a: has passed\nthe halt has lifted\nwave 1: b\n")
-      expect Peers.reboots_asked_at.size == 6
-      expect_all_done(6)
-    },
-  )
+    Peers.restart("a")
+    standing: List<Text> = [
+      "rebooted and back: 0 of 6",
+      "halted: 1 failed, 0 allowed (a)",
+      "a: it was back, but it restarted",
+    ]
+    expect summary(status_of_campaign()) == standing + not_started("b c d e f")
+
+    change_policy(rules => rules.blocked_seconds = 1)
+    since = checkpoint()
+    resumed = start_command("resume services.json campaign")
+    wait(5s)
+    expect since.outgoing_calls("POST").is_empty()
+    expect resumed.wait_for_exit(10m) == 0 and resumed.stdout().ends_with("back: 6 of 6\n")
+    expect resumed.stdout().contains("a: has passed\nthe halt has lifted\nwave 1: b\n")
+    expect Peers.reboots_asked_at.size == 6
+    expect_all_done(6)
+  })
 }
 
 test "a halt undrains the machines that haven't been rebooted" {
-  with_six(
-    rules => rules = Policy { ..rules, max_wave: 2, max_failures: 0 },
-    () => {
-      process = start_command("start services.json campaign")
-      expect becomes_true(1m, () => process.stdout().contains("d: drain accepted"))
-      Peers.set_fault("a", :dead)
-      expect process.wait_for_exit(10m) == 1
-      standing: List<Text> = [
-        "rebooted and back: 1 of 6",
-        "halted: 1 failed, 0 allowed (a)",
-        "a: it was back, but it's down",
-      ]
-      expect summary(CommandResult { stdout: process.stdout() })
-        == standing + not_started("c d e f")
-      expect_all_done(2)
-    },
-  )
+  with_fleet(six_web, [("web", 1)], () => {
+    change_policy(rules => rules = Policy { ..rules, max_wave: 2, max_failures: 0 })
+    process = start_command("start services.json campaign")
+    expect becomes_true(1m, () => process.stdout().contains("d: drain accepted"))
+    Peers.set_fault("a", :dead)
+    expect process.wait_for_exit(10m) == 1
+    standing: List<Text> = [
+      "rebooted and back: 1 of 6",
+      "halted: 1 failed, 0 allowed (a)",
+      "a: it was back, but it's down",
+    ]
+    expect summary(CommandResult { stdout: process.stdout() }) == standing + not_started("c d e f")
+    expect_all_done(2)
+  })
 }
 
 fn await_line(process: HostProcess, line: Str, count: Int = 1) {
@@ -1027,7 +1020,7 @@ fn crash(name: Str) {
 }
 
 test "halts don't count toward setting a machine aside, and a reboot starts their count again" {
-  with_these("a:db b:db c:db", [("db", 1)], () => {
+  with_fleet("a:db b:db c:db", [("db", 1)], () => {
     change_policy(rules => rules = Policy { ..rules, canaries: 1, max_failures: 0 })
     Peers.set_fault("b", :never_drains)
     process = start_command("start services.json campaign")
@@ -1048,43 +1041,47 @@ test "halts don't count toward setting a machine aside, and a reboot starts thei
 const gives_up = "after 3 halts with no reboot, no failed machine will pass until `resume`\n"
 
 test "a run gives up at its third halt with no reboot, and resume counts afresh" {
-  with_six(
-    rules => rules = Policy { ..rules, max_wave: 1, max_failures: 0, blocked_seconds: 10 },
-    () => {
-      change_policy(rules => rules.drain_seconds = 300)
-      Peers.slow_drain("b", 1m)
-      for command in ["start", "resume"][..each(1, 2)] {
-        since = checkpoint()
-        process = start_command("{command} services.json campaign")
-        for count in 1..=3 {
-          await_line(process, "b: drain accepted", count)
-          crash("a")
-        }
+  with_fleet(six_web, [("web", 1)], () => {
+    change_policy(rules => rules = Policy {
+      ..rules,
+      max_wave: 1,
+      max_failures: 0,
+      blocked_seconds: 10,
+      drain_seconds: 300,
+    })
 
-        expect process.wait_for_exit(1m) == 1 and process.stdout().count(gives_up) == 1
-        standing: List<Text> = [
-          "rebooted and back: 0 of 6",
-          "halted: 1 failed, 0 allowed (a)",
-          "a: it was back, but it restarted",
-        ]
-        expect summary(CommandResult { stdout: process.stdout() })
-          == standing + not_started("b c d e f")
-        for request in ["POST /drain", "POST /undrain"] {
-          expect since.outgoing_calls(request).count(call => call.contains(`"b"`)) == 3
-        }
-
-        expect_all_done(1)
+    Peers.slow_drain("b", 1m)
+    for command in ["start", "resume"][..each(1, 2)] {
+      since = checkpoint()
+      process = start_command("{command} services.json campaign")
+      for count in 1..=3 {
+        await_line(process, "b: drain accepted", count)
+        crash("a")
       }
 
-      run = resume_campaign()
-      expect run.exit_code == 0 and summary(run) == ["rebooted and back: 6 of 6"]
-      expect_all_done(6)
-    },
-  )
+      expect process.wait_for_exit(1m) == 1 and process.stdout().count(gives_up) == 1
+      standing: List<Text> = [
+        "rebooted and back: 0 of 6",
+        "halted: 1 failed, 0 allowed (a)",
+        "a: it was back, but it restarted",
+      ]
+      expect summary(CommandResult { stdout: process.stdout() })
+        == standing + not_started("b c d e f")
+      for request in ["POST /drain", "POST /undrain"] {
+        expect since.outgoing_calls(request).count(call => call.contains(`"b"`)) == 3
+      }
+
+      expect_all_done(1)
+    }
+
+    run = resume_campaign()
+    expect run.exit_code == 0 and summary(run) == ["rebooted and back: 6 of 6"]
+    expect_all_done(6)
+  })
 }
 
 test "a run that has given up doesn't wait for a soak, even of a machine that never failed before" {
-  with_these("a:db b:db c:db", [("db", 1)], () => {
+  with_fleet("a:db b:db c:db", [("db", 1)], () => {
     change_policy(rules => rules = Policy { ..rules, max_failures: 0, soak_seconds: each(0, 2) })
     Peers.set_fault("c", :never_drains)
     process = start_command("start services.json campaign")
@@ -1100,7 +1097,7 @@ test "a run that has given up doesn't wait for a soak, even of a machine that ne
 }
 
 test "a run that has given up passes no failed machine, even if the last canary lifts its halt" {
-  with_these("a:db b:db c:db", [("db", 1)], () => {
+  with_fleet("a:db b:db c:db", [("db", 1)], () => {
     change_policy(rules => rules.canaries = 2)
     Peers.set_fault("b", :never_recovers)
     process = start_until_a_is_back()
@@ -1116,8 +1113,8 @@ test "a run that has given up passes no failed machine, even if the last canary 
   })
 }
 
-test "a halt leaves today's lines for machines that are blocked or set aside, which haven't failed" {
-  with_these("a:db b:db c:db d:db e:web", [("db", 0), ("web", 1)], () => {
+test "a machine that's blocked or set aside keeps its own line during a halt, and hasn't failed" {
+  with_fleet("a:db b:db c:db d:db e:web", [("db", 0), ("web", 1)], () => {
     change_policy(rules => rules = Policy { ..rules, max_wave: 1, max_failures: 0 })
     Peers.handle(:drain, "a", [ignores(409)])
     Peers.set_fault("c", :never_boots)
@@ -1133,70 +1130,63 @@ test "a halt leaves today's lines for machines that are blocked or set aside, wh
 }
 
 test "a canary that never boots halts the campaign, until it's back" {
-  with_six(
-    rules => rules = Policy { ..rules, canaries: 1, max_wave: 2 },
-    () => {
-      expect run_command("plan services.json")
-        == CommandResult { stdout: "wave 1: a\nwave 2: b c\nwave 3: d e\nwave 4: f\n" }
+  with_fleet(six_web, [("web", 1)], () => {
+    change_policy(rules => rules = Policy { ..rules, canaries: 1, max_wave: 2 })
+    expect run_command("plan services.json")
+      == CommandResult { stdout: "wave 1: a\nwave 2: b c\nwave 3: d e\nwave 4: f\n" }
 
-      Peers.set_fault("a", :never_boots)
-      since = checkpoint()
-      standing: List<Text> = [
-        "rebooted and back: 0 of 6",
-        "halted: 1 failed, 0 allowed (a)",
-        "a: its reboot was accepted, and it's down",
-      ]
-      for run in [start_campaign(), status_of_campaign(), resume_campaign()] {
-        expect run.exit_code == 1 and summary(run) == standing + not_started("b c d e f")
-      }
+    Peers.set_fault("a", :never_boots)
+    since = checkpoint()
+    standing: List<Text> = [
+      "rebooted and back: 0 of 6",
+      "halted: 1 failed, 0 allowed (a)",
+      "a: its reboot was accepted, and it's down",
+    ]
+    for run in [start_campaign(), status_of_campaign(), resume_campaign()] {
+      expect run.exit_code == 1 and summary(run) == standing + not_started("b c d e f")
+    }
 
-      expect since.outgoing_calls("POST").size == 2 and Peers.rebooted == ["a"]
+    expect since.outgoing_calls("POST").size == 2 and Peers.rebooted == ["a"]
 
-      Peers.set_fault("a", none)
-      run = resume_campaign()
-      expect run.exit_code == 0 and summary(run) == ["rebooted and back: 6 of 6"]
-      expect wave_lines(run) == ["wave 1: b c", "wave 2: d e", "wave 3: f"]
-      expect_all_done(6)
-    },
-  )
+    Peers.set_fault("a", none)
+    run = resume_campaign()
+    expect run.exit_code == 0 and summary(run) == ["rebooted and back: 6 of 6"]
+    expect wave_lines(run) == ["wave 1: b c", "wave 2: d e", "wave 3: f"]
+    expect_all_done(6)
+  })
 }
 
 test "a canary that has passed once still counts after it fails" {
   (canaries, rebooted) = each((1, 6), (2, 1))
-  with_six(
-    rules => rules = Policy { ..rules, canaries, max_wave: 1, max_failures: 1 },
-    () => {
-      process = start_command("start services.json campaign")
-      expect becomes_true(1m, () => process.stdout().contains("wave 2: b"))
-      Peers.set_fault("a", :dead)
-      expect process.wait_for_exit(10m) == 1
-      expect process.stdout().contains("halted: 1 failed, 0 allowed (a)") == (canaries == 2)
-      expect_all_done(rebooted)
-    },
-  )
+  with_fleet(six_web, [("web", 1)], () => {
+    change_policy(rules => rules = Policy { ..rules, canaries, max_wave: 1, max_failures: 1 })
+    process = start_command("start services.json campaign")
+    expect becomes_true(1m, () => process.stdout().contains("wave 2: b"))
+    Peers.set_fault("a", :dead)
+    expect process.wait_for_exit(10m) == 1
+    expect process.stdout().contains("halted: 1 failed, 0 allowed (a)") == (canaries == 2)
+    expect_all_done(rebooted)
+  })
 }
 
 test "a wave that was begun without limits sheds machines when it's resumed with them" {
-  with_six(
-    _ => {},
-    () => {
-      process = start_command("start services.json campaign")
-      expect becomes_true(1m, () => process.stdout().contains("e: drain accepted"))
-      process.signal(:kill)
+  with_fleet(six_web, [("web", 1)], () => {
+    process = start_command("start services.json campaign")
+    expect becomes_true(1m, () => process.stdout().contains("e: drain accepted"))
+    process.signal(:kill)
 
-      (canaries, rebooted) = each((1, 1), (0, 2))
-      change_policy(rules => rules = Policy { ..rules, canaries, max_wave: 2, max_failures: 0 })
-      for name in "a b c d e f".words() { Peers.set_fault(name, :never_recovers) }
-      run = resume_campaign()
-      expect run.exit_code == 1
-        and run.stdout.contains("a: left the wave: the wave is over its limit")
-      expect_all_done(rebooted)
-    },
-  )
+    (canaries, rebooted) = each((1, 1), (0, 2))
+    change_policy(rules => rules = Policy { ..rules, canaries, max_wave: 2, max_failures: 0 })
+    for name in "a b c d e f".words() { Peers.set_fault(name, :never_recovers) }
+    run = resume_campaign()
+    expect run.exit_code == 1
+      and run.stdout.contains("a: left the wave: the wave is over its limit")
+    expect_all_done(rebooted)
+  })
 }
 
 test "a fleet that's smaller than its canaries is finished" {
-  with_these("a:db b:db", [("db", 0)], () => {
+  with_fleet("a:db b:db", [("db", 0)], () => {
     change_policy(rules => rules.canaries = each(3, Int.max_value()))
     expect start_campaign().exit_code == 0
   })
@@ -1209,16 +1199,6 @@ fn start_and_kill_at(line: Str, command: Str = "start") {
   await_line(process, line)
   process.signal(:kill)
   _ = process.wait_for_exit(1s)
-}
-
-fn with_pairs_killed_at(line: Str, story: fn()) {
-  with_six(
-    rules => rules.max_wave = 2,
-    () => {
-      start_and_kill_at(line)
-      story()
-    },
-  )
 }
 
 fn expect_release(exit_code: Int, ending: [Text]) {
@@ -1235,14 +1215,16 @@ test "release checks its arguments and the file before it needs the server" {
     ("services.json", "", "CAMPAIGN"),
   )
   services = `{"minimums": {"web": 1}` + setting + "}\n"
-  scenarios.run(main, autostart: false, files: [("services.json", services)], () => {
+  without_server(services, () => {
     run = run_command("release {arguments}")
     expect run.exit_code == 2 and run.stdout == "" and run.stderr.contains(message)
   })
 }
 
 test "release sends machines that were draining back to waiting" {
-  with_pairs_killed_at("b: drain accepted", () => {
+  with_fleet(six_web, [("web", 1)], () => {
+    change_policy(rules => rules.max_wave = 2)
+    start_and_kill_at("b: drain accepted")
     expected = """
       a: left the wave: the wave is called off
       a: undrain accepted
@@ -1269,7 +1251,9 @@ test "release sends machines that were draining back to waiting" {
 }
 
 test "release undrains machines that have rebooted, and leaves their soak to resume" {
-  with_pairs_killed_at("b: reboot accepted", () => {
+  with_fleet(six_web, [("web", 1)], () => {
+    change_policy(rules => rules.max_wave = 2)
+    start_and_kill_at("b: reboot accepted")
     wait(1m)
     since = checkpoint()
     expect_release(0, ["released: a b"])
@@ -1290,7 +1274,7 @@ test "release undrains machines that have rebooted, and leaves their soak to res
 }
 
 test "release neither undrains nor lists a machine that someone has rebooted and put back" {
-  with_these("a:web b:web c:web", [("web", 1)], () => {
+  with_fleet("a:web b:web c:web", [("web", 1)], () => {
     start_and_kill_at("b: drain accepted")
     Peers.reboot_by_hand("a")
     Peers.undrain_by_hand("a")
@@ -1314,7 +1298,9 @@ test "release neither undrains nor lists a machine that someone has rebooted and
 }
 
 test "release repeats an undrain until its time runs out, and another release can finish" {
-  with_pairs_killed_at("b: drain accepted", () => {
+  with_fleet(six_web, [("web", 1)], () => {
+    change_policy(rules => rules.max_wave = 2)
+    start_and_kill_at("b: drain accepted")
     Peers.handle(:undrain, "b", [ignores(403)])
     since = checkpoint()
     expect_release(1, ["released: a", "b: it wasn't rebooted, and has yet to be undrained"])
@@ -1327,7 +1313,7 @@ test "release repeats an undrain until its time runs out, and another release ca
 }
 
 test "release leaves drained a machine whose reboot may still happen, and takes it once it has" {
-  with_these("a:db b:db", [("db", 0)], () => {
+  with_fleet("a:db b:db", [("db", 0)], () => {
     change_policy(rules => rules.server_checks_boot = each(false, true))
     (status, line) = each(
       (202, "a: its reboot was accepted, and its boot counter hasn't gone up"),
@@ -1350,7 +1336,7 @@ test "release leaves drained a machine whose reboot may still happen, and takes 
 }
 
 test "release undoes a drain that had yet to begin when the run was killed" {
-  with_these("a:db", [("db", 0)], () => {
+  with_fleet("a:db", [("db", 0)], () => {
     Peers.handle(:drain, "a", [acts(after: 4s)])
     start_and_kill_at("a: drain accepted")
     expect_release(0, ["released: a"])
@@ -1359,7 +1345,7 @@ test "release undoes a drain that had yet to begin when the run was killed" {
 }
 
 test "release leaves leadership, and someone else's drain, where they are" {
-  with_these("a:db* b:db", [("db", 1)], () => {
+  with_fleet("a:db* b:db", [("db", 1)], () => {
     Peers.handle(:handover, "b", [ignores(409)])
     start_and_kill_at("a: handover of db to b refused")
     if each(false, true) { Peers.drain_by_hand("a") }
@@ -1370,7 +1356,7 @@ test "release leaves leadership, and someone else's drain, where they are" {
 }
 
 test "release doesn't wait for a boot or for health, and works during a halt" {
-  with_these("a:db b:db", [("db", 0)], () => {
+  with_fleet("a:db b:db", [("db", 0)], () => {
     Peers.set_fault("a", :never_boots)
     Peers.set_fault("b", :never_recovers)
     change_policy(rules => rules.max_failures = 0)
@@ -1388,7 +1374,9 @@ test "release doesn't wait for a boot or for health, and works during a halt" {
 }
 
 test "the report settles whether an undrain released its machine, whatever the reply was" {
-  with_pairs_killed_at(each("b: drain accepted", "b: reboot accepted"), () => {
+  with_fleet(six_web, [("web", 1)], () => {
+    change_policy(rules => rules.max_wave = 2)
+    start_and_kill_at(each("b: drain accepted", "b: reboot accepted"))
     wait(1m)
     if each(false, true) {
       Peers.handle(:undrain, "a b", [acts(status: 502)])
@@ -1404,7 +1392,9 @@ test "the report settles whether an undrain released its machine, whatever the r
 }
 
 test "release outlives its terminal, and stops as a run does if the server is gone" {
-  with_pairs_killed_at("b: drain accepted", () => {
+  with_fleet(six_web, [("web", 1)], () => {
+    change_policy(rules => rules.max_wave = 2)
+    start_and_kill_at("b: drain accepted")
     process = start_command("release services.json campaign")
     wait(1s)
     process.close_output()
@@ -1420,7 +1410,7 @@ test "release outlives its terminal, and stops as a run does if the server is go
 }
 
 test "of a release and another command that begin at once, one is kept out" {
-  with_these("a:db", [("db", 0)], () => {
+  with_fleet("a:db", [("db", 0)], () => {
     start_and_kill_at("a: drain accepted")
     commands = ["release", each("release", "resume")]
     codes = simulate(
@@ -1433,7 +1423,7 @@ test "of a release and another command that begin at once, one is kept out" {
 
 test "whatever fails during a release, release or resume can carry on" {
   set_time_limit(120s)
-  with_these("a:db b:db", [("db", 0)], () => {
+  with_fleet("a:db b:db", [("db", 0)], () => {
     Peers.slow_drain("b", 4s)
     start_and_kill_at("a: reboot accepted")
     wait(1m)
@@ -1452,7 +1442,7 @@ data Night { run_for: ShortLifetime, kills_release_after: Tenths? }
 
 test "a campaign can be stopped for the night at any moment" (nights: [Night; 3], is_terse: Bool) {
   set_time_limit(120s)
-  with_fleet(() => {
+  with_fleet(db_and_web, [("db", 2), ("web", 1)], () => {
     change_policy(rules => rules.server_checks_boot = true)
     if is_terse { Peers.be_terse() }
     Peers.set_fault("b", :lingers)
@@ -1483,21 +1473,13 @@ test "a campaign can be stopped for the night at any moment" (nights: [Night; 3]
 
 // ## Requests that take effect late
 
-fn one_at_a_time(layout: Str, service: Text, story: fn()) {
-  with_these(layout, [(service, 1)], () => {
-    change_policy(rules => rules = Policy { ..rules, max_wave: 1, request_seconds: 8 })
-    story()
-  })
-}
-
-fn with_web_pair(story: fn()) { one_at_a_time("a:web b:web", "web", story) }
-
 fn expect_ending(run: CommandResult, exit_code: Int, ending: [Text]) {
   expect summary(run) == ending and run.exit_code == exit_code
 }
 
 test "a machine whose first drains did nothing is still drained when it reboots" {
-  with_web_pair(() => {
+  with_fleet("a:web b:web", [("web", 1)], () => {
+    change_policy(one_at_a_time)
     change_policy(rules => rules.drain_seconds = 10)
     Peers.handle(:drain, "a", List.filled(4, ignores(503)) + [acts(after: 1s)])
     for action in [Action.undrain, :reboot] { Peers.handle(action, "a", [acts(after: 5s)]) }
@@ -1506,7 +1488,8 @@ test "a machine whose first drains did nothing is still drained when it reboots"
 }
 
 test "a machine is still drained when it reboots, after a release that was killed" {
-  with_web_pair(() => {
+  with_fleet("a:web b:web", [("web", 1)], () => {
+    change_policy(one_at_a_time)
     Peers.handle(:drain, "a", [acts(after: 1s)])
     Peers.handle(:reboot, "a", [acts(after: 5s)])
     Peers.handle(:undrain, "a", [acts(status: 504), acts(after: 5s)])
@@ -1517,7 +1500,8 @@ test "a machine is still drained when it reboots, after a release that was kille
 }
 
 test "an undrain that works promptly doesn't delay the next drain" {
-  with_web_pair(() => {
+  with_fleet("a:web b:web", [("web", 1)], () => {
+    change_policy(one_at_a_time)
     Peers.handle(:undrain, "a", [acts(after: each(0s, 1s))])
     start_and_kill_at("a: drain accepted")
     expect_release(0, ["released: a"])
@@ -1527,7 +1511,8 @@ test "an undrain that works promptly doesn't delay the next drain" {
 }
 
 test "the undrain of a machine that was unlisted isn't settled by finding it in service" {
-  with_web_pair(() => {
+  with_fleet("a:web b:web", [("web", 1)], () => {
+    change_policy(one_at_a_time)
     Peers.be_terse()
     Peers.handle(:drain, "a", handlings([:lost], 1s))
     Peers.handle(:undrain, "a", [acts(after: 7s)])
@@ -1565,7 +1550,8 @@ test "no drain is requested while an undrain may still be acted on, whichever co
   is_helped: Bool,
   is_later: Bool,
 ) {
-  with_web_pair(() => {
+  with_fleet("a:web b:web", [("web", 1)], () => {
+    change_policy(one_at_a_time)
     Peers.handle(:drain, "a", handlings([drain], 1s))
     Peers.handle(:undrain, "a", handlings(undrains, 7s))
     Peers.handle(:reboot, "a", [ignores(409), acts(after: 7s)])
@@ -1584,7 +1570,8 @@ test "no drain is requested while an undrain may still be acted on, whichever co
 // ## Whose drain it is
 
 test "someone else's drain is left in place after an undrain that worked, but went unanswered" {
-  with_web_pair(() => {
+  with_fleet("a:web b:web", [("web", 1)], () => {
+    change_policy(one_at_a_time)
     Peers.handle(:undrain, "a b", [acts(status: 504)])
     since = checkpoint()
     process = start_command("start services.json campaign")
@@ -1597,7 +1584,8 @@ test "someone else's drain is left in place after an undrain that worked, but we
 }
 
 test "release leaves someone else's drain on a machine that was undrained by hand" {
-  with_web_pair(() => {
+  with_fleet("a:web b:web", [("web", 1)], () => {
+    change_policy(one_at_a_time)
     start_and_kill_at("a: reboot accepted")
     wait(1m)
     Peers.undrain_by_hand("a")
@@ -1611,7 +1599,8 @@ test "release leaves someone else's drain on a machine that was undrained by han
 }
 
 test "release undoes an unanswered drain that takes effect after it has begun" {
-  with_web_pair(() => {
+  with_fleet("a:web b:web", [("web", 1)], () => {
+    change_policy(one_at_a_time)
     Peers.handle(:drain, "a", [acts(after: 4s, status: 504)])
     start_and_kill_at("a: drain unanswered")
     expect_release(0, ["a: undrain accepted", "released: a"])
@@ -1620,7 +1609,8 @@ test "release undoes an unanswered drain that takes effect after it has begun" {
 }
 
 test "someone else's drain is left in place if ours was lost, and its repeat was refused" {
-  with_web_pair(() => {
+  with_fleet("a:web b:web", [("web", 1)], () => {
+    change_policy(one_at_a_time)
     Peers.handle(:drain, "a", [ignores(503), ignores(409)])
     process = start_command("start services.json campaign")
     await_line(process, "a: drain refused")
@@ -1638,7 +1628,8 @@ test "once a report has shown a machine's drain to be over, no command undoes a 
   is_killed: Bool,
 ) {
   stop = each(Stop.all)
-  with_web_pair(() => {
+  with_fleet("a:web b:web", [("web", 1)], () => {
+    change_policy(one_at_a_time)
     Peers.handle(:undrain, "a", handlings([:lost], 0s))
     if stop == :draining { Peers.slow_drain("a", 1m) }
     if stop == :backing_out { Peers.handle(:reboot, "a", [ignores(403)]) }
@@ -1667,10 +1658,9 @@ test "once a report has shown a machine's drain to be over, no command undoes a 
 
 // ## Leaders
 
-fn with_b_leading(story: fn()) { one_at_a_time("a:db b:db*", "db", story) }
-
 test "a leader that wins its own election is asked again, and only then drained" {
-  with_b_leading(() => {
+  with_fleet("a:db b:db*", [("db", 1)], () => {
+    change_policy(one_at_a_time)
     Peers.slow_elections(3s)
     Peers.handle(:handover, "a", [ignores(202), acts(after: 3s)])
     process = start_command("start services.json campaign")
@@ -1684,7 +1674,8 @@ test "a leader that wins its own election is asked again, and only then drained"
 }
 
 test "a leader is never drained if its election never ends" {
-  with_b_leading(() => {
+  with_fleet("a:db b:db*", [("db", 1)], () => {
+    change_policy(one_at_a_time)
     Peers.slow_elections(1h)
     run = start_campaign()
     expect_ending(run, 1, [
@@ -1705,7 +1696,8 @@ test "no leader is rebooted, whenever reports stop naming it" (
   hidden_from: Few,
   hidden_for: ShortLifetime,
 ) {
-  with_b_leading(() => {
+  with_fleet("a:db b:db*", [("db", 1)], () => {
+    change_policy(one_at_a_time)
     Peers.slow_elections(1s * election)
     Peers.handle(:handover, "a", handlings(handovers, 0s))
     process = start_command("start services.json campaign")
@@ -1718,7 +1710,7 @@ test "no leader is rebooted, whenever reports stop naming it" (
 
 test "a leader waits for a member whose drains do nothing, and hands over when it leaves the wave" {
   (leader, other) = each(("a", "b"), ("b", "a"))
-  with_these("{leader}:db* {other}:db", [("db", 0)], () => {
+  with_fleet("{leader}:db* {other}:db", [("db", 0)], () => {
     change_policy(rules => rules = Policy { ..rules, request_seconds: 8, drain_seconds: 30 })
     Peers.handle(:drain, other, [ignores(each(503, 502, 429))])
     run = start_campaign()
@@ -1734,7 +1726,7 @@ test "a leader waits for a member whose drains do nothing, and hands over when i
 }
 
 test "a leader whose reboot was lost stays drained, once another member could take over" {
-  with_these("a:db* b:db", [("db", 0)], () => {
+  with_fleet("a:db* b:db", [("db", 0)], () => {
     change_policy(rules => rules.server_checks_boot = true)
     Peers.handle(:reboot, "a", [ignores(504), acts()])
     since = checkpoint()
@@ -1758,7 +1750,7 @@ test "a leader's wait for its wave leaves it all of its time and tries" (
   handovers: [Bool; 2],
   other_drains: [Bool; 4],
 ) {
-  with_these("a:db* b:db", [("db", 0)], () => {
+  with_fleet("a:db* b:db", [("db", 0)], () => {
     Peers.handle(:drain, "a", after_misses(own_drains))
     Peers.handle(:handover, "b", after_misses(handovers))
     Peers.handle(:drain, "b", after_misses(other_drains))
@@ -1813,7 +1805,7 @@ test "any small fleet is rebooted safely, and every machine that's left is expla
     entries.push(if services.is_empty() { "m{i}" } else { "m{i}:{services.join(",")}" })
   }
 
-  with_these(entries.join(" "), [("db", db), ("web", web)], () => {
+  with_fleet(entries.join(" "), [("db", db), ("web", web)], () => {
     change_policy(rules => rules.server_checks_boot = checks_boot)
     if is_terse { Peers.be_terse() }
     for i, host in hosts {
@@ -1844,7 +1836,7 @@ type Limit = Int where 1 <= it <= 3
 type ShortLifetime = Int where 1 <= it <= 40
 data Limits { max_wave: Limit?, canaries: Few, max_failures: Few? }
 
-// How far the ticket lets an update get, in a fleet whose minimums are no obstacle.
+// How far the limits let an update get, in a fleet whose minimums are no obstacle.
 data Spread { passed: Int = 0, failed: List<Text> = [], allowed: Int? = none }
 
 fn spread_of(outcomes: [Outcome], limits: Limits) -> Spread {
@@ -1872,7 +1864,7 @@ test "a bad update gets just as far as the limits allow, however the command is 
   kills: [ShortLifetime?; 2],
 ) {
   set_time_limit(120s)
-  with_these("m0:web m1:web m2:web m3:web m4:web", [("web", 0)], () => {
+  with_fleet("m0:web m1:web m2:web m3:web m4:web", [("web", 0)], () => {
     change_policy(rules => {
       rules.max_wave = limits.max_wave.map(most => most)
       rules.canaries = limits.canaries
@@ -1921,7 +1913,7 @@ fn run_until_killed(lifetime: Duration) {
 
 test "whatever fails, a canary that dies in its soak keeps every other machine untouched" {
   set_time_limit(120s)
-  with_these("a:db b:db", [("db", 0)], () => {
+  with_fleet("a:db b:db", [("db", 0)], () => {
     change_policy(rules => rules = Policy {
       ..rules,
       canaries: 1,
@@ -1938,7 +1930,7 @@ test "whatever fails, a canary that dies in its soak keeps every other machine u
 
 test "whatever fails, each machine is rebooted once and no minimum is broken" {
   set_time_limit(120s)
-  with_these("a:db* b:db", [("db", 1)], () => {
+  with_fleet("a:db* b:db", [("db", 1)], () => {
     change_policy(rules => rules.server_checks_boot = true)
     _ = simulate(() => start_campaign())
     expect finish_campaign().exit_code == 0
@@ -1948,7 +1940,7 @@ test "whatever fails, each machine is rebooted once and no minimum is broken" {
 
 test "whatever fails, a server that ignores `boot` never gets a second request for a machine" {
   set_time_limit(120s)
-  with_these("a:db", [("db", 0)], () => {
+  with_fleet("a:db", [("db", 0)], () => {
     change_policy(rules => rules.boot_seconds = 10)  // Each second of waiting adds faults to try.
     Peers.handle(:reboot, "a", [ignores(504), acts()])
     _ = simulate(() => start_campaign())
@@ -1964,7 +1956,7 @@ test "whatever fails, a server that ignores `boot` never gets a second request f
 
 test "a campaign gets through a flaky server and repeated kills" (kills: [Lifetime; 3]) {
   set_time_limit(120s)
-  with_these("a:db*,web b:db c:db,web*", [("db", 2), ("web", 1)], () => {
+  with_fleet("a:db*,web b:db c:db,web*", [("db", 2), ("web", 1)], () => {
     change_policy(rules => rules.server_checks_boot = true)
     set_peer("manager", :flaky(30))
     for seconds in kills { run_until_killed(1s * seconds) }
@@ -1978,7 +1970,7 @@ test "a campaign gets through a flaky server and repeated kills" (kills: [Lifeti
 type Lifetime = Int where 1 <= it <= 90
 
 test "a reboot that happens after an error reply is waited for, and not asked for again" {
-  with_fleet(() => {
+  with_fleet(db_and_web, [("db", 2), ("web", 1)], () => {
     change_policy(rules => rules.server_checks_boot = each(false, true))
     Peers.handle(:reboot, "a b c d e", [acts(after: 4s, status: 500)])
     since = checkpoint()
@@ -1992,7 +1984,7 @@ test "a reboot that happens after an error reply is waited for, and not asked fo
 test "a reboot that has begun isn't asked for again, whatever doubtful reply it got" {
   status = each(302, 408, 499, 500, 502, 503, 504, 507)
   headers: List<(Text, Text)> = if each(false, true) { [("retry-after", "1")] } else { [] }
-  with_these("a:db b:db", [("db", 1)], () => {
+  with_fleet("a:db b:db", [("db", 1)], () => {
     change_policy(rules => rules.server_checks_boot = each(false, true))
     Peers.set_fault("a", :lingers)
     Peers.handle(:reboot, "a b", [Handling { ..acts(), reply: FakeResponse { status, headers } }])
@@ -2005,7 +1997,7 @@ test "a reboot that has begun isn't asked for again, whatever doubtful reply it 
 }
 
 test "a reboot that the server holds isn't asked for again, and is picked up when it happens" {
-  with_these("a:db b:db c:db", [("db", 2)], () => {
+  with_fleet("a:db b:db c:db", [("db", 2)], () => {
     Peers.handle(:reboot, "a", [ignores(504), acts()])
     for run in [start_campaign(), resume_campaign()] {
       expect run.exit_code == 1
@@ -2027,7 +2019,7 @@ test "a reboot that the server holds isn't asked for again, and is picked up whe
 }
 
 test "a slow report doesn't settle a request that was still on its way when it was made" {
-  with_these("a:db b:db", [("db", 1)], () => {
+  with_fleet("a:db b:db", [("db", 1)], () => {
     Peers.handle(:drain, "a b", [acts(after: 4s, status: 500)])
     process = start_command("start services.json campaign")
     since = checkpoint()
@@ -2039,7 +2031,7 @@ test "a slow report doesn't settle a request that was still on its way when it w
 }
 
 test "a reboot that's never answered keeps its machine counted as down" {
-  with_these("a:db b:db", [("db", 1)], () => {
+  with_fleet("a:db b:db", [("db", 1)], () => {
     change_policy(rules => rules.server_checks_boot = true)
     stall = Handling { reply: FakeResponse { delay_ms: 1h.ms() }, acts_after: none }
     Peers.handle(:reboot, "a b", [stall])
@@ -2060,7 +2052,7 @@ test "a reboot that's never answered keeps its machine counted as down" {
 }
 
 test "a lost reboot that can't be repeated says which service is in the way" {
-  with_these("a:db b:db c:db", [("db", 2)], () => {
+  with_fleet("a:db b:db c:db", [("db", 2)], () => {
     change_policy(rules => rules.server_checks_boot = true)
     Peers.handle(:reboot, "a", [ignores(no_response), acts()])
     process = start_command("start services.json campaign")
@@ -2074,7 +2066,7 @@ test "a lost reboot that can't be repeated says which service is in the way" {
 }
 
 test "each repeat of a reboot waits out the time for a request and a boot, even after a kill" {
-  with_these("a:db", [("db", 0)], () => {
+  with_fleet("a:db", [("db", 0)], () => {
     change_policy(rules => rules.server_checks_boot = true)
     Peers.handle(:reboot, "a", [ignores(no_response), ignores(no_response), acts()])
     var process = start_command("start services.json campaign")
@@ -2093,7 +2085,7 @@ test "each repeat of a reboot waits out the time for a request and a boot, even 
 }
 
 test "a reboot request that certainly did nothing is sent again" {
-  with_these("a:db", [("db", 0)], () => {
+  with_fleet("a:db", [("db", 0)], () => {
     Peers.handle(:reboot, "a", [ignores(each(409, 429)), acts()])
     since = checkpoint()
     expect start_campaign().exit_code == 0 and since.outgoing_calls("POST /reboot").size == 2
@@ -2102,7 +2094,7 @@ test "a reboot request that certainly did nothing is sent again" {
 }
 
 test "a reboot that was accepted and never happens isn't asked for again" {
-  with_these("a:db", [("db", 0)], () => {
+  with_fleet("a:db", [("db", 0)], () => {
     Peers.handle(:reboot, "a", [ignores(202)])
     since = checkpoint()
     for run in [start_campaign(), resume_campaign()] {
@@ -2118,7 +2110,7 @@ test "a reboot that was accepted and never happens isn't asked for again" {
 }
 
 test "a server that's always too busy for a request doesn't keep the command for ever" {
-  with_these("a:db* b:db", [("db", 1)], () => {
+  with_fleet("a:db* b:db", [("db", 1)], () => {
     Peers.handle(each(:drain, :reboot), "a b", [ignores(429)])
     expect start_campaign().exit_code == 1
     expect_all_done(0)
@@ -2126,7 +2118,7 @@ test "a server that's always too busy for a request doesn't keep the command for
 }
 
 test "a machine that can't be undrained isn't back, until someone does it by hand" {
-  with_these("a:db b:db", [("db", 1)], () => {
+  with_fleet("a:db b:db", [("db", 1)], () => {
     Peers.handle(:undrain, "a b", [ignores(403)])
     expect summary(start_campaign())[1] == "a: it has rebooted, but it's still drained"
     expect Peers.rebooted == ["a"]
@@ -2137,7 +2129,7 @@ test "a machine that can't be undrained isn't back, until someone does it by han
 }
 
 test "a machine is back if its undrain worked, though no reply said so" {
-  with_these("a:db b:db", [("db", 1)], () => {
+  with_fleet("a:db b:db", [("db", 1)], () => {
     Peers.handle(:undrain, "a b", [acts(after: 4s, status: 500)])
     run = start_campaign()
     expect summary(run) == ["rebooted and back: 2 of 2"] and run.exit_code == 0
@@ -2156,7 +2148,7 @@ test "the replies that are lost make no difference to how a campaign ends" (
   replies: [Garbled?; 4],
   is_refused: Bool,
 ) {
-  with_these("a:db* b:db", [("db", 1)], () => {
+  with_fleet("a:db* b:db", [("db", 1)], () => {
     for i, action in Action.all {
       if replies[i] is some(reply) { Peers.handle(action, "a b", [acts(status: reply.status)]) }
     }
@@ -2174,7 +2166,7 @@ test "the replies that are lost make no difference to how a campaign ends" (
 
 test "a short outage is waited out, and a long one stops the run" {
   (outage, exit_code) = each((20s, 0), (1m, 3))
-  with_fleet(() => {
+  with_fleet(db_and_web, [("db", 2), ("web", 1)], () => {
     process = start_command("start services.json campaign")
     wait(5s)
     set_peer("manager", :down)
@@ -2186,7 +2178,7 @@ test "a short outage is waited out, and a long one stops the run" {
 }
 
 test "the log says that a run has given up on the server" {
-  with_fleet(() => {
+  with_fleet(db_and_web, [("db", 2), ("web", 1)], () => {
     process = start_command("start services.json campaign")
     wait(5s)
     process.close_output()
@@ -2198,7 +2190,7 @@ test "the log says that a run has given up on the server" {
 }
 
 test "a report that has gone stale during a slow save allows no reboot" {
-  with_these("a:db b:db", [("db", 1)], () => {
+  with_fleet("a:db b:db", [("db", 1)], () => {
     process = start_command("start services.json campaign")
     wait(1s)
     set_disk_fault(:slow(20s))
@@ -2212,7 +2204,7 @@ test "a report that has gone stale during a slow save allows no reboot" {
 }
 
 test "a report that has gone stale during a slow save allows no drain" {
-  with_these("a:db b:db", [("db", 1)], () => {
+  with_fleet("a:db b:db", [("db", 1)], () => {
     set_disk_fault(:slow(20s))
     process = start_command("start services.json campaign")
     expect becomes_true(1h, () => process.stdout().contains("wave 1: a"))
@@ -2226,7 +2218,7 @@ test "a report that has gone stale during a slow save allows no drain" {
 }
 
 test "the token goes to the server, and isn't printed" {
-  with_fleet(() => {
+  with_fleet(db_and_web, [("db", 2), ("web", 1)], () => {
     since = checkpoint()
     run = run_command("MANAGER_TOKEN=placeholder start services.json campaign")
     expect run.exit_code == 0 and not run.stdout.contains("placeholder")
@@ -2236,7 +2228,7 @@ test "the token goes to the server, and isn't printed" {
 }
 
 test "the token isn't sent unencrypted to another machine" {
-  with_fleet(() => {
+  with_fleet(db_and_web, [("db", 2), ("web", 1)], () => {
     run = run_command("MANAGER_URL=http://manager.example MANAGER_TOKEN=x plan services.json")
     message =
       "rollboot: MANAGER_TOKEN must be a bare token, and needs an https or local MANAGER_URL\n"
