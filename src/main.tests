@@ -52,10 +52,59 @@ fn one_at_a_time(edit rules: Policy) {
   rules.request_seconds = 8
 }
 
-fn start_campaign() -> CommandResult { run_command("start services.json campaign") }
-fn resume_campaign() -> CommandResult { run_command("resume services.json campaign") }
-fn release_campaign() -> CommandResult { run_command("release services.json campaign") }
-fn status_of_campaign() -> CommandResult { run_command("status services.json campaign") }
+// ## Running commands
+
+fn arguments_of(command: Str) -> Text {
+  if command == "plan" { "plan services.json" } else { "{command} services.json campaign" }
+}
+
+// Runs a command, such as "status", to its end.
+fn rollboot(command: Str) -> CommandResult { run_command(arguments_of(command)) }
+
+// Begins a command, and leaves it running.
+fn launch(command: Str) -> HostProcess { start_command(arguments_of(command)) }
+
+// The command that an administrator would use, when the last one may have saved nothing.
+fn start_or_resume() -> Str {
+  if read_file("campaign/campaign.json") is none { "start" } else { "resume" }
+}
+
+// Waits until the process has printed this text `count` times.
+fn await_line(process: HostProcess, line: Str, count: Int = 1, limit: Duration = 1m) {
+  expect becomes_true(limit, () => process.stdout().count(line) == count)
+}
+
+fn finish(process: HostProcess, limit: Duration = 10m) -> CommandResult {
+  exit_code = process.wait_for_exit(limit) else panic("it's still running")
+  CommandResult { exit_code, stdout: process.stdout(), stderr: process.stderr() }
+}
+
+fn drop_terminal(process: HostProcess) {
+  process.close_output()
+  process.signal(:hup)
+}
+
+fn kill(process: HostProcess) {
+  process.signal(:kill)
+  _ = finish(process, 1s)
+}
+
+// Runs a command until it prints this text.
+fn kill_at(command: Str, line: Str) {
+  process = launch(command)
+  await_line(process, line)
+  kill(process)
+}
+
+fn kill_after(command: Str, lifetime: Duration) {
+  process = launch(command)
+  wait(lifetime)
+  kill(process)
+}
+
+// ## Checking what came of them
+
+fn read_log() -> Text { read_file("campaign/log") else panic("there's no log") }
 
 fn expect_all_done(count: Int) {
   expect Peers.rebooted.size == count and Peers.out_of_service().is_empty()
@@ -65,8 +114,7 @@ fn expect_all_done(count: Int) {
 
 test "plan shows the waves" {
   with_fleet(db_and_web, [("db", 2), ("web", 1)], () => {
-    expect run_command("plan services.json")
-      == CommandResult { stdout: "wave 1: b d\nwave 2: c e\nwave 3: a\n" }
+    expect rollboot("plan") == CommandResult { stdout: "wave 1: b d\nwave 2: c e\nwave 3: a\n" }
   })
 }
 
@@ -80,7 +128,7 @@ test "plan says which service blocks a machine" {
       e: blocked: web needs 2 members and would have 1
 
       """
-    expect run_command("plan services.json") == CommandResult { exit_code: 1, stdout: expected }
+    expect rollboot("plan") == CommandResult { exit_code: 1, stdout: expected }
   })
 }
 
@@ -180,7 +228,7 @@ test "a campaign of either saved version opens, unless it has an unknown stage" 
 test "plan fails if the server gives no report" {
   with_fleet(db_and_web, [("db", 2), ("web", 1)], () => {
     set_peer("manager", :status(401))
-    expect run_command("plan services.json") == CommandResult {
+    expect rollboot("plan") == CommandResult {
       exit_code: 3,
       stderr: "rollboot: no report from the management server: the peer refused it: 401\n",
     }
@@ -191,7 +239,7 @@ test "plan fails if the server gives no report" {
 
 test "a campaign reboots every machine, in the waves that were planned" {
   with_fleet(db_and_web, [("db", 2), ("web", 1)], () => {
-    expect start_campaign().exit_code == 0
+    expect rollboot("start").exit_code == 0
     expect Peers.rebooted == ["b", "d", "c", "e", "a"] and Peers.out_of_service().is_empty()
   })
 }
@@ -215,7 +263,7 @@ test "a campaign tells each step, and a leader hands over first" {
       rebooted and back: 2 of 2
 
       """
-    expect start_campaign() == CommandResult { stdout: expected }
+    expect rollboot("start") == CommandResult { stdout: expected }
   })
 }
 
@@ -223,25 +271,25 @@ const no_machines = "rollboot: the management server lists no machines\n"
 
 test "an empty first report is refused, and doesn't use up the folder" {
   with_fleet("", [("db", 2)], () => {
-    for run in [run_command("plan services.json"), start_campaign()] {
+    for run in [rollboot("plan"), rollboot("start")] {
       expect run == CommandResult { exit_code: 2, stderr: no_machines }
     }
 
     expect read_file("campaign/campaign.json") is none
 
     Peers.set_up("a:db b:db c:db", [("db", 2)])
-    run = start_campaign()
+    run = rollboot("start")
     expect run.exit_code == 0 and summary(run) == ["rebooted and back: 3 of 3"]
   })
 }
 
 test "an empty report during a campaign only blocks its machines" {
   with_fleet("a:db", [("db", 1)], () => {
-    expect start_campaign().exit_code == 1
+    expect rollboot("start").exit_code == 1
     Peers.be_terse()
     Peers.set_fault("a", :dead)
     expected = "rebooted and back: 0 of 1\na: blocked: the management server no longer lists it\n"
-    for run in [run_command("status services.json campaign"), resume_campaign()] {
+    for run in [rollboot("status"), rollboot("resume")] {
       expect run == CommandResult { exit_code: 1, stdout: expected }
     }
   })
@@ -249,8 +297,8 @@ test "an empty report during a campaign only blocks its machines" {
 
 test "a campaign can't be started twice" {
   with_fleet(db_and_web, [("db", 2), ("web", 1)], () => {
-    expect start_campaign().exit_code == 0
-    expect start_campaign() == CommandResult {
+    expect rollboot("start").exit_code == 0
+    expect rollboot("start") == CommandResult {
       exit_code: 2,
       stderr: "rollboot: that folder already has a campaign: use `rollboot resume`\n",
     }
@@ -259,23 +307,22 @@ test "a campaign can't be started twice" {
 
 test "a campaign goes on when its terminal drops, and its log has the rest" {
   with_fleet(db_and_web, [("db", 2), ("web", 1)], () => {
-    process = start_command("start services.json campaign")
+    process = launch("start")
     wait(5s)
-    process.close_output()
-    process.signal(:hup)
-    expect process.wait_for_exit(10m) == 0
+    drop_terminal(process)
+    expect finish(process).exit_code == 0
     expect_all_done(5)
-    expect read_file("campaign/log") is some(log) and log.ends_with(" rebooted and back: 5 of 5\n")
+    expect read_log().ends_with(" rebooted and back: 5 of 5\n")
   })
 }
 
 test "a campaign goes on when its terminal drops before the first report has come" {
   with_fleet("a:db b:db", [("db", 1)], () => {
     Peers.delay_reports(2s)
-    process = start_command("start services.json campaign")
+    process = launch("start")
     wait(1s)
     process.signal(:hup)
-    expect process.wait_for_exit(10m) == 0
+    expect finish(process).exit_code == 0
   })
 }
 
@@ -288,37 +335,36 @@ test "neither start nor resume is ended by a hangup, whenever it comes" (
   with_fleet("a:db", [("db", 0)], () => {
     if is_resumed {
       Peers.set_fault("a", :dead)
-      expect start_campaign().exit_code == 1
+      expect rollboot("start").exit_code == 1
       Peers.set_fault("a", none)
     }
 
     Peers.delay_reports(2s)
     command = if is_resumed { "resume" } else { "start" }
-    process = start_command("{command} services.json campaign")
+    process = launch(command)
     wait(100ms * tenths)
-    process.close_output()
-    process.signal(:hup)
-    expect process.wait_for_exit(10m) == 0
+    drop_terminal(process)
+    expect finish(process).exit_code == 0
     expect_all_done(1)
   })
 }
 
 test "a campaign that's stopped at any stage can be resumed" {
   with_fleet(db_and_web, [("db", 2), ("web", 1)], () => {
-    process = start_command("start services.json campaign")
+    process = launch("start")
     wait(each(1s, 3s, 6s, 11s, 15s, 29s, 40s))
     process.signal(each(:kill, :int))
     expect process.wait_for_exit(1s) is some(code) and code != 0
 
-    expect resume_campaign().exit_code == 0
+    expect rollboot("resume").exit_code == 0
     expect_all_done(5)
-    expect resume_campaign() == CommandResult { stdout: "rebooted and back: 5 of 5\n" }
+    expect rollboot("resume") == CommandResult { stdout: "rebooted and back: 5 of 5\n" }
   })
 }
 
 test "status works beside a running campaign, and a second run is kept out" {
   with_fleet(db_and_web, [("db", 2), ("web", 1)], () => {
-    process = start_command("start services.json campaign")
+    process = launch("start")
     wait(7s)
     expected = """
       rebooted and back: 0 of 5
@@ -329,32 +375,29 @@ test "status works beside a running campaign, and a second run is kept out" {
       e: blocked: web needs 1 member and would have 0 (d is down)
 
       """
-    expect run_command("status services.json campaign")
-      == CommandResult { exit_code: 1, stdout: expected }
+    expect rollboot("status") == CommandResult { exit_code: 1, stdout: expected }
 
     busy = CommandResult { exit_code: 2, stderr: "rollboot: the campaign is already running\n" }
-    expect resume_campaign() == busy and start_campaign() == busy and release_campaign() == busy
-    expect process.wait_for_exit(10m) == 0
-    expect run_command("status services.json campaign")
-      == CommandResult { stdout: "rebooted and back: 5 of 5\n" }
+    expect rollboot("resume") == busy and rollboot("start") == busy and rollboot("release") == busy
+    expect finish(process).exit_code == 0
+    expect rollboot("status") == CommandResult { stdout: "rebooted and back: 5 of 5\n" }
   })
 }
 
 test "status goes by the latest report, and saves nothing" {
   with_fleet("a:db", [("db", 1)], () => {
-    expect start_campaign().exit_code == 1
+    expect rollboot("start").exit_code == 1
     saved = read_file("campaign/campaign.json")
     Peers.reboot_by_hand("a")
     wait(1m)
-    expect run_command("status services.json campaign")
-      == CommandResult { stdout: "rebooted and back: 1 of 1\n" }
+    expect rollboot("status") == CommandResult { stdout: "rebooted and back: 1 of 1\n" }
     expect read_file("campaign/campaign.json") == saved
   })
 }
 
 test "of two people who start at once, one runs the campaign" {
   with_fleet(db_and_web, [("db", 2), ("web", 1)], () => {
-    codes = simulate(only: [], () => tasks.map_index(2, _ => start_campaign().exit_code))
+    codes = simulate(only: [], () => tasks.map_index(2, _ => rollboot("start").exit_code))
     expect codes.sorted() == [0, 2]
     expect_all_done(5)
   })
@@ -362,15 +405,15 @@ test "of two people who start at once, one runs the campaign" {
 
 test "a missing or damaged campaign is never started over" {
   with_fleet(db_and_web, [("db", 2), ("web", 1)], () => {
-    expect resume_campaign().exit_code == 2 and release_campaign().exit_code == 2
+    expect rollboot("resume").exit_code == 2 and rollboot("release").exit_code == 2
 
     write_file("campaign/other", "")
-    expect resume_campaign().stderr
+    expect rollboot("resume").stderr
       == "rollboot: that folder has no campaign: use `rollboot start`\n"
 
     write_file("campaign/campaign.json", `{"machines": {"a": {"boot"`)
-    expect resume_campaign().stderr.starts_with("rollboot: can't read the campaign: ")
-    expect start_campaign().exit_code == 2 and Peers.rebooted.is_empty()
+    expect rollboot("resume").stderr.starts_with("rollboot: can't read the campaign: ")
+    expect rollboot("start").exit_code == 2 and Peers.rebooted.is_empty()
   })
 }
 
@@ -391,7 +434,7 @@ fn summary(run: CommandResult) -> List<Text> {
 test "later waves shrink when a machine doesn't come back" {
   with_fleet("a:web b:web c:web d:web", [("web", 2)], () => {
     Peers.set_fault("a", :never_boots)
-    run = start_campaign()
+    run = rollboot("start")
     expect run.exit_code == 1 and wave_lines(run) == ["wave 1: a b", "wave 2: c", "wave 3: d"]
     expect summary(run)
       == ["rebooted and back: 3 of 4", "a: its reboot was accepted, and it's down"]
@@ -401,7 +444,7 @@ test "later waves shrink when a machine doesn't come back" {
 test "an unhealthy machine isn't back, and blocks its service until it's mended" {
   with_fleet(db_and_web, [("db", 2), ("web", 1)], () => {
     Peers.set_fault("b", :never_recovers)
-    run = start_campaign()
+    run = rollboot("start")
     expect run.exit_code == 1
     expect summary(run) == [
       "rebooted and back: 2 of 5",
@@ -411,17 +454,17 @@ test "an unhealthy machine isn't back, and blocks its service until it's mended"
     ]
 
     Peers.set_fault("b", none)
-    expect resume_campaign().exit_code == 0
+    expect rollboot("resume").exit_code == 0
     expect_all_done(5)
   })
 }
 
 test "a machine is put back unrebooted if another member dies during its drain" {
   with_fleet("a:db b:db c:db", [("db", 2)], () => {
-    process = start_command("start services.json campaign")
+    process = launch("start")
     wait(1s)
     Peers.set_fault("c", :dead)
-    expect process.wait_for_exit(10m) == 1
+    expect finish(process).exit_code == 1
     expect process.stdout()
       .contains("a: left the wave: db needs 2 members and would have 1 (c is down)\n")
     expect_all_done(0)
@@ -432,10 +475,10 @@ test "a drain that's called off before it has begun is still undone" {
   with_fleet("a:db b:db c:db", [("db", 2)], () => {
     Peers.handle(:drain, "a b c", [acts(after: 4s)])
     since = checkpoint()
-    process = start_command("start services.json campaign")
+    process = launch("start")
     wait(1s)
     Peers.set_fault("c", :dead)
-    expect process.wait_for_exit(10m) == 1 and since.outgoing_calls("POST /drain").size == 1
+    expect finish(process).exit_code == 1 and since.outgoing_calls("POST /drain").size == 1
     expect_all_done(0)
   })
 }
@@ -457,7 +500,7 @@ test "a machine that won't cooperate is set aside, and the others go on" {
       }
     }
 
-    run = start_campaign()
+    run = rollboot("start")
     expect run.exit_code == 1
       and summary(run) == ["rebooted and back: 4 of 5", "b: set aside: {reason}"]
     expect_all_done(4)
@@ -467,11 +510,11 @@ test "a machine that won't cooperate is set aside, and the others go on" {
 test "a leader tries another successor, and isn't rebooted if none will take over" {
   with_fleet("a:db* b:db c:db", [("db", 2)], () => {
     Peers.handle(:handover, "b c", [ignores(409)])
-    expect summary(start_campaign())
+    expect summary(rollboot("start"))
       == ["rebooted and back: 2 of 3", "a: set aside: it didn't hand over db in time"]
 
     Peers.handle(:handover, "c", [acts()])
-    expect resume_campaign().exit_code == 0
+    expect rollboot("resume").exit_code == 0
     expect_all_done(3)
   })
 }
@@ -481,7 +524,7 @@ test "a leader isn't rebooted while a machine that's stuck in its wave could tak
     Peers.set_fault("m0", :never_recovers)
     Peers.handle(:handover, "m2", [ignores(409)])
     Peers.handle(:reboot, "m3 m4", [ignores(403)])
-    expect start_campaign().exit_code == 1
+    expect rollboot("start").exit_code == 1
     expect_all_done(3)
   })
 }
@@ -489,7 +532,7 @@ test "a leader isn't rebooted while a machine that's stuck in its wave could tak
 test "someone else's drain counts as down, and is left in place" {
   with_fleet("a:web b:web c:web", [("web", 1)], () => {
     Peers.drain_by_hand("a")
-    run = start_campaign()
+    run = rollboot("start")
     expect wave_lines(run) == ["wave 1: b", "wave 2: c"]
     expect summary(run) == ["rebooted and back: 2 of 3", "a: blocked: someone else has drained it"]
     expect Peers.out_of_service() == ["a"]
@@ -499,10 +542,10 @@ test "someone else's drain counts as down, and is left in place" {
 test "someone else's drain is left in place if it comes during a handover" {
   with_fleet("a:db* b:db", [("db", 1)], () => {
     Peers.handle(:handover, "b", [ignores(409)])
-    process = start_command("start services.json campaign")
-    expect becomes_true(1m, () => process.stdout().contains("a: handover of db to b refused"))
+    process = launch("start")
+    await_line(process, "a: handover of db to b refused")
     Peers.drain_by_hand("a")
-    expect process.wait_for_exit(10m) == 1
+    expect finish(process).exit_code == 1
     expect process.stdout().contains("a: left the wave: someone else has drained it\n")
     expect Peers.rebooted == ["b"] and Peers.out_of_service() == ["a"]
   })
@@ -511,11 +554,11 @@ test "someone else's drain is left in place if it comes during a handover" {
 test "someone else's drain is left in place if ours wasn't taken" {
   with_fleet("a:db b:db", [("db", 1)], () => {
     Peers.handle(:drain, "a b", [ignores(each(409, 429))])
-    process = start_command("start services.json campaign")
+    process = launch("start")
     wait(1s)
     Peers.drain_by_hand("a")
     Peers.handle(:drain, "a b", [acts()])
-    expect process.wait_for_exit(10m) == 1
+    expect finish(process).exit_code == 1
     expect Peers.rebooted.is_empty() and Peers.out_of_service() == ["a"]
   })
 }
@@ -524,10 +567,10 @@ test "someone else's drain is left in place after a reboot, whether it was their
   with_fleet("a:db", [("db", 0)], () => {
     is_theirs = each(false, true)
     if is_theirs { Peers.drain_by_hand("a") } else { Peers.set_fault("a", :never_recovers) }
-    expect start_campaign().exit_code == 1
+    expect rollboot("start").exit_code == 1
     if is_theirs { Peers.reboot_by_hand("a") } else { Peers.drain_by_hand("a") }
     wait(1m)
-    expect summary(resume_campaign())[1] == "a: it has rebooted, but it's still drained"
+    expect summary(rollboot("resume"))[1] == "a: it has rebooted, but it's still drained"
     expect Peers.out_of_service() == ["a"]
   })
 }
@@ -543,7 +586,7 @@ test "the boot counter settles a lost reply, and a lost request if the server ch
     change_policy(rules => rules.server_checks_boot = checks_boot)
     Peers.handle(:reboot, "b", [first, acts()])
     since = checkpoint()
-    expect start_campaign().exit_code == 0
+    expect rollboot("start").exit_code == 0
     expect since.outgoing_calls("POST /reboot").size == requests
     expect_all_done(5)
   })
@@ -555,7 +598,7 @@ test "a machine that the server stops listing counts as down, and isn't back" {
   with_fleet("a:db b:db c:db", [("db", 2)], () => {
     Peers.be_terse()
     Peers.set_fault("a", :never_boots)
-    run = start_campaign()
+    run = rollboot("start")
     expect run.exit_code == 1
       and summary(run) == [
         "rebooted and back: 0 of 3",
@@ -569,10 +612,10 @@ test "a machine that the server stops listing counts as down, and isn't back" {
 test "a machine that vanishes before its turn is left, and isn't forgotten" {
   with_fleet("a:db b:db c:db", [("db", 1)], () => {
     Peers.be_terse()
-    process = start_command("start services.json campaign")
+    process = launch("start")
     wait(5s)
     Peers.set_fault("c", :dead)
-    expect process.wait_for_exit(10m) == 1
+    expect finish(process).exit_code == 1
     expect process.stdout()
       .ends_with("back: 2 of 3\nc: blocked: the management server no longer lists it\n")
   })
@@ -582,7 +625,7 @@ test "a machine isn't back while a member is missing, whoever drained and reboot
   with_fleet("a:db b:db", [("db", 1)], () => {
     Peers.be_terse()
     Peers.set_fault("b", :never_recovers)
-    process = start_command("start services.json campaign")
+    process = launch("start")
     if each(false, true) {
       wait(5s)  // The campaign is busy with a.
       Peers.drain_by_hand("b")
@@ -592,7 +635,7 @@ test "a machine isn't back while a member is missing, whoever drained and reboot
       Peers.undrain_by_hand("b")
     }
 
-    expect process.wait_for_exit(10m) == 1
+    expect finish(process).exit_code == 1
     expect process.stdout().ends_with("back: 1 of 2\nb: it has rebooted, but db is missing\n")
   })
 }
@@ -601,11 +644,11 @@ test "a member that's slow to return after a drain that was called off is still 
   with_fleet("a:db", [("db", 0)], () => {
     Peers.be_terse()
     Peers.handle(:reboot, "a", [ignores(403)])
-    process = start_command("start services.json campaign")
-    expect becomes_true(1m, () => process.stdout().contains("a: left the wave"))
+    process = launch("start")
+    await_line(process, "a: left the wave")
     Peers.handle(:reboot, "a", [acts()])
     Peers.set_fault("a", :never_recovers)
-    expect process.wait_for_exit(10m) == 1
+    expect finish(process).exit_code == 1
     expect process.stdout().ends_with("back: 0 of 1\na: it has rebooted, but db is missing\n")
   })
 }
@@ -614,12 +657,12 @@ test "a member that's slow to return after someone else's drain is still waited 
   with_fleet("a:db b:db", [("db", 1)], () => {
     Peers.be_terse()
     Peers.set_fault("b", :never_recovers)
-    process = start_command("start services.json campaign")
+    process = launch("start")
     wait(5s)  // The campaign is busy with a.
     Peers.drain_by_hand("b")
-    expect becomes_true(1m, () => process.stdout().contains("a: is back"))
+    await_line(process, "a: is back")
     Peers.undrain_by_hand("b")
-    expect process.wait_for_exit(10m) == 1
+    expect finish(process).exit_code == 1
     expect process.stdout().ends_with("back: 1 of 2\nb: it has rebooted, but db is missing\n")
   })
 }
@@ -629,11 +672,11 @@ test "a member that drops out between runs is waited for, unless it's movable" {
   with_fleet("a:db b:db,log", [("db", 1), ("log", 0)], () => {
     if is_movable { change_policy(rules => rules.movable = ["log"]) }
     Peers.drain_by_hand("a")
-    expect start_campaign().exit_code == 1
+    expect rollboot("start").exit_code == 1
 
     Peers.remove_member("b", "log")
     Peers.undrain_by_hand("a")
-    run = resume_campaign()
+    run = rollboot("resume")
     if is_movable {
       expect run.exit_code == 0
     } else {
@@ -647,10 +690,10 @@ test "a member that drops out between runs is waited for, unless it's movable" {
 test "a member that drops out before its machine's turn keeps that machine from being back" {
   with_fleet("a:db,web b:db,web c:db,web d:db,web", [("db", 2), ("web", 3)], () => {
     change_policy(rules => rules.movable = ["web"])
-    process = start_command("start services.json campaign")
+    process = launch("start")
     expect becomes_true(1m, () => Peers.rebooted == ["a"])
     Peers.remove_member("d", "db")
-    expect process.wait_for_exit(10m) == 1
+    expect finish(process).exit_code == 1
     expect process.stdout().ends_with("back: 3 of 4\nd: it has rebooted, but db is missing\n")
     expect_all_done(4)
   })
@@ -661,7 +704,7 @@ test "a member that drops out before its machine's turn keeps that machine from 
 test "a member that its drain moves is waited for only until its service is called movable" {
   with_fleet("a:db,web b:db,web c:db", [("db", 2), ("web", 1)], () => {
     Peers.move_on_drain("a", "web", "c")
-    stalled = start_campaign()
+    stalled = rollboot("start")
     expect stalled.exit_code == 1
     expect summary(stalled) == [
       "rebooted and back: 0 of 3",
@@ -671,9 +714,8 @@ test "a member that its drain moves is waited for only until its service is call
     ]
 
     change_policy(rules => rules.movable = ["web"])
-    expect run_command("status services.json campaign").stdout
-      == "rebooted and back: 1 of 3\nwave 1: b\nwave 2: c\n"
-    run = resume_campaign()
+    expect rollboot("status").stdout == "rebooted and back: 1 of 3\nwave 1: b\nwave 2: c\n"
+    run = rollboot("resume")
     expect run.exit_code == 0 and summary(run) == ["rebooted and back: 3 of 3"]
     expect_all_done(3)
   })
@@ -687,13 +729,13 @@ test "a campaign that an earlier version left waiting for a member goes by the c
     Peers.reboot_by_hand("a")
     wait(1m)
     stalled = "rebooted and back: 0 of 1\na: it has rebooted, but web is missing\n"
-    expect status_of_campaign() == CommandResult { exit_code: 1, stdout: stalled }
-    expect resume_campaign()
+    expect rollboot("status") == CommandResult { exit_code: 1, stdout: stalled }
+    expect rollboot("resume")
       == CommandResult { exit_code: 1, stdout: "a: has failed: it's overdue\n{stalled}" }
 
     write_file("campaign/campaign.json", saved)
     change_policy(rules => rules.movable = ["web"])
-    for run in [run_command("status services.json campaign"), resume_campaign()] {
+    for run in [rollboot("status"), rollboot("resume")] {
       expect run.exit_code == 0 and summary(run) == ["rebooted and back: 1 of 1"]
     }
   })
@@ -710,7 +752,7 @@ test "a healthy fleet is finished, wherever its drains move the movable members"
     change_policy(rules => rules.movable = ["web"])
     if is_terse { Peers.be_terse() }
     for i, target in targets { Peers.move_on_drain("m{i}", "web", "m{target}") }
-    run = start_campaign()
+    run = rollboot("start")
     expect summary(run) == ["rebooted and back: 4 of 4"] and run.exit_code == 0
     expect_all_done(4)
   })
@@ -721,8 +763,8 @@ test "a healthy fleet is finished, wherever its drains move the movable members"
 test "a run keeps to max_wave, as its plan does" {
   with_fleet(six_web, [("web", 1)], () => {
     change_policy(rules => rules.max_wave = 4)
-    expect run_command("plan services.json").stdout == "wave 1: a b c d\nwave 2: e f\n"
-    run = start_campaign()
+    expect rollboot("plan").stdout == "wave 1: a b c d\nwave 2: e f\n"
+    run = rollboot("start")
     expect run.exit_code == 0 and wave_lines(run) == ["wave 1: a b c d", "wave 2: e f"]
     expect_all_done(6)
   })
@@ -730,20 +772,20 @@ test "a run keeps to max_wave, as its plan does" {
 
 test "a machine that dies after it was back isn't counted, even with no soak or limit on failures" {
   with_fleet(six_web, [("web", 1)], () => {
-    process = start_command("start services.json campaign")
+    process = launch("start")
     expect becomes_true(1m, () => Peers.rebooted.has("f"))
     Peers.set_fault("a", :dead)
-    expect process.wait_for_exit(10m) == 1
+    expect finish(process).exit_code == 1
     run = CommandResult { stdout: process.stdout() }
     expect wave_lines(run) == ["wave 1: a b c d e", "wave 2: f"]
     expect summary(run) == ["rebooted and back: 5 of 6", "a: it was back, but it's down"]
 
     failure = "a: has failed: it was back, but it's down\n"
     expect run.stdout.count(failure) == 1
-    expect read_file("campaign/log") is some(log) and log.contains(failure)
+    expect read_log().contains(failure)
 
     Peers.set_fault("a", none)
-    expect resume_campaign()
+    expect rollboot("resume")
       == CommandResult { stdout: "a: has passed\nrebooted and back: 6 of 6\n" }
     expect_all_done(6)
   })
@@ -751,15 +793,15 @@ test "a machine that dies after it was back isn't counted, even with no soak or 
 
 test "status goes by how the machines are now, and excuses one that someone else has drained" {
   with_fleet("a:db", [("db", 0)], () => {
-    expect start_campaign().exit_code == 0
+    expect rollboot("start").exit_code == 0
     Peers.set_fault("a", :never_recovers)
-    expect status_of_campaign() == CommandResult {
+    expect rollboot("status") == CommandResult {
       exit_code: 1,
       stdout: "rebooted and back: 0 of 1\na: it was back, but db isn't healthy\n",
     }
 
     Peers.drain_by_hand("a")
-    for run in [status_of_campaign(), resume_campaign()] {
+    for run in [rollboot("status"), rollboot("resume")] {
       expect run == CommandResult { stdout: "rebooted and back: 1 of 1\n" }
     }
   })
@@ -770,7 +812,7 @@ test "a bad update halts the campaign, even if the server drains the machines th
     change_policy(rules => rules = Policy { ..rules, max_wave: 1, max_failures: 0 })
     Peers.drain_the_dead()
     for name in "a b c d e f".words() { Peers.die_after_reboot(name) }
-    run = start_campaign()
+    run = rollboot("start")
     expect run.exit_code == 1 and summary(run)[0] == "rebooted and back: 0 of 6"
     expect Peers.rebooted == ["a", "b"]  // a dies just after b's reboot is requested.
   })
@@ -781,7 +823,7 @@ fn start_until_b_drains() -> HostProcess {
   change_policy(rules => rules.max_failures = 0)
   Peers.drain_the_dead()
   Peers.slow_drain("b", 3s)
-  process = start_command("start services.json campaign")
+  process = launch("start")
   await_line(process, "b: drain accepted")
   process
 }
@@ -791,7 +833,7 @@ test "a passed machine fails if it's first shown drained when it's down" {
     change_policy(one_at_a_time)
     process = start_until_b_drains()
     Peers.set_fault("a", :dead)
-    expect process.wait_for_exit(10m) == 1
+    expect finish(process).exit_code == 1
     standing: List<Text> = [
       "rebooted and back: 0 of 3",
       "halted: 1 failed, 0 allowed (a)",
@@ -809,20 +851,20 @@ test "a passed machine that was shown up and drained is excused when it's down, 
     Peers.drain_by_hand("a")
     wait(5s)
     Peers.set_fault("a", :dead)
-    if each(false, true) { process.signal(:kill) } else { expect process.wait_for_exit(10m) == 0 }
+    if each(false, true) { kill(process) } else { expect finish(process).exit_code == 0 }
     wait(1m)
-    for run in [status_of_campaign(), release_campaign()] { expect not run.stdout.contains("a: ") }
-    expect_ending(resume_campaign(), 0, ["rebooted and back: 3 of 3"])
+    for run in [rollboot("status"), rollboot("release")] { expect not run.stdout.contains("a: ") }
+    expect_ending(rollboot("resume"), 0, ["rebooted and back: 3 of 3"])
   })
 }
 
 test "with no soak, a machine that has restarted and is well passes again at once" {
   with_fleet("a:db", [("db", 0)], () => {
-    expect start_campaign().exit_code == 0
+    expect rollboot("start").exit_code == 0
     Peers.restart("a")
-    expect status_of_campaign().exit_code == 0
+    expect rollboot("status").exit_code == 0
     expected = "a: has failed: it was back, but it restarted\na: has passed\n"
-    expect resume_campaign() == CommandResult { stdout: expected + "rebooted and back: 1 of 1\n" }
+    expect rollboot("resume") == CommandResult { stdout: expected + "rebooted and back: 1 of 1\n" }
   })
 }
 
@@ -835,39 +877,33 @@ test "a machine that's overdue fails once, and passes when it returns in a later
       else => Peers.handle(:undrain, "a", [ignores(403)])
     }
 
-    expect start_campaign().stdout.count("a: has failed: it's overdue\n") == 1
-    again = resume_campaign()
+    expect rollboot("start").stdout.count("a: has failed: it's overdue\n") == 1
+    again = rollboot("resume")
     expect again.exit_code == 1 and not again.stdout.contains("has failed")
 
     Peers.handle(:undrain, "a", [acts()])
     Peers.set_fault("a", none)
     if Peers.rebooted.is_empty() { Peers.reboot_by_hand("a") }
-    expect resume_campaign().stdout.ends_with("a: has passed\nrebooted and back: 1 of 1\n")
+    expect rollboot("resume").stdout.ends_with("a: has passed\nrebooted and back: 1 of 1\n")
   })
 }
 
 test "a lost reboot is still repeated after its machine has failed, if the server checks `boot`" {
   with_fleet("a:db", [("db", 0)], () => {
     Peers.handle(:reboot, "a", [ignores(no_response), acts()])
-    expect start_campaign().stdout.contains("a: has failed")
+    expect rollboot("start").stdout.contains("a: has failed")
     change_policy(rules => rules.server_checks_boot = true)
-    expect resume_campaign().exit_code == 0
+    expect rollboot("resume").exit_code == 0
     expect_all_done(1)
   })
-}
-
-// Starts a campaign, and returns when a is back.
-fn start_until_a_is_back() -> HostProcess {
-  process = start_command("start services.json campaign")
-  expect becomes_true(5m, () => process.stdout().contains("a: is back"))
-  process
 }
 
 test "the next wave and the run's end wait for a soak, which an outage doesn't count toward" {
   outage = each(0s, 15s)
   with_fleet("a:db b:db", [("db", 1)], () => {
     change_policy(rules => rules.soak_seconds = 10)
-    process = start_until_a_is_back()
+    process = launch("start")
+    await_line(process, "a: is back")
     if outage > 0s {
       set_peer("manager", :down)
       wait(outage)
@@ -876,13 +912,13 @@ test "the next wave and the run's end wait for a soak, which an outage doesn't c
 
     wait(8s)
     expect process.stdout().count("wave") == 1
-    expect status_of_campaign() == CommandResult {
+    expect rollboot("status") == CommandResult {
       exit_code: 1,
       stdout: "rebooted and back: 0 of 2\nwave 1: b\na: it's soaking\n",
     }
 
-    expect becomes_true(4s, () => process.stdout().contains("a: has passed\nwave 2: b\n"))
-    expect becomes_true(1m, () => process.stdout().contains("b: is back"))
+    await_line(process, "a: has passed\nwave 2: b\n", limit: 4s)
+    await_line(process, "b: is back")
     expect process.wait_for_exit(9s) is none and process.wait_for_exit(3s) == 0
   })
 }
@@ -890,25 +926,27 @@ test "the next wave and the run's end wait for a soak, which an outage doesn't c
 test "resume starts an unfinished soak afresh, and a finished one is kept" {
   with_fleet("a:db", [("db", 0)], () => {
     change_policy(rules => rules.soak_seconds = 10)
-    process = start_until_a_is_back()
+    process = launch("start")
+    await_line(process, "a: is back")
     wait(8s)
-    process.signal(:kill)
+    kill(process)
     wait(1m)
-    resumed = start_command("resume services.json campaign")
+    resumed = launch("resume")
     expect resumed.wait_for_exit(10s) is none and resumed.wait_for_exit(2s) == 0
-    expect status_of_campaign().exit_code == 0
+    expect rollboot("status").exit_code == 0
   })
 }
 
 test "a machine that ails during its soak has to soak again from the start" {
   with_fleet("a:db", [("db", 0)], () => {
     change_policy(rules => rules.soak_seconds = 10)
-    process = start_until_a_is_back()
+    process = launch("start")
+    await_line(process, "a: is back")
     wait(5s)
     Peers.set_fault("a", :never_recovers)
     wait(2s)
     Peers.set_fault("a", none)
-    expect status_of_campaign().stdout
+    expect rollboot("status").stdout
       == "rebooted and back: 0 of 1\na: it was back, but db isn't healthy\n"
     expect process.wait_for_exit(10s) is none and process.wait_for_exit(3s) == 0
   })
@@ -917,7 +955,8 @@ test "a machine that ails during its soak has to soak again from the start" {
 test "a machine that keeps crashing holds neither the next wave nor the run" {
   with_fleet("a:db b:db", [("db", 1)], () => {
     change_policy(rules => rules.soak_seconds = 10)
-    process = start_until_a_is_back()
+    process = launch("start")
+    await_line(process, "a: is back")
     for _ in 0..10 {
       if process.wait_for_exit(6s) is none { Peers.restart("a") }
     }
@@ -938,16 +977,16 @@ test "too many failures halt a campaign, until more are allowed" {
     for name in ["a", "c"] { Peers.set_fault(name, :never_boots) }
     dead = ["a", "c"].map(name => "{name}: its reboot was accepted, and it's down")
     standing: List<Text> = ["rebooted and back: 2 of 6", "halted: 2 failed, 1 allowed (a c)"]
-    run = start_campaign()
+    run = rollboot("start")
     expect run.exit_code == 1 and wave_lines(run) == ["wave 1: a b", "wave 2: c d"]
     expect summary(run) == standing + dead + not_started("e f")
 
     news = "the campaign is halted: 2 failed, 1 allowed (a c)\n"
     expect run.stdout.contains("c: has failed: it's overdue\n{news}")
-    expect read_file("campaign/log") is some(log) and log.contains(news)
+    expect read_log().contains(news)
 
     change_policy(rules => rules.max_failures = 2)
-    resumed = resume_campaign()
+    resumed = rollboot("resume")
     expect resumed.exit_code == 1 and not resumed.stdout.contains("halted")
     expect summary(resumed) == [Text("rebooted and back: 4 of 6")] + dead
     expect Peers.rebooted == ["a", "b", "c", "d", "e", "f"]
@@ -963,10 +1002,11 @@ test "a restart during a soak halts a campaign, until the machine has soaked afr
       max_failures: 0,
     })
 
-    process = start_until_a_is_back()
+    process = launch("start")
+    await_line(process, "a: is back")
     wait(2s)
-    process.signal(:kill)
-    soaking = status_of_campaign()
+    kill(process)
+    soaking = rollboot("status")
     expect soaking.exit_code == 1 and soaking.stdout.starts_with("rebooted and back: 0 of 6\nwave")
     expect soaking.stdout.ends_with("wave 5: f\na: it's soaking\n")
 
@@ -976,14 +1016,14 @@ test "a restart during a soak halts a campaign, until the machine has soaked afr
       "halted: 1 failed, 0 allowed (a)",
       "a: it was back, but it restarted",
     ]
-    expect summary(status_of_campaign()) == standing + not_started("b c d e f")
+    expect summary(rollboot("status")) == standing + not_started("b c d e f")
 
     change_policy(rules => rules.blocked_seconds = 1)
     since = checkpoint()
-    resumed = start_command("resume services.json campaign")
+    resumed = launch("resume")
     wait(5s)
     expect since.outgoing_calls("POST").is_empty()
-    expect resumed.wait_for_exit(10m) == 0 and resumed.stdout().ends_with("back: 6 of 6\n")
+    expect finish(resumed).exit_code == 0 and resumed.stdout().ends_with("back: 6 of 6\n")
     expect resumed.stdout().contains("a: has passed\nthe halt has lifted\nwave 1: b\n")
     expect Peers.reboots_asked_at.size == 6
     expect_all_done(6)
@@ -993,10 +1033,10 @@ test "a restart during a soak halts a campaign, until the machine has soaked afr
 test "a halt undrains the machines that haven't been rebooted" {
   with_fleet(six_web, [("web", 1)], () => {
     change_policy(rules => rules = Policy { ..rules, max_wave: 2, max_failures: 0 })
-    process = start_command("start services.json campaign")
-    expect becomes_true(1m, () => process.stdout().contains("d: drain accepted"))
+    process = launch("start")
+    await_line(process, "d: drain accepted")
     Peers.set_fault("a", :dead)
-    expect process.wait_for_exit(10m) == 1
+    expect finish(process).exit_code == 1
     standing: List<Text> = [
       "rebooted and back: 1 of 6",
       "halted: 1 failed, 0 allowed (a)",
@@ -1005,10 +1045,6 @@ test "a halt undrains the machines that haven't been rebooted" {
     expect summary(CommandResult { stdout: process.stdout() }) == standing + not_started("c d e f")
     expect_all_done(2)
   })
-}
-
-fn await_line(process: HostProcess, line: Str, count: Int = 1) {
-  expect becomes_true(2m, () => process.stdout().count(line) == count)
 }
 
 // The machine goes down, and three seconds later is healthy on a higher counter.
@@ -1023,7 +1059,7 @@ test "halts don't count toward setting a machine aside, and a reboot starts thei
   with_fleet("a:db b:db c:db", [("db", 1)], () => {
     change_policy(rules => rules = Policy { ..rules, canaries: 1, max_failures: 0 })
     Peers.set_fault("b", :never_drains)
-    process = start_command("start services.json campaign")
+    process = launch("start")
     for count in 1..=4 {
       await_line(process, "b: drain accepted", count)
       if count == 3 { await_line(process, "c: reboot accepted") }
@@ -1033,7 +1069,7 @@ test "halts don't count toward setting a machine aside, and a reboot starts thei
     }
 
     Peers.set_fault("b", none)
-    expect process.wait_for_exit(10m) == 0
+    expect finish(process).exit_code == 0
     expect process.stdout().count("b: left the wave: the campaign is halted") == 4
   })
 }
@@ -1053,7 +1089,7 @@ test "a run gives up at its third halt with no reboot, and resume counts afresh"
     Peers.slow_drain("b", 1m)
     for command in ["start", "resume"][..each(1, 2)] {
       since = checkpoint()
-      process = start_command("{command} services.json campaign")
+      process = launch(command)
       for count in 1..=3 {
         await_line(process, "b: drain accepted", count)
         crash("a")
@@ -1074,7 +1110,7 @@ test "a run gives up at its third halt with no reboot, and resume counts afresh"
       expect_all_done(1)
     }
 
-    run = resume_campaign()
+    run = rollboot("resume")
     expect run.exit_code == 0 and summary(run) == ["rebooted and back: 6 of 6"]
     expect_all_done(6)
   })
@@ -1084,7 +1120,7 @@ test "a run that has given up doesn't wait for a soak, even of a machine that ne
   with_fleet("a:db b:db c:db", [("db", 1)], () => {
     change_policy(rules => rules = Policy { ..rules, max_failures: 0, soak_seconds: each(0, 2) })
     Peers.set_fault("c", :never_drains)
-    process = start_command("start services.json campaign")
+    process = launch("start")
     for i, name in ["a", "a", "b"] {
       await_line(process, "c: drain accepted", i + 1)
       crash(name)
@@ -1100,7 +1136,8 @@ test "a run that has given up passes no failed machine, even if the last canary 
   with_fleet("a:db b:db c:db", [("db", 1)], () => {
     change_policy(rules => rules.canaries = 2)
     Peers.set_fault("b", :never_recovers)
-    process = start_until_a_is_back()
+    process = launch("start")
+    await_line(process, "a: is back")
     for _ in 0..3 {
       crash("a")
       wait(2s)
@@ -1118,7 +1155,7 @@ test "a machine that's blocked or set aside keeps its own line during a halt, an
     change_policy(rules => rules = Policy { ..rules, max_wave: 1, max_failures: 0 })
     Peers.handle(:drain, "a", [ignores(409)])
     Peers.set_fault("c", :never_boots)
-    expect summary(start_campaign()) == [
+    expect summary(rollboot("start")) == [
       "rebooted and back: 1 of 5",
       "halted: 1 failed, 0 allowed (c)",
       "a: set aside: the management server refused to drain it",
@@ -1132,7 +1169,7 @@ test "a machine that's blocked or set aside keeps its own line during a halt, an
 test "a canary that never boots halts the campaign, until it's back" {
   with_fleet(six_web, [("web", 1)], () => {
     change_policy(rules => rules = Policy { ..rules, canaries: 1, max_wave: 2 })
-    expect run_command("plan services.json")
+    expect rollboot("plan")
       == CommandResult { stdout: "wave 1: a\nwave 2: b c\nwave 3: d e\nwave 4: f\n" }
 
     Peers.set_fault("a", :never_boots)
@@ -1142,14 +1179,14 @@ test "a canary that never boots halts the campaign, until it's back" {
       "halted: 1 failed, 0 allowed (a)",
       "a: its reboot was accepted, and it's down",
     ]
-    for run in [start_campaign(), status_of_campaign(), resume_campaign()] {
+    for run in [rollboot("start"), rollboot("status"), rollboot("resume")] {
       expect run.exit_code == 1 and summary(run) == standing + not_started("b c d e f")
     }
 
     expect since.outgoing_calls("POST").size == 2 and Peers.rebooted == ["a"]
 
     Peers.set_fault("a", none)
-    run = resume_campaign()
+    run = rollboot("resume")
     expect run.exit_code == 0 and summary(run) == ["rebooted and back: 6 of 6"]
     expect wave_lines(run) == ["wave 1: b c", "wave 2: d e", "wave 3: f"]
     expect_all_done(6)
@@ -1160,10 +1197,10 @@ test "a canary that has passed once still counts after it fails" {
   (canaries, rebooted) = each((1, 6), (2, 1))
   with_fleet(six_web, [("web", 1)], () => {
     change_policy(rules => rules = Policy { ..rules, canaries, max_wave: 1, max_failures: 1 })
-    process = start_command("start services.json campaign")
-    expect becomes_true(1m, () => process.stdout().contains("wave 2: b"))
+    process = launch("start")
+    await_line(process, "wave 2: b")
     Peers.set_fault("a", :dead)
-    expect process.wait_for_exit(10m) == 1
+    expect finish(process).exit_code == 1
     expect process.stdout().contains("halted: 1 failed, 0 allowed (a)") == (canaries == 2)
     expect_all_done(rebooted)
   })
@@ -1171,14 +1208,12 @@ test "a canary that has passed once still counts after it fails" {
 
 test "a wave that was begun without limits sheds machines when it's resumed with them" {
   with_fleet(six_web, [("web", 1)], () => {
-    process = start_command("start services.json campaign")
-    expect becomes_true(1m, () => process.stdout().contains("e: drain accepted"))
-    process.signal(:kill)
+    kill_at("start", "e: drain accepted")
 
     (canaries, rebooted) = each((1, 1), (0, 2))
     change_policy(rules => rules = Policy { ..rules, canaries, max_wave: 2, max_failures: 0 })
     for name in "a b c d e f".words() { Peers.set_fault(name, :never_recovers) }
-    run = resume_campaign()
+    run = rollboot("resume")
     expect run.exit_code == 1
       and run.stdout.contains("a: left the wave: the wave is over its limit")
     expect_all_done(rebooted)
@@ -1188,21 +1223,14 @@ test "a wave that was begun without limits sheds machines when it's resumed with
 test "a fleet that's smaller than its canaries is finished" {
   with_fleet("a:db b:db", [("db", 0)], () => {
     change_policy(rules => rules.canaries = each(3, Int.max_value()))
-    expect start_campaign().exit_code == 0
+    expect rollboot("start").exit_code == 0
   })
 }
 
 // ## Calling off a wave
 
-fn start_and_kill_at(line: Str, command: Str = "start") {
-  process = start_command("{command} services.json campaign")
-  await_line(process, line)
-  process.signal(:kill)
-  _ = process.wait_for_exit(1s)
-}
-
 fn expect_release(exit_code: Int, ending: [Text]) {
-  run = release_campaign()
+  run = rollboot("release")
   expect run.stdout.lines().last_items(ending.size).map(line => Text(line)) == ending
   expect run.exit_code == exit_code and run.stderr == ""
 }
@@ -1224,7 +1252,7 @@ test "release checks its arguments and the file before it needs the server" {
 test "release sends machines that were draining back to waiting" {
   with_fleet(six_web, [("web", 1)], () => {
     change_policy(rules => rules.max_wave = 2)
-    start_and_kill_at("b: drain accepted")
+    kill_at("start", "b: drain accepted")
     expected = """
       a: left the wave: the wave is called off
       a: undrain accepted
@@ -1233,18 +1261,17 @@ test "release sends machines that were draining back to waiting" {
       released: a b
 
       """
-    expect release_campaign() == CommandResult { stdout: expected }
-    expect read_file("campaign/log") is some(log)
-      and expected.lines().all(line => log.contains(" {line}\n"))
+    expect rollboot("release") == CommandResult { stdout: expected }
+    expect expected.lines().all(line => read_log().contains(" {line}\n"))
     expect_all_done(0)
-    expect status_of_campaign().stdout
+    expect rollboot("status").stdout
       == "rebooted and back: 0 of 6\nwave 1: a b\nwave 2: c d\nwave 3: e f\n"
 
     since = checkpoint()
-    expect release_campaign() == CommandResult { stdout: "released: none\n" }
+    expect rollboot("release") == CommandResult { stdout: "released: none\n" }
     expect since.outgoing_calls("POST").is_empty()
 
-    run = resume_campaign()
+    run = rollboot("resume")
     expect run.exit_code == 0 and summary(run) == ["rebooted and back: 6 of 6"]
     expect_all_done(6)
   })
@@ -1253,20 +1280,20 @@ test "release sends machines that were draining back to waiting" {
 test "release undrains machines that have rebooted, and leaves their soak to resume" {
   with_fleet(six_web, [("web", 1)], () => {
     change_policy(rules => rules.max_wave = 2)
-    start_and_kill_at("b: reboot accepted")
+    kill_at("start", "b: reboot accepted")
     wait(1m)
     since = checkpoint()
     expect_release(0, ["released: a b"])
-    expect release_campaign() == CommandResult { stdout: "released: none\n" }
+    expect rollboot("release") == CommandResult { stdout: "released: none\n" }
     expect since.outgoing_calls("POST").size == 2
     expect_all_done(2)
 
     if each(false, true) {
       change_policy(rules => rules.soak_seconds = 5)
-      expect status_of_campaign().stdout.ends_with("a: it's soaking\nb: it's soaking\n")
+      expect rollboot("status").stdout.ends_with("a: it's soaking\nb: it's soaking\n")
     }
 
-    run = resume_campaign()
+    run = rollboot("resume")
     expect run.exit_code == 0 and summary(run) == ["rebooted and back: 6 of 6"]
     expect wave_lines(run) == ["wave 1: c d", "wave 2: e f"]
     expect_all_done(6)
@@ -1275,7 +1302,7 @@ test "release undrains machines that have rebooted, and leaves their soak to res
 
 test "release neither undrains nor lists a machine that someone has rebooted and put back" {
   with_fleet("a:web b:web c:web", [("web", 1)], () => {
-    start_and_kill_at("b: drain accepted")
+    kill_at("start", "b: drain accepted")
     Peers.reboot_by_hand("a")
     Peers.undrain_by_hand("a")
     wait(1m)
@@ -1290,9 +1317,9 @@ test "release neither undrains nor lists a machine that someone has rebooted and
       released: b
 
       """
-    expect release_campaign() == CommandResult { stdout: expected }
+    expect rollboot("release") == CommandResult { stdout: expected }
     expect since.outgoing_calls("POST").size == 1 and Peers.out_of_service().is_empty()
-    expect status_of_campaign()
+    expect rollboot("status")
       == CommandResult { exit_code: 1, stdout: "rebooted and back: 1 of 3\nwave 1: b c\n" }
   })
 }
@@ -1300,7 +1327,7 @@ test "release neither undrains nor lists a machine that someone has rebooted and
 test "release repeats an undrain until its time runs out, and another release can finish" {
   with_fleet(six_web, [("web", 1)], () => {
     change_policy(rules => rules.max_wave = 2)
-    start_and_kill_at("b: drain accepted")
+    kill_at("start", "b: drain accepted")
     Peers.handle(:undrain, "b", [ignores(403)])
     since = checkpoint()
     expect_release(1, ["released: a", "b: it wasn't rebooted, and has yet to be undrained"])
@@ -1321,7 +1348,7 @@ test "release leaves drained a machine whose reboot may still happen, and takes 
     )
     Peers.handle(:reboot, "a", [ignores(status), acts()])
     Peers.slow_drain("b", 10s)
-    start_and_kill_at("a: reboot ")
+    kill_at("start", "a: reboot ")
     wait(each(0s, 12h))
     expect_release(1, ["released: b", line])
     expect_release(1, ["released: none", line])
@@ -1330,7 +1357,7 @@ test "release leaves drained a machine whose reboot may still happen, and takes 
     Peers.reboot_by_hand("a")  // The server gets round to the request.
     wait(5s)                   // It comes up during the release.
     expect_release(0, ["released: a"])
-    expect resume_campaign().exit_code == 0
+    expect rollboot("resume").exit_code == 0
     expect_all_done(2)
   })
 }
@@ -1338,7 +1365,7 @@ test "release leaves drained a machine whose reboot may still happen, and takes 
 test "release undoes a drain that had yet to begin when the run was killed" {
   with_fleet("a:db", [("db", 0)], () => {
     Peers.handle(:drain, "a", [acts(after: 4s)])
-    start_and_kill_at("a: drain accepted")
+    kill_at("start", "a: drain accepted")
     expect_release(0, ["released: a"])
     expect_all_done(0)
   })
@@ -1347,7 +1374,7 @@ test "release undoes a drain that had yet to begin when the run was killed" {
 test "release leaves leadership, and someone else's drain, where they are" {
   with_fleet("a:db* b:db", [("db", 1)], () => {
     Peers.handle(:handover, "b", [ignores(409)])
-    start_and_kill_at("a: handover of db to b refused")
+    kill_at("start", "a: handover of db to b refused")
     if each(false, true) { Peers.drain_by_hand("a") }
     since = checkpoint()
     expect_release(0, ["released: a"])
@@ -1360,13 +1387,13 @@ test "release doesn't wait for a boot or for health, and works during a halt" {
     Peers.set_fault("a", :never_boots)
     Peers.set_fault("b", :never_recovers)
     change_policy(rules => rules.max_failures = 0)
-    start_and_kill_at("b: reboot accepted")
+    kill_at("start", "b: reboot accepted")
     wait(1m)
     began = Clock.monotonic()
     expect_release(1, ["released: b", "a: its reboot was accepted, and it's down"])
     expect Clock.monotonic() - began < 7s
 
-    expect summary(resume_campaign())[1] == "halted: 2 failed, 0 allowed (a b)"
+    expect summary(rollboot("resume"))[1] == "halted: 2 failed, 0 allowed (a b)"
     Peers.set_fault("a", none)
     expect_release(0, ["a: is back", "released: a"])
     expect_all_done(2)
@@ -1376,7 +1403,7 @@ test "release doesn't wait for a boot or for health, and works during a halt" {
 test "the report settles whether an undrain released its machine, whatever the reply was" {
   with_fleet(six_web, [("web", 1)], () => {
     change_policy(rules => rules.max_wave = 2)
-    start_and_kill_at(each("b: drain accepted", "b: reboot accepted"))
+    kill_at("start", each("b: drain accepted", "b: reboot accepted"))
     wait(1m)
     if each(false, true) {
       Peers.handle(:undrain, "a b", [acts(status: 502)])
@@ -1384,8 +1411,8 @@ test "the report settles whether an undrain released its machine, whatever the r
       expect Peers.out_of_service().is_empty()
     } else {
       Peers.handle(:undrain, "a b", [ignores(202)])
-      run = release_campaign()
-      lines = status_of_campaign().stdout.lines().last_items(2).join("\n")
+      run = rollboot("release")
+      lines = rollboot("status").stdout.lines().last_items(2).join("\n")
       expect run.exit_code == 1 and run.stdout.ends_with("released: none\n{lines}\n")
     }
   })
@@ -1394,29 +1421,25 @@ test "the report settles whether an undrain released its machine, whatever the r
 test "release outlives its terminal, and stops as a run does if the server is gone" {
   with_fleet(six_web, [("web", 1)], () => {
     change_policy(rules => rules.max_wave = 2)
-    start_and_kill_at("b: drain accepted")
-    process = start_command("release services.json campaign")
+    kill_at("start", "b: drain accepted")
+    process = launch("release")
     wait(1s)
-    process.close_output()
-    process.signal(:hup)
+    drop_terminal(process)
     (exit_code, ending) = each(
       (0, " released: a b\n"),
       (3, " stopped: no report from the management server: the peer refused it: 401\n"),
     )
     if exit_code == 3 { set_peer("manager", :status(401)) }
-    expect process.wait_for_exit(10m) == exit_code
-    expect read_file("campaign/log") is some(log) and log.ends_with(ending)
+    expect finish(process).exit_code == exit_code
+    expect read_log().ends_with(ending)
   })
 }
 
 test "of a release and another command that begin at once, one is kept out" {
   with_fleet("a:db", [("db", 0)], () => {
-    start_and_kill_at("a: drain accepted")
+    kill_at("start", "a: drain accepted")
     commands = ["release", each("release", "resume")]
-    codes = simulate(
-      only: [],
-      () => tasks.map_index(2, i => run_command("{commands[i]} services.json campaign").exit_code),
-    )
+    codes = simulate(only: [], () => tasks.map_index(2, i => rollboot(commands[i]).exit_code))
     expect codes.sorted() == [0, 2] and Peers.out_of_service().is_empty()
   })
 }
@@ -1425,15 +1448,15 @@ test "whatever fails during a release, release or resume can carry on" {
   set_time_limit(120s)
   with_fleet("a:db b:db", [("db", 0)], () => {
     Peers.slow_drain("b", 4s)
-    start_and_kill_at("a: reboot accepted")
+    kill_at("start", "a: reboot accepted")
     wait(1m)
-    _ = simulate(() => release_campaign())
+    _ = simulate(() => rollboot("release"))
     if each(false, true) {
-      expect release_campaign().exit_code == 0
+      expect rollboot("release").exit_code == 0
       expect_all_done(1)
     }
 
-    expect resume_campaign().exit_code == 0
+    expect rollboot("resume").exit_code == 0
     expect_all_done(2)
   })
 }
@@ -1448,25 +1471,22 @@ test "a campaign can be stopped for the night at any moment" (nights: [Night; 3]
     Peers.set_fault("b", :lingers)
     Peers.handle(:reboot, "c", [acts(status: no_response)])
     for night in nights {
-      run_until_killed(1s * night.run_for)
+      kill_after(start_or_resume(), 1s * night.run_for)
       since = checkpoint()
-      process = start_command("release services.json campaign")
       if night.kills_release_after is some(tenths) {
-        wait(100ms * tenths)
-        process.signal(:kill)
-        _ = process.wait_for_exit(1s)
+        kill_after("release", 100ms * tenths)
       } else {
-        exit_code = process.wait_for_exit(10m)
+        run = rollboot("release")
         drained = Peers.out_of_service()
-        ending = Text(process.stdout().cut_text("released: ").1 else panic("no ending"))
+        ending = Text(run.stdout.cut_text("released: ").1 else panic("no ending"))
         expect ending.lines()[1..].map(line => Text(line.cut(':').0)) == drained
-        expect exit_code == if drained.is_empty() { 0 } else { 1 }
+        expect run.exit_code == if drained.is_empty() { 0 } else { 1 }
       }
 
       expect since.outgoing_calls("POST").size == since.outgoing_calls("POST /undrain").size
     }
 
-    expect resume_campaign().exit_code == 0
+    expect rollboot("resume").exit_code == 0
     expect_all_done(5)
   })
 }
@@ -1483,7 +1503,7 @@ test "a machine whose first drains did nothing is still drained when it reboots"
     change_policy(rules => rules.drain_seconds = 10)
     Peers.handle(:drain, "a", List.filled(4, ignores(503)) + [acts(after: 1s)])
     for action in [Action.undrain, :reboot] { Peers.handle(action, "a", [acts(after: 5s)]) }
-    expect_ending(start_campaign(), 0, ["rebooted and back: 2 of 2"])
+    expect_ending(rollboot("start"), 0, ["rebooted and back: 2 of 2"])
   })
 }
 
@@ -1493,9 +1513,9 @@ test "a machine is still drained when it reboots, after a release that was kille
     Peers.handle(:drain, "a", [acts(after: 1s)])
     Peers.handle(:reboot, "a", [acts(after: 5s)])
     Peers.handle(:undrain, "a", [acts(status: 504), acts(after: 5s)])
-    start_and_kill_at("a: drain accepted")
-    start_and_kill_at("a: undrain unanswered", "release")
-    expect_ending(resume_campaign(), 0, ["rebooted and back: 2 of 2"])
+    kill_at("start", "a: drain accepted")
+    kill_at("release", "a: undrain unanswered")
+    expect_ending(rollboot("resume"), 0, ["rebooted and back: 2 of 2"])
   })
 }
 
@@ -1503,10 +1523,10 @@ test "an undrain that works promptly doesn't delay the next drain" {
   with_fleet("a:web b:web", [("web", 1)], () => {
     change_policy(one_at_a_time)
     Peers.handle(:undrain, "a", [acts(after: each(0s, 1s))])
-    start_and_kill_at("a: drain accepted")
+    kill_at("start", "a: drain accepted")
     expect_release(0, ["released: a"])
-    process = start_command("resume services.json campaign")
-    expect becomes_true(1s, () => process.stdout().contains("a: drain accepted"))
+    process = launch("resume")
+    await_line(process, "a: drain accepted", limit: 1s)
   })
 }
 
@@ -1516,12 +1536,12 @@ test "the undrain of a machine that was unlisted isn't settled by finding it in 
     Peers.be_terse()
     Peers.handle(:drain, "a", handlings([:lost], 1s))
     Peers.handle(:undrain, "a", [acts(after: 7s)])
-    process = start_command("start services.json campaign")
+    process = launch("start")
     await_line(process, "a: drain unanswered")
     Peers.set_fault("a", :dead)
     await_line(process, "a: undrain accepted")
     Peers.set_fault("a", none)
-    expect process.wait_for_exit(10m) == 0
+    expect finish(process).exit_code == 0
   })
 }
 
@@ -1555,15 +1575,15 @@ test "no drain is requested while an undrain may still be acted on, whichever co
     Peers.handle(:drain, "a", handlings([drain], 1s))
     Peers.handle(:undrain, "a", handlings(undrains, 7s))
     Peers.handle(:reboot, "a", [ignores(409), acts(after: 7s)])
-    if is_called_off { start_and_kill_at("a: drain ") }
+    if is_called_off { kill_at("start", "a: drain ") }
     command = if is_called_off { "release" } else { "start" }
-    process = start_command("{command} services.json campaign")
+    process = launch(command)
     await_line(process, "a: left the wave")
     wait(if is_later { 10500ms } else { 2500ms })  // Requests are 8s apart.
     if is_helped { Peers.undrain_by_hand("a") }
-    if is_killed { process.signal(:kill) }
-    _ = process.wait_for_exit(10m)
-    expect_ending(resume_campaign(), 0, ["rebooted and back: 2 of 2"])
+    if is_killed { kill(process) }
+    _ = finish(process)
+    expect_ending(rollboot("resume"), 0, ["rebooted and back: 2 of 2"])
   })
 }
 
@@ -1574,11 +1594,11 @@ test "someone else's drain is left in place after an undrain that worked, but we
     change_policy(one_at_a_time)
     Peers.handle(:undrain, "a b", [acts(status: 504)])
     since = checkpoint()
-    process = start_command("start services.json campaign")
+    process = launch("start")
     await_line(process, "a: undrain unanswered")
     wait(4s)
     Peers.drain_by_hand("a")
-    expect process.wait_for_exit(10m) == 1
+    expect finish(process).exit_code == 1
     expect since.outgoing_calls("POST /undrain").size == 1 and Peers.out_of_service() == ["a"]
   })
 }
@@ -1586,14 +1606,14 @@ test "someone else's drain is left in place after an undrain that worked, but we
 test "release leaves someone else's drain on a machine that was undrained by hand" {
   with_fleet("a:web b:web", [("web", 1)], () => {
     change_policy(one_at_a_time)
-    start_and_kill_at("a: reboot accepted")
+    kill_at("start", "a: reboot accepted")
     wait(1m)
     Peers.undrain_by_hand("a")
     since = checkpoint()
-    process = start_command("release services.json campaign")
+    process = launch("release")
     wait(4s)
     Peers.drain_by_hand("a")
-    expect process.wait_for_exit(10m) == 0 and process.stdout().ends_with("released: none\n")
+    expect finish(process).exit_code == 0 and process.stdout().ends_with("released: none\n")
     expect since.outgoing_calls("POST").is_empty() and Peers.out_of_service() == ["a"]
   })
 }
@@ -1602,7 +1622,7 @@ test "release undoes an unanswered drain that takes effect after it has begun" {
   with_fleet("a:web b:web", [("web", 1)], () => {
     change_policy(one_at_a_time)
     Peers.handle(:drain, "a", [acts(after: 4s, status: 504)])
-    start_and_kill_at("a: drain unanswered")
+    kill_at("start", "a: drain unanswered")
     expect_release(0, ["a: undrain accepted", "released: a"])
     expect_all_done(0)
   })
@@ -1612,11 +1632,11 @@ test "someone else's drain is left in place if ours was lost, and its repeat was
   with_fleet("a:web b:web", [("web", 1)], () => {
     change_policy(one_at_a_time)
     Peers.handle(:drain, "a", [ignores(503), ignores(409)])
-    process = start_command("start services.json campaign")
+    process = launch("start")
     await_line(process, "a: drain refused")
     wait(4s)
     Peers.drain_by_hand("a")
-    expect process.wait_for_exit(10m) == 1 and Peers.out_of_service() == ["a"]
+    expect finish(process).exit_code == 1 and Peers.out_of_service() == ["a"]
   })
 }
 
@@ -1634,9 +1654,9 @@ test "once a report has shown a machine's drain to be over, no command undoes a 
     if stop == :draining { Peers.slow_drain("a", 1m) }
     if stop == :backing_out { Peers.handle(:reboot, "a", [ignores(403)]) }
     match stop {
-      :draining => run_until_killed(2s)
-      :rebooting => start_and_kill_at("a: reboot accepted")
-      :undraining | :backing_out => start_and_kill_at("a: undrain unanswered")
+      :draining => kill_after("start", 2s)
+      :rebooting => kill_at("start", "a: reboot accepted")
+      :undraining | :backing_out => kill_at("start", "a: undrain unanswered")
     }
 
     wait(1m)
@@ -1645,12 +1665,12 @@ test "once a report has shown a machine's drain to be over, no command undoes a 
 
     // `resume` would go on with the drain, so there the machine isn't due to be undrained.
     command = if are_releases[0] or stop == :draining { "release" } else { "resume" }
-    process = start_command("{command} services.json campaign")
+    process = launch(command)
     wait(500ms + 1s * lag)
-    if is_killed { process.signal(:kill) }
+    if is_killed { kill(process) }
     Peers.drain_by_hand("a")
-    _ = process.wait_for_exit(10m)
-    if are_releases[1] { expect release_campaign().exit_code == 0 } else { _ = resume_campaign() }
+    _ = finish(process)
+    if are_releases[1] { expect rollboot("release").exit_code == 0 } else { _ = rollboot("resume") }
     expect not since.outgoing_calls("POST").any(call => call.contains(`"a"`))
     expect Peers.out_of_service() == ["a"]
   })
@@ -1663,12 +1683,12 @@ test "a leader that wins its own election is asked again, and only then drained"
     change_policy(one_at_a_time)
     Peers.slow_elections(3s)
     Peers.handle(:handover, "a", [ignores(202), acts(after: 3s)])
-    process = start_command("start services.json campaign")
+    process = launch("start")
     asked = "b: handover of db to a accepted\n"
     await_line(process, asked)
     wait(7s)
     expect process.stdout().ends_with("wave 2: b\n{asked}")
-    expect process.wait_for_exit(10m) == 0 and process.stdout().ends_with("back: 2 of 2\n")
+    expect finish(process).exit_code == 0 and process.stdout().ends_with("back: 2 of 2\n")
     expect process.stdout().contains("wave 2: b\n{asked}{asked}b: drain accepted\n")
   })
 }
@@ -1677,7 +1697,7 @@ test "a leader is never drained if its election never ends" {
   with_fleet("a:db b:db*", [("db", 1)], () => {
     change_policy(one_at_a_time)
     Peers.slow_elections(1h)
-    run = start_campaign()
+    run = rollboot("start")
     expect_ending(run, 1, [
       "rebooted and back: 1 of 2",
       "b: set aside: it didn't hand over db in time",
@@ -1685,7 +1705,7 @@ test "a leader is never drained if its election never ends" {
     expect not run.stdout.contains("b: drain")
 
     // A run that has seen no leader assumes none.
-    expect_ending(resume_campaign(), 0, ["rebooted and back: 2 of 2"])
+    expect_ending(rollboot("resume"), 0, ["rebooted and back: 2 of 2"])
   })
 }
 
@@ -1700,10 +1720,10 @@ test "no leader is rebooted, whenever reports stop naming it" (
     change_policy(one_at_a_time)
     Peers.slow_elections(1s * election)
     Peers.handle(:handover, "a", handlings(handovers, 0s))
-    process = start_command("start services.json campaign")
+    process = launch("start")
     wait(1s + 4s * hidden_from)
     Peers.hide_leaders(1s * hidden_for)
-    expect process.wait_for_exit(10m) == 0
+    expect finish(process).exit_code == 0
     expect_all_done(2)
   })
 }
@@ -1713,7 +1733,7 @@ test "a leader waits for a member whose drains do nothing, and hands over when i
   with_fleet("{leader}:db* {other}:db", [("db", 0)], () => {
     change_policy(rules => rules = Policy { ..rules, request_seconds: 8, drain_seconds: 30 })
     Peers.handle(:drain, other, [ignores(each(503, 502, 429))])
-    run = start_campaign()
+    run = rollboot("start")
     expect_ending(run, 1, [
       "rebooted and back: 1 of 2",
       "{other}: set aside: it didn't drain in time",
@@ -1730,7 +1750,7 @@ test "a leader whose reboot was lost stays drained, once another member could ta
     change_policy(rules => rules.server_checks_boot = true)
     Peers.handle(:reboot, "a", [ignores(504), acts()])
     since = checkpoint()
-    expect_ending(start_campaign(), 1, [
+    expect_ending(rollboot("start"), 1, [
       "rebooted and back: 1 of 2",
       "a: its reboot request went unanswered, and its boot counter hasn't gone up",
     ])
@@ -1754,7 +1774,7 @@ test "a leader's wait for its wave leaves it all of its time and tries" (
     Peers.handle(:drain, "a", after_misses(own_drains))
     Peers.handle(:handover, "b", after_misses(handovers))
     Peers.handle(:drain, "b", after_misses(other_drains))
-    run = start_campaign()
+    run = rollboot("start")
     expect_ending(run, 0, ["rebooted and back: 2 of 2"])
     expect not run.stdout.contains("a: left the wave")
   })
@@ -1812,7 +1832,7 @@ test "any small fleet is rebooted safely, and every machine that's left is expla
       if host.trouble is some(trouble) { cause(trouble, "m{i}") }
     }
 
-    run = start_campaign()
+    run = rollboot("start")
     if is_terse and hosts.all(host => host.has(:dead)) {
       expect run == CommandResult { exit_code: 2, stderr: no_machines }
       return
@@ -1879,10 +1899,10 @@ test "a bad update gets just as far as the limits allow, however the command is 
     }
 
     for lifetime in kills {
-      if lifetime is some(seconds) { run_until_killed(1s * seconds) }
+      if lifetime is some(seconds) { kill_after(start_or_resume(), 1s * seconds) }
     }
 
-    run = finish_campaign()
+    run = rollboot(start_or_resume())
 
     Spread { passed, failed, allowed } = spread_of(outcomes, limits)
     var expected: List<Text> = ["rebooted and back: {passed} of 5"]
@@ -1898,19 +1918,6 @@ test "a bad update gets just as far as the limits allow, however the command is 
 
 // ## A server, a network and a disk that fail
 
-// Does what the administrator would, once the trouble is over.
-fn finish_campaign() -> CommandResult {
-  if read_file("campaign/campaign.json") is none { start_campaign() } else { resume_campaign() }
-}
-
-fn run_until_killed(lifetime: Duration) {
-  command = if read_file("campaign/campaign.json") is none { "start" } else { "resume" }
-  process = start_command("{command} services.json campaign")
-  wait(lifetime)
-  process.signal(:kill)
-  _ = process.wait_for_exit(1s)
-}
-
 test "whatever fails, a canary that dies in its soak keeps every other machine untouched" {
   set_time_limit(120s)
   with_fleet("a:db b:db", [("db", 0)], () => {
@@ -1922,8 +1929,8 @@ test "whatever fails, a canary that dies in its soak keeps every other machine u
     })
 
     for name in ["a", "b"] { Peers.die_after_reboot(name) }
-    _ = simulate(() => start_campaign())
-    expect summary(finish_campaign())[1].starts_with("halted: 1 failed, 0 allowed")
+    _ = simulate(() => rollboot("start"))
+    expect summary(rollboot(start_or_resume()))[1].starts_with("halted: 1 failed, 0 allowed")
     expect Peers.reboots_asked_at.size <= 1
   })
 }
@@ -1932,8 +1939,8 @@ test "whatever fails, each machine is rebooted once and no minimum is broken" {
   set_time_limit(120s)
   with_fleet("a:db* b:db", [("db", 1)], () => {
     change_policy(rules => rules.server_checks_boot = true)
-    _ = simulate(() => start_campaign())
-    expect finish_campaign().exit_code == 0
+    _ = simulate(() => rollboot("start"))
+    expect rollboot(start_or_resume()).exit_code == 0
     expect_all_done(2)
   })
 }
@@ -1943,13 +1950,13 @@ test "whatever fails, a server that ignores `boot` never gets a second request f
   with_fleet("a:db", [("db", 0)], () => {
     change_policy(rules => rules.boot_seconds = 10)  // Each second of waiting adds faults to try.
     Peers.handle(:reboot, "a", [ignores(504), acts()])
-    _ = simulate(() => start_campaign())
-    expect summary(finish_campaign())[1]
+    _ = simulate(() => rollboot("start"))
+    expect summary(rollboot(start_or_resume()))[1]
       == "a: its reboot request went unanswered, and its boot counter hasn't gone up"
     expect Peers.reboots_asked_at.size <= 1 and Peers.out_of_service() == ["a"]
 
     Peers.reboot_by_hand("a")
-    expect resume_campaign().exit_code == 0
+    expect rollboot("resume").exit_code == 0
     expect_all_done(1)
   })
 }
@@ -1959,10 +1966,10 @@ test "a campaign gets through a flaky server and repeated kills" (kills: [Lifeti
   with_fleet("a:db*,web b:db c:db,web*", [("db", 2), ("web", 1)], () => {
     change_policy(rules => rules.server_checks_boot = true)
     set_peer("manager", :flaky(30))
-    for seconds in kills { run_until_killed(1s * seconds) }
+    for seconds in kills { kill_after(start_or_resume(), 1s * seconds) }
 
     set_peer("manager", :ok)
-    expect finish_campaign().exit_code == 0
+    expect rollboot(start_or_resume()).exit_code == 0
     expect_all_done(3)
   })
 }
@@ -1974,7 +1981,7 @@ test "a reboot that happens after an error reply is waited for, and not asked fo
     change_policy(rules => rules.server_checks_boot = each(false, true))
     Peers.handle(:reboot, "a b c d e", [acts(after: 4s, status: 500)])
     since = checkpoint()
-    run = start_campaign()
+    run = rollboot("start")
     expect run.stdout.count("reboot unanswered") == 5
     expect run.exit_code == 0 and since.outgoing_calls("POST /reboot").size == 5
     expect_all_done(5)
@@ -1989,7 +1996,7 @@ test "a reboot that has begun isn't asked for again, whatever doubtful reply it 
     Peers.set_fault("a", :lingers)
     Peers.handle(:reboot, "a b", [Handling { ..acts(), reply: FakeResponse { status, headers } }])
     since = checkpoint()
-    run = start_campaign()
+    run = rollboot("start")
     expect run.exit_code == 0 and run.stdout.contains("a: reboot unanswered: ")
     expect since.outgoing_calls("POST /reboot").size == 2
     expect_all_done(2)
@@ -1999,7 +2006,7 @@ test "a reboot that has begun isn't asked for again, whatever doubtful reply it 
 test "a reboot that the server holds isn't asked for again, and is picked up when it happens" {
   with_fleet("a:db b:db c:db", [("db", 2)], () => {
     Peers.handle(:reboot, "a", [ignores(504), acts()])
-    for run in [start_campaign(), resume_campaign()] {
+    for run in [rollboot("start"), rollboot("resume")] {
       expect run.exit_code == 1
       expect summary(run) == [
         "rebooted and back: 0 of 3",
@@ -2012,7 +2019,7 @@ test "a reboot that the server holds isn't asked for again, and is picked up whe
     expect Peers.reboots_asked_at.size == 1 and Peers.out_of_service() == ["a"]
 
     Peers.reboot_by_hand("a")  // The server gets round to the request.
-    run = resume_campaign()
+    run = rollboot("resume")
     expect run.exit_code == 0 and summary(run) == ["rebooted and back: 3 of 3"]
     expect_all_done(3)
   })
@@ -2021,9 +2028,9 @@ test "a reboot that the server holds isn't asked for again, and is picked up whe
 test "a slow report doesn't settle a request that was still on its way when it was made" {
   with_fleet("a:db b:db", [("db", 1)], () => {
     Peers.handle(:drain, "a b", [acts(after: 4s, status: 500)])
-    process = start_command("start services.json campaign")
+    process = launch("start")
     since = checkpoint()
-    expect becomes_true(1s, () => process.stdout().contains("a: drain unanswered"))
+    await_line(process, "a: drain unanswered", limit: 1s)
     Peers.delay_reports(6s)
     expect becomes_true(1m, () => not Peers.rebooted.is_empty())
     expect since.outgoing_calls("POST /drain").size == 1
@@ -2036,7 +2043,7 @@ test "a reboot that's never answered keeps its machine counted as down" {
     stall = Handling { reply: FakeResponse { delay_ms: 1h.ms() }, acts_after: none }
     Peers.handle(:reboot, "a b", [stall])
     since = checkpoint()
-    expect summary(start_campaign()) == [
+    expect summary(rollboot("start")) == [
       "rebooted and back: 0 of 2",
       "a: its reboot request went unanswered, and its boot counter hasn't gone up",
       "b: blocked: db needs 1 member and would have 0 (a isn't back)",
@@ -2045,7 +2052,7 @@ test "a reboot that's never answered keeps its machine counted as down" {
 
     // A refusal now doesn't show that the earlier requests had no effect.
     Peers.handle(:reboot, "a b", [ignores(409)])
-    run = resume_campaign()
+    run = rollboot("resume")
     expect run.stdout.contains("a: reboot refused")
     expect run.exit_code == 1 and Peers.out_of_service() == ["a"]
   })
@@ -2055,10 +2062,10 @@ test "a lost reboot that can't be repeated says which service is in the way" {
   with_fleet("a:db b:db c:db", [("db", 2)], () => {
     change_policy(rules => rules.server_checks_boot = true)
     Peers.handle(:reboot, "a", [ignores(no_response), acts()])
-    process = start_command("start services.json campaign")
+    process = launch("start")
     expect becomes_true(1m, () => Peers.reboots_asked_at.size == 1)
     Peers.set_fault("c", :dead)
-    expect process.wait_for_exit(10m) == 1
+    expect finish(process).exit_code == 1
     line = "a: its reboot request went unanswered, and its boot counter hasn't gone up; "
       + "blocked: db needs 2 members and would have 1 (c is down)\n"
     expect process.stdout().contains(line)
@@ -2069,15 +2076,14 @@ test "each repeat of a reboot waits out the time for a request and a boot, even 
   with_fleet("a:db", [("db", 0)], () => {
     change_policy(rules => rules.server_checks_boot = true)
     Peers.handle(:reboot, "a", [ignores(no_response), ignores(no_response), acts()])
-    var process = start_command("start services.json campaign")
+    var process = launch("start")
     expect becomes_true(1m, () => Peers.reboots_asked_at.size == 1)
     if each(false, true) {
-      process.signal(:kill)
-      _ = process.wait_for_exit(1s)
-      process = start_command("resume services.json campaign")
+      kill(process)
+      process = launch("resume")
     }
 
-    expect process.wait_for_exit(10m) == 0
+    expect finish(process).exit_code == 0
     times = Peers.reboots_asked_at
     expect times.size == 3
     for i in 1..3 { expect 35s <= times[i] - times[i - 1] <= 38s }
@@ -2088,7 +2094,7 @@ test "a reboot request that certainly did nothing is sent again" {
   with_fleet("a:db", [("db", 0)], () => {
     Peers.handle(:reboot, "a", [ignores(each(409, 429)), acts()])
     since = checkpoint()
-    expect start_campaign().exit_code == 0 and since.outgoing_calls("POST /reboot").size == 2
+    expect rollboot("start").exit_code == 0 and since.outgoing_calls("POST /reboot").size == 2
     expect_all_done(1)
   })
 }
@@ -2097,14 +2103,14 @@ test "a reboot that was accepted and never happens isn't asked for again" {
   with_fleet("a:db", [("db", 0)], () => {
     Peers.handle(:reboot, "a", [ignores(202)])
     since = checkpoint()
-    for run in [start_campaign(), resume_campaign()] {
+    for run in [rollboot("start"), rollboot("resume")] {
       expect run.exit_code == 1
       expect summary(run)[1] == "a: its reboot was accepted, and its boot counter hasn't gone up"
     }
 
     expect since.outgoing_calls("POST /reboot").size == 1
     Peers.reboot_by_hand("a")
-    expect resume_campaign().exit_code == 0
+    expect rollboot("resume").exit_code == 0
     expect_all_done(1)
   })
 }
@@ -2112,7 +2118,7 @@ test "a reboot that was accepted and never happens isn't asked for again" {
 test "a server that's always too busy for a request doesn't keep the command for ever" {
   with_fleet("a:db* b:db", [("db", 1)], () => {
     Peers.handle(each(:drain, :reboot), "a b", [ignores(429)])
-    expect start_campaign().exit_code == 1
+    expect rollboot("start").exit_code == 1
     expect_all_done(0)
   })
 }
@@ -2120,18 +2126,18 @@ test "a server that's always too busy for a request doesn't keep the command for
 test "a machine that can't be undrained isn't back, until someone does it by hand" {
   with_fleet("a:db b:db", [("db", 1)], () => {
     Peers.handle(:undrain, "a b", [ignores(403)])
-    expect summary(start_campaign())[1] == "a: it has rebooted, but it's still drained"
+    expect summary(rollboot("start"))[1] == "a: it has rebooted, but it's still drained"
     expect Peers.rebooted == ["a"]
 
     Peers.undrain_by_hand("a")
-    expect resume_campaign().stdout.contains("a: is in service again\na: is back\n")
+    expect rollboot("resume").stdout.contains("a: is in service again\na: is back\n")
   })
 }
 
 test "a machine is back if its undrain worked, though no reply said so" {
   with_fleet("a:db b:db", [("db", 1)], () => {
     Peers.handle(:undrain, "a b", [acts(after: 4s, status: 500)])
-    run = start_campaign()
+    run = rollboot("start")
     expect summary(run) == ["rebooted and back: 2 of 2"] and run.exit_code == 0
     expect run.stdout.count("undrain unanswered") == 2
     expect_all_done(2)
@@ -2160,45 +2166,45 @@ test "the replies that are lost make no difference to how a campaign ends" (
       ["rebooted and back: 2 of 2"]
     }
 
-    expect summary(start_campaign()) == expected and Peers.out_of_service().is_empty()
+    expect summary(rollboot("start")) == expected and Peers.out_of_service().is_empty()
   })
 }
 
 test "a short outage is waited out, and a long one stops the run" {
   (outage, exit_code) = each((20s, 0), (1m, 3))
   with_fleet(db_and_web, [("db", 2), ("web", 1)], () => {
-    process = start_command("start services.json campaign")
+    process = launch("start")
     wait(5s)
     set_peer("manager", :down)
     wait(outage)
     set_peer("manager", :ok)
-    expect process.wait_for_exit(10m) == exit_code and resume_campaign().exit_code == 0
+    expect finish(process).exit_code == exit_code and rollboot("resume").exit_code == 0
     expect_all_done(5)
   })
 }
 
 test "the log says that a run has given up on the server" {
   with_fleet(db_and_web, [("db", 2), ("web", 1)], () => {
-    process = start_command("start services.json campaign")
+    process = launch("start")
     wait(5s)
     process.close_output()
     set_peer("manager", :status(401))
-    expect process.wait_for_exit(10m) == 3
+    expect finish(process).exit_code == 3
     ending = " stopped: no report from the management server: the peer refused it: 401\n"
-    expect read_file("campaign/log") is some(log) and log.ends_with(ending)
+    expect read_log().ends_with(ending)
   })
 }
 
 test "a report that has gone stale during a slow save allows no reboot" {
   with_fleet("a:db b:db", [("db", 1)], () => {
-    process = start_command("start services.json campaign")
+    process = launch("start")
     wait(1s)
     set_disk_fault(:slow(20s))
     wait(2m)
     expect Peers.rebooted.is_empty()
 
     set_disk_fault(:ok)
-    expect process.wait_for_exit(10m) == 0
+    expect finish(process).exit_code == 0
     expect process.stdout().contains("a: reboot not taken: the report that allowed it is too old\n")
   })
 }
@@ -2206,12 +2212,12 @@ test "a report that has gone stale during a slow save allows no reboot" {
 test "a report that has gone stale during a slow save allows no drain" {
   with_fleet("a:db b:db", [("db", 1)], () => {
     set_disk_fault(:slow(20s))
-    process = start_command("start services.json campaign")
-    expect becomes_true(1h, () => process.stdout().contains("wave 1: a"))
+    process = launch("start")
+    await_line(process, "wave 1: a", limit: 1h)
     wait(5s)  // It has its report, and is saving the drain.
     Peers.set_fault("b", :dead)
     set_disk_fault(:ok)
-    expect process.wait_for_exit(10m) == 1
+    expect finish(process).exit_code == 1
     expect process.stdout().contains("a: drain not taken: the report that allowed it is too old\n")
     expect_all_done(0)
   })
