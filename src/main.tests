@@ -106,6 +106,31 @@ fn kill_after(command: Str, lifetime: Duration) {
 
 fn read_log() -> Text { read_file("campaign/log") else panic("there's no log") }
 
+// Checks how a command ended: its exit code, and its last lines, from the tally or the list of
+// released machines if not before. A line that ends in "…" matches any that begins with the rest.
+fn expect_ending(run: CommandResult, exit_code: Int, ending: [Text]) {
+  lines = run.stdout.lines()
+  var last_lines = List<Text>()
+  for i, line in lines.last_items(ending.size) {
+    is_match = ending[i].strip_suffix("…") is some(start) and line.starts_with(start)
+    last_lines.push(if is_match { ending[i] } else { Text(line) })
+  }
+
+  expect last_lines == ending and run.stdout.ends_with("\n")
+  expect run.exit_code == exit_code and run.stderr == ""
+  for line in lines[..lines.size - ending.size] {
+    expect not line.starts_with("rebooted and back") and not line.starts_with("released: ")
+  }
+}
+
+fn wave_lines(run: CommandResult) -> List<Text> {
+  run.stdout.lines().filter(line => line.starts_with("wave ")).map(line => Text(line))
+}
+
+fn not_started(names: Str) -> List<Text> {
+  names.words().map(name => "{name}: not started: the campaign is halted")
+}
+
 fn expect_all_done(count: Int) {
   expect Peers.rebooted.size == count and Peers.out_of_service().is_empty()
 }
@@ -278,8 +303,7 @@ test "an empty first report is refused, and doesn't use up the folder" {
     expect read_file("campaign/campaign.json") is none
 
     Peers.set_up("a:db b:db c:db", [("db", 2)])
-    run = rollboot("start")
-    expect run.exit_code == 0 and summary(run) == ["rebooted and back: 3 of 3"]
+    expect_ending(rollboot("start"), 0, ["rebooted and back: 3 of 3"])
   })
 }
 
@@ -419,39 +443,27 @@ test "a missing or damaged campaign is never started over" {
 
 // ## Machines that fail
 
-fn wave_lines(run: CommandResult) -> List<Text> {
-  run.stdout.lines().filter(line => line.starts_with("wave ")).map(line => Text(line))
-}
-
-// The lines from the tally on.
-fn summary(run: CommandResult) -> List<Text> {
-  lines = run.stdout.lines().map(line => Text(line))
-  copy lines[
-    lines.find_where(line => line.starts_with("rebooted and back")) else panic("no tally")..
-  ]
-}
-
 test "later waves shrink when a machine doesn't come back" {
   with_fleet("a:web b:web c:web d:web", [("web", 2)], () => {
     Peers.set_fault("a", :never_boots)
     run = rollboot("start")
-    expect run.exit_code == 1 and wave_lines(run) == ["wave 1: a b", "wave 2: c", "wave 3: d"]
-    expect summary(run)
-      == ["rebooted and back: 3 of 4", "a: its reboot was accepted, and it's down"]
+    expect wave_lines(run) == ["wave 1: a b", "wave 2: c", "wave 3: d"]
+    expect_ending(run, 1, [
+      "rebooted and back: 3 of 4",
+      "a: its reboot was accepted, and it's down",
+    ])
   })
 }
 
 test "an unhealthy machine isn't back, and blocks its service until it's mended" {
   with_fleet(db_and_web, [("db", 2), ("web", 1)], () => {
     Peers.set_fault("b", :never_recovers)
-    run = rollboot("start")
-    expect run.exit_code == 1
-    expect summary(run) == [
+    expect_ending(rollboot("start"), 1, [
       "rebooted and back: 2 of 5",
       "a: blocked: db needs 2 members and would have 1 (b isn't back)",
       "b: it has rebooted, but db isn't healthy",
       "c: blocked: db needs 2 members and would have 1 (b isn't back)",
-    ]
+    ])
 
     Peers.set_fault("b", none)
     expect rollboot("resume").exit_code == 0
@@ -500,9 +512,7 @@ test "a machine that won't cooperate is set aside, and the others go on" {
       }
     }
 
-    run = rollboot("start")
-    expect run.exit_code == 1
-      and summary(run) == ["rebooted and back: 4 of 5", "b: set aside: {reason}"]
+    expect_ending(rollboot("start"), 1, ["rebooted and back: 4 of 5", "b: set aside: {reason}"])
     expect_all_done(4)
   })
 }
@@ -510,8 +520,10 @@ test "a machine that won't cooperate is set aside, and the others go on" {
 test "a leader tries another successor, and isn't rebooted if none will take over" {
   with_fleet("a:db* b:db c:db", [("db", 2)], () => {
     Peers.handle(:handover, "b c", [ignores(409)])
-    expect summary(rollboot("start"))
-      == ["rebooted and back: 2 of 3", "a: set aside: it didn't hand over db in time"]
+    expect_ending(rollboot("start"), 1, [
+      "rebooted and back: 2 of 3",
+      "a: set aside: it didn't hand over db in time",
+    ])
 
     Peers.handle(:handover, "c", [acts()])
     expect rollboot("resume").exit_code == 0
@@ -534,7 +546,7 @@ test "someone else's drain counts as down, and is left in place" {
     Peers.drain_by_hand("a")
     run = rollboot("start")
     expect wave_lines(run) == ["wave 1: b", "wave 2: c"]
-    expect summary(run) == ["rebooted and back: 2 of 3", "a: blocked: someone else has drained it"]
+    expect_ending(run, 1, ["rebooted and back: 2 of 3", "a: blocked: someone else has drained it"])
     expect Peers.out_of_service() == ["a"]
   })
 }
@@ -570,7 +582,10 @@ test "someone else's drain is left in place after a reboot, whether it was their
     expect rollboot("start").exit_code == 1
     if is_theirs { Peers.reboot_by_hand("a") } else { Peers.drain_by_hand("a") }
     wait(1m)
-    expect summary(rollboot("resume"))[1] == "a: it has rebooted, but it's still drained"
+    expect_ending(rollboot("resume"), 1, [
+      "rebooted and back: 0 of 1",
+      "a: it has rebooted, but it's still drained",
+    ])
     expect Peers.out_of_service() == ["a"]
   })
 }
@@ -598,14 +613,12 @@ test "a machine that the server stops listing counts as down, and isn't back" {
   with_fleet("a:db b:db c:db", [("db", 2)], () => {
     Peers.be_terse()
     Peers.set_fault("a", :never_boots)
-    run = rollboot("start")
-    expect run.exit_code == 1
-      and summary(run) == [
-        "rebooted and back: 0 of 3",
-        "a: its reboot was accepted, and it's down",
-        "b: blocked: db needs 2 members and would have 1",
-        "c: blocked: db needs 2 members and would have 1",
-      ]
+    expect_ending(rollboot("start"), 1, [
+      "rebooted and back: 0 of 3",
+      "a: its reboot was accepted, and it's down",
+      "b: blocked: db needs 2 members and would have 1",
+      "c: blocked: db needs 2 members and would have 1",
+    ])
   })
 }
 
@@ -615,9 +628,10 @@ test "a machine that vanishes before its turn is left, and isn't forgotten" {
     process = launch("start")
     wait(5s)
     Peers.set_fault("c", :dead)
-    expect finish(process).exit_code == 1
-    expect process.stdout()
-      .ends_with("back: 2 of 3\nc: blocked: the management server no longer lists it\n")
+    expect_ending(finish(process), 1, [
+      "rebooted and back: 2 of 3",
+      "c: blocked: the management server no longer lists it",
+    ])
   })
 }
 
@@ -635,8 +649,10 @@ test "a machine isn't back while a member is missing, whoever drained and reboot
       Peers.undrain_by_hand("b")
     }
 
-    expect finish(process).exit_code == 1
-    expect process.stdout().ends_with("back: 1 of 2\nb: it has rebooted, but db is missing\n")
+    expect_ending(finish(process), 1, [
+      "rebooted and back: 1 of 2",
+      "b: it has rebooted, but db is missing",
+    ])
   })
 }
 
@@ -648,8 +664,10 @@ test "a member that's slow to return after a drain that was called off is still 
     await_line(process, "a: left the wave")
     Peers.handle(:reboot, "a", [acts()])
     Peers.set_fault("a", :never_recovers)
-    expect finish(process).exit_code == 1
-    expect process.stdout().ends_with("back: 0 of 1\na: it has rebooted, but db is missing\n")
+    expect_ending(finish(process), 1, [
+      "rebooted and back: 0 of 1",
+      "a: it has rebooted, but db is missing",
+    ])
   })
 }
 
@@ -662,8 +680,10 @@ test "a member that's slow to return after someone else's drain is still waited 
     Peers.drain_by_hand("b")
     await_line(process, "a: is back")
     Peers.undrain_by_hand("b")
-    expect finish(process).exit_code == 1
-    expect process.stdout().ends_with("back: 1 of 2\nb: it has rebooted, but db is missing\n")
+    expect_ending(finish(process), 1, [
+      "rebooted and back: 1 of 2",
+      "b: it has rebooted, but db is missing",
+    ])
   })
 }
 
@@ -680,7 +700,7 @@ test "a member that drops out between runs is waited for, unless it's movable" {
     if is_movable {
       expect run.exit_code == 0
     } else {
-      expect summary(run) == ["rebooted and back: 1 of 2", "b: it has rebooted, but log is missing"]
+      expect_ending(run, 1, ["rebooted and back: 1 of 2", "b: it has rebooted, but log is missing"])
     }
 
     expect_all_done(2)
@@ -693,8 +713,10 @@ test "a member that drops out before its machine's turn keeps that machine from 
     process = launch("start")
     expect becomes_true(1m, () => Peers.rebooted == ["a"])
     Peers.remove_member("d", "db")
-    expect finish(process).exit_code == 1
-    expect process.stdout().ends_with("back: 3 of 4\nd: it has rebooted, but db is missing\n")
+    expect_ending(finish(process), 1, [
+      "rebooted and back: 3 of 4",
+      "d: it has rebooted, but db is missing",
+    ])
     expect_all_done(4)
   })
 }
@@ -704,19 +726,16 @@ test "a member that drops out before its machine's turn keeps that machine from 
 test "a member that its drain moves is waited for only until its service is called movable" {
   with_fleet("a:db,web b:db,web c:db", [("db", 2), ("web", 1)], () => {
     Peers.move_on_drain("a", "web", "c")
-    stalled = rollboot("start")
-    expect stalled.exit_code == 1
-    expect summary(stalled) == [
+    expect_ending(rollboot("start"), 1, [
       "rebooted and back: 0 of 3",
       "a: it has rebooted, but web is missing",
       "b: blocked: db needs 2 members and would have 1 (a isn't back)",
       "c: blocked: db needs 2 members and would have 1 (a isn't back)",
-    ]
+    ])
 
     change_policy(rules => rules.movable = ["web"])
     expect rollboot("status").stdout == "rebooted and back: 1 of 3\nwave 1: b\nwave 2: c\n"
-    run = rollboot("resume")
-    expect run.exit_code == 0 and summary(run) == ["rebooted and back: 3 of 3"]
+    expect_ending(rollboot("resume"), 0, ["rebooted and back: 3 of 3"])
     expect_all_done(3)
   })
 }
@@ -736,7 +755,7 @@ test "a campaign that an earlier version left waiting for a member goes by the c
     write_file("campaign/campaign.json", saved)
     change_policy(rules => rules.movable = ["web"])
     for run in [rollboot("status"), rollboot("resume")] {
-      expect run.exit_code == 0 and summary(run) == ["rebooted and back: 1 of 1"]
+      expect_ending(run, 0, ["rebooted and back: 1 of 1"])
     }
   })
 }
@@ -752,8 +771,7 @@ test "a healthy fleet is finished, wherever its drains move the movable members"
     change_policy(rules => rules.movable = ["web"])
     if is_terse { Peers.be_terse() }
     for i, target in targets { Peers.move_on_drain("m{i}", "web", "m{target}") }
-    run = rollboot("start")
-    expect summary(run) == ["rebooted and back: 4 of 4"] and run.exit_code == 0
+    expect_ending(rollboot("start"), 0, ["rebooted and back: 4 of 4"])
     expect_all_done(4)
   })
 }
@@ -775,10 +793,9 @@ test "a machine that dies after it was back isn't counted, even with no soak or 
     process = launch("start")
     expect becomes_true(1m, () => Peers.rebooted.has("f"))
     Peers.set_fault("a", :dead)
-    expect finish(process).exit_code == 1
-    run = CommandResult { stdout: process.stdout() }
+    run = finish(process)
     expect wave_lines(run) == ["wave 1: a b c d e", "wave 2: f"]
-    expect summary(run) == ["rebooted and back: 5 of 6", "a: it was back, but it's down"]
+    expect_ending(run, 1, ["rebooted and back: 5 of 6", "a: it was back, but it's down"])
 
     failure = "a: has failed: it was back, but it's down\n"
     expect run.stdout.count(failure) == 1
@@ -812,8 +829,13 @@ test "a bad update halts the campaign, even if the server drains the machines th
     change_policy(rules => rules = Policy { ..rules, max_wave: 1, max_failures: 0 })
     Peers.drain_the_dead()
     for name in "a b c d e f".words() { Peers.die_after_reboot(name) }
-    run = rollboot("start")
-    expect run.exit_code == 1 and summary(run)[0] == "rebooted and back: 0 of 6"
+    standing: List<Text> = [
+      "rebooted and back: 0 of 6",
+      "halted: 2 failed, 0 allowed (a b)",
+      "a: it was back, but it's down",
+      "b: it was back, but it's down",
+    ]
+    expect_ending(rollboot("start"), 1, standing + not_started("c d e f"))
     expect Peers.rebooted == ["a", "b"]  // a dies just after b's reboot is requested.
   })
 }
@@ -833,13 +855,12 @@ test "a passed machine fails if it's first shown drained when it's down" {
     change_policy(one_at_a_time)
     process = start_until_b_drains()
     Peers.set_fault("a", :dead)
-    expect finish(process).exit_code == 1
     standing: List<Text> = [
       "rebooted and back: 0 of 3",
       "halted: 1 failed, 0 allowed (a)",
       "a: it was back, but it's down",
     ]
-    expect summary(CommandResult { stdout: process.stdout() }) == standing + not_started("b c")
+    expect_ending(finish(process), 1, standing + not_started("b c"))
     expect_all_done(1)
   })
 }
@@ -884,7 +905,7 @@ test "a machine that's overdue fails once, and passes when it returns in a later
     Peers.handle(:undrain, "a", [acts()])
     Peers.set_fault("a", none)
     if Peers.rebooted.is_empty() { Peers.reboot_by_hand("a") }
-    expect rollboot("resume").stdout.ends_with("a: has passed\nrebooted and back: 1 of 1\n")
+    expect_ending(rollboot("resume"), 0, ["a: has passed", "rebooted and back: 1 of 1"])
   })
 }
 
@@ -961,14 +982,12 @@ test "a machine that keeps crashing holds neither the next wave nor the run" {
       if process.wait_for_exit(6s) is none { Peers.restart("a") }
     }
 
-    expect process.wait_for_exit(0s) == 1
-    expect process.stdout().ends_with("back: 1 of 2\na: it was back, but it restarted\n")
+    expect_ending(finish(process, 0s), 1, [
+      "rebooted and back: 1 of 2",
+      "a: it was back, but it restarted",
+    ])
     expect_all_done(2)
   })
-}
-
-fn not_started(names: Str) -> List<Text> {
-  names.words().map(name => "{name}: not started: the campaign is halted")
 }
 
 test "too many failures halt a campaign, until more are allowed" {
@@ -978,8 +997,8 @@ test "too many failures halt a campaign, until more are allowed" {
     dead = ["a", "c"].map(name => "{name}: its reboot was accepted, and it's down")
     standing: List<Text> = ["rebooted and back: 2 of 6", "halted: 2 failed, 1 allowed (a c)"]
     run = rollboot("start")
-    expect run.exit_code == 1 and wave_lines(run) == ["wave 1: a b", "wave 2: c d"]
-    expect summary(run) == standing + dead + not_started("e f")
+    expect wave_lines(run) == ["wave 1: a b", "wave 2: c d"]
+    expect_ending(run, 1, standing + dead + not_started("e f"))
 
     news = "the campaign is halted: 2 failed, 1 allowed (a c)\n"
     expect run.stdout.contains("c: has failed: it's overdue\n{news}")
@@ -987,8 +1006,8 @@ test "too many failures halt a campaign, until more are allowed" {
 
     change_policy(rules => rules.max_failures = 2)
     resumed = rollboot("resume")
-    expect resumed.exit_code == 1 and not resumed.stdout.contains("halted")
-    expect summary(resumed) == [Text("rebooted and back: 4 of 6")] + dead
+    expect not resumed.stdout.contains("halted")
+    expect_ending(resumed, 1, [Text("rebooted and back: 4 of 6")] + dead)
     expect Peers.rebooted == ["a", "b", "c", "d", "e", "f"]
   })
 }
@@ -1006,9 +1025,11 @@ test "a restart during a soak halts a campaign, until the machine has soaked afr
     await_line(process, "a: is back")
     wait(2s)
     kill(process)
-    soaking = rollboot("status")
-    expect soaking.exit_code == 1 and soaking.stdout.starts_with("rebooted and back: 0 of 6\nwave")
-    expect soaking.stdout.ends_with("wave 5: f\na: it's soaking\n")
+    waves = "wave 1: b\nwave 2: c\nwave 3: d\nwave 4: e\nwave 5: f\n"
+    expect rollboot("status") == CommandResult {
+      exit_code: 1,
+      stdout: "rebooted and back: 0 of 6\n{waves}a: it's soaking\n",
+    }
 
     Peers.restart("a")
     standing: List<Text> = [
@@ -1016,14 +1037,14 @@ test "a restart during a soak halts a campaign, until the machine has soaked afr
       "halted: 1 failed, 0 allowed (a)",
       "a: it was back, but it restarted",
     ]
-    expect summary(rollboot("status")) == standing + not_started("b c d e f")
+    expect_ending(rollboot("status"), 1, standing + not_started("b c d e f"))
 
     change_policy(rules => rules.blocked_seconds = 1)
     since = checkpoint()
     resumed = launch("resume")
     wait(5s)
     expect since.outgoing_calls("POST").is_empty()
-    expect finish(resumed).exit_code == 0 and resumed.stdout().ends_with("back: 6 of 6\n")
+    expect_ending(finish(resumed), 0, ["rebooted and back: 6 of 6"])
     expect resumed.stdout().contains("a: has passed\nthe halt has lifted\nwave 1: b\n")
     expect Peers.reboots_asked_at.size == 6
     expect_all_done(6)
@@ -1036,13 +1057,12 @@ test "a halt undrains the machines that haven't been rebooted" {
     process = launch("start")
     await_line(process, "d: drain accepted")
     Peers.set_fault("a", :dead)
-    expect finish(process).exit_code == 1
     standing: List<Text> = [
       "rebooted and back: 1 of 6",
       "halted: 1 failed, 0 allowed (a)",
       "a: it was back, but it's down",
     ]
-    expect summary(CommandResult { stdout: process.stdout() }) == standing + not_started("c d e f")
+    expect_ending(finish(process), 1, standing + not_started("c d e f"))
     expect_all_done(2)
   })
 }
@@ -1095,14 +1115,14 @@ test "a run gives up at its third halt with no reboot, and resume counts afresh"
         crash("a")
       }
 
-      expect process.wait_for_exit(1m) == 1 and process.stdout().count(gives_up) == 1
+      halted = finish(process, 1m)
+      expect halted.stdout.count(gives_up) == 1
       standing: List<Text> = [
         "rebooted and back: 0 of 6",
         "halted: 1 failed, 0 allowed (a)",
         "a: it was back, but it restarted",
       ]
-      expect summary(CommandResult { stdout: process.stdout() })
-        == standing + not_started("b c d e f")
+      expect_ending(halted, 1, standing + not_started("b c d e f"))
       for request in ["POST /drain", "POST /undrain"] {
         expect since.outgoing_calls(request).count(call => call.contains(`"b"`)) == 3
       }
@@ -1110,8 +1130,7 @@ test "a run gives up at its third halt with no reboot, and resume counts afresh"
       expect_all_done(1)
     }
 
-    run = rollboot("resume")
-    expect run.exit_code == 0 and summary(run) == ["rebooted and back: 6 of 6"]
+    expect_ending(rollboot("resume"), 0, ["rebooted and back: 6 of 6"])
     expect_all_done(6)
   })
 }
@@ -1126,8 +1145,12 @@ test "a run that has given up doesn't wait for a soak, even of a machine that ne
       crash(name)
     }
 
-    expect process.wait_for_exit(10s) == 1
-    expect process.stdout().contains("back: 1 of 3\nhalted: 1 failed, 0 allowed (b)\n")
+    expect_ending(finish(process, 10s), 1, [
+      "rebooted and back: 1 of 3",
+      "halted: 1 failed, 0 allowed (b)",
+      "b: it was back, but it restarted",
+      "c: not started: the campaign is halted",
+    ])
     expect_all_done(2)
   })
 }
@@ -1144,8 +1167,10 @@ test "a run that has given up passes no failed machine, even if the last canary 
     }
 
     Peers.set_fault("b", none)
-    expect process.wait_for_exit(1m) == 1
-    expect process.stdout().ends_with("back: 2 of 3\na: it was back, but it restarted\n")
+    expect_ending(finish(process, 1m), 1, [
+      "rebooted and back: 2 of 3",
+      "a: it was back, but it restarted",
+    ])
     expect_all_done(3)
   })
 }
@@ -1155,14 +1180,14 @@ test "a machine that's blocked or set aside keeps its own line during a halt, an
     change_policy(rules => rules = Policy { ..rules, max_wave: 1, max_failures: 0 })
     Peers.handle(:drain, "a", [ignores(409)])
     Peers.set_fault("c", :never_boots)
-    expect summary(rollboot("start")) == [
+    expect_ending(rollboot("start"), 1, [
       "rebooted and back: 1 of 5",
       "halted: 1 failed, 0 allowed (c)",
       "a: set aside: the management server refused to drain it",
       "c: its reboot was accepted, and it's down",
       "d: not started: the campaign is halted",
       "e: blocked: web needs 1 member and would have 0",
-    ]
+    ])
   })
 }
 
@@ -1180,14 +1205,14 @@ test "a canary that never boots halts the campaign, until it's back" {
       "a: its reboot was accepted, and it's down",
     ]
     for run in [rollboot("start"), rollboot("status"), rollboot("resume")] {
-      expect run.exit_code == 1 and summary(run) == standing + not_started("b c d e f")
+      expect_ending(run, 1, standing + not_started("b c d e f"))
     }
 
     expect since.outgoing_calls("POST").size == 2 and Peers.rebooted == ["a"]
 
     Peers.set_fault("a", none)
     run = rollboot("resume")
-    expect run.exit_code == 0 and summary(run) == ["rebooted and back: 6 of 6"]
+    expect_ending(run, 0, ["rebooted and back: 6 of 6"])
     expect wave_lines(run) == ["wave 1: b c", "wave 2: d e", "wave 3: f"]
     expect_all_done(6)
   })
@@ -1229,12 +1254,6 @@ test "a fleet that's smaller than its canaries is finished" {
 
 // ## Calling off a wave
 
-fn expect_release(exit_code: Int, ending: [Text]) {
-  run = rollboot("release")
-  expect run.stdout.lines().last_items(ending.size).map(line => Text(line)) == ending
-  expect run.exit_code == exit_code and run.stderr == ""
-}
-
 test "release checks its arguments and the file before it needs the server" {
   (arguments, setting, message) = each(
     ("services.json january", "", "MANAGER_URL"),
@@ -1271,8 +1290,7 @@ test "release sends machines that were draining back to waiting" {
     expect rollboot("release") == CommandResult { stdout: "released: none\n" }
     expect since.outgoing_calls("POST").is_empty()
 
-    run = rollboot("resume")
-    expect run.exit_code == 0 and summary(run) == ["rebooted and back: 6 of 6"]
+    expect_ending(rollboot("resume"), 0, ["rebooted and back: 6 of 6"])
     expect_all_done(6)
   })
 }
@@ -1283,18 +1301,24 @@ test "release undrains machines that have rebooted, and leaves their soak to res
     kill_at("start", "b: reboot accepted")
     wait(1m)
     since = checkpoint()
-    expect_release(0, ["released: a b"])
+    expect_ending(rollboot("release"), 0, ["released: a b"])
     expect rollboot("release") == CommandResult { stdout: "released: none\n" }
     expect since.outgoing_calls("POST").size == 2
     expect_all_done(2)
 
     if each(false, true) {
       change_policy(rules => rules.soak_seconds = 5)
-      expect rollboot("status").stdout.ends_with("a: it's soaking\nb: it's soaking\n")
+      expect_ending(rollboot("status"), 1, [
+        "rebooted and back: 0 of 6",
+        "wave 1: c d",
+        "wave 2: e f",
+        "a: it's soaking",
+        "b: it's soaking",
+      ])
     }
 
     run = rollboot("resume")
-    expect run.exit_code == 0 and summary(run) == ["rebooted and back: 6 of 6"]
+    expect_ending(run, 0, ["rebooted and back: 6 of 6"])
     expect wave_lines(run) == ["wave 1: c d", "wave 2: e f"]
     expect_all_done(6)
   })
@@ -1330,11 +1354,14 @@ test "release repeats an undrain until its time runs out, and another release ca
     kill_at("start", "b: drain accepted")
     Peers.handle(:undrain, "b", [ignores(403)])
     since = checkpoint()
-    expect_release(1, ["released: a", "b: it wasn't rebooted, and has yet to be undrained"])
+    expect_ending(rollboot("release"), 1, [
+      "released: a",
+      "b: it wasn't rebooted, and has yet to be undrained",
+    ])
     expect since.outgoing_calls("POST /undrain").count(call => call.contains(`"b"`)) == 4
 
     Peers.handle(:undrain, "b", [acts()])
-    expect_release(0, ["released: b"])
+    expect_ending(rollboot("release"), 0, ["released: b"])
     expect_all_done(0)
   })
 }
@@ -1350,13 +1377,13 @@ test "release leaves drained a machine whose reboot may still happen, and takes 
     Peers.slow_drain("b", 10s)
     kill_at("start", "a: reboot ")
     wait(each(0s, 12h))
-    expect_release(1, ["released: b", line])
-    expect_release(1, ["released: none", line])
+    expect_ending(rollboot("release"), 1, ["released: b", line])
+    expect_ending(rollboot("release"), 1, ["released: none", line])
     expect Peers.out_of_service() == ["a"]
 
     Peers.reboot_by_hand("a")  // The server gets round to the request.
     wait(5s)                   // It comes up during the release.
-    expect_release(0, ["released: a"])
+    expect_ending(rollboot("release"), 0, ["released: a"])
     expect rollboot("resume").exit_code == 0
     expect_all_done(2)
   })
@@ -1366,7 +1393,7 @@ test "release undoes a drain that had yet to begin when the run was killed" {
   with_fleet("a:db", [("db", 0)], () => {
     Peers.handle(:drain, "a", [acts(after: 4s)])
     kill_at("start", "a: drain accepted")
-    expect_release(0, ["released: a"])
+    expect_ending(rollboot("release"), 0, ["released: a"])
     expect_all_done(0)
   })
 }
@@ -1377,7 +1404,7 @@ test "release leaves leadership, and someone else's drain, where they are" {
     kill_at("start", "a: handover of db to b refused")
     if each(false, true) { Peers.drain_by_hand("a") }
     since = checkpoint()
-    expect_release(0, ["released: a"])
+    expect_ending(rollboot("release"), 0, ["released: a"])
     expect since.outgoing_calls("POST").is_empty()
   })
 }
@@ -1390,12 +1417,20 @@ test "release doesn't wait for a boot or for health, and works during a halt" {
     kill_at("start", "b: reboot accepted")
     wait(1m)
     began = Clock.monotonic()
-    expect_release(1, ["released: b", "a: its reboot was accepted, and it's down"])
+    expect_ending(rollboot("release"), 1, [
+      "released: b",
+      "a: its reboot was accepted, and it's down",
+    ])
     expect Clock.monotonic() - began < 7s
 
-    expect summary(rollboot("resume"))[1] == "halted: 2 failed, 0 allowed (a b)"
+    expect_ending(rollboot("resume"), 1, [
+      "rebooted and back: 0 of 2",
+      "halted: 2 failed, 0 allowed (a b)",
+      "a: its reboot was accepted, and it's down",
+      "b: it has rebooted, but db isn't healthy",
+    ])
     Peers.set_fault("a", none)
-    expect_release(0, ["a: is back", "released: a"])
+    expect_ending(rollboot("release"), 0, ["a: is back", "released: a"])
     expect_all_done(2)
   })
 }
@@ -1407,13 +1442,13 @@ test "the report settles whether an undrain released its machine, whatever the r
     wait(1m)
     if each(false, true) {
       Peers.handle(:undrain, "a b", [acts(status: 502)])
-      expect_release(0, ["released: a b"])
+      expect_ending(rollboot("release"), 0, ["released: a b"])
       expect Peers.out_of_service().is_empty()
     } else {
       Peers.handle(:undrain, "a b", [ignores(202)])
       run = rollboot("release")
-      lines = rollboot("status").stdout.lines().last_items(2).join("\n")
-      expect run.exit_code == 1 and run.stdout.ends_with("released: none\n{lines}\n")
+      lines = rollboot("status").stdout.lines().last_items(2).map(line => Text(line))
+      expect_ending(run, 1, [Text("released: none")] + lines)
     }
   })
 }
@@ -1478,9 +1513,8 @@ test "a campaign can be stopped for the night at any moment" (nights: [Night; 3]
       } else {
         run = rollboot("release")
         drained = Peers.out_of_service()
-        ending = Text(run.stdout.cut_text("released: ").1 else panic("no ending"))
-        expect ending.lines()[1..].map(line => Text(line.cut(':').0)) == drained
-        expect run.exit_code == if drained.is_empty() { 0 } else { 1 }
+        ending = [Text("released: …")] + drained.map(name => "{name}: …")
+        expect_ending(run, if drained.is_empty() { 0 } else { 1 }, ending)
       }
 
       expect since.outgoing_calls("POST").size == since.outgoing_calls("POST /undrain").size
@@ -1492,10 +1526,6 @@ test "a campaign can be stopped for the night at any moment" (nights: [Night; 3]
 }
 
 // ## Requests that take effect late
-
-fn expect_ending(run: CommandResult, exit_code: Int, ending: [Text]) {
-  expect summary(run) == ending and run.exit_code == exit_code
-}
 
 test "a machine whose first drains did nothing is still drained when it reboots" {
   with_fleet("a:web b:web", [("web", 1)], () => {
@@ -1524,7 +1554,7 @@ test "an undrain that works promptly doesn't delay the next drain" {
     change_policy(one_at_a_time)
     Peers.handle(:undrain, "a", [acts(after: each(0s, 1s))])
     kill_at("start", "a: drain accepted")
-    expect_release(0, ["released: a"])
+    expect_ending(rollboot("release"), 0, ["released: a"])
     process = launch("resume")
     await_line(process, "a: drain accepted", limit: 1s)
   })
@@ -1613,7 +1643,7 @@ test "release leaves someone else's drain on a machine that was undrained by han
     process = launch("release")
     wait(4s)
     Peers.drain_by_hand("a")
-    expect finish(process).exit_code == 0 and process.stdout().ends_with("released: none\n")
+    expect_ending(finish(process), 0, ["released: none"])
     expect since.outgoing_calls("POST").is_empty() and Peers.out_of_service() == ["a"]
   })
 }
@@ -1623,7 +1653,7 @@ test "release undoes an unanswered drain that takes effect after it has begun" {
     change_policy(one_at_a_time)
     Peers.handle(:drain, "a", [acts(after: 4s, status: 504)])
     kill_at("start", "a: drain unanswered")
-    expect_release(0, ["a: undrain accepted", "released: a"])
+    expect_ending(rollboot("release"), 0, ["a: undrain accepted", "released: a"])
     expect_all_done(0)
   })
 }
@@ -1688,7 +1718,7 @@ test "a leader that wins its own election is asked again, and only then drained"
     await_line(process, asked)
     wait(7s)
     expect process.stdout().ends_with("wave 2: b\n{asked}")
-    expect finish(process).exit_code == 0 and process.stdout().ends_with("back: 2 of 2\n")
+    expect_ending(finish(process), 0, ["rebooted and back: 2 of 2"])
     expect process.stdout().contains("wave 2: b\n{asked}{asked}b: drain accepted\n")
   })
 }
@@ -1843,11 +1873,10 @@ test "any small fleet is rebooted safely, and every machine that's left is expla
       stays_ill = host.has(:never_recovers) and (host.hosts_db or host.hosts_web)
       is_back = Peers.rebooted.has("m{i}") and not host.has(:never_boots) and not stays_ill
       is_in_campaign = not (is_terse and host.has(:dead))
-      if is_in_campaign and not is_back { left.push("m{i}") }
+      if is_in_campaign and not is_back { left.push("m{i}: …") }
     }
 
-    expect run.exit_code == if left.is_empty() { 0 } else { 1 }
-    expect summary(run)[1..].map(line => Text(line.cut(':').0)) == left
+    expect_ending(run, if left.is_empty() { 0 } else { 1 }, [Text("rebooted and back: …")] + left)
   })
 }
 
@@ -1910,9 +1939,13 @@ test "a bad update gets just as far as the limits allow, however the command is 
       expected.push("halted: {failed.size} failed, {most} allowed ({failed.join(" ")})")
     }
 
-    expect summary(run).filter(line => not line.starts_with("m")) == expected
-    expect Peers.rebooted.size == passed + failed.size
-    expect run.exit_code == if passed == 5 { 0 } else { 1 }
+    reached = passed + failed.size
+    for i, outcome in outcomes {
+      if i >= reached or outcome != :good { expected.push("m{i}: …") }
+    }
+
+    expect_ending(run, if passed == 5 { 0 } else { 1 }, expected)
+    expect Peers.rebooted.size == reached
   })
 }
 
@@ -1930,7 +1963,12 @@ test "whatever fails, a canary that dies in its soak keeps every other machine u
 
     for name in ["a", "b"] { Peers.die_after_reboot(name) }
     _ = simulate(() => rollboot("start"))
-    expect summary(rollboot(start_or_resume()))[1].starts_with("halted: 1 failed, 0 allowed")
+    expect_ending(rollboot(start_or_resume()), 1, [
+      "rebooted and back: 0 of 2",
+      "halted: 1 failed, 0 allowed …",
+      "a: …",
+      "b: …",
+    ])
     expect Peers.reboots_asked_at.size <= 1
   })
 }
@@ -1951,8 +1989,10 @@ test "whatever fails, a server that ignores `boot` never gets a second request f
     change_policy(rules => rules.boot_seconds = 10)  // Each second of waiting adds faults to try.
     Peers.handle(:reboot, "a", [ignores(504), acts()])
     _ = simulate(() => rollboot("start"))
-    expect summary(rollboot(start_or_resume()))[1]
-      == "a: its reboot request went unanswered, and its boot counter hasn't gone up"
+    expect_ending(rollboot(start_or_resume()), 1, [
+      "rebooted and back: 0 of 1",
+      "a: its reboot request went unanswered, and its boot counter hasn't gone up",
+    ])
     expect Peers.reboots_asked_at.size <= 1 and Peers.out_of_service() == ["a"]
 
     Peers.reboot_by_hand("a")
@@ -2007,20 +2047,18 @@ test "a reboot that the server holds isn't asked for again, and is picked up whe
   with_fleet("a:db b:db c:db", [("db", 2)], () => {
     Peers.handle(:reboot, "a", [ignores(504), acts()])
     for run in [rollboot("start"), rollboot("resume")] {
-      expect run.exit_code == 1
-      expect summary(run) == [
+      expect_ending(run, 1, [
         "rebooted and back: 0 of 3",
         "a: its reboot request went unanswered, and its boot counter hasn't gone up",
         "b: blocked: db needs 2 members and would have 1 (a isn't back)",
         "c: blocked: db needs 2 members and would have 1 (a isn't back)",
-      ]
+      ])
     }
 
     expect Peers.reboots_asked_at.size == 1 and Peers.out_of_service() == ["a"]
 
     Peers.reboot_by_hand("a")  // The server gets round to the request.
-    run = rollboot("resume")
-    expect run.exit_code == 0 and summary(run) == ["rebooted and back: 3 of 3"]
+    expect_ending(rollboot("resume"), 0, ["rebooted and back: 3 of 3"])
     expect_all_done(3)
   })
 }
@@ -2043,11 +2081,11 @@ test "a reboot that's never answered keeps its machine counted as down" {
     stall = Handling { reply: FakeResponse { delay_ms: 1h.ms() }, acts_after: none }
     Peers.handle(:reboot, "a b", [stall])
     since = checkpoint()
-    expect summary(rollboot("start")) == [
+    expect_ending(rollboot("start"), 1, [
       "rebooted and back: 0 of 2",
       "a: its reboot request went unanswered, and its boot counter hasn't gone up",
       "b: blocked: db needs 1 member and would have 0 (a isn't back)",
-    ]
+    ])
     expect since.outgoing_calls("POST /reboot").size == 3
 
     // A refusal now doesn't show that the earlier requests had no effect.
@@ -2065,10 +2103,14 @@ test "a lost reboot that can't be repeated says which service is in the way" {
     process = launch("start")
     expect becomes_true(1m, () => Peers.reboots_asked_at.size == 1)
     Peers.set_fault("c", :dead)
-    expect finish(process).exit_code == 1
     line = "a: its reboot request went unanswered, and its boot counter hasn't gone up; "
-      + "blocked: db needs 2 members and would have 1 (c is down)\n"
-    expect process.stdout().contains(line)
+      + "blocked: db needs 2 members and would have 1 (c is down)"
+    expect_ending(finish(process), 1, [
+      "rebooted and back: 0 of 3",
+      line,
+      "b: blocked: …",
+      "c: blocked: it's down",
+    ])
   })
 }
 
@@ -2104,8 +2146,10 @@ test "a reboot that was accepted and never happens isn't asked for again" {
     Peers.handle(:reboot, "a", [ignores(202)])
     since = checkpoint()
     for run in [rollboot("start"), rollboot("resume")] {
-      expect run.exit_code == 1
-      expect summary(run)[1] == "a: its reboot was accepted, and its boot counter hasn't gone up"
+      expect_ending(run, 1, [
+        "rebooted and back: 0 of 1",
+        "a: its reboot was accepted, and its boot counter hasn't gone up",
+      ])
     }
 
     expect since.outgoing_calls("POST /reboot").size == 1
@@ -2126,7 +2170,11 @@ test "a server that's always too busy for a request doesn't keep the command for
 test "a machine that can't be undrained isn't back, until someone does it by hand" {
   with_fleet("a:db b:db", [("db", 1)], () => {
     Peers.handle(:undrain, "a b", [ignores(403)])
-    expect summary(rollboot("start"))[1] == "a: it has rebooted, but it's still drained"
+    expect_ending(rollboot("start"), 1, [
+      "rebooted and back: 0 of 2",
+      "a: it has rebooted, but it's still drained",
+      "b: blocked: db needs 1 member and would have 0 (a isn't back)",
+    ])
     expect Peers.rebooted == ["a"]
 
     Peers.undrain_by_hand("a")
@@ -2138,7 +2186,7 @@ test "a machine is back if its undrain worked, though no reply said so" {
   with_fleet("a:db b:db", [("db", 1)], () => {
     Peers.handle(:undrain, "a b", [acts(after: 4s, status: 500)])
     run = rollboot("start")
-    expect summary(run) == ["rebooted and back: 2 of 2"] and run.exit_code == 0
+    expect_ending(run, 0, ["rebooted and back: 2 of 2"])
     expect run.stdout.count("undrain unanswered") == 2
     expect_all_done(2)
   })
@@ -2166,7 +2214,8 @@ test "the replies that are lost make no difference to how a campaign ends" (
       ["rebooted and back: 2 of 2"]
     }
 
-    expect summary(rollboot("start")) == expected and Peers.out_of_service().is_empty()
+    expect_ending(rollboot("start"), if is_refused { 1 } else { 0 }, expected)
+    expect Peers.out_of_service().is_empty()
   })
 }
 
