@@ -1,139 +1,21 @@
 // These tests run the real main against a fake management server, on a simulated machine.
-import json
 import tasks
 import server/scenarios {
-  CommandResult, FakeResponse, HostProcess, Peers, peer_address, read_file, run_command,
-  set_disk_fault, set_peer, set_peer_deadline, becomes_true, checkpoint, start_command, wait,
-  write_file,
+  CommandResult, FakeResponse, HostProcess, Peers, becomes_true, checkpoint, read_file, run_command,
+  set_disk_fault, set_peer, wait, write_file,
 }
-import ./fake_manager { Action, FakeManager, Fault, Handling, acts, ignores, no_response }
+import ./end_to_end/draws { Few, Lag, ShortLifetime, Tenths, Treatment, handlings }
+import ./end_to_end/fake_manager {
+  Action, FakeManager, Fault, Handling, acts, ignores, no_response,
+}
+import ./end_to_end/harness {
+  await_line, change_policy, db_and_web, drop_terminal, expect_all_done, expect_ending, finish,
+  kill, kill_after, kill_at, launch, no_machines, not_started, one_at_a_time, read_log, rollboot,
+  six_web, start_or_resume, wave_lines, with_fleet,
+}
 
 with scenarios
 with Peers = FakeManager.new()
-
-// Layouts that many tests use.
-const db_and_web = "a:db* b:db c:db d:web e:web"
-const six_web = "a:web b:web c:web d:web e:web f:web"
-
-// Runs a story with this fleet, laid out as for `samples.fleet_of`, and a services file for it.
-fn with_fleet(layout: Str, minimums: [(Text, Size)], story: fn()) {
-  Peers.set_up(layout, minimums)
-
-  // Short time limits, since each simulated second costs a report.
-  rules = Policy {
-    minimums: Map.of_pairs(minimums),
-    request_seconds: 5,
-    drain_seconds: 20,
-    boot_seconds: 30,
-    blocked_seconds: 5,
-  }
-
-  services = json.encode(rules)
-  settings: [Str] = ["MANAGER_URL={peer_address("manager")}"]
-  set_peer_deadline("manager", 5s)
-  scenarios.run(
-    main,
-    autostart: false,
-    settings: settings,
-    files: [("services.json", services)],
-    story,
-  )
-}
-
-fn change_policy(change: fn(edit Policy)) {
-  var rules = policy.parse(read_file("services.json") else panic("no services file"))
-  change(edit rules)
-  write_file("services.json", json.encode(rules))
-}
-
-// A change for `change_policy`, which also gives the server longer to act on a request.
-fn one_at_a_time(edit rules: Policy) {
-  rules.max_wave = 1
-  rules.request_seconds = 8
-}
-
-// ## Running commands
-
-fn arguments_of(command: Str) -> Text {
-  if command == "plan" { "plan services.json" } else { "{command} services.json campaign" }
-}
-
-// Runs a command, such as "status", to its end.
-fn rollboot(command: Str) -> CommandResult { run_command(arguments_of(command)) }
-
-// Begins a command, and leaves it running.
-fn launch(command: Str) -> HostProcess { start_command(arguments_of(command)) }
-
-// The command that an administrator would use, when the last one may have saved nothing.
-fn start_or_resume() -> Str {
-  if read_file("campaign/campaign.json") is none { "start" } else { "resume" }
-}
-
-// Waits until the process has printed this text `count` times.
-fn await_line(process: HostProcess, line: Str, count: Int = 1, limit: Duration = 1m) {
-  expect becomes_true(limit, () => process.stdout().count(line) == count)
-}
-
-fn finish(process: HostProcess, limit: Duration = 10m) -> CommandResult {
-  exit_code = process.wait_for_exit(limit) else panic("it's still running")
-  CommandResult { exit_code, stdout: process.stdout(), stderr: process.stderr() }
-}
-
-fn drop_terminal(process: HostProcess) {
-  process.close_output()
-  process.signal(:hup)
-}
-
-fn kill(process: HostProcess) {
-  process.signal(:kill)
-  _ = finish(process, 1s)
-}
-
-// Runs a command until it prints this text.
-fn kill_at(command: Str, line: Str) {
-  process = launch(command)
-  await_line(process, line)
-  kill(process)
-}
-
-fn kill_after(command: Str, lifetime: Duration) {
-  process = launch(command)
-  wait(lifetime)
-  kill(process)
-}
-
-// ## Checking what came of them
-
-fn read_log() -> Text { read_file("campaign/log") else panic("there's no log") }
-
-// Checks how a command ended: its exit code, and its last lines, from the tally or the list of
-// released machines if not before. A line that ends in "…" matches any that begins with the rest.
-fn expect_ending(run: CommandResult, exit_code: Int, ending: [Text]) {
-  lines = run.stdout.lines()
-  var last_lines = List<Text>()
-  for i, line in lines.last_items(ending.size) {
-    is_match = ending[i].strip_suffix("…") is some(start) and line.starts_with(start)
-    last_lines.push(if is_match { ending[i] } else { Text(line) })
-  }
-
-  expect last_lines == ending and run.stdout.ends_with("\n")
-  expect run.exit_code == exit_code and run.stderr == ""
-  for line in lines[..lines.size - ending.size] {
-    expect not line.starts_with("rebooted and back") and not line.starts_with("released: ")
-  }
-}
-
-fn wave_lines(run: CommandResult) -> List<Text> {
-  run.stdout.lines().filter(line => line.starts_with("wave ")).map(line => Text(line))
-}
-
-fn not_started(names: Str) -> List<Text> {
-  names.words().map(name => "{name}: not started: the campaign is halted")
-}
-
-fn expect_all_done(count: Int) {
-  expect Peers.rebooted.size == count and Peers.out_of_service().is_empty()
-}
 
 // ## Planning
 
@@ -292,8 +174,6 @@ test "a campaign tells each step, and a leader hands over first" {
   })
 }
 
-const no_machines = "rollboot: the management server lists no machines\n"
-
 test "an empty first report is refused, and doesn't use up the folder" {
   with_fleet("", [("db", 2)], () => {
     for run in [rollboot("plan"), rollboot("start")] {
@@ -349,8 +229,6 @@ test "a campaign goes on when its terminal drops before the first report has com
     expect finish(process).exit_code == 0
   })
 }
-
-type Tenths = Int where 1 <= it <= 60
 
 test "neither start nor resume is ended by a hangup, whenever it comes" (
   tenths: Tenths,
@@ -1575,22 +1453,6 @@ test "the undrain of a machine that was unlisted isn't settled by finding it in 
   })
 }
 
-// What a server may make of a request, if it acts within `request_seconds`.
-type Treatment = accepted(Lag) | unanswered(Lag) | lost | busy
-type Lag = Int where 0 <= it < 8
-
-// The server treats these requests so, and acts on each later one after this long.
-fn handlings(treatments: [Treatment], later: Duration) -> List<Handling> {
-  first = treatments.map(treatment => match treatment {
-    :accepted(lag) => acts(after: 1s * lag)
-    :unanswered(lag) => acts(after: 1s * lag, status: 504)
-    :lost => ignores(503)
-    :busy => ignores(429)
-  })
-
-  first + [acts(after: later)]
-}
-
 // The fake checks this at each drain request.
 test "no drain is requested while an undrain may still be acted on, whichever command sent it" (
   drain: Treatment,
@@ -1813,6 +1675,7 @@ test "a leader's wait for its wave leaves it all of its time and tries" (
 // ## Any small fleet
 
 data DrawnHost { hosts_db: Bool, hosts_web: Bool, trouble: Trouble? }
+
 type Trouble = machine(Fault) | request(Mishap)
 
 type Mishap =
@@ -1836,8 +1699,6 @@ fn cause(trouble: Trouble, name: Str) {
     :request(:loses_reboot_reply) => Peers.handle(:reboot, name, [acts(status: no_response)])
   }
 }
-
-type Few = Size where it <= 3
 
 // The fake checks the rules at each request, so this only has to look at the ending.
 test "any small fleet is rebooted safely, and every machine that's left is explained" (
@@ -1881,8 +1742,9 @@ test "any small fleet is rebooted safely, and every machine that's left is expla
 }
 
 type Outcome = good | never_boots | dies_soon
+
 type Limit = Int where 1 <= it <= 3
-type ShortLifetime = Int where 1 <= it <= 40
+
 data Limits { max_wave: Limit?, canaries: Few, max_failures: Few? }
 
 // How far the limits let an update get, in a fleet whose minimums are no obstacle.

@@ -8,8 +8,8 @@
 //   sees the requests that this stops.
 import json
 import server/scenarios { FakeResponse, PeerRequest, Peers }
-import ./fleet { Health, Machine, Report }
-import ./samples { fleet_of }
+import ../fleet { Health, Machine, Report }
+import ../samples { fleet_of }
 
 // After a reboot request, a machine looks untouched for a while, then is down, and then is up with
 // services that are still starting.
