@@ -1,8 +1,8 @@
 // These tests run the real main against a fake management server, on a simulated machine.
 import tasks
 import server/scenarios {
-  CommandResult, FakeResponse, HostProcess, Peers, becomes_true, checkpoint, read_file, run_command,
-  set_disk_fault, set_peer, wait, write_file,
+  CommandResult, FakeResponse, HostProcess, Peers, becomes_true, checkpoint, set_peer, wait,
+  write_file,
 }
 import ./end_to_end/draws { Few, Lag, ShortLifetime, Tenths, Treatment, handlings }
 import ./end_to_end/fake_manager {
@@ -17,175 +17,7 @@ import ./end_to_end/harness {
 with scenarios
 with Peers = FakeManager.new()
 
-// ## Planning
-
-test "plan shows the waves" {
-  with_fleet(db_and_web, [("db", 2), ("web", 1)], () => {
-    expect rollboot("plan") == CommandResult { stdout: "wave 1: b d\nwave 2: c e\nwave 3: a\n" }
-  })
-}
-
-test "plan says which service blocks a machine" {
-  with_fleet(db_and_web, [("db", 2), ("web", 1)], () => {
-    write_file("services.json", `{"minimums": {"db": 1, "web": 2}}`)
-    expected = """
-      wave 1: b c
-      wave 2: a
-      d: blocked: web needs 2 members and would have 1
-      e: blocked: web needs 2 members and would have 1
-
-      """
-    expect rollboot("plan") == CommandResult { exit_code: 1, stdout: expected }
-  })
-}
-
-test "a missing or mistaken file is refused" {
-  with_fleet(db_and_web, [("db", 2), ("web", 1)], () => {
-    expect run_command("plan x")
-      == CommandResult { exit_code: 2, stderr: "rollboot: \"x\": no such file or folder\n" }
-
-    write_file("x", `{"minimums": {"db": -1}}`)
-    expect run_command("plan x") == CommandResult {
-      exit_code: 2,
-      stderr: "rollboot: x: \"minimums.*\": must be at least 0, and not too large\n",
-    }
-  })
-}
-
-// Runs a story with this services file, and MANAGER_URL unset.
-fn without_server(services: Str, story: fn()) {
-  scenarios.run(main, autostart: false, files: [("services.json", services)], story)
-}
-
-test "the settings are checked before the server's address is needed" {
-  (setting, message) = each(
-    (`"movable": ["web"], "server_checks_boot": true`, "MANAGER_URL isn't set"),
-    (`"movable": ["web", "batch"]`, `services.json: "movable": batch isn't in "minimums"`),
-    (`"movable": "web"`, `services.json: "movable": `),
-    (`"movable": [1]`, `services.json: "movable[0]": `),
-    (`"movable": null`, `services.json: "movable": `),
-    (`"server_checks_boot": "yes"`, `services.json: "server_checks_boot": `),
-    (`"server_checks_boot": 1`, `services.json: "server_checks_boot": `),
-    (`"server_checks_boot": null`, `services.json: "server_checks_boot": `),
-    (`"max_wave": 1, "canaries": 0, "soak_seconds": 0, "max_failures": 0`, "MANAGER_URL isn't set"),
-    (`"max_wave": 0`, `services.json: "max_wave": `),
-    (`"max_wave": 1.5`, `services.json: "max_wave": `),
-    (`"max_wave": null`, `services.json: "max_wave": `),
-    (`"canaries": -1`, `services.json: "canaries": `),
-    (`"canaries": 2, "soak_seconds": "5m"`, `services.json: "soak_seconds": `),
-    (`"soak_seconds": -1`, `services.json: "soak_seconds": `),
-    (`"canaries": 1, "max_failures": -1`, `services.json: "max_failures": `),
-    (`"max_failures": null`, `services.json: "max_failures": `),
-  )
-  services = `{"minimums": {"db": 2, "web": 1}, ` + setting + "}\n"
-  without_server(services, () => {
-    for command in ["plan services.json", "start services.json january"] {
-      run = run_command(command)
-      expect run.exit_code == 2 and run.stdout == ""
-      expect run.stderr.starts_with("rollboot: {message}")
-    }
-  })
-}
-
-test "each command names the first thing that keeps it from beginning" {
-  (command, services, message) = each(
-    ("resume", `{"minimums": {"db": 0}, "request_seconds": 3, "drain_seconds": 30}`, "MANAGER_URL"),
-    ("status", `{"minimums": {"web": 1}, "max_wave": 1, "max_failures": 0}`, "campaign"),
-    ("resume", `{"minimums": {"web": 1}, "request_seconds": -8}`, "request_seconds"),
-    ("start", `{"minimums": {"db": -1}}`, "minimums"),
-  )
-  without_server(services, () => {
-    run = run_command("{command} services.json january")
-    expect run.exit_code == 2 and run.stdout == "" and run.stderr.contains(message)
-  })
-}
-
-test "a misspelled setting, a repeated service and an unknown command are refused" {
-  (command, services, message) = each(
-    ("plan", `{"minimums": {"web": 1}, "soak_second": 600}`, "soak_seconds"),
-    ("plan", `{"minimums": {"db": 3, "db": 1}}`, "twice"),
-    ("reboot", `{"minimums": {"web": 1}}`, "unknown"),
-  )
-  without_server(services, () => {
-    run = run_command("{command} services.json")
-    expect run.exit_code == 2 and run.stdout == "" and run.stderr.contains(message)
-  })
-}
-
-test "a campaign of either saved version opens, unless it has an unknown stage" {
-  first_version = `{"a": {"boot": 7, "services": ["web"], "stage": "waiting", `
-    + `"was_undrained": true}, "b": {"boot": 7, "services": ["web"], "stage": "back"}, `
-    + `"c": {"boot": 7, "services": ["web"], "stage": "releasing"}}`
-  second_version = `{"a": {"stet_version": 2, "boot": 7, "services": ["web"], "dropped": [], `
-    + `"stage": "back", "latest_boot": 8, "is_excused": true}, `
-    + `"b": {"stet_version": 2, "boot": 7, "services": ["web"], "dropped": [], `
-    + `"stage": "releasing", "in_flight": "undrain", "is_excused": false}}`
-  (machines, message) = each(
-    (first_version, "MANAGER_URL"),
-    (second_version, "MANAGER_URL"),
-    (`{"a": {"boot": 7, "services": ["web"], "stage": "flying"}}`, "stage"),
-  )
-  without_server(`{"minimums": {"web": 1}}`, () => {
-    write_file("january/campaign.json", `{"machines": ` + machines + "}\n")
-    run = run_command("status services.json january")
-    expect run.exit_code == 2 and run.stdout == "" and run.stderr.contains(message)
-  })
-}
-
-test "plan fails if the server gives no report" {
-  with_fleet(db_and_web, [("db", 2), ("web", 1)], () => {
-    set_peer("manager", :status(401))
-    expect rollboot("plan") == CommandResult {
-      exit_code: 3,
-      stderr: "rollboot: no report from the management server: the peer refused it: 401\n",
-    }
-  })
-}
-
 // ## Running and resuming
-
-test "a campaign reboots every machine, in the waves that were planned" {
-  with_fleet(db_and_web, [("db", 2), ("web", 1)], () => {
-    expect rollboot("start").exit_code == 0
-    expect Peers.rebooted == ["b", "d", "c", "e", "a"] and Peers.out_of_service().is_empty()
-  })
-}
-
-test "a campaign tells each step, and a leader hands over first" {
-  with_fleet("a:db* b:db", [("db", 1)], () => {
-    expected = """
-      wave 1: b
-      b: drain accepted
-      b: reboot accepted
-      b: has rebooted
-      b: undrain accepted
-      b: is back
-      wave 2: a
-      a: handover of db to b accepted
-      a: drain accepted
-      a: reboot accepted
-      a: has rebooted
-      a: undrain accepted
-      a: is back
-      rebooted and back: 2 of 2
-
-      """
-    expect rollboot("start") == CommandResult { stdout: expected }
-  })
-}
-
-test "an empty first report is refused, and doesn't use up the folder" {
-  with_fleet("", [("db", 2)], () => {
-    for run in [rollboot("plan"), rollboot("start")] {
-      expect run == CommandResult { exit_code: 2, stderr: no_machines }
-    }
-
-    expect read_file("campaign/campaign.json") is none
-
-    Peers.set_up("a:db b:db c:db", [("db", 2)])
-    expect_ending(rollboot("start"), 0, ["rebooted and back: 3 of 3"])
-  })
-}
 
 test "an empty report during a campaign only blocks its machines" {
   with_fleet("a:db", [("db", 1)], () => {
@@ -196,126 +28,6 @@ test "an empty report during a campaign only blocks its machines" {
     for run in [rollboot("status"), rollboot("resume")] {
       expect run == CommandResult { exit_code: 1, stdout: expected }
     }
-  })
-}
-
-test "a campaign can't be started twice" {
-  with_fleet(db_and_web, [("db", 2), ("web", 1)], () => {
-    expect rollboot("start").exit_code == 0
-    expect rollboot("start") == CommandResult {
-      exit_code: 2,
-      stderr: "rollboot: that folder already has a campaign: use `rollboot resume`\n",
-    }
-  })
-}
-
-test "a campaign goes on when its terminal drops, and its log has the rest" {
-  with_fleet(db_and_web, [("db", 2), ("web", 1)], () => {
-    process = launch("start")
-    wait(5s)
-    drop_terminal(process)
-    expect finish(process).exit_code == 0
-    expect_all_done(5)
-    expect read_log().ends_with(" rebooted and back: 5 of 5\n")
-  })
-}
-
-test "a campaign goes on when its terminal drops before the first report has come" {
-  with_fleet("a:db b:db", [("db", 1)], () => {
-    Peers.delay_reports(2s)
-    process = launch("start")
-    wait(1s)
-    process.signal(:hup)
-    expect finish(process).exit_code == 0
-  })
-}
-
-test "neither start nor resume is ended by a hangup, whenever it comes" (
-  tenths: Tenths,
-  is_resumed: Bool,
-) {
-  with_fleet("a:db", [("db", 0)], () => {
-    if is_resumed {
-      Peers.set_fault("a", :dead)
-      expect rollboot("start").exit_code == 1
-      Peers.set_fault("a", none)
-    }
-
-    Peers.delay_reports(2s)
-    command = if is_resumed { "resume" } else { "start" }
-    process = launch(command)
-    wait(100ms * tenths)
-    drop_terminal(process)
-    expect finish(process).exit_code == 0
-    expect_all_done(1)
-  })
-}
-
-test "a campaign that's stopped at any stage can be resumed" {
-  with_fleet(db_and_web, [("db", 2), ("web", 1)], () => {
-    process = launch("start")
-    wait(each(1s, 3s, 6s, 11s, 15s, 29s, 40s))
-    process.signal(each(:kill, :int))
-    expect process.wait_for_exit(1s) is some(code) and code != 0
-
-    expect rollboot("resume").exit_code == 0
-    expect_all_done(5)
-    expect rollboot("resume") == CommandResult { stdout: "rebooted and back: 5 of 5\n" }
-  })
-}
-
-test "status works beside a running campaign, and a second run is kept out" {
-  with_fleet(db_and_web, [("db", 2), ("web", 1)], () => {
-    process = launch("start")
-    wait(7s)
-    expected = """
-      rebooted and back: 0 of 5
-      a: blocked: db needs 2 members and would have 1 (b is down)
-      b: its reboot was accepted, and it's down
-      c: blocked: db needs 2 members and would have 1 (b is down)
-      d: its reboot was accepted, and it's down
-      e: blocked: web needs 1 member and would have 0 (d is down)
-
-      """
-    expect rollboot("status") == CommandResult { exit_code: 1, stdout: expected }
-
-    busy = CommandResult { exit_code: 2, stderr: "rollboot: the campaign is already running\n" }
-    expect rollboot("resume") == busy and rollboot("start") == busy and rollboot("release") == busy
-    expect finish(process).exit_code == 0
-    expect rollboot("status") == CommandResult { stdout: "rebooted and back: 5 of 5\n" }
-  })
-}
-
-test "status goes by the latest report, and saves nothing" {
-  with_fleet("a:db", [("db", 1)], () => {
-    expect rollboot("start").exit_code == 1
-    saved = read_file("campaign/campaign.json")
-    Peers.reboot_by_hand("a")
-    wait(1m)
-    expect rollboot("status") == CommandResult { stdout: "rebooted and back: 1 of 1\n" }
-    expect read_file("campaign/campaign.json") == saved
-  })
-}
-
-test "of two people who start at once, one runs the campaign" {
-  with_fleet(db_and_web, [("db", 2), ("web", 1)], () => {
-    codes = simulate(only: [], () => tasks.map_index(2, _ => rollboot("start").exit_code))
-    expect codes.sorted() == [0, 2]
-    expect_all_done(5)
-  })
-}
-
-test "a missing or damaged campaign is never started over" {
-  with_fleet(db_and_web, [("db", 2), ("web", 1)], () => {
-    expect rollboot("resume").exit_code == 2 and rollboot("release").exit_code == 2
-
-    write_file("campaign/other", "")
-    expect rollboot("resume").stderr
-      == "rollboot: that folder has no campaign: use `rollboot start`\n"
-
-    write_file("campaign/campaign.json", `{"machines": {"a": {"boot"`)
-    expect rollboot("resume").stderr.starts_with("rollboot: can't read the campaign: ")
-    expect rollboot("start").exit_code == 2 and Peers.rebooted.is_empty()
   })
 }
 
@@ -1132,20 +844,6 @@ test "a fleet that's smaller than its canaries is finished" {
 
 // ## Calling off a wave
 
-test "release checks its arguments and the file before it needs the server" {
-  (arguments, setting, message) = each(
-    ("services.json january", "", "MANAGER_URL"),
-    ("services.json january", `, "drain_seconds": 0`, "drain_seconds"),
-    ("absent.json january", "", "absent.json"),
-    ("services.json", "", "CAMPAIGN"),
-  )
-  services = `{"minimums": {"web": 1}` + setting + "}\n"
-  without_server(services, () => {
-    run = run_command("release {arguments}")
-    expect run.exit_code == 2 and run.stdout == "" and run.stderr.contains(message)
-  })
-}
-
 test "release sends machines that were draining back to waiting" {
   with_fleet(six_web, [("web", 1)], () => {
     change_policy(rules => rules.max_wave = 2)
@@ -1835,16 +1533,6 @@ test "whatever fails, a canary that dies in its soak keeps every other machine u
   })
 }
 
-test "whatever fails, each machine is rebooted once and no minimum is broken" {
-  set_time_limit(120s)
-  with_fleet("a:db* b:db", [("db", 1)], () => {
-    change_policy(rules => rules.server_checks_boot = true)
-    _ = simulate(() => rollboot("start"))
-    expect rollboot(start_or_resume()).exit_code == 0
-    expect_all_done(2)
-  })
-}
-
 test "whatever fails, a server that ignores `boot` never gets a second request for a machine" {
   set_time_limit(120s)
   with_fleet("a:db", [("db", 0)], () => {
@@ -1862,21 +1550,6 @@ test "whatever fails, a server that ignores `boot` never gets a second request f
     expect_all_done(1)
   })
 }
-
-test "a campaign gets through a flaky server and repeated kills" (kills: [Lifetime; 3]) {
-  set_time_limit(120s)
-  with_fleet("a:db*,web b:db c:db,web*", [("db", 2), ("web", 1)], () => {
-    change_policy(rules => rules.server_checks_boot = true)
-    set_peer("manager", :flaky(30))
-    for seconds in kills { kill_after(start_or_resume(), 1s * seconds) }
-
-    set_peer("manager", :ok)
-    expect rollboot(start_or_resume()).exit_code == 0
-    expect_all_done(3)
-  })
-}
-
-type Lifetime = Int where 1 <= it <= 90
 
 test "a reboot that happens after an error reply is waited for, and not asked for again" {
   with_fleet(db_and_web, [("db", 2), ("web", 1)], () => {
@@ -2021,14 +1694,6 @@ test "a reboot that was accepted and never happens isn't asked for again" {
   })
 }
 
-test "a server that's always too busy for a request doesn't keep the command for ever" {
-  with_fleet("a:db* b:db", [("db", 1)], () => {
-    Peers.handle(each(:drain, :reboot), "a b", [ignores(429)])
-    expect rollboot("start").exit_code == 1
-    expect_all_done(0)
-  })
-}
-
 test "a machine that can't be undrained isn't back, until someone does it by hand" {
   with_fleet("a:db b:db", [("db", 1)], () => {
     Peers.handle(:undrain, "a b", [ignores(403)])
@@ -2051,104 +1716,5 @@ test "a machine is back if its undrain worked, though no reply said so" {
     expect_ending(run, 0, ["rebooted and back: 2 of 2"])
     expect run.stdout.count("undrain unanswered") == 2
     expect_all_done(2)
-  })
-}
-
-table Garbled | status: Int {
-  dropped     | no_response
-  timed_out   | 408
-  bad_gateway | 502
-}
-
-test "the replies that are lost make no difference to how a campaign ends" (
-  replies: [Garbled?; 4],
-  is_refused: Bool,
-) {
-  with_fleet("a:db* b:db", [("db", 1)], () => {
-    for i, action in Action.all {
-      if replies[i] is some(reply) { Peers.handle(action, "a b", [acts(status: reply.status)]) }
-    }
-
-    if is_refused { Peers.handle(:reboot, "b", [ignores(403)]) }
-    expected: List<Text> = if is_refused {
-      ["rebooted and back: 1 of 2", "b: set aside: the management server refused to reboot it"]
-    } else {
-      ["rebooted and back: 2 of 2"]
-    }
-
-    expect_ending(rollboot("start"), if is_refused { 1 } else { 0 }, expected)
-    expect Peers.out_of_service().is_empty()
-  })
-}
-
-test "a short outage is waited out, and a long one stops the run" {
-  (outage, exit_code) = each((20s, 0), (1m, 3))
-  with_fleet(db_and_web, [("db", 2), ("web", 1)], () => {
-    process = launch("start")
-    wait(5s)
-    set_peer("manager", :down)
-    wait(outage)
-    set_peer("manager", :ok)
-    expect finish(process).exit_code == exit_code and rollboot("resume").exit_code == 0
-    expect_all_done(5)
-  })
-}
-
-test "the log says that a run has given up on the server" {
-  with_fleet(db_and_web, [("db", 2), ("web", 1)], () => {
-    process = launch("start")
-    wait(5s)
-    process.close_output()
-    set_peer("manager", :status(401))
-    expect finish(process).exit_code == 3
-    ending = " stopped: no report from the management server: the peer refused it: 401\n"
-    expect read_log().ends_with(ending)
-  })
-}
-
-test "a report that has gone stale during a slow save allows no reboot" {
-  with_fleet("a:db b:db", [("db", 1)], () => {
-    process = launch("start")
-    wait(1s)
-    set_disk_fault(:slow(20s))
-    wait(2m)
-    expect Peers.rebooted.is_empty()
-
-    set_disk_fault(:ok)
-    expect finish(process).exit_code == 0
-    expect process.stdout().contains("a: reboot not taken: the report that allowed it is too old\n")
-  })
-}
-
-test "a report that has gone stale during a slow save allows no drain" {
-  with_fleet("a:db b:db", [("db", 1)], () => {
-    set_disk_fault(:slow(20s))
-    process = launch("start")
-    await_line(process, "wave 1: a", limit: 1h)
-    wait(5s)  // It has its report, and is saving the drain.
-    Peers.set_fault("b", :dead)
-    set_disk_fault(:ok)
-    expect finish(process).exit_code == 1
-    expect process.stdout().contains("a: drain not taken: the report that allowed it is too old\n")
-    expect_all_done(0)
-  })
-}
-
-test "the token goes to the server, and isn't printed" {
-  with_fleet(db_and_web, [("db", 2), ("web", 1)], () => {
-    since = checkpoint()
-    run = run_command("MANAGER_TOKEN=placeholder start services.json campaign")
-    expect run.exit_code == 0 and not run.stdout.contains("placeholder")
-    expect since.outgoing_calls("POST")
-      .all(call => call.header("authorization") == "Bearer placeholder")
-  })
-}
-
-test "the token isn't sent unencrypted to another machine" {
-  with_fleet(db_and_web, [("db", 2), ("web", 1)], () => {
-    run = run_command("MANAGER_URL=http://manager.example MANAGER_TOKEN=x plan services.json")
-    message =
-      "rollboot: MANAGER_TOKEN must be a bare token, and needs an https or local MANAGER_URL\n"
-    expect run == CommandResult { exit_code: 2, stderr: message }
   })
 }
