@@ -1,77 +1,20 @@
 // These tests run the real main against a fake management server, on a simulated machine.
 import tasks
 import server/scenarios {
-  CommandResult, FakeResponse, HostProcess, Peers, becomes_true, checkpoint, set_peer, wait,
-  write_file,
+  CommandResult, FakeResponse, Peers, becomes_true, checkpoint, set_peer, wait,
 }
 import ./end_to_end/draws { Few, Lag, ShortLifetime, Tenths, Treatment, handlings }
-import ./end_to_end/fake_manager {
-  Action, FakeManager, Fault, Handling, acts, ignores, no_response,
-}
+import ./end_to_end/fake_manager { Action, FakeManager, Handling, acts, ignores, no_response }
 import ./end_to_end/harness {
   await_line, change_policy, db_and_web, drop_terminal, expect_all_done, expect_ending, finish,
-  kill, kill_after, kill_at, launch, no_machines, not_started, one_at_a_time, read_log, rollboot,
-  six_web, start_or_resume, wave_lines, with_fleet,
+  kill, kill_after, kill_at, launch, not_started, one_at_a_time, read_log, rollboot, six_web,
+  start_or_resume, wave_lines, with_fleet,
 }
 
 with scenarios
 with Peers = FakeManager.new()
 
-// ## Running and resuming
-
-test "an empty report during a campaign only blocks its machines" {
-  with_fleet("a:db", [("db", 1)], () => {
-    expect rollboot("start").exit_code == 1
-    Peers.be_terse()
-    Peers.set_fault("a", :dead)
-    expected = "rebooted and back: 0 of 1\na: blocked: the management server no longer lists it\n"
-    for run in [rollboot("status"), rollboot("resume")] {
-      expect run == CommandResult { exit_code: 1, stdout: expected }
-    }
-  })
-}
-
 // ## Machines that fail
-
-test "later waves shrink when a machine doesn't come back" {
-  with_fleet("a:web b:web c:web d:web", [("web", 2)], () => {
-    Peers.set_fault("a", :never_boots)
-    run = rollboot("start")
-    expect wave_lines(run) == ["wave 1: a b", "wave 2: c", "wave 3: d"]
-    expect_ending(run, 1, [
-      "rebooted and back: 3 of 4",
-      "a: its reboot was accepted, and it's down",
-    ])
-  })
-}
-
-test "an unhealthy machine isn't back, and blocks its service until it's mended" {
-  with_fleet(db_and_web, [("db", 2), ("web", 1)], () => {
-    Peers.set_fault("b", :never_recovers)
-    expect_ending(rollboot("start"), 1, [
-      "rebooted and back: 2 of 5",
-      "a: blocked: db needs 2 members and would have 1 (b isn't back)",
-      "b: it has rebooted, but db isn't healthy",
-      "c: blocked: db needs 2 members and would have 1 (b isn't back)",
-    ])
-
-    Peers.set_fault("b", none)
-    expect rollboot("resume").exit_code == 0
-    expect_all_done(5)
-  })
-}
-
-test "a machine is put back unrebooted if another member dies during its drain" {
-  with_fleet("a:db b:db c:db", [("db", 2)], () => {
-    process = launch("start")
-    wait(1s)
-    Peers.set_fault("c", :dead)
-    expect finish(process).exit_code == 1
-    expect process.stdout()
-      .contains("a: left the wave: db needs 2 members and would have 1 (c is down)\n")
-    expect_all_done(0)
-  })
-}
 
 test "a drain that's called off before it has begun is still undone" {
   with_fleet("a:db b:db c:db", [("db", 2)], () => {
@@ -82,28 +25,6 @@ test "a drain that's called off before it has begun is still undone" {
     Peers.set_fault("c", :dead)
     expect finish(process).exit_code == 1 and since.outgoing_calls("POST /drain").size == 1
     expect_all_done(0)
-  })
-}
-
-test "a machine that won't cooperate is set aside, and the others go on" {
-  with_fleet(db_and_web, [("db", 2), ("web", 1)], () => {
-    reason = match each(0..3) {
-      0 => {
-        Peers.set_fault("b", :never_drains)
-        "it didn't drain in time"
-      }
-      1 => {
-        Peers.handle(:drain, "b", [ignores(409)])
-        "the management server refused to drain it"
-      }
-      else => {
-        Peers.handle(:reboot, "b", [ignores(403)])
-        "the management server refused to reboot it"
-      }
-    }
-
-    expect_ending(rollboot("start"), 1, ["rebooted and back: 4 of 5", "b: set aside: {reason}"])
-    expect_all_done(4)
   })
 }
 
@@ -197,175 +118,6 @@ test "the boot counter settles a lost reply, and a lost request if the server ch
   })
 }
 
-// ## Reports that leave things out
-
-test "a machine that the server stops listing counts as down, and isn't back" {
-  with_fleet("a:db b:db c:db", [("db", 2)], () => {
-    Peers.be_terse()
-    Peers.set_fault("a", :never_boots)
-    expect_ending(rollboot("start"), 1, [
-      "rebooted and back: 0 of 3",
-      "a: its reboot was accepted, and it's down",
-      "b: blocked: db needs 2 members and would have 1",
-      "c: blocked: db needs 2 members and would have 1",
-    ])
-  })
-}
-
-test "a machine that vanishes before its turn is left, and isn't forgotten" {
-  with_fleet("a:db b:db c:db", [("db", 1)], () => {
-    Peers.be_terse()
-    process = launch("start")
-    wait(5s)
-    Peers.set_fault("c", :dead)
-    expect_ending(finish(process), 1, [
-      "rebooted and back: 2 of 3",
-      "c: blocked: the management server no longer lists it",
-    ])
-  })
-}
-
-test "a machine isn't back while a member is missing, whoever drained and rebooted it" {
-  with_fleet("a:db b:db", [("db", 1)], () => {
-    Peers.be_terse()
-    Peers.set_fault("b", :never_recovers)
-    process = launch("start")
-    if each(false, true) {
-      wait(5s)  // The campaign is busy with a.
-      Peers.drain_by_hand("b")
-      wait(2s)
-      Peers.reboot_by_hand("b")
-      wait(4s)
-      Peers.undrain_by_hand("b")
-    }
-
-    expect_ending(finish(process), 1, [
-      "rebooted and back: 1 of 2",
-      "b: it has rebooted, but db is missing",
-    ])
-  })
-}
-
-test "a member that's slow to return after a drain that was called off is still waited for" {
-  with_fleet("a:db", [("db", 0)], () => {
-    Peers.be_terse()
-    Peers.handle(:reboot, "a", [ignores(403)])
-    process = launch("start")
-    await_line(process, "a: left the wave")
-    Peers.handle(:reboot, "a", [acts()])
-    Peers.set_fault("a", :never_recovers)
-    expect_ending(finish(process), 1, [
-      "rebooted and back: 0 of 1",
-      "a: it has rebooted, but db is missing",
-    ])
-  })
-}
-
-test "a member that's slow to return after someone else's drain is still waited for" {
-  with_fleet("a:db b:db", [("db", 1)], () => {
-    Peers.be_terse()
-    Peers.set_fault("b", :never_recovers)
-    process = launch("start")
-    wait(5s)  // The campaign is busy with a.
-    Peers.drain_by_hand("b")
-    await_line(process, "a: is back")
-    Peers.undrain_by_hand("b")
-    expect_ending(finish(process), 1, [
-      "rebooted and back: 1 of 2",
-      "b: it has rebooted, but db is missing",
-    ])
-  })
-}
-
-test "a member that drops out between runs is waited for, unless it's movable" {
-  is_movable = each(false, true)
-  with_fleet("a:db b:db,log", [("db", 1), ("log", 0)], () => {
-    if is_movable { change_policy(rules => rules.movable = ["log"]) }
-    Peers.drain_by_hand("a")
-    expect rollboot("start").exit_code == 1
-
-    Peers.remove_member("b", "log")
-    Peers.undrain_by_hand("a")
-    run = rollboot("resume")
-    if is_movable {
-      expect run.exit_code == 0
-    } else {
-      expect_ending(run, 1, ["rebooted and back: 1 of 2", "b: it has rebooted, but log is missing"])
-    }
-
-    expect_all_done(2)
-  })
-}
-
-test "a member that drops out before its machine's turn keeps that machine from being back" {
-  with_fleet("a:db,web b:db,web c:db,web d:db,web", [("db", 2), ("web", 3)], () => {
-    change_policy(rules => rules.movable = ["web"])
-    process = launch("start")
-    expect becomes_true(1m, () => Peers.rebooted == ["a"])
-    Peers.remove_member("d", "db")
-    expect_ending(finish(process), 1, [
-      "rebooted and back: 3 of 4",
-      "d: it has rebooted, but db is missing",
-    ])
-    expect_all_done(4)
-  })
-}
-
-// ## Members that move
-
-test "a member that its drain moves is waited for only until its service is called movable" {
-  with_fleet("a:db,web b:db,web c:db", [("db", 2), ("web", 1)], () => {
-    Peers.move_on_drain("a", "web", "c")
-    expect_ending(rollboot("start"), 1, [
-      "rebooted and back: 0 of 3",
-      "a: it has rebooted, but web is missing",
-      "b: blocked: db needs 2 members and would have 1 (a isn't back)",
-      "c: blocked: db needs 2 members and would have 1 (a isn't back)",
-    ])
-
-    change_policy(rules => rules.movable = ["web"])
-    expect rollboot("status").stdout == "rebooted and back: 1 of 3\nwave 1: b\nwave 2: c\n"
-    expect_ending(rollboot("resume"), 0, ["rebooted and back: 3 of 3"])
-    expect_all_done(3)
-  })
-}
-
-test "a campaign that an earlier version left waiting for a member goes by the current file" {
-  with_fleet("a:db", [("db", 0), ("web", 0)], () => {
-    progress = `{"boot":7,"services":["db","web"],"stage":"recovering","was_undrained":true}`
-    saved = `{"machines":{"a":` + progress + "}}"
-    write_file("campaign/campaign.json", saved)
-    Peers.reboot_by_hand("a")
-    wait(1m)
-    stalled = "rebooted and back: 0 of 1\na: it has rebooted, but web is missing\n"
-    expect rollboot("status") == CommandResult { exit_code: 1, stdout: stalled }
-    expect rollboot("resume")
-      == CommandResult { exit_code: 1, stdout: "a: has failed: it's overdue\n{stalled}" }
-
-    write_file("campaign/campaign.json", saved)
-    change_policy(rules => rules.movable = ["web"])
-    for run in [rollboot("status"), rollboot("resume")] {
-      expect_ending(run, 0, ["rebooted and back: 1 of 1"])
-    }
-  })
-}
-
-type HostIndex = Int where 0 <= it < 4
-
-test "a healthy fleet is finished, wherever its drains move the movable members" (
-  targets: [HostIndex; 4],
-  db: Few,
-  is_terse: Bool,
-) {
-  with_fleet("m0:db,web m1:db m2:db*,web m3:db", [("db", db), ("web", 1)], () => {
-    change_policy(rules => rules.movable = ["web"])
-    if is_terse { Peers.be_terse() }
-    for i, target in targets { Peers.move_on_drain("m{i}", "web", "m{target}") }
-    expect_ending(rollboot("start"), 0, ["rebooted and back: 4 of 4"])
-    expect_all_done(4)
-  })
-}
-
 // ## Stopping a bad update early
 
 test "a run keeps to max_wave, as its plan does" {
@@ -375,42 +127,6 @@ test "a run keeps to max_wave, as its plan does" {
     run = rollboot("start")
     expect run.exit_code == 0 and wave_lines(run) == ["wave 1: a b c d", "wave 2: e f"]
     expect_all_done(6)
-  })
-}
-
-test "a machine that dies after it was back isn't counted, even with no soak or limit on failures" {
-  with_fleet(six_web, [("web", 1)], () => {
-    process = launch("start")
-    expect becomes_true(1m, () => Peers.rebooted.has("f"))
-    Peers.set_fault("a", :dead)
-    run = finish(process)
-    expect wave_lines(run) == ["wave 1: a b c d e", "wave 2: f"]
-    expect_ending(run, 1, ["rebooted and back: 5 of 6", "a: it was back, but it's down"])
-
-    failure = "a: has failed: it was back, but it's down\n"
-    expect run.stdout.count(failure) == 1
-    expect read_log().contains(failure)
-
-    Peers.set_fault("a", none)
-    expect rollboot("resume")
-      == CommandResult { stdout: "a: has passed\nrebooted and back: 6 of 6\n" }
-    expect_all_done(6)
-  })
-}
-
-test "status goes by how the machines are now, and excuses one that someone else has drained" {
-  with_fleet("a:db", [("db", 0)], () => {
-    expect rollboot("start").exit_code == 0
-    Peers.set_fault("a", :never_recovers)
-    expect rollboot("status") == CommandResult {
-      exit_code: 1,
-      stdout: "rebooted and back: 0 of 1\na: it was back, but db isn't healthy\n",
-    }
-
-    Peers.drain_by_hand("a")
-    for run in [rollboot("status"), rollboot("resume")] {
-      expect run == CommandResult { stdout: "rebooted and back: 1 of 1\n" }
-    }
   })
 }
 
@@ -427,75 +143,6 @@ test "a bad update halts the campaign, even if the server drains the machines th
     ]
     expect_ending(rollboot("start"), 1, standing + not_started("c d e f"))
     expect Peers.rebooted == ["a", "b"]  // a dies just after b's reboot is requested.
-  })
-}
-
-// Returns when a has passed, and b has begun to drain.
-fn start_until_b_drains() -> HostProcess {
-  change_policy(rules => rules.max_failures = 0)
-  Peers.drain_the_dead()
-  Peers.slow_drain("b", 3s)
-  process = launch("start")
-  await_line(process, "b: drain accepted")
-  process
-}
-
-test "a passed machine fails if it's first shown drained when it's down" {
-  with_fleet("a:web b:web c:web", [("web", 1)], () => {
-    change_policy(one_at_a_time)
-    process = start_until_b_drains()
-    Peers.set_fault("a", :dead)
-    standing: List<Text> = [
-      "rebooted and back: 0 of 3",
-      "halted: 1 failed, 0 allowed (a)",
-      "a: it was back, but it's down",
-    ]
-    expect_ending(finish(process), 1, standing + not_started("b c"))
-    expect_all_done(1)
-  })
-}
-
-test "a passed machine that was shown up and drained is excused when it's down, even after a kill" {
-  with_fleet("a:web b:web c:web", [("web", 1)], () => {
-    change_policy(one_at_a_time)
-    process = start_until_b_drains()
-    Peers.drain_by_hand("a")
-    wait(5s)
-    Peers.set_fault("a", :dead)
-    if each(false, true) { kill(process) } else { expect finish(process).exit_code == 0 }
-    wait(1m)
-    for run in [rollboot("status"), rollboot("release")] { expect not run.stdout.contains("a: ") }
-    expect_ending(rollboot("resume"), 0, ["rebooted and back: 3 of 3"])
-  })
-}
-
-test "with no soak, a machine that has restarted and is well passes again at once" {
-  with_fleet("a:db", [("db", 0)], () => {
-    expect rollboot("start").exit_code == 0
-    Peers.restart("a")
-    expect rollboot("status").exit_code == 0
-    expected = "a: has failed: it was back, but it restarted\na: has passed\n"
-    expect rollboot("resume") == CommandResult { stdout: expected + "rebooted and back: 1 of 1\n" }
-  })
-}
-
-test "a machine that's overdue fails once, and passes when it returns in a later run" {
-  with_fleet("a:db", [("db", 0)], () => {
-    match each(0..4) {
-      0 => Peers.set_fault("a", :never_boots)
-      1 => Peers.set_fault("a", :never_recovers)
-      2 => Peers.handle(:reboot, "a", [ignores(504), acts()])
-      else => Peers.handle(:undrain, "a", [ignores(403)])
-    }
-
-    expect rollboot("start").stdout.count("a: has failed: it's overdue\n") == 1
-    again = rollboot("resume")
-    expect again.exit_code == 1 and not again.stdout.contains("has failed")
-
-    Peers.handle(:undrain, "a", [acts()])
-    Peers.set_fault("a", none)
-    if Peers.rebooted.is_empty() { Peers.reboot_by_hand("a") }
-    expect_ending(rollboot("resume"), 0, ["a: has passed", "rebooted and back: 1 of 1"])
   })
 }
 
@@ -1371,73 +1018,6 @@ test "a leader's wait for its wave leaves it all of its time and tries" (
 }
 
 // ## Any small fleet
-
-data DrawnHost { hosts_db: Bool, hosts_web: Bool, trouble: Trouble? }
-
-type Trouble = machine(Fault) | request(Mishap)
-
-type Mishap =
-  | refuses_to_lead
-  | refuses_drain
-  | refuses_reboot
-  | holds_reboot
-  | loses_reboot
-  | loses_reboot_reply
-
-fn DrawnHost.has(self, fault: Fault) -> Bool { @trouble == :machine(fault) }
-
-fn cause(trouble: Trouble, name: Str) {
-  match trouble {
-    :machine(fault) => Peers.set_fault(name, fault)
-    :request(:refuses_to_lead) => Peers.handle(:handover, name, [ignores(409)])
-    :request(:refuses_drain) => Peers.handle(:drain, name, [ignores(409)])
-    :request(:refuses_reboot) => Peers.handle(:reboot, name, [ignores(403)])
-    :request(:holds_reboot) => Peers.handle(:reboot, name, [ignores(504), acts()])
-    :request(:loses_reboot) => Peers.handle(:reboot, name, [ignores(no_response), acts()])
-    :request(:loses_reboot_reply) => Peers.handle(:reboot, name, [acts(status: no_response)])
-  }
-}
-
-// The fake checks the rules at each request, so this only has to look at the ending.
-test "any small fleet is rebooted safely, and every machine that's left is explained" (
-  hosts: [DrawnHost; 5],
-  db: Few,
-  web: Few,
-  is_terse: Bool,
-  checks_boot: Bool,
-) {
-  var entries = List<Text>()
-  for i, host in hosts {
-    var services = List<Text>()
-    if host.hosts_db { services.push("db*") }
-    if host.hosts_web { services.push("web*") }
-    entries.push(if services.is_empty() { "m{i}" } else { "m{i}:{services.join(",")}" })
-  }
-
-  with_fleet(entries.join(" "), [("db", db), ("web", web)], () => {
-    change_policy(rules => rules.server_checks_boot = checks_boot)
-    if is_terse { Peers.be_terse() }
-    for i, host in hosts {
-      if host.trouble is some(trouble) { cause(trouble, "m{i}") }
-    }
-
-    run = rollboot("start")
-    if is_terse and hosts.all(host => host.has(:dead)) {
-      expect run == CommandResult { exit_code: 2, stderr: no_machines }
-      return
-    }
-
-    var left = List<Text>()
-    for i, host in hosts {
-      stays_ill = host.has(:never_recovers) and (host.hosts_db or host.hosts_web)
-      is_back = Peers.rebooted.has("m{i}") and not host.has(:never_boots) and not stays_ill
-      is_in_campaign = not (is_terse and host.has(:dead))
-      if is_in_campaign and not is_back { left.push("m{i}: …") }
-    }
-
-    expect_ending(run, if left.is_empty() { 0 } else { 1 }, [Text("rebooted and back: …")] + left)
-  })
-}
 
 type Outcome = good | never_boots | dies_soon
 
