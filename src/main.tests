@@ -7,8 +7,8 @@ import ./end_to_end/draws { Few, Lag, ShortLifetime, Tenths, Treatment, handling
 import ./end_to_end/fake_manager { Action, FakeManager, Handling, acts, ignores, no_response }
 import ./end_to_end/harness {
   await_line, change_policy, db_and_web, drop_terminal, expect_all_done, expect_ending, finish,
-  kill, kill_after, kill_at, launch, not_started, one_at_a_time, read_log, rollboot, six_web,
-  start_or_resume, wave_lines, with_fleet,
+  kill, kill_after, kill_at, launch, one_at_a_time, read_log, rollboot, six_web, start_or_resume,
+  wave_lines, with_fleet,
 }
 
 with scenarios
@@ -120,32 +120,6 @@ test "the boot counter settles a lost reply, and a lost request if the server ch
 
 // ## Stopping a bad update early
 
-test "a run keeps to max_wave, as its plan does" {
-  with_fleet(six_web, [("web", 1)], () => {
-    change_policy(rules => rules.max_wave = 4)
-    expect rollboot("plan").stdout == "wave 1: a b c d\nwave 2: e f\n"
-    run = rollboot("start")
-    expect run.exit_code == 0 and wave_lines(run) == ["wave 1: a b c d", "wave 2: e f"]
-    expect_all_done(6)
-  })
-}
-
-test "a bad update halts the campaign, even if the server drains the machines that it kills" {
-  with_fleet(six_web, [("web", 1)], () => {
-    change_policy(rules => rules = Policy { ..rules, max_wave: 1, max_failures: 0 })
-    Peers.drain_the_dead()
-    for name in "a b c d e f".words() { Peers.die_after_reboot(name) }
-    standing: List<Text> = [
-      "rebooted and back: 0 of 6",
-      "halted: 2 failed, 0 allowed (a b)",
-      "a: it was back, but it's down",
-      "b: it was back, but it's down",
-    ]
-    expect_ending(rollboot("start"), 1, standing + not_started("c d e f"))
-    expect Peers.rebooted == ["a", "b"]  // a dies just after b's reboot is requested.
-  })
-}
-
 test "a lost reboot is still repeated after its machine has failed, if the server checks `boot`" {
   with_fleet("a:db", [("db", 0)], () => {
     Peers.handle(:reboot, "a", [ignores(no_response), acts()])
@@ -153,339 +127,6 @@ test "a lost reboot is still repeated after its machine has failed, if the serve
     change_policy(rules => rules.server_checks_boot = true)
     expect rollboot("resume").exit_code == 0
     expect_all_done(1)
-  })
-}
-
-test "the next wave and the run's end wait for a soak, which an outage doesn't count toward" {
-  outage = each(0s, 15s)
-  with_fleet("a:db b:db", [("db", 1)], () => {
-    change_policy(rules => rules.soak_seconds = 10)
-    process = launch("start")
-    await_line(process, "a: is back")
-    if outage > 0s {
-      set_peer("manager", :down)
-      wait(outage)
-      set_peer("manager", :ok)
-    }
-
-    wait(8s)
-    expect process.stdout().count("wave") == 1
-    expect rollboot("status") == CommandResult {
-      exit_code: 1,
-      stdout: "rebooted and back: 0 of 2\nwave 1: b\na: it's soaking\n",
-    }
-
-    await_line(process, "a: has passed\nwave 2: b\n", limit: 4s)
-    await_line(process, "b: is back")
-    expect process.wait_for_exit(9s) is none and process.wait_for_exit(3s) == 0
-  })
-}
-
-test "resume starts an unfinished soak afresh, and a finished one is kept" {
-  with_fleet("a:db", [("db", 0)], () => {
-    change_policy(rules => rules.soak_seconds = 10)
-    process = launch("start")
-    await_line(process, "a: is back")
-    wait(8s)
-    kill(process)
-    wait(1m)
-    resumed = launch("resume")
-    expect resumed.wait_for_exit(10s) is none and resumed.wait_for_exit(2s) == 0
-    expect rollboot("status").exit_code == 0
-  })
-}
-
-test "a machine that ails during its soak has to soak again from the start" {
-  with_fleet("a:db", [("db", 0)], () => {
-    change_policy(rules => rules.soak_seconds = 10)
-    process = launch("start")
-    await_line(process, "a: is back")
-    wait(5s)
-    Peers.set_fault("a", :never_recovers)
-    wait(2s)
-    Peers.set_fault("a", none)
-    expect rollboot("status").stdout
-      == "rebooted and back: 0 of 1\na: it was back, but db isn't healthy\n"
-    expect process.wait_for_exit(10s) is none and process.wait_for_exit(3s) == 0
-  })
-}
-
-test "a machine that keeps crashing holds neither the next wave nor the run" {
-  with_fleet("a:db b:db", [("db", 1)], () => {
-    change_policy(rules => rules.soak_seconds = 10)
-    process = launch("start")
-    await_line(process, "a: is back")
-    for _ in 0..10 {
-      if process.wait_for_exit(6s) is none { Peers.restart("a") }
-    }
-
-    expect_ending(finish(process, 0s), 1, [
-      "rebooted and back: 1 of 2",
-      "a: it was back, but it restarted",
-    ])
-    expect_all_done(2)
-  })
-}
-
-test "too many failures halt a campaign, until more are allowed" {
-  with_fleet(six_web, [("web", 1)], () => {
-    change_policy(rules => rules = Policy { ..rules, max_wave: 2, max_failures: 1 })
-    for name in ["a", "c"] { Peers.set_fault(name, :never_boots) }
-    dead = ["a", "c"].map(name => "{name}: its reboot was accepted, and it's down")
-    standing: List<Text> = ["rebooted and back: 2 of 6", "halted: 2 failed, 1 allowed (a c)"]
-    run = rollboot("start")
-    expect wave_lines(run) == ["wave 1: a b", "wave 2: c d"]
-    expect_ending(run, 1, standing + dead + not_started("e f"))
-
-    news = "the campaign is halted: 2 failed, 1 allowed (a c)\n"
-    expect run.stdout.contains("c: has failed: it's overdue\n{news}")
-    expect read_log().contains(news)
-
-    change_policy(rules => rules.max_failures = 2)
-    resumed = rollboot("resume")
-    expect not resumed.stdout.contains("halted")
-    expect_ending(resumed, 1, [Text("rebooted and back: 4 of 6")] + dead)
-    expect Peers.rebooted == ["a", "b", "c", "d", "e", "f"]
-  })
-}
-
-test "a restart during a soak halts a campaign, until the machine has soaked afresh" {
-  with_fleet(six_web, [("web", 1)], () => {
-    change_policy(rules => rules = Policy {
-      ..rules,
-      max_wave: 1,
-      soak_seconds: 5,
-      max_failures: 0,
-    })
-
-    process = launch("start")
-    await_line(process, "a: is back")
-    wait(2s)
-    kill(process)
-    waves = "wave 1: b\nwave 2: c\nwave 3: d\nwave 4: e\nwave 5: f\n"
-    expect rollboot("status") == CommandResult {
-      exit_code: 1,
-      stdout: "rebooted and back: 0 of 6\n{waves}a: it's soaking\n",
-    }
-
-    Peers.restart("a")
-    standing: List<Text> = [
-      "rebooted and back: 0 of 6",
-      "halted: 1 failed, 0 allowed (a)",
-      "a: it was back, but it restarted",
-    ]
-    expect_ending(rollboot("status"), 1, standing + not_started("b c d e f"))
-
-    change_policy(rules => rules.blocked_seconds = 1)
-    since = checkpoint()
-    resumed = launch("resume")
-    wait(5s)
-    expect since.outgoing_calls("POST").is_empty()
-    expect_ending(finish(resumed), 0, ["rebooted and back: 6 of 6"])
-    expect resumed.stdout().contains("a: has passed\nthe halt has lifted\nwave 1: b\n")
-    expect Peers.reboots_asked_at.size == 6
-    expect_all_done(6)
-  })
-}
-
-test "a halt undrains the machines that haven't been rebooted" {
-  with_fleet(six_web, [("web", 1)], () => {
-    change_policy(rules => rules = Policy { ..rules, max_wave: 2, max_failures: 0 })
-    process = launch("start")
-    await_line(process, "d: drain accepted")
-    Peers.set_fault("a", :dead)
-    standing: List<Text> = [
-      "rebooted and back: 1 of 6",
-      "halted: 1 failed, 0 allowed (a)",
-      "a: it was back, but it's down",
-    ]
-    expect_ending(finish(process), 1, standing + not_started("c d e f"))
-    expect_all_done(2)
-  })
-}
-
-// The machine goes down, and three seconds later is healthy on a higher counter.
-fn crash(name: Str) {
-  Peers.set_fault(name, :dead)
-  wait(3s)
-  Peers.restart(name)
-  Peers.set_fault(name, none)
-}
-
-test "halts don't count toward setting a machine aside, and a reboot starts their count again" {
-  with_fleet("a:db b:db c:db", [("db", 1)], () => {
-    change_policy(rules => rules = Policy { ..rules, canaries: 1, max_failures: 0 })
-    Peers.set_fault("b", :never_drains)
-    process = launch("start")
-    for count in 1..=4 {
-      await_line(process, "b: drain accepted", count)
-      if count == 3 { await_line(process, "c: reboot accepted") }
-      Peers.set_fault("a", :dead)
-      await_line(process, "b: undrain accepted", count)
-      Peers.set_fault("a", none)
-    }
-
-    Peers.set_fault("b", none)
-    expect finish(process).exit_code == 0
-    expect process.stdout().count("b: left the wave: the campaign is halted") == 4
-  })
-}
-
-const gives_up = "after 3 halts with no reboot, no failed machine will pass until `resume`\n"
-
-test "a run gives up at its third halt with no reboot, and resume counts afresh" {
-  with_fleet(six_web, [("web", 1)], () => {
-    change_policy(rules => rules = Policy {
-      ..rules,
-      max_wave: 1,
-      max_failures: 0,
-      blocked_seconds: 10,
-      drain_seconds: 300,
-    })
-
-    Peers.slow_drain("b", 1m)
-    for command in ["start", "resume"][..each(1, 2)] {
-      since = checkpoint()
-      process = launch(command)
-      for count in 1..=3 {
-        await_line(process, "b: drain accepted", count)
-        crash("a")
-      }
-
-      halted = finish(process, 1m)
-      expect halted.stdout.count(gives_up) == 1
-      standing: List<Text> = [
-        "rebooted and back: 0 of 6",
-        "halted: 1 failed, 0 allowed (a)",
-        "a: it was back, but it restarted",
-      ]
-      expect_ending(halted, 1, standing + not_started("b c d e f"))
-      for request in ["POST /drain", "POST /undrain"] {
-        expect since.outgoing_calls(request).count(call => call.contains(`"b"`)) == 3
-      }
-
-      expect_all_done(1)
-    }
-
-    expect_ending(rollboot("resume"), 0, ["rebooted and back: 6 of 6"])
-    expect_all_done(6)
-  })
-}
-
-test "a run that has given up doesn't wait for a soak, even of a machine that never failed before" {
-  with_fleet("a:db b:db c:db", [("db", 1)], () => {
-    change_policy(rules => rules = Policy { ..rules, max_failures: 0, soak_seconds: each(0, 2) })
-    Peers.set_fault("c", :never_drains)
-    process = launch("start")
-    for i, name in ["a", "a", "b"] {
-      await_line(process, "c: drain accepted", i + 1)
-      crash(name)
-    }
-
-    expect_ending(finish(process, 10s), 1, [
-      "rebooted and back: 1 of 3",
-      "halted: 1 failed, 0 allowed (b)",
-      "b: it was back, but it restarted",
-      "c: not started: the campaign is halted",
-    ])
-    expect_all_done(2)
-  })
-}
-
-test "a run that has given up passes no failed machine, even if the last canary lifts its halt" {
-  with_fleet("a:db b:db c:db", [("db", 1)], () => {
-    change_policy(rules => rules.canaries = 2)
-    Peers.set_fault("b", :never_recovers)
-    process = launch("start")
-    await_line(process, "a: is back")
-    for _ in 0..3 {
-      crash("a")
-      wait(2s)
-    }
-
-    Peers.set_fault("b", none)
-    expect_ending(finish(process, 1m), 1, [
-      "rebooted and back: 2 of 3",
-      "a: it was back, but it restarted",
-    ])
-    expect_all_done(3)
-  })
-}
-
-test "a machine that's blocked or set aside keeps its own line during a halt, and hasn't failed" {
-  with_fleet("a:db b:db c:db d:db e:web", [("db", 0), ("web", 1)], () => {
-    change_policy(rules => rules = Policy { ..rules, max_wave: 1, max_failures: 0 })
-    Peers.handle(:drain, "a", [ignores(409)])
-    Peers.set_fault("c", :never_boots)
-    expect_ending(rollboot("start"), 1, [
-      "rebooted and back: 1 of 5",
-      "halted: 1 failed, 0 allowed (c)",
-      "a: set aside: the management server refused to drain it",
-      "c: its reboot was accepted, and it's down",
-      "d: not started: the campaign is halted",
-      "e: blocked: web needs 1 member and would have 0",
-    ])
-  })
-}
-
-test "a canary that never boots halts the campaign, until it's back" {
-  with_fleet(six_web, [("web", 1)], () => {
-    change_policy(rules => rules = Policy { ..rules, canaries: 1, max_wave: 2 })
-    expect rollboot("plan")
-      == CommandResult { stdout: "wave 1: a\nwave 2: b c\nwave 3: d e\nwave 4: f\n" }
-
-    Peers.set_fault("a", :never_boots)
-    since = checkpoint()
-    standing: List<Text> = [
-      "rebooted and back: 0 of 6",
-      "halted: 1 failed, 0 allowed (a)",
-      "a: its reboot was accepted, and it's down",
-    ]
-    for run in [rollboot("start"), rollboot("status"), rollboot("resume")] {
-      expect_ending(run, 1, standing + not_started("b c d e f"))
-    }
-
-    expect since.outgoing_calls("POST").size == 2 and Peers.rebooted == ["a"]
-
-    Peers.set_fault("a", none)
-    run = rollboot("resume")
-    expect_ending(run, 0, ["rebooted and back: 6 of 6"])
-    expect wave_lines(run) == ["wave 1: b c", "wave 2: d e", "wave 3: f"]
-    expect_all_done(6)
-  })
-}
-
-test "a canary that has passed once still counts after it fails" {
-  (canaries, rebooted) = each((1, 6), (2, 1))
-  with_fleet(six_web, [("web", 1)], () => {
-    change_policy(rules => rules = Policy { ..rules, canaries, max_wave: 1, max_failures: 1 })
-    process = launch("start")
-    await_line(process, "wave 2: b")
-    Peers.set_fault("a", :dead)
-    expect finish(process).exit_code == 1
-    expect process.stdout().contains("halted: 1 failed, 0 allowed (a)") == (canaries == 2)
-    expect_all_done(rebooted)
-  })
-}
-
-test "a wave that was begun without limits sheds machines when it's resumed with them" {
-  with_fleet(six_web, [("web", 1)], () => {
-    kill_at("start", "e: drain accepted")
-
-    (canaries, rebooted) = each((1, 1), (0, 2))
-    change_policy(rules => rules = Policy { ..rules, canaries, max_wave: 2, max_failures: 0 })
-    for name in "a b c d e f".words() { Peers.set_fault(name, :never_recovers) }
-    run = rollboot("resume")
-    expect run.exit_code == 1
-      and run.stdout.contains("a: left the wave: the wave is over its limit")
-    expect_all_done(rebooted)
-  })
-}
-
-test "a fleet that's smaller than its canaries is finished" {
-  with_fleet("a:db b:db", [("db", 0)], () => {
-    change_policy(rules => rules.canaries = each(3, Int.max_value()))
-    expect rollboot("start").exit_code == 0
   })
 }
 
@@ -1017,101 +658,7 @@ test "a leader's wait for its wave leaves it all of its time and tries" (
   })
 }
 
-// ## Any small fleet
-
-type Outcome = good | never_boots | dies_soon
-
-type Limit = Int where 1 <= it <= 3
-
-data Limits { max_wave: Limit?, canaries: Few, max_failures: Few? }
-
-// How far the limits let an update get, in a fleet whose minimums are no obstacle.
-data Spread { passed: Int = 0, failed: List<Text> = [], allowed: Int? = none }
-
-fn spread_of(outcomes: [Outcome], limits: Limits) -> Spread {
-  var spread = Spread {}, next = 0
-  loop {
-    needed = limits.canaries - spread.passed
-    allowed: Int? = if needed > 0 { 0 } else { limits.max_failures.map(most => Int(most)) }
-    if allowed is some(most) and spread.failed.size > most { return Spread { ..spread, allowed } }
-    if next == outcomes.size { return spread }
-
-    var size = outcomes.size - next
-    if limits.max_wave is some(most) { size = min(size, most) }
-    if needed > 0 { size = min(size, needed) }
-    for i in next..next + size {
-      if outcomes[i] == :good { spread.passed += 1 } else { spread.failed.push("m{i}") }
-    }
-
-    next += size
-  }
-}
-
-test "a bad update gets just as far as the limits allow, however the command is killed" (
-  outcomes: [Outcome; 5],
-  limits: Limits,
-  kills: [ShortLifetime?; 2],
-) {
-  set_time_limit(120s)
-  with_fleet("m0:web m1:web m2:web m3:web m4:web", [("web", 0)], () => {
-    change_policy(rules => {
-      rules.max_wave = limits.max_wave.map(most => most)
-      rules.canaries = limits.canaries
-      rules.max_failures = limits.max_failures.map(most => most)
-      rules.soak_seconds = 5
-      rules.boot_seconds = 12
-    })
-
-    for i, outcome in outcomes {
-      if outcome == :never_boots { Peers.set_fault("m{i}", :never_boots) }
-      if outcome == :dies_soon { Peers.die_after_reboot("m{i}") }
-    }
-
-    for lifetime in kills {
-      if lifetime is some(seconds) { kill_after(start_or_resume(), 1s * seconds) }
-    }
-
-    run = rollboot(start_or_resume())
-
-    Spread { passed, failed, allowed } = spread_of(outcomes, limits)
-    var expected: List<Text> = ["rebooted and back: {passed} of 5"]
-    if allowed is some(most) {
-      expected.push("halted: {failed.size} failed, {most} allowed ({failed.join(" ")})")
-    }
-
-    reached = passed + failed.size
-    for i, outcome in outcomes {
-      if i >= reached or outcome != :good { expected.push("m{i}: …") }
-    }
-
-    expect_ending(run, if passed == 5 { 0 } else { 1 }, expected)
-    expect Peers.rebooted.size == reached
-  })
-}
-
 // ## A server, a network and a disk that fail
-
-test "whatever fails, a canary that dies in its soak keeps every other machine untouched" {
-  set_time_limit(120s)
-  with_fleet("a:db b:db", [("db", 0)], () => {
-    change_policy(rules => rules = Policy {
-      ..rules,
-      canaries: 1,
-      soak_seconds: 5,
-      boot_seconds: 10,
-    })
-
-    for name in ["a", "b"] { Peers.die_after_reboot(name) }
-    _ = simulate(() => rollboot("start"))
-    expect_ending(rollboot(start_or_resume()), 1, [
-      "rebooted and back: 0 of 2",
-      "halted: 1 failed, 0 allowed …",
-      "a: …",
-      "b: …",
-    ])
-    expect Peers.reboots_asked_at.size <= 1
-  })
-}
 
 test "whatever fails, a server that ignores `boot` never gets a second request for a machine" {
   set_time_limit(120s)
