@@ -1,27 +1,87 @@
 # rollboot
 
-Reboots a fleet in waves, while every service keeps enough members running. For each machine it
-hands leadership elsewhere, drains it, reboots it, undrains it and waits for its services to be
-healthy. Each wave is formed from the fleet's health at that moment, so a failure reshapes the rest.
-Canaries, a soak and a limit on failures can stop a bad update early.
+rollboot reboots a fleet of machines, as after a kernel update, while the services on them keep
+running. Each machine hosts *members* of some services, and you say how many members each service
+needs. rollboot asks your management server about their health, and reboots the machines in *waves*
+that the services can spare.
+
+For each machine, it hands any leadership to another member, *drains* the machine to take it out of
+service, reboots it, undrains it and waits for its members to be healthy. It forms each wave from the
+fleet's health at that moment, so a failure reshapes the later ones. One pass over the fleet is a
+*campaign*. It's saved in a folder as it goes, so you can stop it and carry on later.
+
+Before you use it on a real fleet, read [Known limits](#known-limits). The last sections say
+[what's proved](#whats-proved) and [what's only tested](#whats-only-tested).
 
 ## Try it
 
-Build it with `stet build -o tmp/rollboot`. The second line starts a pretend fleet of five machines.
+Run these lines from the project's top folder. They build the program, and start a pretend fleet that
+lasts ten minutes. Its machines a, b and c host db, which needs two members. Machines d and e host
+web, which needs one.
 
+    stet build -o tmp/rollboot
     echo '{"minimums": {"db": 2, "web": 1}}' > tmp/services.json
-    python3 test/fleet_server.py 8099 &
+    python3 test/fleet_server.py 8099 & sleep 1
     export MANAGER_URL=http://127.0.0.1:8099
-    tmp/rollboot plan tmp/services.json                 # show the waves, and change nothing
-    tmp/rollboot start tmp/services.json tmp/january    # begin a campaign, kept in this folder
-    tmp/rollboot status tmp/services.json tmp/january   # look at it, even while it runs
-    tmp/rollboot release tmp/services.json tmp/january  # call off its wave after it stopped
-    tmp/rollboot resume tmp/services.json tmp/january   # carry on after it stopped
 
-If the terminal drops or stops taking output, the campaign keeps running, and what it prints is also
-in `log` in its folder, as is the reason if an error stops it.
-You can stop it at any moment, by Ctrl-C or `kill`, but machines stay drained until you `release`
-or `resume`. A machine that can't be rebooted is explained:
+`plan` shows the waves, and changes nothing:
+
+    $ tmp/rollboot plan tmp/services.json
+    wave 1: b e
+    wave 2: c d
+    wave 3: a
+
+`start` reboots the fleet, which takes a few seconds here. It keeps the campaign in the folder that
+you name, so name another if you try it again.
+
+    $ tmp/rollboot start tmp/services.json tmp/january
+    wave 1: b e
+    b: drain accepted
+    b: reboot accepted
+    e: drain accepted
+    e: reboot accepted
+    b: has rebooted
+    e: has rebooted
+    b: undrain accepted
+    b: is back
+    e: undrain accepted
+    e: is back
+    wave 2: c d
+    c: drain accepted
+    c: reboot accepted
+    d: handover of web to e accepted
+    d: drain accepted
+    d: reboot accepted
+    c: has rebooted
+    d: has rebooted
+    c: undrain accepted
+    c: is back
+    d: undrain accepted
+    d: is back
+    wave 3: a
+    a: handover of db to b accepted
+    a: drain accepted
+    a: reboot accepted
+    a: has rebooted
+    a: undrain accepted
+    a: is back
+    rebooted and back: 5 of 5
+
+`status` shows how far a campaign has come, even while it runs:
+
+    $ tmp/rollboot status tmp/services.json tmp/january
+    rebooted and back: 5 of 5
+
+## Running a campaign
+
+If the terminal drops or stops taking output, the campaign keeps running. What it prints is also in
+the file `log` in its folder, as is the reason if an error stops it.
+
+You can stop a campaign at any moment, by Ctrl-C or `kill`, but its machines then stay drained until
+you run one of two commands. Both take the same arguments as `start`. `resume` carries on with the
+campaign, and `release` calls off its current wave.
+
+If a machine can't be rebooted, a line says why:
 
     a: blocked: db needs 2 members and would have 1 (b is down)
 
@@ -34,9 +94,9 @@ or `resume`. A machine that can't be rebooted is explained:
 
 ## Stopping for the night
 
-Stop the run with Ctrl-C, and call off its wave:
+Stop the run with Ctrl-C, and call off its wave with `release`. For example, suppose that a has just
+rebooted, b is draining and c is still down. `release` then prints this:
 
-    $ tmp/rollboot release tmp/services.json tmp/january
     a: has rebooted
     a: undrain accepted
     b: left the wave: the wave is called off
@@ -163,12 +223,13 @@ While reports name no leader for a service, the last one that this run saw is st
 
     a: its reboot request went unanswered, and its boot counter hasn't gone up
 
-The machine stays drained and counts as down until its boot counter goes up. After `request_seconds`
-plus `boot_seconds` it's overdue. With `server_checks_boot`, the request is then repeated if the
-machine is still up on its old counter, and the campaign isn't halted. Otherwise the machine has
-failed, and the others go on as far as the minimums and the limit on failures allow. Without
-`server_checks_boot`, the request is never sent again, even by `resume`. A run that's killed just as
-it's about to send a reboot leaves its machine in the same way. To finish such a machine:
+The machine stays drained and counts as down until its boot counter goes up, even if one of its
+services runs short. After `request_seconds` plus `boot_seconds` it's overdue. With
+`server_checks_boot`, the request is then repeated if the machine is still up on its old counter, and
+the campaign isn't halted. Otherwise the machine has failed, and the others go on as far as the
+minimums and the limit on failures allow. Without `server_checks_boot`, the request is never sent
+again, even by `resume`. A run that's killed just as it's about to send a reboot leaves its machine
+in the same way. To finish such a machine:
 
 1. Find out from the management server whether it, or a proxy before it, still holds the request. If
    so, let it go ahead or cancel it. Leave the machine drained meanwhile, since it may go down.
@@ -180,114 +241,133 @@ it's about to send a reboot leaves its machine in the same way. To finish such a
 If your server does check `boot`, set `server_checks_boot` and `resume` instead. If this failure has
 halted the campaign, you also have to allow it, as above.
 
+## Known limits
+
+- **Never delete the folder of a campaign that may still be running.** That lets a second run begin
+  there, and machines can then reboot twice.
+- **A campaign isn't tied to its server.** If you resume it with another fleet's `MANAGER_URL`, it takes
+  that fleet's machines for its own wherever the names match, and may record reboots that never happened.
+- **Refused reboots never halt a campaign.** If the server refuses them all, every machine is drained
+  three times and then set aside, whatever `canaries` and `max_failures` say.
+- **Time while a run is suspended, as by Ctrl-Z, counts toward a soak,** though nothing is watching the
+  machine. Time while the server gives no report doesn't count.
+- **Every call is cut off at 10 seconds,** whatever `request_seconds` is, so a server that takes longer
+  over a report can't be used. Calls are made one at a time, so requests that hang for a few machines
+  can delay the rest by minutes.
+- **Handovers may never reach a member that comes late in the alphabet.** Each wave tries the members
+  in the same order, so if about ten refuse, the leader runs out of time and isn't rebooted.
+- **A drain that works too late is undone.** If it takes several tries, and only works after
+  `drain_seconds`, the machine is undrained without a reboot. Its line may blame a reboot request that
+  was never made.
+- **An undrain by hand can be mistaken for the campaign's own,** if it comes within 2 seconds after the
+  server accepted that one. If the server is slow to act, the campaign's undrain can then land after its
+  next drain, and the machine can reboot while it's in service.
+- **A leader whose reboot request was lost can be left drained.** This happens if it had nobody to hand
+  over to, as with a minimum of 0, and another member is back before it's overdue. It's then sent no
+  handover and no second request, even with `server_checks_boot`. Finish it by hand, as in
+  [An unanswered reboot](#an-unanswered-reboot).
+- **If the server accepts an undrain and never acts on it,** the machine stays drained, and a later
+  `release` exits with 0.
+
 ## What's proved
 
-These rules share three gaps:
-- They take the server's reports as true, and say what holds when a request is sent. The fleet may
-  change before the server acts on it.
-- Where a step is *chosen*, the choice is proved. That the run then takes that step is only tested.
-- Waits are measured from times that the run notes. Noting them, and starting a soak again, are only
-  tested.
+The compiler has proved each rule in this section for every fleet and every services file. The rules
+take the server's latest report as true, and say what holds when a request is sent or a decision is
+made. The fleet may change before the server acts.
 
-A member *counts* if it's healthy, and its machine is listed, up, in service and on the expected boot
-counter. From when its machine joins a wave, it doesn't count until that is back, or waiting again.
+**Services keep their minimums.**
+- No machine is drained or rebooted unless every service on it keeps its minimum without it.
+- A run never decides on a wave unless every service on it keeps its minimum with the whole wave down.
+- A member counts toward a minimum only if it's healthy, and its machine is listed, up, in service and
+  on the expected boot counter. Once a machine joins a wave, it doesn't count until it's back or
+  waiting again.
 
-**Minimums**
-- A drain or a reboot is requested only if, by the latest report, every service on the machine keeps
-  its minimum of members that count without it.
-- A wave is chosen only if every service on it would keep its minimum with the whole wave down.
-
-**At most one reboot**
-- A reboot is requested only on the boot counter that the campaign began with, and is saved to disk
-  before it's sent. None is requested for a machine whose reboot is recorded as accepted or as having
-  happened, and no update of the campaign undoes such a record. `start` begins a campaign only in a
-  folder where it has found none.
+**A reboot isn't asked for twice.**
+- A reboot is requested only for a machine that's still on the boot counter that the campaign began
+  with, and the campaign is saved to disk first.
+- The campaign never forgets a reboot that was accepted or has happened, and never asks for it again.
+- An unanswered reboot isn't forgotten either, even if a repeat of it is refused. It's repeated only if
+  `server_checks_boot` is true, and the run finds that `request_seconds` plus `boot_seconds` have passed.
 - A drain, an undrain or a reboot is taken to have done nothing only if it was never sent, or got a
-  4xx other than 408 and 499. Only a 2xx counts as accepted. The HTTP client is called once for each,
-  with its retries off.
-- Unless `server_checks_boot` is true, none is requested for a machine that has a request on record
-  that may have been carried out, and a run never drops such a record.
-- An unanswered reboot stays in doubt, even if a repeat of it is refused. A repeat is chosen only once
-  `request_seconds` plus `boot_seconds` have passed since the last request.
+  4xx other than 408 and 499. Only a 2xx counts as accepted, and the HTTP client repeats nothing itself.
+- `start` never begins a campaign in a folder where it has found one.
 
-**Being back**
-- A machine becomes back only on a report that shows a higher counter, no drain, every listed member
-  healthy, and none missing that the campaign has noted for it, unless its service is movable.
-- Each report that the campaign takes in has all of its members noted, and none is ever forgotten.
-- A noted member stops blocking its machine only if it's movable, a report has shown the machine up
-  and in service without it, and none has listed it there since.
+**A machine is back only when it's healthy.**
+- A machine is back only once a report shows it up and in service on a higher boot counter, with every
+  listed member healthy and none missing, unless the missing one is movable.
+- The campaign remembers every member that it has seen on a machine. One stops blocking that machine
+  only if it's movable, and has moved.
 
-**Stopping a bad update**
-- No drain or reboot is requested, and no handover or wave is chosen, while the campaign has more
-  machines marked as failed than the services file allows.
-- A wave is chosen only if it keeps to `max_wave` and the canaries still needed, and every machine
-  that may have rebooted has passed or failed. No drain or first reboot is chosen while the current
-  wave is over those limits.
-- A machine that has been back fails if a report leaves it out, or shows it restarted or not well.
-  One that has passed and isn't failed is excused while it's shown drained or draining, if the first
-  report of that drain showed it up. A report fails no other machine.
-- Only passing ends a failure. A run saves a failure when it finds it.
-- If a machine is overdue to boot after an accepted reboot, or to become well after its undrain, the
-  next step chosen is to fail an overdue machine. The other ways of being overdue are only tested.
-- In a run, a machine passes only if it has been back and the latest report shows it well. It's
-  chosen to pass only once its soak has lasted `soak_seconds`. `status` passes a machine only if
-  there's no soak.
-- Once a run's count of halts has reached three, no failed machine passes for the rest of it. Counting
-  them, and starting again at a reboot request, are only tested.
+**A bad update is stopped.**
+- While more machines are failed than allowed, no machine is drained or rebooted, and a run decides on
+  no handover or wave.
+- A run never decides on a wave that's larger than `max_wave` or the canaries still needed, or while a
+  machine that may have rebooted has yet to pass or fail. Nor does it decide on a drain or a first
+  reboot while its wave is too large.
+- A machine that has been back fails if a report leaves it out, or shows it restarted or not well. The
+  only exception is one that has passed, and is excused by a drain that was first shown while it was up.
+- If a machine is overdue after an accepted reboot, or overdue to become well after its undrain, a run
+  decides to fail an overdue machine before it requests anything more.
+- A run saves a failure as soon as it finds it, and only passing ends one.
+- A run passes a machine only if it has been back and the latest report shows it well. It decides to
+  only when it finds that the soak has lasted `soak_seconds`. `status` passes none if there's a soak.
+- Once a run has counted three halts, it passes no failed machine.
 
-**Drains and leaders**
-- A reboot is requested only for a machine that the latest report shows up and drained. That it's
-  still drained when it reboots is only tested.
-- Each drain, and each undrain of a machine that hasn't rebooted, is saved as *in flight* before it's
-  sent. No drain is requested for a machine whose undrain is in flight. That a request stays in flight
-  for long enough is only tested, and rule 11 in NOTES.md gives a case where it doesn't.
-- No reboot is requested for a service's leader while the latest report shows another member up, in
-  service and healthy. A run keeps a service's leader until a report names another.
-- The campaign *holds* a drain, which means taking it for its own, only by setting out to drain a
-  machine that the latest report shows in service. It saves that first. It lets go if that first
-  request did nothing, or when an undrain is accepted. A report makes it let go just if it shows in
-  service a machine that has rebooted or left its wave, and has no drain in flight. That's saved too.
-  That `release` does likewise for a machine that's still in its wave is only tested.
-- An undrain is requested only for a drain that the campaign holds, and never for a machine that's
-  shown in service. No request is chosen for any other machine that's shown drained.
+**Drains and leaders are respected.**
+- A reboot is requested only for a machine that's shown up and drained.
+- No service's leader is rebooted while another of its members is shown up, in service and healthy. A
+  run remembers a leader until a report names another.
+- The campaign takes a drain for its own only by asking to drain a machine that's shown in service. It
+  gives the drain up if that first request did nothing, if its undrain is accepted, or if a report shows
+  the machine in service after its reboot or after it left its wave, with no drain of the campaign's
+  still on its way.
+- The campaign undrains only its own drains, and never a machine that's shown in service. It decides on
+  no request for a machine that someone else has drained.
+- Each drain, and each undrain of a machine that hasn't rebooted, is saved before it's sent. No machine
+  is drained while the campaign still has such an undrain down as on its way.
 
-**Calling off a wave**
-- `release` asks the server for nothing but reports and undrains, and passes no machine.
-- A machine that may have been rebooted never goes back to waiting. It isn't undrained while its
-  reboot is still recorded as accepted or unanswered.
-- `release` exits with 0 only if the campaign then holds no drain, and has no machine that's about to
-  be drained. That the machines are then in service, and what it prints, are only tested. If the
-  server accepts an undrain and never acts on it, a later `release` exits with 0 and leaves it drained.
+**`release` only puts machines back.**
+- It asks the server for nothing but reports and undrains, and passes no machine.
+- It never sends a machine that may have rebooted back to waiting. No command undrains a machine while
+  it's still waiting to see that machine's reboot.
+- It exits with 0 only if the campaign has no drain of its own left, and no machine about to be drained.
 
-**The exit code**
-- `start` exits with 0 only if every machine in its first report has passed and isn't failed, and
-  `resume` and `status` only if that's so for every machine in the saved campaign.
+**Success isn't reported early.**
+- `start` exits with 0 only if every machine in its first report has passed and isn't failed. So do
+  `resume` and `status`, for every machine in the saved campaign.
 - `plan` and `start` make no campaign from a report that has no machines.
-- A run that ends without an error gives a line to each machine that's left. What the line says is
-  only tested.
+- A run that ends without an error has a line for each machine that's left.
 
 ## What's checked at run time
 
-That a report is at most 15 seconds old, just before each drain and reboot.
+Just before each drain and reboot, the program checks that the report which allowed it is at most 15
+seconds old. If it's older, the request isn't sent.
 
 ## What's only tested
 
-- That no machine reboots twice when requests are lost, which with `server_checks_boot` also rests
-  on the server's check.
-- That no request overtakes an earlier one for the same machine.
-- That a leader's wait for another member doesn't use up its time or tries.
-- Reading a saved campaign back after a kill or a power cut, outliving the terminal, and keeping out
-  a second run.
-- Reading the services file and the reports, and each request's path and body.
-- That `resume` and `status` go by the services file as it then is, also for an older campaign.
-- That a halt undrains machines without setting them aside, and lifts. That a run waits for only one
-  fresh soak. That the waves which `plan` and `status` show keep the limits.
-- That `release` or `resume` can carry on after `release` is killed, or the power is cut.
-- That a campaign finishes, whom a leader hands over to, the explanations, `plan`'s exit code, and
-  exit codes 2 and 3.
+Nothing in this section is proved.
 
-The tests run the real command against a fake fleet that checks the rules at every request, with
-simulated network and disk faults, with requests that take effect late, and with reports that leave
-out machines, members and leaders. How far a bad update gets is compared with a plain model, through
-kills. Scripts reboot a hundred pretend machines over a real socket, with a terminal that hangs up or
-goes silent, with drains that move members, with a kernel that dies, and with a wave that's called off.
+- **Getting the job done.** The tests check that a campaign finishes, that a run does what it has
+  decided to, and that a leader hands over to the right member. They also check that `release` leaves
+  machines in service, and gives up a drain that someone has already ended.
+- **Keeping time.** They check that a run notes correctly when each wait began, starts a soak again when
+  it should, and waits for only one fresh soak. They also check the other ways of being overdue, and
+  that a leader's wait for another member doesn't use up its time or tries.
+- **Lost and late requests.** They check that no machine reboots twice when requests are lost, which
+  with `server_checks_boot` also rests on the server's check. They also check that no request overtakes
+  an earlier one for the same machine, so that it's still drained when it reboots, apart from the
+  2 seconds in [Known limits](#known-limits).
+- **Halts.** They check that halts are counted correctly, that a halt undrains machines without setting
+  them aside, and that it lifts.
+- **Stopping and carrying on.** They check that a campaign is read back after a kill or a power cut,
+  even during `release`, that a run outlives its terminal, and that a second run is kept out.
+- **What's read and sent.** They check the reading of the services file and the reports, each request's
+  path and body, and that `resume` and `status` go by the file as it then is, also for an older campaign.
+- **What's printed.** They check the wording of the lines, that the waves which `plan` and `status` show
+  keep the limits, `plan`'s exit code, and exit codes 2 and 3.
+
+The tests in src/end_to_end run the real command against a fake fleet that checks the rules at every
+request. They add network and disk faults, kills, requests that take effect late, and reports that
+leave things out, and they compare how far a bad update gets with a plain model. The scripts in test/
+reboot a hundred pretend machines with the built program. To run it all, use `stet prove --thorough`
+and then `stet test --thorough --scripts`.
