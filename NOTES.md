@@ -27,82 +27,76 @@
 12. A passed machine that's next shown down, straight from being in service, has failed.
 
 ## Other rules
-- A campaign covers the machines that the server listed at `start`. One that joins later counts
-  toward the minimums, but isn't rebooted.
-- A machine's members are all those that the campaign has seen listed on it, at any stage. One that's
-  missing is called unhealthy in the lines of the machines that it blocks. One that comes and goes
-  while the campaign isn't running is never missed.
+
+### Machines and members
+- A campaign covers the machines that the server listed at `start`. One that joins later counts toward
+  the minimums, but isn't rebooted. One that drops out of the report stays in the campaign.
+- A machine whose counter goes up for any reason has had its reboot. One whose counter goes back is
+  blocked.
+- A machine is blocked while any of its services is short of members, even if its own member is already
+  unhealthy, or isn't in the services file. A service in the file that has no members is ignored.
+- A missing member is called unhealthy in the lines of the machines that it blocks. One that comes and
+  goes while the campaign isn't running is never missed.
 - If a service is taken out of `movable`, its members that had moved are missing again, from each
   machine that had one. A machine that has been back then fails.
-- A machine that drops out of the report counts as down, and stays in the campaign.
-- Only a machine's own members decide whether it's back. A sick one elsewhere can block later reboots.
-- A machine that has been back fails if a report leaves it out, even if it was last seen drained.
-- A restart of a machine that has passed is excused if the first report of its new counter shows it
-  under a drain that excuses it. It has to be well as soon as it's in service again. A drain excuses no
-  earlier failure.
-- An older version saved no excuses, so a passed machine that's first found down and drained fails. Nor
-  did it save an undrain once that was accepted. It can't read a campaign that this version has saved.
-- A machine that an older version saved as back has no saved counter. It's held to the first one that
-  a run sees.
-- With no soak, a machine that has restarted and is well fails and passes on the same report.
-- Time during which the server gives no report doesn't count toward a soak.
-- A failed machine counts toward the minimums whenever it's back and well.
-- If nothing is wrong with a failed machine now, its line gives the words for what made it fail, or
-  says that it restarted if it has since. One that was only overdue is said to be soaking.
-- A run doesn't wait for a machine's second fresh soak, even if the first one passed. The machine
-  can still pass while the run lasts, unless the run has given up.
-- A run gives up at its third halt with no reboot requested in between: no failed machine passes for
-  the rest of it. Each halt that it prints counts, even one that it begins in. A reboot request starts
-  the count again whatever its answer. A machine that hasn't failed can still pass, and if that lifts
-  the halt, as the last canary can, the run goes on without the failed ones.
-- `status` has no clock, so it finds no machine overdue, and passes one only if there's no soak.
-- A machine whose counter goes up for any reason has had its reboot. One whose counter goes back is
-  blocked, and counts as down.
-- A machine is blocked while any of its services is short of members, even if its own member is
-  already unhealthy.
-- A service that the file doesn't list blocks all of its machines. A listed one with no members is
-  ignored.
-- A leader is rebooted without a handover only if no other member is shown up, in service and healthy,
-  which takes a minimum of 0 unless its own member has moved. While such a member's machine is under
-  way, the leader waits, drained, until that is out of service, out of its wave, back or overdue. Its
-  own time and tries then start afresh.
-- A handover prefers a machine that's already back, and hasn't failed. It goes to a healthy member that
-  doesn't count, as on an overdue machine, only if none counts.
+
+### Waves and leaders
+- Waves are packed greedily, tightest services first, so there may be more than the fewest possible.
 - A machine leaves its wave, and is undrained, if it's no longer safe to reboot, if its drain or
   reboot is refused, or if it runs out of time. After three such waves it's set aside until `resume`.
 - A wave that's over its limit, as after `resume` with a lower one, sheds machines that haven't been
   rebooted, which doesn't count toward setting them aside. A machine that reboots by itself takes up
   a place in the wave until it passes or fails, and can be a canary.
-- An overdue machine goes on counting as down, and is picked up if it returns. One that can't be
-  undrained after its reboot becomes overdue too.
-- A machine whose reboot went unanswered stays drained, even if its service runs short.
+- If the only members that could take over from a leader are on machines that are under way, it waits,
+  drained, until each is out of service, or one is out of its wave, back or overdue. Its own time and
+  tries then start afresh. A leader can have nobody to take over only if the minimum is 0, or its own
+  member has moved.
+- A handover prefers a machine that's already back, and hasn't failed. It goes to a healthy member that
+  doesn't count, as on an overdue machine, only if none counts.
+
+### Requests
+- After a request, a machine is left alone for `request_seconds`, unless the request was accepted and a
+  report shows its effect. No wave starts while the undrain of a machine that wasn't rebooted may still
+  be acted on. However much later they're run, `resume` and `release` start every time limit afresh, and
+  wait `request_seconds` for each machine that's under way or has such an undrain.
+- The server doesn't say who drained a machine. So from when the campaign asks for a drain, any drain of
+  that machine is the campaign's own, and it may reboot and undrain it. It repeats the undrain until the
+  drain is no longer its own, as README.md defines that, or its time runs out. Any later drain is
+  someone else's, and so is one that's still shown after an accepted undrain. During `release`, a
+  machine that was being drained counts as having left its wave from the first report on.
 - A reboot that was accepted and never happened isn't requested again. Reboot that machine by hand,
   and `resume`. With `server_checks_boot`, an unanswered one is repeated at most twice in a run, even
-  after its machine has failed, unless the campaign is halted, or it leads a service that another
-  member could now take over.
-- An undrain that wasn't accepted is repeated until a report shows the machine in service, or its
-  time runs out. One that was accepted isn't repeated, since a later drain may be someone else's.
-- No wave starts while the undrain of a machine that wasn't rebooted may still be acted on. If a command
-  ends before that's settled, `resume` first waits `request_seconds`, however much later it's run.
-- After a request, a machine is left alone for `request_seconds`, unless the request was accepted
-  and a report shows its effect. After `resume`, so is each machine that's under way. `resume` starts
-  every time limit afresh, and reads the services file again. `release` does the same for its machines.
+  after its machine has failed.
+
+### Failing and passing
+- An overdue machine counts as down until it's back. One that can't be undrained after its reboot
+  becomes overdue too. A failed machine counts toward the minimums whenever it's back and well.
+- A drain that excuses a passed machine also excuses a restart that's first shown under that drain. It
+  doesn't excuse an earlier failure, or being left out of a report. The machine has to be well as soon
+  as it's in service again.
+- With no soak, a machine that has restarted and is well fails and passes on the same report.
+- A machine's second fresh soak isn't waited for even if the first one passed, but the machine can still
+  pass while the run lasts.
+- Each halt that a run prints counts toward giving up, even one that it begins in, and a reboot request
+  starts the count again whatever its answer. After it has given up, a machine that hasn't failed can
+  still pass. If that lifts the halt, as the last canary can, the run goes on without the failed ones.
+- If nothing is wrong with a failed machine now, its line gives the words for what made it fail, or
+  says that it restarted if it has since. One that was only overdue is said to be soaking.
+
+### Commands
 - `release` lists as released each machine that it undrained or sent back to waiting, even one that
   hadn't been drained yet, or had left an earlier wave. One that had rebooted and was already undrained
-  isn't listed. Nor is one that's still shown drained after its undrain was accepted: that one couldn't
-  be released, and its drain is someone else's from then on. A machine that someone else drains after
-  it was shown in service doesn't count against `release`.
-- `release` takes in reports as a run does, so it can find a machine back or failed. It passes none,
-  finds none overdue, and works during a halt.
+  isn't listed. One that's still shown drained after its undrain couldn't be released, unless a report
+  showed it in service in between.
+- `release` and `status` can find a machine back or failed, as a run does, but never overdue. `release`
+  works during a halt.
 - A running campaign waits `boot_seconds` for a server that gives no report. A command that's just
   beginning fails at once.
-- The server doesn't say who drained a machine. If someone drains one that the campaign has also
-  asked to drain, the campaign takes the drain for its own, and may reboot and undrain it. But once a
-  report shows a machine in service when it's due to be undrained, and no drain of the campaign's may
-  still take effect, it's sent no undrain, and any later drain is someone else's. During `release`, a
-  machine that was being drained is due to be undrained from the first report on.
 - A run doesn't wait for a terminal or a pipe that has taken no output for 2 seconds. It gets what it
   missed with a later line, and whatever it still hasn't taken at the end is only in the log.
 - Only one run can use a campaign's folder. Two campaigns see each other only through their drains,
   so finish one before starting another.
-- Waves are packed greedily, tightest services first, so there may be more than the fewest possible.
+- A campaign that an older version saved still opens, but that version can't read it once this one has
+  saved it. It has no excuses or accepted undrains on record, so a passed machine that's first found
+  down and drained fails. If it has no counter for a machine that's back, that machine is held to the
+  first one that a run sees.
