@@ -34,7 +34,8 @@
 - A machine whose counter goes up for any reason has had its reboot. One whose counter goes back is
   blocked.
 - A machine is blocked while any of its services is short of members, even if its own member is already
-  unhealthy, or isn't in the services file. A service in the file that has no members is ignored.
+  unhealthy. A service that the file doesn't list blocks all of its machines, and a listed one with no
+  members is ignored.
 - A missing member is called unhealthy in the lines of the machines that it blocks. One that comes and
   goes while the campaign isn't running is never missed.
 - If a service is taken out of `movable`, its members that had moved are missing again, from each
@@ -59,11 +60,12 @@
   report shows its effect. No wave starts while the undrain of a machine that wasn't rebooted may still
   be acted on. However much later they're run, `resume` and `release` start every time limit afresh, and
   wait `request_seconds` for each machine that's under way or has such an undrain.
-- The server doesn't say who drained a machine. So from when the campaign asks for a drain, any drain of
-  that machine is the campaign's own, and it may reboot and undrain it. It repeats the undrain until the
-  drain is no longer its own, as README.md defines that, or its time runs out. Any later drain is
-  someone else's, and so is one that's still shown after an accepted undrain. During `release`, a
-  machine that was being drained counts as having left its wave from the first report on.
+- The server doesn't say who drained a machine. So from when the campaign asks for a drain, it takes any
+  drain of that machine for its own, and may reboot and undrain it. An undrain that isn't accepted is
+  repeated until its time runs out. The drain stops being the campaign's when an undrain is accepted, or
+  when a report shows the machine in service while it's due to be undrained and no drain request may
+  still take effect. Any drain after that is someone else's, even if the accepted undrain did nothing.
+  During `release`, a machine that was being drained is due to be undrained from the first report on.
 - A reboot that was accepted and never happened isn't requested again. Reboot that machine by hand,
   and `resume`. With `server_checks_boot`, an unanswered one is repeated at most twice in a run, even
   after its machine has failed.

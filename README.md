@@ -287,7 +287,8 @@ made. The fleet may change before the server acts.
   with, and the campaign is saved to disk first.
 - The campaign never forgets a reboot that was accepted or has happened, and never asks for it again.
 - An unanswered reboot isn't forgotten either, even if a repeat of it is refused. It's repeated only if
-  `server_checks_boot` is true, and the run finds that `request_seconds` plus `boot_seconds` have passed.
+  `server_checks_boot` is true. A run decides to repeat it only when it finds that `request_seconds` plus
+  `boot_seconds` have passed.
 - A drain, an undrain or a reboot is taken to have done nothing only if it was never sent, or got a
   4xx other than 408 and 499. Only a 2xx counts as accepted, and the HTTP client repeats nothing itself.
 - `start` never begins a campaign in a folder where it has found one.
@@ -323,8 +324,8 @@ made. The fleet may change before the server acts.
   still on its way.
 - The campaign undrains only its own drains, and never a machine that's shown in service. It decides on
   no request for a machine that someone else has drained.
-- Each drain, and each undrain of a machine that hasn't rebooted, is saved before it's sent. No machine
-  is drained while the campaign still has such an undrain down as on its way.
+- Each drain, and each undrain of a machine that hasn't rebooted, is saved before it's sent. That
+  machine isn't drained again until the campaign has recorded the undrain as over.
 
 **`release` only puts machines back.**
 - It asks the server for nothing but reports and undrains, and passes no machine.
